@@ -1,0 +1,79 @@
+// File names and paths, as text. A path here is relative to one customer's folder, which is "".
+
+import unicode
+
+pub fn folder_of(path: Str) -> Str {
+  (folder, name) = path.cut_last('/')
+  if name is none { "" } else { folder }
+}
+
+pub fn last_name(path: Str) -> Str { path.cut_last('/').1 else path }
+
+pub fn join(folder: Str, name: Str) -> Text {
+  if folder.is_empty() { copy name } else { "{folder}/{name}" }
+}
+
+// Returns whether `path` is somewhere below `folder`.
+pub fn is_below(path: Str, folder: Str) -> Bool {
+  folder.is_empty() or path.strip_prefix(folder) is some(rest) and rest.starts_with("/")
+}
+
+// Returns the path that `name` leads to from `folder`, or none if it leaves the customer's folder
+// at any point. An absolute path does, and so does one that begins like `C:/` or `https://`.
+pub fn resolve(folder: Str, name: Str) -> Text? {
+  if name.starts_with("/") or name.cut('/').0.ends_with(":") { return none }
+
+  var path = copy folder
+  for step in name.split('/') {
+    if step == ".." {
+      if path.is_empty() { return none }
+      path.truncate(folder_of(path).size)
+    } else if step != "" and step != "." {
+      if not path.is_empty() { path.push('/') }
+      path.add(step)
+    }
+  }
+
+  path
+}
+
+const temporary_endings: List<Text> = [
+  ".part", ".partial", ".filepart", ".crdownload", ".download", ".tmp",
+]
+
+// Returns the name that a file or a folder will have once its copy is complete.
+fn final_name(name: Str) -> Str {
+  for ending in temporary_endings {
+    if name.size > ending.size + 1 and name.last_bytes(ending.size).equals_no_case_ascii(ending) {
+      return name.first_bytes(name.size - ending.size).trim_prefix(".")
+    }
+  }
+
+  // rsync writes logo.tif as .logo.tif.Xy12ab.
+  if name.strip_prefix(".") is some(rest) and rest.cut_last('.') is (stem, some(random)) {
+    is_random = random.size == 6 and random.bytes.all(byte => byte.is_letter() or byte.is_digit())
+    if is_random and stem.has('.') { return stem }
+  }
+
+  name
+}
+
+// Returns the path that a file will have once it, and the folders above it, have been renamed from
+// any temporary names.
+pub fn final_path(path: Str) -> Text { path.split('/').map(name => final_name(name)).join("/") }
+
+pub fn is_temporary(path: Str) -> Bool { final_path(path) != path }
+
+// Returns whether a path has a name that systems use for their own clutter, such as a trash folder.
+pub fn is_hidden(path: Str) -> Bool {
+  final_path(path).split('/').any(name => name.starts_with(".") or name == "__MACOSX")
+}
+
+// Two paths have the same key if a customer could mean the same file by them. Their computers
+// ignore case, and spell an accented letter in either of two ways.
+pub fn key(path: Str) -> Text {
+  path.split('/').map(name => unicode.name_key(final_name(name))).join("/")
+}
+
+// Returns what follows the last dot of the file's name, in lower case.
+pub fn extension(path: Str) -> Text { (last_name(path).cut_last('.').1 else "").lower_ascii() }

@@ -1,0 +1,46 @@
+test "a name is resolved from the folder of the file that lists it" {
+  expect resolve("spring", "art/./logo.svg") == "spring/art/logo.svg"
+  expect resolve("spring/art", "../../fonts//Brand.otf") == "fonts/Brand.otf"
+  expect resolve("", "proof 10:30.pdf") == "proof 10:30.pdf"
+}
+
+test "a name can't leave the customer's folder, even to come back" {
+  for name in ["../../rival/logo.svg", "../../acme/logo.svg", "/etc/passwd", "C:/logo.svg"] {
+    expect resolve("spring", name) is none
+  }
+
+  expect resolve("spring", "https://example.com/logo.svg") is none
+}
+
+table Step | text: Str {
+  up       | ".."
+  stay     | "."
+  empty    | ""
+  down     | "art"
+}
+
+test "a resolved path has only plain names in it" (steps: List<Step>) {
+  path = resolve("spring/art", steps.map(step => step.text).join("/")) else return
+  expect path == "" or path.split('/').all(name => name is "spring" | "art")
+}
+
+test "a temporary name stands for the final one" {
+  name = each("logo.tif.part", "logo.tif.FILEPART", ".logo.tif.tmp", ".logo.tif.Xy12ab")
+  expect is_temporary(name) and not is_hidden(name)
+  expect final_path("art.partial/{name}") == "art/logo.tif"
+}
+
+test "backups and clutter aren't copies in progress" {
+  expect not is_temporary(each("logo.tif~", "._logo.tif", ".logo.tif.swp", ".part", "a.b.backup"))
+  expect is_hidden("spring/._flyer.job") and is_hidden("__MACOSX/flyer.job")
+}
+
+test "keys ignore case and the spelling of accents, but not the accents" {
+  expect key("Art/Caf\u{e9}.TIF") == key("art/cafe\u{301}.tif.part")
+  expect key("caf\u{e9}.tif") != key("cafe.tif")
+}
+
+test "a folder's name isn't a prefix of its neighbor's" {
+  expect is_below("spring/a", "spring") and is_below("a", "")
+  expect not is_below("spring2/a", "spring") and not is_below("spring", "spring")
+}
