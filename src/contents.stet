@@ -1,0 +1,49 @@
+// What there is to learn from a file's bytes. They arrive in chunks, since artwork can be huge.
+
+import codec
+import sha256 { Sha256 }
+import ./manifest
+import ./names
+import ./needs { Checksum, Malformed, Need }
+
+// If the file lists others and can't be understood, `malformed` says why, and `needs` is empty.
+pub data Contents { size: Int, sha256: Checksum, needs: List<Need> = [], malformed: Text? = none }
+
+// A file that lists others is held in memory whole, and a stranger chooses its size.
+const max_listing_mib = 256
+
+type Format = manifest
+
+fn format_of(path: Str) -> Format? {
+  match names.extension(path) {
+    "job" | "list" => :manifest
+    else => none
+  }
+}
+
+pub type Reader { path: Text, format: Format?, hash: Sha256, whole: List<u8> = [] }
+
+pub fn Reader.new(path: Str) -> Reader {
+  Reader { path, format: format_of(path), hash: Sha256.new() }
+}
+
+pub fn Reader.add(edit self, chunk: [u8]) {
+  @hash.add(chunk)
+  if @format is not none and @fits_in_memory() { @whole.extend(chunk) }
+}
+
+fn Reader.fits_in_memory(self) -> Bool { @hash.size() <= max_listing_mib << 20 }
+
+pub fn Reader.finish(self) -> Contents {
+  contents = Contents { size: @hash.size(), sha256: codec.hex(@hash.digest()) }
+  found = @list_needs() catch e { return Contents { ..contents, malformed: e.reason } }
+  Contents { ..contents, needs: found }
+}
+
+fn Reader.list_needs(self) -> List<Need> {
+  format = @format else return []
+  if not @fits_in_memory() { fail Malformed { reason: "it's over {max_listing_mib} MiB" } }
+  match format {
+    :manifest => manifest.parse(@path, @whole)
+  }
+}

@@ -1,0 +1,93 @@
+// What's known of one customer's folder: which files are there, and how long each has been still.
+//
+// Quiet is timed on this program's own steady clock. A file's dates only show that it has changed,
+// since a copy can carry any date with it.
+
+import system { FileKind, FileTime }
+import ./contents { Contents }
+
+// A file has changed if its stamp has. The kernel alone sets `changed`, so a copy that keeps the
+// size and puts the old date back still shows.
+pub data Stamp {
+  kind: FileKind,
+  size: Int,
+  links: Int,
+  device: Int,
+  inode: Int,
+  modified: FileTime,
+  changed: FileTime,
+}
+
+// A link of either kind could be to any file on the disk.
+pub fn Stamp.is_plain_file(self) -> Bool { @kind is :file and @links == 1 }
+
+// One listing of a customer's folder. `files` has everything but the folders, by path.
+pub data Scan {
+  began: MonotonicTime,
+  ended: MonotonicTime,
+  files: Map<Text, Stamp>,
+  unreadable_folders: List<Text> = [],
+}
+
+pub type Unrest = changing | open_for_writing | unreadable(reason: Text)
+pub type State = unsettled(Unrest) | settled(Contents)
+
+// Nothing has been seen to happen to the file after `still_since`.
+pub data Entry { stamp: Stamp, still_since: MonotonicTime, state: State }
+
+pub type Survey {
+  pub readonly quiet: Duration,
+  pub readonly scanned_at: MonotonicTime,
+  pub readonly entries: Map<Text, Entry> = Map(),
+}
+  // A file only counts as settled once it has been still for the whole quiet time.
+  claim every _, entry in @entries {
+    if entry.state is :settled(_) { entry.still_since + @quiet <= @scanned_at }
+  }
+
+pub fn Survey.new(quiet: Duration, now: MonotonicTime) -> Survey {
+  Survey { quiet, scanned_at: now }
+}
+
+pub fn Survey.update(edit self, scan: Scan) {
+  require scan.began >= @scanned_at
+
+  // A file that's new, or whose stamp is different, starts its wait again.
+  claim every path, entry in @entries {
+    scan.files.get(path) == some(entry.stamp)
+      and ((old @entries).get(path) == some(entry)
+        or entry.state is :unsettled(_) and entry.still_since == scan.ended)
+  }
+
+  // A scan takes time, so a wait runs from the end of one to the beginning of another.
+  var entries = Map<Text, Entry>()
+  for path, stamp in scan.files {
+    entries[path] = if @entries.get(path) is some(known) and known.stamp == stamp {
+      known
+    } else {
+      Entry { stamp, still_since: scan.ended, state: :unsettled(:changing) }
+    }
+  }
+
+  @entries = entries
+  @scanned_at = scan.began
+}
+
+pub fn Survey.is_quiet(self, path: Str) -> Bool {
+  @entries.get(path) is some(entry) and entry.still_since + @quiet <= @scanned_at
+}
+
+// Records what a quiet file holds.
+pub fn Survey.settle(edit self, path: Str, take contents: Contents) {
+  require @is_quiet(path)
+
+  edit entry = @entries.get(path) else panic("a quiet file has an entry")
+  entry.state = :settled(contents)
+}
+
+// Starts a file's wait again, for a reason that its stamp doesn't show.
+pub fn Survey.disturb(edit self, path: Str, take unrest: Unrest, now: MonotonicTime) {
+  if edit @entries.get(path) is some(entry) {
+    entry = Entry { stamp: entry.stamp, still_since: now, state: :unsettled(unrest) }
+  }
+}
