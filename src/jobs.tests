@@ -1,0 +1,100 @@
+import ./samples { quiet, read_text, scan_at, stamp }
+
+type Folder { survey: Survey, index: Index }
+
+// Returns a folder whose `files` have all settled. `others` are only listed.
+fn folder_of(files: [(Text, Text)], others: [(Text, Stamp)] = []) -> Folder {
+  start = Clock.monotonic()
+  stamps = files.map(((path, text)) => (path, stamp(text.size))) + others
+  var survey = Survey.new(quiet, start)
+  for now in [start, start + quiet] { survey.update(scan_at(now, stamps)) }
+  for (path, text) in files { survey.settle(path, read_text(path, text)) }
+  Folder { survey, index: Index.new(scan_at(start, stamps)) }
+}
+
+fn Folder.follow(self) -> Progress { follow("a.job", @survey, @index) }
+fn Folder.problems(self) -> List<Problem> { @follow().holds.map(hold => hold.problem) }
+
+const abc_checksum = "ba7816bf8f01cfea414140de5dae2223b00361a396177a9cb410ff61f20015ad"
+
+test "a job has what its lists list, even in a circle, and nothing else" {
+  progress = folder_of([
+    ("a.job", "file b.list\nend"),
+    ("sub/b.list", "font c.otf size=3 sha256={abc_checksum}\nfile ../a.job\nend"),
+    ("sub/c.otf", "abc"),
+    ("unlisted.tif", "x"),
+  ]).follow()
+  expect progress.is_complete() and progress.parts.keys() == ["a.job", "sub/b.list", "sub/c.otf"]
+}
+
+test "everything that's holding a job up is reported at once" {
+  manifest = "font gone\nfont twin\nfont short size=4\nfont other sha256={abc_checksum}\n"
+    + "file cut.list\nfont new\nfont ../rival\nend"
+  files: List<(Text, Text)> = [
+    ("a.job", manifest),
+    ("twin", "1"),
+    ("sub/twin", "2"),
+    ("short", "abc"),
+    ("other", "abd"),
+    ("cut.list", "end"),
+  ]
+  expect folder_of(files, [("new", stamp(1))]).problems() == [
+    :missing,
+    :ambiguous(["sub/twin", "twin"]),
+    :flawed("short", :wrong_size(3, 4)),
+    :flawed("other", :wrong_checksum),
+    :flawed("cut.list", :malformed("it lists no files")),
+    :flawed("new", :unsettled(:changing)),
+    :blocked(:outside),
+  ]
+}
+
+test "a file that's listed twice has to match both times" {
+  folder = folder_of([("a.job", "font b size=3\nfont b size=4\nend"), ("b", "abc")])
+  expect folder.problems() == [:flawed("b", :wrong_size(3, 4))]
+}
+
+test "links, pipes and devices are never parts of a job" {
+  others: List<(Text, Stamp)> = [
+    ("b", stamp(1, :link)),
+    ("c", stamp(1, links: 2)),
+    ("d", stamp(0, :pipe)),
+  ]
+  expect folder_of([("a.job", "font b\nfont c\nfont d\nend")], others).problems()
+    == [:flawed("b", :symbolic_link), :flawed("c", :hard_link), :flawed("d", :not_a_file)]
+}
+
+test "two manifests that differ only in case are two matches" {
+  folder = folder_of([("a.job", "font b\nend"), ("A.job", "font b\nend"), ("b", "x")])
+  expect folder.problems() == [:ambiguous(["A.job", "a.job"])]
+}
+
+table Name | text: Str {
+  a        | "a.job"
+  b        | "b.list"
+  c        | "c.list"
+  d        | "d.list"
+}
+
+test "a job is complete exactly when all that can be reached from it is there" (
+  mentions: List<(Name, Name)>,
+  absent: Name?,
+) {
+  files = Name.all.filter(name => absent != name).map(name => {
+    lines = mentions.filter(pair => pair.0 == name).map(pair => "file {pair.1.text}\n")
+    (copy name.text, "{lines.join("")}file {name.text}\nend")
+  })
+
+  var reached: List<Name> = [:a]
+  for _ in Name.all {
+    for (from, to) in mentions {
+      if reached.has(from) { reached.push_unique(to) }
+    }
+  }
+
+  progress = folder_of(files).follow()
+  expect progress.is_complete() == reached.all(name => absent != name)
+  if progress.is_complete() {
+    expect progress.parts.keys().sorted() == reached.map(name => copy name.text).sorted()
+  }
+}
