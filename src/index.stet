@@ -36,9 +36,14 @@ pub fn Index.new(scan: Scan) -> Index {
 // further up, where another job's logo.svg could stand in for one that hasn't arrived yet.
 pub fn Index.look_up(self, need: Need) -> Lookup {
   folder = names.folder_of(need.listed_in)
-  path = names.resolve(folder, need.name) else return :blocked(:outside)
-  is_bare = need.kind is :font | :artwork | :file and not need.name.has('/')
-  found = if is_bare { @search(folder, need.name) } else { @find_at(path) }
+  found = match need.kind {
+    :manifest => @find_at(need.name)  // Its name is a key already.
+    :font | :artwork | :file if not need.name.has('/') => @search(folder, need.name)
+    :font | :artwork | :file | :linked => {
+      path = names.resolve(folder, need.name) else return :blocked(:outside)
+      @find_at(names.key(path))
+    }
+  }
 
   // Even beside a finished file, an unfinished one means that a replacement is on its way.
   if found is :matches(paths) and paths.first_where(names.is_temporary) is some(temporary) {
@@ -66,8 +71,7 @@ fn Index.search(self, folder: Str, name: Str) -> Lookup {
   :matches(paths)
 }
 
-fn Index.find_at(self, path: Str) -> Lookup {
-  key = names.key(path)
+fn Index.find_at(self, key: Str) -> Lookup {
   for unreadable in @unreadable_folders {
     if names.is_below(key, names.key(unreadable)) {
       return :blocked(:unreadable_folder(unreadable))

@@ -32,7 +32,7 @@ pub data Progress { parts: Map<Text, Part>, holds: List<Hold> }
 pub fn Progress.is_complete(self) -> Bool { @holds.is_empty() }
 
 // A job is known by the key of its manifest's path.
-pub fn manifest_need(job: Str) -> Need { Need { kind: :manifest, name: "./{job}", listed_in: "" } }
+pub fn manifest_need(job: Str) -> Need { Need { kind: :manifest, name: job, listed_in: "" } }
 
 // Follows a job's manifest to everything that it needs, through any number of files in between.
 pub fn follow(job: Str, survey: Survey, index: Index) -> Progress {

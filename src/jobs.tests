@@ -69,6 +69,14 @@ test "two manifests that differ only in case are two matches" {
   expect folder.problems() == [:ambiguous(["A.job", "a.job"])]
 }
 
+test "a folder with an odd name doesn't make a second job of another's manifest" {
+  odd = each("x.part.part/a.job", "x/ ../x/a.job")
+  folder = folder_of([("x/a.job", "font b\nend"), ("x/b", "x")], [(odd, stamp(1))])
+  expect folder.index.manifests()
+      .count(job => follow(job, folder.survey, folder.index).is_complete())
+    == 1
+}
+
 table Name | text: Str {
   a        | "a.job"
   b        | "b.list"

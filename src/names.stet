@@ -72,7 +72,8 @@ pub fn is_hidden(path: Str) -> Bool {
 // Two paths have the same key if a customer could mean the same file by them. Their computers
 // ignore case, and spell an accented letter in either of two ways.
 pub fn key(path: Str) -> Text {
-  path.split('/').map(name => unicode.name_key(final_name(name))).join("/")
+  // The slashes keep `name_key` from trimming, which would turn a folder called " .." into "..".
+  copy unicode.name_key("/{final_path(path)}/").trim_prefix("/").trim_suffix("/")
 }
 
 // Returns what follows the last dot of the file's name, in lower case.

@@ -38,6 +38,7 @@ test "backups and clutter aren't copies in progress" {
 test "keys ignore case and the spelling of accents, but not the accents" {
   expect key("Art/Caf\u{e9}.TIF") == key("art/cafe\u{301}.tif.part")
   expect key("caf\u{e9}.tif") != key("cafe.tif")
+  expect key(" ../ /a ") == " ../ /a "
 }
 
 test "a folder's name isn't a prefix of its neighbor's" {
