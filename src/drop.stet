@@ -1,0 +1,110 @@
+// Reads the drop folder. A customer's files are only reached through their own open folder, which
+// follows no link and which no path can leave.
+
+import file_details
+import io
+import unix
+import ./contents { Contents }
+import ./index { Index }
+import ./jobs
+import ./names
+import ./needs { Need }
+import ./survey { Scan, Stamp, Survey, Unrest }
+
+fn stamp_of(metadata: unix.Metadata) -> Stamp {
+  Stamp {
+    kind: metadata.kind,
+    size: metadata.size,
+    links: metadata.links,
+    device: metadata.device,
+    inode: metadata.inode,
+    modified: metadata.modified,
+    changed: metadata.changed,
+  }
+}
+
+// Lists everything below a customer's folder. It only fails if that folder itself can't be read.
+pub fn scan(customer: io.Folder) -> Scan {
+  began = Clock.monotonic()
+  var files = Map<Text, Stamp>(), unreadable_folders = List<Text>()
+  var folders = scan_folder(customer, "", edit files)
+  while folders.pop() is some(path) {
+    below = scan_folder(customer.subfolder(path), path, edit files) catch e {
+      if e.reason is not :missing { unreadable_folders.push(path) }
+      continue
+    }
+
+    folders.append(below)
+  }
+
+  Scan { began, ended: Clock.monotonic(), files, unreadable_folders }
+}
+
+// Adds a folder's files, and returns the paths of the folders in it.
+fn scan_folder(folder: io.Folder, path: Str, edit files: Map<Text, Stamp>) -> List<Text> {
+  var folders = List<Text>()
+  for name in folder.list_names() {
+    metadata = file_details.metadata_in(folder, name) else continue  // It has just gone.
+    if metadata.kind is :folder {
+      folders.push(names.join(path, name))
+    } else {
+      files[names.join(path, name)] = stamp_of(metadata)
+    }
+  }
+
+  folders
+}
+
+// Examines each file that the job may need, so that the survey has what `jobs.follow` asks for.
+pub fn examine_job(customer: io.Folder, job: Str, edit survey: Survey, index: Index) {
+  var wanted: List<Need> = [jobs.manifest_need(job)], seen = Set<Text>()
+  while wanted.pop() is some(need) {
+    :matches(paths) = index.look_up(need) else continue
+    for path in paths {
+      if not seen.add(path) { continue }
+      examine(customer, path, edit survey) catch e {
+        survey.disturb(path, unrest_after(e), Clock.monotonic())
+      }
+
+      if survey.entries[path].state is :settled(contents) { wanted.extend(contents.needs) }
+    }
+  }
+}
+
+fn unrest_after(failure: io.Error) -> Unrest {
+  match failure.reason {
+    :changed | :missing | :link | :busy => :changing
+    else => :unreadable("{failure.reason}")
+  }
+}
+
+// Reads a file if it has become quiet. It isn't read again until it changes.
+fn examine(customer: io.Folder, path: Str, edit survey: Survey) {
+  entry = copy survey.entries[path]
+  :unsettled(unrest) = entry.state else return
+  if not entry.stamp.is_plain_file() { return }
+
+  if customer.is_open_for_writing(path) == true {
+    survey.disturb(path, :open_for_writing, Clock.monotonic())
+  } else if unrest is :open_for_writing {
+    // A stalled copy that loses its connection often resumes, so the wait starts at the close.
+    survey.disturb(path, :changing, Clock.monotonic())
+  } else if survey.is_quiet(path) {
+    survey.settle(path, read_contents(customer, path, entry.stamp))
+  }
+}
+
+fn read_contents(customer: io.Folder, path: Str, stamp: Stamp) -> Contents {
+  var reader = contents.Reader.new(path)
+  read_unchanged(customer, path, stamp, chunk => reader.add(chunk))
+  reader.finish()
+}
+
+// Passes on a file's bytes. It fails with `changed` unless the file that it has open has this
+// stamp, both before and after, so nothing that was swapped in since the scan is ever read.
+fn read_unchanged(customer: io.Folder, path: Str, stamp: Stamp, use: fn([u8]) fails io.Error) {
+  file = customer.open(path)
+  if stamp_of(file_details.metadata_of(file)) != stamp { fail file.error(:changed) }
+  file.read_with(use)
+  if stamp_of(file_details.metadata_of(file)) != stamp { fail file.error(:changed) }
+}

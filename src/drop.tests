@@ -1,0 +1,89 @@
+import system { FakeDisk }
+import tasks
+import ./jobs { Problem }
+import ./samples { quiet }
+
+with Fs, Disk, FileInfo, FileControl = FakeDisk.new()
+
+fn put(path: Str, text: Str) { Fs.write_file("drop/{path}", text) }
+
+// Looks at acme's job a.job, and then lets the quiet time pass.
+fn look(edit survey: Survey) -> List<Problem> {
+  customer = io.Folder.open_to_read("drop/acme")
+  listing = scan(customer)
+  index = Index.new(listing)
+  survey.update(listing)
+  examine_job(customer, "a.job", edit survey, index)
+  _ = tasks.sleep(quiet)
+  jobs.follow("a.job", survey, index).holds.map(hold => hold.problem)
+}
+
+// Puts a manifest that needs the font b in acme's folder, and looks once.
+fn first_look() -> Survey {
+  put("acme/a.job", "font b\nend")
+  var survey = Survey.new(quiet, Clock.monotonic())
+  expect look(edit survey) == [:flawed("a.job", :unsettled(:changing))]
+  survey
+}
+
+test "a job is complete once its files have been quiet" {
+  var survey = first_look()
+  put("acme/fonts/b", "x")
+  expect look(edit survey) == [:flawed("fonts/b", :unsettled(:changing))]
+  expect look(edit survey) == []
+}
+
+test "links to another customer's files lead nowhere" {
+  put("rival/b", "secret")
+  var survey = first_look()
+  file_details.make_symlink("../rival", "drop/acme/fonts")
+  expect look(edit survey) == [:missing]
+
+  file_details.make_symlink("../rival/b", "drop/acme/b")
+  for _ in 0..2 { expect look(edit survey) == [:flawed("b", :symbolic_link)] }
+
+  io.remove("drop/acme/b")
+  file_details.make_hard_link("drop/rival/b", "drop/acme/b")
+  for _ in 0..2 { expect look(edit survey) == [:flawed("b", :hard_link)] }
+}
+
+test "a file that's swapped for a link after the scan isn't read" {
+  put("rival/b", "secret")
+  put("acme/b", "public")
+  customer = io.Folder.open_to_read("drop/acme")
+  stamp = copy scan(customer).files["b"]
+  io.remove("drop/acme/b")
+  file_details.make_hard_link("drop/rival/b", "drop/acme/b")
+  expect read_unchanged(customer, "b", stamp, _ => panic("it was read")) fails io.Error {
+    reason: :changed,
+    ..,
+  }
+}
+
+test "a stalled copy waits while it's open, and for the quiet time after that" {
+  put("acme/b", "x")
+  writer = io.open_to_write("drop/acme/b")
+  var survey = first_look()
+  for _ in 0..3 {
+    expect look(edit survey) == [:flawed("b", :unsettled(:open_for_writing))]
+  }
+
+  writer.close()
+  expect look(edit survey) == [:flawed("b", :unsettled(:changing))]
+  expect look(edit survey) == []
+}
+
+test "what can't be read holds the job up, and is tried again" {
+  put("acme/sub/b", "x")
+  file_details.chmod("drop/acme/sub/b", 0)
+  var survey = first_look()
+  expect look(edit survey) == [:flawed("sub/b", :unsettled(:unreadable("access is denied")))]
+
+  file_details.chmod("drop/acme/sub/b", 0o644)
+  file_details.chmod("drop/acme/sub", 0)
+  expect look(edit survey) == [:blocked(:unreadable_folder("sub"))]
+
+  file_details.chmod("drop/acme/sub", 0o755)
+  _ = look(edit survey)
+  expect look(edit survey) == []
+}
