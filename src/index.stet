@@ -20,6 +20,10 @@ pub type Obstacle =
 
 pub type Lookup = matches(paths: List<Text>) | blocked(Obstacle)
 
+pub fn Index.empty() -> Index {
+  Index { rows: [], symbolic_links: Map(), unreadable_folders: [] }
+}
+
 pub fn Index.new(scan: Scan) -> Index {
   var rows = List<Row>(), symbolic_links = Map<Text, Text>()
   for path, stamp in scan.files {

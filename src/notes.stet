@@ -1,0 +1,70 @@
+// The words that the operator reads.
+
+import printf
+import ./index { Obstacle }
+import ./jobs { Flaw, Hold }
+
+// Customers choose the names, so a line is made safe to print, and can't pass for several.
+fn page(lines: [Text]) -> Text {
+  lines.map(line => "{printf.replace_control_chars(line)}\n").join("")
+}
+
+// `subject` is a path in the drop folder.
+pub fn waiting(subject: Str, reasons: [Text]) -> Text {
+  heading: List<Text> = ["WAITING: {subject}", ""]
+  page(heading + reasons)
+}
+
+pub fn explain(holds: [Hold]) -> List<Text> {
+  var lines = List<Text>()
+  for hold in holds {
+    what = if hold.need.kind is :manifest {
+      "The manifest"
+    } else {
+      "The {hold.need.kind.noun} \"{hold.need.name}\", listed in {hold.need.listed_in},"
+    }
+
+    match hold.problem {
+      :missing => lines.push("- {what} hasn't arrived.")
+      :blocked(obstacle) => lines.push("- {what} {explain_obstacle(obstacle)}.")
+      :flawed(path, flaw) => lines.push("- {what} isn't ready: {path} {explain_flaw(flaw)}.")
+      :ambiguous(paths) => {
+        lines.push("- QUESTION: {what} could be any of these. Which is it?")
+        for path in paths { lines.push("    {path}") }
+      }
+    }
+  }
+
+  lines
+}
+
+fn explain_obstacle(obstacle: Obstacle) -> Text {
+  match obstacle {
+    :outside => "is outside this customer's folder. It has to be sent, and named by a relative path"
+    :temporary_name(path) => "is still arriving as {path}. If that copy was abandoned, remove it"
+    :unreadable_folder(path) => "may be in the folder {path}, which can't be read"
+    :link(path) => "is behind {path}, a symbolic link. Links are never followed"
+  }
+}
+
+fn explain_flaw(flaw: Flaw) -> Text {
+  match flaw {
+    :symbolic_link => "is a symbolic link. Links are never followed, so send the file itself"
+    :hard_link => "has a second hard link, so it may be another customer's. Send a copy"
+    :not_a_file => "isn't an ordinary file"
+    :unsettled(:changing) => "hasn't been quiet for long enough"
+    :unsettled(:open_for_writing) => "is still open for writing"
+    :unsettled(:unreadable(reason)) => "can't be read ({reason})"
+    :wrong_size(actual, given) =>
+      "has {actual.with_noun("byte", "bytes")}, and should have {given.with_commas()}"
+    :wrong_checksum => "doesn't match its checksum. It's unfinished, damaged or another version"
+    :malformed(reason) => "can't be understood ({reason})"
+  }
+}
+
+pub const outside_any_customer = "- A manifest has to be inside a customer's folder. Move it there."
+pub const not_a_customer = "- A customer's folder can't be a link, or have a temporary name."
+
+pub fn unreadable_customer(reason: Str) -> Text {
+  "- This folder can't be read ({reason}), so all of its jobs are held up."
+}

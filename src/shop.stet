@@ -1,0 +1,59 @@
+// The shop's own folder, which customers can't reach:
+//
+//     waiting/NAME.note.txt    what's holding a job up
+//     private/                 the program's own files
+
+import codec
+import io
+import sha256
+import unicode
+
+pub type Shop { folder: io.Folder }
+
+pub fn Shop.open(path: Path) -> Shop {
+  folder = io.Folder.open_or_create(path)
+  folder.make_folders("private", mode: 0o700)
+  Shop { folder }
+}
+
+// Keeps a second watcher out. The system drops the lock however this process ends.
+pub fn Shop.lock(self) -> io.Lock { @folder.subfolder("private").lock(0s) }
+
+// Returns the name that a path in the drop folder goes by in the shop. The first part is for
+// people, and the hash tells apart the paths that look alike there.
+pub fn name_for(subject: Str) -> Text {
+  var label = ""
+  for char in subject.trim_suffix(".job").first_bytes(120).chars {
+    is_plain = unicode.is_letter(char) or char.is_digit()
+    label.push_char(if is_plain { char } else if char == '/' or label == "" { '_' } else { '-' })
+  }
+
+  "{label}-{codec.hex(sha256.sha256(subject)[..6])}"
+}
+
+const note_ending = ".note.txt"
+
+fn Shop.read_if_there(self, path: Str) -> List<u8>? {
+  @folder.read(path) catch io.Error { reason: :missing, .. } { none }
+}
+
+pub fn Shop.note(self, name: Str) -> Text? {
+  @read_if_there("waiting/{name}{note_ending}").map(bytes => bytes.utf8_lossy())
+}
+
+// Makes these the only notes. One that's still right is left alone, so its date says how long the
+// job has been like that. Notes can be written again, so they aren't synced.
+pub fn Shop.post_notes(self, notes: Map<Text, Text>) {
+  @folder.make_folders("waiting", durable: false)
+  for file_name in @folder.list_names("waiting") {
+    if file_name.strip_suffix(note_ending) is some(name) and not notes.has(name) {
+      @folder.remove("waiting/{file_name}", durable: false)
+    }
+  }
+
+  for name, text in notes {
+    if @note(name) != text {
+      @folder.save("waiting/{name}{note_ending}", text, durable: false)
+    }
+  }
+}
