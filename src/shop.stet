@@ -1,5 +1,6 @@
 // The shop's own folder, which customers can't reach:
 //
+//     ready/NAME-r1/           a released job
 //     waiting/NAME.note.txt    what's holding a job up
 //     private/                 the program's own files
 
@@ -8,7 +9,7 @@ import io
 import sha256
 import unicode
 
-pub type Shop { folder: io.Folder }
+pub type Shop { pub readonly folder: io.Folder }
 
 pub fn Shop.open(path: Path) -> Shop {
   folder = io.Folder.open_or_create(path)
@@ -33,7 +34,7 @@ pub fn name_for(subject: Str) -> Text {
 
 const note_ending = ".note.txt"
 
-fn Shop.read_if_there(self, path: Str) -> List<u8>? {
+pub fn Shop.read_if_there(self, path: Str) -> List<u8>? {
   @folder.read(path) catch io.Error { reason: :missing, .. } { none }
 }
 

@@ -1,0 +1,70 @@
+// Moves each revision into ready/ exactly once. It takes three steps:
+//
+// 1. The revision is built in private/staging/NAME.NUMBER, and synced.
+// 2. It's committed, by saving it as private/released/NAME.json.
+// 3. Its folder is renamed into ready/.
+//
+// So whatever a crash leaves in staging is either committed, and has yet to be renamed, or not, and
+// is thrown away. Nothing depends on what's in ready/, which the operator empties.
+
+import error
+import io
+import json
+import ./revisions { Number, Revision }
+import ./shop { Shop }
+
+const staging = "private/staging"
+const records = "private/released"
+
+fn stage_path(name: Str, number: Number) -> Text { "{staging}/{name}.{number}" }
+fn record_path(name: Str) -> Text { "{records}/{name}.json" }
+
+pub fn prepare(shop: Shop) {
+  for path in [staging, records, "ready"] { shop.folder.make_folders(path) }
+}
+
+// Returns the job's last committed revision. A damaged record is a failure, since taking it for a
+// missing one would release the job again.
+pub fn latest(shop: Shop, name: Str) -> Revision? {
+  saved = try shop.read_if_there(record_path(name))
+  json.decode_saved<Revision>(saved) catch e {
+    fail error.other("{shop.folder.name_of(record_path(name))} is damaged: {e}")
+  }
+}
+
+// Returns an empty folder to build a revision in, once the job has nothing else in staging.
+pub fn begin(shop: Shop, name: Str, number: Number) -> io.Folder {
+  recover(shop, name)
+  shop.folder.make_folders(stage_path(name, number))
+  shop.folder.subfolder(stage_path(name, number))
+}
+
+// Releases the revision that has been built and synced in the folder from `begin`.
+pub fn commit(shop: Shop, name: Str, revision: Revision) {
+  shop.folder.save(record_path(name), json.encode(revision))
+  shop.folder.make_folders("ready")
+  folder_name = revisions.folder_name(name, revision.number)
+  shop.folder.rename_new(stage_path(name, revision.number), "ready/{folder_name}")
+  Log.line("released {folder_name}")
+}
+
+// Returns the name and the number of each revision in staging.
+pub fn staged(shop: Shop) -> List<(Text, Number)> {
+  shop.folder.list_names(staging).filter_map(stage => {
+    (name, number) = stage.cut_last('.')
+    (copy name, try Number.of(try (try number).parse_digits(10)))
+  })
+}
+
+// Finishes or throws away whatever the job has in staging.
+pub fn recover(shop: Shop, name: Str) {
+  for (staged_name, number) in staged(shop) {
+    if staged_name != name { continue }
+    if latest(shop, name) is some(committed) and committed.number == number {
+      // This saves the record again, since the first save may not have reached the disk.
+      commit(shop, name, committed)
+    } else {
+      shop.folder.remove_tree(stage_path(name, number))
+    }
+  }
+}
