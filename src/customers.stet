@@ -5,38 +5,121 @@ import ./drop
 import ./index { Index }
 import ./jobs { Progress }
 import ./notes
-import ./shop
+import ./releases
+import ./revisions { Revision }
+import ./shop { Shop, name_for }
 import ./survey { Survey }
 
-// `notes` has the note for each job that was waiting at the last look, by its name in the shop.
+// A failed release may have filled the disk, so it isn't tried again at every look.
+const retry_delay = 1m
+
+data Setback { reason: Text, retry_at: MonotonicTime }
+
+// `notes` and `setbacks` are as of the last look, and go by each job's name in the shop.
 pub type Customer {
   name: Text,
   survey: Survey,
   index: Index,
   pub readonly notes: Map<Text, Text> = Map(),
+  setbacks: Map<Text, Setback> = Map(),
 }
+
+// `key` is the key of its manifest's path, `subject` is that with the customer's folder in front,
+// and `name` is its name in the shop.
+data Job { key: Text, subject: Text, name: Text }
 
 pub fn Customer.new(name: Str, quiet: Duration) -> Customer {
   Customer { name, survey: Survey.new(quiet, Clock.monotonic()), index: Index.empty() }
 }
 
-pub fn Customer.look(edit self, drop_folder: io.Folder) {
+pub fn Customer.has_setbacks(self) -> Bool { not @setbacks.is_empty() }
+
+// Releases each job that's complete, and writes a note for each of the others.
+pub fn Customer.look(edit self, drop_folder: io.Folder, shop: Shop) {
   @notes.clear()
-  @look_at_jobs(drop_folder) catch e {
-    @notes[shop.name_for(@name)] = notes.waiting(@name, [notes.unreadable_customer("{e.reason}")])
+  @look_at_jobs(drop_folder, shop) catch e {
+    @notes[name_for(@name)] = notes.waiting(@name, [notes.unreadable_customer("{e.reason}")])
   }
 }
 
-fn Customer.look_at_jobs(edit self, drop_folder: io.Folder) {
+fn Customer.look_at_jobs(edit self, drop_folder: io.Folder, shop: Shop) {
+  now = Clock.monotonic()
+  @setbacks.retain((_, setback) => now < setback.retry_at)
   folder = drop_folder.subfolder(@name)
   @rescan(folder)
-  for job in @index.manifests() {
-    subject = "{@name}/{job}"
-    progress = @follow(folder, job)
-    if not progress.is_complete() {
-      @notes[shop.name_for(subject)] = notes.waiting(subject, notes.explain(progress.holds))
+  for key in @index.manifests() {
+    subject = "{@name}/{key}"
+    job = Job { key, subject, name: name_for(subject) }
+    reasons = @attend_or_defer(folder, shop, job)
+    if not reasons.is_empty() { @notes[job.name] = notes.waiting(subject, reasons) }
+  }
+}
+
+// Keeps one job's failure from holding up the others.
+fn Customer.attend_or_defer(edit self, folder: io.Folder, shop: Shop, job: Job) -> List<Text> {
+  if @setbacks.get(job.name) is some(setback) { return [notes.setback(setback.reason)] }
+  @attend(folder, shop, job) catch e {
+    Log.line("can't release {job.name}: {e}")
+    @setbacks[job.name] = Setback { reason: "{e}", retry_at: Clock.monotonic() + retry_delay }
+
+    // This frees the space at once. If it fails, the gate tries again at each look, and reports it.
+    releases.recover(shop, job.name) catch _ {}
+    [notes.setback("{e}")]
+  }
+}
+
+// Releases the job if it's a complete new revision. Returns the lines of its note, if it's waiting.
+fn Customer.attend(edit self, folder: io.Folder, shop: Shop, job: Job) -> List<Text> {
+  latest = releases.latest(shop, job.name)
+  progress = @follow(folder, job.key)
+  var reasons = notes.explain(progress.holds)
+  if progress.is_complete() {
+    revision = revisions.next(latest, progress.checksums()) else return []
+    stage = releases.begin(shop, job.name, revision.number)
+    stage.save(
+      "RELEASE.txt",
+      notes.receipt(job.subject, job.name, revision, latest),
+      durable: false,
+    )
+    if @copy_parts(folder, progress, stage) and @is_unchanged(folder, job, progress) {
+      releases.commit(shop, job.name, revision)
+      return []
+    }
+
+    releases.recover(shop, job.name)
+    reasons.push(copy notes.changed_while_copied)
+  }
+
+  if latest is some(released) { reasons.append(["", notes.already_released(released)]) }
+  reasons
+}
+
+// Fills the stage and syncs it. Returns false if a part isn't as it was when it was examined.
+fn Customer.copy_parts(edit self, folder: io.Folder, progress: Progress, stage: io.Folder) -> Bool {
+  stage.make_folders("files", durable: false)
+  target = stage.subfolder("files")
+  for path, part in progress.parts {
+    if not drop.copy_part(folder, path, part, target) {
+      @survey.disturb(path, :changing, Clock.monotonic())
+      return false
     }
   }
+
+  stage.sync_tree()
+  true
+}
+
+// Follows the job again from a new scan. While the last part was copied, the first may have changed
+// or been opened for writing, or a second match for its name may have arrived.
+fn Customer.is_unchanged(edit self, folder: io.Folder, job: Job, copied: Progress) -> Bool {
+  @rescan(folder)
+  for path, _ in copied.parts {
+    if drop.is_being_written(folder, path) {
+      @survey.disturb(path, :open_for_writing, Clock.monotonic())
+    }
+  }
+
+  jobs.follow(job.key, @survey, @index) == copied
 }
 
 fn Customer.rescan(edit self, folder: io.Folder) {

@@ -1,12 +1,14 @@
 // Reads the drop folder. A customer's files are only reached through their own open folder, which
 // follows no link and which no path can leave.
 
+import codec
 import file_details
 import io
+import sha256 { Sha256 }
 import unix
 import ./contents { Contents }
 import ./index { Index }
-import ./jobs
+import ./jobs { Part }
 import ./names
 import ./needs { Need }
 import ./survey { Scan, Stamp, Survey, Unrest }
@@ -84,7 +86,7 @@ fn examine(customer: io.Folder, path: Str, edit survey: Survey) {
   :unsettled(unrest) = entry.state else return
   if not entry.stamp.is_plain_file() { return }
 
-  if customer.is_open_for_writing(path) == true {
+  if is_being_written(customer, path) {
     survey.disturb(path, :open_for_writing, Clock.monotonic())
   } else if unrest is :open_for_writing {
     // A stalled copy that loses its connection often resumes, so the wait starts at the close.
@@ -94,10 +96,34 @@ fn examine(customer: io.Folder, path: Str, edit survey: Survey) {
   }
 }
 
+// Linux only tells root and the file's owner, and only on a local disk. Elsewhere this is false,
+// and the quiet time has to do.
+pub fn is_being_written(customer: io.Folder, path: Str) -> Bool {
+  customer.is_open_for_writing(path) == true
+}
+
 fn read_contents(customer: io.Folder, path: Str, stamp: Stamp) -> Contents {
   var reader = contents.Reader.new(path)
   read_unchanged(customer, path, stamp, chunk => reader.add(chunk))
   reader.finish()
+}
+
+// Copies a part to the same path below `target`, and returns whether the copy has exactly the bytes
+// that were examined.
+pub fn copy_part(customer: io.Folder, path: Str, part: Part, target: io.Folder) -> Bool {
+  if path.has('/') { target.make_folders(names.folder_of(path), durable: false) }
+  output = target.create_new(path, none)
+  var hash = Sha256.new()
+  read_unchanged(customer, path, part.stamp, chunk => {
+    hash.add(chunk)
+    output.add(chunk)
+  }) catch e {
+    if unrest_after(e) is :changing { return false }
+    fail e
+  }
+
+  output.close()
+  codec.hex(hash.digest()) == part.contents.sha256
 }
 
 // Passes on a file's bytes. It fails with `changed` unless the file that it has open has this

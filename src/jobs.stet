@@ -2,7 +2,7 @@
 
 import ./contents { Contents }
 import ./index { Index, Obstacle }
-import ./needs { Need }
+import ./needs { Checksum, Need }
 import ./survey { Stamp, Survey, Unrest }
 
 // A file that can go into a release. `stamp` is the one that it had when `contents` were read.
@@ -30,6 +30,10 @@ pub data Hold { need: Need, problem: Problem }
 pub data Progress { parts: Map<Text, Part>, holds: List<Hold> }
 
 pub fn Progress.is_complete(self) -> Bool { @holds.is_empty() }
+
+pub fn Progress.checksums(self) -> Map<Text, Checksum> {
+  Map.of_pairs(@parts.map((path, part) => (copy path, copy part.contents.sha256)))
+}
 
 // A job is known by the key of its manifest's path.
 pub fn manifest_need(job: Str) -> Need { Need { kind: :manifest, name: job, listed_in: "" } }

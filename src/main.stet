@@ -2,6 +2,7 @@
 import cli
 import io
 import ./gate { Gate }
+import ./releases
 import ./shop { Shop }
 
 // Releases each print job once its manifest, fonts and artwork are all there and have stopped
@@ -39,9 +40,13 @@ fn watch(options: WatchOptions) -> u8 {
     return io.report(1, "gatekeeper: another gatekeeper is using {shop_path.display()}")
   }
 
+  releases.prepare(shop)
   var gate = Gate.new(drop_path, shop, options.quiet)
-  gate.run_once()
-  0
+  if gate.run_once() {
+    0
+  } else {
+    io.report(1, "gatekeeper: a release failed, and its note says why")
+  }
 }
 
 fn main() -> u8 {

@@ -1,6 +1,6 @@
 // These tests run the real main on a simulated machine.
-import server/scenarios { CommandResult, run_command, start_command, wait }
-import ./scene { all_notes, folders, listing, put }
+import server/scenarios { CommandResult, main_host, read_file, run_command, start_command, wait }
+import ./scene { all_notes, folders, listing, put, take_release }
 
 with scenarios
 
@@ -33,6 +33,54 @@ test "a job's note says what's holding it up, and goes when nothing is" {
     put("acme/spring/Brand.otf", "brand")
     run_once()
     expect all_notes() == ""
+  })
+}
+
+fn flyer(suffix: Str) -> Text { "{shop.name_for("acme/spring/flyer.job")}-{suffix}" }
+
+test "a complete job is released once, even if it's taken away or sent again" {
+  with_flyer(() => {
+    put("acme/spring/Brand.otf", "brand")
+    put("acme/spring/unlisted.txt", "")
+    run_once()
+    expect listing("ready") == [flyer("r1")]
+    expect take_release(flyer("r1")) == [
+      "spring/Brand.otf=brand",
+      "spring/art/cover.tif=cover",
+      "spring/flyer.job=font Brand.otf size=5\nartwork cover.tif\nend",
+    ]
+
+    put("acme/spring/Brand.otf", "brand")
+    run_once()
+    expect listing("ready").is_empty() and all_notes() == ""
+  })
+}
+
+test "a late correction is flagged while it waits, and when it's released" {
+  with_flyer(() => {
+    put("acme/spring/Brand.otf", "brand")
+    run_once()
+    put("acme/spring/Brand.otf", "bra")
+    run_once()
+    expect all_notes().contains("Revision 1 has been released, and its files have changed since.")
+
+    put("acme/spring/Brand.otf", "BRAND")
+    run_once()
+    expect listing("ready") == [flyer("r1"), flyer("r2-CORRECTION")]
+    expect read_file("shop/ready/{flyer("r2-CORRECTION")}/RELEASE.txt") is some(receipt)
+      and receipt.contains("this replaces {flyer("r1")}.\n- changed: spring/Brand.otf\n\n")
+    expect take_release(flyer("r1")).has("spring/Brand.otf=brand")
+  })
+}
+
+test "a job that doesn't fit on the disk has a note, and doesn't hold up the next" {
+  with_flyer(() => {
+    put("acme/big.job", "artwork big.tif\nend")
+    put("acme/big.tif", "x".repeat(200_000))
+    put("acme/spring/Brand.otf", "brand")
+    main_host().edit_disk(disk => disk.free_bytes = 100_000)
+    expect run_command("watch {folders}").exit_code == 1
+    expect listing("ready") == [flyer("r1")] and all_notes().contains("The shop's side failed")
   })
 }
 

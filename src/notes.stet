@@ -3,6 +3,7 @@
 import printf
 import ./index { Obstacle }
 import ./jobs { Flaw, Hold }
+import ./revisions { Revision }
 
 // Customers choose the names, so a line is made safe to print, and can't pass for several.
 fn page(lines: [Text]) -> Text {
@@ -62,9 +63,34 @@ fn explain_flaw(flaw: Flaw) -> Text {
   }
 }
 
+pub const changed_while_copied = "- It changed while it was being copied, and has to settle again."
 pub const outside_any_customer = "- A manifest has to be inside a customer's folder. Move it there."
 pub const not_a_customer = "- A customer's folder can't be a link, or have a temporary name."
 
 pub fn unreadable_customer(reason: Str) -> Text {
   "- This folder can't be read ({reason}), so all of its jobs are held up."
+}
+
+pub fn setback(reason: Str) -> Text {
+  "- The shop's side failed, and it will be tried again: {reason}"
+}
+
+pub fn already_released(latest: Revision) -> Text {
+  "Revision {latest.number} has been released, and its files have changed since. Check before you print it."
+}
+
+// Returns the RELEASE.txt that goes with a revision. `name` is the job's name in the shop.
+pub fn receipt(subject: Str, name: Str, revision: Revision, previous: Revision?) -> Text {
+  var lines: List<Text> = ["RELEASED: {subject}, revision {revision.number}", ""]
+  if previous is some(replaced) {
+    lines.push("CORRECTION: this replaces {revisions.folder_name(name, replaced.number)}.")
+    for (path, difference) in revisions.differences(replaced, revision) {
+      lines.push("- {difference.name}: {path}")
+    }
+
+    lines.push("")
+  }
+
+  for path, checksum in revision.files { lines.push("{checksum}  files/{path}") }
+  page(lines)
 }

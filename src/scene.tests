@@ -8,18 +8,13 @@ pub const folders = "--drop drop --shop shop"
 // Puts a file in the drop folder.
 pub fn put(path: Str, contents: [u8]) { write_file("drop/{path}", contents) }
 
+pub fn on_machine<R>(f: fn() -> R fails io.Error) -> R {
+  main_host().run_function(() => f() catch e { panic("{e}") })
+}
+
 // Returns the names in one of the shop's folders.
 pub fn listing(folder: Str) -> List<Text> {
-  main_host()
-    .run_function(
-      () => {
-        io.Folder.open_to_read("shop").list_names(folder) catch io.Error { reason: :missing, .. } {
-          []
-        }
-      } catch e {
-        panic("{e}")
-      }
-    )
+  on_machine(() => io.list_names("shop/{folder}") catch io.Error { reason: :missing, .. } { [] })
 }
 
 // Returns every note, one after another.
@@ -27,4 +22,16 @@ pub fn all_notes() -> Text {
   listing("waiting")
     .map(name => read_file("shop/waiting/{name}") else panic("it was listed"))
     .join("")
+}
+
+// Does what the operator does: takes a release out of ready/. Returns its files, as PATH=CONTENTS.
+pub fn take_release(name: Str) -> List<Text> {
+  on_machine(() => {
+    ready = io.Folder.open_to_edit("shop/ready")
+    files = ready.subfolder("{name}/files")
+    paths = files.walk(enter: _ => true).filter(entry => entry.stat.kind is :file)
+    taken = paths.map(entry => "{entry.name}={files.read_text(entry.name)}")
+    ready.remove_tree(name)
+    taken
+  })
 }
