@@ -22,6 +22,8 @@ pub type Customer {
   index: Index,
   pub readonly notes: Map<Text, Text> = Map(),
   setbacks: Map<Text, Setback> = Map(),
+  // Until this time, no file has been watched for long enough to tell how its job stands.
+  warm_at: MonotonicTime? = none,
 }
 
 // `key` is the key of its manifest's path, `subject` is that with the customer's folder in front,
@@ -33,6 +35,11 @@ pub fn Customer.new(name: Str, quiet: Duration) -> Customer {
 }
 
 pub fn Customer.has_setbacks(self) -> Bool { not @setbacks.is_empty() }
+
+// Returns when a look will be needed even if nothing changes, after one that began at `time`.
+pub fn Customer.next_look_after(self, time: MonotonicTime) -> MonotonicTime? {
+  @survey.next_quiet_after(time)
+}
 
 // Releases each job that's complete, and writes a note for each of the others.
 pub fn Customer.look(edit self, drop_folder: io.Folder, shop: Shop) {
@@ -50,48 +57,65 @@ fn Customer.look_at_jobs(edit self, drop_folder: io.Folder, shop: Shop) {
   for key in @index.manifests() {
     subject = "{@name}/{key}"
     job = Job { key, subject, name: name_for(subject) }
-    reasons = @attend_or_defer(folder, shop, job)
-    if not reasons.is_empty() { @notes[job.name] = notes.waiting(subject, reasons) }
+    if @attend_or_defer(folder, shop, job) is some(note) { @notes[job.name] = note }
   }
 }
 
 // Keeps one job's failure from holding up the others.
-fn Customer.attend_or_defer(edit self, folder: io.Folder, shop: Shop, job: Job) -> List<Text> {
-  if @setbacks.get(job.name) is some(setback) { return [notes.setback(setback.reason)] }
+fn Customer.attend_or_defer(edit self, folder: io.Folder, shop: Shop, job: Job) -> Text? {
+  if @setbacks.get(job.name) is some(setback) { return notes.setback(job.subject, setback.reason) }
   @attend(folder, shop, job) catch e {
     Log.line("can't release {job.name}: {e}")
     @setbacks[job.name] = Setback { reason: "{e}", retry_at: Clock.monotonic() + retry_delay }
 
     // This frees the space at once. If it fails, the gate tries again at each look, and reports it.
     releases.recover(shop, job.name) catch _ {}
-    [notes.setback("{e}")]
+    notes.setback(job.subject, "{e}")
   }
 }
 
-// Releases the job if it's a complete new revision. Returns the lines of its note, if it's waiting.
-fn Customer.attend(edit self, folder: io.Folder, shop: Shop, job: Job) -> List<Text> {
+// Releases the job if it's a complete new revision. Returns its note, if it's waiting.
+fn Customer.attend(edit self, folder: io.Folder, shop: Shop, job: Job) -> Text? {
   latest = releases.latest(shop, job.name)
   progress = @follow(folder, job.key)
+
+  // After a restart every file has to go quiet again, and the notes needn't all say so.
+  if @warm_at is some(warm_at) and @survey.scanned_at < warm_at {
+    earlier_note = shop.note(job.name)
+    if earlier_note is not none or latest is not none { return earlier_note }
+  }
+
   var reasons = notes.explain(progress.holds)
   if progress.is_complete() {
-    revision = revisions.next(latest, progress.checksums()) else return []
-    stage = releases.begin(shop, job.name, revision.number)
-    stage.save(
-      "RELEASE.txt",
-      notes.receipt(job.subject, job.name, revision, latest),
-      durable: false,
-    )
-    if @copy_parts(folder, progress, stage) and @is_unchanged(folder, job, progress) {
-      releases.commit(shop, job.name, revision)
-      return []
-    }
-
-    releases.recover(shop, job.name)
+    revision = revisions.next(latest, progress.checksums()) else return none
+    receipt = notes.receipt(job.subject, job.name, revision, latest)
+    if @release(folder, shop, job, progress, revision, receipt) { return none }
     reasons.push(copy notes.changed_while_copied)
   }
 
   if latest is some(released) { reasons.append(["", notes.already_released(released)]) }
-  reasons
+  notes.waiting(job.subject, reasons)
+}
+
+// Returns false, and releases nothing, if the job changed while it was being copied.
+fn Customer.release(
+  edit self,
+  folder: io.Folder,
+  shop: Shop,
+  job: Job,
+  progress: Progress,
+  revision: Revision,
+  receipt: Str,
+) -> Bool {
+  stage = releases.begin(shop, job.name, revision.number)
+  stage.save("RELEASE.txt", receipt, durable: false)
+  if @copy_parts(folder, progress, stage) and @is_unchanged(folder, job, progress) {
+    releases.commit(shop, job.name, revision)
+    return true
+  }
+
+  releases.recover(shop, job.name)
+  false
 }
 
 // Fills the stage and syncs it. Returns false if a part isn't as it was when it was examined.
@@ -126,6 +150,7 @@ fn Customer.rescan(edit self, folder: io.Folder) {
   scan = drop.scan(folder)
   @survey.update(scan)
   @index = Index.new(scan)
+  if @warm_at is none { @warm_at = scan.ended + @survey.quiet }
 }
 
 fn Customer.follow(edit self, folder: io.Folder, job: Str) -> Progress {

@@ -8,20 +8,41 @@ import ./notes
 import ./releases
 import ./shop { Shop }
 
-pub type Gate { drop: Path, shop: Shop, quiet: Duration, customers: Map<Text, Customer> = Map() }
+// `poll` is the longest time between looks at a customer's folder.
+pub data Timing { quiet: Duration, poll: Duration }
 
-pub fn Gate.new(drop: Path, take shop: Shop, quiet: Duration) -> Gate { Gate { drop, shop, quiet } }
+// `due` says when to look at each customer again. One who isn't in it is looked at next time.
+pub type Gate {
+  pub readonly drop: Path,
+  pub readonly timing: Timing,
+  shop: Shop,
+  customers: Map<Text, Customer> = Map(),
+  due: Map<Text, MonotonicTime> = Map(),
+}
+
+pub fn Gate.new(drop: Path, take shop: Shop, timing: Timing) -> Gate { Gate { drop, shop, timing } }
 
 // Deals with what's in the drop folder now, and returns false if a release failed. It takes two
 // looks to see that a file is still.
 pub fn Gate.run_once(edit self) -> Bool {
   @look()
-  _ = tasks.sleep(@quiet)
+  _ = tasks.sleep(@timing.quiet)
+  @notice_change("")
   @look()
   releases.staged(@shop).is_empty() and not @customers.any((_, customer) => customer.has_setbacks())
 }
 
-fn Gate.look(edit self) {
+// Has the next look take in this path of the drop folder, which is "" for all of it.
+pub fn Gate.notice_change(edit self, path: Str) {
+  if path.is_empty() { @due.clear() } else { _ = @due.swap_remove(path.cut('/').0) }
+}
+
+pub fn Gate.time_to_next_look(self) -> Duration {
+  due = @due.values().min() else return @timing.poll
+  max(due - Clock.monotonic(), 0s)
+}
+
+pub fn Gate.look(edit self) {
   var posted = @recover(), present = Set<Text>()
 
   // The folder is opened afresh, since a share may have been mounted again.
@@ -30,17 +51,25 @@ fn Gate.look(edit self) {
     if names.is_hidden(entry.name) or entry.name == "lost+found" { continue }
     if entry.stat.kind is :folder and not names.is_temporary(entry.name) {
       present.add(entry.name)
-      edit customer =
-        @customers.get_or_insert_by(entry.name, () => Customer.new(entry.name, @quiet))
-      customer.look(drop_folder, @shop)
-      for name, note in customer.notes { posted[name] = note }
+      @look_if_due(drop_folder, entry.name)
+      for name, note in @customers[entry.name].notes { posted[name] = note }
     } else if why_stray(entry) is some(reason) {
       posted[shop.name_for(entry.name)] = notes.waiting(entry.name, [reason])
     }
   }
 
   @customers.retain((name, _) => present.has(name))
+  @due.retain((name, _) => present.has(name))
   @shop.post_notes(posted)
+}
+
+fn Gate.look_if_due(edit self, drop_folder: io.Folder, name: Str) {
+  now = Clock.monotonic()
+  if @due.get(name) is some(due) and now < due { return }
+  edit customer = @customers.get_or_insert_by(name, () => Customer.new(name, @timing.quiet))
+  customer.look(drop_folder, @shop)
+  next_poll = Clock.monotonic() + @timing.poll
+  @due[name] = min(customer.next_look_after(now) else next_poll, next_poll)
 }
 
 // Clears staging of what a crash or a failure left there, even if its job has gone from the drop
@@ -48,9 +77,7 @@ fn Gate.look(edit self) {
 fn Gate.recover(self) -> Map<Text, Text> {
   var stuck = Map<Text, Text>()
   for (name, _) in releases.staged(@shop) {
-    releases.recover(@shop, name) catch e {
-      stuck[name] = notes.waiting(name, [notes.setback("{e}")])
-    }
+    releases.recover(@shop, name) catch e { stuck[name] = notes.setback(name, "{e}") }
   }
 
   stuck

@@ -1,9 +1,10 @@
-// gatekeeper watch --drop FOLDER --shop FOLDER [--quiet DURATION]
+// gatekeeper watch --drop FOLDER --shop FOLDER [--quiet DURATION] [--poll DURATION] [--once]
 import cli
 import io
-import ./gate { Gate }
+import ./gate { Gate, Timing }
 import ./releases
 import ./shop { Shop }
+import ./watcher
 
 // Releases each print job once its manifest, fonts and artwork are all there and have stopped
 // changing.
@@ -16,6 +17,8 @@ data WatchOptions {
   drop: cli.File,         // has a folder for each customer, and is only read
   shop: cli.File,         // where to keep ready/, waiting/ and private/
   quiet: Interval = 30s,  // how long a file has to stay unchanged
+  poll: Interval = 10s,   // how often to look, even if no change is reported
+  once: Bool,             // wait out one quiet time, release what's complete, and exit
 }
 
 type Interval = Duration where it > 0s, "has to be more than 0s"
@@ -24,6 +27,7 @@ Gatekeeper is cli.Cli { command as "COMMAND" }
 
 WatchOptions is cli.Cli {
   drop as "--drop FOLDER", shop as "--shop FOLDER", quiet as "--quiet DURATION"
+  poll as "--poll DURATION"
 }
 
 fn watch(options: WatchOptions) -> u8 {
@@ -41,12 +45,14 @@ fn watch(options: WatchOptions) -> u8 {
   }
 
   releases.prepare(shop)
-  var gate = Gate.new(drop_path, shop, options.quiet)
-  if gate.run_once() {
-    0
-  } else {
-    io.report(1, "gatekeeper: a release failed, and its note says why")
+  var gate = Gate.new(drop_path, shop, Timing { quiet: options.quiet, poll: options.poll })
+  if not options.once {
+    watcher.run(edit gate)
+  } else if not gate.run_once() {
+    return io.report(1, "gatekeeper: a release failed, and its note says why")
   }
+
+  0
 }
 
 fn main() -> u8 {

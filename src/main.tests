@@ -1,19 +1,10 @@
 // These tests run the real main on a simulated machine.
 import server/scenarios { CommandResult, main_host, read_file, run_command, start_command, wait }
-import ./scene { all_notes, folders, listing, put, take_release }
+import ./scene { all_notes, flyer, folders, listing, put, take_release, with_flyer }
 
 with scenarios
 
-// The machine starts with a job that's only waiting for its font.
-fn with_flyer(scene: fn()) {
-  files: [(Str, [u8])] = [
-    ("drop/acme/spring/flyer.job", "font Brand.otf size=5\nartwork cover.tif\nend"),
-    ("drop/acme/spring/art/cover.tif", "cover"),
-  ]
-  scenarios.run(main, autostart: false, files: files, scene)
-}
-
-fn run_once() { expect run_command("watch {folders}").exit_code == 0 }
+fn run_once() { expect run_command("watch {folders} --once").exit_code == 0 }
 
 test "a job's note says what's holding it up, and goes when nothing is" {
   with_flyer(() => {
@@ -35,8 +26,6 @@ test "a job's note says what's holding it up, and goes when nothing is" {
     expect all_notes() == ""
   })
 }
-
-fn flyer(suffix: Str) -> Text { "{shop.name_for("acme/spring/flyer.job")}-{suffix}" }
 
 test "a complete job is released once, even if it's taken away or sent again" {
   with_flyer(() => {
@@ -79,7 +68,7 @@ test "a job that doesn't fit on the disk has a note, and doesn't hold up the nex
     put("acme/big.tif", "x".repeat(200_000))
     put("acme/spring/Brand.otf", "brand")
     main_host().edit_disk(disk => disk.free_bytes = 100_000)
-    expect run_command("watch {folders}").exit_code == 1
+    expect run_command("watch {folders} --once").exit_code == 1
     expect listing("ready") == [flyer("r1")] and all_notes().contains("The shop's side failed")
   })
 }

@@ -71,8 +71,8 @@ pub fn unreadable_customer(reason: Str) -> Text {
   "- This folder can't be read ({reason}), so all of its jobs are held up."
 }
 
-pub fn setback(reason: Str) -> Text {
-  "- The shop's side failed, and it will be tried again: {reason}"
+pub fn setback(subject: Str, reason: Str) -> Text {
+  waiting(subject, ["- The shop's side failed, and it will be tried again: {reason}"])
 }
 
 pub fn already_released(latest: Revision) -> Text {

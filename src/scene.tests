@@ -2,8 +2,22 @@
 
 import io
 import server/scenarios { main_host, read_file, write_file }
+import ./main
+import ./shop
 
 pub const folders = "--drop drop --shop shop"
+
+// The machine starts with a job that's only waiting for its font.
+pub fn with_flyer(scene: fn()) {
+  files: [(Str, [u8])] = [
+    ("drop/acme/spring/flyer.job", "font Brand.otf size=5\nartwork cover.tif\nend"),
+    ("drop/acme/spring/art/cover.tif", "cover"),
+  ]
+  scenarios.run(main.main, autostart: false, files: files, scene)
+}
+
+// Returns the name in ready/ of one of that job's revisions, such as "r1".
+pub fn flyer(revision: Str) -> Text { "{shop.name_for("acme/spring/flyer.job")}-{revision}" }
 
 // Puts a file in the drop folder.
 pub fn put(path: Str, contents: [u8]) { write_file("drop/{path}", contents) }

@@ -77,6 +77,11 @@ pub fn Survey.is_quiet(self, path: Str) -> Bool {
   @entries.get(path) is some(entry) and entry.still_since + @quiet <= @scanned_at
 }
 
+// Returns the first time after `time` when another file will be quiet, if nothing changes.
+pub fn Survey.next_quiet_after(self, time: MonotonicTime) -> MonotonicTime? {
+  @entries.map((_, entry) => entry.still_since + @quiet).filter(due => due > time).min()
+}
+
 // Records what a quiet file holds.
 pub fn Survey.settle(edit self, path: Str, take contents: Contents) {
   require @is_quiet(path)

@@ -1,0 +1,86 @@
+import io
+import server/scenarios { becomes_true, consistently, main_host, move_clock, start_command, wait }
+import ./scene { all_notes, flyer, folders, listing, on_machine, put, take_release, with_flyer }
+
+with scenarios
+
+fn is_released(revision: Str = "r1") -> Bool { listing("ready").has(flyer(revision)) }
+
+test "a job is released when its last file has been quiet for 30 seconds, and no sooner" {
+  with_flyer(() => {
+    _ = start_command("watch {folders} --poll 1h")
+    wait(1m)
+    for text in ["b", "br", "bra", "BRAND", "brand"] {
+      on_machine(() => io.save("drop/acme/spring/Brand.otf", text))
+      move_clock(1h)  // The date has no say in it.
+      wait(29s)
+      expect not is_released() and all_notes().contains("Brand.otf hasn't been quiet for long")
+    }
+
+    wait(3s)
+    expect is_released() and all_notes() == ""
+  })
+}
+
+test "a job is found by polling if the system can't watch" {
+  with_flyer(() => {
+    main_host().edit_disk(disk => disk.max_watches = 0)
+    process = start_command("watch {folders}")
+    wait(1m)
+    put("acme/spring/Brand.otf", "brand")
+    wait(45s)
+    expect is_released() and process.stderr().count("only polling") == 1
+  })
+}
+
+test "a restart leaves the notes as they were, and gives a released job none" {
+  with_flyer(() => {
+    put("acme/spring/Brand.otf", "brand")
+    put("acme/card.job", "font Gone.otf\nend")
+    first = start_command("watch {folders}")
+    wait(1m)
+    notes = all_notes()
+    expect is_released() and notes.contains("hasn't arrived")
+
+    first.signal(:term)
+    wait(1s)
+    second = start_command("watch {folders}")
+    expect consistently(1m, () => all_notes() == notes)
+    expect listing("ready").size == 1 and second.exit_code() is none
+  })
+}
+
+test "it outlasts a drop folder that goes away, and the removal of ready/ and waiting/" {
+  with_flyer(() => {
+    process = start_command("watch {folders}")
+    wait(1m)
+    on_machine(() => io.rename("drop", "away"))
+    wait(1m)
+    expect all_notes().contains("hasn't arrived") and process.stderr().count("can't check") == 1
+
+    on_machine(() => {
+      io.rename("away", "drop")
+      for folder in ["ready", "waiting"] { io.remove_tree("shop/{folder}") }
+    })
+
+    expect becomes_true(15s, () => all_notes().contains("hasn't arrived"))
+    put("acme/spring/Brand.otf", "brand")
+    expect becomes_true(1m, () => is_released())
+  })
+}
+
+test "a release that failed is tried again once there's room" {
+  with_flyer(() => {
+    put("acme/spring/Brand.otf", "brand")
+    put("acme/spring/art/cover.tif", "x".repeat(200_000))
+    main_host().edit_disk(disk => disk.free_bytes = 100_000)
+    process = start_command("watch {folders}")
+    wait(80s)
+    expect all_notes().contains("The shop's side failed")
+    expect process.stderr().count("can't release") == 1
+
+    main_host().edit_disk(disk => disk.free_bytes = 1_000_000)
+    wait(30s)
+    expect is_released() and all_notes() == ""
+  })
+}
