@@ -137,12 +137,7 @@ fn Customer.copy_parts(edit self, folder: io.Folder, progress: Progress, stage: 
 // or been opened for writing, or a second match for its name may have arrived.
 fn Customer.is_unchanged(edit self, folder: io.Folder, job: Job, copied: Progress) -> Bool {
   @rescan(folder)
-  for path, _ in copied.parts {
-    if drop.is_being_written(folder, path) {
-      @survey.disturb(path, :open_for_writing, Clock.monotonic())
-    }
-  }
-
+  for path, _ in copied.parts { drop.check_for_writer(folder, path, edit @survey) }
   jobs.follow(job.key, @survey, @index) == copied
 }
 

@@ -75,7 +75,7 @@ pub fn examine_job(customer: io.Folder, job: Str, edit survey: Survey, index: In
 
 fn unrest_after(failure: io.Error) -> Unrest {
   match failure.reason {
-    :changed | :missing | :link | :busy => :changing
+    :changed | :missing | :link | :not_folder | :is_folder | :not_file | :busy => :changing
     else => :unreadable("{failure.reason}")
   }
 }
@@ -96,9 +96,19 @@ fn examine(customer: io.Folder, path: Str, edit survey: Survey) {
   }
 }
 
+// Starts the wait again for a file that some program has open for writing, or that can't be
+// reached.
+pub fn check_for_writer(customer: io.Folder, path: Str, edit survey: Survey) {
+  is_open = is_being_written(customer, path) catch e {
+    return survey.disturb(path, unrest_after(e), Clock.monotonic())
+  }
+
+  if is_open { survey.disturb(path, :open_for_writing, Clock.monotonic()) }
+}
+
 // Linux only tells root and the file's owner, and only on a local disk. Elsewhere this is false,
 // and the quiet time has to do.
-pub fn is_being_written(customer: io.Folder, path: Str) -> Bool {
+fn is_being_written(customer: io.Folder, path: Str) -> Bool {
   customer.is_open_for_writing(path) == true
 }
 

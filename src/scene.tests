@@ -28,7 +28,12 @@ pub fn on_machine<R>(f: fn() -> R fails io.Error) -> R {
 
 // Returns the names in one of the shop's folders.
 pub fn listing(folder: Str) -> List<Text> {
-  on_machine(() => io.list_names("shop/{folder}") catch io.Error { reason: :missing, .. } { [] })
+  on_machine(
+    () => io.Folder.open_to_read("shop")
+        .list_names(folder) catch io.Error { reason: :missing, .. } {
+      []
+    }
+  )
 }
 
 // Returns every note, one after another.
