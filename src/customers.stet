@@ -3,7 +3,7 @@
 import io
 import ./drop
 import ./index { Index }
-import ./jobs { Progress }
+import ./jobs { Job, Progress }
 import ./notes
 import ./releases
 import ./revisions { Revision }
@@ -25,10 +25,6 @@ pub type Customer {
   // Until this time, no file has been watched for long enough to tell how its job stands.
   warm_at: MonotonicTime? = none,
 }
-
-// `key` is the key of its manifest's path, `subject` is that with the customer's folder in front,
-// and `name` is its name in the shop.
-data Job { key: Text, subject: Text, name: Text }
 
 pub fn Customer.new(name: Str, quiet: Duration) -> Customer {
   Customer { name, survey: Survey.new(quiet, Clock.monotonic()), index: Index.empty() }
@@ -77,7 +73,7 @@ fn Customer.attend_or_defer(edit self, folder: io.Folder, shop: Shop, job: Job) 
 // Releases the job if it's a complete new revision. Returns its note, if it's waiting.
 fn Customer.attend(edit self, folder: io.Folder, shop: Shop, job: Job) -> Text? {
   latest = releases.latest(shop, job.name)
-  progress = @follow(folder, job.key)
+  progress = @follow(folder, shop, job)
 
   // After a restart every file has to go quiet again, and the notes needn't all say so.
   if @warm_at is some(warm_at) and @survey.scanned_at < warm_at {
@@ -109,7 +105,7 @@ fn Customer.release(
 ) -> Bool {
   stage = releases.begin(shop, job.name, revision.number)
   stage.save("RELEASE.txt", receipt, durable: false)
-  if @copy_parts(folder, progress, stage) and @is_unchanged(folder, job, progress) {
+  if @copy_parts(folder, progress, stage) and @is_unchanged(folder, shop, job, progress) {
     releases.commit(shop, job.name, revision)
     return true
   }
@@ -135,10 +131,16 @@ fn Customer.copy_parts(edit self, folder: io.Folder, progress: Progress, stage: 
 
 // Follows the job again from a new scan. While the last part was copied, the first may have changed
 // or been opened for writing, or a second match for its name may have arrived.
-fn Customer.is_unchanged(edit self, folder: io.Folder, job: Job, copied: Progress) -> Bool {
+fn Customer.is_unchanged(
+  edit self,
+  folder: io.Folder,
+  shop: Shop,
+  job: Job,
+  copied: Progress,
+) -> Bool {
   @rescan(folder)
   for path, _ in copied.parts { drop.check_for_writer(folder, path, edit @survey) }
-  jobs.follow(job.key, @survey, @index) == copied
+  jobs.follow(job, @survey, @index, shop.answers) == copied
 }
 
 fn Customer.rescan(edit self, folder: io.Folder) {
@@ -148,7 +150,7 @@ fn Customer.rescan(edit self, folder: io.Folder) {
   if @warm_at is none { @warm_at = scan.ended + @survey.quiet }
 }
 
-fn Customer.follow(edit self, folder: io.Folder, job: Str) -> Progress {
+fn Customer.follow(edit self, folder: io.Folder, shop: Shop, job: Job) -> Progress {
   drop.examine_job(folder, job, edit @survey, @index)
-  jobs.follow(job, @survey, @index)
+  jobs.follow(job, @survey, @index, shop.answers)
 }

@@ -8,7 +8,7 @@ import sha256 { Sha256 }
 import unix
 import ./contents { Contents }
 import ./index { Index }
-import ./jobs { Part }
+import ./jobs { Job, Part }
 import ./names
 import ./needs { Need }
 import ./survey { Scan, Stamp, Survey, Unrest }
@@ -58,8 +58,8 @@ fn scan_folder(folder: io.Folder, path: Str, edit files: Map<Text, Stamp>) -> Li
 }
 
 // Examines each file that the job may need, so that the survey has what `jobs.follow` asks for.
-pub fn examine_job(customer: io.Folder, job: Str, edit survey: Survey, index: Index) {
-  var wanted: List<Need> = [jobs.manifest_need(job)], seen = Set<Text>()
+pub fn examine_job(customer: io.Folder, job: Job, edit survey: Survey, index: Index) {
+  var wanted: List<Need> = [job.manifest()], seen = Set<Text>()
   while wanted.pop() is some(need) {
     :matches(paths) = index.look_up(need) else continue
     for path in paths {

@@ -1,7 +1,8 @@
 import system { FakeDisk }
 import tasks
+import ./answers { Answers }
 import ./jobs { Problem }
-import ./samples { quiet }
+import ./samples { job, quiet }
 
 with Fs, Disk, FileInfo, FileControl = FakeDisk.new()
 
@@ -13,9 +14,9 @@ fn look(edit survey: Survey) -> List<Problem> {
   listing = scan(customer)
   index = Index.new(listing)
   survey.update(listing)
-  examine_job(customer, "a.job", edit survey, index)
+  examine_job(customer, job("a.job"), edit survey, index)
   _ = tasks.sleep(quiet)
-  jobs.follow("a.job", survey, index).holds.map(hold => hold.problem)
+  jobs.follow(job("a.job"), survey, index, Answers {}).holds.map(hold => hold.problem)
 }
 
 // Puts a manifest that needs the font b in acme's folder, and looks once.

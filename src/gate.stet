@@ -43,6 +43,7 @@ pub fn Gate.time_to_next_look(self) -> Duration {
 }
 
 pub fn Gate.look(edit self) {
+  @shop.load_answers()
   var posted = @recover(), present = Set<Text>()
 
   // The folder is opened afresh, since a share may have been mounted again.

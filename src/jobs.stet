@@ -1,9 +1,14 @@
 // Decides whether a job is complete, and if it isn't, what's holding it up.
 
+import ./answers { Answers, Question, question_about }
 import ./contents { Contents }
 import ./index { Index, Obstacle }
 import ./needs { Checksum, Need }
-import ./survey { Stamp, Survey, Unrest }
+import ./survey { Entry, Stamp, Survey, Unrest }
+
+// `key` is the key of its manifest's path, `subject` is that with the customer's folder in front,
+// and `name` is its name in the shop.
+pub data Job { key: Text, subject: Text, name: Text }
 
 // A file that can go into a release. `stamp` is the one that it had when `contents` were read.
 pub data Part { stamp: Stamp, contents: Contents }
@@ -21,7 +26,7 @@ pub type Flaw =
 pub type Problem =
   | missing
   | blocked(Obstacle)
-  | ambiguous(paths: List<Text>)
+  | ambiguous(question: Question, paths: List<Text>)
   | flawed(path: Text, flaw: Flaw)
 
 pub data Hold { need: Need, problem: Problem }
@@ -35,17 +40,16 @@ pub fn Progress.checksums(self) -> Map<Text, Checksum> {
   Map.of_pairs(@parts.map((path, part) => (copy path, copy part.contents.sha256)))
 }
 
-// A job is known by the key of its manifest's path.
-pub fn manifest_need(job: Str) -> Need { Need { kind: :manifest, name: job, listed_in: "" } }
+pub fn Job.manifest(self) -> Need { Need { kind: :manifest, name: @key, listed_in: "" } }
 
 // Follows a job's manifest to everything that it needs, through any number of files in between.
-pub fn follow(job: Str, survey: Survey, index: Index) -> Progress {
+pub fn follow(job: Job, survey: Survey, index: Index, answers: Answers) -> Progress {
   var parts = Map<Text, Part>(), holds = List<Hold>()
-  var wanted: List<Need> = [manifest_need(job)], done: Size = 0
+  var wanted: List<Need> = [job.manifest()], done: Size = 0
   while done < wanted.size {
     need = copy wanted[done]
     done += 1
-    (path, part) = supply(need, survey, index) catch problem {
+    (path, part) = supply(job, need, survey, index, answers) catch problem {
       holds.push(Hold { need, problem })
       continue
     }
@@ -60,26 +64,44 @@ pub fn follow(job: Str, survey: Survey, index: Index) -> Progress {
   Progress { parts, holds }
 }
 
-fn supply(need: Need, survey: Survey, index: Index) -> (Text, Part) {
+fn supply(job: Job, need: Need, survey: Survey, index: Index, answers: Answers) -> (Text, Part) {
   path = match index.look_up(need) {
     :blocked(obstacle) => fail Problem.blocked(obstacle)
-    :matches(paths) => choose(paths)
+    :matches(paths) => choose(job, paths, survey, answers)
   }
 
-  entry = survey.entries.get(path) else panic("the survey and the index are of the same scan")
-  part = accept(need, entry) catch flaw { fail Problem.flawed(path, flaw) }
+  part = accept(need, entry_at(path, survey)) catch flaw { fail Problem.flawed(path, flaw) }
   (path, part)
 }
 
-fn choose(paths: [Text]) -> Text {
-  match paths {
-    [] => fail Problem.missing
-    [only] => only
-    else => fail Problem.ambiguous(paths)
-  }
+fn entry_at(path: Str, survey: Survey) -> read Entry {
+  survey.entries.get(path) else panic("the survey and the index are of the same scan")
 }
 
-fn accept(need: Need, entry: survey.Entry) -> Part {
+fn choose(job: Job, paths: [Text], survey: Survey, answers: Answers) -> Text {
+  if paths.is_empty() { fail Problem.missing }
+  if paths is [only] { return only }
+
+  question = which_of(job, paths, survey)
+  if answers.options.get(question) is some(option) and option <= paths.size {
+    return paths[option - 1]
+  }
+
+  fail Problem.ambiguous(question, paths)
+}
+
+// The question covers every match, since a correction may go to the one that was passed over.
+fn which_of(job: Job, paths: [Text], survey: Survey) -> Question {
+  var facts: List<Text> = [job.subject]
+  for path in paths {
+    stamp = entry_at(path, survey).stamp
+    facts.append([path, "{stamp.size} {stamp.modified} {stamp.changed}"])
+  }
+
+  question_about(facts)
+}
+
+fn accept(need: Need, entry: Entry) -> Part {
   if entry.stamp.kind is :link { fail Flaw.symbolic_link }
   if entry.stamp.kind is not :file { fail Flaw.not_a_file }
   if entry.stamp.links != 1 { fail Flaw.hard_link }

@@ -1,6 +1,6 @@
-import ./samples { quiet, read_text, scan_at, stamp }
+import ./samples { job, quiet, read_text, scan_at, stamp }
 
-type Folder { survey: Survey, index: Index }
+type Folder { survey: Survey, index: Index, answers: Answers = Answers {} }
 
 // Returns a folder whose `files` have all settled. `others` are only listed.
 fn folder_of(files: [(Text, Text)], others: [(Text, Stamp)] = []) -> Folder {
@@ -12,7 +12,14 @@ fn folder_of(files: [(Text, Text)], others: [(Text, Stamp)] = []) -> Folder {
   Folder { survey, index: Index.new(scan_at(start, stamps)) }
 }
 
-fn Folder.follow(self) -> Progress { follow("a.job", @survey, @index) }
+fn Folder.follow(self, key: Str = "a.job") -> Progress {
+  follow(job(key), @survey, @index, @answers)
+}
+
+fn Folder.ask(self, paths: [Text]) -> Problem {
+  :ambiguous(which_of(job("a.job"), paths, @survey), paths)
+}
+
 fn Folder.problems(self) -> List<Problem> { @follow().holds.map(hold => hold.problem) }
 
 const abc_checksum = "ba7816bf8f01cfea414140de5dae2223b00361a396177a9cb410ff61f20015ad"
@@ -38,9 +45,10 @@ test "everything that's holding a job up is reported at once" {
     ("other", "abd"),
     ("cut.list", "end"),
   ]
-  expect folder_of(files, [("new", stamp(1))]).problems() == [
+  folder = folder_of(files, [("new", stamp(1))])
+  expect folder.problems() == [
     :missing,
-    :ambiguous(["sub/twin", "twin"]),
+    folder.ask(["sub/twin", "twin"]),
     :flawed("short", :wrong_size(3, 4)),
     :flawed("other", :wrong_checksum),
     :flawed("cut.list", :malformed("it lists no files")),
@@ -66,15 +74,26 @@ test "links, pipes and devices are never parts of a job" {
 
 test "two manifests that differ only in case are two matches" {
   folder = folder_of([("a.job", "font b\nend"), ("A.job", "font b\nend"), ("b", "x")])
-  expect folder.problems() == [:ambiguous(["A.job", "a.job"])]
+  expect folder.problems() == [folder.ask(["A.job", "a.job"])]
 }
 
 test "a folder with an odd name doesn't make a second job of another's manifest" {
   odd = each("x.part.part/a.job", "x/ ../x/a.job")
   folder = folder_of([("x/a.job", "font b\nend"), ("x/b", "x")], [(odd, stamp(1))])
-  expect folder.index.manifests()
-      .count(job => follow(job, folder.survey, folder.index).is_complete())
-    == 1
+  expect folder.index.manifests().count(key => folder.follow(key).is_complete()) == 1
+}
+
+test "an answer picks one match, and only counts for the files that it was about" {
+  files: List<(Text, Text)> = [("a.job", "font b\nend"), ("b", "1"), ("old/b", "2")]
+  var folder = folder_of(files)
+  question = which_of(job("a.job"), ["b", "old/b"], folder.survey)
+  folder.answers.options[question] = 3
+  expect not folder.follow().is_complete()
+  folder.answers.options[question] = 2
+  expect folder.follow().is_complete() and folder.follow().parts.keys() == ["a.job", "old/b"]
+
+  later = each(folder_of(files + [("new/b", "3")]), folder_of([files[0], ("b", "11"), files[2]]))
+  expect Folder { ..later, answers: folder.answers }.problems() is [:ambiguous(_, _)]
 }
 
 table Name | text: Str {

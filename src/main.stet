@@ -1,7 +1,10 @@
 // gatekeeper watch --drop FOLDER --shop FOLDER [--quiet DURATION] [--poll DURATION] [--once]
+// gatekeeper answer --shop FOLDER CODE
 import cli
 import io
+import ./answers
 import ./gate { Gate, Timing }
+import ./notes
 import ./releases
 import ./shop { Shop }
 import ./watcher
@@ -11,7 +14,8 @@ import ./watcher
 data Gatekeeper { command: Command }
 
 type Command =
-  | watch(WatchOptions)  // release the jobs in a drop folder as they settle
+  | watch(WatchOptions)                // release the jobs in a drop folder as they settle
+  | answer(code: Text, AnswerOptions)  // answer a question in a job's note
 
 data WatchOptions {
   drop: cli.File,         // has a folder for each customer, and is only read
@@ -19,6 +23,10 @@ data WatchOptions {
   quiet: Interval = 30s,  // how long a file has to stay unchanged
   poll: Interval = 10s,   // how often to look, even if no change is reported
   once: Bool,             // wait out one quiet time, release what's complete, and exit
+}
+
+data AnswerOptions {
+  shop: cli.File,  // the same folder that watch was given
 }
 
 type Interval = Duration where it > 0s, "has to be more than 0s"
@@ -30,6 +38,8 @@ WatchOptions is cli.Cli {
   poll as "--poll DURATION"
 }
 
+AnswerOptions is cli.Cli { shop as "--shop FOLDER" }
+
 fn watch(options: WatchOptions) -> u8 {
   (drop_path, shop_path) = (options.drop.path(), options.shop.path())
   _ = io.Folder.open_to_read(drop_path)  // A mistyped name is reported before anything is made.
@@ -39,7 +49,7 @@ fn watch(options: WatchOptions) -> u8 {
     )
   }
 
-  shop = Shop.open(shop_path)
+  shop = Shop.open_or_create(shop_path)
   _lock = shop.lock() catch io.Error { reason: :busy, .. } {
     return io.report(1, "gatekeeper: another gatekeeper is using {shop_path.display()}")
   }
@@ -55,11 +65,31 @@ fn watch(options: WatchOptions) -> u8 {
   0
 }
 
+// An answer that was given before may be changed, though its question has gone from the notes.
+fn answer(code: Str, shop_path: Path) -> u8 {
+  (question, option) = answers.parse_code(code)
+    else return cli.report(cli.invalid("gatekeeper", "a code looks like 3fa9c2d1ab07-2"))
+
+  var opened = Shop.open(shop_path)
+  opened.load_answers()
+  is_offered = opened.all_notes().any(note => notes.offers(note, question, option))
+  if not is_offered and not opened.answers.options.has(question) {
+    return io.report(
+      1,
+      "gatekeeper: no note offers {code}. If its files have changed, so has its code",
+    )
+  }
+
+  shop.save_answer(shop_path, question, option)
+  0
+}
+
 fn main() -> u8 {
   gatekeeper = cli.read<Gatekeeper>("gatekeeper") catch e { return cli.report(e) }
   {
     match gatekeeper.command {
       :watch(options) => watch(options)
+      :answer(code, options) => answer(code, options.shop.path())
     }
   } catch e {
     io.report(1, "gatekeeper: {e}")

@@ -1,6 +1,8 @@
 // These tests run the real main on a simulated machine.
-import server/scenarios { CommandResult, main_host, read_file, run_command, start_command, wait }
-import ./scene { all_notes, flyer, folders, listing, put, take_release, with_flyer }
+import server/scenarios {
+  CommandResult, check_concurrent, main_host, read_file, run_command, start_command, wait,
+}
+import ./scene { all_notes, code_for, flyer, folders, listing, put, take_release, with_flyer }
 
 with scenarios
 
@@ -70,6 +72,37 @@ test "a job that doesn't fit on the disk has a note, and doesn't hold up the nex
     main_host().edit_disk(disk => disk.free_bytes = 100_000)
     expect run_command("watch {folders} --once").exit_code == 1
     expect listing("ready") == [flyer("r1")] and all_notes().contains("The shop's side failed")
+  })
+}
+
+fn run_answer(code: Str) -> Int { run_command("answer --shop shop {code}").exit_code }
+
+test "the operator says which of two matches is meant, and can change their mind" {
+  with_flyer(() => {
+    put("acme/spring/Brand.otf", "brand")
+    put("acme/spring/old/BRAND.otf", "older")
+    run_once()
+    expect listing("ready").is_empty() and all_notes().contains("Which is it?")
+    (newer, older) = (code_for("spring/Brand.otf"), code_for("spring/old/BRAND.otf"))
+    expect run_answer("nonsense") == 2 and run_answer("abc-1") == 1 and run_answer("{older}0") == 1
+
+    expect run_answer(older) == 0
+    run_once()
+    expect take_release(flyer("r1")).filter(file => file.contains(".otf="))
+      == ["spring/old/BRAND.otf=older"]
+
+    expect run_answer(newer) == 0
+    run_once()
+    expect take_release(flyer("r2-CORRECTION")).has("spring/Brand.otf=brand")
+  })
+}
+
+test "two answers at once are both kept" {
+  with_flyer(() => {
+    for path in ["Brand.otf", "old/Brand.otf", "cover.tif"] { put("acme/spring/{path}", "brand") }
+    run_once()
+    (font, cover) = (code_for("spring/Brand.otf"), code_for("spring/cover.tif"))
+    check_concurrent("answer --shop shop {font}", "answer --shop shop {cover}")
   })
 }
 

@@ -1,6 +1,7 @@
 // The words that the operator reads.
 
 import printf
+import ./answers { Option, Question }
 import ./index { Obstacle }
 import ./jobs { Flaw, Hold }
 import ./revisions { Revision }
@@ -29,14 +30,24 @@ pub fn explain(holds: [Hold]) -> List<Text> {
       :missing => lines.push("- {what} hasn't arrived.")
       :blocked(obstacle) => lines.push("- {what} {explain_obstacle(obstacle)}.")
       :flawed(path, flaw) => lines.push("- {what} isn't ready: {path} {explain_flaw(flaw)}.")
-      :ambiguous(paths) => {
+      :ambiguous(question, paths) => {
         lines.push("- QUESTION: {what} could be any of these. Which is it?")
-        for path in paths { lines.push("    {path}") }
+        for at, path in paths { lines.push("{offer(question, at + 1)}{path}") }
+        lines.push(copy how_to_answer)
       }
     }
   }
 
   lines
+}
+
+const how_to_answer = "  To answer, run: gatekeeper answer --shop FOLDER CODE"
+
+// Returns how the line for one option begins.
+fn offer(question: Question, option: Option) -> Text { "    {answers.code(question, option)}  " }
+
+pub fn offers(note: Str, question: Question, option: Option) -> Bool {
+  note.contains("\n{offer(question, option)}")
 }
 
 fn explain_obstacle(obstacle: Obstacle) -> Text {

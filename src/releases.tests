@@ -3,7 +3,7 @@ import system { FakeDisk }
 with Fs, Disk, FileInfo, FileControl = FakeDisk.new()
 
 fn open_shop() -> Shop {
-  shop = Shop.open("shop")
+  shop = Shop.open_or_create("shop")
   prepare(shop)
   shop
 }

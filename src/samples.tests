@@ -2,9 +2,12 @@
 
 import system { FileKind, FileTime }
 import ./contents
+import ./jobs { Job }
 import ./survey { Scan, Stamp, Survey }
 
 pub const quiet = 30s
+
+pub fn job(key: Str) -> Job { Job { key, subject: "acme/{key}", name: "job" } }
 
 pub fn stamp(size: Int, kind: FileKind = :file, links: Int = 1) -> Stamp {
   date = FileTime.from_seconds(0)

@@ -54,3 +54,10 @@ pub fn take_release(name: Str) -> List<Text> {
     taken
   })
 }
+
+// Returns the code that a note offers for this option.
+pub fn code_for(option: Str) -> Text {
+  line = copy all_notes().lines().first_where(line => line.ends_with("  {option}"))
+    else panic("no note offers it")
+  copy line.trim().cut(' ').0
+}

@@ -5,13 +5,19 @@
 //     private/                 the program's own files
 
 import codec
+import error
 import io
+import json
 import sha256
 import unicode
+import ./answers { Answers, Option, Question }
 
-pub type Shop { pub readonly folder: io.Folder }
+// `answers` are as of the last `load_answers`.
+pub type Shop { pub readonly folder: io.Folder, pub readonly answers: Answers = Answers {} }
 
-pub fn Shop.open(path: Path) -> Shop {
+pub fn Shop.open(path: Path) -> Shop { Shop { folder: io.Folder.open_to_edit(path) } }
+
+pub fn Shop.open_or_create(path: Path) -> Shop {
   folder = io.Folder.open_or_create(path)
   folder.make_folders("private", mode: 0o700)
   Shop { folder }
@@ -57,4 +63,28 @@ pub fn Shop.post_notes(self, notes: Map<Text, Text>) {
       @folder.save("waiting/{name}{note_ending}", text, durable: false)
     }
   }
+}
+
+pub fn Shop.all_notes(self) -> List<Text> {
+  @folder.list_names("waiting").filter_map(name => @note(try name.strip_suffix(note_ending)))
+}
+
+fn decode_answers(saved: [u8]?) -> Answers {
+  json.decode_saved<Answers>(saved else return Answers {}) catch e {
+    fail error.other("private/answers.json is damaged: {e}")
+  }
+}
+
+pub fn Shop.load_answers(edit self) {
+  saved = @read_if_there("private/answers.json")
+  @answers = decode_answers(saved)
+}
+
+// This runs beside the watcher, and perhaps beside another operator's answer.
+pub fn save_answer(shop: Path, question: Question, option: Option) {
+  io.update("{shop}/private/answers.json", saved => {
+    var updated = decode_answers(saved)
+    updated.options[question] = option
+    json.encode(updated).into_bytes()
+  })
 }
