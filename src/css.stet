@@ -1,0 +1,76 @@
+// Finds the addresses in a style sheet: each url(…), and each @import.
+
+import ./needs { Malformed }
+
+const spaces = ascii_set(" \t\r\n")
+
+const word_bytes =
+  ascii_set_where(byte => byte.is_letter() or byte.is_digit() or byte is '-' | '_' | '@')
+
+const hex_digits = ascii_set("0123456789abcdefABCDEF")
+
+pub fn each_address(css: [u8], found: fn([u8]) fails Malformed) {
+  var at: Size = 0, open_blocks = 0
+  var rule = List<u8>()  // The keyword of the at-rule that has begun, such as @import.
+  while at < css.size {
+    byte = css[at]
+    if css[at..].starts_with("/*") {
+      at += 4 + (css[at + 2..].find_bytes("*/") else fail cut_short())
+    } else if byte is '"' | '\'' {
+      at += 1
+      text = read_until(css, edit at, byte)
+      if rule == "@import" { found(text) }
+    } else if word_bytes.has(byte) {
+      word = css[at..css.skip(at, word_bytes)]
+      at += word.size
+      if byte == '@' { rule = word.lower_ascii() }
+      if word.equals_no_case_ascii("url") and css.get(at) == '(' {
+        address = read_url(css, edit at)
+        if rule != "@namespace" { found(address) }  // A namespace only looks like an address.
+      }
+    } else {
+      if byte is ';' | '{' | '}' { rule.clear() }
+      if byte == '{' { open_blocks += 1 }
+      if byte == '}' { open_blocks -= 1 }
+      at += if byte == '\\' { 2 } else { 1 }
+    }
+  }
+
+  if open_blocks > 0 { fail cut_short() }
+}
+
+fn cut_short() -> Malformed { Malformed { reason: "its styles stop partway through" } }
+
+// Reads from an opening parenthesis to the end of the address.
+fn read_url(css: [u8], edit at: Size) -> List<u8> {
+  at = css.skip(at + 1, spaces)
+  quote = css.get(at) else fail cut_short()
+  if quote is not '"' | '\'' { return read_until(css, edit at, ')') }
+  at += 1
+  read_until(css, edit at, quote)
+}
+
+// Reads up to `closer` and past it, and undoes the escapes.
+fn read_until(css: [u8], edit at: Size, closer: u8) -> List<u8> {
+  var text = List<u8>()
+  loop {
+    byte = css.get(at) else fail cut_short()
+    at += 1
+    if byte == closer { return text }
+    if byte == '\\' { read_escape(css, edit at, edit text) } else { text.push(byte) }
+  }
+}
+
+// After a backslash come either up to six hex digits and perhaps a space, or one literal byte.
+fn read_escape(css: [u8], edit at: Size, edit text: List<u8>) {
+  escape = css[at..].first_items(6)
+  digits = escape[..escape.skip(0, hex_digits)]
+  if digits.parse_digits(16) is some(number) {
+    text.extend("{Char.of(u32(number)) else '\u{fffd}'}")
+    at += digits.size
+    if css.get(at) == ' ' { at += 1 }
+  } else {
+    text.push(escape.first() else fail cut_short())
+    at += 1
+  }
+}

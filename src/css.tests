@@ -1,0 +1,38 @@
+fn addresses(css: [u8]) -> List<Text> {
+  var found = List<Text>()
+  each_address(css, address => found.push(address.utf8_lossy()))
+  found
+}
+
+test "imports and urls are found, however they're quoted" {
+  css =
+    `@IMPORT "a.css"; @import url(b.css); @font-face { src: URL( 'c (1).otf' ) format("opentype") }`
+  expect addresses(css) == ["a.css", "b.css", "c (1).otf"]
+  expect addresses(`fill: url(caf\e9 \ x\).svg)`) == ["caf\u{e9} x).svg"]
+}
+
+test "comments, other strings and namespaces aren't addresses" {
+  expect addresses(
+    `@namespace url(http://w3.org); /* url(a) */ p { content: "url(b)"; x: blurl(c) }`
+  ) == []
+}
+
+test "styles that stop partway are refused" {
+  expect addresses(each("p \{ fill: red", "x: url(a.p", "/* a", "@import 'a")) fails Malformed {
+    ..,
+  }
+}
+
+table Piece   | text: Str {
+  url         | "url("
+  import_rule | "@import"
+  quote       | "'"
+  escape      | "\\"
+  digits      | "d800"
+  comment     | "/*"
+  close       | "*/)}"
+}
+
+test "no mix of pieces makes the reader panic" (pieces: List<Piece>) {
+  _ = addresses(pieces.map(piece => piece.text).join("")) catch _ { [] }
+}
