@@ -2,6 +2,7 @@
 
 import codec
 import sha256 { Sha256 }
+import ./artwork
 import ./manifest
 import ./names
 import ./needs { Checksum, Malformed, Need }
@@ -12,11 +13,13 @@ pub data Contents { size: Int, sha256: Checksum, needs: List<Need> = [], malform
 // A file that lists others is held in memory whole, and a stranger chooses its size.
 const max_listing_mib = 256
 
-type Format = manifest
+type Format = manifest | artwork(artwork.Format)
 
 fn format_of(path: Str) -> Format? {
   match names.extension(path) {
     "job" | "list" => :manifest
+    "svg" => :artwork(:svg)
+    "css" => :artwork(:css)
     else => none
   }
 }
@@ -45,5 +48,6 @@ fn Reader.list_needs(self) -> List<Need> {
   if not @fits_in_memory() { fail Malformed { reason: "it's over {max_listing_mib} MiB" } }
   match format {
     :manifest => manifest.parse(@path, @whole)
+    :artwork(kind) => artwork.linked_files(@path, kind, @whole)
   }
 }

@@ -75,6 +75,40 @@ test "a job that doesn't fit on the disk has a note, and doesn't hold up the nex
   })
 }
 
+test "a job waits for the font that its artwork's style sheet names" {
+  with_flyer(() => {
+    put("acme/spring/flyer.job", "artwork poster.svg\nend")
+    put("acme/spring/art/poster.svg", `<svg><style>@import "../../house/style.css";</style></svg>`)
+    put("acme/house/style.css", "@font-face \{ src: url(Brand.otf) }")
+    run_once()
+    expect all_notes()
+      .contains(`The linked file "Brand.otf", listed in house/style.css, hasn't arrived.`)
+
+    put("acme/house/Brand.otf", "brand")
+    run_once()
+    expect take_release(flyer("r1")).map(file => copy file.cut('=').0)
+      == ["house/Brand.otf", "house/style.css", "spring/art/poster.svg", "spring/flyer.job"]
+  })
+}
+
+test "artwork can't name another customer's file, however it's spelled" {
+  address = each(
+    "../../rival/a.png",
+    "%2e%2e/%2e%2e%2frival/a.png",
+    `..\..\rival\a.png`,
+    "&#46;./../rival/a.png",
+    "/here/drop/rival/a.png",
+    "file:///here/drop/rival/a.png",
+  )
+  with_flyer(() => {
+    put("rival/a.png", "secret")
+    put("acme/spring/flyer.job", "artwork poster.svg\nend")
+    put("acme/spring/poster.svg", "<svg><image href='{address}'/></svg>")
+    run_once()
+    expect listing("ready").is_empty() and all_notes().contains("is outside this customer's folder")
+  })
+}
+
 fn run_answer(code: Str) -> Int { run_command("answer --shop shop {code}").exit_code }
 
 test "the operator says which of two matches is meant, and can change their mind" {

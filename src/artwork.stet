@@ -1,0 +1,39 @@
+// Turns the addresses in a piece of artwork into the files that it needs.
+
+import system
+import ./css
+import ./needs { Need }
+import ./svg
+
+pub type Format = svg | css
+
+pub fn linked_files(path: Str, format: Format, contents: [u8]) -> List<Need> {
+  var links = Links { listed_in: path }
+  match format {
+    :svg => svg.each_address(contents, address => links.add(address))
+    :css => css.each_address(contents, address => links.add(address))
+  }
+
+  links.found
+}
+
+// A drawing may use one file thousands of times, and `seen` makes that one need.
+type Links { listed_in: Text, seen: Set<Text> = Set(), found: List<Need> = [] }
+
+fn Links.add(edit self, address: [u8]) {
+  name = file_named_by(address.trim()) else return
+  if @seen.add(name) {
+    needs.add(edit @found, Need { kind: :linked, name, listed_in: @listed_in })
+  }
+}
+
+// Returns none for an address that's in the artwork itself.
+fn file_named_by(address: [u8]) -> Text? {
+  if address.first_items(5).equals_no_case_ascii("data:") { return none }
+  path = address.cut('#').0.cut('?').0
+  if path.is_empty() { return none }
+
+  // Not every design program escapes its names, so "100%.png" is taken as it is.
+  decoded = path.percent_decode() else copy path
+  system.decode_file_name(decoded).replace("\\", "/")
+}
