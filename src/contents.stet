@@ -3,12 +3,19 @@
 import codec
 import sha256 { Sha256 }
 import ./artwork
+import ./doubts { Doubt, Sample }
 import ./manifest
 import ./names
 import ./needs { Checksum, Malformed, Need }
 
 // If the file lists others and can't be understood, `malformed` says why, and `needs` is empty.
-pub data Contents { size: Int, sha256: Checksum, needs: List<Need> = [], malformed: Text? = none }
+pub data Contents {
+  size: Int,
+  sha256: Checksum,
+  needs: List<Need> = [],
+  malformed: Text? = none,
+  doubt: Doubt? = none,
+}
 
 // A file that lists others is held in memory whole, and a stranger chooses its size.
 const max_listing_mib = 256
@@ -24,21 +31,27 @@ fn format_of(path: Str) -> Format? {
   }
 }
 
-pub type Reader { path: Text, format: Format?, hash: Sha256, whole: List<u8> = [] }
+pub type Reader { path: Text, format: Format?, hash: Sha256, sample: Sample, whole: List<u8> = [] }
 
-pub fn Reader.new(path: Str) -> Reader {
-  Reader { path, format: format_of(path), hash: Sha256.new() }
+pub fn Reader.new(path: Str, is_sparse: Bool = false) -> Reader {
+  Reader { path, format: format_of(path), hash: Sha256.new(), sample: Sample.new(is_sparse) }
 }
 
 pub fn Reader.add(edit self, chunk: [u8]) {
   @hash.add(chunk)
+  @sample.add(chunk)
   if @format is not none and @fits_in_memory() { @whole.extend(chunk) }
 }
 
 fn Reader.fits_in_memory(self) -> Bool { @hash.size() <= max_listing_mib << 20 }
 
 pub fn Reader.finish(self) -> Contents {
-  contents = Contents { size: @hash.size(), sha256: codec.hex(@hash.digest()) }
+  contents = Contents {
+    size: @hash.size(),
+    sha256: codec.hex(@hash.digest()),
+    doubt: @sample.doubt(),
+  }
+
   found = @list_needs() catch e { return Contents { ..contents, malformed: e.reason } }
   Contents { ..contents, needs: found }
 }

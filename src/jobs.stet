@@ -2,6 +2,7 @@
 
 import ./answers { Answers, Question, question_about }
 import ./contents { Contents }
+import ./doubts { Doubt }
 import ./index { Index, Obstacle }
 import ./needs { Checksum, Need }
 import ./survey { Entry, Stamp, Survey, Unrest }
@@ -28,6 +29,7 @@ pub type Problem =
   | blocked(Obstacle)
   | ambiguous(question: Question, paths: List<Text>)
   | flawed(path: Text, flaw: Flaw)
+  | in_doubt(question: Question, path: Text, doubt: Doubt)
 
 pub data Hold { need: Need, problem: Problem }
 
@@ -55,10 +57,14 @@ pub fn follow(job: Job, survey: Survey, index: Index, answers: Answers) -> Progr
     }
 
     // Each file is followed once, so files may list each other.
-    if not parts.has(path) {
-      wanted.extend(part.contents.needs)
-      parts[path] = part
+    if parts.has(path) { continue }
+    if open_doubt(job, need, path, part.contents, answers) is some(problem) {
+      holds.push(Hold { need, problem })
+      continue
     }
+
+    wanted.extend(part.contents.needs)
+    parts[path] = part
   }
 
   Progress { parts, holds }
@@ -117,4 +123,12 @@ fn accept(need: Need, entry: Entry) -> Part {
   if need.sha256 is some(given) and contents.sha256 != given { fail Flaw.wrong_checksum }
   if contents.malformed is some(reason) { fail Flaw.malformed(reason) }
   Part { stamp: entry.stamp, contents }
+}
+
+// A doubt is settled by a checksum, by a size of 0, or by the operator's word on these very bytes.
+fn open_doubt(job: Job, need: Need, path: Str, contents: Contents, answers: Answers) -> Problem? {
+  doubt = try contents.doubt
+  if need.sha256 is not none or need.size == 0 { return none }
+  question = question_about([job.subject, path, contents.sha256])
+  if answers.options.get(question) == 1 { none } else { :in_doubt(question, path, doubt) }
 }

@@ -96,6 +96,16 @@ test "an answer picks one match, and only counts for the files that it was about
   expect Folder { ..later, answers: folder.answers }.problems() is [:ambiguous(_, _)]
 }
 
+test "a file in doubt needs a checksum, or a size of 0 if it's empty" {
+  blank = "\u{0}".repeat(3)
+  expect folder_of([("a.job", "font b size=3\nend"), ("b", blank)]).problems()
+    is [:in_doubt(_, "b", :ends_in_zeros)]
+  expect folder_of([("a.job", "font b\nend"), ("b", "")]).problems() is [:in_doubt(_, "b", :empty)]
+
+  vouched = "font b sha256={read_text("b", blank).sha256}\nfont b\nfont c size=0\nend"
+  expect folder_of([("a.job", vouched), ("b", blank), ("c", "")]).problems() == []
+}
+
 table Name | text: Str {
   a        | "a.job"
   b        | "b.list"

@@ -131,6 +131,23 @@ test "the operator says which of two matches is meant, and can change their mind
   })
 }
 
+test "a file that looks unfinished waits for the operator's word on those bytes" {
+  with_flyer(() => {
+    put("acme/spring/Brand.otf", "brand")
+    put("acme/spring/art/cover.tif", "\u{0}".repeat(4))
+    run_once()
+    expect all_notes().contains("looks unfinished: it ends in zeros")
+    expect run_answer(code_for("spring/art/cover.tif")) == 0
+
+    put("acme/spring/art/cover.tif", "\u{0}".repeat(5))
+    run_once()
+    expect listing("ready").is_empty()
+    expect run_answer(code_for("spring/art/cover.tif")) == 0
+    run_once()
+    expect listing("ready") == [flyer("r1")]
+  })
+}
+
 test "two answers at once are both kept" {
   with_flyer(() => {
     for path in ["Brand.otf", "old/Brand.otf", "cover.tif"] { put("acme/spring/{path}", "brand") }

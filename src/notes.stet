@@ -2,6 +2,7 @@
 
 import printf
 import ./answers { Option, Question }
+import ./doubts { Doubt }
 import ./index { Obstacle }
 import ./jobs { Flaw, Hold }
 import ./revisions { Revision }
@@ -35,6 +36,11 @@ pub fn explain(holds: [Hold]) -> List<Text> {
         for at, path in paths { lines.push("{offer(question, at + 1)}{path}") }
         lines.push(copy how_to_answer)
       }
+      :in_doubt(question, path, doubt) => {
+        lines.push("- QUESTION: {what} looks unfinished: {explain_doubt(doubt)}. Use it as it is?")
+        lines.push("{offer(question, 1)}{path}")
+        lines.push(copy how_to_answer)
+      }
     }
   }
 
@@ -48,6 +54,13 @@ fn offer(question: Question, option: Option) -> Text { "    {answers.code(questi
 
 pub fn offers(note: Str, question: Question, option: Option) -> Bool {
   note.contains("\n{offer(question, option)}")
+}
+
+table explain_doubt(doubt: Doubt) -> Str {
+  :empty         => "it's empty"
+  :ends_in_zeros => "it ends in zeros, like a copy that was never filled in"
+  :has_holes     => "parts of it were never written"
+  :cut_short     => "it stops before the end that its format should have"
 }
 
 fn explain_obstacle(obstacle: Obstacle) -> Text {

@@ -1,0 +1,67 @@
+// Spots a copy that has stalled for good, when there's no checksum to show it. A sound file can
+// look like one, as a white CMYK picture ends in zeros, so a doubt is a question for the operator.
+
+pub type Doubt = empty | ends_in_zeros | has_holes | cut_short
+
+const head_size = 4096      // This has room for a font's list of tables.
+const tail_size = 1024      // PDF readers look this far back for the end marker.
+const zero_tail_size = 512  // A disk sector. Formats pad with fewer zeros than this.
+const hole_size = 4096
+
+// What's kept of a file as it's read. `is_sparse` says that it takes up less room on the disk than
+// its size, and `zeros` is the length of the latest run of zeros in such a file.
+pub type Sample {
+  is_sparse: Bool,
+  size: Int = 0,
+  head: List<u8> = [],
+  tail: List<u8> = [],
+  zeros: Int = 0,
+}
+
+pub fn Sample.new(is_sparse: Bool) -> Sample { Sample { is_sparse } }
+
+pub fn Sample.add(edit self, chunk: [u8]) {
+  @size += chunk.size
+  @head.extend(chunk.first_items(head_size - @head.size))
+  @tail.extend(chunk.last_items(tail_size))
+  @tail = copy @tail.last_items(tail_size)
+
+  // A disk that compresses makes most files look sparse, so a hole also has to read as one.
+  if @is_sparse {
+    for byte in chunk {
+      if @zeros == hole_size { break }
+      @zeros = if byte == 0 { @zeros + 1 } else { 0 }
+    }
+  }
+}
+
+pub fn Sample.doubt(self) -> Doubt? {
+  if @size == 0 { return :empty }
+  if @tail.last_items(zero_tail_size).all(byte => byte == 0) { return :ends_in_zeros }
+  if @zeros == hole_size { return :has_holes }
+  if @is_whole() { none } else { :cut_short }
+}
+
+// Returns false if the file begins in a format that has an end, and doesn't reach that end.
+fn Sample.is_whole(self) -> Bool {
+  match @head {
+    ['%', 'P', 'D', 'F', ..] => @tail.contains("%%EOF")
+    [0x89, 'P', 'N', 'G', ..] => @tail.contains("IEND")
+    [0xff, 0xd8, 0xff, ..] => @tail.contains([0xff, 0xd9])  // JPEG
+    ['w', 'O', 'F', 'F' | '2', ..] => @head.be32(8) is some(length) and length <= @size
+    ['O', 'T', 'T', 'O', ..] | [0, 1, 0, 0, ..] => @has_all_font_tables()
+    else => true
+  }
+}
+
+// OpenType and TrueType fonts begin with a list of where their tables are.
+fn Sample.has_all_font_tables(self) -> Bool {
+  count = @head.be16(4) else return false
+  for table in 0..Int(count) {
+    offset = @head.be32(20 + 16 * table) else return false
+    length = @head.be32(24 + 16 * table) else return false
+    if Int(offset) + length > @size { return false }
+  }
+
+  true
+}
