@@ -103,6 +103,10 @@ fn Customer.release(
   revision: Revision,
   receipt: Str,
 ) -> Bool {
+  // Nothing is committed until the copy is whole, and a later look has found the job unchanged.
+  claim before Customer.is_unchanged(_, _, _, _, _) { Customer.copy_parts returned true }
+  claim before releases.commit(_, _, _) { Customer.is_unchanged returned true }
+
   stage = releases.begin(shop, job.name, revision.number)
   stage.save("RELEASE.txt", receipt, durable: false)
   if @copy_parts(folder, progress, stage) and @is_unchanged(folder, shop, job, progress) {

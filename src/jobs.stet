@@ -44,11 +44,82 @@ pub fn Progress.checksums(self) -> Map<Text, Checksum> {
 
 pub fn Job.manifest(self) -> Need { Need { kind: :manifest, name: @key, listed_in: "" } }
 
+// The part is an ordinary file of this customer's with no other name, which has settled, and which
+// could be understood if it lists others.
+spec fn is_sound(path: Str, part: Part, survey: Survey) -> Bool {
+  survey.entries.get(path) is some(entry)
+    and entry.stamp == part.stamp
+    and entry.stamp.kind is :file
+    and entry.stamp.links == 1
+    and entry.state is :settled(contents)
+    and contents == part.contents
+    and contents.malformed is none
+}
+
+spec fn is_as_given(need: Need, contents: Contents) -> Bool {
+  (need.size is none or need.size == contents.size)
+    and (need.sha256 is none or need.sha256 == contents.sha256)
+}
+
+// The path is the only match for the need's name, or else the one that the operator picked.
+spec fn is_meant(
+  path: Text,
+  job: Job,
+  need: Need,
+  survey: Survey,
+  index: Index,
+  answers: Answers,
+) -> Bool {
+  index.look_up(need) is :matches(paths)
+    and if paths.size == 1 {
+      paths[0] == path
+    } else {
+      answers.options.get(which_of(job, paths, survey)) is some(option)
+        and paths.get(option - 1) == path
+    }
+}
+
+spec fn is_met(
+  need: Need,
+  parts: Map<Text, Part>,
+  job: Job,
+  survey: Survey,
+  index: Index,
+  answers: Answers,
+) -> Bool {
+  any path, part in parts {
+    is_meant(path, job, need, survey, index, answers) and is_as_given(need, part.contents)
+  }
+}
+
 // Follows a job's manifest to everything that it needs, through any number of files in between.
 pub fn follow(job: Job, survey: Survey, index: Index, answers: Answers) -> Progress {
+  claim every path, part in result.parts { is_sound(path, part, survey) }
+
+  // A complete job has its manifest, and all that any of its parts lists.
+  claim if result.is_complete() {
+    is_met(job.manifest(), result.parts, job, survey, index, answers)
+  }
+
+  claim if result.is_complete() {
+    every _, part in result.parts {
+      every need in part.contents.needs { is_met(need, result.parts, job, survey, index, answers) }
+    }
+  }
+
   var parts = Map<Text, Part>(), holds = List<Hold>()
   var wanted: List<Need> = [job.manifest()], done: Size = 0
   while done < wanted.size {
+    invariant done <= wanted.size and wanted.has(job.manifest())
+    invariant every path, part in parts { is_sound(path, part, survey) }
+    invariant every _, part in parts {
+      every need in part.contents.needs { wanted.has(need) }
+    }
+
+    invariant if holds.is_empty() {
+      every at in 0..done { is_met(wanted[at], parts, job, survey, index, answers) }
+    }
+
     need = copy wanted[done]
     done += 1
     (path, part) = supply(job, need, survey, index, answers) catch problem {
@@ -71,6 +142,12 @@ pub fn follow(job: Job, survey: Survey, index: Index, answers: Answers) -> Progr
 }
 
 fn supply(job: Job, need: Need, survey: Survey, index: Index, answers: Answers) -> (Text, Part) {
+  claim if succeeds {
+    is_sound(result.0, result.1, survey) and is_as_given(need, result.1.contents)
+  }
+
+  claim if succeeds { is_meant(result.0, job, need, survey, index, answers) }
+
   path = match index.look_up(need) {
     :blocked(obstacle) => fail Problem.blocked(obstacle)
     :matches(paths) => choose(job, paths, survey, answers)
@@ -108,6 +185,11 @@ fn which_of(job: Job, paths: [Text], survey: Survey) -> Question {
 }
 
 fn accept(need: Need, entry: Entry) -> Part {
+  // A good file is never turned away.
+  claim if entry.stamp.is_plain_file() and entry.state is :settled(contents) {
+    succeeds == (is_as_given(need, contents) and contents.malformed is none)
+  }
+
   if entry.stamp.kind is :link { fail Flaw.symbolic_link }
   if entry.stamp.kind is not :file { fail Flaw.not_a_file }
   if entry.stamp.links != 1 { fail Flaw.hard_link }

@@ -9,6 +9,9 @@ import ./releases
 import ./shop { Shop }
 import ./watcher
 
+// This is the only rename that puts anything in ready/.
+claim never uses io.Folder.rename_new except [releases.record_and_rename]
+
 // Releases each print job once its manifest, fonts and artwork are all there and have stopped
 // changing.
 data Gatekeeper { command: Command }

@@ -40,7 +40,14 @@ pub fn begin(shop: Shop, name: Str, number: Number) -> io.Folder {
 }
 
 // Releases the revision that has been built and synced in the folder from `begin`.
-pub fn commit(shop: Shop, name: Str, revision: Revision) {
+pub fn commit(shop: Shop, name: Str, revision: Revision) { record_and_rename(shop, name, revision) }
+
+fn record_and_rename(shop: Shop, name: Str, revision: Revision) {
+  // A revision is on record before it can be seen in ready/.
+  claim before io.Folder.rename_new(_, _, _, _, _) {
+    io.Folder.save(path: record_path(name), durable: true) returned _
+  }
+
   shop.folder.save(record_path(name), json.encode(revision))
   shop.folder.make_folders("ready")
   folder_name = revisions.folder_name(name, revision.number)
@@ -58,11 +65,16 @@ pub fn staged(shop: Shop) -> List<(Text, Number)> {
 
 // Finishes or throws away whatever the job has in staging.
 pub fn recover(shop: Shop, name: Str) {
+  // It only releases a revision that was on record already.
+  claim before record_and_rename(_, _, revision) {
+    last latest(_, name) returned some(saved) and saved.number == revision.number
+  }
+
   for (staged_name, number) in staged(shop) {
     if staged_name != name { continue }
     if latest(shop, name) is some(committed) and committed.number == number {
       // This saves the record again, since the first save may not have reached the disk.
-      commit(shop, name, committed)
+      record_and_rename(shop, name, committed)
     } else {
       shop.folder.remove_tree(stage_path(name, number))
     }
