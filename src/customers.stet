@@ -4,11 +4,13 @@ import io
 import ./drop
 import ./index { Index }
 import ./jobs { Job, Progress }
+import ./names
 import ./notes
 import ./releases
 import ./revisions { Revision }
 import ./shop { Shop, name_for }
 import ./survey { Survey }
+import ./unclaimed
 
 // A failed release may have filled the disk, so it isn't tried again at every look.
 const retry_delay = 1m
@@ -55,6 +57,21 @@ fn Customer.look_at_jobs(edit self, drop_folder: io.Folder, shop: Shop) {
     job = Job { key, subject, name: name_for(subject) }
     if @attend_or_defer(folder, shop, job) is some(note) { @notes[job.name] = note }
   }
+
+  for top_folder in unclaimed.folders(@survey, @index.manifests()) {
+    subject = "{@name}/{names.join(top_folder, "")}"
+    name = name_for(subject)
+    if not @is_warming_up() {
+      @notes[name] = notes.waiting(subject, [notes.no_manifest])
+    } else if shop.note(name) is some(earlier_note) {
+      @notes[name] = earlier_note
+    }
+  }
+}
+
+// After a restart every file has to go quiet again, and the notes needn't all change to say so.
+fn Customer.is_warming_up(self) -> Bool {
+  @warm_at is some(warm_at) and @survey.scanned_at < warm_at
 }
 
 // Keeps one job's failure from holding up the others.
@@ -74,9 +91,7 @@ fn Customer.attend_or_defer(edit self, folder: io.Folder, shop: Shop, job: Job) 
 fn Customer.attend(edit self, folder: io.Folder, shop: Shop, job: Job) -> Text? {
   latest = releases.latest(shop, job.name)
   progress = @follow(folder, shop, job)
-
-  // After a restart every file has to go quiet again, and the notes needn't all say so.
-  if @warm_at is some(warm_at) and @survey.scanned_at < warm_at {
+  if @is_warming_up() {
     earlier_note = shop.note(job.name)
     if earlier_note is not none or latest is not none { return earlier_note }
   }

@@ -157,6 +157,24 @@ test "two answers at once are both kept" {
   })
 }
 
+test "files that are ahead of their manifest have a note, unless a job uses their folder" {
+  with_flyer(() => {
+    put("acme/spring/flyer.job", "font ../Fonts/Brand.otf\nend")
+    for path in ["Fonts/Brand.otf", "Fonts/Spare.otf", "autumn/a.tif", ".DS_Store"] {
+      put("acme/{path}", "x")
+    }
+
+    run_once()
+    expect listing("waiting").size == 1
+    expect all_notes()
+      .starts_with("WAITING: acme/autumn/\n\n- Files have arrived here, but no manifest")
+
+    put("acme/autumn/card.job", "artwork a.tif\nend")
+    run_once()
+    expect all_notes() == "" and listing("ready").size == 2
+  })
+}
+
 test "a manifest that's still arriving, or in the wrong place, has a note too" {
   with_flyer(() => {
     for path in ["acme/card.job.part", "lost.job", "new.tmp/a.job", "readme.txt"] { put(path, "") }

@@ -88,6 +88,10 @@ fn explain_flaw(flaw: Flaw) -> Text {
 }
 
 pub const changed_while_copied = "- It changed while it was being copied, and has to settle again."
+
+pub const no_manifest =
+  "- Files have arrived here, but no manifest has. Its name has to end in .job."
+
 pub const outside_any_customer = "- A manifest has to be inside a customer's folder. Move it there."
 pub const not_a_customer = "- A customer's folder can't be a link, or have a temporary name."
 

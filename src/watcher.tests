@@ -36,11 +36,12 @@ test "a job is found by polling if the system can't watch" {
 test "a restart leaves the notes as they were, and gives a released job none" {
   with_flyer(() => {
     put("acme/spring/Brand.otf", "brand")
-    put("acme/card.job", "font Gone.otf\nend")
+    put("acme/card/card.job", "font Gone.otf\nend")
+    put("acme/early/a.tif", "x")
     first = start_command("watch {folders}")
     wait(1m)
     notes = all_notes()
-    expect is_released() and notes.contains("hasn't arrived")
+    expect is_released() and notes.contains("hasn't arrived") and notes.contains("no manifest")
 
     first.signal(:term)
     wait(1s)
