@@ -21,3 +21,27 @@
    already taken it away.
 6. Every waiting job has a note that says what's holding it up.
 7. Nothing in the drop folder is ever changed or removed.
+
+## Other rules
+- A job is known by its customer and its manifest's path, ignoring case. Moving or renaming the
+  manifest, or a folder above it, makes a new job, which is released as revision 1.
+- The manifest is part of the revision, so editing even a comment in it makes a correction.
+- A released job whose files change or go, while its manifest stays, gets a note that warns against
+  printing it. Removing the manifest ends the job, but its record is kept.
+- Temporary names end in .part, .partial, .filepart, .crdownload, .download or .tmp, or are rsync's
+  .NAME.XXXXXX. One holds up any job that needs the final name, even if that file is there too. A
+  folder can have one as well.
+- Hidden manifests, and hidden folders and __MACOSX, are passed over unless a path names them.
+- An absolute path or a web address, in a manifest or in artwork, holds its job up. An SVG's
+  hyperlinks don't.
+- A name in artwork is a path, and isn't searched for in subfolders.
+- A folder that can't be read holds up each name that could be in it.
+- Files with no manifest get one note for each folder directly in the customer's, unless a job uses
+  a file there, or the customer has a manifest outside any folder.
+- An answer lapses when any of the files that it was about changes, or another match arrives. Until
+  then, the operator can change it by answering again.
+- A list, SVG or style sheet that can't be understood holds its job up, and no answer overrides that.
+  So does one that's over 256 MiB or names over 100,000 files, since it's read into memory.
+- A release that fails on the shop's side is tried again after a minute. Nothing in ready/ is ever
+  replaced, and a damaged record holds its job up.
+- After a start, every file waits out the quiet time again, and meanwhile the notes stay as they were.
