@@ -74,9 +74,9 @@ Remove the wrong file, or run `./gatekeeper answer --shop shop CODE` with one of
 - A complete job has its manifest and everything that its parts list, at any depth, each with any
   size and checksum that was given.
 - Each of those is the only match for its name, or the one that the operator picked.
-- Each is an ordinary file with one name, so never a link, and its size, dates and inode were the
-  same for the whole quiet time.
-- A job is a new revision exactly when its files' names or checksums differ from the last one's.
+- Each is an ordinary file with one name, so never a link, and no scan showed it changing for the
+  whole quiet time.
+- A set of names and checksums is a new revision exactly when it differs from the last one.
 - A revision is only committed after its copy and the second look both report no change, and is
   on record before it's renamed into `ready/`.
 
@@ -84,5 +84,6 @@ Remove the wrong file, or run `./gatekeeper answer --shop shop CODE` with one of
 
 **Only tested:** scanning and hashing, reading manifests and artwork, finding a name's matches and
 keeping names inside the customer's folder, spotting unfinished files, that the copy and the second
-look notice every change, the notes, and that each revision is released exactly once. That last is
-tried against simulated kills, power cuts and disk failures, and against real kills.
+look notice a change, the notes, comparing the right files with the right record, and that each
+revision is released exactly once. That last is tried against simulated kills, power cuts and disk
+failures, and against real kills.

@@ -86,12 +86,27 @@ pub fn Survey.next_quiet_after(self, time: MonotonicTime) -> MonotonicTime? {
 pub fn Survey.settle(edit self, path: Str, take contents: Contents) {
   require @is_quiet(path)
 
+  // It shortens no file's wait.
+  claim every other, entry in @entries {
+    (old @entries).get(other) is some(before)
+      and before.stamp == entry.stamp
+      and before.still_since == entry.still_since
+  }
+
   edit entry = @entries.get(path) else panic("a quiet file has an entry")
   entry.state = :settled(contents)
 }
 
 // Starts a file's wait again, for a reason that its stamp doesn't show.
 pub fn Survey.disturb(edit self, path: Str, take unrest: Unrest, now: MonotonicTime) {
+  claim every other, entry in @entries {
+    if other == path {
+      entry.state is :unsettled(_) and entry.still_since == now
+    } else {
+      (old @entries).get(other) == some(entry)
+    }
+  }
+
   if edit @entries.get(path) is some(entry) {
     entry = Entry { stamp: entry.stamp, still_since: now, state: :unsettled(unrest) }
   }
