@@ -61,6 +61,18 @@ test "a file that's swapped for a link after the scan isn't read" {
   }
 }
 
+test "a file that's written to while it's being read doesn't count as read" {
+  put("acme/b", "draft")
+  customer = io.Folder.open_to_read("drop/acme")
+  stamp = copy scan(customer).files["b"]
+  _ = tasks.sleep(quiet)
+  writer = io.open_to_write("drop/acme/b")
+  expect read_unchanged(customer, "b", stamp, _ => writer.write_at(0, "final")) fails io.Error {
+    reason: :changed,
+    ..,
+  }
+}
+
 test "a stalled copy waits while it's open, and for the quiet time after that" {
   put("acme/b", "x")
   writer = io.open_to_write("drop/acme/b")

@@ -1,3 +1,4 @@
+import system { FileTime }
 import ./samples { job, quiet, read_text, scan_at, stamp }
 
 type Folder { survey: Survey, index: Index, answers: Answers = Answers {} }
@@ -21,6 +22,18 @@ fn Folder.ask(self, paths: [Text]) -> Problem {
 }
 
 fn Folder.problems(self) -> List<Problem> { @follow().holds.map(hold => hold.problem) }
+
+// Returns the folder with the first option picked, for each question that's open.
+fn Folder.answered(self) -> Folder {
+  var folder = copy self
+  for problem in @problems() {
+    if problem is :ambiguous(question, _) | :in_doubt(question, _, _) {
+      folder.answers.options[question] = 1
+    }
+  }
+
+  folder
+}
 
 const abc_checksum = "ba7816bf8f01cfea414140de5dae2223b00361a396177a9cb410ff61f20015ad"
 
@@ -94,6 +107,29 @@ test "an answer picks one match, and only counts for the files that it was about
 
   later = each(folder_of(files + [("new/b", "3")]), folder_of([files[0], ("b", "11"), files[2]]))
   expect Folder { ..later, answers: folder.answers }.problems() is [:ambiguous(_, _)]
+}
+
+test "an answer lapses when either match is corrected, even with the same size and date" {
+  paths: List<Text> = ["b", "old/b"]
+  manifest: List<(Text, Text)> = [("a.job", "font b\nend")]
+  before = folder_of(manifest, paths.map(path => (path, stamp(1))))
+  later = FileTime.from_seconds(0, 1)
+  corrected =
+    each(stamp(2), Stamp { ..stamp(1), modified: later }, Stamp { ..stamp(1), changed: later })
+  at = each(0, 1)
+  after = folder_of(manifest, [(paths[at], corrected), (paths[1 - at], stamp(1))])
+  expect before.answered().problems() == [:flawed("b", :unsettled(:changing))]
+  expect Folder { ..after, answers: before.answered().answers }.problems() is [:ambiguous(_, _)]
+}
+
+test "an answer is for one job of one customer, though another's files look just the same" {
+  twins = folder_of([("a.job", "font b\nend"), ("b", "1"), ("old/b", "2")])
+  doubtful = folder_of([("a.job", "font b\nend"), ("b", "")])
+  folder = each(twins, doubtful).answered()
+  expect folder.follow().is_complete()
+
+  rivals = Job { ..job("a.job"), subject: "rival/a.job" }
+  expect not follow(rivals, folder.survey, folder.index, folder.answers).is_complete()
 }
 
 test "a file in doubt needs a checksum, or a size of 0 if it's empty" {

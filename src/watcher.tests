@@ -51,6 +51,18 @@ test "a restart leaves the notes as they were, and gives a released job none" {
   })
 }
 
+test "a new job has a note at once, even just after a start or from a new customer" {
+  with_flyer(() => {
+    _ = start_command("watch {folders}")
+    wait(1s)
+    expect all_notes().contains("spring/flyer.job hasn't been quiet for long enough")
+
+    wait(1m)
+    put("newcomer/card.job", "font Brand.otf\nend")
+    expect becomes_true(12s, () => all_notes().contains("WAITING: newcomer/card.job"))
+  })
+}
+
 test "it outlasts a drop folder that goes away, and the removal of ready/ and waiting/" {
   with_flyer(() => {
     process = start_command("watch {folders}")
