@@ -35,7 +35,8 @@
 - An absolute path or a web address, in a manifest or in artwork, holds its job up. An SVG's
   hyperlinks don't.
 - A name in artwork is a path, and isn't searched for in subfolders.
-- A folder that can't be read holds up each name that could be in it.
+- A folder that can't be read holds up each name that could be in it. Unless it's hidden, it also
+  gets a note of its own, since a manifest could be in it.
 - Files with no manifest get one note for each folder directly in the customer's, unless a job uses
   a file there, or the customer has a manifest outside any folder.
 - An answer lapses when any of the files that it was about changes, or another match arrives. Until

@@ -67,6 +67,13 @@ fn Customer.look_at_jobs(edit self, drop_folder: io.Folder, shop: Shop) {
       @notes[name] = earlier_note
     }
   }
+
+  // A job may be waiting in there, with a manifest that can't be seen.
+  for path in @index.unreadable_folders {
+    if names.is_hidden(path) { continue }
+    subject = "{@name}/{path}/"
+    @notes[name_for(subject)] = notes.waiting(subject, [notes.unreadable_folder])
+  }
 }
 
 // After a restart every file has to go quiet again, and the notes needn't all change to say so.

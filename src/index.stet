@@ -9,7 +9,11 @@ import ./survey { Scan }
 // files of one name together, and among those, the ones below one folder.
 data Row { key: Text, path: Text }
 
-pub type Index { rows: List<Row>, symbolic_links: Map<Text, Text>, unreadable_folders: List<Text> }
+pub type Index {
+  rows: List<Row>,
+  symbolic_links: Map<Text, Text>,
+  pub readonly unreadable_folders: List<Text>,
+}
 
 // Why the files that match a name can't be told.
 pub type Obstacle =

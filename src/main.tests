@@ -1,8 +1,11 @@
 // These tests run the real main on a simulated machine.
+import file_details
 import server/scenarios {
   CommandResult, check_concurrent, main_host, read_file, run_command, start_command, wait,
 }
-import ./scene { all_notes, code_for, flyer, folders, listing, put, take_release, with_flyer }
+import ./scene {
+  all_notes, code_for, flyer, folders, listing, on_machine, put, take_release, with_flyer,
+}
 
 with scenarios
 
@@ -183,6 +186,22 @@ test "a manifest that's still arriving, or in the wrong place, has a note too" {
     expect all_notes().contains("The manifest is still arriving as card.job.part.")
     expect all_notes().contains("WAITING: lost.job\n\n- A manifest has to be inside a customer's")
     expect all_notes().contains("WAITING: new.tmp\n\n- A customer's folder can't be a link, or")
+  })
+}
+
+test "a job in a folder that can't be read has a note, until it can be" {
+  is_whole_customer = each(true, false)
+  folder: Path = if is_whole_customer { "drop/acme" } else { "drop/acme/spring" }
+  subject = if is_whole_customer { "acme" } else { "acme/spring/" }
+  with_flyer(() => {
+    put("acme/spring/Brand.otf", "brand")
+    on_machine(() => file_details.chmod(folder, 0))
+    run_once()
+    expect all_notes().starts_with("WAITING: {subject}\n\n- This folder can't be read")
+
+    on_machine(() => file_details.chmod(folder, 0o755))
+    run_once()
+    expect listing("ready") == [flyer("r1")] and all_notes() == ""
   })
 }
 

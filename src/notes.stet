@@ -95,6 +95,8 @@ pub const no_manifest =
 pub const outside_any_customer = "- A manifest has to be inside a customer's folder. Move it there."
 pub const not_a_customer = "- A customer's folder can't be a link, or have a temporary name."
 
+pub const unreadable_folder = "- This folder can't be read, so any job in it is held up."
+
 pub fn unreadable_customer(reason: Str) -> Text {
   "- This folder can't be read ({reason}), so all of its jobs are held up."
 }
