@@ -92,6 +92,26 @@ spec fn is_met(
   }
 }
 
+// The need is for the job's manifest, or else one of the first `count` parts lists it.
+spec fn is_asked_for(need: Need, job: Job, parts: Map<Text, Part>, count: Int) -> Bool {
+  need == job.manifest()
+    or any at, part in parts.entry_list() { at < count and part.value.contents.needs.has(need) }
+}
+
+// The file doesn't look unfinished, or else the customer or the operator has vouched for its bytes.
+spec fn is_beyond_doubt(
+  path: Str,
+  contents: Contents,
+  job: Job,
+  need: Need,
+  answers: Answers,
+) -> Bool {
+  contents.doubt is none
+    or need.sha256 == contents.sha256
+    or (need.size == 0 and contents.size == 0)
+    or answers.options.get(whether_to_use(job, path, contents)) == 1
+}
+
 // Follows a job's manifest to everything that it needs, through any number of files in between.
 pub fn follow(job: Job, survey: Survey, index: Index, answers: Answers) -> Progress {
   claim every path, part in result.parts { is_sound(path, part, survey) }
@@ -107,6 +127,16 @@ pub fn follow(job: Job, survey: Survey, index: Index, answers: Answers) -> Progr
     }
   }
 
+  // A job has only what its manifest leads to, with no doubt left open. Each part is asked for by
+  // an earlier one, so files that only list each other don't count.
+  claim every at, part in result.parts.entry_list() {
+    any need: Need {
+      is_asked_for(need, job, result.parts, at)
+        and is_meant(part.key, job, need, survey, index, answers)
+        and is_beyond_doubt(part.key, part.value.contents, job, need, answers)
+    }
+  }
+
   var parts = Map<Text, Part>(), holds = List<Hold>()
   var wanted: List<Need> = [job.manifest()], done: Size = 0
   while done < wanted.size {
@@ -118,6 +148,15 @@ pub fn follow(job: Job, survey: Survey, index: Index, answers: Answers) -> Progr
 
     invariant if holds.is_empty() {
       every at in 0..done { is_met(wanted[at], parts, job, survey, index, answers) }
+    }
+
+    invariant every need in wanted { is_asked_for(need, job, parts, parts.size) }
+    invariant every at, part in parts.entry_list() {
+      any need: Need {
+        is_asked_for(need, job, parts, at)
+          and is_meant(part.key, job, need, survey, index, answers)
+          and is_beyond_doubt(part.key, part.value.contents, job, need, answers)
+      }
     }
 
     need = copy wanted[done]
@@ -209,8 +248,16 @@ fn accept(need: Need, entry: Entry) -> Part {
 
 // A doubt is settled by a checksum, by a size of 0, or by the operator's word on these very bytes.
 fn open_doubt(job: Job, need: Need, path: Str, contents: Contents, answers: Answers) -> Problem? {
+  claim if is_as_given(need, contents) {
+    (result is none) == is_beyond_doubt(path, contents, job, need, answers)
+  }
+
   doubt = try contents.doubt
   if need.sha256 is not none or need.size == 0 { return none }
-  question = question_about([job.subject, path, contents.sha256])
+  question = whether_to_use(job, path, contents)
   if answers.options.get(question) == 1 { none } else { :in_doubt(question, path, doubt) }
+}
+
+fn whether_to_use(job: Job, path: Str, contents: Contents) -> Question {
+  question_about([job.subject, path, contents.sha256])
 }
