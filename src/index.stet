@@ -5,14 +5,28 @@ import ./names
 import ./needs { Need }
 import ./survey { Scan }
 
-// `key` is the key of the file's name, a slash, and then the key of its path. So sorting puts the
-// files of one name together, and among those, the ones below one folder.
-data Row { key: Text, path: Text }
+// `key` is the key of the file's path, and `name` is the last name in that key. Sorting by `name`
+// and then `key` puts the files of one name together, and among those, the ones below one folder.
+data Row { name: Text, key: Text, path: Text }
+
+fn Row.is_before(self, name: Str, key: Str) -> Bool {
+  @name < name or (@name == name and @key < key)
+}
 
 pub type Index {
   rows: List<Row>,
   symbolic_links: Map<Text, Text>,
   pub readonly unreadable_folders: List<Text>,
+}
+  claim every row in @rows {
+    row.key == names.key(row.path) and row.name == names.last_name(row.key)
+  }
+  claim every i in 0..@rows.size {
+    every j in 0..i { not @rows[i].is_before(@rows[j].name, @rows[j].key) }
+  }
+
+pub spec fn Index.has(self, path: Str) -> Bool {
+  any row in @rows { row.path == path }
 }
 
 // Why the files that match a name can't be told.
@@ -29,20 +43,43 @@ pub fn Index.empty() -> Index {
 }
 
 pub fn Index.new(scan: Scan) -> Index {
+  claim every path, _ in scan.files { result.has(path) }
+  claim every row in result.rows { scan.files.has(row.path) }
+
   var rows = List<Row>(), symbolic_links = Map<Text, Text>()
   for path, stamp in scan.files {
     key = names.key(path)
-    rows.push(Row { key: "{names.last_name(key)}/{key}", path })
+    rows.push(Row { name: names.last_name(key), key, path })
     if stamp.kind is :link { symbolic_links[key] = copy path }
   }
 
-  rows.sort_by(row => (row.key[..], row.path[..]))
+  rows.sort_by(row => (row.name[..], row.key[..], row.path[..]))
   Index { rows, symbolic_links, unreadable_folders: scan.unreadable_folders }
 }
 
 // A bare name in a manifest or a list may be anywhere below that file's folder. It isn't looked for
 // further up, where another job's logo.svg could stand in for one that hasn't arrived yet.
+pub spec fn could_mean(need: Need, path: Str) -> Bool {
+  folder = names.folder_of(need.listed_in)
+  if need.kind is :manifest { return names.key(path) == need.name }
+  if need.kind is not :linked and not need.name.has('/') {
+    return is_named_below(path, folder, need.name)
+  }
+
+  names.resolve(folder, need.name) is some(target) and names.key(path) == names.key(target)
+}
+
 pub fn Index.look_up(self, need: Need) -> Lookup {
+  // The matches are all of the files that the name could mean, and no others.
+  claim if result is :matches(paths) {
+    every path: Text { paths.has(path) == (@has(path) and could_mean(need, path)) }
+  }
+
+  // None of them is still arriving under a temporary name.
+  claim if result is :matches(paths) {
+    every path in paths { not names.is_temporary(path) }
+  }
+
   folder = names.folder_of(need.listed_in)
   found = match need.kind {
     :manifest => @find_at(need.name)  // Its name is a key already.
@@ -61,7 +98,23 @@ pub fn Index.look_up(self, need: Need) -> Lookup {
   found
 }
 
+spec fn is_named_below(path: Str, folder: Str, name: Str) -> Bool {
+  names.last_name(names.key(path)) == names.key(name)
+    and names.is_below(names.key(path), names.key(folder))
+    and not names.is_hidden(names.folder_of(path))
+}
+
 fn Index.search(self, folder: Str, name: Str) -> Lookup {
+  claim if result is :matches(paths) {
+    every row in @rows {
+      if is_named_below(row.path, folder, name) { paths.has(row.path) }
+    }
+  }
+
+  claim if result is :matches(paths) {
+    every path in paths { @has(path) and is_named_below(path, folder, name) }
+  }
+
   folder_key = names.key(folder)
   for unreadable in @unreadable_folders {
     if names.is_below(names.key(unreadable), folder_key) and not names.is_hidden(unreadable) {
@@ -69,10 +122,33 @@ fn Index.search(self, folder: Str, name: Str) -> Lookup {
     }
   }
 
-  prefix = "{names.key(name)}/{names.join(folder_key, "")}"
+  (name_key, prefix) = (names.key(name), names.join(folder_key, ""))
+  prove every row in @rows {
+    names.is_below(row.key, folder_key) == row.key.starts_with(prefix)
+  }
+
+  prove every row in @rows {
+    if row.key.starts_with(prefix) { not (row.key < prefix) }
+  } by {
+    prefixed_keys_are_adjacent(prefix, row.key, row.key)
+  }
+
   var paths = List<Text>()
-  for row in @rows_from(prefix) {
-    if not row.key.starts_with(prefix) { break }
+  rows = @rows_from(name_key, prefix)
+  for at, row in rows {
+    invariant every i in 0..at {
+      if not names.is_hidden(names.folder_of(rows[i].path)) { paths.has(rows[i].path) }
+    }
+
+    prove every i in at..rows.size {
+      if rows[i].name == name_key and rows[i].key.starts_with(prefix) {
+        row.name == name_key and row.key.starts_with(prefix)
+      }
+    } by {
+      prefixed_keys_are_adjacent(prefix, row.key, rows[i].key)
+    }
+
+    if row.name != name_key or not row.key.starts_with(prefix) { break }
     if not names.is_hidden(names.folder_of(row.path)) { paths.push(row.path) }
   }
 
@@ -80,6 +156,18 @@ fn Index.search(self, folder: Str, name: Str) -> Lookup {
 }
 
 fn Index.find_at(self, key: Str) -> Lookup {
+  claim if result is :matches(paths) {
+    every row in @rows {
+      if row.key == key { paths.has(row.path) }
+    }
+  }
+
+  claim if result is :matches(paths) {
+    every path in paths {
+      any row in @rows { row.key == key and row.path == path }
+    }
+  }
+
   for unreadable in @unreadable_folders {
     if names.is_below(key, names.key(unreadable)) {
       return :blocked(:unreadable_folder(unreadable))
@@ -92,17 +180,24 @@ fn Index.find_at(self, key: Str) -> Lookup {
     above.truncate(names.folder_of(above).size)
   }
 
-  row_key = "{names.last_name(key)}/{key}"
   var paths = List<Text>()
-  for row in @rows_from(row_key) {
-    if row.key != row_key { break }
+  for row in @rows_from(names.last_name(key), key) {
+    if row.key != key { break }
     paths.push(row.path)
   }
 
   :matches(paths)
 }
 
-fn Index.rows_from(self, key: Str) -> [Row] { @rows[@rows.partition_point(row => row.key < key)..] }
+fn Index.rows_from(self, name: Str, key: Str) -> [Row] {
+  claim every row in @rows { row.is_before(name, key) or result.has(row) }
+  claim every row in result { @rows.has(row) and not row.is_before(name, key) }
+  claim every i in 0..result.size {
+    every j in 0..i { not result[i].is_before(result[j].name, result[j].key) }
+  }
+
+  @rows[@rows.partition_point(row => row.is_before(name, key))..]
+}
 
 // Returns the key of each manifest's path, including those that still have a temporary name.
 pub fn Index.manifests(self) -> List<Text> {
@@ -112,4 +207,12 @@ pub fn Index.manifests(self) -> List<Text> {
   }
 
   keys.keys()
+}
+
+// In sorted order, the keys that start with a prefix come together, straight after that prefix.
+proof fn prefixed_keys_are_adjacent(prefix: [u8], earlier: [u8], later: [u8]) {
+  claim if later.starts_with(prefix) { not later.less(prefix) }
+  claim if later.starts_with(prefix) and not earlier.less(prefix) and not later.less(earlier) {
+    earlier.starts_with(prefix)
+  }
 }
