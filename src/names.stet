@@ -18,23 +18,70 @@ pub fn is_below(path: Str, folder: Str) -> Bool {
   folder.is_empty() or path.strip_prefix(folder) is some(rest) and rest.starts_with("/")
 }
 
+spec fn names_in(path: [u8]) -> [[u8]] {
+  if path.size == 0 { [] } else { path.parts('/') }
+}
+
+// How many folders further down one step of a path goes.
+spec fn descent(step: [u8]) -> Int {
+  if step == ".." { -1 } else if step == "" or step == "." { 0 } else { 1 }
+}
+
+// The path begins at the customer's folder, and each of its steps goes down.
+spec fn is_inside(path: [u8]) -> Bool {
+  every step in names_in(path) { descent(step) == 1 }
+}
+
+// From this many folders below the customer's, the steps go above it at some point.
+spec fn climbs_out(depth: Int, steps: [[u8]]) -> Bool {
+  step = steps.first() else return false
+  depth + descent(step) < 0 or climbs_out(depth + descent(step), steps[1..])
+}
+
 // Returns the path that `name` leads to from `folder`, or none if it leaves the customer's folder
 // at any point. An absolute path does, and so does one that begins like `C:/` or `https://`.
 pub fn resolve(folder: Str, name: Str) -> Text? {
+  claim if is_inside(folder) and result is some(path) { is_inside(path) }
+  claim if is_inside(folder) {
+    (result is none)
+      == (name.starts_with("/")
+        or name.cut('/').0.ends_with(":")
+        or climbs_out(names_in(folder).size, name.parts('/')))
+  }
+
   if name.starts_with("/") or name.cut('/').0.ends_with(":") { return none }
 
   var path = copy folder
   for step in name.split('/') {
+    invariant if is_inside(folder) { is_inside(path) }
+    invariant if is_inside(folder) {
+      climbs_out(names_in(folder).size, name.parts('/'))
+        == climbs_out(names_in(path).size, _rest.remaining())
+    }
+
     if step == ".." {
       if path.is_empty() { return none }
+      proof going_up(path)
       path.truncate(folder_of(path).size)
     } else if step != "" and step != "." {
+      proof parts_join(path, '/', step)
       if not path.is_empty() { path.push('/') }
       path.add(step)
     }
   }
 
   path
+}
+
+proof fn going_up(path: Str) {
+  claim if is_inside(path) and path.size > 0 {
+    names_in(path) == names_in(folder_of(path)) + [last_name(path).bytes]
+  }
+
+  parts_join(folder_of(path), '/', last_name(path))
+  prove if path.has('/') {
+    path.bytes == folder_of(path).bytes + ['/'] + last_name(path).bytes
+  }
 }
 
 const temporary_endings: List<Text> = [
