@@ -39,8 +39,19 @@ pub fn Customer.next_look_after(self, time: MonotonicTime) -> MonotonicTime? {
   @survey.next_quiet_after(time)
 }
 
+// The folder was opened as the one that has this customer's name, directly in the drop folder.
+spec fn is_own(folder: io.Folder, customer: Str, drop_folder: io.Folder) -> Bool {
+  any io.Folder.subfolder(parent, name) returned opened {
+    identical(parent, drop_folder) and name == customer and identical(opened, folder)
+  }
+}
+
 // Releases each job that's complete, and writes a note for each of the others.
 pub fn Customer.look(edit self, drop_folder: io.Folder, shop: Shop) {
+  // Files are only listed and read through the customer's own folder, which no path can leave.
+  claim before drop.scan(folder) { is_own(folder, old @name, drop_folder) }
+  claim before drop.read_unchanged(folder, _, _, _) { is_own(folder, old @name, drop_folder) }
+
   @notes.clear()
   @look_at_jobs(drop_folder, shop) catch e {
     @notes[name_for(@name)] = notes.waiting(@name, [notes.unreadable_customer("{e.reason}")])
@@ -96,6 +107,23 @@ fn Customer.attend_or_defer(edit self, folder: io.Folder, shop: Shop, job: Job) 
 
 // Releases the job if it's a complete new revision. Returns its note, if it's waiting.
 fn Customer.attend(edit self, folder: io.Folder, shop: Shop, job: Job) -> Text? {
+  // Only a complete job is released, and the record is of its parts.
+  claim before Customer.release(_, from, _, released, progress, revision, _) {
+    identical(from, folder)
+      and released == job
+      and progress.is_complete()
+      and progress.has_checksums(revision.files)
+  }
+
+  // It takes the number after the one on record, and differs from that revision.
+  claim before Customer.release(_, _, _, _, _, revision, _) {
+    last releases.latest(_, job.name) returned recorded
+      and revision.number == (recorded?.number else 0) + 1
+      and (recorded is none or recorded is some(previous) and previous.files != revision.files)
+  }
+
+  claim Customer.release.calls.size <= 1
+
   latest = releases.latest(shop, job.name)
   progress = @follow(folder, shop, job)
   if @is_warming_up() {
@@ -129,6 +157,22 @@ fn Customer.release(
   claim before Customer.is_unchanged(_, _, _, _, _) { Customer.copy_parts returned true }
   claim before releases.commit(_, _, _) { Customer.is_unchanged returned true }
 
+  // What's committed is this revision, and its own stage has had these parts copied to it.
+  claim before releases.begin(_, name, number) { name == job.name and number == revision.number }
+  claim before releases.commit(_, name, committed) { name == job.name and committed == revision }
+
+  claim before Customer.copy_parts(_, from, copied, target) {
+    identical(from, folder)
+      and identical(copied, progress)
+      and any releases.begin returned stage { identical(target, stage) }
+  }
+
+  claim before Customer.is_unchanged(_, from, _, checked, copied) {
+    identical(from, folder) and checked == job and identical(copied, progress)
+  }
+
+  claim if succeeds { result == (releases.commit returned _) }
+
   stage = releases.begin(shop, job.name, revision.number)
   stage.save("RELEASE.txt", receipt, durable: false)
   if @copy_parts(folder, progress, stage) and @is_unchanged(folder, shop, job, progress) {
@@ -142,6 +186,24 @@ fn Customer.release(
 
 // Fills the stage and syncs it. Returns false if a part isn't as it was when it was examined.
 fn Customer.copy_parts(edit self, folder: io.Folder, progress: Progress, stage: io.Folder) -> Bool {
+  // It copies the job's parts from the customer's folder, and nothing else.
+  claim before drop.copy_part(from, path, part, target) {
+    identical(from, folder)
+      and progress.parts.get(path) == part
+      and any io.Folder.subfolder(parent, below) returned files {
+        identical(parent, stage) and below == "files" and identical(files, target)
+      }
+  }
+
+  // The stage is synced once every part has been copied.
+  claim before io.Folder.sync_tree(synced, below) {
+    identical(synced, stage)
+      and below == ""
+      and every path, _ in progress.parts { drop.copy_part(path: path) returned true }
+  }
+
+  claim if succeeds and result { io.Folder.sync_tree returned _ }
+
   stage.make_folders("files", durable: false)
   target = stage.subfolder("files")
   for path, part in progress.parts {
@@ -164,8 +226,29 @@ fn Customer.is_unchanged(
   job: Job,
   copied: Progress,
 ) -> Bool {
+  // It looks for a writer on each part, and then follows the job through all that a new scan of the
+  // customer's folder found.
+  claim before drop.check_for_writer(from, _, _) { identical(from, folder) }
+  claim before jobs.follow(followed, survey, index, _) {
+    followed == job
+      and last drop.scan returned scan
+      and (every path, _ in scan.files { index.has(path) })
+      and (every path, entry in survey.entries { scan.files.get(path) == entry.stamp })
+      and every path, _ in copied.parts { drop.check_for_writer(path: path) returned _ }
+  }
+
+  claim if succeeds {
+    last jobs.follow returned progress and result == (progress == copied)
+  }
+
   @rescan(folder)
-  for path, _ in copied.parts { drop.check_for_writer(folder, path, edit @survey) }
+  for path, _ in copied.parts {
+    invariant last drop.scan returned scan
+      and every other, entry in @survey.entries { scan.files.get(other) == entry.stamp }
+
+    drop.check_for_writer(folder, path, edit @survey)
+  }
+
   jobs.follow(job, @survey, @index, shop.answers) == copied
 }
 

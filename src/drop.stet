@@ -99,6 +99,10 @@ fn examine(customer: io.Folder, path: Str, edit survey: Survey) {
 // Starts the wait again for a file that some program has open for writing, or that can't be
 // reached.
 pub fn check_for_writer(customer: io.Folder, path: Str, edit survey: Survey) {
+  claim every other, entry in survey.entries {
+    (old survey).entries.get(other)?.stamp == entry.stamp
+  }
+
   is_open = is_being_written(customer, path) catch e {
     return survey.disturb(path, unrest_after(e), Clock.monotonic())
   }
@@ -141,6 +145,11 @@ pub fn copy_part(customer: io.Folder, path: Str, part: Part, target: io.Folder) 
 // Passes on a file's bytes. It fails with `changed` unless the file that it has open has this
 // stamp, both before and after, so nothing that was swapped in since the scan is ever read.
 fn read_unchanged(customer: io.Folder, path: Str, stamp: Stamp, use: fn([u8]) fails io.Error) {
+  claim before io.Folder.open(from, opened) { identical(from, customer) and opened == path }
+  claim before io.File.read_with(_, _, _, _) {
+    last file_details.metadata_of returned metadata and stamp_of(metadata) == stamp
+  }
+
   file = customer.open(path)
   if stamp_of(file_details.metadata_of(file)) != stamp { fail file.error(:changed) }
   file.read_with(use)

@@ -38,7 +38,15 @@ pub data Progress { parts: Map<Text, Part>, holds: List<Hold> }
 
 pub fn Progress.is_complete(self) -> Bool { @holds.is_empty() }
 
+// `files` has each part's checksum, and nothing else.
+pub spec fn Progress.has_checksums(self, files: Map<Text, Checksum>) -> Bool {
+  (every path, part in @parts { files.get(path) == part.contents.sha256 })
+    and every path, _ in files { @parts.has(path) }
+}
+
 pub fn Progress.checksums(self) -> Map<Text, Checksum> {
+  claim @has_checksums(result)
+
   Map.of_pairs(@parts.map((path, part) => (copy path, copy part.contents.sha256)))
 }
 
@@ -62,6 +70,7 @@ spec fn is_as_given(need: Need, contents: Contents) -> Bool {
 }
 
 // The path is the only match for the need's name, or else the one that the operator picked.
+// `Index.look_up` claims that its matches are all the files that the name could mean.
 spec fn is_meant(
   path: Text,
   job: Job,

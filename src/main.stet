@@ -3,6 +3,8 @@
 import cli
 import io
 import ./answers
+import ./customers
+import ./drop
 import ./gate { Gate, Timing }
 import ./notes
 import ./releases
@@ -11,6 +13,14 @@ import ./watcher
 
 // This is the only rename that puts anything in ready/.
 claim never uses io.Folder.rename_new except [releases.record_and_rename]
+
+// Each step of a release is only reached through the function whose claims say when it's taken.
+claim never uses releases.record_and_rename except [releases.commit, releases.recover]
+claim never uses releases.commit except [customers.Customer.release]
+claim never uses releases.begin except [customers.Customer.release]
+claim never uses drop.copy_part except [customers.Customer.copy_parts]
+claim never uses customers.Customer.release except [customers.Customer.attend]
+claim never uses drop.read_unchanged except [customers.Customer.look]
 
 // Releases each print job once its manifest, fonts and artwork are all there and have stopped
 // changing.
