@@ -6,6 +6,7 @@ import ./index { Index }
 import ./jobs { Job, Progress }
 import ./names
 import ./notes
+import ./once
 import ./releases
 import ./revisions { Revision }
 import ./shop { Shop, name_for }
@@ -118,7 +119,7 @@ fn Customer.attend(edit self, folder: io.Folder, shop: Shop, job: Job) -> Text? 
   // It takes the number after the one on record, and differs from that revision.
   claim before Customer.release(_, _, _, _, _, revision, _) {
     last releases.latest(_, job.name) returned recorded
-      and revision.number == (recorded?.number else 0) + 1
+      and once.may_begin(revision.number, recorded?.number else 0)
       and (recorded is none or recorded is some(previous) and previous.files != revision.files)
   }
 
@@ -169,6 +170,11 @@ fn Customer.release(
 
   claim before Customer.is_unchanged(_, from, _, checked, copied) {
     identical(from, folder) and checked == job and identical(copied, progress)
+  }
+
+  claim before releases.commit(_, _, _) {
+    releases.begin.calls.size == 1
+      and after releases.begin returned _ { releases.recover never called }
   }
 
   claim if succeeds { result == (releases.commit returned _) }

@@ -16,6 +16,8 @@ claim never uses io.Folder.rename_new except [releases.record_and_rename]
 
 // Each step of a release is only reached through the function whose claims say when it's taken.
 claim never uses releases.record_and_rename except [releases.commit, releases.recover]
+claim never uses io.Folder.remove_tree except [releases.discard]
+claim never uses releases.discard except [releases.recover]
 claim never uses releases.commit except [customers.Customer.release]
 claim never uses releases.begin except [customers.Customer.release]
 claim never uses drop.copy_part except [customers.Customer.copy_parts]
@@ -54,6 +56,9 @@ WatchOptions is cli.Cli {
 AnswerOptions is cli.Cli { shop as "--shop FOLDER" }
 
 fn watch(options: WatchOptions) -> u8 {
+  // It has the shop to itself before it touches a record or a stage.
+  claim before Gate.look(_) { Shop.lock returned _ }
+
   (drop_path, shop_path) = (options.drop.path(), options.shop.path())
   _ = io.Folder.open_to_read(drop_path)  // A mistyped name is reported before anything is made.
   if io.is_within(shop_path, drop_path) or io.is_within(drop_path, shop_path) {

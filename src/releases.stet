@@ -6,10 +6,13 @@
 //
 // So whatever a crash leaves in staging is either committed, and has yet to be renamed, or not, and
 // is thrown away. Nothing depends on what's in ready/, which the operator empties.
+//
+// The claims here say when each step is taken, and once.stet proves that this is enough.
 
 import error
 import io
 import json
+import ./once
 import ./revisions { Number, Revision }
 import ./shop { Shop }
 
@@ -17,6 +20,7 @@ const staging = "private/staging"
 const records = "private/released"
 
 fn stage_path(name: Str, number: Number) -> Text { "{staging}/{name}.{number}" }
+fn ready_path(name: Str, number: Number) -> Text { "ready/{revisions.folder_name(name, number)}" }
 fn record_path(name: Str) -> Text { "{records}/{name}.json" }
 
 pub fn prepare(shop: Shop) {
@@ -26,6 +30,15 @@ pub fn prepare(shop: Shop) {
 // Returns the job's last committed revision. A damaged record is a failure, since taking it for a
 // missing one would release the job again.
 pub fn latest(shop: Shop, name: Str) -> Revision? {
+  claim if succeeds and result is none { Shop.read_if_there(_, record_path(name)) returned none }
+
+  // A record reads back as it was saved, or the same files would seem to be a new revision.
+  claim every revision: Revision {
+    if last Shop.read_if_there returned some(saved) and json.spells(saved, revision) {
+      succeeds and result == revision
+    }
+  }
+
   saved = try shop.read_if_there(record_path(name))
   json.decode_saved<Revision>(saved) catch e {
     fail error.other("{shop.folder.name_of(record_path(name))} is damaged: {e}")
@@ -34,13 +47,29 @@ pub fn latest(shop: Shop, name: Str) -> Revision? {
 
 // Returns an empty folder to build a revision in, once the job has nothing else in staging.
 pub fn begin(shop: Shop, name: Str, number: Number) -> io.Folder {
+  claim before io.Folder.make_folders(_, path, _, durable) {
+    path == "ready"
+      or (path == stage_path(name, number) and durable and recover(_, name) returned _)
+  }
+
+  claim if succeeds {
+    any io.Folder.subfolder(_, path) returned stage {
+      path == stage_path(name, number) and identical(stage, result)
+    }
+  }
+
   recover(shop, name)
   shop.folder.make_folders(stage_path(name, number))
   shop.folder.subfolder(stage_path(name, number))
 }
 
 // Releases the revision that has been built and synced in the folder from `begin`.
-pub fn commit(shop: Shop, name: Str, revision: Revision) { record_and_rename(shop, name, revision) }
+pub fn commit(shop: Shop, name: Str, revision: Revision) {
+  claim before record_and_rename(_, job, recorded) { job == name and recorded == revision }
+  claim if succeeds { record_and_rename returned _ }
+
+  record_and_rename(shop, name, revision)
+}
 
 fn record_and_rename(shop: Shop, name: Str, revision: Revision) {
   // A revision is on record before it can be seen in ready/.
@@ -48,11 +77,20 @@ fn record_and_rename(shop: Shop, name: Str, revision: Revision) {
     io.Folder.save(path: record_path(name), durable: true) returned _
   }
 
+  // What's saved reads back as this revision, and what's renamed is its own stage.
+  claim before io.Folder.save(_, _, saved, _, _) { json.spells(saved, revision) }
+  claim before io.Folder.rename_new(_, from, to, durable, _) {
+    from == stage_path(name, revision.number)
+      and to == ready_path(name, revision.number)
+      and durable
+  }
+
+  claim if succeeds { io.Folder.rename_new returned _ }
+
   shop.folder.save(record_path(name), json.encode(revision))
   shop.folder.make_folders("ready")
-  folder_name = revisions.folder_name(name, revision.number)
-  shop.folder.rename_new(stage_path(name, revision.number), "ready/{folder_name}")
-  Log.line("released {folder_name}")
+  shop.folder.rename_new(stage_path(name, revision.number), ready_path(name, revision.number))
+  Log.line("released {revisions.folder_name(name, revision.number)}")
 }
 
 // Returns the name and the number of each revision in staging.
@@ -66,8 +104,27 @@ pub fn staged(shop: Shop) -> List<(Text, Number)> {
 // Finishes or throws away whatever the job has in staging.
 pub fn recover(shop: Shop, name: Str) {
   // It only releases a revision that was on record already.
-  claim before record_and_rename(_, _, revision) {
-    last latest(_, name) returned some(saved) and saved.number == revision.number
+  claim before record_and_rename(_, job, revision) {
+    job == name
+      and last latest(_, name) returned some(saved)
+      and saved == revision
+      and once.may_finish(revision.number, saved.number)
+  }
+
+  // It never throws that one away.
+  claim before discard(_, job, number) {
+    job == name
+      and last latest(_, name) returned saved
+      and once.may_discard(number, saved?.number else 0)
+  }
+
+  // It leaves nothing of the job's in staging.
+  claim if succeeds {
+    last staged returned stages and every stage in stages {
+      stage.0 != name
+        or discard(number: stage.1) returned _
+        or any record_and_rename(_, _, revision) returned _ { revision.number == stage.1 }
+    }
   }
 
   for (staged_name, number) in staged(shop) {
@@ -76,7 +133,14 @@ pub fn recover(shop: Shop, name: Str) {
       // This saves the record again, since the first save may not have reached the disk.
       record_and_rename(shop, name, committed)
     } else {
-      shop.folder.remove_tree(stage_path(name, number))
+      discard(shop, name, number)
     }
   }
+}
+
+fn discard(shop: Shop, name: Str, number: Number) {
+  claim before io.Folder.remove_tree(_, path, _) { path == stage_path(name, number) }
+  claim if succeeds { io.Folder.remove_tree returned _ }
+
+  shop.folder.remove_tree(stage_path(name, number))
 }

@@ -41,6 +41,10 @@ pub fn name_for(subject: Str) -> Text {
 const note_ending = ".note.txt"
 
 pub fn Shop.read_if_there(self, path: Str) -> List<u8>? {
+  claim if succeeds and result is none {
+    io.Folder.read(_, path) failed io.Error { reason: :missing, .. }
+  }
+
   @folder.read(path) catch io.Error { reason: :missing, .. } { none }
 }
 
