@@ -53,22 +53,61 @@ pub fn Customer.look(edit self, drop_folder: io.Folder, shop: Shop) {
   claim before drop.scan(folder) { is_own(folder, old @name, drop_folder) }
   claim before drop.read_unchanged(folder, _, _, _) { is_own(folder, old @name, drop_folder) }
 
+  // If it can't get to the jobs, the customer has a note in their place.
+  claim Customer.look_at_jobs returned _ or @notes.has(name_for(@name))
+
   @notes.clear()
   @look_at_jobs(drop_folder, shop) catch e {
     @notes[name_for(@name)] = notes.waiting(@name, [notes.unreadable_customer("{e.reason}")])
   }
 }
 
+fn job_of(customer: Str, key: Str) -> Job {
+  subject = "{customer}/{key}"
+  Job { key, subject, name: name_for(subject) }
+}
+
+spec fn is_noted_or_released(job: Job, posted: Map<Text, Text>) -> Bool {
+  posted.has(job.name) or Customer.attend(job: job) returned none
+}
+
 fn Customer.look_at_jobs(edit self, drop_folder: io.Folder, shop: Shop) {
+  claim @name == old @name
+
+  // Each manifest that a scan found has a note, unless `attend` says that it has been released.
+  claim if succeeds {
+    any drop.scan returned scan {
+      every path, _ in scan.files {
+        if index.is_manifest(path) { is_noted_or_released(job_of(@name, names.key(path)), @notes) }
+      }
+    }
+  }
+
   now = Clock.monotonic()
   @setbacks.retain((_, setback) => now < setback.retry_at)
   folder = drop_folder.subfolder(@name)
   @rescan(folder)
-  for key in @index.manifests() {
-    subject = "{@name}/{key}"
-    job = Job { key, subject, name: name_for(subject) }
+  @attend_to_all(folder, shop, @index.manifests())
+  @note_other_folders(shop)
+}
+
+fn Customer.attend_to_all(edit self, folder: io.Folder, shop: Shop, keys: [Text]) {
+  claim @name == old @name
+  claim every key in keys { is_noted_or_released(job_of(@name, key), @notes) }
+
+  for at, key in keys {
+    invariant @name == old @name
+    invariant every i in 0..at { is_noted_or_released(job_of(@name, keys[i]), @notes) }
+
+    job = job_of(@name, key)
     if @attend_or_defer(folder, shop, job) is some(note) { @notes[job.name] = note }
   }
+}
+
+// Writes a note for each folder where a job may be waiting with no manifest in sight.
+fn Customer.note_other_folders(edit self, shop: Shop) {
+  claim @name == old @name
+  claim every name, _ in old @notes { @notes.has(name) }
 
   for top_folder in unclaimed.folders(@survey, @index.manifests()) {
     subject = "{@name}/{names.join(top_folder, "")}"
@@ -80,7 +119,6 @@ fn Customer.look_at_jobs(edit self, drop_folder: io.Folder, shop: Shop) {
     }
   }
 
-  // A job may be waiting in there, with a manifest that can't be seen.
   for path in @index.unreadable_folders {
     if names.is_hidden(path) { continue }
     subject = "{@name}/{path}/"
@@ -95,6 +133,9 @@ fn Customer.is_warming_up(self) -> Bool {
 
 // Keeps one job's failure from holding up the others.
 fn Customer.attend_or_defer(edit self, folder: io.Folder, shop: Shop, job: Job) -> Text? {
+  claim @name == old @name and identical(@notes, old @notes)
+  claim if result is none { Customer.attend(job: job) returned none }
+
   if @setbacks.get(job.name) is some(setback) { return notes.setback(job.subject, setback.reason) }
   @attend(folder, shop, job) catch e {
     Log.line("can't release {job.name}: {e}")
@@ -124,6 +165,17 @@ fn Customer.attend(edit self, folder: io.Folder, shop: Shop, job: Job) -> Text? 
   }
 
   claim Customer.release.calls.size <= 1
+
+  // A job only goes without a note if it has just been released, or is on record as it stands now.
+  // While warming up, any revision on record will do.
+  claim if succeeds and result is none {
+    releases.commit(_, job.name) returned _
+      or last releases.latest(_, job.name) returned some(released)
+        and (@is_warming_up()
+          or last jobs.follow returned progress
+            and progress.is_complete()
+            and progress.has_checksums(released.files))
+  }
 
   latest = releases.latest(shop, job.name)
   progress = @follow(folder, shop, job)

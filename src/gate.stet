@@ -43,12 +43,35 @@ pub fn Gate.time_to_next_look(self) -> Duration {
 }
 
 pub fn Gate.look(edit self) {
+  // Each customer's folder is looked at if it's due, and all of that customer's notes are posted.
+  claim if succeeds {
+    any io.Folder.list returned entries {
+      any Shop.post_notes(_, posted) returned _ {
+        every entry in entries {
+          if is_customer(entry) {
+            Gate.look_if_due(name: entry.name) returned _
+              and has_notes_of(entry.name, @customers, posted)
+          }
+        }
+      }
+    }
+  }
+
   @shop.load_answers()
   var posted = @recover(), present = Set<Text>()
 
   // The folder is opened afresh, since a share may have been mounted again.
   drop_folder = io.Folder.open_to_read(@drop)
-  for entry in drop_folder.list() {
+  entries = drop_folder.list()
+  for at, entry in entries {
+    invariant every i in 0..at {
+      if is_customer(entries[i]) {
+        present.has(entries[i].name) and Gate.look_if_due(name: entries[i].name) returned _
+      }
+    }
+
+    invariant every name in present { has_notes_of(name, @customers, posted) }
+
     if names.is_hidden(entry.name) or entry.name == "lost+found" { continue }
     if entry.stat.kind is :folder and not names.is_temporary(entry.name) {
       present.add(entry.name)
@@ -61,10 +84,30 @@ pub fn Gate.look(edit self) {
 
   @customers.retain((name, _) => present.has(name))
   @due.retain((name, _) => present.has(name))
+  prove every name in present { has_notes_of(name, @customers, posted) }
+  prove every entry in entries {
+    if is_customer(entry) { has_notes_of(entry.name, @customers, posted) }
+  }
+
   @shop.post_notes(posted)
 }
 
+spec fn is_customer(entry: io.Entry) -> Bool {
+  entry.stat.kind is :folder
+    and not names.is_hidden(entry.name)
+    and not names.is_temporary(entry.name)
+    and entry.name != "lost+found"
+}
+
+spec fn has_notes_of(name: Text, customers: Map<Text, Customer>, posted: Map<Text, Text>) -> Bool {
+  customers.get(name) is some(customer) and every job, _ in customer.notes { posted.has(job) }
+}
+
 fn Gate.look_if_due(edit self, drop_folder: io.Folder, name: Str) {
+  claim every other: Text {
+    other == name or identical(@customers.get(other), (old @customers).get(other))
+  }
+
   now = Clock.monotonic()
   if @due.get(name) is some(due) and now < due { return }
   edit customer = @customers.get_or_insert_by(name, () => Customer.new(name, @timing.quiet))

@@ -199,10 +199,22 @@ fn Index.rows_from(self, name: Str, key: Str) -> [Row] {
   @rows[@rows.partition_point(row => row.is_before(name, key))..]
 }
 
+pub spec fn is_manifest(path: Str) -> Bool {
+  names.key(path).ends_with(".job") and not names.is_hidden(path)
+}
+
 // Returns the key of each manifest's path, including those that still have a temporary name.
 pub fn Index.manifests(self) -> List<Text> {
+  claim every path: Text {
+    if @has(path) and is_manifest(path) { result.has(names.key(path)) }
+  }
+
   var keys = Set<Text>()
-  for row in @rows {
+  for at, row in @rows {
+    invariant every i in 0..at {
+      if is_manifest(@rows[i].path) { keys.has(@rows[i].key) }
+    }
+
     if row.key.ends_with(".job") and not names.is_hidden(row.path) { keys.add(names.key(row.path)) }
   }
 

@@ -40,6 +40,8 @@ pub fn name_for(subject: Str) -> Text {
 
 const note_ending = ".note.txt"
 
+fn note_path(name: Str) -> Text { "waiting/{name}{note_ending}" }
+
 pub fn Shop.read_if_there(self, path: Str) -> List<u8>? {
   claim if succeeds and result is none {
     io.Folder.read(_, path) failed io.Error { reason: :missing, .. }
@@ -49,12 +51,22 @@ pub fn Shop.read_if_there(self, path: Str) -> List<u8>? {
 }
 
 pub fn Shop.note(self, name: Str) -> Text? {
-  @read_if_there("waiting/{name}{note_ending}").map(bytes => bytes.utf8_lossy())
+  @read_if_there(note_path(name)).map(bytes => bytes.utf8_lossy())
 }
 
 // Makes these the only notes. One that's still right is left alone, so its date says how long the
 // job has been like that. Notes can be written again, so they aren't synced.
 pub fn Shop.post_notes(self, notes: Map<Text, Text>) {
+  claim if succeeds {
+    every name, text in notes {
+      Shop.note(_, name) returned some(text) or io.Folder.save(_, note_path(name), text) returned _
+    }
+  }
+
+  claim before io.Folder.remove(_, path, _) {
+    every name, _ in notes { path != note_path(name) }
+  }
+
   @folder.make_folders("waiting", durable: false)
   for file_name in @folder.list_names("waiting") {
     if file_name.strip_suffix(note_ending) is some(name) and not notes.has(name) {
@@ -63,9 +75,7 @@ pub fn Shop.post_notes(self, notes: Map<Text, Text>) {
   }
 
   for name, text in notes {
-    if @note(name) != text {
-      @folder.save("waiting/{name}{note_ending}", text, durable: false)
-    }
+    if @note(name) != text { @folder.save(note_path(name), text, durable: false) }
   }
 }
 
