@@ -17,6 +17,11 @@ test "comments, other strings and namespaces aren't addresses" {
   ) == []
 }
 
+test "a namespace or an import ends at its semicolon" {
+  expect addresses(`@namespace url(a); p { fill: url(b) } @import "c"; p { content: "d"; x: url }`)
+    == ["b", "c"]
+}
+
 test "styles that stop partway are refused" {
   expect addresses(each("p \{ fill: red", "x: url(a.p", "/* a", "@import 'a")) fails Malformed {
     ..,

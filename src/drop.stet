@@ -27,6 +27,19 @@ fn stamp_of(metadata: unix.Metadata) -> Stamp {
 
 // Lists everything below a customer's folder. It only fails if that folder itself can't be read.
 pub fn scan(customer: io.Folder) -> Scan {
+  // A folder that it fails to list is reported, unless it has gone.
+  claim if succeeds {
+    every scan_folder(_, path, _) failed e {
+      e.reason is :missing or result.unreadable_folders.has(path)
+    }
+  }
+
+  // The scan's end is timed after its last listing, so a slow scan doesn't shorten a wait.
+  claim if succeeds {
+    last Clock.monotonic returned result.ended
+      and after scan_folder returned _ { Clock.monotonic called }
+  }
+
   began = Clock.monotonic()
   var files = Map<Text, Stamp>(), unreadable_folders = List<Text>()
   var folders = scan_folder(customer, "", edit files)

@@ -34,6 +34,41 @@ test "a job is complete once its files have been quiet" {
   expect look(edit survey) == []
 }
 
+test "lists that name each other are each read once" {
+  var survey = first_look()
+  put("acme/a.job", "file b.list\nend")
+  put("acme/b.list", "file a.job\nend")
+  _ = look(edit survey)
+  expect look(edit survey) == []
+}
+
+test "a file waits again if it's rewritten under its old date, or its folder is swapped" {
+  put("acme/fonts/b", "old")
+  put("spare/b", "new")
+  var survey = first_look()
+  expect look(edit survey) == []
+
+  if each(true, false) {
+    io.open_to_write("drop/acme/fonts/b").write_at(0, "new")
+    date = survey.entries["fonts/b"].stamp.modified
+    file_details.set_times("drop/acme/fonts/b", date, date)
+  } else {
+    io.remove_tree("drop/acme/fonts")
+    io.rename("drop/spare", "drop/acme/fonts")
+  }
+
+  expect look(edit survey) == [:flawed("fonts/b", :unsettled(:changing))]
+}
+
+test "a file waits again if it can't be checked for a writer" {
+  put("acme/sub/b", "x")
+  var survey = first_look()
+  expect look(edit survey) == []
+  file_details.chmod("drop/acme/sub", 0)
+  check_for_writer(io.Folder.open_to_read("drop/acme"), "sub/b", edit survey)
+  expect survey.entries["sub/b"].state is :unsettled(:unreadable(_))
+}
+
 test "links to another customer's files lead nowhere" {
   put("rival/b", "secret")
   var survey = first_look()
@@ -46,6 +81,7 @@ test "links to another customer's files lead nowhere" {
   io.remove("drop/acme/b")
   file_details.make_hard_link("drop/rival/b", "drop/acme/b")
   for _ in 0..2 { expect look(edit survey) == [:flawed("b", :hard_link)] }
+  expect survey.entries["b"].state is :unsettled(_)  // It was never read.
 }
 
 test "a file that's swapped for a link after the scan isn't read" {

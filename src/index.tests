@@ -39,6 +39,11 @@ test "a folder that can't be read may hold a second match" {
   expect look_up(scan, "./a.tif") == :matches(["spring/a.tif"])
 }
 
+test "a trash folder that can't be read doesn't hold up a bare name" {
+  scan = Scan { ..scan_of(["spring/a.tif"]), unreadable_folders: ["spring/.trash"] }
+  expect look_up(scan, "a.tif") == :matches(["spring/a.tif"])
+}
+
 test "a path doesn't go through a link" {
   scan = scan_at(Clock.monotonic(), [("spring/art", stamp(1, :link))])
   expect look_up(scan, "art/new/a.tif") == :blocked(:link("spring/art"))

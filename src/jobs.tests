@@ -132,6 +132,14 @@ test "an answer is for one job of one customer, though another's files look just
   expect not follow(rivals, folder.survey, folder.index, folder.answers).is_complete()
 }
 
+test "the operator's word on a file doesn't cover other bytes of the same size" {
+  manifest: List<(Text, Text)> = [("a.job", "font b\nend")]
+  vouched = folder_of(manifest + [("b", "%PDF one")]).answered()
+  expect vouched.follow().is_complete()
+  expect Folder { ..folder_of(manifest + [("b", "%PDF two")]), answers: vouched.answers }.problems()
+    is [:in_doubt(_, "b", :cut_short)]
+}
+
 test "a file in doubt needs a checksum, or a size of 0 if it's empty" {
   blank = "\u{0}".repeat(3)
   expect folder_of([("a.job", "font b size=3\nend"), ("b", blank)]).problems()

@@ -2,6 +2,7 @@
 import file_details
 import server/scenarios {
   CommandResult, check_concurrent, main_host, read_file, run_command, start_command, wait,
+  write_file,
 }
 import ./scene {
   all_notes, code_for, flyer, folders, listing, on_machine, put, take_release, with_flyer,
@@ -78,6 +79,22 @@ test "a job that doesn't fit on the disk has a note, and doesn't hold up the nex
   })
 }
 
+test "a release that's stuck in staging has a note and is finished, even if its job has gone" {
+  with_flyer(() => {
+    put("acme/spring/Brand.otf", "brand")
+    write_file("shop/ready/{flyer("r1")}/in-the-way", "")
+    expect run_command("watch {folders} --once").exit_code == 1
+
+    on_machine(() => io.remove_tree("drop/acme"))
+    expect run_command("watch {folders} --once").exit_code == 1
+    expect all_notes().contains("The shop's side failed")
+
+    on_machine(() => io.Folder.open_to_edit("shop/ready").remove_tree(flyer("r1")))
+    run_once()
+    expect take_release(flyer("r1")).has("spring/Brand.otf=brand") and all_notes() == ""
+  })
+}
+
 test "a job waits for the font that its artwork's style sheet names" {
   with_flyer(() => {
     put("acme/spring/flyer.job", "artwork poster.svg\nend")
@@ -151,6 +168,17 @@ test "a file that looks unfinished waits for the operator's word on those bytes"
   })
 }
 
+test "damaged answers are reported, and aren't written over" {
+  with_flyer(() => {
+    for path in ["Brand.otf", "old/Brand.otf"] { put("acme/spring/{path}", "brand") }
+    run_once()
+    write_file("shop/private/answers.json", "damaged")
+    expect run_answer(code_for("spring/Brand.otf")) == 1
+    expect run_command("watch {folders} --once").stderr.contains("answers.json is damaged")
+    expect read_file("shop/private/answers.json") == "damaged"
+  })
+}
+
 test "two answers at once are both kept" {
   with_flyer(() => {
     for path in ["Brand.otf", "old/Brand.otf", "cover.tif"] { put("acme/spring/{path}", "brand") }
@@ -186,6 +214,21 @@ test "a manifest that's still arriving, or in the wrong place, has a note too" {
     expect all_notes().contains("The manifest is still arriving as card.job.part.")
     expect all_notes().contains("WAITING: lost.job\n\n- A manifest has to be inside a customer's")
     expect all_notes().contains("WAITING: new.tmp\n\n- A customer's folder can't be a link, or")
+  })
+}
+
+test "a link to a customer's folder isn't a second customer, and nor is the system's clutter" {
+  with_flyer(() => {
+    put("acme/spring/Brand.otf", "brand")
+    for path in [".trash/a.job", "lost+found/a.job", "acme/.trash/a.job"] { put(path, "") }
+    on_machine(() => {
+      file_details.chmod("drop/acme/.trash", 0)
+      file_details.make_symlink("acme", "drop/rival")
+    })
+
+    run_once()
+    expect listing("ready") == [flyer("r1")] and listing("waiting").size == 1
+    expect all_notes().starts_with("WAITING: rival\n\n- A customer's folder can't be a link")
   })
 }
 

@@ -34,6 +34,9 @@ test "each mistake is explained" {
   expect reason("font a size={"9".repeat(30)}\nend") == "line 1: a size is a number of bytes"
   expect reason("font a size=1 size=1\nend") == "line 1: the size is given twice"
   expect reason("font a sha256=abc\nend") == "line 1: a checksum has 64 hex digits"
+  expect reason("font a sha256={"g".repeat(64)}\nend") == "line 1: a checksum has 64 hex digits"
+  expect reason("font a{" sha256={"a".repeat(64)}".repeat(2)}\nend")
+    == "line 1: the checksum is given twice"
   expect reason("font a\nend\nfont b") == "line 3 comes after \"end\""
   expect reason("# Nothing yet\nend") == "it lists no files"
   expect parse("a.job", [0xff]) fails Malformed { reason: "it isn't UTF-8 text" }

@@ -30,8 +30,14 @@ test "a temporary name stands for the final one" {
   expect final_path("art.partial/{name}") == "art/logo.tif"
 }
 
+test "each ending that a copying program uses is known" {
+  ending = each("part", "partial", "filepart", "crdownload", "download", "tmp")
+  expect final_path("logo.tif.{ending}") == "logo.tif"
+}
+
 test "backups and clutter aren't copies in progress" {
   expect not is_temporary(each("logo.tif~", "._logo.tif", ".logo.tif.swp", ".part", "a.b.backup"))
+  expect not is_temporary(".config.backup")
   expect is_hidden("spring/._flyer.job") and is_hidden("__MACOSX/flyer.job")
 }
 

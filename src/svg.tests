@@ -21,6 +21,11 @@ test "every kind of address is found, and nothing that only looks like one" {
     == ["a.css", "b.css", "c.otf", "R&D \u{e9}\u{e9}.png", "d.svg#p", "e.svg#f"]
 }
 
+test "src is an address too, an unknown entity is kept, and an instruction is passed over" {
+  expect addresses(`<svg><?app <use href="no"/> ?><img src="a&mine;&gt;&.png"/></svg>`)
+    == ["a&mine;>&.png"]
+}
+
 test "an SVG that's cut short anywhere is refused" {
   expect addresses(poster[..each(0..poster.size)]) fails Malformed { .. }
 }
