@@ -91,9 +91,9 @@ const temporary_endings: List<Text> = [
 // Returns the name that a file or a folder will have once its copy is complete.
 fn final_name(name: Str) -> Str {
   for ending in temporary_endings {
-    if name.size > ending.size + 1 and name.last_bytes(ending.size).equals_no_case_ascii(ending) {
-      return name.first_bytes(name.size - ending.size).trim_prefix(".")
-    }
+    if not name.last_bytes(ending.size).equals_no_case_ascii(ending) { continue }
+    stem = name.first_bytes(name.size - ending.size).trim_prefix(".")
+    if not stem.is_empty() { return stem }
   }
 
   // rsync writes logo.tif as .logo.tif.Xy12ab.

@@ -35,6 +35,11 @@ test "each ending that a copying program uses is known" {
   expect final_path("logo.tif.{ending}") == "logo.tif"
 }
 
+test "a name of one character can be temporary too" {
+  expect final_path(each("1.part", ".1.part")) == "1"
+  expect not is_temporary("..part")
+}
+
 test "backups and clutter aren't copies in progress" {
   expect not is_temporary(each("logo.tif~", "._logo.tif", ".logo.tif.swp", ".part", "a.b.backup"))
   expect not is_temporary(".config.backup")
