@@ -9,6 +9,9 @@
 - **Does a checksum settle which of two matches is meant?** Here it doesn't: the operator is asked.
 - **Is going back to earlier contents a new revision?** Here it is. After A, B and A again, the
   third is released too, or the shop would print B.
+- **Is removing a file a change that has to go quiet?** Here it is. When a match for a name is
+  removed or renamed, the name is held for the quiet time, since the file may be about to be sent
+  again. After that a remaining match is used, even one that the operator had passed over.
 
 ## Rules that must always hold
 1. I never open a released job and find a file missing, or one whose size or checksum isn't the one

@@ -313,7 +313,7 @@ fn Customer.is_unchanged(
 fn Customer.rescan(edit self, folder: io.Folder) {
   scan = drop.scan(folder)
   @survey.update(scan)
-  @index = Index.new(scan)
+  @index = Index.new(scan, @survey.removed.keys())
   if @warm_at is none { @warm_at = scan.ended + @survey.quiet }
 }
 

@@ -9,12 +9,19 @@ import ./survey { Scan }
 // and then `key` puts the files of one name together, and among those, the ones below one folder.
 data Row { name: Text, key: Text, path: Text }
 
+fn Row.new(path: Str) -> Row {
+  key = names.key(path)
+  Row { name: names.last_name(key), key, path }
+}
+
 fn Row.is_before(self, name: Str, key: Str) -> Bool {
   @name < name or (@name == name and @key < key)
 }
 
+// The files in `removed` have just gone, and still have their rows.
 pub type Index {
   rows: List<Row>,
+  removed: Set<Text>,
   symbolic_links: Map<Text, Text>,
   pub readonly unreadable_folders: List<Text>,
 }
@@ -25,13 +32,16 @@ pub type Index {
     every j in 0..i { not @rows[i].is_before(@rows[j].name, @rows[j].key) }
   }
 
-pub spec fn Index.has(self, path: Str) -> Bool {
+pub spec fn Index.has(self, path: Str) -> Bool { @has_row(path) and not @removed.has(path) }
+
+spec fn Index.has_row(self, path: Str) -> Bool {
   any row in @rows { row.path == path }
 }
 
 // Why the files that match a name can't be told.
 pub type Obstacle =
   | outside
+  | just_removed(path: Text)
   | temporary_name(path: Text)
   | unreadable_folder(path: Text)
   | link(path: Text)
@@ -39,22 +49,37 @@ pub type Obstacle =
 pub type Lookup = matches(paths: List<Text>) | blocked(Obstacle)
 
 pub fn Index.empty() -> Index {
-  Index { rows: [], symbolic_links: Map(), unreadable_folders: [] }
+  Index { rows: [], removed: Set(), symbolic_links: Map(), unreadable_folders: [] }
 }
 
-pub fn Index.new(scan: Scan) -> Index {
+pub fn Index.new(scan: Scan, just_removed: [Text] = []) -> Index {
   claim every path, _ in scan.files { result.has(path) }
-  claim every row in result.rows { scan.files.has(row.path) }
+  claim every path: Text {
+    if result.has(path) { scan.files.has(path) }
+  }
 
   var rows = List<Row>(), symbolic_links = Map<Text, Text>()
   for path, stamp in scan.files {
-    key = names.key(path)
-    rows.push(Row { name: names.last_name(key), key, path })
-    if stamp.kind is :link { symbolic_links[key] = copy path }
+    rows.push(Row.new(path))
+    if stamp.kind is :link { symbolic_links[names.key(path)] = copy path }
+  }
+
+  var removed = Set<Text>()
+  for path in just_removed {
+    if not scan.files.has(path) and removed.add(path) { rows.push(Row.new(path)) }
+  }
+
+  // These two steps only make the proof quicker.
+  prove every path, _ in scan.files {
+    not removed.has(path) and any row in rows { row.path == path }
   }
 
   rows.sort_by(row => (row.name[..], row.key[..], row.path[..]))
-  Index { rows, symbolic_links, unreadable_folders: scan.unreadable_folders }
+  prove every path, _ in scan.files {
+    any row in rows { row.path == path }
+  }
+
+  Index { rows, removed, symbolic_links, unreadable_folders: scan.unreadable_folders }
 }
 
 // A bare name in a manifest or a list may be anywhere below that file's folder. It isn't looked for
@@ -90,6 +115,11 @@ pub fn Index.look_up(self, need: Need) -> Lookup {
     }
   }
 
+  // It may have been removed to be sent again, and another match mustn't stand in for it meanwhile.
+  if found is :matches(paths) and paths.first_where(path => @removed.has(path)) is some(removed) {
+    return :blocked(:just_removed(removed))
+  }
+
   // Even beside a finished file, an unfinished one means that a replacement is on its way.
   if found is :matches(paths) and paths.first_where(names.is_temporary) is some(temporary) {
     return :blocked(:temporary_name(temporary))
@@ -112,7 +142,7 @@ fn Index.search(self, folder: Str, name: Str) -> Lookup {
   }
 
   claim if result is :matches(paths) {
-    every path in paths { @has(path) and is_named_below(path, folder, name) }
+    every path in paths { @has_row(path) and is_named_below(path, folder, name) }
   }
 
   folder_key = names.key(folder)
@@ -212,9 +242,10 @@ pub fn Index.manifests(self) -> List<Text> {
   var keys = Set<Text>()
   for at, row in @rows {
     invariant every i in 0..at {
-      if is_manifest(@rows[i].path) { keys.has(@rows[i].key) }
+      if is_manifest(@rows[i].path) and not @removed.has(@rows[i].path) { keys.has(@rows[i].key) }
     }
 
+    if @removed.has(row.path) { continue }
     if row.key.ends_with(".job") and not names.is_hidden(row.path) { keys.add(names.key(row.path)) }
   }
 

@@ -35,10 +35,12 @@ pub type State = unsettled(Unrest) | settled(Contents)
 // Nothing has been seen to happen to the file after `still_since`.
 pub data Entry { stamp: Stamp, still_since: MonotonicTime, state: State }
 
+// `removed` says when each file was first missed, for those that went within the last quiet time.
 pub type Survey {
   pub readonly quiet: Duration,
   pub readonly scanned_at: MonotonicTime,
   pub readonly entries: Map<Text, Entry> = Map(),
+  pub readonly removed: Map<Text, MonotonicTime> = Map(),
 }
   // A file only counts as settled once it has been still for the whole quiet time.
   claim every _, entry in @entries {
@@ -57,6 +59,17 @@ pub fn Survey.update(edit self, scan: Scan) {
     scan.files.get(path) == some(entry.stamp)
       and ((old @entries).get(path) == some(entry)
         or entry.state is :unsettled(_) and entry.still_since == scan.ended)
+  }
+
+  // A file that has gone is remembered for the whole quiet time.
+  claim every path, _ in old @entries { scan.files.has(path) or @removed.get(path) == scan.ended }
+  claim every path, missed_at in old @removed {
+    @removed.has(path) or missed_at + @quiet <= scan.began
+  }
+
+  @removed.retain((_, missed_at) => scan.began < missed_at + @quiet)
+  for path, _ in @entries {
+    if not scan.files.has(path) { @removed[path] = scan.ended }
   }
 
   // A scan takes time, so a wait runs from the end of one to the beginning of another.
@@ -79,7 +92,8 @@ pub fn Survey.is_quiet(self, path: Str) -> Bool {
 
 // Returns the first time after `time` when another file will be quiet, if nothing changes.
 pub fn Survey.next_quiet_after(self, time: MonotonicTime) -> MonotonicTime? {
-  @entries.map((_, entry) => entry.still_since + @quiet).filter(due => due > time).min()
+  changes = @entries.map((_, entry) => entry.still_since) + @removed.values()
+  changes.map(change => change + @quiet).filter(due => due > time).min()
 }
 
 // Records what a quiet file holds.

@@ -22,6 +22,31 @@ test "a job is released when its last file has been quiet for 30 seconds, and no
   })
 }
 
+test "a match that's removed isn't replaced by another until the quiet time has passed" {
+  second = each("old/Brand.otf", "Brand.otf.part")
+  with_flyer(() => {
+    put("acme/spring/Brand.otf", "brand")
+    put("acme/spring/{second}", "newer")
+    _ = start_command("watch {folders} --poll 1h")
+    wait(1m)
+    on_machine(() => io.Folder.open_to_edit("drop/acme/spring").remove(second))
+    wait(29s)
+    expect not is_released() and all_notes().contains("spring/{second} was just removed")
+    wait(3s)
+    expect is_released() and all_notes() == ""
+  })
+}
+
+test "a job's note goes as soon as its manifest does" {
+  with_flyer(() => {
+    _ = start_command("watch {folders} --poll 1h")
+    wait(1m)
+    on_machine(() => io.remove_tree("drop/acme/spring"))
+    wait(2s)
+    expect all_notes() == ""
+  })
+}
+
 test "a job is found by polling if the system can't watch" {
   with_flyer(() => {
     main_host().edit_disk(disk => disk.max_watches = 0)
