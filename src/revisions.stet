@@ -1,6 +1,7 @@
 // Decides whether a complete job is a new revision. Only names and contents count, so a file that's
 // touched, or sent again unchanged, doesn't make one.
 
+import error
 import json { Json }
 import ./needs { Checksum }
 
@@ -13,13 +14,20 @@ pub Revision is Json { is_saved = true }
 
 // Returns the revision to release after `latest`, or none if these files are that revision.
 pub fn next(latest: Revision?, files: Map<Text, Checksum>) -> Revision? {
-  claim (result is none) == (latest is some(released) and released.files == files)
-  claim if result is some(revision) {
+  claim fails == (latest is some(last) and last.files != files and last.number == Int.max_value())
+  claim if succeeds {
+    (result is none) == (latest is some(released) and released.files == files)
+  }
+
+  claim if succeeds and result is some(revision) {
     revision.files == files and revision.number == (latest?.number else 0) + 1
   }
 
   previous = latest else return Revision { number: 1, files }
-  if previous.files == files { none } else { Revision { number: previous.number + 1, files } }
+  if previous.files == files { return none }
+  number = previous.number.checked_add(1)
+    else fail error.other("its record is damaged: no number comes after {previous.number}")
+  Revision { number, files }
 }
 
 // Returns the name of a revision's folder in ready/. A correction has to stand out there, since the

@@ -16,3 +16,7 @@ test "a correction is flagged, with what it changes" {
   expect differences(before, after) == [("b", :changed), ("d", :added), ("c", :removed)]
   expect folder_name("job", 1) == "job-r1" and folder_name("job", 2) == "job-r2-CORRECTION"
 }
+
+test "a record whose number is damaged is a failure, and not a panic that stops every job" {
+  expect next(Revision { number: Int.max_value(), files: files([]) }, files([("a", "1")])) fails _
+}

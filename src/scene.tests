@@ -16,6 +16,8 @@ pub fn with_flyer(scene: fn()) {
   scenarios.run(main.main, autostart: false, files: files, scene)
 }
 
+pub fn with_empty_drop(scene: fn()) { scenarios.run(main.main, autostart: false, scene) }
+
 // Returns the name in ready/ of one of that job's revisions, such as "r1".
 pub fn flyer(revision: Str) -> Text { "{shop.name_for("acme/spring/flyer.job")}-{revision}" }
 
