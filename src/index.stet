@@ -69,15 +69,12 @@ pub fn Index.new(scan: Scan, just_removed: [Text] = []) -> Index {
     if not scan.files.has(path) and removed.add(path) { rows.push(Row.new(path)) }
   }
 
-  // These two steps only make the proof quicker.
+  // This step only makes the proof quicker.
   prove every path, _ in scan.files {
     not removed.has(path) and any row in rows { row.path == path }
   }
 
   rows.sort_by(row => (row.name[..], row.key[..], row.path[..]))
-  prove every path, _ in scan.files {
-    any row in rows { row.path == path }
-  }
 
   Index { rows, removed, symbolic_links, unreadable_folders: scan.unreadable_folders }
 }
@@ -159,8 +156,6 @@ fn Index.search(self, folder: Str, name: Str) -> Lookup {
 
   prove every row in @rows {
     if row.key.starts_with(prefix) { not (row.key < prefix) }
-  } by {
-    prefixed_keys_are_adjacent(prefix, row.key, row.key)
   }
 
   var paths = List<Text>()
@@ -170,12 +165,11 @@ fn Index.search(self, folder: Str, name: Str) -> Lookup {
       if not names.is_hidden(names.folder_of(rows[i].path)) { paths.has(rows[i].path) }
     }
 
+    // No match comes after the first row that isn't one.
     prove every i in at..rows.size {
       if rows[i].name == name_key and rows[i].key.starts_with(prefix) {
         row.name == name_key and row.key.starts_with(prefix)
       }
-    } by {
-      prefixed_keys_are_adjacent(prefix, row.key, rows[i].key)
     }
 
     if row.name != name_key or not row.key.starts_with(prefix) { break }
@@ -250,12 +244,4 @@ pub fn Index.manifests(self) -> List<Text> {
   }
 
   keys.keys()
-}
-
-// In sorted order, the keys that start with a prefix come together, straight after that prefix.
-proof fn prefixed_keys_are_adjacent(prefix: [u8], earlier: [u8], later: [u8]) {
-  claim if later.starts_with(prefix) { not later.less(prefix) }
-  claim if later.starts_with(prefix) and not earlier.less(prefix) and not later.less(earlier) {
-    earlier.starts_with(prefix)
-  }
 }

@@ -64,7 +64,6 @@ pub fn resolve(folder: Str, name: Str) -> Text? {
       proof going_up(path)
       path.truncate(folder_of(path).size)
     } else if step != "" and step != "." {
-      proof parts_join(path, '/', step)
       if not path.is_empty() { path.push('/') }
       path.add(step)
     }
@@ -76,11 +75,6 @@ pub fn resolve(folder: Str, name: Str) -> Text? {
 proof fn going_up(path: Str) {
   claim if is_inside(path) and path.size > 0 {
     names_in(path) == names_in(folder_of(path)) + [last_name(path).bytes]
-  }
-
-  parts_join(folder_of(path), '/', last_name(path))
-  prove if path.has('/') {
-    path.bytes == folder_of(path).bytes + ['/'] + last_name(path).bytes
   }
 }
 
