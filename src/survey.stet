@@ -68,21 +68,35 @@ pub fn Survey.update(edit self, scan: Scan) {
   }
 
   @removed.retain((_, missed_at) => scan.began < missed_at + @quiet)
-  for path, _ in @entries {
+  var stale = List<Text>()
+  for path, entry in @entries {
+    if scan.files.get(path) != entry.stamp { stale.push(path) }
+  }
+
+  prove every path, entry in @entries { stale.has(path) or scan.files.get(path) == entry.stamp }
+  for at, path in stale {
+    invariant every other, entry in @entries { (old @entries).get(other) == some(entry) }
+    invariant every gone in stale[..at] {
+      not @entries.has(gone) and (scan.files.has(gone) or @removed.get(gone) == scan.ended)
+    }
+
+    _ = @entries.swap_remove(path)
     if not scan.files.has(path) { @removed[path] = scan.ended }
   }
 
   // A scan takes time, so a wait runs from the end of one to the beginning of another.
-  var entries = Map<Text, Entry>()
   for path, stamp in scan.files {
-    entries[path] = if @entries.get(path) is some(known) and known.stamp == stamp {
-      known
-    } else {
-      Entry { stamp, still_since: scan.ended, state: :unsettled(:changing) }
+    invariant every other, entry in @entries {
+      scan.files.get(other) == some(entry.stamp)
+        and ((old @entries).get(other) == some(entry)
+          or entry.state is :unsettled(_) and entry.still_since == scan.ended)
+    }
+
+    if not @entries.has(path) {
+      @entries[path] = Entry { stamp, still_since: scan.ended, state: :unsettled(:changing) }
     }
   }
 
-  @entries = entries
   @scanned_at = scan.began
 }
 
