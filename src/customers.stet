@@ -224,6 +224,7 @@ fn Customer.release(
     identical(from, folder) and checked == job and identical(copied, progress)
   }
 
+  // That stage isn't begun again or thrown away before the commit.
   claim before releases.commit(_, _, _) {
     releases.begin.calls.size == 1
       and after releases.begin returned _ { releases.recover never called }

@@ -43,8 +43,9 @@ test "lists that name each other are each read once" {
 }
 
 test "a file waits again if it's rewritten under its old date, or its folder is swapped" {
-  put("acme/fonts/b", "old")
-  put("spare/b", "new")
+  // Files that are set up this way have the same dates.
+  Fs.files["drop/acme/fonts/b"] = copy "old".bytes
+  Fs.files["drop/spare/b"] = copy "new".bytes
   var survey = first_look()
   expect look(edit survey) == []
 

@@ -97,6 +97,12 @@ pub fn Index.look_up(self, need: Need) -> Lookup {
     every path: Text { paths.has(path) == (@has(path) and could_mean(need, path)) }
   }
 
+  // A path is refused if it leads out of the customer's folder.
+  claim (result is :blocked(:outside))
+    == (need.kind is not :manifest
+      and (need.kind is :linked or need.name.has('/'))
+      and names.resolve(names.folder_of(need.listed_in), need.name) is none)
+
   // None of them is still arriving under a temporary name.
   claim if result is :matches(paths) {
     every path in paths { not names.is_temporary(path) }

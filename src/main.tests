@@ -206,6 +206,15 @@ test "files that are ahead of their manifest have a note, unless a job uses thei
   })
 }
 
+test "no folder is said to lack a manifest while a loose one could mean its files" {
+  with_flyer(() => {
+    put("acme/card.job", "font Gone.otf\nend")
+    put("acme/autumn/a.tif", "x")
+    run_once()
+    expect listing("waiting").size == 2 and not all_notes().contains("no manifest")
+  })
+}
+
 test "a manifest that's still arriving, or in the wrong place, has a note too" {
   with_flyer(() => {
     for path in ["acme/card.job.part", "lost.job", "new.tmp/a.job", "readme.txt"] { put(path, "") }

@@ -47,6 +47,7 @@ pub fn latest(shop: Shop, name: Str) -> Revision? {
 
 // Returns an empty folder to build a revision in, once the job has nothing else in staging.
 pub fn begin(shop: Shop, name: Str, number: Number) -> io.Folder {
+  // Staging is cleared first, and `recover` may make ready/ as it does so.
   claim before io.Folder.make_folders(_, path, _, durable) {
     path == "ready"
       or (path == stage_path(name, number) and durable and recover(_, name) returned _)
