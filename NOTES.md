@@ -48,4 +48,6 @@
   So does one that's over 256 MiB or names over 100,000 files, since it's read into memory.
 - A release that fails on the shop's side is tried again after a minute. Nothing in ready/ is ever
   replaced, and a damaged record holds its job up.
+- While private/answers.json is damaged, no job is released and no note is changed. It's logged, and
+  the file is never written over.
 - After a start, every file waits out the quiet time again, and meanwhile the notes stay as they were.

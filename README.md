@@ -55,6 +55,7 @@ If two files match one name, or one without a checksum looks unfinished, the not
         3fa9c2d1ab07-2  spring/old/BRAND.otf
 
 Remove the wrong file, or run `./gatekeeper answer --shop shop CODE` with one of the note's codes.
+After a removal the job waits out the quiet time, in case the file is being sent again.
 
 ## What it can't see
 
@@ -70,20 +71,53 @@ Remove the wrong file, or run `./gatekeeper answer --shop shop CODE` with one of
 
 ## How sure it is
 
-**Proved,** for what a scan of the folder reported:
+### Proved
+The proofs start from what a scan of the folder reported, and from the names that were read out of
+each file. They take the system's file calls to do what they say.
+
+**What's in a job**
 - A complete job has its manifest and everything that its parts list, at any depth, each with any
-  size and checksum that was given.
-- Each of those is the only match for its name, or the one that the operator picked.
-- Each is an ordinary file with one name, so never a link, and no scan showed it changing for the
-  whole quiet time.
-- A set of names and checksums is a new revision exactly when it differs from the last one.
-- A revision is only committed after its copy and the second look both report no change, and is
-  on record before it's renamed into `ready/`.
+  size and checksum that was given. It has nothing that its manifest doesn't lead to.
+- Each part is the only file in the scan that its name could mean, or the one that the operator
+  picked, and no match for that name has a temporary name. Which spellings count as the same name,
+  and which names are temporary or hidden, is only tested.
+- A part that was found to look unfinished has a checksum, a given size of 0 or the operator's word.
+  Spotting such a file is only tested, and so is which files and which job an answer is good for.
+- Each part is an ordinary file with one name, so never a link, and no scan showed it changing for
+  the whole quiet time.
 
-**Enforced as it runs:** it can only read the drop folder, and only write in the shop's.
+**Whose files they are**
+- Each part was found by a scan of that customer's own folder, and is read through that folder.
+  That an open folder follows no link and can't be left is enforced as it runs.
+- A path in a manifest or in artwork is refused as outside exactly when it's absolute, begins like
+  `C:/` or `https://`, or climbs above the customer's folder at any point.
 
-**Only tested:** scanning and hashing, reading manifests and artwork, finding a name's matches and
-keeping names inside the customer's folder, spotting unfinished files, that the copy and the second
-look notice a change, the notes, comparing the right files with the right record, and that each
-revision is released exactly once. That last is tried against simulated kills, power cuts and disk
-failures, and against real kills.
+**What's released**
+- Only a complete job is committed, and its record has just the paths and checksums of the parts that
+  were copied. It's a new revision exactly when those differ from the record before.
+- Before the commit, every part's copy has reported success, the stage has been synced, each part has
+  been checked for a writer, and a new scan has given the same job. That a copy notices changed
+  bytes, and that the check notices a writer, is only tested.
+- Each revision reaches `ready/` whole, in order and never twice, and none that's on record is lost,
+  wherever a kill, a failure or a power cut comes. This is proved in two halves. Claims on the code
+  say when it may stage, record, rename or discard. src/once.stet proves the rule for any run of such
+  steps, on a model of one job's files. The model assumes one gatekeeper, that nothing else changes
+  `private/`, that synced data is kept, and that a rename is never undone. That it fits the code and
+  the disk is only tested, with simulated kills, power cuts and disk failures, and with real kills.
+
+**Notes**
+- After a look that doesn't fail, each manifest that the customer's latest scan found has a note, or
+  else its job is on record as it stands. If the customer's folder couldn't be gone through, that has
+  a note instead. For the first quiet time after a start, a job with any revision on record may have
+  none. What a note says is only tested, and so are the notes for a release that's stuck in staging
+  and for files with no manifest in sight.
+
+### Enforced as it runs
+It can only read the drop folder, and only write in the shop's.
+
+### Only tested
+Besides what's named above: scanning and hashing, reading manifests and artwork, holding up a name
+whose match was just removed or may be in a folder that can't be read, that different jobs get
+different names in the shop, the lock that keeps a second gatekeeper out, when it looks again, and
+that a job that has everything does get released. src/model.tests compares a running gatekeeper with
+a plain model of the spec, while two customers send and remove files.
