@@ -151,6 +151,23 @@ test "the operator says which of two matches is meant, and can change their mind
   })
 }
 
+test "two names that differ only in case each get their own answer" {
+  with_flyer(() => {
+    put("acme/spring/flyer.job", "artwork Logo.png\nartwork logo.png\nend")
+    put("acme/spring/Logo.png", "big")
+    put("acme/spring/logo.png", "small")
+    run_once()
+    expect run_answer(code_for("spring/Logo.png")) == 0
+    run_once()
+    expect listing("ready").is_empty()
+
+    expect run_answer(code_for("spring/logo.png")) == 0
+    run_once()
+    expect take_release(flyer("r1")).filter(file => file.contains(".png="))
+      == ["spring/Logo.png=big", "spring/logo.png=small"]
+  })
+}
+
 test "a file that looks unfinished waits for the operator's word on those bytes" {
   with_flyer(() => {
     put("acme/spring/Brand.otf", "brand")
