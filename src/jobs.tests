@@ -1,4 +1,5 @@
 import system { FileTime }
+import ./names
 import ./samples { job, quiet, read_text, scan_at, stamp }
 
 type Folder { survey: Survey, index: Index, answers: Answers = Answers {} }
@@ -130,6 +131,39 @@ test "an answer is for one job of one customer, though another's files look just
 
   rivals = Job { ..job("a.job"), subject: "rival/a.job" }
   expect not follow(rivals, folder.survey, folder.index, folder.answers).is_complete()
+}
+
+table Twin     | path: Str {
+  plain        | "art/logo"
+  capital      | "art/Logo"
+  other_folder | "Art/logo"
+}
+
+test "the operator can give each name its own file, however alike the names are" (
+  twins: Set<Twin>,
+  is_bare: Bool,
+) {
+  // Each twin is named by a list of its own, which is beside it.
+  var files = List<(Text, Text)>(), manifest = "file a.job\n"
+  for twin in twins {
+    list = "{names.folder_of(twin.path)}/{twin.name}.list"
+    name = if is_bare { copy names.last_name(twin.path) } else { "../{twin.path}" }
+    manifest.add("file {list}\n")
+    files.append([(list, "artwork {name}\nend"), (copy twin.path, copy twin.name)])
+  }
+
+  files.push(("a.job", "{manifest}end"))
+  var folder = folder_of(files)
+  for hold in folder.follow().holds {
+    :ambiguous(question, paths) = hold.problem else panic("only questions hold it up")
+    meant = Twin.all.first_where(twin => hold.need.listed_in.ends_with("/{twin.name}.list"))
+      else panic("a twin's list names it")
+    folder.answers.options[question] = 1 + (paths.find(meant.path) else panic("it's offered"))
+  }
+
+  progress = folder.follow()
+  expect progress.is_complete()
+  expect progress.parts.keys().sorted() == files.map(file => file.0).sorted()
 }
 
 test "the operator's word on a file doesn't cover other bytes of the same size" {
