@@ -42,6 +42,8 @@
   gets a note of its own, since a manifest could be in it.
 - Files with no manifest get one note for each folder directly in the customer's, unless a job uses
   a file there, or the customer has a manifest outside any folder.
+- An answer is for one job, and for a name as it's spelled, so Logo.png and logo.png are each asked
+  about.
 - An answer lapses when any of the files that it was about changes, or another match arrives. Until
   then, the operator can change it by answering again.
 - A list, SVG or style sheet that can't be understood holds its job up, and no answer overrides that.

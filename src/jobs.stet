@@ -4,6 +4,7 @@ import ./answers { Answers, Question, question_about }
 import ./contents { Contents }
 import ./doubts { Doubt }
 import ./index { Index, Obstacle }
+import ./names
 import ./needs { Checksum, Need }
 import ./survey { Entry, Stamp, Survey, Unrest }
 
@@ -83,7 +84,7 @@ spec fn is_meant(
     and if paths.size == 1 {
       paths[0] == path
     } else {
-      answers.options.get(which_of(job, paths, survey)) is some(option)
+      answers.options.get(which_of(job, need, paths, survey)) is some(option)
         and paths.get(option - 1) == path
     }
 }
@@ -198,7 +199,7 @@ fn supply(job: Job, need: Need, survey: Survey, index: Index, answers: Answers) 
 
   path = match index.look_up(need) {
     :blocked(obstacle) => fail Problem.blocked(obstacle)
-    :matches(paths) => choose(job, paths, survey, answers)
+    :matches(paths) => choose(job, need, paths, survey, answers)
   }
 
   part = accept(need, entry_at(path, survey)) catch flaw { fail Problem.flawed(path, flaw) }
@@ -209,11 +210,11 @@ fn entry_at(path: Str, survey: Survey) -> read Entry {
   survey.entries.get(path) else panic("the survey and the index are of the same scan")
 }
 
-fn choose(job: Job, paths: [Text], survey: Survey, answers: Answers) -> Text {
+fn choose(job: Job, need: Need, paths: [Text], survey: Survey, answers: Answers) -> Text {
   if paths.is_empty() { fail Problem.missing }
   if paths is [only] { return only }
 
-  question = which_of(job, paths, survey)
+  question = which_of(job, need, paths, survey)
   if answers.options.get(question) is some(option) and option <= paths.size {
     return paths[option - 1]
   }
@@ -221,9 +222,12 @@ fn choose(job: Job, paths: [Text], survey: Survey, answers: Answers) -> Text {
   fail Problem.ambiguous(question, paths)
 }
 
-// The question covers every match, since a correction may go to the one that was passed over.
-fn which_of(job: Job, paths: [Text], survey: Survey) -> Question {
-  var facts: List<Text> = [job.subject]
+// The question covers every match, since a correction may go to the one that was passed over. It's
+// about the name as it's spelled, since Logo.png and logo.png have the same matches, and a job may
+// need both.
+fn which_of(job: Job, need: Need, paths: [Text], survey: Survey) -> Question {
+  spelling = names.resolve(names.folder_of(need.listed_in), need.name) else copy need.name
+  var facts: List<Text> = [job.subject, spelling]
   for path in paths {
     stamp = entry_at(path, survey).stamp
     facts.append([path, "{stamp.size} {stamp.modified} {stamp.changed}"])

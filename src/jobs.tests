@@ -1,5 +1,4 @@
 import system { FileTime }
-import ./names
 import ./samples { job, quiet, read_text, scan_at, stamp }
 
 type Folder { survey: Survey, index: Index, answers: Answers = Answers {} }
@@ -18,8 +17,10 @@ fn Folder.follow(self, key: Str = "a.job") -> Progress {
   follow(job(key), @survey, @index, @answers)
 }
 
-fn Folder.ask(self, paths: [Text]) -> Problem {
-  :ambiguous(which_of(job("a.job"), paths, @survey), paths)
+fn font(name: Str) -> Need { Need { kind: :font, name, listed_in: "a.job" } }
+
+fn Folder.ask(self, need: Need, paths: [Text]) -> Problem {
+  :ambiguous(which_of(job("a.job"), need, paths, @survey), paths)
 }
 
 fn Folder.problems(self) -> List<Problem> { @follow().holds.map(hold => hold.problem) }
@@ -62,7 +63,7 @@ test "everything that's holding a job up is reported at once" {
   folder = folder_of(files, [("new", stamp(1))])
   expect folder.problems() == [
     :missing,
-    folder.ask(["sub/twin", "twin"]),
+    folder.ask(font("twin"), ["sub/twin", "twin"]),
     :flawed("short", :wrong_size(3, 4)),
     :flawed("other", :wrong_checksum),
     :flawed("cut.list", :malformed("it lists no files")),
@@ -88,7 +89,7 @@ test "links, pipes and devices are never parts of a job" {
 
 test "two manifests that differ only in case are two matches" {
   folder = folder_of([("a.job", "font b\nend"), ("A.job", "font b\nend"), ("b", "x")])
-  expect folder.problems() == [folder.ask(["A.job", "a.job"])]
+  expect folder.problems() == [folder.ask(job("a.job").manifest(), ["A.job", "a.job"])]
 }
 
 test "a folder with an odd name doesn't make a second job of another's manifest" {
@@ -100,7 +101,7 @@ test "a folder with an odd name doesn't make a second job of another's manifest"
 test "an answer picks one match, and only counts for the files that it was about" {
   files: List<(Text, Text)> = [("a.job", "font b\nend"), ("b", "1"), ("old/b", "2")]
   var folder = folder_of(files)
-  question = which_of(job("a.job"), ["b", "old/b"], folder.survey)
+  question = which_of(job("a.job"), font("b"), ["b", "old/b"], folder.survey)
   folder.answers.options[question] = 3
   expect not folder.follow().is_complete()
   folder.answers.options[question] = 2
@@ -131,6 +132,11 @@ test "an answer is for one job of one customer, though another's files look just
 
   rivals = Job { ..job("a.job"), subject: "rival/a.job" }
   expect not follow(rivals, folder.survey, folder.index, folder.answers).is_complete()
+}
+
+test "one answer does for a name that's listed twice" {
+  folder = folder_of([("a.job", "font b\nfont ./b\nend"), ("b", "1"), ("B", "2")])
+  expect folder.problems() is [:ambiguous(first, _), :ambiguous(second, _)] and first == second
 }
 
 table Twin     | path: Str {
