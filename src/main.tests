@@ -111,6 +111,17 @@ test "a job waits for the font that its artwork's style sheet names" {
   })
 }
 
+test "a style sheet in UTF-16, or with its middle not filled in, holds its job up" {
+  in_utf16 = "@font-face \{ src: url(Gone.otf) }".bytes.flat_map(byte => [byte, 0])
+  unfilled = concat(["p \{}", "\u{0}".repeat(8192), "q \{}"])
+  with_flyer(() => {
+    put("acme/spring/flyer.job", "file style.css\nend")
+    put("acme/spring/style.css", each(in_utf16, unfilled))
+    run_once()
+    expect listing("ready").is_empty() and all_notes().contains("style.css can't be understood")
+  })
+}
+
 test "artwork can't name another customer's file, however it's spelled" {
   address = each(
     "../../rival/a.png",
