@@ -47,7 +47,8 @@
 - An answer lapses when any of the files that it was about changes, or another match arrives. Until
   then, the operator can change it by answering again.
 - A list, SVG or style sheet that can't be understood holds its job up, and no answer overrides that.
-  So does one that's over 256 MiB or names over 100,000 files, since it's read into memory.
+  That includes one in UTF-16, or with zeros before its end. So does one that's over 256 MiB or names
+  over 100,000 files, since it's read into memory.
 - A release that fails on the shop's side is tried again after a minute. Nothing in ready/ is ever
   replaced, and a damaged record holds its job up.
 - While private/answers.json is damaged, no job is released and no note is changed. It's logged, and

@@ -2,12 +2,16 @@
 
 import system
 import ./css
-import ./needs { Need }
+import ./needs { Malformed, Need }
 import ./svg
 
 pub type Format = svg | css
 
 pub fn linked_files(path: Str, format: Format, contents: [u8]) -> List<Need> {
+  if has_zeros_inside(contents) {
+    fail Malformed { reason: "it has zeros in it, so it's unfinished or in UTF-16" }
+  }
+
   var links = Links { listed_in: path }
   match format {
     :svg => svg.each_address(contents, address => links.add(address))
@@ -15,6 +19,11 @@ pub fn linked_files(path: Str, format: Format, contents: [u8]) -> List<Need> {
   }
 
   links.found
+}
+
+// Some programs end a sound file with a zero, so those at the end are left to doubts.stet.
+fn has_zeros_inside(text: [u8]) -> Bool {
+  text.find(0) is some(first) and text[first..].any(byte => byte != 0)
 }
 
 // A drawing may use one file thousands of times, and `seen` makes that one need.

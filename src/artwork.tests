@@ -26,5 +26,9 @@ test "artwork with any stretch not filled in is refused" (format: Format, start:
   last = damaged.size - 1  // Zeros at the very end are for doubts.stet.
   from = Int(start) % last
   for at in from..min(from + 1 + Int(size), last) { damaged[at] = 0 }
-  expect names_in_file(format, damaged) fails needs.Malformed { .. }
+  expect names_in_file(format, damaged) fails Malformed { .. }
+}
+
+test "a zero at the end of an SVG is harmless" {
+  expect names_in_file(:svg, "<svg><use href='a'/></svg>\u{0}") == ["a"]
 }

@@ -40,9 +40,7 @@ pub fn each_address(svg: [u8], found: fn([u8]) fails Malformed) {
     }
   }
 
-  if not has_root {
-    fail Malformed { reason: "it has no <svg> element, or is in UTF-16" }
-  }
+  if not has_root { fail Malformed { reason: "it has no <svg> element" } }
 
   if open_elements != 0 { fail cut_short() }
 }
