@@ -22,6 +22,11 @@ test "a namespace or an import ends at its semicolon" {
     == ["b", "c"]
 }
 
+test "two stray apostrophes don't hide the rules between them" {
+  css = "// don't edit\np \{ color: red }\n@font-face \{ src: url(a.otf) }\n// that's all\n"
+  expect addresses(css) == ["a.otf"]
+}
+
 test "styles that stop partway are refused" {
   expect addresses(each("p \{ fill: red", "x: url(a.p", "/* a", "@import 'a")) fails Malformed {
     ..,
