@@ -33,6 +33,23 @@ test "styles that stop partway are refused" {
   }
 }
 
+// `names` are the addresses that a browser finds in the lines, whatever lines are around them.
+table Lines    | text: Str                  | names: Str {
+  font         | "p \{ src: url(a) }"       | "a"
+  import_rule  | "@import 'b';"             | "b"
+  apostrophe   | "p \{ font: Bob's;\n}"     | ""
+  quote        | "p \{ width: 5\";\r\n}"    | ""
+  long_string  | "p \{ x: 'a\\\nurl(no)' }" | ""
+  long_name    | "@import 'c\\\r\nd';"      | "cd"
+  ended_escape | "@import '\\65\nf';"       | "ef"
+  long_comment | "/* it's\nurl(no) */"      | ""
+}
+
+test "a style sheet has the addresses of each of its lines" (sheet: List<Lines>) {
+  expect addresses(sheet.map(lines => "{lines.text}\n").join(""))
+    == sheet.map(lines => copy lines.names).filter(name => name != "")
+}
+
 table Piece   | text: Str {
   url         | "url("
   import_rule | "@import"
