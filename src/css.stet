@@ -18,7 +18,9 @@ pub fn each_address(css: [u8], found: fn([u8]) fails Malformed) {
       at += 4 + (css[at + 2..].find_bytes("*/") else fail cut_short())
     } else if byte is '"' | '\'' {
       at += 1
-      text = read_until(css, edit at, byte)
+
+      // A string can't outlast its line, so a stray quote hides nothing below it.
+      text = read_until(css, edit at, [byte, '\r', '\n'])
       if rule == "@import" { found(text) }
     } else if word_bytes.has(byte) {
       word = css[at..css.skip(at, word_bytes)]
@@ -45,32 +47,43 @@ fn cut_short() -> Malformed { Malformed { reason: "its styles stop partway throu
 fn read_url(css: [u8], edit at: Size) -> List<u8> {
   at = css.skip(at + 1, spaces)
   quote = css.get(at) else fail cut_short()
-  if quote is not '"' | '\'' { return read_until(css, edit at, ')') }
+  if quote is not '"' | '\'' { return read_until(css, edit at, ")") }
   at += 1
-  read_until(css, edit at, quote)
+  read_until(css, edit at, [quote])
 }
 
-// Reads up to `closer` and past it, and undoes the escapes.
-fn read_until(css: [u8], edit at: Size, closer: u8) -> List<u8> {
+// Reads up to one of the `closers` and past it, and undoes the escapes.
+fn read_until(css: [u8], edit at: Size, closers: [u8]) -> List<u8> {
   var text = List<u8>()
   loop {
     byte = css.get(at) else fail cut_short()
     at += 1
-    if byte == closer { return text }
+    if closers.has(byte) { return text }
     if byte == '\\' { read_escape(css, edit at, edit text) } else { text.push(byte) }
   }
 }
 
-// After a backslash come either up to six hex digits and perhaps a space, or one literal byte.
+// After a backslash come up to six hex digits and perhaps a space, or a line break that's left out,
+// or one literal byte.
 fn read_escape(css: [u8], edit at: Size, edit text: List<u8>) {
   escape = css[at..].first_items(6)
   digits = escape[..escape.skip(0, hex_digits)]
   if digits.parse_digits(16) is some(number) {
     text.extend("{Char.of(u32(number)) else '\u{fffd}'}")
     at += digits.size
-    if css.get(at) == ' ' { at += 1 }
+    at += if css.get(at) is ' ' | '\t' { 1 } else { line_break_size(css[at..]) }
+  } else if line_break_size(escape) > 0 {
+    at += line_break_size(escape)
   } else {
     text.push(escape.first() else fail cut_short())
     at += 1
+  }
+}
+
+fn line_break_size(text: [u8]) -> Size {
+  match text {
+    ['\r', '\n', ..] => 2
+    ['\r' | '\n', ..] => 1
+    else => 0
   }
 }

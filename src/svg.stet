@@ -108,7 +108,8 @@ fn read_attributes(
       if element != "a" { found(value) }  // A hyperlink isn't printed.
     } else if attribute == "style"
         or value.trim_start().first_items(4).equals_no_case_ascii("url(") {
-      css.each_address(value, found)
+      // In an attribute, XML takes a line break for a space.
+      css.each_address(value.replace("\r", " ").replace("\n", " "), found)
     }
   }
 }

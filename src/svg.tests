@@ -26,6 +26,10 @@ test "src is an address too, an unknown entity is kept, and an instruction is pa
     == ["a&mine;>&.png"]
 }
 
+test "a string in a style attribute may run over a line" {
+  expect addresses("<svg style=\"font: 'My\r\nFont'; fill: url(a)\"/>") == ["a"]
+}
+
 test "an SVG that's cut short anywhere is refused" {
   expect addresses(poster[..each(0..poster.size)]) fails Malformed { .. }
 }
