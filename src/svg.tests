@@ -30,6 +30,14 @@ test "a string in a style attribute may run over a line" {
   expect addresses("<svg style=\"font: 'My\r\nFont'; fill: url(a)\"/>") == ["a"]
 }
 
+test "an address is found in an entity that's used, and in a list of filters" {
+  svg = each(
+    `<!DOCTYPE svg [<!ENTITY st0 "fill:url(a.svg#p)">]><svg><g style="&st0;"/></svg>`,
+    `<svg><g filter="blur(1px) url(a.svg#p)"/></svg>`,
+  )
+  expect addresses(svg) == ["a.svg#p"]
+}
+
 test "an SVG that's cut short anywhere is refused" {
   expect addresses(poster[..each(0..poster.size)]) fails Malformed { .. }
 }
