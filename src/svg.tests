@@ -38,6 +38,38 @@ test "an address is found in an entity that's used, and in a list of filters" {
   expect addresses(svg) == ["a.svg#p"]
 }
 
+// The ways to link to the file a. The link is `value`, which may be moved into an entity.
+table Link | before: Str   | value: Str                  | after: Str {
+  picture  | ""            | "<image href='a'/>"         | ""
+  escaped  | "<g style='"  | "fill: url(&#97;)"          | "'/>"
+  sheet    | "<style>"     | "@IMPORT 'a';"              | "</style>"
+  fill     | "<g fill='"   | "url(a) red"                | "'/>"
+  filter   | "<g filter='" | "blur(1px) url(a)"          | "'/>"
+  mask     | "<g mask='"   | "luminance url(a)"          | "'/>"
+  styled   | ""            | "<g style='mask: url(a)'/>" | ""
+}
+
+type Place = in_place | entity | entity_in_entity | unused_entity
+
+test "a link is found however it's written, and wherever it's kept" {
+  link = each(Link.all)
+  place = each(Place.all)
+  (entities, used) = match place {
+    :in_place => (copy "", link.value)
+    :entity => ("<!ENTITY e \"{link.value}\">", "&e;")
+    :entity_in_entity => ("<!ENTITY f '&e;'>\n<!ENTITY\n  e \"{link.value}\">", "&f;")
+    :unused_entity => ("<!ENTITY e \"{link.value}\"><!ENTITY ee \"Bob's\">", "&ee;")
+  }
+
+  found = addresses("<!DOCTYPE svg [{entities}]><svg>{link.before}{used}{link.after}</svg>")
+  expect found.join(" ") == if place is :unused_entity { "" } else { "a" }
+}
+
+test "an entity that's kept in another file is a link to it" {
+  source = each("SYSTEM", "PUBLIC 'no'")
+  expect addresses("<!DOCTYPE svg [<!ENTITY e {source} 'a.svg'>]><svg>&e;</svg>") == ["a.svg"]
+}
+
 test "an SVG that's cut short anywhere is refused" {
   expect addresses(poster[..each(0..poster.size)]) fails Malformed { .. }
 }
