@@ -41,6 +41,12 @@ pub fn each_address(css: [u8], found: fn([u8]) fails Malformed) {
   if open_blocks > 0 { fail cut_short() }
 }
 
+// Tells styles from other text, which may have a stray quote or brace.
+pub fn may_have_address(text: [u8]) -> Bool {
+  lower = text.lower_ascii()
+  lower.contains("url(") or lower.contains("@import")
+}
+
 fn cut_short() -> Malformed { Malformed { reason: "its styles stop partway through" } }
 
 // Reads from an opening parenthesis to the end of the address.

@@ -8,8 +8,31 @@ const spaces = ascii_set(" \t\r\n")
 const name_ends = ascii_set(" \t\r\n=/>?")
 const declaration_stops = ascii_set("\"'[>")
 
+// These attributes take a list, so their url(…) needn't come first.
+const style_attributes: List<Text> = ["style", "filter", "mask", "clip-path", "cursor"]
+
+// What an entity that the file defines for itself stands for.
+type Entity = text(List<u8>) | file(address: List<u8>)
+
+type Markup { has_root: Bool, entities: Map<List<u8>, Entity> }
+
 pub fn each_address(svg: [u8], found: fn([u8]) fails Malformed) {
-  var at: Size = 0, open_elements = 0, has_root = false
+  var markup = read_markup(svg, found)
+  if not markup.has_root { fail Malformed { reason: "it has no <svg> element" } }
+  if markup.entities.is_empty() { return }
+
+  // Each entity that's mentioned is read once, by itself, since expanding them can fill any memory.
+  for piece in svg.split('&') {
+    match markup.entities.swap_remove(piece.cut(';').0) else continue {
+      :file(address) => found(address)
+      :text(text) if text.has('<') => _ = read_markup(text, found)
+      :text(text) => if css.may_have_address(text) { css.each_address(text, found) }
+    }
+  }
+}
+
+fn read_markup(svg: [u8], found: fn([u8]) fails Malformed) -> Markup {
+  var at: Size = 0, open_elements = 0, has_root = false, entities = Map<List<u8>, Entity>()
   var style: List<u8>? = none  // The text so far of the <style> that's open.
   while svg[at..].find('<') is some(gap) {
     if edit style is some(text) { text.extend(decode_entities(svg[at..at + gap])) }
@@ -19,8 +42,11 @@ pub fn each_address(svg: [u8], found: fn([u8]) fails Malformed) {
     } else if skip_prefix(svg, edit at, "<![CDATA[") {
       section = read_until(svg, edit at, "]]>")
       if edit style is some(text) { text.extend(section) }
+    } else if skip_prefix(svg, edit at, "<!ENTITY") {
+      (name, meaning) = read_entity(svg, edit at)
+      if not entities.has(name) { entities[name] = meaning }
     } else if skip_prefix(svg, edit at, "<!") {
-      skip_declaration(svg, edit at)
+      _ = read_declaration(svg, edit at)
     } else if skip_prefix(svg, edit at, "<?xml-stylesheet") {
       _ = read_attributes(svg, edit at, "xml-stylesheet", found)
     } else if skip_prefix(svg, edit at, "<?") {
@@ -40,9 +66,8 @@ pub fn each_address(svg: [u8], found: fn([u8]) fails Malformed) {
     }
   }
 
-  if not has_root { fail Malformed { reason: "it has no <svg> element" } }
-
   if open_elements != 0 { fail cut_short() }
+  Markup { has_root, entities }
 }
 
 fn cut_short() -> Malformed {
@@ -77,13 +102,24 @@ fn read_quoted(svg: [u8], edit at: Size) -> [u8] {
   fail cut_short()
 }
 
-// A DOCTYPE is only skipped as far as its [, and the declarations inside are then met one by one.
-fn skip_declaration(svg: [u8], edit at: Size) {
+// Returns the last quoted text in it. A DOCTYPE is only read as far as its [, and the declarations
+// inside are then met one by one.
+fn read_declaration(svg: [u8], edit at: Size) -> [u8] {
+  var quoted = svg[..0]
   loop {
     at += svg[at..].find_in(declaration_stops) else fail cut_short()
-    if svg[at] is '[' | '>' { return }
-    _ = read_quoted(svg, edit at)
+    if svg[at] is '[' | '>' { return quoted }
+    quoted = read_quoted(svg, edit at)
   }
+}
+
+// Reads the rest of <!ENTITY name "text">, or of <!ENTITY name SYSTEM "address">.
+fn read_entity(svg: [u8], edit at: Size) -> (List<u8>, Entity) {
+  at = svg.skip(at, spaces)
+  name = copy read_name(svg, edit at)
+  is_text = svg.get(svg.skip(at, spaces)) is '"' | '\''
+  quoted = read_declaration(svg, edit at)
+  (name, if is_text { :text(decode_entities(quoted)) } else { :file(copy quoted) })
 }
 
 type TagEnd = has_content | empty
@@ -106,7 +142,7 @@ fn read_attributes(
     value = decode_entities(read_quoted(svg, edit at))
     if attribute == "href" or attribute == "src" {
       if element != "a" { found(value) }  // A hyperlink isn't printed.
-    } else if attribute == "style"
+    } else if style_attributes.any(name => attribute == name)
         or value.trim_start().first_items(4).equals_no_case_ascii("url(") {
       // In an attribute, XML takes a line break for a space.
       css.each_address(value.replace("\r", " ").replace("\n", " "), found)
