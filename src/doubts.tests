@@ -40,3 +40,8 @@ test "a document, a picture or a font that stops before its end is in doubt" {
   expect doubt_of(whole) is none
   expect doubt_of(whole[..each(6, 2000, whole.size - 1)]) == :cut_short
 }
+
+test "a font collection that stops partway is in doubt" {
+  header = concat(["ttcf", [0, 1, 0, 0], u32(1).be_bytes(), u32(16).be_bytes()])
+  expect doubt_of(concat([header, font("OTTO", "x".repeat(5000))])[..2000]) == :cut_short
+}
