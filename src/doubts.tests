@@ -20,9 +20,10 @@ test "zeros in the middle only count if the disk has less than the file's size" 
   expect doubt_of(concat([zeros(4095), "x", zeros(4095), "end"]), is_sparse: true) is none
 }
 
-fn font(signature: [u8], body: [u8]) -> List<u8> {
+// `start` is where the font is in its file.
+fn font(signature: [u8], body: [u8], start: Int = 0) -> List<u8> {
   var file = concat([signature, [0, 1], zeros(6), "glyf", zeros(4)])
-  file.put_be32(28)
+  file.put_be32(u32(start + 28))
   file.put_be32(u32(body.size))
   concat([file, body])
 }
@@ -44,4 +45,46 @@ test "a document, a picture or a font that stops before its end is in doubt" {
 test "a font collection that stops partway is in doubt" {
   header = concat(["ttcf", [0, 1, 0, 0], u32(1).be_bytes(), u32(16).be_bytes()])
   expect doubt_of(concat([header, font("OTTO", "x".repeat(5000))])[..2000]) == :cut_short
+}
+
+// Each font's list of tables comes just before its own tables, so it may be far into the file.
+fn collection(count: Int, body: [u8]) -> List<u8> {
+  var header = concat(["ttcf", [0, 1, 0, 0], u32(count).be_bytes()]), fonts = List<u8>()
+  for _ in 0..count {
+    start = 12 + 4 * count + fonts.size
+    header.put_be32(u32(start))
+    fonts.extend(font("OTTO", body, start))
+  }
+
+  concat([header, fonts])
+}
+
+type FontKind = open_type | true_type | mac_true_type | one_of_one | three | woff | pfb | pfa
+type BodySize = Int where 1 <= it <= 9000
+
+test "a font of any kind is in doubt exactly when it stops early" (
+  kind: FontKind,
+  body_size: BodySize,
+  missing: u16,
+) {
+  body = "x".repeat(body_size)
+  whole = match kind {
+    :open_type => font("OTTO", body)
+    :true_type => font([0, 1, 0, 0], body)
+    :mac_true_type => font("true", body)
+    :one_of_one => collection(1, body)
+    :three => collection(3, body)
+    :woff => concat(["wOFFtrue", u32(12 + body.size).be_bytes(), body])
+    :pfb => concat([[0x80, 1, 20, 0, 0, 0], "%!PS-AdobeFont-1.0: ", body, "cleartomark"])
+    :pfa => concat(["%!PS-AdobeFont-1.0: ", body, "cleartomark"])
+  }
+
+  expect doubt_of(whole) is none
+  signature_size = if kind is :pfb | :pfa { 20 } else { 6 }
+  size = max(whole.size - 1 - Int(missing) % whole.size, min(signature_size, whole.size - 1))
+  expect doubt_of(whole[..size]) == :cut_short
+}
+
+test "text that only begins like a font isn't in doubt" {
+  expect doubt_of(each("true,false", "%!PS-Adobe-3.0")) is none
 }
