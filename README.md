@@ -61,7 +61,8 @@ After a removal the job waits out the quiet time, in case the file is being sent
 
 - **Without a checksum, a stalled copy can pass for a finished file.** It's caught if it's still
   open, is the wrong size, ends in zeros or has holes, or is a list, SVG, PDF, PNG, JPEG or font that
-  stops early. Only a checksum is certain.
+  stops early. The fonts that it knows are OpenType, TrueType, their collections, WOFF and Type 1.
+  Only a checksum is certain.
 - Linux only says that a file is open for writing to root or the file's owner, and on a local disk.
   Otherwise, choose a longer quiet time.
 - It doesn't look inside other formats, such as PDF, InDesign or `.svgz`, or at an SVG's font

@@ -9,20 +9,23 @@ const zero_tail_size = 512  // A disk sector. Formats pad with fewer zeros than 
 const hole_size = 4096
 
 // What's kept of a file as it's read. `is_sparse` says that it takes up less room on the disk than
-// its size, and `zeros` is the length of the latest run of zeros in such a file.
+// its size, and `zeros` is the length of the latest run of zeros in such a file. In a collection
+// of fonts, `font_heads` has the head of each one.
 pub type Sample {
   is_sparse: Bool,
   size: Int = 0,
   head: List<u8> = [],
   tail: List<u8> = [],
   zeros: Int = 0,
+  font_heads: List<List<u8>> = [],
 }
 
 pub fn Sample.new(is_sparse: Bool) -> Sample { Sample { is_sparse } }
 
 pub fn Sample.add(edit self, chunk: [u8]) {
-  @size += chunk.size
   @head.extend(chunk.first_items(head_size - @head.size))
+  if @head.starts_with("ttcf") { @add_to_font_heads(chunk) }
+  @size += chunk.size
   @tail.extend(chunk.last_items(tail_size))
   @tail = copy @tail.last_items(tail_size)
 
@@ -32,6 +35,18 @@ pub fn Sample.add(edit self, chunk: [u8]) {
       if @zeros == hole_size { break }
       @zeros = if byte == 0 { @zeros + 1 } else { 0 }
     }
+  }
+}
+
+// A collection begins with a list of where its fonts are.
+fn Sample.add_to_font_heads(edit self, chunk: [u8]) {
+  count = @head.be32(8) else return
+  for font in 0..Int(count) {
+    start = @head.be32(12 + 4 * font) else return
+    if font == @font_heads.size { @font_heads.push([]) }
+    edit head = @font_heads[font]
+    rest = chunk.slice(Int(start) + head.size - @size, chunk.size) else continue
+    head.extend(rest.first_items(head_size - head.size))
   }
 }
 
@@ -49,17 +64,27 @@ fn Sample.is_whole(self) -> Bool {
     [0x89, 'P', 'N', 'G', ..] => @tail.contains("IEND")
     [0xff, 0xd8, 0xff, ..] => @tail.contains([0xff, 0xd9])  // JPEG
     ['w', 'O', 'F', 'F' | '2', ..] => @head.be32(8) is some(length) and length <= @size
-    ['O', 'T', 'T', 'O', ..] | [0, 1, 0, 0, ..] => @has_all_font_tables()
-    else => true
+    ['O', 'T', 'T', 'O', ..] | [0, 1, 0, 0, ..] | ['t', 'r', 'u', 'e', 0, ..] =>
+      @has_all_font_tables(@head)
+    ['t', 't', 'c', 'f', 0, ..] =>
+      not @font_heads.is_empty() and @font_heads.all(head => @has_all_font_tables(head))
+    else => not is_type_1_font(@head) or @tail.contains("cleartomark")
   }
 }
 
+// In a .pfb, six bytes come before the PostScript.
+fn is_type_1_font(head: [u8]) -> Bool {
+  head is [0x80, 1, _, _, _, _, '%', '!', ..]
+    or head.starts_with("%!PS-AdobeFont")
+    or head.starts_with("%!FontType1")
+}
+
 // OpenType and TrueType fonts begin with a list of where their tables are.
-fn Sample.has_all_font_tables(self) -> Bool {
-  count = @head.be16(4) else return false
+fn Sample.has_all_font_tables(self, head: [u8]) -> Bool {
+  count = head.be16(4) else return false
   for table in 0..Int(count) {
-    offset = @head.be32(20 + 16 * table) else return false
-    length = @head.be32(24 + 16 * table) else return false
+    offset = head.be32(20 + 16 * table) else return false
+    length = head.be32(24 + 16 * table) else return false
     if Int(offset) + length > @size { return false }
   }
 
