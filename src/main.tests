@@ -122,6 +122,17 @@ test "a style sheet in UTF-16, or with its middle not filled in, holds its job u
   })
 }
 
+test "an SVG in Latin-1 finds a picture with an accent in its name" {
+  with_flyer(() => {
+    put("acme/spring/flyer.job", "artwork poster.svg\nend")
+    start = `<?xml version="1.0" encoding="iso-8859-1"?><svg><image href="caf`
+    put("acme/spring/poster.svg", concat([start, [0xe9], `.png"/></svg>`]))
+    put("acme/spring/caf\u{e9}.png", "picture")
+    run_once()
+    expect all_notes() == "" and listing("ready") == [flyer("r1")]
+  })
+}
+
 test "artwork can't name another customer's file, however it's spelled" {
   address = each(
     "../../rival/a.png",
