@@ -32,3 +32,20 @@ test "artwork with any stretch not filled in is refused" (format: Format, start:
 test "a zero at the end of an SVG is harmless" {
   expect names_in_file(:svg, "<svg><use href='a'/></svg>\u{0}") == ["a"]
 }
+
+// A file that has been edited by hand may be in UTF-8, though it still says that it's Latin-1.
+type Encoding = utf8 | latin1 | mislabeled
+
+test "a name is the same in any encoding" (format: Format, encoding: Encoding, codes: List<u8>) {
+  // The accented letters of Latin-1 are its last 64 characters.
+  in_latin1 = concat([codes.map(code => code | 0xc0), ".png"])
+  name = Text.from_latin1(in_latin1)
+  label = if encoding is :utf8 { "UTF-8" } else { each("ISO-8859-1", "windows-1252") }
+  written = if encoding is :latin1 { in_latin1 } else { copy name.bytes }
+  contents = match format {
+    :svg => concat(["<?xml version='1.0' encoding='{label}'?><svg href='", written, "'/>"])
+    :css => concat(["@charset \"{label}\"; @import '", written, "';"])
+  }
+
+  expect names_in_file(format, contents) == [name]
+}
