@@ -37,7 +37,8 @@
 - Hidden manifests, and hidden folders and __MACOSX, are passed over unless a path names them.
 - An absolute path or a web address, in a manifest or in artwork, holds its job up. An SVG's
   hyperlinks don't.
-- A name in artwork is a path, and isn't searched for in subfolders.
+- A name in artwork is a path, and isn't searched for in subfolders. It's read as Latin-1 if the file
+  says that it's in ISO-8859-1 or Windows-1252, and isn't UTF-8. Otherwise its bytes have to match.
 - A folder that can't be read holds up each name that could be in it. Unless it's hidden, it also
   gets a note of its own, since a manifest could be in it.
 - Files with no manifest get one note for each folder directly in the customer's, unless a job uses

@@ -12,13 +12,30 @@ pub fn linked_files(path: Str, format: Format, contents: [u8]) -> List<Need> {
     fail Malformed { reason: "it has zeros in it, so it's unfinished or in UTF-16" }
   }
 
+  if is_latin1(contents) {
+    links_in(path, format, Text.from_latin1(contents))
+  } else {
+    links_in(path, format, contents)
+  }
+}
+
+fn links_in(path: Str, format: Format, text: [u8]) -> List<Need> {
   var links = Links { listed_in: path }
   match format {
-    :svg => svg.each_address(contents, address => links.add(address))
-    :css => css.each_address(contents, address => links.add(address))
+    :svg => svg.each_address(text, address => links.add(address))
+    :css => css.each_address(text, address => links.add(address))
   }
 
   links.found
+}
+
+// A file that's been edited by hand may be in UTF-8 whatever it says. Windows-1252 has all of
+// Latin-1's letters.
+fn is_latin1(text: [u8]) -> Bool {
+  if not text.starts_with("<?xml") and not text.starts_with("@charset") { return false }
+  declaration = text.first_items(100).lower_ascii().replace("'", "\"")
+  (declaration.contains(`"iso-8859-1"`) or declaration.contains(`"windows-1252"`))
+    and text.utf8() is none
 }
 
 // Some programs end a sound file with a zero, so those at the end are left to doubts.stet.

@@ -1,5 +1,5 @@
 // Finds the addresses in an SVG: its pictures, the files that it borrows shapes from, and whatever
-// its styles name. It reads bytes, since design programs still write these in Latin-1.
+// its styles name. It reads bytes, since not all of these are in UTF-8.
 
 import ./css
 import ./needs { Malformed }
