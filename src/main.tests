@@ -133,6 +133,15 @@ test "an SVG in Latin-1 finds a picture with an accent in its name" {
   })
 }
 
+test "a listed name that looks temporary isn't met by another file" {
+  with_flyer(() => {
+    put("acme/spring/flyer.job", "file lid.part\nend")
+    put("acme/spring/lid", "something else")
+    run_once()
+    expect listing("ready").is_empty() and all_notes().contains("has a temporary name")
+  })
+}
+
 test "artwork can't name another customer's file, however it's spelled" {
   address = each(
     "../../rival/a.png",
