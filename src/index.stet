@@ -91,6 +91,12 @@ pub spec fn could_mean(need: Need, path: Str) -> Bool {
   names.resolve(folder, need.name) is some(target) and names.key(path) == names.key(target)
 }
 
+spec fn has_listed_name(path: Str, need: Need) -> Bool {
+  names.last_name(names.fold(path)) == names.fold(need.name)
+    or names.resolve(names.folder_of(need.listed_in), need.name) is some(target)
+      and names.fold(path) == names.fold(target)
+}
+
 pub fn Index.look_up(self, need: Need) -> Lookup {
   // The matches are all of the files that the name could mean, and no others.
   claim if result is :matches(paths) {
@@ -106,6 +112,11 @@ pub fn Index.look_up(self, need: Need) -> Lookup {
   // None of them is still arriving under a temporary name.
   claim if result is :matches(paths) {
     every path in paths { not names.is_temporary(path) }
+  }
+
+  // Each of them has the very name that was listed, but for its case and how accents are spelled.
+  claim if result is :matches(paths) and need.kind is not :manifest {
+    every path in paths { has_listed_name(path, need) }
   }
 
   folder = names.folder_of(need.listed_in)

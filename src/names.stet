@@ -110,12 +110,15 @@ pub fn is_hidden(path: Str) -> Bool {
   final_path(path).split('/').any(name => name.starts_with(".") or name == "__MACOSX")
 }
 
-// Two paths have the same key if a customer could mean the same file by them. Their computers
-// ignore case, and spell an accented letter in either of two ways.
-pub fn key(path: Str) -> Text {
+// Two paths fold alike if a customer could mean the same file by them. Their computers ignore case,
+// and spell an accented letter in either of two ways.
+pub fn fold(path: Str) -> Text {
   // The slashes keep `name_key` from trimming, which would turn a folder called " .." into "..".
-  copy unicode.name_key("/{final_path(path)}/").trim_prefix("/").trim_suffix("/")
+  copy unicode.name_key("/{path}/").trim_prefix("/").trim_suffix("/")
 }
+
+// A file has the same key while it's arriving as it will have afterward.
+pub fn key(path: Str) -> Text { fold(final_path(path)) }
 
 // Returns what follows the last dot of the file's name, in lower case.
 pub fn extension(path: Str) -> Text { (last_name(path).cut_last('.').1 else "").lower_ascii() }
