@@ -41,6 +41,7 @@ spec fn Index.has_row(self, path: Str) -> Bool {
 // Why the files that match a name can't be told.
 pub type Obstacle =
   | outside
+  | listed_as_temporary
   | just_removed(path: Text)
   | temporary_name(path: Text)
   | unreadable_folder(path: Text)
@@ -122,9 +123,13 @@ pub fn Index.look_up(self, need: Need) -> Lookup {
   folder = names.folder_of(need.listed_in)
   found = match need.kind {
     :manifest => @find_at(need.name)  // Its name is a key already.
-    :font | :artwork | :file if not need.name.has('/') => @search(folder, need.name)
+    :font | :artwork | :file if not need.name.has('/') => {
+      if names.is_temporary(need.name) { return :blocked(:listed_as_temporary) }
+      @search(folder, need.name)
+    }
     :font | :artwork | :file | :linked => {
       path = names.resolve(folder, need.name) else return :blocked(:outside)
+      if names.is_temporary(path) { return :blocked(:listed_as_temporary) }
       @find_at(names.key(path))
     }
   }

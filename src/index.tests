@@ -33,6 +33,12 @@ test "a copy in progress blocks the name, even beside a finished file" {
     == :blocked(:temporary_name(temporary))
 }
 
+test "a name that's listed with a temporary ending means no file" {
+  scan = scan_of(["spring/a.tif", "spring/art/a.tif"])
+  expect look_up(scan, each("a.tif.part", "./a.tif.part", "art.tmp/a.tif"), each(:file, :linked))
+    == :blocked(:listed_as_temporary)
+}
+
 test "a folder that can't be read may hold a second match" {
   scan = Scan { ..scan_of(["spring/a.tif"]), unreadable_folders: ["autumn", "spring/art"] }
   expect look_up(scan, each("a.tif", "art/a.tif")) == :blocked(:unreadable_folder("spring/art"))

@@ -66,6 +66,7 @@ table explain_doubt(doubt: Doubt) -> Str {
 fn explain_obstacle(obstacle: Obstacle) -> Text {
   match obstacle {
     :outside => "is outside this customer's folder. It has to be sent, and named by a relative path"
+    :listed_as_temporary => "has a temporary name. It has to be sent, and listed, under another"
     :just_removed(path) => "hasn't been quiet for long enough: {path} was just removed or renamed"
     :temporary_name(path) => "is still arriving as {path}. If that copy was abandoned, remove it"
     :unreadable_folder(path) => "may be in the folder {path}, which can't be read"
