@@ -33,6 +33,11 @@ test "a copy in progress blocks the name, even beside a finished file" {
     == :blocked(:temporary_name(temporary))
 }
 
+test "rsync's copy of a font with no extension blocks its name" {
+  expect look_up(scan_of(["spring/Helv", "spring/.Helv.Xy12ab"]), "Helv")
+    == :blocked(:temporary_name("spring/.Helv.Xy12ab"))
+}
+
 test "a name that's listed with a temporary ending means no file" {
   scan = scan_of(["spring/a.tif", "spring/art/a.tif"])
   expect look_up(scan, each("a.tif.part", "./a.tif.part", "art.tmp/a.tif"), each(:file, :linked))
