@@ -40,6 +40,22 @@ test "a name of one character can be temporary too" {
   expect not is_temporary("..part")
 }
 
+table Letter | text: Str {
+  small      | "a"
+  capital    | "B"
+  digit      | "1"
+  dot        | "."
+  space      | " "
+  accented   | "\u{e9}"
+}
+
+test "any name is known again under each temporary form of it" (rest: List<Letter>) {
+  name = "x{rest.map(letter => letter.text).join("")}"
+  temporary =
+    each("{name}.part", ".{name}.tmp", ".{name}.Xy12ab", ".{name}.abcde1", ".{name}.aBcdef")
+  expect final_path("art/{temporary}") == "art/{name}"
+}
+
 test "backups and clutter aren't copies in progress" {
   expect not is_temporary(each("logo.tif~", "._logo.tif", ".logo.tif.swp", ".part", "a.b.backup"))
   expect not is_temporary(".config.backup")
