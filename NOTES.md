@@ -32,8 +32,9 @@
 - A released job whose files change or go, while its manifest stays, gets a note that warns against
   printing it. Removing the manifest ends the job, but its record is kept.
 - Temporary names end in .part, .partial, .filepart, .crdownload, .download or .tmp, or are rsync's
-  .NAME.XXXXXX. One holds up any job that needs the final name, even if that file is there too. A
-  folder can have one as well. A job that lists a name of that form is held up too.
+  .NAME.XXXXXX, unless NAME has no dot and the six are all small letters, as in .config.backup. One
+  holds up any job that needs the final name, even if that file is there too. A folder can have one
+  as well. A job that lists a name of that form is held up too.
 - Hidden manifests, and hidden folders and __MACOSX, are passed over unless a path names them.
 - An absolute path or a web address, in a manifest or in artwork, holds its job up. An SVG's
   hyperlinks don't.

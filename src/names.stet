@@ -90,10 +90,11 @@ fn final_name(name: Str) -> Str {
     if not stem.is_empty() { return stem }
   }
 
-  // rsync writes logo.tif as .logo.tif.Xy12ab.
+  // rsync writes logo.tif as .logo.tif.Xy12ab, but a name like .config.backup is somebody's own.
   if name.strip_prefix(".") is some(rest) and rest.cut_last('.') is (stem, some(random)) {
     is_random = random.size == 6 and random.bytes.all(byte => byte.is_letter() or byte.is_digit())
-    if is_random and stem.has('.') { return stem }
+    is_word = random.bytes.all(byte => byte is 'a'..='z')
+    if is_random and not stem.is_empty() and (stem.has('.') or not is_word) { return stem }
   }
 
   name
