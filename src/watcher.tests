@@ -47,6 +47,16 @@ test "a job's note goes as soon as its manifest does" {
   })
 }
 
+test "files that are left when their manifest is misnamed get a note" {
+  with_flyer(() => {
+    _ = start_command("watch {folders} --poll 1h")
+    wait(1m)
+    on_machine(() => io.rename("drop/acme/spring/flyer.job", "drop/acme/spring/flyer.job.txt"))
+    wait(2s)
+    expect all_notes().starts_with("WAITING: acme/spring/\n\n- Files have arrived here, but no")
+  })
+}
+
 test "a job is found by polling if the system can't watch" {
   with_flyer(() => {
     main_host().edit_disk(disk => disk.max_watches = 0)
