@@ -2,7 +2,7 @@
 // files of the same names, and the process is killed or loses power.
 
 import server/scenarios { power_loss, remove_file, start_command, wait }
-import ./scene { folders, listing, put, take_release, with_empty_drop }
+import ./scene { all_notes, folders, listing, put, take_release, with_empty_drop }
 import ./shop { name_for }
 
 with scenarios
@@ -91,6 +91,42 @@ test "each job is released once for each revision, and otherwise has a note" (ro
       wait(45s)
       for customer in Customer.all { model[Int(customer)].check(customer) }
       expect listing("ready").is_empty() and process.exit_code() is none
+    }
+  })
+}
+
+// The manifest names the font, which is in another folder.
+table Piece  | path: Str      | text: Str {
+  manifest   | "spring/a.job" | "font ../fonts/f\nfile g\nend"
+  art        | "spring/g"     | "1"
+  font       | "fonts/f"      | "2"
+  new_font   | "fonts/f.part" | "3"
+  spare_font | "fonts/spare"  | "4"
+}
+
+type Toggles = List<Piece> where it.size <= 8
+
+test "a folder has a note exactly when no job has its manifest or a file there" (toggles: Toggles) {
+  set_time_limit(120s)
+  with_empty_drop(() => {
+    var sent = Set<Piece>()
+    put("ann/.keep", "")
+    _ = start_command("watch {folders}")
+    for piece in [Piece.manifest, :art, :font] + toggles {
+      if sent.add(piece) {
+        put("ann/{piece.path}", piece.text)
+      } else {
+        _ = sent.swap_remove(piece)
+        remove_file("drop/ann/{piece.path}")
+      }
+
+      wait(45s)
+      has_font = sent.has(:font) or sent.has(:new_font)
+      is_font_used = sent.has(:manifest) and has_font
+      expect all_notes().contains("WAITING: ann/spring/\n")
+        == (sent.has(:art) and not sent.has(:manifest))
+      expect all_notes().contains("WAITING: ann/fonts/\n")
+        == ((has_font or sent.has(:spare_font)) and not is_font_used)
     }
   })
 }
