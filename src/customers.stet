@@ -109,7 +109,7 @@ fn Customer.note_other_folders(edit self, shop: Shop) {
   claim @name == old @name
   claim every name, _ in old @notes { @notes.has(name) }
 
-  for top_folder in unclaimed.folders(@survey, @index.manifests()) {
+  for top_folder in unclaimed.folders(@survey, @index) {
     subject = "{@name}/{names.join(top_folder, "")}"
     name = name_for(subject)
     if not @is_warming_up() {

@@ -51,7 +51,7 @@ pub fn Progress.checksums(self) -> Map<Text, Checksum> {
   Map.of_pairs(@parts.map((path, part) => (copy path, copy part.contents.sha256)))
 }
 
-pub fn Job.manifest(self) -> Need { Need { kind: :manifest, name: @key, listed_in: "" } }
+pub fn Job.manifest(self) -> Need { needs.manifest(@key) }
 
 // The part is an ordinary file of this customer's with no other name, which has settled, and which
 // could be understood if it lists others.

@@ -21,6 +21,9 @@ pub data Need {
   sha256: Checksum? = none,
 }
 
+// What a job starts from. `key` is the key of its manifest's path.
+pub fn manifest(key: Str) -> Need { Need { kind: :manifest, name: key, listed_in: "" } }
+
 // Why it isn't known what a file needs.
 pub data Malformed { reason: Text }
 
