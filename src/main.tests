@@ -68,6 +68,17 @@ test "a late correction is flagged while it waits, and when it's released" {
   })
 }
 
+test "a correction that doesn't fit on the disk still warns against printing the job" {
+  with_flyer(() => {
+    put("acme/spring/Brand.otf", "brand")
+    run_once()
+    put("acme/spring/art/cover.tif", "x".repeat(200_000))
+    main_host().edit_disk(disk => disk.free_bytes = 100_000)
+    expect run_command("watch {folders} --once").exit_code == 1
+    expect all_notes().contains("Check before you print it.")
+  })
+}
+
 test "a job that doesn't fit on the disk has a note, and doesn't hold up the next" {
   with_flyer(() => {
     put("acme/big.job", "artwork big.tif\nend")
