@@ -79,6 +79,31 @@ test "a correction that doesn't fit on the disk still warns against printing the
   })
 }
 
+type Holdup = missing_font | twin_font | cut_manifest | name_taken | damaged_record
+
+test "whatever holds up a correction, its note warns against printing the job" {
+  holdup = each(Holdup.all)
+  with_flyer(() => {
+    put("acme/spring/Brand.otf", "brand")
+    run_once()
+    put("acme/spring/art/cover.tif", "fixed")
+    match holdup {
+      :missing_font => on_machine(() => io.remove("drop/acme/spring/Brand.otf"))
+      :twin_font => put("acme/spring/old/Brand.otf", "older")
+      :cut_manifest => put("acme/spring/flyer.job", "font")
+      :name_taken => write_file("shop/ready/{flyer("r2-CORRECTION")}/in-the-way", "")
+      :damaged_record => write_file("shop/private/released/{listing("private/released")[0]}", "")
+    }
+
+    // The second run finds what the first left in staging.
+    for _ in 0..2 {
+      expect run_command("watch {folders} --once").exit_code
+        == if holdup is :name_taken | :damaged_record { 1 } else { 0 }
+      expect all_notes().contains("Check before you print it.")
+    }
+  })
+}
+
 test "a job that doesn't fit on the disk has a note, and doesn't hold up the next" {
   with_flyer(() => {
     put("acme/big.job", "artwork big.tif\nend")
