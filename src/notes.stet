@@ -103,8 +103,12 @@ pub fn unreadable_customer(reason: Str) -> Text {
   "- This folder can't be read ({reason}), so all of its jobs are held up."
 }
 
+// What has been released can't be told from the record here, which may be the very thing that
+// failed.
 pub fn setback(subject: Str, reason: Str) -> Text {
-  waiting(subject, ["- The shop's side failed, and it will be tried again: {reason}"])
+  warning =
+    "If an earlier revision has been released, it may be out of date. Check before you print it."
+  waiting(subject, ["- The shop's side failed, and it will be tried again: {reason}", "", warning])
 }
 
 pub fn already_released(latest: Revision) -> Text {
