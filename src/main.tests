@@ -218,6 +218,17 @@ test "the operator says which of two matches is meant, and can change their mind
   })
 }
 
+test "a mistyped code doesn't wipe out the answer that was given" {
+  with_flyer(() => {
+    for path in ["Brand.otf", "old/Brand.otf"] { put("acme/spring/{path}", "brand") }
+    run_once()
+    code = code_for("spring/Brand.otf")
+    expect run_answer(code) == 0 and run_answer("{code}1") == 1
+    run_once()
+    expect listing("ready") == [flyer("r1")]
+  })
+}
+
 test "two names that differ only in case each get their own answer" {
   with_flyer(() => {
     put("acme/spring/flyer.job", "artwork Logo.png\nartwork logo.png\nend")
