@@ -229,6 +229,32 @@ test "a mistyped code doesn't wipe out the answer that was given" {
   })
 }
 
+type Typed = Int where 1 <= it <= 5
+type Attempts = List<Typed> where it.size <= 4
+
+test "a code is accepted exactly when it was offered, and the last of those counts" (
+  attempts: Attempts,
+) {
+  with_flyer(() => {
+    for n in 1..=3 { put("acme/spring/{n}/Brand.otf", "font{n}") }
+    run_once()
+    question = copy code_for("spring/1/Brand.otf").cut('-').0
+    var picked: Int? = none
+    for option in attempts {
+      expect run_answer("{question}-{option}") == if option <= 3 { 0 } else { 1 }
+      if option <= 3 { picked = option }
+      run_once()
+    }
+
+    if picked is some(n) {
+      expect all_notes() == ""
+      expect take_release(listing("ready").max() else "").has("spring/{n}/Brand.otf=font{n}")
+    } else {
+      expect listing("ready").is_empty()
+    }
+  })
+}
+
 test "two names that differ only in case each get their own answer" {
   with_flyer(() => {
     put("acme/spring/flyer.job", "artwork Logo.png\nartwork logo.png\nend")
