@@ -14,7 +14,12 @@ pub fn question_about(facts: [Text]) -> Question {
 // Options are numbered from 1.
 pub type Option = Int where it >= 1
 
-pub data Answers { options: Map<Question, Option> = Map() }
+// `options` are the ones that were picked. `last_options` says how far each question's went, since
+// its note no longer does.
+pub data Answers {
+  options: Map<Question, Option> = Map(),
+  last_options: Map<Question, Option> = Map(),
+}
 
 pub Answers is Json { is_saved = true }
 

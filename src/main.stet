@@ -90,15 +90,21 @@ fn answer(code: Str, shop_path: Path) -> u8 {
 
   var opened = Shop.open(shop_path)
   opened.load_answers()
-  is_offered = opened.all_notes().any(note => notes.offers(note, question, option))
-  if not is_offered and not opened.answers.options.has(question) {
-    return io.report(
+  last_option = opened.all_notes().filter_map(note => notes.last_option(note, question)).max()
+    else opened.answers.last_options.get(question)
+    else return io.report(
       1,
       "gatekeeper: no note offers {code}. If its files have changed, so has its code",
     )
+
+  if option > last_option {
+    return io.report(
+      1,
+      "gatekeeper: that question's last code is {answers.code(question, last_option)}",
+    )
   }
 
-  shop.save_answer(shop_path, question, option)
+  shop.save_answer(shop_path, question, option, last_option)
   0
 }
 

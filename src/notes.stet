@@ -49,11 +49,21 @@ pub fn explain(holds: [Hold]) -> List<Text> {
 
 const how_to_answer = "  To answer, run: gatekeeper answer --shop FOLDER CODE"
 
-// Returns how the line for one option begins.
-fn offer(question: Question, option: Option) -> Text { "    {answers.code(question, option)}  " }
+const offer_indent = "    "
 
-pub fn offers(note: Str, question: Question, option: Option) -> Bool {
-  note.contains("\n{offer(question, option)}")
+// Returns how the line for one option begins.
+fn offer(question: Question, option: Option) -> Text {
+  "{offer_indent}{answers.code(question, option)}  "
+}
+
+// Returns none if the note doesn't ask this question.
+pub fn last_option(note: Str, question: Question) -> Option? {
+  note.lines()
+    .filter_map(line => {
+      (asked, option) = try answers.parse_code((try line.strip_prefix(offer_indent)).cut(' ').0)
+      if asked == question { option } else { none }
+    })
+    .max()
 }
 
 table explain_doubt(doubt: Doubt) -> Str {

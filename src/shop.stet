@@ -95,10 +95,11 @@ pub fn Shop.load_answers(edit self) {
 }
 
 // This runs beside the watcher, and perhaps beside another operator's answer.
-pub fn save_answer(shop: Path, question: Question, option: Option) {
+pub fn save_answer(shop: Path, question: Question, option: Option, last_option: Option) {
   io.update("{shop}/private/answers.json", saved => {
     var updated = decode_answers(saved)
     updated.options[question] = option
+    updated.last_options[question] = last_option
     json.encode(updated).into_bytes()
   })
 }
