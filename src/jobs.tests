@@ -190,6 +190,17 @@ test "a file in doubt needs a checksum, or a size of 0 if it's empty" {
   expect folder_of([("a.job", vouched), ("b", blank), ("c", "")]).problems() == []
 }
 
+test "a checksum settles a doubt even if the file is first named without one" {
+  checksum = read_text("b", "%PDF").sha256
+  files: List<(Text, Text)> = [
+    ("a.job", "artwork a.svg\nfile a.list\nend"),
+    ("a.svg", "<svg><image href='b'/></svg>"),
+    ("a.list", "artwork b sha256={checksum}\nend"),
+    ("b", "%PDF"),
+  ]
+  expect folder_of(files).problems() == []
+}
+
 table Name | text: Str {
   a        | "a.job"
   b        | "b.list"
