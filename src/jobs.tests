@@ -201,6 +201,22 @@ test "a checksum settles a doubt even if the file is first named without one" {
   expect folder_of(files).problems() == []
 }
 
+type Mention = bare | sized | vouched | wrong_size
+
+test "a doubtful file is used exactly when it's vouched for and as given, in any order" (
+  mentions: List<Mention>,
+) {
+  lines = mentions.map(mention => match mention {
+    :bare => copy "font b\n"
+    :sized => copy "font b size=4\n"
+    :vouched => "font b sha256={read_text("b", "%PDF").sha256}\n"
+    :wrong_size => copy "font b size=5\n"
+  })
+
+  progress = folder_of([("a.job", "{lines.join("")}end"), ("b", "%PDF")]).follow()
+  expect progress.is_complete() == (mentions.has(:vouched) and not mentions.has(:wrong_size))
+}
+
 table Name | text: Str {
   a        | "a.job"
   b        | "b.list"
