@@ -156,8 +156,9 @@ pub fn follow(job: Job, survey: Survey, index: Index, answers: Answers) -> Progr
       every need in part.contents.needs { wanted.has(need) }
     }
 
-    invariant if holds.is_empty() {
-      every at in 0..done { is_met(wanted[at], parts, job, survey, index, answers) }
+    invariant every at in 0..done {
+      is_met(wanted[at], parts, job, survey, index, answers)
+        or any hold in holds { hold.need == wanted[at] }
     }
 
     invariant every need in wanted { is_asked_for(need, job, parts, parts.size) }
@@ -187,7 +188,25 @@ pub fn follow(job: Job, survey: Survey, index: Index, answers: Answers) -> Progr
     parts[path] = part
   }
 
+  // A file that was in doubt may have had its checksum given further on.
+  holds.retain(hold => {
+    hold.problem is not :in_doubt(_, _, _)
+      or not is_supplied(hold.need, parts, job, survey, index, answers)
+  })
+
   Progress { parts, holds }
+}
+
+fn is_supplied(
+  need: Need,
+  parts: Map<Text, Part>,
+  job: Job,
+  survey: Survey,
+  index: Index,
+  answers: Answers,
+) -> Bool {
+  (path, part) = supply(job, need, survey, index, answers) catch _ { return false }
+  parts.get(path) == part
 }
 
 fn supply(job: Job, need: Need, survey: Survey, index: Index, answers: Answers) -> (Text, Part) {
