@@ -12,6 +12,18 @@
 - **Is removing a file a change that has to go quiet?** Here it is. When a match for a name is
   removed or renamed, the name is held for the quiet time, since the file may be about to be sent
   again. After that a remaining match is used, even one that the operator had passed over.
+- **Should a bare name reach into another job's folder?** Here it does. If `x.job` needs `logo.tif`,
+  and the only one so far is an older job's `old/logo.tif`, it's released with that. When its own
+  arrives, its note warns and asks. Passing over folders that have a manifest would prevent it.
+- **Is the same job, sent again after its manifest was removed, a new order?** Here it isn't: it gets
+  no release and no note, unless something in it differs.
+- **Should every file need a checksum?** Here none does, so a stalled copy can be released. README.md
+  lists what isn't caught.
+- **Should one customer's share of the time and memory be limited?** The spec gives no sizes, so it
+  isn't. Everyone waits while a huge file is read or a backlog is released. A hostile manifest that
+  names one file 100,000 times, with 100 matches, takes 2 GB, and more matches take more.
+- **Should the other jobs go on while private/answers.json is damaged?** Here they don't. Going on
+  without the answers would release nothing wrong, but would ask every question again.
 
 ## Rules that must always hold
 1. I never open a released job and find a file missing, or one whose size or checksum isn't the one
@@ -26,8 +38,8 @@
 7. Nothing in the drop folder is ever changed or removed.
 
 ## Other rules
-- A job is known by its customer and its manifest's path, ignoring case. Moving or renaming the
-  manifest, or a folder above it, makes a new job, which is released as revision 1.
+- A job is known by its customer's exact name, and its manifest's path in any case. Moving or
+  renaming the manifest, or a folder above it, makes a new job, which is released as revision 1.
 - The manifest is part of the revision, so editing even a comment in it makes a correction.
 - A released job whose files change or go, while its manifest stays, gets a note that warns against
   printing it. Removing the manifest ends the job, but its record is kept.
@@ -35,7 +47,8 @@
   .NAME.XXXXXX, unless NAME has no dot and the six are all small letters, as in .config.backup. One
   holds up any job that needs the final name, even if that file is there too. A folder can have one
   as well. A job that lists a name of that form is held up too.
-- Hidden manifests, and hidden folders and __MACOSX, are passed over unless a path names them.
+- Hidden manifests, and hidden folders and __MACOSX, are passed over unless a path names them. So a
+  list in a hidden folder has to name its neighbors by path, as in ./Brand.otf.
 - An absolute path or a web address, in a manifest or in artwork, holds its job up. An SVG's
   hyperlinks don't.
 - A name in artwork is a path, and isn't searched for in subfolders. It's read as Latin-1 if the file
@@ -47,12 +60,13 @@
 - An answer is for one job, and for a name as it's spelled, so Logo.png and logo.png are each asked
   about.
 - An answer lapses when any of the files that it was about changes, or another match arrives. Until
-  then, the operator can change it by answering again.
+  then, the operator can change it by answering again. A code that has lapsed is still accepted if
+  its question was once answered, but does nothing.
 - A list, SVG or style sheet that can't be understood holds its job up, and no answer overrides that.
   That includes one in UTF-16, or with zeros before its end. So does one that's over 256 MiB or names
   over 100,000 files, since it's read into memory.
 - A release that fails on the shop's side is tried again after a minute. Nothing in ready/ is ever
-  replaced, and a damaged record holds its job up.
+  replaced, and a damaged record holds its job up. The note warns against printing any earlier revision.
 - While private/answers.json is damaged, no job is released and no note is changed. It's logged, and
   the file is never written over.
 - After a start, every file waits out the quiet time again, and meanwhile the notes stay as they were.

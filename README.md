@@ -62,13 +62,18 @@ After a removal the job waits out the quiet time, in case the file is being sent
 - **Without a checksum, a stalled copy can pass for a finished file.** It's caught if it's still
   open, is the wrong size, ends in zeros or has holes, or is a list, SVG, PDF, PNG, JPEG or font that
   stops early. The fonts that it knows are OpenType, TrueType, their collections, WOFF and Type 1.
-  Only a checksum is certain.
+  Half a TIFF or an EPS isn't caught, and nor is a picture that has had its room set aside and its
+  end written first. Only a checksum is certain.
 - Linux only says that a file is open for writing to root or the file's owner, and on a local disk.
   Otherwise, choose a longer quiet time.
 - It doesn't look inside other formats, such as PDF, InDesign or `.svgz`, or at an SVG's font
-  families. List what those need in the manifest.
+  families. It ignores `xml:base`, a bare string in `image-set(…)`, and a `url` or `@import` that's
+  spelled with escapes. List what those need in the manifest.
+- A hard link to another customer's file looks like any other file once they've removed theirs.
+  Only the folders' permissions keep customers from taking each other's files.
 - It reads one file at a time, so a huge one delays other jobs (4 GB took 11 s to release), and after
-  a restart it reads each job's files once more.
+  a restart it reads each job's files once more. Each release scans its customer's folder again, so a
+  backlog is slow: one customer's 1,000 jobs of 11 files took 54 s.
 
 ## How sure it is
 
@@ -80,10 +85,11 @@ each file. They take the system's file calls to do what they say.
 - A complete job has its manifest and everything that its parts list, at any depth, each with any
   size and checksum that was given. It has nothing that its manifest doesn't lead to.
 - Each part is the only file in the scan that its name could mean, or the one that the operator
-  picked, and no match for that name has a temporary name. Which spellings count as the same name,
-  and which names are temporary or hidden, is only tested.
+  picked. It has the very name that was listed, but for case and how accents are spelled, and no
+  match for that name has a temporary name. Which spellings count as the same name, and which names
+  are temporary or hidden, is only tested.
 - A part that was found to look unfinished has a checksum, a given size of 0 or the operator's word.
-  Spotting such a file is only tested, and so is which files and which job an answer is good for.
+  Spotting such a file is only tested, and so is which job, name and files an answer is good for.
 - Each part is an ordinary file with one name, so never a link, and no scan showed it changing for
   the whole quiet time.
 
@@ -107,11 +113,11 @@ each file. They take the system's file calls to do what they say.
   the disk is only tested, with simulated kills, power cuts and disk failures, and with real kills.
 
 **Notes**
-- After a look that doesn't fail, each manifest that the customer's latest scan found has a note, or
-  else its job is on record as it stands. If the customer's folder couldn't be gone through, that has
-  a note instead. For the first quiet time after a start, a job with any revision on record may have
-  none. What a note says is only tested, and so are the notes for a release that's stuck in staging
-  and for files with no manifest in sight.
+- After a look that doesn't fail, each manifest that was found as the look began has a note, or else
+  its job is on record as it stood. One that arrives during a look waits for the next. If the
+  customer's folder couldn't be gone through, that has a note instead. For the first quiet time after
+  a start, a job with any revision on record may have none. What a note says is only tested, and so
+  are the notes for a release that's stuck in staging and for files with no manifest in sight.
 
 ### Enforced as it runs
 It can only read the drop folder, and only write in the shop's.
