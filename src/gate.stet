@@ -76,7 +76,14 @@ pub fn Gate.look(edit self) {
     if entry.stat.kind is :folder and not names.is_temporary(entry.name) {
       present.add(entry.name)
       @look_if_due(drop_folder, entry.name)
-      for name, note in @customers[entry.name].notes { posted[name] = note }
+      for name, note in @customers[entry.name].notes {
+        // This only makes the proof quicker.
+        invariant every other in present {
+          other == entry.name or has_notes_of(other, @customers, posted)
+        }
+
+        posted[name] = note
+      }
     } else if why_stray(entry) is some(reason) {
       posted[shop.name_for(entry.name)] = notes.waiting(entry.name, [reason])
     }
