@@ -5,12 +5,11 @@ import server/scenarios {
   write_file,
 }
 import ./scene {
-  all_notes, code_for, flyer, folders, listing, on_machine, put, take_release, with_flyer,
+  all_notes, code_for, flyer, folders, listing, on_machine, put, run_answer, run_once, take_release,
+  with_flyer,
 }
 
 with scenarios
-
-fn run_once() { expect run_command("watch {folders} --once").exit_code == 0 }
 
 test "a job's note says what's holding it up, and goes when nothing is" {
   with_flyer(() => {
@@ -195,8 +194,6 @@ test "artwork can't name another customer's file, however it's spelled" {
     expect listing("ready").is_empty() and all_notes().contains("is outside this customer's folder")
   })
 }
-
-fn run_answer(code: Str) -> Int { run_command("answer --shop shop {code}").exit_code }
 
 test "the operator says which of two matches is meant, and can change their mind" {
   with_flyer(() => {

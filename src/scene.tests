@@ -1,7 +1,7 @@
 // Helpers for the tests that run the real main on a simulated machine.
 
 import io
-import server/scenarios { main_host, read_file, write_file }
+import server/scenarios { main_host, read_file, run_command, write_file }
 import ./main
 import ./shop
 
@@ -17,6 +17,10 @@ pub fn with_flyer(scene: fn()) {
 }
 
 pub fn with_empty_drop(scene: fn()) { scenarios.run(main.main, autostart: false, scene) }
+
+pub fn run_once() { expect run_command("watch {folders} --once").exit_code == 0 }
+
+pub fn run_answer(code: Str) -> Int { run_command("answer --shop shop {code}").exit_code }
 
 // Returns the name in ready/ of one of that job's revisions, such as "r1".
 pub fn flyer(revision: Str) -> Text { "{shop.name_for("acme/spring/flyer.job")}-{revision}" }
