@@ -217,6 +217,38 @@ test "a doubtful file is used exactly when it's vouched for and as given, in any
   expect progress.is_complete() == (mentions.has(:vouched) and not mentions.has(:wrong_size))
 }
 
+// `above` has the places that this one is in or below, other than the top.
+table Place | prefix: Str | above: Str {
+  top       | ""          | ""
+  a         | "a/"        | "a"
+  a_b       | "a/b/"      | "a a_b"
+  a_b_c     | "a/b/c/"    | "a a_b a_b_c"
+  ab        | "ab/"       | "ab"
+}
+
+fn Place.is_in(self, other: Place) -> Bool { other is :top or @above.split(' ').has(other.name) }
+
+// The job's manifest is in `home`, and names a list in `listing`, which has the bare name.
+test "a name's only match is used unasked exactly when no other job's folder is on the way" (
+  others: Set<Place>,
+) {
+  (home, listing, logo) = (each(Place.all), each(Place.all), each(Place.all))
+  if not logo.is_in(listing) { return }
+  to_top = "../".repeat(home.prefix.count("/"))
+  var files: List<(Text, Text)> = [
+    ("{home.prefix}x.job", "file ./{to_top}{listing.prefix}x.list\nend"),
+    ("{listing.prefix}x.list", "artwork logo\nend"),
+    ("{logo.prefix}logo", "1"),
+  ]
+  for other in others { files.push(("{other.prefix}other.job", "")) }
+
+  is_anothers = others.any(other => {
+    logo.is_in(other) and other.is_in(listing) and other != listing and other != home
+  })
+
+  expect folder_of(files).follow("{home.prefix}x.job").is_complete() == not is_anothers
+}
+
 table Name | text: Str {
   a        | "a.job"
   b        | "b.list"
