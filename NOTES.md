@@ -12,9 +12,6 @@
 - **Is removing a file a change that has to go quiet?** Here it is. When a match for a name is
   removed or renamed, the name is held for the quiet time, since the file may be about to be sent
   again. After that a remaining match is used, even one that the operator had passed over.
-- **Should a bare name reach into another job's folder?** Here it does. If `x.job` needs `logo.tif`,
-  and the only one so far is an older job's `old/logo.tif`, it's released with that. When its own
-  arrives, its note warns and asks. Passing over folders that have a manifest would prevent it.
 - **Is the same job, sent again after its manifest was removed, a new order?** Here it isn't: it gets
   no release and no note, unless something in it differs.
 - **Should every file need a checksum?** Here none does, so a stalled copy can be released. README.md
@@ -36,6 +33,8 @@
    already taken it away.
 6. Every waiting job has a note that says what's holding it up.
 7. Nothing in the drop folder is ever changed or removed.
+8. Unless a checksum vouches for it, a file that a bare name only found in another job's folder is
+   never released without my word.
 
 ## Other rules
 - A job is known by its customer's exact name, and its manifest's path in any case. Moving or
@@ -57,6 +56,10 @@
   gets a note of its own, since a manifest could be in it.
 - Files with no manifest get one note for each folder directly in the customer's, unless a job uses
   a file there, or the customer has a manifest outside any folder.
+- A folder is still another job's while its manifest has a temporary name, and for the quiet time
+  after that's removed. Where such folders are nested, the question names the innermost's manifest.
+- A checksum settles an only match if the job gives it for that same name, on any line. If it doesn't
+  fit, the note says so and asks nothing, since no answer could release the job.
 - An answer is for one job, and for a name as it's spelled, so Logo.png and logo.png are each asked
   about.
 - An answer lapses when any of the files that it was about changes, or another match arrives. Until

@@ -57,6 +57,10 @@ If two files match one name, or one without a checksum looks unfinished, the not
 Remove the wrong file, or run `./gatekeeper answer --shop shop CODE` with one of the note's codes.
 After a removal the job waits out the quiet time, in case the file is being sent again.
 
+It also asks about a name's only match, unless a given checksum fits it, if:
+- **the name is bare, and the match is in or below another job's folder.** That's a folder that
+  directly holds a manifest, lies below the listing file's folder, and isn't this job's own.
+
 ## What it can't see
 
 - **Without a checksum, a stalled copy can pass for a finished file.** It's caught if it's still
@@ -69,6 +73,8 @@ After a removal the job waits out the quiet time, in case the file is being sent
 - It doesn't look inside other formats, such as PDF, InDesign or `.svgz`, or at an SVG's font
   families. It ignores `xml:base`, a bare string in `image-set(…)`, and a `url` or `@import` that's
   spelled with escapes. List what those need in the manifest.
+- A folder whose manifest has gone, or has yet to come, can't be known for another job's. A bare
+  name's only match there is used with no question.
 - A hard link to another customer's file looks like any other file once they've removed theirs.
   Only the folders' permissions keep customers from taking each other's files.
 - It reads one file at a time, so a huge one delays other jobs (4 GB took 11 s to release), and after

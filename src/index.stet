@@ -18,11 +18,15 @@ fn Row.is_before(self, name: Str, key: Str) -> Bool {
   @name < name or (@name == name and @key < key)
 }
 
-// The files in `removed` have just gone, and still have their rows.
+fn Row.is_manifest(self) -> Bool { @key.ends_with(".job") and not names.is_hidden(@path) }
+
+// The files in `removed` have just gone, and still have their rows. `job_folders` has the path of a
+// manifest for each folder that directly holds one, by the folder's key.
 pub type Index {
   rows: List<Row>,
   removed: Set<Text>,
   symbolic_links: Map<Text, Text>,
+  job_folders: Map<Text, Text>,
   pub readonly unreadable_folders: List<Text>,
 }
   claim every row in @rows {
@@ -50,7 +54,13 @@ pub type Obstacle =
 pub type Lookup = matches(paths: List<Text>) | blocked(Obstacle)
 
 pub fn Index.empty() -> Index {
-  Index { rows: [], removed: Set(), symbolic_links: Map(), unreadable_folders: [] }
+  Index {
+    rows: [],
+    removed: Set(),
+    symbolic_links: Map(),
+    job_folders: Map(),
+    unreadable_folders: [],
+  }
 }
 
 pub fn Index.new(scan: Scan, just_removed: [Text] = []) -> Index {
@@ -77,7 +87,18 @@ pub fn Index.new(scan: Scan, just_removed: [Text] = []) -> Index {
 
   rows.sort_by(row => (row.name[..], row.key[..], row.path[..]))
 
-  Index { rows, removed, symbolic_links, unreadable_folders: scan.unreadable_folders }
+  job_folders = job_folders_of(rows)
+  Index { rows, removed, symbolic_links, job_folders, unreadable_folders: scan.unreadable_folders }
+}
+
+// A manifest that has just been removed still counts, since it may be about to be sent again.
+fn job_folders_of(rows: [Row]) -> Map<Text, Text> {
+  var folders = Map<Text, Text>()
+  for row in rows {
+    if row.is_manifest() { folders[names.folder_of(row.key)] = copy row.path }
+  }
+
+  folders
 }
 
 // A bare name in a manifest or a list may be anywhere below that file's folder. It isn't looked for
@@ -145,6 +166,23 @@ pub fn Index.look_up(self, need: Need) -> Lookup {
   }
 
   found
+}
+
+// Returns the manifest of another job, if the search for a bare name went into that job's folder to
+// find `path`. `own_key` is the key of the manifest of the job that's searching.
+pub fn Index.other_job(self, own_key: Str, need: Need, path: Str) -> Text? {
+  if need.kind is :manifest | :linked or need.name.has('/') { return none }
+
+  (key, start) = (names.key(path), names.key(names.folder_of(need.listed_in)))
+  for at in reverse 1..key.size {
+    if key[at] != '/' { continue }
+    folder = key[..at]
+    if names.is_below(folder, start) and folder != names.folder_of(own_key) {
+      if @job_folders.get(folder) is some(manifest) { return copy manifest }
+    }
+  }
+
+  none
 }
 
 spec fn is_named_below(path: Str, folder: Str, name: Str) -> Bool {
@@ -262,7 +300,7 @@ pub fn Index.manifests(self) -> List<Text> {
     }
 
     if @removed.has(row.path) { continue }
-    if row.key.ends_with(".job") and not names.is_hidden(row.path) { keys.add(names.key(row.path)) }
+    if row.is_manifest() { keys.add(names.key(row.path)) }
   }
 
   keys.keys()

@@ -64,3 +64,13 @@ test "each job is listed once, whatever its manifest is called for now" {
   scan = scan_of(["A.JOB", "a.job.part", "s/.b.job.Xy12ab", "._a.job", ".trash/c.job", "job"])
   expect Index.new(scan).manifests() == ["a.job", "s/b.job"]
 }
+
+test "a folder is a job's while its manifest is arriving or has just gone, but not if it's hidden" {
+  need = Need { kind: :artwork, name: "a.tif", listed_in: "x.job" }
+  manifest: Text = each("old/b.job", "OLD/B.JOB", "old/b.job.part")
+  there = Index.new(scan_of(["old/a.tif", manifest]))
+  just_gone = Index.new(scan_of(["old/a.tif"]), [manifest])
+  expect each(there, just_gone).other_job("x.job", need, "old/a.tif") == manifest
+  expect Index.new(scan_of(["old/a.tif", "old/._b.job"])).other_job("x.job", need, "old/a.tif")
+    is none
+}

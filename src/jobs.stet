@@ -25,10 +25,14 @@ pub type Flaw =
   | wrong_checksum
   | malformed(reason: Text)
 
+// Why the only match for a name may not be the file that's meant.
+pub type Suspicion = in_other_job(manifest: Text)
+
 pub type Problem =
   | missing
   | blocked(Obstacle)
   | ambiguous(question: Question, paths: List<Text>)
+  | suspect(question: Question, path: Text, suspicions: List<Suspicion>)
   | flawed(path: Text, flaw: Flaw)
   | in_doubt(question: Question, path: Text, doubt: Doubt)
 
@@ -188,13 +192,27 @@ pub fn follow(job: Job, survey: Survey, index: Index, answers: Answers) -> Progr
     parts[path] = part
   }
 
-  // A file that was in doubt may have had its checksum given further on.
-  holds.retain(hold => {
-    hold.problem is not :in_doubt(_, _, _)
-      or not is_supplied(hold.need, parts, job, survey, index, answers)
+  // A file that was in doubt or suspect may have had its checksum given on another line.
+  checksums = Set.of(wanted.filter_map(need => (spelling(need), copy try need.sha256)))
+  holds.retain(hold => match hold.problem {
+    :in_doubt(_, _, _) => not is_supplied(hold.need, parts, job, survey, index, answers)
+    :suspect(_, path, _) => not is_vouched_for(hold.need, path, parts, checksums)
+    else => true
   })
 
   Progress { parts, holds }
+}
+
+// `checksums` has each that the job gives, with the spelling of the name that it's given for.
+fn is_vouched_for(
+  need: Need,
+  path: Str,
+  parts: Map<Text, Part>,
+  checksums: Set<(Text, Checksum)>,
+) -> Bool {
+  contents = (parts.get(path) else return false).contents
+  checksums.has((spelling(need), copy contents.sha256))
+    and (need.size is none or need.size == contents.size)
 }
 
 fn is_supplied(
@@ -218,7 +236,7 @@ fn supply(job: Job, need: Need, survey: Survey, index: Index, answers: Answers) 
 
   path = match index.look_up(need) {
     :blocked(obstacle) => fail Problem.blocked(obstacle)
-    :matches(paths) => choose(job, need, paths, survey, answers)
+    :matches(paths) => choose(job, need, paths, survey, index, answers)
   }
 
   part = accept(need, entry_at(path, survey)) catch flaw { fail Problem.flawed(path, flaw) }
@@ -229,24 +247,49 @@ fn entry_at(path: Str, survey: Survey) -> read Entry {
   survey.entries.get(path) else panic("the survey and the index are of the same scan")
 }
 
-fn choose(job: Job, need: Need, paths: [Text], survey: Survey, answers: Answers) -> Text {
+fn choose(
+  job: Job,
+  need: Need,
+  paths: [Text],
+  survey: Survey,
+  index: Index,
+  answers: Answers,
+) -> Text {
   if paths.is_empty() { fail Problem.missing }
-  if paths is [only] { return only }
+
+  // A checksum leaves nothing to ask about an only match, which either fits it or is turned away.
+  if paths is [only]
+      and (need.sha256 is not none or suspicions(job, need, only, index).is_empty()) {
+    return only
+  }
 
   question = which_of(job, need, paths, survey)
   if answers.options.get(question) is some(option) and option <= paths.size {
     return paths[option - 1]
   }
 
+  if paths is [only] {
+    fail Problem.suspect(question, only, suspicions(job, need, only, index))
+  }
+
   fail Problem.ambiguous(question, paths)
 }
 
-// The question covers every match, since a correction may go to the one that was passed over. It's
-// about the name as it's spelled, since Logo.png and logo.png have the same matches, and a job may
-// need both.
+fn suspicions(job: Job, need: Need, path: Str, index: Index) -> List<Suspicion> {
+  var found = List<Suspicion>()
+  if index.other_job(job.key, need, path) is some(manifest) { found.push(:in_other_job(manifest)) }
+  found
+}
+
+// Names are told apart by how they're spelled, since Logo.png and logo.png have the same matches,
+// and a job may need both.
+fn spelling(need: Need) -> Text {
+  names.resolve(names.folder_of(need.listed_in), need.name) else copy need.name
+}
+
+// The question covers every match, since a correction may go to the one that was passed over.
 fn which_of(job: Job, need: Need, paths: [Text], survey: Survey) -> Question {
-  spelling = names.resolve(names.folder_of(need.listed_in), need.name) else copy need.name
-  var facts: List<Text> = [job.subject, spelling]
+  var facts: List<Text> = [job.subject, spelling(need)]
   for path in paths {
     stamp = entry_at(path, survey).stamp
     facts.append([path, "{stamp.size} {stamp.modified} {stamp.changed}"])

@@ -29,7 +29,7 @@ fn Folder.problems(self) -> List<Problem> { @follow().holds.map(hold => hold.pro
 fn Folder.answered(self) -> Folder {
   var folder = copy self
   for problem in @problems() {
-    if problem is :ambiguous(question, _) | :in_doubt(question, _, _) {
+    if problem is :ambiguous(question, _) | :suspect(question, _, _) | :in_doubt(question, _, _) {
       folder.answers.options[question] = 1
     }
   }
@@ -247,6 +247,47 @@ test "a name's only match is used unasked exactly when no other job's folder is 
   })
 
   expect folder_of(files).follow("{home.prefix}x.job").is_complete() == not is_anothers
+}
+
+// Returns a folder where b is only to be found beside another job's manifest.
+fn with_old_job(lines: Str, b: Str = "abc", others: [(Text, Text)] = []) -> Folder {
+  files: List<(Text, Text)> = [("a.job", "{lines}\nend"), ("old/old.job", ""), ("old/b", b)]
+  folder_of(files + others)
+}
+
+test "an answer about another job's file lapses when it changes, or another match arrives" {
+  answered = with_old_job("font b").answered()
+  expect answered.follow().is_complete()
+  expect Folder { ..with_old_job("font b", "abcd"), answers: answered.answers }.problems()
+    is [:suspect(_, "old/b", [:in_other_job("old/old.job")])]
+  expect Folder {
+    ..with_old_job("font b", others: [("b", "1")]),
+    answers: answered.answers,
+  }.problems() is [:ambiguous(_, _)]
+}
+
+test "only a checksum that fits, and is given for that name, vouches for another job's file" {
+  vouched = "font b sha256={abc_checksum}"
+  for lines in [vouched, "font b\n{vouched}", "{vouched}\nfont b size=3"] {
+    expect with_old_job(lines).problems() == []
+  }
+
+  expect with_old_job("font b\nfile c.list", others: [("c.list", "{vouched}\nend")]).problems()
+    == []
+  expect with_old_job(vouched, "abd").problems() == [:flawed("old/b", :wrong_checksum)]
+  for lines in [
+    "font b size=3",
+    "font b size=4\n{vouched}",
+    "font b\nfont old/b sha256={abc_checksum}",
+  ] {
+    expect with_old_job(lines).problems() is [:suspect(_, "old/b", _)]
+  }
+}
+
+test "another job's file that looks unfinished is asked about for each reason" {
+  answered_once = with_old_job("font b", "%PDF").answered()
+  expect answered_once.problems() is [:in_doubt(_, "old/b", :cut_short)]
+  expect answered_once.answered().follow().is_complete()
 }
 
 table Name | text: Str {

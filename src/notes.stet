@@ -4,7 +4,7 @@ import printf
 import ./answers { Option, Question }
 import ./doubts { Doubt }
 import ./index { Obstacle }
-import ./jobs { Flaw, Hold }
+import ./jobs { Flaw, Hold, Suspicion }
 import ./revisions { Revision }
 
 // Customers choose the names, so a line is made safe to print, and can't pass for several.
@@ -36,6 +36,12 @@ pub fn explain(holds: [Hold]) -> List<Text> {
         for at, path in paths { lines.push("{offer(question, at + 1)}{path}") }
         lines.push(copy how_to_answer)
       }
+      :suspect(question, path, suspicions) => {
+        why = suspicions.map(explain_suspicion).join(", and ")
+        lines.push("- QUESTION: {what} has only one match, but {why}. Use it?")
+        lines.push("{offer(question, 1)}{path}")
+        lines.push(copy how_to_answer)
+      }
       :in_doubt(question, path, doubt) => {
         lines.push("- QUESTION: {what} looks unfinished: {explain_doubt(doubt)}. Use it as it is?")
         lines.push("{offer(question, 1)}{path}")
@@ -64,6 +70,12 @@ pub fn last_option(note: Str, question: Question) -> Option? {
       if asked == question { option } else { none }
     })
     .max()
+}
+
+fn explain_suspicion(suspicion: Suspicion) -> Text {
+  match suspicion {
+    :in_other_job(manifest) => "it's in the folder of another job, {manifest}"
+  }
 }
 
 table explain_doubt(doubt: Doubt) -> Str {

@@ -15,6 +15,7 @@ test "each thing that can hold a job up is named, with the file that it's about"
     (:flawed("x", :unsettled(:unreadable("why"))), "x can't be read (why)"),
     (:flawed("x", :wrong_checksum), "x doesn't match its checksum"),
     (:flawed("x", :malformed("why")), "x can't be understood (why)"),
+    (:suspect("q", "x", [:in_other_job("c.job")]), "in the folder of another job, c.job"),
     (:in_doubt("q", "x", :empty), "it's empty"),
     (:in_doubt("q", "x", :has_holes), "never written"),
     (:in_doubt("q", "x", :cut_short), "stops before the end"),
@@ -26,7 +27,11 @@ test "each thing that can hold a job up is named, with the file that it's about"
 }
 
 test "a question says how to answer it" {
-  question = each(Problem.ambiguous("q", ["x", "y"]), Problem.in_doubt("q", "x", :empty))
+  question = each(
+    Problem.ambiguous("q", ["x", "y"]),
+    Problem.suspect("q", "x", [:in_other_job("c.job")]),
+    Problem.in_doubt("q", "x", :empty),
+  )
   expect said_of(question).contains("\n    q-1  x\n")
   expect said_of(question).ends_with("gatekeeper answer --shop FOLDER CODE")
 }
