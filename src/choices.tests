@@ -89,3 +89,111 @@ test "the file that was picked needs no question when it's sent again" {
     expect all_notes() == ""
   })
 }
+
+table Logo | path: Str {
+  plain    | "s/logo.tif"
+  older    | "s/old/logo.tif"
+  odd      | "s/a\tb/logo.tif"
+}
+
+// Which version of each logo is there.
+type Versions = [Int?; 3]
+
+// A plain model of the rules for one name. `codes` has the last code that a note offered for each
+// logo, and the files that its question was about.
+data Model {
+  versions: Versions = [none; 3],
+  sent: Int = 0,
+  codes: Map<Logo, (Text, Versions)> = Map(),
+  picks: List<(Versions, Logo)> = [],
+  passed_over: Set<Logo> = Set(),
+  revisions: Int = 0,
+  released: Text = "",
+}
+
+fn Model.matches(self) -> List<Logo> { Logo.all.filter(logo => @versions[Int(logo)] is not none) }
+
+fn Model.pick_among(self, versions: Versions) -> Logo? {
+  @picks.last_where(pick => pick.0 == versions)?.1
+}
+
+fn Model.meant(self) -> Logo? {
+  logo = if @matches() is [only] { only } else { try @pick_among(@versions) }
+  if @passed_over.has(logo) { none } else { logo }
+}
+
+fn Model.send(edit self, logo: Logo) {
+  @sent += 1
+  @versions[Int(logo)] = @sent
+  put("acme/{logo.path}", "{@sent}")
+}
+
+fn Model.remove(edit self, logo: Logo) {
+  if @versions[Int(logo)].take() is not none { remove_file("drop/acme/{logo.path}") }
+}
+
+// The code may have lapsed, and then it changes nothing that's been passed over.
+fn Model.answer(edit self, logo: Logo) {
+  (code, about) = copy @codes.get(logo) else return
+  is_accepted = (about == @versions and @meant() is none) or @pick_among(about) is not none
+  expect run_answer(code) == if is_accepted { 0 } else { 1 }
+  if not is_accepted { return }
+
+  @picks.push((about, logo))
+  if about == @versions {
+    @passed_over.extend(@matches())
+    _ = @passed_over.swap_remove(logo)
+  }
+}
+
+fn Model.run(edit self) {
+  run_once()
+  if @meant() is some(logo) {
+    expect all_notes() == ""
+    file = "{logo.path}={@versions[Int(logo)] else 0}"
+    if file != @released {
+      @revisions += 1
+      @released = file
+      flag = if @revisions > 1 { "-CORRECTION" } else { "" }
+      expect take_release(release("s/f.job", "r{@revisions}{flag}")).has(@released)
+    }
+  }
+
+  expect listing("ready").is_empty()
+  if @meant() is none {
+    expect codes_offered() == @matches().size
+    for logo in @matches() {
+      @codes[logo] = (code_for(logo.path.replace("\t", "\u{fffd}")), @versions)
+    }
+  }
+}
+
+type Change = send(Logo) | remove(Logo)
+
+// The operator answers, the customer makes a change, and only then does the gatekeeper look.
+data Round { answers: Picks, change: Change? }
+
+type Picks = List<Logo> where it.size <= 2
+type Rounds = List<Round> where it.size <= 8
+
+test "whatever comes and goes, a match is used exactly when it's meant and not passed over" (
+  rounds: Rounds,
+) {
+  set_time_limit(120s)
+  with_empty_drop(() => {
+    var model = Model {}
+    put("acme/s/f.job", lists_logo)
+    for logo in [Logo.plain, :older] { model.send(logo) }
+    model.run()
+    for round in rounds {
+      for logo in round.answers { model.answer(logo) }
+      match round.change {
+        some(:send(logo)) => model.send(logo)
+        some(:remove(logo)) => model.remove(logo)
+        none => {}
+      }
+
+      model.run()
+    }
+  })
+}
