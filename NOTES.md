@@ -11,7 +11,7 @@
   third is released too, or the shop would print B.
 - **Is removing a file a change that has to go quiet?** Here it is. When a match for a name is
   removed or renamed, the name is held for the quiet time, since the file may be about to be sent
-  again. After that a remaining match is used, even one that the operator had passed over.
+  again. After that a remaining match is used, unless it was passed over or is in another job's folder.
 - **Is the same job, sent again after its manifest was removed, a new order?** Here it isn't: it gets
   no release and no note, unless something in it differs.
 - **Should every file need a checksum?** Here none does, so a stalled copy can be released. README.md
@@ -33,8 +33,8 @@
    already taken it away.
 6. Every waiting job has a note that says what's holding it up.
 7. Nothing in the drop folder is ever changed or removed.
-8. Unless a checksum vouches for it, a file that a bare name only found in another job's folder is
-   never released without my word.
+8. Unless a checksum vouches for it, a file that I passed over, or that a bare name only found in
+   another job's folder, is never released without my word.
 
 ## Other rules
 - A job is known by its customer's exact name, and its manifest's path in any case. Moving or
@@ -65,6 +65,8 @@
 - An answer lapses when any of the files that it was about changes, or another match arrives. Until
   then, the operator can change it by answering again. A code that has lapsed is still accepted if
   its question was once answered, but does nothing.
+- A path that was passed over stays so in any case. An answer to a question that only an older build
+  has asked counts, but passes nothing over.
 - A list, SVG or style sheet that can't be understood holds its job up, and no answer overrides that.
   That includes one in UTF-16, or with zeros before its end. So does one that's over 256 MiB or names
   over 100,000 files, since it's read into memory.

@@ -27,7 +27,7 @@ network shares. It exits with 1 for a failure, and with 2 for a wrong command li
 | `shop/waiting/` | A note for each waiting job |
 | `shop/ready/JOB-r1/` | A released job: `RELEASE.txt`, and `files/` laid out as the customer had them. It's yours to move or remove |
 | `shop/ready/JOB-r2-CORRECTION/` | A later revision, whole. Its `RELEASE.txt` says what it replaces and what changed |
-| `shop/private/` | Staging, and the record of what's been released. Keep it, and on the same disk as `ready/` |
+| `shop/private/` | Staging, your answers, and the record of what's been released. Keep it, and on the same disk as `ready/` |
 
 ## Manifests
 
@@ -60,6 +60,8 @@ After a removal the job waits out the quiet time, in case the file is being sent
 It also asks about a name's only match, unless a given checksum fits it, if:
 - **the name is bare, and the match is in or below another job's folder.** That's a folder that
   directly holds a manifest, lies below the listing file's folder, and isn't this job's own.
+- **you passed it over,** by picking another match for that name in that job. That lasts until you
+  pick it, across restarts and even if the file is sent again.
 
 ## What it can't see
 
@@ -75,6 +77,7 @@ It also asks about a name's only match, unless a given checksum fits it, if:
   spelled with escapes. List what those need in the manifest.
 - A folder whose manifest has gone, or has yet to come, can't be known for another job's. A bare
   name's only match there is used with no question.
+- What you passed over is known by its path, so it's a new file if it's moved.
 - A hard link to another customer's file looks like any other file once they've removed theirs.
   Only the folders' permissions keep customers from taking each other's files.
 - It reads one file at a time, so a huge one delays other jobs (4 GB took 11 s to release), and after

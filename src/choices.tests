@@ -1,9 +1,11 @@
 // Tries the real main on names whose only match may be the wrong file.
 
-import server/scenarios { remove_file }
+import io
+import server/scenarios { remove_file, write_file }
 import ./samples
 import ./scene {
-  all_notes, code_for, listing, put, run_answer, run_once, take_release, with_empty_drop,
+  all_notes, code_for, listing, on_machine, put, run_answer, run_once, take_release,
+  with_empty_drop,
 }
 import ./shop
 
@@ -87,6 +89,139 @@ test "the file that was picked needs no question when it's sent again" {
     run_once()
     expect take_release(release("s/f.job", "r2-CORRECTION")).has("s/logo.tif=newer")
     expect all_notes() == ""
+  })
+}
+
+test "a file is passed over for one name in one job, and a checksum that fits outranks that" {
+  with_empty_drop(() => {
+    pass_over_old_logo()
+    put("acme/s/g.job", lists_logo)
+    put(
+      "acme/s/f.job",
+      each(
+        copy "artwork old/logo.tif\nend",
+        "artwork logo.tif sha256={samples.read_text("", "old").sha256}\nend",
+      ),
+    )
+    run_once()
+    expect listing("ready") == [release("s/f.job", "r2-CORRECTION"), release("s/g.job")]
+  })
+}
+
+test "a file stays passed over when its path changes case, or its name is listed another way" {
+  with_empty_drop(() => {
+    pass_over_old_logo()
+    if each(true, false) {
+      remove_file("drop/acme/s/old/logo.tif")
+      put("acme/s/OLD/Logo.tif", "old")
+    } else {
+      put("acme/s/f.job", "file art.list\nend")
+      put("acme/s/art.list", "file logo.tif size=3\nend")
+    }
+
+    run_once()
+    expect listing("ready").is_empty() and all_notes().contains("you passed it over")
+  })
+}
+
+test "an earlier answer doesn't bring back a file that a later one passed over" {
+  with_empty_drop(() => {
+    for manifest in ["old/old.job", "x.job"] { put("acme/{manifest}", lists_logo) }
+    put("acme/old/logo.tif", "old")
+    run_once()
+    expect run_answer(code_for("old/logo.tif")) == 0
+    put("acme/logo.tif", "new")
+    run_once()
+    expect run_answer(code_for("logo.tif")) == 0
+
+    remove_file("drop/acme/logo.tif")
+    run_once()
+    expect listing("ready") == [release("old/old.job")]
+    expect all_notes()
+      .contains("you passed it over, and it's in the folder of another job, old/old.job")
+
+    expect run_answer(code_for("old/logo.tif")) == 0
+    run_once()
+    expect listing("ready").has(release("x.job"))
+  })
+}
+
+// Returns the code that picks s/logo.tif over s/old/logo.tif.
+fn ask_which_logo() -> Text {
+  put("acme/s/f.job", lists_logo)
+  for path in ["logo.tif", "old/logo.tif"] { put("acme/s/{path}", path) }
+  run_once()
+  code_for("s/logo.tif")
+}
+
+test "a lapsed code neither picks a file nor passes one over" {
+  with_empty_drop(() => {
+    expect run_answer(ask_which_logo()) == 0
+    lapsed = code_for("s/old/logo.tif")
+    (removed, left) = each(("logo.tif", 0), ("old/logo.tif", 1))
+    remove_file("drop/acme/s/{removed}")
+    run_once()
+    expect run_answer(lapsed) == 0
+    run_once()
+    expect listing("ready").size == left and codes_offered() == 1 - left
+  })
+}
+
+test "an answer that's changed while the manifest is being edited passes over the first pick" {
+  with_empty_drop(() => {
+    expect run_answer(ask_which_logo()) == 0
+    older = code_for("s/old/logo.tif")
+    put("acme/s/f.job", "artwork")
+    run_once()
+    expect run_answer(older) == 0
+
+    put("acme/s/f.job", lists_logo)
+    remove_file("drop/acme/s/old/logo.tif")
+    run_once()
+    expect listing("ready").is_empty() and all_notes().contains("you passed it over")
+  })
+}
+
+test "a code is refused once it has lapsed, even if its note has yet to change" {
+  with_empty_drop(() => {
+    code = ask_which_logo()
+    (note_path, note) = ("shop/waiting/{listing("waiting")[0]}", all_notes())
+    put("acme/s/logo.tif", "redone")
+    run_once()
+    write_file(note_path, note)
+    expect run_answer(code) == 1
+  })
+}
+
+test "a question that an earlier build asked can be answered, and its answers still count" {
+  with_empty_drop(() => {
+    code = ask_which_logo()
+    on_machine(() => io.remove_tree("shop/private/choices"))
+    if each(true, false) {
+      expect run_answer(code) == 0
+    } else {
+      question = code.cut('-').0
+      write_file(
+        "shop/private/answers.json",
+        "\{\"options\":\{\"{question}\":1},\"last_options\":\{\"{question}\":2}}",
+      )
+    }
+
+    run_once()
+    expect take_release(release("s/f.job")).has("s/logo.tif=logo.tif")
+  })
+}
+
+test "a job's damaged choices are written again, and stop no other job's answer" {
+  with_empty_drop(() => {
+    code = ask_which_logo()
+    for name in listing("private/choices") + ["gone.json"] {
+      write_file("shop/private/choices/{name}", "\{")
+    }
+
+    expect run_answer(code) == 1
+    run_once()
+    expect run_answer(code) == 0
   })
 }
 

@@ -1,6 +1,7 @@
 // Looks after the jobs in one customer's folder.
 
 import io
+import ./answers { Choices }
 import ./drop
 import ./index { Index }
 import ./jobs { Job, Progress }
@@ -184,6 +185,7 @@ fn Customer.attend(edit self, folder: io.Folder, shop: Shop, job: Job) -> Text? 
     if earlier_note is not none or latest is not none { return earlier_note }
   }
 
+  @update_choices(shop, job, progress)
   var reasons = notes.explain(progress.holds)
   if progress.is_complete() {
     revision = revisions.next(latest, progress.checksums()) else return none
@@ -194,6 +196,14 @@ fn Customer.attend(edit self, folder: io.Folder, shop: Shop, job: Job) -> Text? 
 
   if latest is some(released) { reasons.append(["", notes.already_released(released)]) }
   notes.waiting(job.subject, reasons)
+}
+
+// This comes before the note is posted, so that an answer can tell what it passes over even if
+// those files have gone by the next look.
+fn Customer.update_choices(self, shop: Shop, job: Job, progress: Progress) {
+  earlier = shop.choices(job.name) else Choices {}
+  choices = jobs.choices(job, progress, earlier, @survey, @index, shop.answers)
+  if choices != earlier { shop.save_choices(job.name, choices) }
 }
 
 // Returns false, and releases nothing, if the job changed while it was being copied.

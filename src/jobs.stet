@@ -1,6 +1,6 @@
 // Decides whether a job is complete, and if it isn't, what's holding it up.
 
-import ./answers { Answers, Question, question_about }
+import ./answers { Answers, Choice, Choices, Question, Slot, question_about }
 import ./contents { Contents }
 import ./doubts { Doubt }
 import ./index { Index, Obstacle }
@@ -26,7 +26,7 @@ pub type Flaw =
   | malformed(reason: Text)
 
 // Why the only match for a name may not be the file that's meant.
-pub type Suspicion = in_other_job(manifest: Text)
+pub type Suspicion = passed_over | in_other_job(manifest: Text)
 
 pub type Problem =
   | missing
@@ -259,24 +259,29 @@ fn choose(
 
   // A checksum leaves nothing to ask about an only match, which either fits it or is turned away.
   if paths is [only]
-      and (need.sha256 is not none or suspicions(job, need, only, index).is_empty()) {
+      and (need.sha256 is not none or suspicions(job, need, only, index, answers).is_empty()) {
     return only
   }
 
+  // An old answer counts again if the files go back to how they were, but a later one may have
+  // passed over its pick.
   question = which_of(job, need, paths, survey)
-  if answers.options.get(question) is some(option) and option <= paths.size {
-    return paths[option - 1]
+  if answers.options.get(question) is some(option)
+      and paths.get(option - 1) is some(picked)
+      and not answers.has_passed_over(slot(job, need), picked) {
+    return picked
   }
 
   if paths is [only] {
-    fail Problem.suspect(question, only, suspicions(job, need, only, index))
+    fail Problem.suspect(question, only, suspicions(job, need, only, index, answers))
   }
 
   fail Problem.ambiguous(question, paths)
 }
 
-fn suspicions(job: Job, need: Need, path: Str, index: Index) -> List<Suspicion> {
+fn suspicions(job: Job, need: Need, path: Str, index: Index, answers: Answers) -> List<Suspicion> {
   var found = List<Suspicion>()
+  if answers.has_passed_over(slot(job, need), path) { found.push(:passed_over) }
   if index.other_job(job.key, need, path) is some(manifest) { found.push(:in_other_job(manifest)) }
   found
 }
@@ -285,6 +290,40 @@ fn suspicions(job: Job, need: Need, path: Str, index: Index) -> List<Suspicion> 
 // and a job may need both.
 fn spelling(need: Need) -> Text {
   names.resolve(names.folder_of(need.listed_in), need.name) else copy need.name
+}
+
+// No subject has two slashes in a row, so no two jobs share a slot.
+fn slot(job: Job, need: Need) -> Slot { "{job.subject}//{spelling(need)}" }
+
+// Returns the job's questions whose answers would pass over a file, or pick one that was passed
+// over.
+pub fn choices(
+  job: Job,
+  progress: Progress,
+  earlier: Choices,
+  survey: Survey,
+  index: Index,
+  answers: Answers,
+) -> Choices {
+  var wanted = Set.of([job.manifest()])
+  for _, part in progress.parts { wanted.extend(part.contents.needs) }
+
+  // A question doesn't lapse just because the file that lists its name is being edited.
+  listed = Set.of(wanted.map(need => slot(job, need)))
+  var found = copy earlier
+  found.by_question.retain((_, choice) => not listed.has(choice.slot))
+
+  for need in wanted {
+    :matches(paths) = index.look_up(need) else continue
+    if paths.size > 1 or paths is [only] and answers.has_passed_over(slot(job, need), only) {
+      found.by_question[which_of(job, need, paths, survey)] = Choice {
+        slot: slot(job, need),
+        paths,
+      }
+    }
+  }
+
+  found
 }
 
 // The question covers every match, since a correction may go to the one that was passed over.

@@ -2,7 +2,7 @@
 // gatekeeper answer --shop FOLDER CODE
 import cli
 import io
-import ./answers
+import ./answers { Option, Question }
 import ./customers
 import ./drop
 import ./gate { Gate, Timing }
@@ -90,7 +90,8 @@ fn answer(code: Str, shop_path: Path) -> u8 {
 
   var opened = Shop.open(shop_path)
   opened.load_answers()
-  last_option = opened.all_notes().filter_map(note => notes.last_option(note, question)).max()
+  choice = opened.find_choice(question)
+  last_option = last_offered(opened, question, has_choice: choice is not none)
     else opened.answers.last_options.get(question)
     else return io.report(
       1,
@@ -104,8 +105,19 @@ fn answer(code: Str, shop_path: Path) -> u8 {
     )
   }
 
-  shop.save_answer(shop_path, question, option, last_option)
+  shop.save_answer(shop_path, question, option, last_option, choice)
   0
+}
+
+// Returns the last option that a note offers for the question. A choice that its job no longer has
+// is one that has lapsed during a look, and its note is about to change.
+fn last_offered(opened: Shop, question: Question, has_choice: Bool) -> Option? {
+  opened.all_notes()
+    .filter_map(((name, note)) => {
+      last = try notes.last_option(note, question)
+      if last > 1 and not has_choice and opened.choices(name) is not none { none } else { last }
+    })
+    .max()
 }
 
 fn main() -> u8 {

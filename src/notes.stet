@@ -74,6 +74,7 @@ pub fn last_option(note: Str, question: Question) -> Option? {
 
 fn explain_suspicion(suspicion: Suspicion) -> Text {
   match suspicion {
+    :passed_over => "you passed it over"
     :in_other_job(manifest) => "it's in the folder of another job, {manifest}"
   }
 }

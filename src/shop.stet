@@ -10,7 +10,7 @@ import io
 import json
 import sha256
 import unicode
-import ./answers { Answers, Option, Question }
+import ./answers { Answers, Choice, Choices, Option, Question }
 
 // `answers` are as of the last `load_answers`.
 pub type Shop { pub readonly folder: io.Folder, pub readonly answers: Answers = Answers {} }
@@ -79,8 +79,38 @@ pub fn Shop.post_notes(self, notes: Map<Text, Text>) {
   }
 }
 
-pub fn Shop.all_notes(self) -> List<Text> {
-  @folder.list_names("waiting").filter_map(name => @note(try name.strip_suffix(note_ending)))
+// Returns each note with its name.
+pub fn Shop.all_notes(self) -> List<(Text, Text)> {
+  @folder.list_names("waiting").filter_map(file_name => {
+    name = try file_name.strip_suffix(note_ending)
+    (copy name, try @note(name))
+  })
+}
+
+const choices_folder = "private/choices"
+
+fn choices_path(name: Str) -> Text { "{choices_folder}/{name}.json" }
+
+// Returns none if the job has never had a choice, or only under a build that didn't save them. A
+// damaged file counts as empty, since the next look works the choices out again.
+pub fn Shop.choices(self, name: Str) -> Choices? {
+  saved = try @read_if_there(choices_path(name))
+  json.decode_saved<Choices>(saved) catch _ { Choices {} }
+}
+
+pub fn Shop.save_choices(self, name: Str, choices: Choices) {
+  @folder.make_folders(choices_folder)
+  @folder.save(choices_path(name), json.encode(choices))
+}
+
+pub fn Shop.find_choice(self, question: Question) -> Choice? {
+  file_names = @folder.list_names(choices_folder) catch io.Error { reason: :missing, .. } { [] }
+  for file_name in file_names {
+    choices = @choices(file_name.strip_suffix(".json") else continue) else continue
+    if choices.by_question.get(question) is some(choice) { return copy choice }
+  }
+
+  none
 }
 
 fn decode_answers(saved: [u8]?) -> Answers {
@@ -95,11 +125,18 @@ pub fn Shop.load_answers(edit self) {
 }
 
 // This runs beside the watcher, and perhaps beside another operator's answer.
-pub fn save_answer(shop: Path, question: Question, option: Option, last_option: Option) {
+pub fn save_answer(
+  shop: Path,
+  question: Question,
+  option: Option,
+  last_option: Option,
+  choice: Choice?,
+) {
   io.update("{shop}/private/answers.json", saved => {
     var updated = decode_answers(saved)
     updated.options[question] = option
     updated.last_options[question] = last_option
+    if choice is some(offered) { updated.pick(offered, option) }
     json.encode(updated).into_bytes()
   })
 }
