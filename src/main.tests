@@ -1,12 +1,15 @@
 // These tests run the real main on a simulated machine.
+import codec
 import file_details
+import sha256
 import server/scenarios {
   CommandResult, check_concurrent, main_host, read_file, run_command, start_command, wait,
   write_file,
 }
+import ./pictures { Tiff, eps, with_preview }
 import ./scene {
   all_notes, code_for, flyer, folders, listing, on_machine, put, run_answer, run_once, take_release,
-  with_flyer,
+  with_empty_drop, with_flyer,
 }
 
 with scenarios
@@ -283,6 +286,48 @@ test "a file that looks unfinished waits for the operator's word on those bytes"
     expect run_answer(code_for("spring/art/cover.tif")) == 0
     run_once()
     expect listing("ready") == [flyer("r1")]
+  })
+}
+
+// Returns whether a picture is released with no question. If it isn't, the operator's word does it.
+fn passes_unasked(name: Str, picture: [u8], options: Str = "") -> Bool {
+  put("acme/{name}.job", "artwork {name} {options}\nend")
+  put("acme/{name}", picture)
+  run_once()
+  is_asked = listing("ready").is_empty()
+  if is_asked {
+    expect all_notes().contains("looks unfinished: it stops before the end")
+    expect run_answer(code_for(name)) == 0
+    run_once()
+  }
+
+  expect listing("ready").size == 1 and all_notes() == ""
+  on_machine(() => io.Folder.open_to_edit("shop").remove_tree("ready"))
+  not is_asked
+}
+
+test "half a TIFF is asked about, unless its checksum is given" {
+  whole = each(Tiff {}, Tiff { is_big_endian: true, has_directory_last: true }).bytes()
+  expect whole.size == 10_110
+  with_empty_drop(() => {
+    expect passes_unasked("a.tif", whole)
+    expect not passes_unasked("b.tif", whole[..5000])
+    expect not passes_unasked("c.tif", whole[..10_109])
+    expect passes_unasked(
+      "d.tif",
+      whole[..5000],
+      "sha256={codec.hex(sha256.sha256(whole[..5000]))}",
+    )
+  })
+}
+
+test "half an EPS is asked about" {
+  previewed = with_preview(eps(), "", Tiff {}.bytes())
+  with_empty_drop(() => {
+    expect passes_unasked("a.eps", eps())
+    expect not passes_unasked("b.eps", eps()[..5000])
+    expect passes_unasked("c.eps", previewed)
+    expect not passes_unasked("d.eps", previewed[..previewed.size - 1])
   })
 }
 
