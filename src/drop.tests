@@ -1,7 +1,9 @@
 import system { FakeDisk }
 import tasks
 import ./answers { Answers }
+import ./doubts { Doubt }
 import ./jobs { Problem }
+import ./pictures { Tiff, eps, with_preview }
 import ./samples { job, quiet }
 
 with Fs, Disk, FileInfo, FileControl = FakeDisk.new()
@@ -136,4 +138,32 @@ test "what can't be read holds the job up, and is tried again" {
   file_details.chmod("drop/acme/sub", 0o755)
   _ = look(edit survey)
   expect look(edit survey) == []
+}
+
+fn doubt_about(name: Str, bytes: [u8]) -> Doubt? {
+  Fs.write_file("drop/acme/{name}", bytes)
+  customer = io.Folder.open_to_read("drop/acme")
+  read_contents(customer, name, scan(customer).files[name]).doubt
+}
+
+// A file can't be told for a picture with less than its signature.
+fn expect_doubt_at_every_cut(name: Str, whole: [u8], signature_size: Size) {
+  expect doubt_about(name, whole) is none
+  for size in signature_size..whole.size { expect doubt_about(name, whole[..size]) == :cut_short }
+}
+
+test "a TIFF of any layout is in doubt exactly when it stops early" (tiff: Tiff) {
+  set_time_limit(120s)
+  expect_doubt_at_every_cut("picture", tiff.bytes(piece_size: 3), 4)
+}
+
+test "an EPS of any kind is in doubt exactly when it stops early" {
+  text = eps(20, each("\n", "\r", "\r\n"), each("%%EOF", "%AI9_PrivateDataEnd"))
+  if each(true, false) {
+    expect_doubt_at_every_cut("picture", text, "%!PS-Adobe-3.0 EPSF".size)
+    expect_doubt_at_every_cut("picture.EPS", text, "%!".size)
+  } else {
+    previewed = with_preview(text, each("", "metafile"), each("", "tiff"), each(true, false))
+    expect_doubt_at_every_cut("picture", previewed, 4)
+  }
 }
