@@ -67,6 +67,8 @@
   its question was once answered, but does nothing.
 - A path that was passed over stays so in any case. An answer to a question that only an older build
   has asked counts, but passes nothing over.
+- A file is an EPS if it has the binary preview header, or if it begins with %! and either has EPSF on
+  its first line or is named .eps, .epsf or .epsi. A Type 1 font never is.
 - A list, SVG or style sheet that can't be understood holds its job up, and no answer overrides that.
   That includes one in UTF-16, or with zeros before its end. So does one that's over 256 MiB or names
   over 100,000 files, since it's read into memory.

@@ -34,7 +34,7 @@ fn format_of(path: Str) -> Format? {
 pub type Reader { path: Text, format: Format?, hash: Sha256, sample: Sample, whole: List<u8> = [] }
 
 pub fn Reader.new(path: Str, is_sparse: Bool = false) -> Reader {
-  Reader { path, format: format_of(path), hash: Sha256.new(), sample: Sample.new(is_sparse) }
+  Reader { path, format: format_of(path), hash: Sha256.new(), sample: Sample.new(path, is_sparse) }
 }
 
 pub fn Reader.add(edit self, chunk: [u8]) {

@@ -1,18 +1,22 @@
 // Spots a copy that has stalled for good, when there's no checksum to show it. A sound file can
 // look like one, as a white CMYK picture ends in zeros, so a doubt is a question for the operator.
 
+import ./names
+
 pub type Doubt = empty | ends_in_zeros | has_holes | cut_short
 
 const head_size = 4096      // This has room for a font's list of tables.
 const tail_size = 1024      // PDF readers look this far back for the end marker.
 const zero_tail_size = 512  // A disk sector. Formats pad with fewer zeros than this.
 const hole_size = 4096
+const eps_header_size = 30
 
 // What's kept of a file as it's read. `is_sparse` says that it takes up less room on the disk than
 // its size, and `zeros` is the length of the latest run of zeros in such a file. In a collection
 // of fonts, `font_heads` has the head of each one.
 pub type Sample {
   is_sparse: Bool,
+  is_named_eps: Bool,
   size: Int = 0,
   head: List<u8> = [],
   tail: List<u8> = [],
@@ -20,7 +24,9 @@ pub type Sample {
   font_heads: List<List<u8>> = [],
 }
 
-pub fn Sample.new(is_sparse: Bool) -> Sample { Sample { is_sparse } }
+pub fn Sample.new(path: Str, is_sparse: Bool) -> Sample {
+  Sample { is_sparse, is_named_eps: names.extension(path) is "eps" | "epsf" | "epsi" }
+}
 
 pub fn Sample.add(edit self, chunk: [u8]) {
   @head.extend(chunk.first_items(head_size - @head.size))
@@ -68,8 +74,25 @@ fn Sample.is_whole(self) -> Bool {
       @has_all_font_tables(@head)
     ['t', 't', 'c', 'f', 0, ..] =>
       not @font_heads.is_empty() and @font_heads.all(head => @has_all_font_tables(head))
-    else => not is_type_1_font(@head) or @tail.contains("cleartomark")
+    [0xc5, 0xd0, 0xd3, 0xc6, ..] => @has_all_eps_sections()
+    _ if is_type_1_font(@head) => @tail.contains("cleartomark")
+    ['%', '!', ..] if @is_eps() => @tail.contains("%%EOF") or @tail.contains("%AI9_PrivateDataEnd")
+    else => true
   }
+}
+
+// Tells an EPS from other PostScript. Not every program says which it is on the first line.
+fn Sample.is_eps(self) -> Bool {
+  @is_named_eps or @head.cut('\n').0.cut('\r').0.contains("EPSF")
+}
+
+// An EPS with a preview begins with where its PostScript, its metafile and its TIFF are.
+fn Sample.has_all_eps_sections(self) -> Bool {
+  @size >= eps_header_size and [4, 12, 20].all(at => {
+    @head.le32(at) is some(offset)
+      and @head.le32(at + 4) is some(length)
+      and (length == 0 or Int(offset) + length <= @size)
+  })
 }
 
 // In a .pfb, six bytes come before the PostScript.

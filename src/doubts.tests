@@ -1,5 +1,7 @@
-fn doubt_of(bytes: [u8], is_sparse: Bool = false) -> Doubt? {
-  var sample = Sample.new(is_sparse)
+import ./pictures { eps }
+
+fn doubt_of(bytes: [u8], is_sparse: Bool = false, path: Str = "a") -> Doubt? {
+  var sample = Sample.new(path, is_sparse)
   for chunk in bytes.chunks(each(7, 3000)) { sample.add(chunk) }
   sample.doubt()
 }
@@ -87,4 +89,16 @@ test "a font of any kind is in doubt exactly when it stops early" (
 
 test "text that only begins like a font isn't in doubt" {
   expect doubt_of(each("true,false", "%!PS-Adobe-3.0")) is none
+}
+
+test "an EPS's end marker has to be in its last 1,024 bytes" {
+  marker = each("%%EOF", "%AI9_PrivateDataEnd")
+  expect doubt_of(concat([eps(marker: marker), "x".repeat(1024 - marker.size)])) is none
+  expect doubt_of(concat([eps(marker: marker), "x".repeat(1025 - marker.size)])) == :cut_short
+}
+
+test "a Type 1 font, or other PostScript, isn't taken for an EPS" {
+  expect doubt_of("%!PS-AdobeFont-1.0: EPSFancy\ncleartomark", path: "a.eps") is none
+  expect doubt_of("%!PS-AdobeFont-1.0: EPSFancy\n%%EOF", path: "a.eps") == :cut_short
+  expect doubt_of("%!PS-Adobe-3.0{each("\n", "\r")}%%Title: EPSF") is none
 }
