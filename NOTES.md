@@ -67,6 +67,10 @@
   its question was once answered, but does nothing.
 - A path that was passed over stays so in any case. An answer to a question that only an older build
   has asked counts, but passes nothing over.
+- A file is a TIFF by its first four bytes, whatever its name. A page's directory includes the values
+  that it points to, such as a color profile. It can't be made out if it's empty, if its strips'
+  offsets and lengths don't pair up, or if the pages overlap so much that they have more fields and
+  strips than the file has bytes. Sub-directories, such as Exif's, aren't pages.
 - A file is an EPS if it has the binary preview header, or if it begins with %! and either has EPSF on
   its first line or is named .eps, .epsf or .epsi. A Type 1 font never is.
 - A list, SVG or style sheet that can't be understood holds its job up, and no answer overrides that.

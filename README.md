@@ -66,10 +66,11 @@ It also asks about a name's only match, unless a given checksum fits it, if:
 ## What it can't see
 
 - **Without a checksum, a stalled copy can pass for a finished file.** It's caught if it's still
-  open, is the wrong size, ends in zeros or has holes, or is a list, SVG, PDF, PNG, JPEG or font that
-  stops early. The fonts that it knows are OpenType, TrueType, their collections, WOFF and Type 1.
-  Half a TIFF or an EPS isn't caught, and nor is a picture that has had its room set aside and its
-  end written first. Only a checksum is certain.
+  open, is the wrong size, ends in zeros or has holes, or is a list, SVG, PDF, PNG, JPEG, TIFF, EPS or
+  font that stops early. The fonts that it knows are OpenType, TrueType, their collections, WOFF and
+  Type 1. A full-size picture with an unfilled middle isn't caught if it has had its room set aside
+  and its end written first. Nor is an EPS that stops just after the `%%EOF` of one that's placed in
+  it. Only a checksum is certain.
 - Linux only says that a file is open for writing to root or the file's owner, and on a local disk.
   Otherwise, choose a longer quiet time.
 - It doesn't look inside other formats, such as PDF, InDesign or `.svgz`, or at an SVG's font

@@ -3,7 +3,7 @@
 
 import ./names
 
-pub type Doubt = empty | ends_in_zeros | has_holes | cut_short
+pub type Doubt = empty | ends_in_zeros | has_holes | cut_short | garbled
 
 const head_size = 4096      // This has room for a font's list of tables.
 const tail_size = 1024      // PDF readers look this far back for the end marker.

@@ -12,6 +12,7 @@ import ./jobs { Job, Part }
 import ./names
 import ./needs { Need }
 import ./survey { Scan, Stamp, Survey, Unrest }
+import ./tiff
 
 fn stamp_of(metadata: unix.Metadata) -> Stamp {
   Stamp {
@@ -133,8 +134,11 @@ fn read_contents(customer: io.Folder, path: Str, stamp: Stamp) -> Contents {
   // The blocks aren't in the stamp, since their number can change as the disk catches up.
   metadata = file_details.metadata_in(customer, path) else fail customer.error(path, :missing)
   var reader = contents.Reader.new(path, is_sparse: metadata.blocks < metadata.size / 512)
-  read_unchanged(customer, path, stamp, chunk => reader.add(chunk))
-  reader.finish()
+  file = read_unchanged(customer, path, stamp, chunk => reader.add(chunk))
+  found = reader.finish()
+  doubt = found.doubt else tiff.doubt(file)
+  check_unchanged(file, stamp)
+  Contents { ..found, doubt }
 }
 
 // Copies a part to the same path below `target`, and returns whether the copy has exactly the bytes
@@ -143,7 +147,7 @@ pub fn copy_part(customer: io.Folder, path: Str, part: Part, target: io.Folder) 
   if path.has('/') { target.make_folders(names.folder_of(path), durable: false) }
   output = target.create_new(path, none)
   var hash = Sha256.new()
-  read_unchanged(customer, path, part.stamp, chunk => {
+  _ = read_unchanged(customer, path, part.stamp, chunk => {
     hash.add(chunk)
     output.add(chunk)
   }) catch e {
@@ -155,16 +159,26 @@ pub fn copy_part(customer: io.Folder, path: Str, part: Part, target: io.Folder) 
   codec.hex(hash.digest()) == part.contents.sha256
 }
 
-// Passes on a file's bytes. It fails with `changed` unless the file that it has open has this
-// stamp, both before and after, so nothing that was swapped in since the scan is ever read.
-fn read_unchanged(customer: io.Folder, path: Str, stamp: Stamp, use: fn([u8]) fails io.Error) {
+// Passes on a file's bytes, and returns it still open. It fails with `changed` unless that file has
+// this stamp, both before and after, so nothing that was swapped in since the scan is ever read.
+fn read_unchanged(
+  customer: io.Folder,
+  path: Str,
+  stamp: Stamp,
+  use: fn([u8]) fails io.Error,
+) -> io.File {
   claim before io.Folder.open(from, opened) { identical(from, customer) and opened == path }
   claim before io.File.read_with(_, _, _, _) {
     last file_details.metadata_of returned metadata and stamp_of(metadata) == stamp
   }
 
   file = customer.open(path)
-  if stamp_of(file_details.metadata_of(file)) != stamp { fail file.error(:changed) }
+  check_unchanged(file, stamp)
   file.read_with(use)
+  check_unchanged(file, stamp)
+  file
+}
+
+fn check_unchanged(file: io.File, stamp: Stamp) {
   if stamp_of(file_details.metadata_of(file)) != stamp { fail file.error(:changed) }
 }

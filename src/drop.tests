@@ -152,9 +152,9 @@ fn expect_doubt_at_every_cut(name: Str, whole: [u8], signature_size: Size) {
   for size in signature_size..whole.size { expect doubt_about(name, whole[..size]) == :cut_short }
 }
 
-test "a TIFF of any layout is in doubt exactly when it stops early" (tiff: Tiff) {
+test "a TIFF of any layout is in doubt exactly when it stops early" (layout: Tiff) {
   set_time_limit(120s)
-  expect_doubt_at_every_cut("picture", tiff.bytes(piece_size: 3), 4)
+  expect_doubt_at_every_cut("picture", layout.bytes(piece_size: 3), 4)
 }
 
 test "an EPS of any kind is in doubt exactly when it stops early" {

@@ -84,6 +84,7 @@ table explain_doubt(doubt: Doubt) -> Str {
   :ends_in_zeros => "it ends in zeros, like a copy that was never filled in"
   :has_holes     => "parts of it were never written"
   :cut_short     => "it stops before the end that its format should have"
+  :garbled       => "its list of pages goes in a loop, or can't be made out"
 }
 
 fn explain_obstacle(obstacle: Obstacle) -> Text {

@@ -19,6 +19,7 @@ test "each thing that can hold a job up is named, with the file that it's about"
     (:in_doubt("q", "x", :empty), "it's empty"),
     (:in_doubt("q", "x", :has_holes), "never written"),
     (:in_doubt("q", "x", :cut_short), "stops before the end"),
+    (:in_doubt("q", "x", :garbled), "can't be made out"),
   ]
   for (problem, words) in cases {
     said = said_of(problem)
