@@ -342,6 +342,29 @@ test "damaged answers are reported, and aren't written over" {
   })
 }
 
+test "damaged answers hold every job, and one note says so until they're mended" {
+  is_watching = each(false, true)
+  with_flyer(() => {
+    put("acme/spring/Brand.otf", "brand")
+    write_file("shop/private/answers.json", "\{")
+    expect run_command("watch {folders} --once").exit_code == 1
+    note = all_notes()
+    expect listing("ready").is_empty() and listing("waiting").size == 1
+    expect note.contains("private/answers.json") and note.contains("Every job is held")
+
+    if is_watching {
+      on_machine(() => io.remove_tree("shop/waiting"))
+      _ = start_command("watch {folders}")
+      wait(2m)
+      expect listing("ready").is_empty() and all_notes() == note
+    }
+
+    on_machine(() => io.remove("shop/private/answers.json"))
+    if is_watching { wait(1m) } else { run_once() }
+    expect listing("ready") == [flyer("r1")] and listing("waiting").is_empty()
+  })
+}
+
 test "two answers at once are both kept" {
   with_flyer(() => {
     for path in ["Brand.otf", "old/Brand.otf", "cover.tif"] { put("acme/spring/{path}", "brand") }
