@@ -1,6 +1,10 @@
+import file_details
 import io
-import server/scenarios { becomes_true, consistently, main_host, move_clock, start_command, wait }
+import server/scenarios {
+  becomes_true, consistently, main_host, move_clock, read_file, start_command, wait,
+}
 import ./scene { all_notes, flyer, folders, listing, on_machine, put, take_release, with_flyer }
+import ./shop
 
 with scenarios
 
@@ -130,5 +134,52 @@ test "a release that failed is tried again once there's room" {
     main_host().edit_disk(disk => disk.free_bytes = 1_000_000)
     wait(30s)
     expect is_released() and all_notes() == ""
+  })
+}
+
+table Kept | path: Str {
+  answers  | "private/answers.json"
+  staging  | "private/staging"
+  records  | "private/released"
+  choices  | "private/choices"
+}
+
+type Harm = junk | no_access
+
+test "whatever in private/ holds a job up, a note names it until it's mended" {
+  (kept, harm) = (each(Kept.all), each(Harm.all))
+  shop_path: Path = "shop"
+  path = shop_path.inside(kept.path) else panic("it's in the shop")
+  with_flyer(() => {
+    put("acme/card/card.job", "font Gone.otf\nend")
+    _ = start_command("watch {folders}")
+    wait(1m)
+    cards_note = "shop/waiting/{shop.name_for("acme/card/card.job")}.note.txt"
+    before = read_file(cards_note)
+
+    on_machine(() => {
+      io.remove_tree(path)
+      if harm is :junk {
+        io.save(path, "junk")
+      } else {
+        io.make_folders(path)
+        file_details.chmod(path, 0)
+      }
+    })
+
+    put("acme/spring/Brand.otf", "brand")
+    wait(2m)
+    expect not is_released() and all_notes().contains(kept.path)
+    if kept is :answers {
+      expect read_file(cards_note) == before and listing("waiting").size == 3
+    }
+
+    on_machine(() => {
+      io.remove(path)
+      if kept is not :answers { io.make_folders(path) }
+    })
+
+    wait(2m)
+    expect is_released() and all_notes() == before
   })
 }
