@@ -78,6 +78,7 @@
   over 100,000 files, since it's read into memory.
 - A release that fails on the shop's side is tried again after a minute. Nothing in ready/ is ever
   replaced, and a damaged record holds its job up. The note warns against printing any earlier revision.
-- While private/answers.json is damaged, no job is released and no note is changed. It's logged, and
-  the file is never written over.
+- While private/answers.json is damaged or can't be read, or private/staging can't be listed, no job
+  is released and no job's note is changed. One more note names it, and says that every job is held.
+  It's logged too, and the answers are never written over.
 - After a start, every file waits out the quiet time again, and meanwhile the notes stay as they were.

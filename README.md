@@ -63,6 +63,10 @@ It also asks about a name's only match, unless a given checksum fits it, if:
 - **you passed it over,** by picking another match for that name in that job. That lasts until you
   pick it, across restarts and even if the file is sent again.
 
+Answers are kept in `shop/private/answers.json`. If that's damaged, nothing is released, and
+`waiting/EVERY-JOB-IS-HELD.note.txt` says so until it's mended. Removing the file works too, but
+forgets every answer, and what you passed over.
+
 ## What it can't see
 
 - **Without a checksum, a stalled copy can pass for a finished file.** It's caught if it's still

@@ -8,6 +8,9 @@ import ./notes
 import ./releases
 import ./shop { Shop }
 
+// No job's name in the shop is like this, since those end in a hash.
+const standstill_note = "EVERY-JOB-IS-HELD"
+
 // `poll` is the longest time between looks at a customer's folder.
 pub data Timing { quiet: Duration, poll: Duration }
 
@@ -57,8 +60,7 @@ pub fn Gate.look(edit self) {
     }
   }
 
-  @shop.load_answers()
-  var posted = @recover(), present = Set<Text>()
+  var posted = @open_shop(), present = Set<Text>()
 
   // The folder is opened afresh, since a share may have been mounted again.
   drop_folder = io.Folder.open_to_read(@drop)
@@ -121,6 +123,22 @@ fn Gate.look_if_due(edit self, drop_folder: io.Folder, name: Str) {
   customer.look(drop_folder, @shop)
   next_poll = Clock.monotonic() + @timing.poll
   @due[name] = min(customer.next_look_after(now) else next_poll, next_poll)
+}
+
+// Loads the answers, and returns the notes from `recover`. No job can go on if either fails, so one
+// note says that for them all, and theirs stay as they were.
+fn Gate.open_shop(edit self) -> Map<Text, Text> {
+  stuck = {
+    @shop.load_answers()
+    @recover()
+  } catch e {
+    // If the note can't be written either, it's still the first failure that's reported.
+    @shop.post_note(standstill_note, notes.standstill("{e}")) catch _ {}
+    fail e
+  }
+
+  @shop.remove_note(standstill_note)
+  stuck
 }
 
 // Clears staging of what a crash or a failure left there, even if its job has gone from the drop

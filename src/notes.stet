@@ -135,6 +135,15 @@ pub fn setback(subject: Str, reason: Str) -> Text {
   waiting(subject, ["- The shop's side failed, and it will be tried again: {reason}", "", warning])
 }
 
+// `reason` names the file or the folder.
+pub fn standstill(reason: Str) -> Text {
+  waiting("every job", [
+    "- Every job is held until this is mended: {reason}",
+    "",
+    "The other notes may be out of date until then.",
+  ])
+}
+
 pub fn already_released(latest: Revision) -> Text {
   "Revision {latest.number} has been released, and its files have changed since. Check before you print it."
 }

@@ -79,6 +79,14 @@ pub fn Shop.post_notes(self, notes: Map<Text, Text>) {
   }
 }
 
+// Adds one note, and leaves the others as they are.
+pub fn Shop.post_note(self, name: Str, text: Str) {
+  @folder.make_folders("waiting", durable: false)
+  if @note(name) != text { @folder.save(note_path(name), text, durable: false) }
+}
+
+pub fn Shop.remove_note(self, name: Str) { @folder.remove(note_path(name), durable: false) }
+
 // Returns each note with its name.
 pub fn Shop.all_notes(self) -> List<(Text, Text)> {
   @folder.list_names("waiting").filter_map(file_name => {
