@@ -149,6 +149,26 @@ test "a job waits for the font that its artwork's style sheet names" {
   })
 }
 
+test "a job waits for each picture in an image-set" {
+  with_flyer(() => {
+    put("acme/spring/flyer.job", "artwork a.css\nend")
+    put("acme/spring/a.css", `a{background:image-set("x.png" 1x, 'y.png' 2x type("image/png"))}`)
+    run_once()
+    expect all_notes() == """
+      WAITING: acme/spring/flyer.job
+
+      - The linked file "x.png", listed in spring/a.css, hasn't arrived.
+      - The linked file "y.png", listed in spring/a.css, hasn't arrived.
+
+      """
+
+    for name in ["x.png", "y.png"] { put("acme/spring/{name}", "picture") }
+    run_once()
+    expect take_release(flyer("r1")).filter(file => file.ends_with("=picture"))
+      == ["spring/x.png=picture", "spring/y.png=picture"]
+  })
+}
+
 test "a style sheet in UTF-16, or with its middle not filled in, holds its job up" {
   in_utf16 = "@font-face \{ src: url(Gone.otf) }".bytes.flat_map(byte => [byte, 0])
   unfilled = concat(["p \{}", "\u{0}".repeat(8192), "q \{}"])
