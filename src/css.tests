@@ -42,6 +42,7 @@ table Lines    | text: Str                  | names: Str {
   long_string  | "p \{ x: 'a\\\nurl(no)' }" | ""
   long_name    | "@import 'c\\\r\nd';"      | "cd"
   ended_escape | "@import '\\65\nf';"       | "ef"
+  open_set     | "p \{ x: image-set('g' }"  | "g"
   long_comment | "/* it's\nurl(no) */"      | ""
 }
 
@@ -50,8 +51,30 @@ test "a style sheet has the addresses of each of its lines" (sheet: List<Lines>)
     == sheet.map(lines => copy lines.names).filter(name => name != "")
 }
 
+// The ways to write one option of an image-set, and the address that a browser finds in it.
+table Picture | text: Str                             | name: Str {
+  quoted      | "\"a\" 1x"                            | "a"
+  odd         | "/* ) */ 'b\\'(;)' 2x"                | "b'(;)"
+  typed       | "'c' TYPE('image/png') 2x"            | "c"
+  bare_url    | "url(d) type(\"image/png\")"          | "d"
+  quoted_url  | "url( 'e' ) calc((1x + 1x) * 2)"      | "e"
+  gradient    | "linear-gradient(rgb(0 0 0), red) 1x" | ""
+  fallback    | "var(--picture, 'f') 1x"              | "f"
+  nested      | "cross-fade(image-set('g' 1x), red)"  | "g"
+}
+
+test "an image-set has the address of each of its pictures, and of no other string" (
+  pictures: List<Picture>,
+) {
+  function = each("image-set", "-webkit-image-set", "IMAGE-SET")
+  set = "{function}({pictures.map(picture => picture.text).join(", ")})"
+  expect addresses("p \{ content: 'no' {set} / 'no' my-image-set('no'); x: {set} }")
+    == (pictures + pictures).map(picture => copy picture.name).filter(name => name != "")
+}
+
 table Piece   | text: Str {
   url         | "url("
+  image_set   | "image-set(type("
   import_rule | "@import"
   quote       | "'"
   escape      | "\\"

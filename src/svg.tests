@@ -39,14 +39,17 @@ test "an address is found in an entity that's used, and in a list of filters" {
 }
 
 // The ways to link to the file a. The link is `value`, which may be moved into an entity.
-table Link | before: Str   | value: Str                  | after: Str {
-  picture  | ""            | "<image href='a'/>"         | ""
-  escaped  | "<g style='"  | "fill: url(&#97;)"          | "'/>"
-  sheet    | "<style>"     | "@IMPORT 'a';"              | "</style>"
-  fill     | "<g fill='"   | "url(a) red"                | "'/>"
-  filter   | "<g filter='" | "blur(1px) url(a)"          | "'/>"
-  mask     | "<g mask='"   | "luminance url(a)"          | "'/>"
-  styled   | ""            | "<g style='mask: url(a)'/>" | ""
+table Link | before: Str       | value: Str                            | after: Str {
+  picture  | ""                | "<image href='a'/>"                   | ""
+  escaped  | "<g style='"      | "fill: url(&#97;)"                    | "'/>"
+  sheet    | "<style>"         | "@IMPORT 'a';"                        | "</style>"
+  fill     | "<g fill='"       | "url(a) red"                          | "'/>"
+  filter   | "<g filter='"     | "blur(1px) url(a)"                    | "'/>"
+  mask     | "<g mask='"       | "luminance url(a)"                    | "'/>"
+  set      | "<g style='"      | "mask: image-set(&quot;a&quot; 1x)"   | "'/>"
+  webkit   | "<style>"         | "g \{ mask: -webkit-image-set('a') }" | "</style>"
+  mask_set | "<g mask-image='" | "image-set(&quot;a&quot;)"            | "'/>"
+  styled   | ""                | "<g style='mask: url(a)'/>"           | ""
 }
 
 type Place = in_place | entity | entity_in_entity | unused_entity
