@@ -44,7 +44,7 @@ name, and then if you like `size=BYTES` and `sha256=HEX`. The last line is `end`
 A bare name may be anywhere in or below the folder of the file that lists it. A name with a slash is
 a path from that folder, and can't leave the customer's. Case doesn't matter. These are followed in
 turn: `.list` and `.job` files, which have the form above, the pictures, shapes and styles that an
-`.svg` links to, and the `url(…)` and `@import` in a `.css`.
+`.svg` links to, and the `url(…)`, `image-set(…)` and `@import` in a `.css`.
 
 ## Questions
 
@@ -78,8 +78,8 @@ forgets every answer, and what you passed over.
 - Linux only says that a file is open for writing to root or the file's owner, and on a local disk.
   Otherwise, choose a longer quiet time.
 - It doesn't look inside other formats, such as PDF, InDesign or `.svgz`, or at an SVG's font
-  families. It ignores `xml:base`, a bare string in `image-set(…)`, and a `url` or `@import` that's
-  spelled with escapes. List what those need in the manifest.
+  families. It ignores `xml:base`, and a `url`, `image-set` or `@import` that's spelled with
+  escapes. List what those need in the manifest.
 - A folder whose manifest has gone, or has yet to come, can't be known for another job's. A bare
   name's only match there is used with no question.
 - What you passed over is known by its path, so it's a new file if it's moved.

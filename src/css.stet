@@ -1,4 +1,5 @@
-// Finds the addresses in a style sheet: each url(…), and each @import.
+// Finds the addresses in a style sheet: each url(…), each @import, and each picture in an
+// image-set(…).
 
 import ./needs { Malformed }
 
@@ -9,8 +10,29 @@ const word_bytes =
 
 const hex_digits = ascii_set("0123456789abcdefABCDEF")
 
+const address_functions: List<Text> = ["url(", "image-set(", "-webkit-image-set("]
+
+// How many parentheses are open since an image-set( began, and since a type( in it did.
+type Nesting { in_set: Int = 0, in_type: Int = 0 }
+
+fn Nesting.open(edit self, function: [u8]) {
+  if @in_type > 0 or (@in_set > 0 and function.equals_no_case_ascii("type")) { @in_type += 1 }
+  if @in_set > 0
+      or function.equals_no_case_ascii("image-set")
+      or function.equals_no_case_ascii("-webkit-image-set") {
+    @in_set += 1
+  }
+}
+
+fn Nesting.close(edit self) {
+  if @in_type > 0 { @in_type -= 1 }
+  if @in_set > 0 { @in_set -= 1 }
+}
+
+fn Nesting.expects_picture(self) -> Bool { @in_set > 0 and @in_type == 0 }
+
 pub fn each_address(css: [u8], found: fn([u8]) fails Malformed) {
-  var at: Size = 0, open_blocks = 0
+  var at: Size = 0, open_blocks = 0, nesting = Nesting {}
   var rule = List<u8>()  // The keyword of the at-rule that has begun, such as @import.
   while at < css.size {
     byte = css[at]
@@ -21,17 +43,26 @@ pub fn each_address(css: [u8], found: fn([u8]) fails Malformed) {
 
       // A string can't outlast its line, so a stray quote hides nothing below it.
       text = read_until(css, edit at, [byte, '\r', '\n'])
-      if rule == "@import" { found(text) }
+      if rule == "@import" or nesting.expects_picture() { found(text) }
     } else if word_bytes.has(byte) {
       word = css[at..css.skip(at, word_bytes)]
       at += word.size
       if byte == '@' { rule = word.lower_ascii() }
-      if word.equals_no_case_ascii("url") and css.get(at) == '(' {
+      if css.get(at) != '(' { continue }
+      at += 1
+      nesting.open(word)
+      if word.equals_no_case_ascii("url") {
         address = read_url(css, edit at)
         if rule != "@namespace" { found(address) }  // A namespace only looks like an address.
       }
     } else {
-      if byte is ';' | '{' | '}' { rule.clear() }
+      if byte is ';' | '{' | '}' {
+        rule.clear()
+        nesting = Nesting {}
+      }
+
+      if byte == '(' { nesting.open("") }
+      if byte == ')' { nesting.close() }
       if byte == '{' { open_blocks += 1 }
       if byte == '}' { open_blocks -= 1 }
       at += if byte == '\\' { 2 } else { 1 }
@@ -44,16 +75,25 @@ pub fn each_address(css: [u8], found: fn([u8]) fails Malformed) {
 // Tells styles from other text, which may have a stray quote or brace.
 pub fn may_have_address(text: [u8]) -> Bool {
   lower = text.lower_ascii()
-  lower.contains("url(") or lower.contains("@import")
+  address_functions.any(function => lower.contains(function)) or lower.contains("@import")
+}
+
+pub fn begins_with_address(text: [u8]) -> Bool {
+  address_functions.any(function => text.first_items(function.size).equals_no_case_ascii(function))
 }
 
 fn cut_short() -> Malformed { Malformed { reason: "its styles stop partway through" } }
 
-// Reads from an opening parenthesis to the end of the address.
+// Reads from after an opening parenthesis to the end of the address, and leaves the closing one.
 fn read_url(css: [u8], edit at: Size) -> List<u8> {
-  at = css.skip(at + 1, spaces)
+  at = css.skip(at, spaces)
   quote = css.get(at) else fail cut_short()
-  if quote is not '"' | '\'' { return read_until(css, edit at, ")") }
+  if quote is not '"' | '\'' {
+    address = read_until(css, edit at, ")")
+    at -= 1
+    return address
+  }
+
   at += 1
   read_until(css, edit at, [quote])
 }

@@ -143,7 +143,7 @@ fn read_attributes(
     if attribute == "href" or attribute == "src" {
       if element != "a" { found(value) }  // A hyperlink isn't printed.
     } else if style_attributes.any(name => attribute == name)
-        or value.trim_start().first_items(4).equals_no_case_ascii("url(") {
+        or css.begins_with_address(value.trim_start()) {
       // In an attribute, XML takes a line break for a space.
       css.each_address(value.replace("\r", " ").replace("\n", " "), found)
     }
