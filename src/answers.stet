@@ -39,10 +39,35 @@ pub data Answers {
 
 pub Answers is Json { is_saved = true }
 
+spec fn Answers.verdict(self, slot: Slot, path: Text) -> Verdict? {
+  (try @verdicts.get(slot)).get(path)
+}
+
 // Picks one of a choice's paths, and passes over the rest.
 pub fn Answers.pick(edit self, choice: Choice, option: Option) {
+  claim every path in choice.paths {
+    if choice.paths.get(option - 1) != path { @has_passed_over(choice.slot, path) }
+  }
+
+  // It changes the word on nothing else.
+  claim every slot: Slot {
+    every path: Text {
+      (slot == choice.slot and choice.paths.has(path))
+        or @verdict(slot, path) == (old self).verdict(slot, path)
+    }
+  }
+
   edit verdicts = @verdicts.get_or_insert(choice.slot, Map())
   for at, path in choice.paths {
+    invariant every other: Text {
+      choice.paths.has(other) or verdicts.get(other) == (old self).verdict(choice.slot, other)
+    }
+
+    invariant every i in 0..at {
+      choice.paths.get(option - 1) == choice.paths[i]
+        or verdicts.get(choice.paths[i]) == :passed_over
+    }
+
     verdicts[path] = if at + 1 == option { :picked } else { :passed_over }
   }
 }

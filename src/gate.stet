@@ -60,6 +60,10 @@ pub fn Gate.look(edit self) {
     }
   }
 
+  // No job is looked at, and no job's note is changed, without the answers.
+  claim before Gate.look_if_due(_, _, _) { Shop.load_answers returned _ }
+  claim before Shop.post_notes(_, _) { Shop.load_answers returned _ }
+
   var posted = @open_shop(), present = Set<Text>()
 
   // The folder is opened afresh, since a share may have been mounted again.
@@ -78,14 +82,7 @@ pub fn Gate.look(edit self) {
     if entry.stat.kind is :folder and not names.is_temporary(entry.name) {
       present.add(entry.name)
       @look_if_due(drop_folder, entry.name)
-      for name, note in @customers[entry.name].notes {
-        // This only makes the proof quicker.
-        invariant every other in present {
-          other == entry.name or has_notes_of(other, @customers, posted)
-        }
-
-        posted[name] = note
-      }
+      add_notes(edit posted, @customers[entry.name].notes)
     } else if why_stray(entry) is some(reason) {
       posted[shop.name_for(entry.name)] = notes.waiting(entry.name, [reason])
     }
@@ -99,6 +96,14 @@ pub fn Gate.look(edit self) {
   }
 
   @shop.post_notes(posted)
+}
+
+fn add_notes(edit posted: Map<Text, Text>, added: Map<Text, Text>) {
+  claim every name: Text {
+    posted.has(name) == ((old posted).has(name) or added.has(name))
+  }
+
+  for name, note in added { posted[name] = note }
 }
 
 spec fn is_customer(entry: io.Entry) -> Bool {
@@ -128,6 +133,12 @@ fn Gate.look_if_due(edit self, drop_folder: io.Folder, name: Str) {
 // Loads the answers, and returns the notes from `recover`. No job can go on if either fails, so one
 // note says that for them all, and theirs stay as they were.
 fn Gate.open_shop(edit self) -> Map<Text, Text> {
+  claim if succeeds {
+    Shop.load_answers returned _
+  } else {
+    Shop.post_note(_, standstill_note, _) called
+  }
+
   stuck = {
     @shop.load_answers()
     @recover()
@@ -137,7 +148,8 @@ fn Gate.open_shop(edit self) -> Map<Text, Text> {
     fail e
   }
 
-  @shop.remove_note(standstill_note)
+  // Trouble with waiting/ needn't stop the releases. `post_notes` tries again, and reports it.
+  @shop.remove_note(standstill_note) catch _ {}
   stuck
 }
 

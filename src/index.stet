@@ -32,6 +32,9 @@ pub type Index {
   claim every row in @rows {
     row.key == names.key(row.path) and row.name == names.last_name(row.key)
   }
+  claim every row in @rows {
+    if row.is_manifest() { @job_folders.has(names.folder_of(row.key)) }
+  }
   claim every i in 0..@rows.size {
     every j in 0..i { not @rows[i].is_before(@rows[j].name, @rows[j].key) }
   }
@@ -93,6 +96,10 @@ pub fn Index.new(scan: Scan, just_removed: [Text] = []) -> Index {
 
 // A manifest that has just been removed still counts, since it may be about to be sent again.
 fn job_folders_of(rows: [Row]) -> Map<Text, Text> {
+  claim every row in rows {
+    if row.is_manifest() { result.has(names.folder_of(row.key)) }
+  }
+
   var folders = Map<Text, Text>()
   for row in rows {
     if row.is_manifest() { folders[names.folder_of(row.key)] = copy row.path }
@@ -168,13 +175,37 @@ pub fn Index.look_up(self, need: Need) -> Lookup {
   found
 }
 
+// The name is bare, and `path` is in or below a folder that directly holds a manifest, lies below
+// the listing file's folder, and isn't the job's own.
+pub spec fn Index.is_in_other_job(self, own_key: Str, need: Need, path: Str) -> Bool {
+  need.kind is :font | :artwork | :file and not need.name.has('/') and any row in @rows {
+    is_manifest(row.path)
+      and is_on_the_way(names.folder_of(row.key), need, path)
+      and names.folder_of(row.key) != names.folder_of(own_key)
+  }
+}
+
+spec fn is_on_the_way(folder: Str, need: Need, path: Str) -> Bool {
+  not folder.is_empty()
+    and names.is_below(folder, names.key(names.folder_of(need.listed_in)))
+    and names.is_below(names.key(path), folder)
+}
+
 // Returns the manifest of another job, if the search for a bare name went into that job's folder to
 // find `path`. `own_key` is the key of the manifest of the job that's searching.
 pub fn Index.other_job(self, own_key: Str, need: Need, path: Str) -> Text? {
+  claim if @is_in_other_job(own_key, need, path) { result is not none }
+
   if need.kind is :manifest | :linked or need.name.has('/') { return none }
 
   (key, start) = (names.key(path), names.key(names.folder_of(need.listed_in)))
   for at in reverse 1..key.size {
+    invariant every folder, _ in @job_folders {
+      if is_on_the_way(folder, need, path) and folder != names.folder_of(own_key) {
+        folder.size < at
+      }
+    }
+
     if key[at] != '/' { continue }
     folder = key[..at]
     if names.is_below(folder, start) and folder != names.folder_of(own_key) {

@@ -74,8 +74,9 @@ spec fn is_as_given(need: Need, contents: Contents) -> Bool {
     and (need.sha256 is none or need.sha256 == contents.sha256)
 }
 
-// The path is the only match for the need's name, or else the one that the operator picked.
-// `Index.look_up` claims that its matches are all the files that the name could mean.
+// The path is the one that the operator picked, and hasn't passed over since. Or it's the only
+// match for the need's name, and if it was passed over or is in another job's folder, the need has
+// a checksum. `Index.look_up` claims that its matches are all the files that the name could mean.
 spec fn is_meant(
   path: Text,
   job: Job,
@@ -84,12 +85,38 @@ spec fn is_meant(
   index: Index,
   answers: Answers,
 ) -> Bool {
-  index.look_up(need) is :matches(paths)
-    and if paths.size == 1 {
-      paths[0] == path
-    } else {
-      answers.options.get(which_of(job, need, paths, survey)) is some(option)
-        and paths.get(option - 1) == path
+  :matches(paths) = index.look_up(need) else return false
+  is_passed_over = answers.has_passed_over(slot(job, need), path)
+  is_suspect = is_passed_over or index.is_in_other_job(job.key, need, path)
+  (paths.size == 1 and paths[0] == path and (not is_suspect or need.sha256 is not none))
+    or (answers.options.get(which_of(job, need, paths, survey)) is some(option)
+      and paths.get(option - 1) == path
+      and not is_passed_over)
+}
+
+spec fn has_meant_part(
+  need: Need,
+  parts: Map<Text, Part>,
+  job: Job,
+  survey: Survey,
+  index: Index,
+  answers: Answers,
+) -> Bool {
+  any path, part in parts {
+    is_meant(path, job, need, survey, index, answers) and is_as_given(need, part.contents)
+  }
+}
+
+// The need's only match is a part, and another line of the job gives its checksum for the same
+// name.
+spec fn has_vouched_part(need: Need, parts: Map<Text, Part>, job: Job, index: Index) -> Bool {
+  index.look_up(need) is :matches([path])
+    and parts.get(path) is some(part)
+    and is_as_given(need, part.contents)
+    and any other: Need {
+      is_asked_for(other, job, parts, parts.size)
+        and spelling(other) == spelling(need)
+        and other.sha256 == part.contents.sha256
     }
 }
 
@@ -101,9 +128,8 @@ spec fn is_met(
   index: Index,
   answers: Answers,
 ) -> Bool {
-  any path, part in parts {
-    is_meant(path, job, need, survey, index, answers) and is_as_given(need, part.contents)
-  }
+  has_meant_part(need, parts, job, survey, index, answers)
+    or has_vouched_part(need, parts, job, index)
 }
 
 // The need is for the job's manifest, or else one of the first `count` parts lists it.
@@ -147,6 +173,7 @@ pub fn follow(job: Job, survey: Survey, index: Index, answers: Answers) -> Progr
     any need: Need {
       is_asked_for(need, job, result.parts, at)
         and is_meant(part.key, job, need, survey, index, answers)
+        and is_as_given(need, part.value.contents)
         and is_beyond_doubt(part.key, part.value.contents, job, need, answers)
     }
   }
@@ -161,7 +188,7 @@ pub fn follow(job: Job, survey: Survey, index: Index, answers: Answers) -> Progr
     }
 
     invariant every at in 0..done {
-      is_met(wanted[at], parts, job, survey, index, answers)
+      has_meant_part(wanted[at], parts, job, survey, index, answers)
         or any hold in holds { hold.need == wanted[at] }
     }
 
@@ -170,6 +197,7 @@ pub fn follow(job: Job, survey: Survey, index: Index, answers: Answers) -> Progr
       any need: Need {
         is_asked_for(need, job, parts, at)
           and is_meant(part.key, job, need, survey, index, answers)
+          and is_as_given(need, part.value.contents)
           and is_beyond_doubt(part.key, part.value.contents, job, need, answers)
       }
     }
@@ -192,27 +220,76 @@ pub fn follow(job: Job, survey: Survey, index: Index, answers: Answers) -> Progr
     parts[path] = part
   }
 
-  // A file that was in doubt or suspect may have had its checksum given on another line.
-  checksums = Set.of(wanted.filter_map(need => (spelling(need), copy try need.sha256)))
-  holds.retain(hold => match hold.problem {
-    :in_doubt(_, _, _) => not is_supplied(hold.need, parts, job, survey, index, answers)
-    :suspect(_, path, _) => not is_vouched_for(hold.need, path, parts, checksums)
-    else => true
-  })
+  open = still_open(holds, wanted, parts, job, survey, index, answers)
+  prove if open.is_empty() {
+    every need in wanted { is_met(need, parts, job, survey, index, answers) }
+  }
 
-  Progress { parts, holds }
+  Progress { parts, holds: open }
 }
 
-// `checksums` has each that the job gives, with the spelling of the name that it's given for.
+// A file that was in doubt or suspect may have had its checksum given on another line.
+fn still_open(
+  take holds: List<Hold>,
+  wanted: [Need],
+  parts: Map<Text, Part>,
+  job: Job,
+  survey: Survey,
+  index: Index,
+  answers: Answers,
+) -> List<Hold> {
+  proved require every need in wanted { is_asked_for(need, job, parts, parts.size) }
+  claim if result.is_empty() {
+    every hold in old holds { is_met(hold.need, parts, job, survey, index, answers) }
+  }
+
+  checksums = checksums_given(wanted)
+  var open = List<Hold>()
+  for at, hold in take holds {
+    invariant if open.is_empty() {
+      every earlier in (old holds)[..at] {
+        is_met(earlier.need, parts, job, survey, index, answers)
+      }
+    }
+
+    is_lifted = match hold.problem {
+      :in_doubt(_, _, _) => is_supplied(hold.need, parts, job, survey, index, answers)
+      :suspect(_, _, _) => is_vouched_for(hold.need, parts, index, checksums)
+      else => false
+    }
+
+    prove if is_lifted { is_met(hold.need, parts, job, survey, index, answers) }
+    if not is_lifted { open.push(hold) }
+  }
+
+  open
+}
+
+// Returns each checksum with the spelling of the name that it's given for.
+fn checksums_given(wanted: [Need]) -> Set<(Text, Checksum)> {
+  claim every given in result {
+    any need in wanted { spelling(need) == given.0 and need.sha256 == given.1 }
+  }
+
+  var found = Set<(Text, Checksum)>()
+  for need in wanted {
+    if need.sha256 is some(checksum) { found.add((spelling(need), copy checksum)) }
+  }
+
+  found
+}
+
 fn is_vouched_for(
   need: Need,
-  path: Str,
   parts: Map<Text, Part>,
+  index: Index,
   checksums: Set<(Text, Checksum)>,
 ) -> Bool {
-  contents = (parts.get(path) else return false).contents
-  checksums.has((spelling(need), copy contents.sha256))
+  :matches([only]) = index.look_up(need) else return false
+  contents = (parts.get(only) else return false).contents
+  need.sha256 is none
     and (need.size is none or need.size == contents.size)
+    and checksums.has((spelling(need), copy contents.sha256))
 }
 
 fn is_supplied(
@@ -223,6 +300,8 @@ fn is_supplied(
   index: Index,
   answers: Answers,
 ) -> Bool {
+  claim if result { has_meant_part(need, parts, job, survey, index, answers) }
+
   (path, part) = supply(job, need, survey, index, answers) catch _ { return false }
   parts.get(path) == part
 }
