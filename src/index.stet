@@ -74,12 +74,16 @@ pub fn Index.new(scan: Scan, just_removed: [Text] = []) -> Index {
 
   var rows = List<Row>(), symbolic_links = Map<Text, Text>()
   for path, stamp in scan.files {
+    invariant every row in rows { scan.files.has(row.path) }
+
     rows.push(Row.new(path))
     if stamp.kind is :link { symbolic_links[names.key(path)] = copy path }
   }
 
   var removed = Set<Text>()
   for path in just_removed {
+    invariant every row in rows { scan.files.has(row.path) or removed.has(row.path) }
+
     if not scan.files.has(path) and removed.add(path) { rows.push(Row.new(path)) }
   }
 
