@@ -1,26 +1,8 @@
 # Notes
 
 ## Open questions about the spec
-- **Who is a customer?** The spec doesn't say. Each folder directly inside the drop folder is taken
-  to be one customer's. A manifest outside those folders gets a note and is never released.
-- **May a link lead to the customer's own file?** The spec only forbids another customer's. No
-  symbolic link is followed and no file with a second hard link is used, wherever they lead, since
-  a link can be repointed at any moment. A manifest can name a shared file as `../fonts/Brand.otf`.
-- **Does a checksum settle which of two matches is meant?** Here it doesn't: the operator is asked.
-- **Is going back to earlier contents a new revision?** Here it is. After A, B and A again, the
-  third is released too, or the shop would print B.
-- **Is removing a file a change that has to go quiet?** Here it is. When a match for a name is
-  removed or renamed, the name is held for the quiet time, since the file may be about to be sent
-  again. After that a remaining match is used, unless it was passed over or is in another job's folder.
-- **Is the same job, sent again after its manifest was removed, a new order?** Here it isn't: it gets
-  no release and no note, unless something in it differs.
-- **Should every file need a checksum?** Here none does, so a stalled copy can be released. README.md
-  lists what isn't caught.
-- **Should one customer's share of the time and memory be limited?** The spec gives no sizes, so it
-  isn't. Everyone waits while a huge file is read or a backlog is released. A hostile manifest that
-  names one file 100,000 times, with 100 matches, takes 2 GB, and more matches take more.
-- **Should the other jobs go on while private/answers.json is damaged?** Here they don't. Going on
-  without the answers would release nothing wrong, but would ask every question again.
+- **Should a drop folder that can't be read get the note that every job is held?** Here it doesn't.
+  It's logged, and the notes stay as they were, since no job can be seen.
 
 ## Rules that must always hold
 1. I never open a released job and find a file missing, or one whose size or checksum isn't the one
@@ -37,6 +19,29 @@
    another job's folder, is never released without my word.
 
 ## Other rules
+
+### Decided by the owner
+- Each folder directly inside the drop folder is one customer's. A manifest outside those folders
+  gets a note and is never released.
+- No symbolic link is followed and no file with a second hard link is used, even if it leads to the
+  customer's own file. A manifest can name a shared file as `../fonts/Brand.otf`.
+- A checksum doesn't settle which of two matches is meant. The operator is asked.
+- Going back to earlier contents is a new revision. After A, B and A again, the third is released too.
+- When a match for a name is removed or renamed, the name is held for the quiet time. After that a
+  remaining match is used, unless it was passed over or is in another job's folder.
+- The same job, sent again after its manifest was removed, gets no release and no note, unless
+  something in it differs.
+- No file needs a checksum, so a stalled copy can be released.
+- One customer's share of the time and memory isn't limited. Everyone waits while a huge file is read
+  or a backlog is released, and for 45 s if a program won't give up its write lease on a file. A
+  hostile manifest that names one file 100,000 times, with 100 matches, takes 2 GB, and more matches
+  take more.
+- No job goes on while private/answers.json is damaged.
+- After a start, every file waits out the quiet time again, and meanwhile the notes stay as they were.
+- A code that has lapsed is still accepted if its question was once answered, but does nothing.
+- The limits under "What it can't see" in README.md stand.
+
+### The rest
 - A job is known by its customer's exact name, and its manifest's path in any case. Moving or
   renaming the manifest, or a folder above it, makes a new job, which is released as revision 1.
 - The manifest is part of the revision, so editing even a comment in it makes a correction.
@@ -46,7 +51,7 @@
   .NAME.XXXXXX, unless NAME has no dot and the six are all small letters, as in .config.backup. One
   holds up any job that needs the final name, even if that file is there too. A folder can have one
   as well. A job that lists a name of that form is held up too.
-- Hidden manifests, and hidden folders and __MACOSX, are passed over unless a path names them. So a
+- Hidden manifests, and hidden folders and __MACOSX, are left out unless a path names them. So a
   list in a hidden folder has to name its neighbors by path, as in ./Brand.otf.
 - An absolute path or a web address, in a manifest or in artwork, holds its job up. An SVG's
   hyperlinks don't.
@@ -63,10 +68,9 @@
 - An answer is for one job, and for a name as it's spelled, so Logo.png and logo.png are each asked
   about.
 - An answer lapses when any of the files that it was about changes, or another match arrives. Until
-  then, the operator can change it by answering again. A code that has lapsed is still accepted if
-  its question was once answered, but does nothing.
-- A path that was passed over stays so in any case. An answer to a question that only an older build
-  has asked counts, but passes nothing over.
+  then, the operator can change it by answering again.
+- A path that was passed over stays so in any case. An answer counts but passes nothing over if only
+  a build that had no private/choices has seen its question.
 - A file is a TIFF by its first four bytes, whatever its name. A page's directory includes the values
   that it points to, such as a color profile. It can't be made out if it's empty, if its strips'
   offsets and lengths don't pair up, or if the pages overlap so much that they have more fields and
@@ -81,4 +85,3 @@
 - While private/answers.json is damaged or can't be read, or private/staging can't be listed, no job
   is released and no job's note is changed. One more note names it, and says that every job is held.
   It's logged too, and the answers are never written over.
-- After a start, every file waits out the quiet time again, and meanwhile the notes stay as they were.

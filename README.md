@@ -102,6 +102,10 @@ each file. They take the system's file calls to do what they say.
   picked. It has the very name that was listed, but for case and how accents are spelled, and no
   match for that name has a temporary name. Which spellings count as the same name, and which names
   are temporary or hidden, is only tested.
+- A name is only met by a file that's on record as passed over, or that a bare name only found in
+  another job's folder, if the job gives that file's checksum for the name, or the operator picked it
+  and hasn't passed it over since. Recording a pick marks the other paths on offer as passed over, and
+  no other path. Which paths were on offer, and keeping and looking up that record, is only tested.
 - A part that was found to look unfinished has a checksum, a given size of 0 or the operator's word.
   Spotting such a file is only tested, and so is which job, name and files an answer is good for.
 - Each part is an ordinary file with one name, so never a link, and no scan showed it changing for
@@ -132,6 +136,8 @@ each file. They take the system's file calls to do what they say.
   customer's folder couldn't be gone through, that has a note instead. For the first quiet time after
   a start, a job with any revision on record may have none. What a note says is only tested, and so
   are the notes for a release that's stuck in staging and for files with no manifest in sight.
+- A look that can't load the answers looks at no job, and tries to post the note that every job is
+  held. That the other notes stay, and that this one goes again, is only tested.
 
 ### Enforced as it runs
 It can only read the drop folder, and only write in the shop's.
@@ -141,4 +147,5 @@ Besides what's named above: scanning and hashing, reading manifests and artwork,
 whose match was just removed or may be in a folder that can't be read, that different jobs get
 different names in the shop, the lock that keeps a second gatekeeper out, when it looks again, and
 that a job that has everything does get released. src/model.tests compares a running gatekeeper with
-a plain model of the spec, while two customers send and remove files.
+a plain model of the spec, while two customers send and remove files, and src/choices.tests does the
+same for answers, while matches come and go.
