@@ -1,8 +1,9 @@
 # Notes
 
 ## Open questions about the spec
-- **Should a drop folder that can't be read get the note that every job is held?** Here it doesn't.
-  It's logged, and the notes stay as they were, since no job can be seen.
+- **Should a job be asked about if it's moved onto the path of another job that was released?** Here
+  it isn't. It's that job's correction, and a correction never gets the repeat question, so this is
+  an exception to rule 10.
 
 ## Rules that must always hold
 1. I never open a released job and find a file missing, or one whose size or checksum isn't the one
@@ -17,6 +18,10 @@
 7. Nothing in the drop folder is ever changed or removed.
 8. Unless a checksum vouches for it, a file that I passed over, or that a bare name only found in
    another job's folder, is never released without my word.
+9. Nothing of a closed job reaches ready/ until I reopen it.
+10. A released job that's only been moved, renamed or copied within its customer's folder is never
+    released again without my word.
+11. Closing and reopening never lose or repeat a revision.
 
 ## Other rules
 
@@ -39,14 +44,24 @@
 - No job goes on while private/answers.json is damaged.
 - After a start, every file waits out the quiet time again, and meanwhile the notes stay as they were.
 - A code that has lapsed is still accepted if its question was once answered, but does nothing.
+- A drop folder that can no longer be read gets the note that every job is held, until it can. The
+  other notes stay as they were. A wrong --drop at the start is a failure.
+- Closing outlasts restarts, the manifest's removal and return, and the removal of the answers.
+- A closed job has a note only while an own file is new, or has other contents, compared with the last
+  look before the close.
+- A closed job's folder is still another job's folder, and its files don't count as having no manifest
+  while its manifest is there.
+- A first release is asked about if its own files have the same set of checksums as those of any
+  revision released for that customer, even one that was replaced, or whose job is closed or gone.
 - The limits under "What it can't see" in README.md stand.
 
 ### The rest
 - A job is known by its customer's exact name, and its manifest's path in any case. Moving or
-  renaming the manifest, or a folder above it, makes a new job, which is released as revision 1.
+  renaming the manifest, or a folder above it, makes a new job, which starts at revision 1, and isn't
+  closed.
 - The manifest is part of the revision, so editing even a comment in it makes a correction.
-- A released job whose files change or go, while its manifest stays, gets a note that warns against
-  printing it. Removing the manifest ends the job, but its record is kept.
+- An open, released job whose files change or go, while its manifest stays, gets a note that warns
+  against printing it. Removing the manifest ends the job, but its record is kept.
 - Temporary names end in .part, .partial, .filepart, .crdownload, .download or .tmp, or are rsync's
   .NAME.XXXXXX, unless NAME has no dot and the six are all small letters, as in .config.backup. One
   holds up any job that needs the final name, even if that file is there too. A folder can have one
@@ -85,3 +100,21 @@
 - While private/answers.json is damaged or can't be read, or private/staging can't be listed, no job
   is released and no job's note is changed. One more note names it, and says that every job is held.
   It's logged too, and the answers are never written over.
+- `close` and `reopen` know the jobs that `jobs` lists, and any that was ever closed. A manifest outside
+  the customers' folders isn't a job.
+- `jobs` prints ? for the revision of a job whose record can't be read, and exits with 1.
+- A reopened job that had a note, or has no release, has a note that says so until its next look.
+- A job is closed while it has a record in private/closed, whatever that holds. Damage there holds just
+  that job, and closing or reopening it mends that.
+- For a closed job, the last look is the last that found its manifest. Looks in the first quiet time
+  after a start don't count if its files had all been read before. A file is new once it has its final
+  name, and has other contents once it has settled and been read.
+- If only an older build has looked at a job, closing it goes by its latest release, and by the date of
+  its note or its record.
+- A move can turn an own file into a shared one, or back, as when the manifest names ../s/art.tif. So a
+  first release is also asked about if all of its files have the names and contents of a release's,
+  whatever the manifest is called.
+- The repeat question names the earliest such release. Its answer goes by the paths and contents of the
+  own files, so sending the same bytes again doesn't make it lapse.
+- A customer's first releases are held, with a note, while it can't be told what was released for them:
+  while their history is damaged, or an older build's record that has yet to be read into it.
