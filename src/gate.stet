@@ -65,10 +65,11 @@ pub fn Gate.look(edit self) {
   claim before Shop.post_notes(_, _) { Shop.load_answers returned _ }
 
   var posted = @open_shop(), present = Set<Text>()
+  (drop_folder, entries) = @open_drop()
 
-  // The folder is opened afresh, since a share may have been mounted again.
-  drop_folder = io.Folder.open_to_read(@drop)
-  entries = drop_folder.list()
+  // Trouble with waiting/ needn't stop the releases. `post_notes` tries again, and reports it.
+  @shop.remove_note(standstill_note) catch _ {}
+
   for at, entry in entries {
     invariant every i in 0..at {
       if is_customer(entries[i]) {
@@ -139,18 +140,32 @@ fn Gate.open_shop(edit self) -> Map<Text, Text> {
     Shop.post_note(_, standstill_note, _) called
   }
 
-  stuck = {
+  {
     @shop.load_answers()
     @recover()
   } catch e {
-    // If the note can't be written either, it's still the first failure that's reported.
-    @shop.post_note(standstill_note, notes.standstill("{e}")) catch _ {}
+    @post_standstill("{e}")
     fail e
   }
+}
 
-  // Trouble with waiting/ needn't stop the releases. `post_notes` tries again, and reports it.
-  @shop.remove_note(standstill_note) catch _ {}
-  stuck
+// The folder is opened afresh, since a share may have been mounted again.
+fn Gate.open_drop(self) -> (io.Folder, List<io.Entry>) {
+  claim if fails { Shop.post_note(_, standstill_note, _) called }
+
+  {
+    folder = io.Folder.open_to_read(@drop)
+    entries = folder.list()
+    (folder, entries)
+  } catch e {
+    @post_standstill("the drop folder can't be read ({e})")
+    fail e
+  }
+}
+
+// If the note can't be written either, it's still the first failure that's reported.
+fn Gate.post_standstill(self, reason: Str) {
+  @shop.post_note(standstill_note, notes.standstill(reason)) catch _ {}
 }
 
 // Clears staging of what a crash or a failure left there, even if its job has gone from the drop

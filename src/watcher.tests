@@ -121,6 +121,39 @@ test "it outlasts a drop folder that goes away, and the removal of ready/ and wa
   })
 }
 
+test "a drop folder that can't be read gets the note that every job is held, until it can be" {
+  is_renamed = each(true, false)
+  note: Path = "shop/waiting/EVERY-JOB-IS-HELD.note.txt"
+  with_flyer(() => {
+    _ = start_command("watch {folders}")
+    wait(1m)
+    before = all_notes()
+    on_machine(() => if is_renamed {
+      io.rename("drop", "away")
+    } else {
+      file_details.chmod("drop", 0)
+    })
+
+    wait(15s)
+    expect all_notes().contains(`the drop folder can't be read ("drop"`)
+    expect all_notes().contains(before) and listing("waiting").size == 2
+
+    // It isn't taken down and posted again at each look.
+    posted = on_machine(() => io.stat(note))
+    wait(1m)
+    expect posted is not none and on_machine(() => io.stat(note)) == posted
+
+    on_machine(() => if is_renamed {
+      io.rename("away", "drop")
+    } else {
+      file_details.chmod("drop", 0o755)
+    })
+
+    wait(15s)
+    expect all_notes() == before
+  })
+}
+
 test "a release that failed is tried again once there's room" {
   with_flyer(() => {
     put("acme/spring/Brand.otf", "brand")
