@@ -1,5 +1,6 @@
 // gatekeeper watch --drop FOLDER --shop FOLDER [--quiet DURATION] [--poll DURATION] [--once]
 // gatekeeper answer --shop FOLDER CODE
+// gatekeeper jobs --shop FOLDER
 import cli
 import io
 import ./answers { Option, Question }
@@ -8,6 +9,7 @@ import ./drop
 import ./gate { Gate, Timing }
 import ./notes
 import ./releases
+import ./roster
 import ./shop { Shop }
 import ./watcher
 
@@ -29,8 +31,9 @@ claim never uses drop.read_unchanged except [customers.Customer.look]
 data Gatekeeper { command: Command }
 
 type Command =
-  | watch(WatchOptions)                // release the jobs in a drop folder as they settle
-  | answer(code: Text, AnswerOptions)  // answer a question in a job's note
+  | watch(WatchOptions)              // release the jobs in a drop folder as they settle
+  | answer(code: Text, ShopOptions)  // answer a question in a job's note
+  | jobs(ShopOptions)                // list each job's name, state and latest revision
 
 data WatchOptions {
   drop: cli.File,         // has a folder for each customer, and is only read
@@ -40,7 +43,7 @@ data WatchOptions {
   once: Bool,             // wait out one quiet time, release what's complete, and exit
 }
 
-data AnswerOptions {
+data ShopOptions {
   shop: cli.File,  // the same folder that watch was given
 }
 
@@ -53,7 +56,7 @@ WatchOptions is cli.Cli {
   poll as "--poll DURATION"
 }
 
-AnswerOptions is cli.Cli { shop as "--shop FOLDER" }
+ShopOptions is cli.Cli { shop as "--shop FOLDER" }
 
 fn watch(options: WatchOptions) -> u8 {
   // It has the shop to itself before it touches a record or a stage.
@@ -120,12 +123,27 @@ fn last_offered(opened: Shop, question: Question, has_choice: Bool) -> Option? {
     .max()
 }
 
+fn list_jobs(opened: Shop) -> u8 {
+  var exit_code: u8 = 0
+  for (name, state) in roster.list(opened) {
+    revision = ("{releases.latest(opened, name)?.number else 0}") catch e {
+      exit_code = io.report(1, "gatekeeper: {e}")
+      "?"
+    }
+
+    Console.print("{name} {state.name} {revision}")
+  }
+
+  exit_code
+}
+
 fn main() -> u8 {
   gatekeeper = cli.read<Gatekeeper>("gatekeeper") catch e { return cli.report(e) }
   {
     match gatekeeper.command {
       :watch(options) => watch(options)
       :answer(code, options) => answer(code, options.shop.path())
+      :jobs(options) => list_jobs(Shop.open(options.shop.path()))
     }
   } catch e {
     io.report(1, "gatekeeper: {e}")

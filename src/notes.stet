@@ -18,6 +18,13 @@ pub fn waiting(subject: Str, reasons: [Text]) -> Text {
   page(heading + reasons)
 }
 
+// Tells a job's note from one for a folder, for a stray manifest or for every job. One for a
+// release that's stuck in staging is headed by its job's name in the shop.
+pub fn is_about_job(name: Str, note: Str) -> Bool {
+  subject = note.cut('\n').0.strip_prefix("WAITING: ") else return false
+  subject == name or (subject.has('/') and subject.ends_with(".job"))
+}
+
 pub fn explain(holds: [Hold]) -> List<Text> {
   var lines = List<Text>()
   for hold in holds {

@@ -27,6 +27,9 @@ pub fn prepare(shop: Shop) {
   for path in [staging, records, "ready"] { shop.folder.make_folders(path) }
 }
 
+// Returns the name of each job that has a revision on record.
+pub fn on_record(shop: Shop) -> List<Text> { shop.names_in(records, ".json") }
+
 // Returns the job's last committed revision. A damaged record is a failure, since taking it for a
 // missing one would release the job again.
 pub fn latest(shop: Shop, name: Str) -> Revision? {

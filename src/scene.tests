@@ -16,11 +16,32 @@ pub fn with_flyer(scene: fn()) {
   scenarios.run(main.main, autostart: false, files: files, scene)
 }
 
+// The name in the shop of acme's s/f.job.
+pub const spring = "acme_s_f-b9ace3882a8b"
+
+pub const spring_manifest = "font ../house/Brand.otf\nartwork art.tif\nend"
+
+// The machine starts with that job, whose artwork is its own, and whose font is shared.
+pub fn with_spring(has_font: Bool, scene: fn()) {
+  with_empty_drop(() => {
+    put("acme/s/f.job", spring_manifest)
+    put("acme/s/art.tif", "art")
+    if has_font { put("acme/house/Brand.otf", "brand") }
+    scene()
+  })
+}
+
 pub fn with_empty_drop(scene: fn()) { scenarios.run(main.main, autostart: false, scene) }
 
 pub fn run_once() { expect run_command("watch {folders} --once").exit_code == 0 }
 
 pub fn run_answer(code: Str) -> Int { run_command("answer --shop shop {code}").exit_code }
+
+pub fn list_jobs() -> Text {
+  listed = run_command("jobs --shop shop")
+  expect listed.exit_code == 0
+  listed.stdout
+}
 
 // Returns the name in ready/ of one of that job's revisions, such as "r1".
 pub fn flyer(revision: Str) -> Text { "{shop.name_for("acme/spring/flyer.job")}-{revision}" }

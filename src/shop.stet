@@ -50,6 +50,12 @@ pub fn Shop.read_if_there(self, path: Str) -> List<u8>? {
   @folder.read(path) catch io.Error { reason: :missing, .. } { none }
 }
 
+// Returns the names in a folder that have this ending, without it. A missing folder has none.
+pub fn Shop.names_in(self, path: Str, ending: Str) -> List<Text> {
+  file_names = @folder.list_names(path) catch io.Error { reason: :missing, .. } { [] }
+  file_names.filter_map(file_name => copy try file_name.strip_suffix(ending))
+}
+
 pub fn Shop.note(self, name: Str) -> Text? {
   @read_if_there(note_path(name)).map(bytes => bytes.utf8_lossy())
 }
@@ -89,10 +95,7 @@ pub fn Shop.remove_note(self, name: Str) { @folder.remove(note_path(name), durab
 
 // Returns each note with its name.
 pub fn Shop.all_notes(self) -> List<(Text, Text)> {
-  @folder.list_names("waiting").filter_map(file_name => {
-    name = try file_name.strip_suffix(note_ending)
-    (copy name, try @note(name))
-  })
+  @names_in("waiting", note_ending).filter_map(name => (copy name, try @note(name)))
 }
 
 const choices_folder = "private/choices"
@@ -112,9 +115,8 @@ pub fn Shop.save_choices(self, name: Str, choices: Choices) {
 }
 
 pub fn Shop.find_choice(self, question: Question) -> Choice? {
-  file_names = @folder.list_names(choices_folder) catch io.Error { reason: :missing, .. } { [] }
-  for file_name in file_names {
-    choices = @choices(file_name.strip_suffix(".json") else continue) else continue
+  for name in @names_in(choices_folder, ".json") {
+    choices = @choices(name) else continue
     if choices.by_question.get(question) is some(choice) { return copy choice }
   }
 
