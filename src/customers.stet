@@ -2,6 +2,7 @@
 
 import io
 import ./answers { Choices }
+import ./closures
 import ./drop
 import ./index { Index }
 import ./jobs { Job, Progress }
@@ -68,18 +69,23 @@ fn job_of(customer: Str, key: Str) -> Job {
   Job { key, subject, name: name_for(subject) }
 }
 
-spec fn is_noted_or_released(job: Job, posted: Map<Text, Text>) -> Bool {
-  posted.has(job.name) or Customer.attend(job: job) returned none
+// The job is on record as it stands, or it's closed.
+spec fn needs_no_note(job: Job) -> Bool {
+  Customer.attend(job: job) returned none or closures.is_closed(_, job.name) returned true
+}
+
+spec fn is_accounted_for(job: Job, posted: Map<Text, Text>) -> Bool {
+  posted.has(job.name) or needs_no_note(job)
 }
 
 fn Customer.look_at_jobs(edit self, drop_folder: io.Folder, shop: Shop) {
   claim @name == old @name
 
-  // Each manifest that a scan found has a note, unless `attend` says that it has been released.
+  // Each manifest that a scan found has a note, unless its job has been released or closed.
   claim if succeeds {
     any drop.scan returned scan {
       every path, _ in scan.files {
-        if index.is_manifest(path) { is_noted_or_released(job_of(@name, names.key(path)), @notes) }
+        if index.is_manifest(path) { is_accounted_for(job_of(@name, names.key(path)), @notes) }
       }
     }
   }
@@ -94,11 +100,11 @@ fn Customer.look_at_jobs(edit self, drop_folder: io.Folder, shop: Shop) {
 
 fn Customer.attend_to_all(edit self, folder: io.Folder, shop: Shop, keys: [Text]) {
   claim @name == old @name
-  claim every key in keys { is_noted_or_released(job_of(@name, key), @notes) }
+  claim every key in keys { is_accounted_for(job_of(@name, key), @notes) }
 
   for at, key in keys {
     invariant @name == old @name
-    invariant every i in 0..at { is_noted_or_released(job_of(@name, keys[i]), @notes) }
+    invariant every i in 0..at { is_accounted_for(job_of(@name, keys[i]), @notes) }
 
     job = job_of(@name, key)
     if @attend_or_defer(folder, shop, job) is some(note) { @notes[job.name] = note }
@@ -135,15 +141,28 @@ fn Customer.is_warming_up(self) -> Bool {
 // Keeps one job's failure from holding up the others.
 fn Customer.attend_or_defer(edit self, folder: io.Folder, shop: Shop, job: Job) -> Text? {
   claim @name == old @name and identical(@notes, old @notes)
-  claim if result is none { Customer.attend(job: job) returned none }
+  claim if result is none { needs_no_note(job) }
+
+  is_closed = closures.is_closed(shop, job.name) catch e {
+    // It costs nothing to try this again at the next look.
+    @setbacks[job.name] = Setback { reason: "{e}", retry_at: Clock.monotonic() }
+    return notes.setback(job.subject, "{e}")
+  }
+
+  if is_closed {
+    _ = @setbacks.swap_remove(job.name)
+    _ = @follow(folder, shop, job)  // Its shared files would otherwise seem to have no manifest.
+    return none
+  }
 
   if @setbacks.get(job.name) is some(setback) { return notes.setback(job.subject, setback.reason) }
   @attend(folder, shop, job) catch e {
-    Log.line("can't release {job.name}: {e}")
-    @setbacks[job.name] = Setback { reason: "{e}", retry_at: Clock.monotonic() + retry_delay }
-
     // This frees the space at once. If it fails, the gate tries again at each look, and reports it.
     releases.recover(shop, job.name) catch _ {}
+    if e is releases.Closed(_) { return none }
+
+    Log.line("can't release {job.name}: {e}")
+    @setbacks[job.name] = Setback { reason: "{e}", retry_at: Clock.monotonic() + retry_delay }
     notes.setback(job.subject, "{e}")
   }
 }

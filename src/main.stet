@@ -1,6 +1,8 @@
 // gatekeeper watch --drop FOLDER --shop FOLDER [--quiet DURATION] [--poll DURATION] [--once]
 // gatekeeper answer --shop FOLDER CODE
 // gatekeeper jobs --shop FOLDER
+// gatekeeper close --shop FOLDER NAME...
+// gatekeeper reopen --shop FOLDER NAME...
 import cli
 import io
 import ./answers { Option, Question }
@@ -31,9 +33,11 @@ claim never uses drop.read_unchanged except [customers.Customer.look]
 data Gatekeeper { command: Command }
 
 type Command =
-  | watch(WatchOptions)              // release the jobs in a drop folder as they settle
-  | answer(code: Text, ShopOptions)  // answer a question in a job's note
-  | jobs(ShopOptions)                // list each job's name, state and latest revision
+  | watch(WatchOptions)               // release the jobs in a drop folder as they settle
+  | answer(code: Text, ShopOptions)   // answer a question in a job's note
+  | jobs(ShopOptions)                 // list each job's name, state and latest revision
+  | close(name: Names, ShopOptions)   // release nothing more of these jobs
+  | reopen(name: Names, ShopOptions)  // let closed jobs go on
 
 data WatchOptions {
   drop: cli.File,         // has a folder for each customer, and is only read
@@ -47,6 +51,7 @@ data ShopOptions {
   shop: cli.File,  // the same folder that watch was given
 }
 
+type Names = List<Text> where it.size > 0
 type Interval = Duration where it > 0s, "has to be more than 0s"
 
 Gatekeeper is cli.Cli { command as "COMMAND" }
@@ -144,6 +149,14 @@ fn main() -> u8 {
       :watch(options) => watch(options)
       :answer(code, options) => answer(code, options.shop.path())
       :jobs(options) => list_jobs(Shop.open(options.shop.path()))
+      :close(names, options) => {
+        roster.close(Shop.open(options.shop.path()), names)
+        0
+      }
+      :reopen(names, options) => {
+        roster.reopen(Shop.open(options.shop.path()), names)
+        0
+      }
     }
   } catch e {
     io.report(1, "gatekeeper: {e}")

@@ -18,8 +18,8 @@ pub fn waiting(subject: Str, reasons: [Text]) -> Text {
   page(heading + reasons)
 }
 
-// Tells a job's note from one for a folder, for a stray manifest or for every job. One for a
-// release that's stuck in staging is headed by its job's name in the shop.
+// Tells a job's note from one for a folder, for a stray manifest or for every job. One that was
+// written with no manifest at hand is headed by its job's name in the shop.
 pub fn is_about_job(name: Str, note: Str) -> Bool {
   subject = note.cut('\n').0.strip_prefix("WAITING: ") else return false
   subject == name or (subject.has('/') and subject.ends_with(".job"))
@@ -121,6 +121,8 @@ fn explain_flaw(flaw: Flaw) -> Text {
 }
 
 pub const changed_while_copied = "- It changed while it was being copied, and has to settle again."
+
+pub const reopened = "- It has been reopened, and hasn't been looked at since."
 
 pub const no_manifest =
   "- Files have arrived here, but no manifest has. Its name has to end in .job."

@@ -12,6 +12,7 @@
 import error
 import io
 import json
+import ./closures
 import ./once
 import ./revisions { Number, Revision }
 import ./shop { Shop }
@@ -26,6 +27,9 @@ fn record_path(name: Str) -> Text { "{records}/{name}.json" }
 pub fn prepare(shop: Shop) {
   for path in [staging, records, "ready"] { shop.folder.make_folders(path) }
 }
+
+// Makes a delivery take turns with closing and reopening. It's never held while a job is copied.
+pub fn lock(shop: Shop) -> io.Lock { shop.folder.subfolder(records).lock() }
 
 // Returns the name of each job that has a revision on record.
 pub fn on_record(shop: Shop) -> List<Text> { shop.names_in(records, ".json") }
@@ -67,7 +71,14 @@ pub fn begin(shop: Shop, name: Str, number: Number) -> io.Folder {
   shop.folder.subfolder(stage_path(name, number))
 }
 
-// Releases the revision that has been built and synced in the folder from `begin`.
+pub type Closed {}
+
+pub Closed is Shown {
+  fn text(self) -> LogLine { "the job is closed" }
+}
+
+// Releases the revision that has been built and synced in the folder from `begin`. It fails with
+// Closed if the job has been closed meanwhile.
 pub fn commit(shop: Shop, name: Str, revision: Revision) {
   claim before record_and_rename(_, job, recorded) { job == name and recorded == revision }
   claim if succeeds { record_and_rename returned _ }
@@ -91,6 +102,8 @@ fn record_and_rename(shop: Shop, name: Str, revision: Revision) {
 
   claim if succeeds { io.Folder.rename_new returned _ }
 
+  _lock = lock(shop)
+  if closures.is_closed(shop, name) { fail Closed {} }
   shop.folder.save(record_path(name), json.encode(revision))
   shop.folder.make_folders("ready")
   shop.folder.rename_new(stage_path(name, revision.number), ready_path(name, revision.number))
@@ -103,6 +116,19 @@ pub fn staged(shop: Shop) -> List<(Text, Number)> {
     (name, number) = stage.cut_last('.')
     (copy name, try Number.of(try (try number).parse_digits(10)))
   })
+}
+
+// Returns the job's last committed revision if it's still in staging.
+pub fn undelivered(shop: Shop, name: Str) -> Revision? {
+  for (staged_name, number) in staged(shop) {
+    if staged_name == name
+        and latest(shop, name) is some(committed)
+        and committed.number == number {
+      return committed
+    }
+  }
+
+  none
 }
 
 // Finishes or throws away whatever the job has in staging.

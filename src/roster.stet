@@ -1,11 +1,13 @@
-// Says which jobs the shop knows, and how each stands. It only reads the shop's folder, so it works
-// with or without a watcher.
+// Lists, closes and reopens the jobs that the shop knows. It only needs the shop's folder, so it
+// works with or without a watcher.
 
+import error
+import ./closures
 import ./notes
 import ./releases
 import ./shop { Shop }
 
-pub type State = waiting | released
+pub type State = closed | waiting | released
 
 // Returns each job's name in the shop with its state, sorted by name.
 pub fn list(shop: Shop) -> List<(Text, State)> {
@@ -20,5 +22,44 @@ pub fn list(shop: Shop) -> List<(Text, State)> {
     if not states.has(name) { states[name] = :released }
   }
 
+  for name in closures.closed(shop) { states[name] = :closed }
+
   states.keys().sorted().map(name => (copy name, states[name]))
+}
+
+pub fn close(shop: Shop, names: [Text]) {
+  check_known(shop, names)
+  _lock = releases.lock(shop)
+  for name in names {
+    if releases.undelivered(shop, name) is some(revision) {
+      fail error.other(
+        "can't close {name}: revision {revision.number} is on record but undelivered. A watcher has to put it in ready/ first"
+      )
+    }
+  }
+
+  for name in names {
+    closures.save(shop, name)
+    shop.remove_note(name)
+  }
+}
+
+pub fn reopen(shop: Shop, names: [Text]) {
+  check_known(shop, names)
+  _lock = releases.lock(shop)
+  released = Set.of(releases.on_record(shop))
+  for name in names {
+    if not closures.is_closed(shop, name) { continue }
+    closures.reopen(shop, name)
+    if shop.note(name) is not none or not released.has(name) {
+      shop.post_note(name, notes.waiting(name, [notes.reopened]))
+    }
+  }
+}
+
+fn check_known(shop: Shop, names: [Text]) {
+  known = Set.of(list(shop).map(((name, _)) => copy name) + closures.ever_reopened(shop))
+  if names.first_where(name => not known.has(name)) is some(unknown) {
+    fail error.other("no job is called {unknown}. `gatekeeper jobs` lists them")
+  }
 }

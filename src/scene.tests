@@ -37,6 +37,14 @@ pub fn run_once() { expect run_command("watch {folders} --once").exit_code == 0 
 
 pub fn run_answer(code: Str) -> Int { run_command("answer --shop shop {code}").exit_code }
 
+pub fn close(name: Str) {
+  expect run_command("close --shop shop {name}").exit_code == 0
+}
+
+pub fn reopen(name: Str) {
+  expect run_command("reopen --shop shop {name}").exit_code == 0
+}
+
 pub fn list_jobs() -> Text {
   listed = run_command("jobs --shop shop")
   expect listed.exit_code == 0

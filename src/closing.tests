@@ -1,0 +1,192 @@
+// Tries the real main on jobs that are closed and reopened.
+
+import io
+import sim
+import server/scenarios { power_loss, remove_file, run_command, write_file }
+import ./scene {
+  all_notes, close, code_for, folders, list_jobs, listing, on_machine, put, reopen, run_answer,
+  run_once, spring, spring_manifest, take_release, with_spring,
+}
+import ./shop { name_for }
+
+with scenarios
+
+const once = "watch {folders} --once"
+
+// A power cut in the middle of a save can leave a hidden draft in waiting/, which isn't a note.
+fn is_quiet_after_run() -> Bool {
+  run_once()
+  listing("ready").is_empty() and listing("waiting").all(name => name.ends_with(".saving~"))
+}
+
+fn release_and_close() {
+  run_once()
+  _ = take_release("{spring}-r1")
+  close(spring)
+}
+
+test "a closed job isn't corrected by a new font until it's reopened" {
+  with_spring(has_font: true, () => {
+    release_and_close()
+    put("acme/house/Brand.otf", "newer")
+    expect is_quiet_after_run() and list_jobs() == "{spring} closed 1\n"
+    remove_file("drop/acme/s/art.tif")
+    expect is_quiet_after_run() and list_jobs() == "{spring} closed 1\n"
+    put("acme/s/art.tif", "art")
+    expect is_quiet_after_run() and list_jobs() == "{spring} closed 1\n"
+
+    reopen(spring)
+    expect list_jobs() == "{spring} released 1\n"
+    run_once()
+    expect take_release("{spring}-r2-CORRECTION").has("house/Brand.otf=newer")
+  })
+}
+
+test "a waiting job can be closed and reopened, and doing either twice is no error" {
+  with_spring(has_font: false, () => {
+    run_once()
+    for _ in 0..2 { close(spring) }
+    expect listing("waiting").is_empty()
+    put("acme/house/Brand.otf", "brand")
+    expect is_quiet_after_run() and list_jobs() == "{spring} closed 0\n"
+
+    for _ in 0..2 { reopen(spring) }
+    expect list_jobs() == "{spring} waiting 0\n" and all_notes().contains("reopened")
+    run_once()
+    expect listing("ready") == ["{spring}-r1"] and all_notes() == ""
+  })
+}
+
+test "an unknown name changes no job" {
+  unknown = each(copy "nosuch", "../released/{spring}", name_for("acme/early/"))
+  with_spring(has_font: false, () => {
+    put("acme/early/a.tif", "x")
+    run_once()
+    expect run_command("close --shop shop {spring} {unknown}").exit_code == 1
+    expect run_command("close --shop shop").exit_code == 2
+    expect list_jobs() == "{spring} waiting 0\n"
+
+    close(spring)
+    expect run_command("reopen --shop shop {spring} {unknown}").exit_code == 1
+    expect run_command("reopen --shop shop").exit_code == 2
+    expect list_jobs() == "{spring} closed 0\n"
+  })
+}
+
+test "closing outlasts a power cut, the manifest's removal and return, and the answers' removal" {
+  with_spring(has_font: true, () => {
+    put("acme/s/old/art.tif", "old")
+    run_once()
+    expect run_answer(code_for("s/art.tif")) == 0
+    close(spring)
+    power_loss()
+    for path in ["drop/acme/s/f.job", "drop/acme/s/old/art.tif", "shop/private/answers.json"] {
+      remove_file(path)
+    }
+
+    run_once()
+    put("acme/s/f.job", spring_manifest)
+    expect is_quiet_after_run() and list_jobs() == "{spring} closed 0\n"
+  })
+}
+
+test "a job that was closed is still known once it has gone" {
+  with_spring(has_font: false, () => {
+    run_once()
+    close(spring)
+    on_machine(() => io.remove_tree("drop/acme"))
+    for _ in 0..2 {
+      reopen(spring)
+      expect is_quiet_after_run() and list_jobs() == ""
+    }
+  })
+}
+
+test "a closed job's folder is still another job's" {
+  with_spring(has_font: true, () => {
+    release_and_close()
+    put("acme/x.job", "artwork art.tif\nend")
+    run_once()
+    expect listing("ready").is_empty() and all_notes().contains("folder of another job, s/f.job")
+  })
+}
+
+test "a reopened job keeps its answers, and what they passed over" {
+  with_spring(has_font: true, () => {
+    put("acme/s/old/art.tif", "old")
+    run_once()
+    expect run_answer(code_for("s/art.tif")) == 0
+    close(spring)
+    expect is_quiet_after_run()
+    reopen(spring)
+    release_and_close()
+
+    remove_file("drop/acme/s/art.tif")
+    expect is_quiet_after_run()
+    reopen(spring)
+    run_once()
+    expect listing("ready").is_empty() and all_notes().contains("you passed it over")
+  })
+}
+
+test "no job is closed if one has a revision that's on record but undelivered" {
+  with_spring(has_font: true, () => {
+    put("acme/a/a.job", "")
+    write_file("shop/ready/{spring}-r1/in-the-way", "")
+    expect run_command(once).exit_code == 1
+    refusal = run_command("close --shop shop {name_for("acme/a/a.job")} {spring}")
+    expect refusal.exit_code == 1 and refusal.stderr.contains("on record but undelivered")
+    expect not list_jobs().contains("closed")
+
+    on_machine(() => io.Folder.open_to_edit("shop/ready").remove_tree("{spring}-r1"))
+    release_and_close()
+  })
+}
+
+// Takes away what has been released, and checks that nothing more is while the job is closed, and
+// that by the time it has been reopened, its revision has come out just once.
+fn check_released_once(is_closed: Bool) {
+  var taken = listing("ready").map(name => (copy name, take_release(name).size))
+  if is_closed { expect is_quiet_after_run() }
+  if is_closed { reopen(spring) }
+  run_once()
+  taken.append(listing("ready").map(name => (copy name, take_release(name).size)))
+  expect taken == [("{spring}-r1", 3)]
+}
+
+test "nothing reaches ready/ after a close, whenever in a run that comes" {
+  set_time_limit(120s)
+  operation = each(1..=600)
+  with_spring(has_font: false, () => {
+    run_once()
+    put("acme/house/Brand.otf", "brand")
+
+    // The pause ends by itself, in case `close` is waiting for the run to finish a delivery.
+    (result, ready_at_close) = sim.pause_at_file_operation(
+      operation,
+      5s,
+      () => run_command(once),
+      _ => {
+        close(spring)
+        listing("ready")
+      },
+    )
+
+    if operation == 600 { expect ready_at_close is none }  // So no operation was left out.
+    expect result.exit_code == 0 and listing("private/staging").is_empty()
+    if ready_at_close is some(ready) {
+      expect listing("ready") == ready
+      check_released_once(is_closed: true)
+    }
+  })
+}
+
+test "whatever has failed, closing and reopening neither lose nor repeat a revision" {
+  set_time_limit(120s)
+  with_spring(has_font: false, () => {
+    run_once()
+    put("acme/house/Brand.otf", "brand")
+    _ = simulate(() => run_command(once))
+    check_released_once(is_closed: run_command("close --shop shop {spring}").exit_code == 0)
+  })
+}

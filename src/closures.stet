@@ -1,0 +1,32 @@
+// Keeps the record of which jobs are closed. A job is closed while private/closed/NAME.json exists,
+// whatever it holds, so damage never opens one.
+
+import io
+import ./shop { Shop }
+
+const folder = "private/closed"
+
+fn record_path(name: Str) -> Text { "{folder}/{name}.json" }
+
+pub fn is_closed(shop: Shop, name: Str) -> Bool {
+  claim if succeeds and not result { Shop.read_if_there(_, record_path(name)) returned none }
+
+  shop.read_if_there(record_path(name)) is not none
+}
+
+pub fn closed(shop: Shop) -> List<Text> { shop.names_in(folder, ".json") }
+pub fn ever_reopened(shop: Shop) -> List<Text> { shop.names_in(folder, ".reopened") }
+
+pub fn save(shop: Shop, name: Str) {
+  claim if succeeds {
+    io.Folder.save(path: record_path(name), durable: true) returned _
+  }
+
+  shop.folder.make_folders(folder)
+  shop.folder.save(record_path(name), "\{}")
+}
+
+// The record is kept under another name, so that the job is still known if it has no release.
+pub fn reopen(shop: Shop, name: Str) {
+  shop.folder.rename(record_path(name), "{folder}/{name}.reopened")
+}
