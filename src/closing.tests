@@ -2,7 +2,7 @@
 
 import io
 import sim
-import server/scenarios { power_loss, remove_file, run_command, write_file }
+import server/scenarios { power_loss, remove_file, run_command, start_command, wait, write_file }
 import ./scene {
   all_notes, close, code_for, folders, list_jobs, listing, on_machine, put, reopen, run_answer,
   run_once, spring, spring_manifest, take_release, with_spring,
@@ -140,6 +140,25 @@ test "no job is closed if one has a revision that's on record but undelivered" {
 
     on_machine(() => io.Folder.open_to_edit("shop/ready").remove_tree("{spring}-r1"))
     release_and_close()
+  })
+}
+
+test "a running watcher soon sees a job closed and reopened, however slow its poll" {
+  with_spring(has_font: false, () => {
+    put("bolt/.keep", "")
+    _ = start_command("watch {folders} --poll 1h")
+    wait(1m)
+    close(spring)
+    put("bolt/.keep", "x")  // A look at another customer mustn't put the job's old note back.
+    wait(5s)
+    expect all_notes() == ""
+
+    put("acme/house/Brand.otf", "brand")
+    wait(1m)
+    expect listing("ready").is_empty()
+    reopen(spring)
+    wait(5s)
+    expect listing("ready") == ["{spring}-r1"] and all_notes() == ""
   })
 }
 

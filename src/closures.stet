@@ -17,6 +17,12 @@ pub fn is_closed(shop: Shop, name: Str) -> Bool {
 pub fn closed(shop: Shop) -> List<Text> { shop.names_in(folder, ".json") }
 pub fn ever_reopened(shop: Shop) -> List<Text> { shop.names_in(folder, ".reopened") }
 
+// This changes when a job is closed or reopened. It only makes a watcher look sooner, so a failure
+// is left for the look to report.
+pub fn version(shop: Shop) -> io.Stat? {
+  shop.folder.stat(folder) catch _ { none }
+}
+
 pub fn save(shop: Shop, name: Str) {
   claim if succeeds {
     io.Folder.save(path: record_path(name), durable: true) returned _

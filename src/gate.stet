@@ -2,6 +2,7 @@
 
 import io
 import tasks
+import ./closures
 import ./customers { Customer }
 import ./names
 import ./notes
@@ -21,6 +22,7 @@ pub type Gate {
   shop: Shop,
   customers: Map<Text, Customer> = Map(),
   due: Map<Text, MonotonicTime> = Map(),
+  closures_version: io.Stat? = none,
 }
 
 pub fn Gate.new(drop: Path, take shop: Shop, timing: Timing) -> Gate { Gate { drop, shop, timing } }
@@ -39,6 +41,9 @@ pub fn Gate.run_once(edit self) -> Bool {
 pub fn Gate.notice_change(edit self, path: Str) {
   if path.is_empty() { @due.clear() } else { _ = @due.swap_remove(path.cut('/').0) }
 }
+
+// Returns whether a job has been closed or reopened since the last look began.
+pub fn Gate.have_closures_changed(self) -> Bool { closures.version(@shop) != @closures_version }
 
 pub fn Gate.time_to_next_look(self) -> Duration {
   due = @due.values().min() else return @timing.poll
@@ -63,6 +68,11 @@ pub fn Gate.look(edit self) {
   // No job is looked at, and no job's note is changed, without the answers.
   claim before Gate.look_if_due(_, _, _) { Shop.load_answers returned _ }
   claim before Shop.post_notes(_, _) { Shop.load_answers returned _ }
+
+  if @have_closures_changed() {
+    @closures_version = closures.version(@shop)
+    @notice_change("")
+  }
 
   var posted = @open_shop(), present = Set<Text>()
   (drop_folder, entries) = @open_drop()
