@@ -31,6 +31,8 @@ fn format_of(path: Str) -> Format? {
   }
 }
 
+pub fn lists_others(path: Str) -> Bool { format_of(path) is not none }
+
 pub type Reader { path: Text, format: Format?, hash: Sha256, sample: Sample, whole: List<u8> = [] }
 
 pub fn Reader.new(path: Str, is_sparse: Bool = false) -> Reader {

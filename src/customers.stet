@@ -1,6 +1,7 @@
 // Looks after the jobs in one customer's folder.
 
 import io
+import system { FileTime }
 import ./answers { Choices }
 import ./closures
 import ./drop
@@ -12,6 +13,7 @@ import ./once
 import ./releases
 import ./revisions { Revision }
 import ./shop { Shop, name_for }
+import ./sightings
 import ./survey { Survey }
 import ./unclaimed
 
@@ -25,6 +27,7 @@ pub type Customer {
   name: Text,
   survey: Survey,
   index: Index,
+  last_change: FileTime? = none,
   pub readonly notes: Map<Text, Text> = Map(),
   setbacks: Map<Text, Setback> = Map(),
   // Until this time, no file has been watched for long enough to tell how its job stands.
@@ -199,6 +202,7 @@ fn Customer.attend(edit self, folder: io.Folder, shop: Shop, job: Job) -> Text? 
 
   latest = releases.latest(shop, job.name)
   progress = @follow(folder, shop, job)
+  @update_sighting(shop, job, progress)
   if @is_warming_up() {
     earlier_note = shop.note(job.name)
     if earlier_note is not none or latest is not none { return earlier_note }
@@ -215,6 +219,15 @@ fn Customer.attend(edit self, folder: io.Folder, shop: Shop, job: Job) -> Text? 
 
   if latest is some(released) { reasons.append(["", notes.already_released(released)]) }
   notes.waiting(job.subject, reasons)
+}
+
+fn Customer.update_sighting(self, shop: Shop, job: Job, progress: Progress) {
+  earlier = sightings.load(shop, job.name)
+
+  // Just after a start no file has been read, so a look that read them all says more.
+  if @is_warming_up() and earlier is some(whole) and whole.horizon is none { return }
+  sighting = sightings.observe(job, progress, earlier, @survey, @index, @last_change)
+  if sighting != earlier { sightings.save(shop, job.name, sighting) }
 }
 
 // This comes before the note is posted, so that an answer can tell what it passes over even if
@@ -344,6 +357,7 @@ fn Customer.rescan(edit self, folder: io.Folder) {
   scan = drop.scan(folder)
   @survey.update(scan)
   @index = Index.new(scan, @survey.removed.keys())
+  @last_change = scan.last_change()
   if @warm_at is none { @warm_at = scan.ended + @survey.quiet }
 }
 

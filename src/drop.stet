@@ -75,8 +75,7 @@ fn scan_folder(folder: io.Folder, path: Str, edit files: Map<Text, Stamp>) -> Li
 pub fn examine_job(customer: io.Folder, job: Job, edit survey: Survey, index: Index) {
   var wanted: List<Need> = [job.manifest()], seen = Set<Text>()
   while wanted.pop() is some(need) {
-    :matches(paths) = index.look_up(need) else continue
-    for path in paths {
+    for path in index.arrived(need) {
       if not seen.add(path) { continue }
       examine(customer, path, edit survey) catch e {
         survey.disturb(path, unrest_after(e), Clock.monotonic())

@@ -152,19 +152,7 @@ pub fn Index.look_up(self, need: Need) -> Lookup {
     every path in paths { has_listed_name(path, need) }
   }
 
-  folder = names.folder_of(need.listed_in)
-  found = match need.kind {
-    :manifest => @find_at(need.name)  // Its name is a key already.
-    :font | :artwork | :file if not need.name.has('/') => {
-      if names.is_temporary(need.name) { return :blocked(:listed_as_temporary) }
-      @search(folder, need.name)
-    }
-    :font | :artwork | :file | :linked => {
-      path = names.resolve(folder, need.name) else return :blocked(:outside)
-      if names.is_temporary(path) { return :blocked(:listed_as_temporary) }
-      @find_at(names.key(path))
-    }
-  }
+  found = @find(need)
 
   // It may have been removed to be sent again, and another match mustn't stand in for it meanwhile.
   if found is :matches(paths) and paths.first_where(path => @removed.has(path)) is some(removed) {
@@ -177,6 +165,29 @@ pub fn Index.look_up(self, need: Need) -> Lookup {
   }
 
   found
+}
+
+// Returns the matches that are there under their final names, even if another holds the name up.
+pub fn Index.arrived(self, need: Need) -> List<Text> {
+  :matches(paths) = @find(need) else return []
+  paths.filter(path => not @removed.has(path) and not names.is_temporary(path))
+}
+
+// These matches include the files that have a temporary name, or were just removed.
+fn Index.find(self, need: Need) -> Lookup {
+  folder = names.folder_of(need.listed_in)
+  match need.kind {
+    :manifest => @find_at(need.name)  // Its name is a key already.
+    :font | :artwork | :file if not need.name.has('/') => {
+      if names.is_temporary(need.name) { return :blocked(:listed_as_temporary) }
+      @search(folder, need.name)
+    }
+    :font | :artwork | :file | :linked => {
+      path = names.resolve(folder, need.name) else return :blocked(:outside)
+      if names.is_temporary(path) { return :blocked(:listed_as_temporary) }
+      @find_at(names.key(path))
+    }
+  }
 }
 
 // The name is bare, and `path` is in or below a folder that directly holds a manifest, lies below

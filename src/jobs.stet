@@ -57,6 +57,17 @@ pub fn Progress.checksums(self) -> Map<Text, Checksum> {
 
 pub fn Job.manifest(self) -> Need { needs.manifest(@key) }
 
+// One of the job's files is its own if it's in or below the manifest's folder, and otherwise
+// shared.
+pub fn Job.owns(self, path: Str) -> Bool { names.is_below(names.key(path), names.folder_of(@key)) }
+
+// Returns all that the job is known to need so far.
+pub fn Progress.wanted(self, job: Job) -> Set<Need> {
+  var wanted = Set.of([job.manifest()])
+  for _, part in @parts { wanted.extend(part.contents.needs) }
+  wanted
+}
+
 // The part is an ordinary file of this customer's with no other name, which has settled, and which
 // could be understood if it lists others.
 spec fn is_sound(path: Str, part: Part, survey: Survey) -> Bool {
@@ -384,8 +395,7 @@ pub fn choices(
   index: Index,
   answers: Answers,
 ) -> Choices {
-  var wanted = Set.of([job.manifest()])
-  for _, part in progress.parts { wanted.extend(part.contents.needs) }
+  wanted = progress.wanted(job)
 
   // A question doesn't lapse just because the file that lists its name is being edited.
   listed = Set.of(wanted.map(need => slot(job, need)))

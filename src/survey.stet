@@ -29,6 +29,8 @@ pub data Scan {
   unreadable_folders: List<Text> = [],
 }
 
+pub fn Scan.last_change(self) -> FileTime? { @files.map((_, stamp) => stamp.changed).max() }
+
 pub type Unrest = changing | open_for_writing | unreadable(reason: Text)
 pub type State = unsettled(Unrest) | settled(Contents)
 

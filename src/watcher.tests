@@ -175,6 +175,8 @@ table Kept | path: Str {
   staging  | "private/staging"
   records  | "private/released"
   choices  | "private/choices"
+  seen     | "private/seen"
+  closed   | "private/closed"
 }
 
 type Harm = junk | no_access
