@@ -1,8 +1,11 @@
 // Keeps the record of which jobs are closed. A job is closed while private/closed/NAME.json exists,
-// whatever it holds, so damage never opens one.
+// whatever it holds, so damage never opens one. It holds the job's own files as they were then.
 
+import error
 import io
+import json
 import ./shop { Shop }
+import ./sightings { Sighting }
 
 const folder = "private/closed"
 
@@ -14,6 +17,14 @@ pub fn is_closed(shop: Shop, name: Str) -> Bool {
   shop.read_if_there(record_path(name)) is not none
 }
 
+// Returns the job's own files as of the last look before it was closed, or none if it's open.
+pub fn load(shop: Shop, name: Str) -> Sighting? {
+  saved = try shop.read_if_there(record_path(name))
+  json.decode_saved<Sighting>(saved) catch e {
+    fail error.other("{shop.folder.name_of(record_path(name))} is damaged: {e}")
+  }
+}
+
 pub fn closed(shop: Shop) -> List<Text> { shop.names_in(folder, ".json") }
 pub fn ever_reopened(shop: Shop) -> List<Text> { shop.names_in(folder, ".reopened") }
 
@@ -23,13 +34,13 @@ pub fn version(shop: Shop) -> io.Stat? {
   shop.folder.stat(folder) catch _ { none }
 }
 
-pub fn save(shop: Shop, name: Str) {
+pub fn save(shop: Shop, name: Str, sighting: Sighting) {
   claim if succeeds {
     io.Folder.save(path: record_path(name), durable: true) returned _
   }
 
   shop.folder.make_folders(folder)
-  shop.folder.save(record_path(name), "\{}")
+  shop.folder.save(record_path(name), json.encode(sighting))
 }
 
 // The record is kept under another name, so that the job is still known if it has no release.

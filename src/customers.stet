@@ -13,7 +13,7 @@ import ./once
 import ./releases
 import ./revisions { Revision }
 import ./shop { Shop, name_for }
-import ./sightings
+import ./sightings { Sighting }
 import ./survey { Survey }
 import ./unclaimed
 
@@ -74,7 +74,9 @@ fn job_of(customer: Str, key: Str) -> Job {
 
 // The job is on record as it stands, or it's closed.
 spec fn needs_no_note(job: Job) -> Bool {
-  Customer.attend(job: job) returned none or closures.is_closed(_, job.name) returned true
+  Customer.attend(job: job) returned none
+    or closures.load(_, job.name) returned some(_)
+    or closures.is_closed(_, job.name) returned true
 }
 
 spec fn is_accounted_for(job: Job, posted: Map<Text, Text>) -> Bool {
@@ -146,16 +148,15 @@ fn Customer.attend_or_defer(edit self, folder: io.Folder, shop: Shop, job: Job) 
   claim @name == old @name and identical(@notes, old @notes)
   claim if result is none { needs_no_note(job) }
 
-  is_closed = closures.is_closed(shop, job.name) catch e {
-    // It costs nothing to try this again at the next look.
+  {
+    if closures.load(shop, job.name) is some(at_close) {
+      _ = @setbacks.swap_remove(job.name)
+      return @attend_closed(folder, shop, job, at_close)
+    }
+  } catch e {
+    // Nothing was being copied, so this can be tried again at the next look.
     @setbacks[job.name] = Setback { reason: "{e}", retry_at: Clock.monotonic() }
-    return notes.setback(job.subject, "{e}")
-  }
-
-  if is_closed {
-    _ = @setbacks.swap_remove(job.name)
-    _ = @follow(folder, shop, job)  // Its shared files would otherwise seem to have no manifest.
-    return none
+    return notes.may_be_closed(job, "{e}")
   }
 
   if @setbacks.get(job.name) is some(setback) { return notes.setback(job.subject, setback.reason) }
@@ -168,6 +169,28 @@ fn Customer.attend_or_defer(edit self, folder: io.Folder, shop: Shop, job: Job) 
     @setbacks[job.name] = Setback { reason: "{e}", retry_at: Clock.monotonic() + retry_delay }
     notes.setback(job.subject, "{e}")
   }
+}
+
+// Returns a closed job's note, if its own files have changed. Its shared files are followed too, or
+// they'd seem to have no manifest.
+fn Customer.attend_closed(
+  edit self,
+  folder: io.Folder,
+  shop: Shop,
+  job: Job,
+  at_close: Sighting,
+) -> Text? {
+  progress = @follow(folder, shop, job)
+  sighting = @update_sighting(shop, job, progress)
+  filled_in = at_close.filled_in(sighting, @survey)
+  if filled_in != at_close {
+    // The job may have been reopened, or closed again, during this look.
+    _lock = releases.lock(shop)
+    if closures.load(shop, job.name) == at_close { closures.save(shop, job.name, filled_in) }
+  }
+
+  changes = sighting.changes_since(filled_in)
+  if changes.is_empty() { none } else { notes.closed_but_changed(job, changes) }
 }
 
 // Releases the job if it's a complete new revision. Returns its note, if it's waiting.
@@ -202,7 +225,7 @@ fn Customer.attend(edit self, folder: io.Folder, shop: Shop, job: Job) -> Text? 
 
   latest = releases.latest(shop, job.name)
   progress = @follow(folder, shop, job)
-  @update_sighting(shop, job, progress)
+  _ = @update_sighting(shop, job, progress)
   if @is_warming_up() {
     earlier_note = shop.note(job.name)
     if earlier_note is not none or latest is not none { return earlier_note }
@@ -221,13 +244,14 @@ fn Customer.attend(edit self, folder: io.Folder, shop: Shop, job: Job) -> Text? 
   notes.waiting(job.subject, reasons)
 }
 
-fn Customer.update_sighting(self, shop: Shop, job: Job, progress: Progress) {
+fn Customer.update_sighting(self, shop: Shop, job: Job, progress: Progress) -> Sighting {
   earlier = sightings.load(shop, job.name)
 
   // Just after a start no file has been read, so a look that read them all says more.
-  if @is_warming_up() and earlier is some(whole) and whole.horizon is none { return }
+  if @is_warming_up() and earlier is some(whole) and whole.horizon is none { return whole }
   sighting = sightings.observe(job, progress, earlier, @survey, @index, @last_change)
   if sighting != earlier { sightings.save(shop, job.name, sighting) }
+  sighting
 }
 
 // This comes before the note is posted, so that an answer can tell what it passes over even if

@@ -4,7 +4,7 @@ import printf
 import ./answers { Option, Question }
 import ./doubts { Doubt }
 import ./index { Obstacle }
-import ./jobs { Flaw, Hold, Suspicion }
+import ./jobs { Flaw, Hold, Job, Suspicion }
 import ./revisions { Revision }
 
 // Customers choose the names, so a line is made safe to print, and can't pass for several.
@@ -142,6 +142,21 @@ pub fn setback(subject: Str, reason: Str) -> Text {
   warning =
     "If an earlier revision has been released, it may be out of date. Check before you print it."
   waiting(subject, ["- The shop's side failed, and it will be tried again: {reason}", "", warning])
+}
+
+pub fn closed_but_changed(job: Job, paths: [Text]) -> Text {
+  var lines: List<Text> = ["- This job is closed, but these files are new or have changed:"]
+  for path in paths { lines.push("  - {path}") }
+  lines.push("  To reopen it, run: gatekeeper reopen --shop FOLDER {job.name}")
+  lines.push("  To put this note away, close it again.")
+  waiting(job.subject, lines)
+}
+
+pub fn may_be_closed(job: Job, reason: Str) -> Text {
+  waiting(job.subject, [
+    "- It may be closed, and is held until the record of that can be read: {reason}",
+    "  A damaged record is mended by closing or reopening {job.name}.",
+  ])
 }
 
 // `reason` names the file or the folder.

@@ -12,6 +12,7 @@
 import error
 import io
 import json
+import system { FileTime }
 import ./closures
 import ./once
 import ./revisions { Number, Revision }
@@ -33,6 +34,10 @@ pub fn lock(shop: Shop) -> io.Lock { shop.folder.subfolder(records).lock() }
 
 // Returns the name of each job that has a revision on record.
 pub fn on_record(shop: Shop) -> List<Text> { shop.names_in(records, ".json") }
+
+pub fn record_date(shop: Shop, name: Str) -> FileTime? {
+  shop.folder.stat(record_path(name))?.modified
+}
 
 // Returns the job's last committed revision. A damaged record is a failure, since taking it for a
 // missing one would release the job again.

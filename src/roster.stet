@@ -6,6 +6,7 @@ import ./closures
 import ./notes
 import ./releases
 import ./shop { Shop }
+import ./sightings { OwnFile, Sighting }
 
 pub type State = closed | waiting | released
 
@@ -39,9 +40,28 @@ pub fn close(shop: Shop, names: [Text]) {
   }
 
   for name in names {
-    closures.save(shop, name)
+    closures.save(shop, name, last_look(shop, name))
     shop.remove_note(name)
   }
+}
+
+// A record that can't be read mustn't keep a job from being closed. At worst, its note then names a
+// file that hasn't changed.
+fn last_look(shop: Shop, name: Str) -> Sighting {
+  if (sightings.load(shop, name) catch _ { none }) is some(seen) { return seen }
+  if (closures.load(shop, name) catch _ { none }) is some(closed) { return closed }
+
+  // An older build kept no sightings, but it had looked at the job when it wrote a note or a
+  // record.
+  noted_at = shop.note_date(name)
+  var files = Map<Text, OwnFile>()
+  if (releases.latest(shop, name) catch _ { none }) is some(released) {
+    for path, sha256 in released.files {
+      files[path] = OwnFile { sha256, is_read: noted_at is none }
+    }
+  }
+
+  Sighting { files, horizon: noted_at else releases.record_date(shop, name) }
 }
 
 pub fn reopen(shop: Shop, names: [Text]) {
@@ -50,10 +70,13 @@ pub fn reopen(shop: Shop, names: [Text]) {
   released = Set.of(releases.on_record(shop))
   for name in names {
     if not closures.is_closed(shop, name) { continue }
-    closures.reopen(shop, name)
+
+    // This comes first, so that it can't replace the note from a watcher's next look.
     if shop.note(name) is not none or not released.has(name) {
       shop.post_note(name, notes.waiting(name, [notes.reopened]))
     }
+
+    closures.reopen(shop, name)
   }
 }
 

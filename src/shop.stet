@@ -9,6 +9,7 @@ import error
 import io
 import json
 import sha256
+import system { FileTime }
 import unicode
 import ./answers { Answers, Choice, Choices, Option, Question }
 
@@ -59,6 +60,8 @@ pub fn Shop.names_in(self, path: Str, ending: Str) -> List<Text> {
 pub fn Shop.note(self, name: Str) -> Text? {
   @read_if_there(note_path(name)).map(bytes => bytes.utf8_lossy())
 }
+
+pub fn Shop.note_date(self, name: Str) -> FileTime? { @folder.stat(note_path(name))?.modified }
 
 // Makes these the only notes. One that's still right is left alone, so its date says how long the
 // job has been like that. Notes can be written again, so they aren't synced.

@@ -58,6 +58,37 @@ fn may_hide_files(hold: Hold) -> Bool {
     or (hold.problem is not :missing and contents.lists_others(hold.need.name))
 }
 
+// Adds what a later look has learned of the files that haven't changed since this one.
+pub fn Sighting.filled_in(self, later: Sighting, survey: Survey) -> Sighting {
+  horizon = @horizon else return self
+  var files = copy @files
+  for path, file in later.files {
+    is_unchanged = survey.entries.get(path) is some(entry) and entry.stamp.changed <= horizon
+    if is_unchanged and files.get(path)?.is_read != true { files[path] = file }
+  }
+
+  Sighting { files, horizon: if later.horizon is none { none } else { horizon } }
+}
+
+// Returns the paths of the files that are new, or that have been found to have other contents.
+pub fn Sighting.changes_since(self, before: Sighting) -> List<Text> {
+  claim every path: Text {
+    result.has(path)
+      == (@files.get(path) is some(file)
+        and (not before.files.has(path)
+          or (file.sha256 is not none and file.sha256 != before.files[path].sha256)))
+  }
+
+  var paths = List<Text>()
+  for path, file in @files {
+    is_same = before.files.get(path) is some(earlier)
+      and (file.sha256 is none or file.sha256 == earlier.sha256)
+    if not is_same { paths.push(path) }
+  }
+
+  paths
+}
+
 const folder = "private/seen"
 
 fn record_path(name: Str) -> Text { "{folder}/{name}.json" }
