@@ -5,12 +5,14 @@ import system { FileTime }
 import ./answers { Choices }
 import ./closures
 import ./drop
+import ./history
 import ./index { Index }
 import ./jobs { Job, Progress }
 import ./names
 import ./notes
 import ./once
 import ./releases
+import ./repeats { Release }
 import ./revisions { Revision }
 import ./shop { Shop, name_for }
 import ./sightings { Sighting }
@@ -67,11 +69,6 @@ pub fn Customer.look(edit self, drop_folder: io.Folder, shop: Shop) {
   }
 }
 
-fn job_of(customer: Str, key: Str) -> Job {
-  subject = "{customer}/{key}"
-  Job { key, subject, name: name_for(subject) }
-}
-
 // The job is on record as it stands, or it's closed.
 spec fn needs_no_note(job: Job) -> Bool {
   Customer.attend(job: job) returned none
@@ -90,7 +87,7 @@ fn Customer.look_at_jobs(edit self, drop_folder: io.Folder, shop: Shop) {
   claim if succeeds {
     any drop.scan returned scan {
       every path, _ in scan.files {
-        if index.is_manifest(path) { is_accounted_for(job_of(@name, names.key(path)), @notes) }
+        if index.is_manifest(path) { is_accounted_for(Job.of(@name, names.key(path)), @notes) }
       }
     }
   }
@@ -105,13 +102,13 @@ fn Customer.look_at_jobs(edit self, drop_folder: io.Folder, shop: Shop) {
 
 fn Customer.attend_to_all(edit self, folder: io.Folder, shop: Shop, keys: [Text]) {
   claim @name == old @name
-  claim every key in keys { is_accounted_for(job_of(@name, key), @notes) }
+  claim every key in keys { is_accounted_for(Job.of(@name, key), @notes) }
 
   for at, key in keys {
     invariant @name == old @name
-    invariant every i in 0..at { is_accounted_for(job_of(@name, keys[i]), @notes) }
+    invariant every i in 0..at { is_accounted_for(Job.of(@name, keys[i]), @notes) }
 
-    job = job_of(@name, key)
+    job = Job.of(@name, key)
     if @attend_or_defer(folder, shop, job) is some(note) { @notes[job.name] = note }
   }
 }
@@ -234,7 +231,14 @@ fn Customer.attend(edit self, folder: io.Folder, shop: Shop, job: Job) -> Text? 
   @update_choices(shop, job, progress)
   var reasons = notes.explain(progress.holds)
   if progress.is_complete() {
-    revision = revisions.next(latest, progress.checksums()) else return none
+    next = revisions.next(latest, progress.checksums()) else return none
+    revision = Revision { ..next, subject: job.subject }
+
+    // An older build's record may have yet to be read into the history, and it's about to go.
+    if latest is some(replaced) and replaced.subject is none {
+      history.add(shop, job.customer(), [Release.of(job, replaced)])
+    }
+
     receipt = notes.receipt(job.subject, job.name, revision, latest)
     if @release(folder, shop, job, progress, revision, receipt) { return none }
     reasons.push(copy notes.changed_while_copied)

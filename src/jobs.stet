@@ -6,11 +6,19 @@ import ./doubts { Doubt }
 import ./index { Index, Obstacle }
 import ./names
 import ./needs { Checksum, Need }
+import ./shop { name_for }
 import ./survey { Entry, Stamp, Survey, Unrest }
 
 // `key` is the key of its manifest's path, `subject` is that with the customer's folder in front,
 // and `name` is its name in the shop.
 pub data Job { key: Text, subject: Text, name: Text }
+
+pub fn Job.of(customer: Str, key: Str) -> Job {
+  subject = "{customer}/{key}"
+  Job { key, subject, name: name_for(subject) }
+}
+
+pub fn Job.customer(self) -> Str { @subject.cut('/').0 }
 
 // A file that can go into a release. `stamp` is the one that it had when `contents` were read.
 pub data Part { stamp: Stamp, contents: Contents }

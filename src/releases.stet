@@ -1,7 +1,8 @@
 // Moves each revision into ready/ exactly once. It takes three steps:
 //
 // 1. The revision is built in private/staging/NAME.NUMBER, and synced.
-// 2. It's committed, by saving it as private/released/NAME.json.
+// 2. It's committed, by saving it as private/released/NAME.json, and added to its customer's
+//    history.
 // 3. Its folder is renamed into ready/.
 //
 // So whatever a crash leaves in staging is either committed, and has yet to be renamed, or not, and
@@ -14,7 +15,10 @@ import io
 import json
 import system { FileTime }
 import ./closures
+import ./history
+import ./jobs { Job }
 import ./once
+import ./repeats { Release }
 import ./revisions { Number, Revision }
 import ./shop { Shop }
 
@@ -110,6 +114,10 @@ fn record_and_rename(shop: Shop, name: Str, revision: Revision) {
   _lock = lock(shop)
   if closures.is_closed(shop, name) { fail Closed {} }
   shop.folder.save(record_path(name), json.encode(revision))
+  if revision.subject is some(subject) and subject.cut('/') is (customer, some(key)) {
+    history.add(shop, customer, [Release.of(Job.of(customer, key), revision)])
+  }
+
   shop.folder.make_folders("ready")
   shop.folder.rename_new(stage_path(name, revision.number), ready_path(name, revision.number))
   Log.line("released {revisions.folder_name(name, revision.number)}")

@@ -7,8 +7,9 @@ import ./needs { Checksum }
 
 pub type Number = Int where it >= 1
 
-// `files` has the checksum of each part, by its path.
-pub data Revision { number: Number, files: Map<Text, Checksum> }
+// `files` has the checksum of each part, by its path. `subject` is its job's, unless an older build
+// released it.
+pub data Revision { number: Number, files: Map<Text, Checksum>, subject: Text? = none }
 
 pub Revision is Json { is_saved = true }
 

@@ -30,13 +30,17 @@ pub fn Shop.lock(self) -> io.Lock { @folder.subfolder("private").lock(0s) }
 // Returns the name that a path in the drop folder goes by in the shop. The first part is for
 // people, and the hash tells apart the paths that look alike there.
 pub fn name_for(subject: Str) -> Text {
+  "{label_for(subject)}-{codec.hex(sha256.sha256(subject)[..6])}"
+}
+
+pub fn label_for(subject: Str) -> Text {
   var label = ""
   for char in subject.trim_suffix(".job").first_bytes(120).chars {
     is_plain = unicode.is_letter(char) or char.is_digit()
     label.push_char(if is_plain { char } else if char == '/' or label == "" { '_' } else { '-' })
   }
 
-  "{label}-{codec.hex(sha256.sha256(subject)[..6])}"
+  label
 }
 
 const note_ending = ".note.txt"
