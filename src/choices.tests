@@ -20,6 +20,13 @@ fn release(manifest: Str, revision: Str = "r1") -> Text {
 
 fn codes_offered() -> Int { all_notes().lines().count(line => line.starts_with("    ")) }
 
+// With the old logo, x.job has the very files of old/old.job.
+fn agree_to_repeat_old_job() {
+  expect not listing("ready").has(release("x.job")) and all_notes().contains(release("old/old.job"))
+  expect run_answer(code_for("x.job")) == 0
+  run_once()
+}
+
 test "a bare name that's only found in another job's folder waits for the operator" {
   with_empty_drop(() => {
     for manifest in ["old/old.job", "x.job"] { put("acme/{manifest}", lists_logo) }
@@ -31,6 +38,7 @@ test "a bare name that's only found in another job's folder waits for the operat
 
     expect run_answer(code_for("old/logo.tif")) == 0
     run_once()
+    agree_to_repeat_old_job()
     expect take_release(release("x.job")) == ["old/logo.tif=old", "x.job={lists_logo}"]
   })
 }
@@ -142,6 +150,7 @@ test "an earlier answer doesn't bring back a file that a later one passed over" 
 
     expect run_answer(code_for("old/logo.tif")) == 0
     run_once()
+    agree_to_repeat_old_job()
     expect listing("ready").has(release("x.job"))
   })
 }

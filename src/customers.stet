@@ -239,7 +239,18 @@ fn Customer.attend(edit self, folder: io.Folder, shop: Shop, job: Job) -> Text? 
       history.add(shop, job.customer(), [Release.of(job, replaced)])
     }
 
-    receipt = notes.receipt(job.subject, job.name, revision, latest)
+    repeated: List<Release> = if latest is none {
+      history.repeated_by(shop, job.customer(), Release.of(job, revision))
+    } else {
+      []
+    }
+
+    agreed = repeats.agreed(job, revision, repeated, shop.answers)
+    if agreed is none and not repeated.is_empty() {
+      return notes.ask_to_repeat(job, revision, repeated)
+    }
+
+    receipt = notes.receipt(job.subject, job.name, revision, latest, agreed)
     if @release(folder, shop, job, progress, revision, receipt) { return none }
     reasons.push(copy notes.changed_while_copied)
   }

@@ -5,6 +5,7 @@ import ./answers { Option, Question }
 import ./doubts { Doubt }
 import ./index { Obstacle }
 import ./jobs { Flaw, Hold, Job, Suspicion }
+import ./repeats { Release }
 import ./revisions { Revision }
 
 // Customers choose the names, so a line is made safe to print, and can't pass for several.
@@ -58,6 +59,26 @@ pub fn explain(holds: [Hold]) -> List<Text> {
   }
 
   lines
+}
+
+// It asks about the first of the releases, so that its code stays the same as others are added.
+pub fn ask_to_repeat(job: Job, revision: Revision, repeated: [Release]) -> Text {
+  require not repeated.is_empty()
+
+  (release, first) = (Release.of(job, revision), repeated[0])
+  var lines: List<Text> = [
+    "- QUESTION: Its own files have already been released, in {first.folder}. Release it again?",
+  ]
+  if not release.has_shared_files_of(first) {
+    is_known = repeated.any(other => release.has_shared_files_of(other))
+    ending = if is_known { ", but another release had these very ones" } else { "" }
+    lines.push("  The shared files differ from that release's{ending}.")
+  }
+
+  lines.push("{offer(repeats.question(job, revision, first), 1)}{job.key}")
+  lines.push(copy how_to_answer)
+  lines.push("  To decline, run: gatekeeper close --shop FOLDER {job.name}")
+  waiting(job.subject, lines)
 }
 
 const how_to_answer = "  To answer, run: gatekeeper answer --shop FOLDER CODE"
@@ -173,8 +194,15 @@ pub fn already_released(latest: Revision) -> Text {
 }
 
 // Returns the RELEASE.txt that goes with a revision. `name` is the job's name in the shop.
-pub fn receipt(subject: Str, name: Str, revision: Revision, previous: Revision?) -> Text {
+pub fn receipt(
+  subject: Str,
+  name: Str,
+  revision: Revision,
+  previous: Revision?,
+  repeated: Release? = none,
+) -> Text {
   var lines: List<Text> = ["RELEASED: {subject}, revision {revision.number}", ""]
+  if repeated is some(earlier) { lines.append(["REPEAT: {earlier.folder}", ""]) }
   if previous is some(replaced) {
     lines.push("CORRECTION: this replaces {revisions.folder_name(name, replaced.number)}.")
     for (path, difference) in revisions.differences(replaced, revision) {

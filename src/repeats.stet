@@ -3,6 +3,7 @@
 import codec
 import json
 import sha256
+import ./answers { Answers, Question, question_about }
 import ./jobs { Job }
 import ./names
 import ./revisions { Revision }
@@ -39,4 +40,25 @@ pub fn Release.of(job: Job, revision: Revision) -> Release {
 // A move can turn an own file into a shared one, or back, and leave the job as a whole the same.
 pub fn Release.repeats(self, earlier: Release) -> Bool {
   @own == earlier.own or @whole == earlier.whole
+}
+
+pub fn Release.has_shared_files_of(self, earlier: Release) -> Bool {
+  @shared == earlier.shared or @whole == earlier.whole
+}
+
+// The question is about the job's own files, so a change to a shared one leaves its answer
+// standing.
+pub fn question(job: Job, revision: Revision, earlier: Release) -> Question {
+  own = revision.files.filter_map((path, checksum) => if job.owns(path) {
+    "{checksum} {path}"
+  } else {
+    none
+  })
+
+  question_about([job.subject, "repeats", earlier.folder, fingerprint(Set.of(own))])
+}
+
+// Returns the one of these releases that the operator has agreed to repeat.
+pub fn agreed(job: Job, revision: Revision, repeated: [Release], answers: Answers) -> Release? {
+  copy repeated.first_where(earlier => answers.options.get(question(job, revision, earlier)) == 1)
 }
