@@ -196,16 +196,33 @@ fn Customer.attend(edit self, folder: io.Folder, shop: Shop, job: Job) -> Text? 
   claim before Customer.release(_, from, _, released, progress, revision, _) {
     identical(from, folder)
       and released == job
+      and revision.subject == job.subject
       and progress.is_complete()
       and progress.has_checksums(revision.files)
   }
 
   // It takes the number after the one on record, and differs from that revision.
   claim before Customer.release(_, _, _, _, _, revision, _) {
-    last releases.latest(_, job.name) returned recorded
-      and once.may_begin(revision.number, recorded?.number else 0)
-      and (recorded is none or recorded is some(previous) and previous.files != revision.files)
+    releases.record_and_rename never called and any releases.latest(_, name) returned recorded {
+      name == job.name
+        and once.may_begin(revision.number, recorded?.number else 0)
+        and (recorded is none or recorded is some(previous) and previous.files != revision.files)
+    }
   }
+
+  // A first release repeats none that the history gave, or else the operator has agreed to it.
+  claim before Customer.release(_, _, _, _, _, revision, _) {
+    revision.number > 1 or any history.repeated_by(_, customer, sought) returned repeated {
+      customer == job.customer()
+        and sought == Release.of(job, revision)
+        and (repeated.is_empty() or any earlier in repeated {
+          shop.answers.options.get(repeats.question(job, revision, earlier)) == 1
+        })
+    }
+  }
+
+  // A correction never gets that question.
+  claim before notes.ask_to_repeat(_, revision, _) { revision.number == 1 }
 
   claim Customer.release.calls.size <= 1
 

@@ -6,6 +6,7 @@
 // So finding a repeat reads two small files, however many jobs are on record.
 
 import error
+import io
 import json { Json }
 import ./jobs { Job }
 import ./names
@@ -21,7 +22,11 @@ Page is Json { is_saved = true }
 
 fn folder_of(customer: Str) -> Text { "private/history/{name_for(customer)}" }
 
+pub spec fn holds_path(path: Str) -> Bool { path.starts_with("private/history/") }
+
 fn pages_for(customer: Str, release: Release) -> Set<Text> {
+  claim every path in result { holds_path(path) }
+
   Set.of(
     [release.own, release.whole].map(hash => "{folder_of(customer)}/{hash.first_bytes(2)}.json")
   )
@@ -38,9 +43,15 @@ fn load(shop: Shop, path: Str) -> Page {
 
 // Adding a release again does no harm.
 pub fn add(shop: Shop, customer: Str, added: [Release]) {
+  claim before io.Folder.save(_, path, _, _, _) { holds_path(path) }
+
   var pages = Map<Text, Page>()
   for release in added {
+    invariant every path, _ in pages { holds_path(path) }
+
     for path in pages_for(customer, release) {
+      invariant every other, _ in pages { holds_path(other) }
+
       if not pages.has(path) { pages[path] = load(shop, path) }
       pages[path].releases.push_unique(release)
     }

@@ -14,6 +14,7 @@ import ./releases
 import ./roster
 import ./shop { Shop }
 import ./watcher
+import ./closures
 
 // This is the only rename that puts anything in ready/.
 claim never uses io.Folder.rename_new except [releases.record_and_rename]
@@ -27,6 +28,10 @@ claim never uses releases.begin except [customers.Customer.release]
 claim never uses drop.copy_part except [customers.Customer.copy_parts]
 claim never uses customers.Customer.release except [customers.Customer.attend]
 claim never uses drop.read_unchanged except [customers.Customer.look]
+
+// Only the operator reopens a job.
+claim never uses io.Folder.rename except [closures.reopen]
+claim never uses closures.reopen except [roster.reopen]
 
 // Releases each print job once its manifest, fonts and artwork are all there and have stopped
 // changing.
@@ -66,6 +71,7 @@ ShopOptions is cli.Cli { shop as "--shop FOLDER" }
 fn watch(options: WatchOptions) -> u8 {
   // It has the shop to itself before it touches a record or a stage.
   claim before Gate.look(_) { Shop.lock returned _ }
+  claim roster.reopen never called
 
   (drop_path, shop_path) = (options.drop.path(), options.shop.path())
   _ = io.Folder.open_to_read(drop_path)  // A mistyped name is reported before anything is made.

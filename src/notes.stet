@@ -175,7 +175,7 @@ pub fn closed_but_changed(job: Job, paths: [Text]) -> Text {
 
 pub fn may_be_closed(job: Job, reason: Str) -> Text {
   waiting(job.subject, [
-    "- It may be closed, and is held until the record of that can be read: {reason}",
+    "- It may be closed, so it's held until this is mended: {reason}",
     "  A damaged record is mended by closing or reopening {job.name}.",
   ])
 }

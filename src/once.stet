@@ -1,21 +1,23 @@
 // Proves that the steps of a release put each revision in ready/ exactly once, however they're cut
 // short. Nothing here is run. It's a model of one job's record and staging, in which any step may
-// come at any time that the claims in releases.stet and customers.stet allow. So a kill or a failed
-// call needs no step of its own: it only changes which one comes next.
+// come at any time that the claims in releases.stet, customers.stet and roster.stet allow. So a
+// kill or a failed call needs no step of its own: it only changes which one comes next.
 //
-// The model takes it that one gatekeeper has the shop, that nothing else changes private/, that
-// what was synced is kept, and that a rename is whole and isn't undone once it can be seen.
+// The model takes it that one watcher has the shop, that nothing else changes private/, that the
+// lock keeps a close from coming between a check and its step, that what was synced is kept, and
+// that a rename is whole and isn't undone once it can be seen.
 
-// The code's claims use these three too. `recorded` is the number on record, or 0 if there's none.
+// The code's claims use these four too. `recorded` is the number on record, or 0 if there's none.
 pub spec fn may_begin(number: Int, recorded: Int) -> Bool { number == recorded + 1 }
 pub spec fn may_finish(number: Int, recorded: Int) -> Bool { number == recorded }
 pub spec fn may_discard(number: Int, recorded: Int) -> Bool { number != recorded }
+pub spec fn may_close(staged: Int, recorded: Int) -> Bool { staged != recorded }
 
 spec data Stage { number: Int, is_whole: Bool }
 
 // `recorded` is what a read of the record gives, and `synced` is what a power cut may put back.
 // `released` has all that has ever been renamed into ready/, whether or not it's still there.
-spec data Disk { recorded: Int, synced: Int, stage: Stage?, released: List<Stage> }
+spec data Disk { recorded: Int, synced: Int, stage: Stage?, released: List<Stage>, is_closed: Bool }
 
 spec type Step =
   | begin(number: Int)
@@ -24,6 +26,8 @@ spec type Step =
   | sync_record
   | rename(number: Int)
   | discard(is_done: Bool)
+  | close
+  | reopen
   | power_cut(keeps_record: Bool, leaves_scraps: Bool)
 
 spec fn whole(number: Int) -> Stage { Stage { number, is_whole: true } }
@@ -43,15 +47,17 @@ spec fn after_step(disk: Disk, step: Step) -> Disk {
 
     // `Customer.release` commits a whole copy, and `releases.recover` saves a record again.
     :save_record(number)
-      if disk.stage == whole(number) or may_finish(number, disk.recorded) => Disk {
-        ..disk,
-        recorded: number,
-      }
+      if not disk.is_closed
+        and (disk.stage == whole(number) or may_finish(number, disk.recorded)) => Disk {
+          ..disk,
+          recorded: number,
+        }
     :sync_record => Disk { ..disk, synced: disk.recorded }
 
     // `releases.record_and_rename`, straight after it has saved this number and synced it.
     :rename(number)
-      if disk.recorded == number
+      if not disk.is_closed
+        and disk.recorded == number
         and disk.synced == number
         and disk.stage is some(stage)
         and stage.number == number => Disk {
@@ -67,6 +73,15 @@ spec fn after_step(disk: Disk, step: Step) -> Disk {
         stage: if is_done { none } else { partial(stage.number) },
       }
 
+    // `roster.close`, which may come at any point in a copy, and `roster.reopen`.
+    :close
+      if disk.stage is none
+        or (disk.stage is some(stage) and may_close(stage.number, disk.recorded)) => Disk {
+          ..disk,
+          is_closed: true,
+        }
+    :reopen => Disk { ..disk, is_closed: false }
+
     :power_cut(keeps_record, leaves_scraps) => {
       recorded = if keeps_record { disk.recorded } else { disk.synced }
       scraps: Stage? = if leaves_scraps { partial(recorded + 1) } else { none }
@@ -80,7 +95,8 @@ spec fn after_step(disk: Disk, step: Step) -> Disk {
 spec fn after_steps(steps: [Step]) -> Disk {
   claim is_in_order(result)
 
-  last = steps.last() else return Disk { recorded: 0, synced: 0, stage: none, released: [] }
+  last = steps.last()
+    else return Disk { recorded: 0, synced: 0, stage: none, released: [], is_closed: false }
   after_step(after_steps(steps[..steps.size - 1]), last)
 }
 
@@ -91,6 +107,7 @@ spec fn is_in_order(disk: Disk) -> Bool {
     and (disk.stage is none or disk.stage == whole(count + 1) or disk.stage == partial(count + 1))
     and count <= disk.synced <= disk.recorded <= count + 1
     and (disk.recorded == count or disk.stage == whole(count + 1))
+    and (disk.recorded == count or not disk.is_closed)
 }
 
 pub proof fn each_revision_is_released_once(steps: [Step]) {
@@ -110,8 +127,21 @@ pub proof fn each_revision_is_released_once(steps: [Step]) {
   spec saved = after_step(after_step(disk, :save_record(disk.recorded)), :sync_record)
   claim after_step(saved, :rename(disk.recorded)).released.size == disk.recorded
 
-  // With nothing in staging, the next revision can be built and put on record.
+  // With nothing in staging, the next revision can be built and put on record once the job is open.
   spec next = disk.recorded + 1
-  spec built = after_step(after_step(disk, :begin(next)), :copy_and_sync)
+  spec built = after_step(after_step(after_step(disk, :reopen), :begin(next)), :copy_and_sync)
   claim if disk.stage is none { after_step(built, :save_record(next)).recorded == next }
+}
+
+pub proof fn a_closed_job_is_not_released(steps: [Step], step: Step) {
+  spec disk = after_steps(steps)
+  spec next = after_step(disk, step)
+
+  // No step releases anything, and only reopening opens it.
+  claim if disk.is_closed {
+    next.released == disk.released and (next.is_closed or step is :reopen)
+  }
+
+  // Closing strands nothing, since all that's on record has been released.
+  claim if disk.is_closed { disk.released.size == disk.recorded }
 }

@@ -63,9 +63,11 @@ pub fn latest(shop: Shop, name: Str) -> Revision? {
 
 // Returns an empty folder to build a revision in, once the job has nothing else in staging.
 pub fn begin(shop: Shop, name: Str, number: Number) -> io.Folder {
-  // Staging is cleared first, and `recover` may make ready/ as it does so.
+  // Staging is cleared first, and `recover` may make ready/ and the history's folders as it does
+  // so.
   claim before io.Folder.make_folders(_, path, _, durable) {
     path == "ready"
+      or history.holds_path(path)
       or (path == stage_path(name, number) and durable and recover(_, name) returned _)
   }
 
@@ -101,8 +103,19 @@ fn record_and_rename(shop: Shop, name: Str, revision: Revision) {
     io.Folder.save(path: record_path(name), durable: true) returned _
   }
 
-  // What's saved reads back as this revision, and what's renamed is its own stage.
-  claim before io.Folder.save(_, _, saved, _, _) { json.spells(saved, revision) }
+  // It's only recorded or renamed if its job was found to be open, after the lock was taken.
+  claim before closures.is_closed(_, _) { lock returned _ }
+  claim before io.Folder.save(_, _, _, _, _) { last closures.is_closed(_, name) returned false }
+  claim before io.Folder.rename_new(_, _, _, _, _) {
+    last closures.is_closed(_, name) returned false
+  }
+
+  // What's saved outside the history reads back as this revision, and what's renamed is its own
+  // stage.
+  claim before io.Folder.save(_, path, saved, _, _) {
+    history.holds_path(path) or json.spells(saved, revision)
+  }
+
   claim before io.Folder.rename_new(_, from, to, durable, _) {
     from == stage_path(name, revision.number)
       and to == ready_path(name, revision.number)
@@ -133,6 +146,14 @@ pub fn staged(shop: Shop) -> List<(Text, Number)> {
 
 // Returns the job's last committed revision if it's still in staging.
 pub fn undelivered(shop: Shop, name: Str) -> Revision? {
+  claim if succeeds and result is none {
+    last staged returned stages and every stage in stages {
+      stage.0 != name or any latest(_, job) returned saved {
+        job == name and once.may_close(stage.1, saved?.number else 0)
+      }
+    }
+  }
+
   for (staged_name, number) in staged(shop) {
     if staged_name == name
         and latest(shop, name) is some(committed)

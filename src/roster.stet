@@ -29,6 +29,19 @@ pub fn list(shop: Shop) -> List<(Text, State)> {
 }
 
 pub fn close(shop: Shop, names: [Text]) {
+  // No job is closed unless all are known, and none had an undelivered revision once the lock was
+  // taken.
+  claim before releases.undelivered(_, _) { releases.lock returned _ }
+  claim before closures.save(_, saved, _) {
+    names.has(saved)
+      and check_known returned _
+      and every name in names { releases.undelivered(_, name) returned none }
+  }
+
+  claim if succeeds {
+    every name in names { closures.save(_, name, _) returned _ }
+  }
+
   check_known(shop, names)
   _lock = releases.lock(shop)
   for name in names {
