@@ -115,6 +115,7 @@
   first release is also asked about if all of its files have the names and contents of a release's,
   whatever the manifest is called.
 - The repeat question names the earliest such release. Its answer goes by the paths and contents of the
-  own files, so sending the same bytes again doesn't make it lapse.
+  own files, so it counts whenever those are as they were, even if they've been sent again.
 - A customer's first releases are held, with a note, while it can't be told what was released for them:
-  while their history is damaged, or an older build's record that has yet to be read into it.
+  while their history is damaged, or an older build's record that has yet to be read into it. A
+  correction waits too, if the part of the history that it goes in is damaged.

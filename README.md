@@ -27,7 +27,7 @@ network shares. It exits with 1 for a failure, and with 2 for a wrong command li
 | `shop/waiting/` | A note for each waiting job |
 | `shop/ready/JOB-r1/` | A released job: `RELEASE.txt`, and `files/` laid out as the customer had them. It's yours to move or remove |
 | `shop/ready/JOB-r2-CORRECTION/` | A later revision, whole. Its `RELEASE.txt` says what it replaces and what changed |
-| `shop/private/` | Staging, your answers, and the record of what's been released. Keep it, and on the same disk as `ready/` |
+| `shop/private/` | Staging, your answers, and the record of what's been released and closed. Keep it, and on the same disk as `ready/` |
 
 ## Manifests
 
@@ -65,7 +65,41 @@ It also asks about a name's only match, unless a given checksum fits it, if:
 
 Answers are kept in `shop/private/answers.json`. If that's damaged, nothing is released, and
 `waiting/EVERY-JOB-IS-HELD.note.txt` says so until it's mended. Removing the file works too, but
-forgets every answer, and what you passed over.
+forgets every answer, and what you passed over. The same note appears while the drop folder can no
+longer be read.
+
+## Listing and closing jobs
+
+    ./gatekeeper jobs --shop shop             # NAME STATE REVISION, for each job
+    ./gatekeeper close --shop shop NAME...
+    ./gatekeeper reopen --shop shop NAME...
+
+These work with or without a running watcher. A job is `closed`, or else `waiting` if it has a note,
+or else `released`. Its revision is its latest, or 0.
+
+Once `close` exits with 0, nothing more of those jobs reaches `ready/` until you reopen them, even if
+one was being copied. It exits with 1 and changes no job if a name is unknown, or if a crash or a
+failure has left a revision on record but undelivered. A watcher delivers that, and then you can close.
+
+A job's **own files** are its manifest, and the matches for its names in or below the manifest's
+folder. The rest are **shared**. A closed job has a note only while an own file is new, or has other
+contents, compared with the last look before the close. Closing it again puts that note away. If its
+record in `private/closed/` is damaged, it's held with a note until you close or reopen it.
+
+## Repeats
+
+A job's first release is held if its own files have the same set of checksums as those of any revision
+released for that customer. The note names that release, says if the shared files differ, and offers
+one code. Answer, and it's released as r1, with a `REPEAT:` line in its `RELEASE.txt`. To decline,
+close it. A correction never gets this question.
+
+- **A moved job is new if any own file differs, or if it was never released,** even if you closed it.
+- A job that's moved onto the path of another released job is that job's correction.
+- Of the revisions that an older build released, only each job's latest counts. They're read in once
+  for each customer, which took 0.3 s for 10,000. Don't go back to an older build, which knows nothing
+  of closed jobs or repeats.
+- If a customer's folder in `private/history/` is damaged, a release that needs it is held with a note.
+  Remove that whole folder, and it's made again from each job's latest revision.
 
 ## What it can't see
 
@@ -83,6 +117,8 @@ forgets every answer, and what you passed over.
 - A folder whose manifest has gone, or has yet to come, can't be known for another job's. A bare
   name's only match there is used with no question.
 - What you passed over is known by its path, so it's a new file if it's moved.
+- A closed job's note misses a change to a file that can't be read. If you close a job before its
+  files could all be read, it can also miss older files that arrive by moving their whole folder in.
 - A hard link to another customer's file looks like any other file once they've removed theirs.
   Only the folders' permissions keep customers from taking each other's files.
 - It reads one file at a time, so a huge one delays other jobs (4 GB took 11 s to release), and after
@@ -130,14 +166,30 @@ each file. They take the system's file calls to do what they say.
   `private/`, that synced data is kept, and that a rename is never undone. That it fits the code and
   the disk is only tested, with simulated kills, power cuts and disk failures, and with real kills.
 
+**Closing**
+- A revision is only recorded or renamed into `ready/` after a lock has been taken, and its job then
+  found to have no record of a close. A watcher never reopens a job.
+- `close` saves nothing unless, after taking that lock, it found no undelivered revision of any of its
+  jobs. If it succeeds, it has saved each one's record. Which names it knows is only tested.
+- In the model above, no step releases anything of a closed job, and no run of closes and reopens loses
+  or repeats a revision. It assumes that the lock is held from each check to its step. That's only
+  tested, by closing a job at each file operation of a run.
+
+**Repeats**
+- A first release is only made if the search of its customer's history found nothing alike, or you've
+  answered the question about a release that it found. A correction is never asked about. Keeping and
+  searching the history, and what counts as alike, is only tested.
+
 **Notes**
 - After a look that doesn't fail, each manifest that was found as the look began has a note, or else
-  its job is on record as it stood. One that arrives during a look waits for the next. If the
+  its job is closed, or on record as it stood. One that arrives during a look waits for the next. If the
   customer's folder couldn't be gone through, that has a note instead. For the first quiet time after
   a start, a job with any revision on record may have none. What a note says is only tested, and so
-  are the notes for a release that's stuck in staging and for files with no manifest in sight.
+  are the notes for a closed job, for a release that's stuck in staging and for files with no manifest
+  in sight.
 - A look that can't load the answers looks at no job, and tries to post the note that every job is
-  held. That the other notes stay, and that this one goes again, is only tested.
+  held. One that can't read the drop folder tries to post it too. That the other notes stay, and that
+  this one goes again, is only tested.
 
 ### Enforced as it runs
 It can only read the drop folder, and only write in the shop's.
@@ -148,4 +200,5 @@ whose match was just removed or may be in a folder that can't be read, that diff
 different names in the shop, the lock that keeps a second gatekeeper out, when it looks again, and
 that a job that has everything does get released. src/model.tests compares a running gatekeeper with
 a plain model of the spec, while two customers send and remove files, and src/choices.tests does the
-same for answers, while matches come and go.
+same for answers, while matches come and go. src/lifecycle.tests does it for closing, repeats and the
+listing.
