@@ -209,3 +209,18 @@ test "whatever has failed, closing and reopening neither lose nor repeat a revis
     check_released_once(is_closed: run_command("close --shop shop {spring}").exit_code == 0)
   })
 }
+
+test "a power cut after a close doesn't undo a delivery that had yet to be synced" {
+  with_spring(has_font: true, () => {
+    run_once()
+    on_machine(() => {
+      opened = io.Folder.open_to_edit("shop")
+      opened.rename("ready/{spring}-r1", "private/staging/{spring}.1")
+      opened.rename("private/staging/{spring}.1", "ready/{spring}-r1", durable: false)
+    })
+
+    close(spring)
+    power_loss()
+    check_released_once(is_closed: true)
+  })
+}

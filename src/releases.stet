@@ -144,6 +144,13 @@ pub fn staged(shop: Shop) -> List<(Text, Number)> {
   })
 }
 
+// A watcher may have stopped between a rename and its sync, and a power cut would then put that
+// revision back in staging.
+pub fn sync_deliveries(shop: Shop) {
+  shop.folder.sync("ready") catch io.Error { reason: :missing, .. } {}
+  shop.folder.sync(staging)
+}
+
 // Returns the job's last committed revision if it's still in staging.
 pub fn undelivered(shop: Shop, name: Str) -> Revision? {
   claim if succeeds and result is none {

@@ -44,6 +44,7 @@ pub fn close(shop: Shop, names: [Text]) {
 
   check_known(shop, names)
   _lock = releases.lock(shop)
+  releases.sync_deliveries(shop)
   for name in names {
     if releases.undelivered(shop, name) is some(revision) {
       fail error.other(
