@@ -1,16 +1,16 @@
 # Notes
 
 ## Open questions about the spec
-- **Should a job be asked about if it's moved onto the path of another job that was released?** Here
-  it isn't. It's that job's correction, and a correction never gets the repeat question, so this is
-  an exception to rule 10.
+- **Should copies be asked about if each was passed over, or is in another job's folder?** Here they
+  are, unless a checksum vouches for them. Rules 8 and 12 clash there, and rule 8 is kept.
 
 ## Rules that must always hold
 1. I never open a released job and find a file missing, or one whose size or checksum isn't the one
    that was given. That goes for files that other files list, too.
 2. Nothing is released while it's still arriving. What's in the ready folder is what was checked,
    and it appears there whole.
-3. When two files could be the one that's meant, I'm asked. The program never guesses.
+3. When two files could be the one that's meant, I'm asked, unless they're copies and it makes no
+   difference which is used. The program never guesses.
 4. No job ever holds another customer's file.
 5. Each revision reaches the ready folder exactly once, even across a crash, and even if I've
    already taken it away.
@@ -20,8 +20,11 @@
    another job's folder, is never released without my word.
 9. Nothing of a closed job reaches ready/ until I reopen it.
 10. A released job that's only been moved, renamed or copied within its customer's folder is never
-    released again without my word.
+    released again without my word. The exception is a job that's moved onto another released job's
+    path. That's the other job's correction, with no question, since it's plainly marked as replacing it.
 11. Closing and reopening never lose or repeat a revision.
+12. A font or a photo that's merely been sent twice within a job's folder needs no answer from me.
+13. A spare copy's coming or going never makes a new revision.
 
 ## Other rules
 
@@ -30,7 +33,7 @@
   gets a note and is never released.
 - No symbolic link is followed and no file with a second hard link is used, even if it leads to the
   customer's own file. A manifest can name a shared file as `../fonts/Brand.otf`.
-- A checksum doesn't settle which of two matches is meant. The operator is asked.
+- A checksum doesn't settle which of two matches that differ is meant. The operator is asked.
 - Going back to earlier contents is a new revision. After A, B and A again, the third is released too.
 - When a match for a name is removed or renamed, the name is held for the quiet time. After that a
   remaining match is used, unless it was passed over or is in another job's folder.
@@ -84,6 +87,18 @@
   about.
 - An answer lapses when any of the files that it was about changes, or another match arrives. Until
   then, the operator can change it by answering again.
+- Copies of a list, an SVG or a style sheet are asked about unless each name in them has the same
+  matches from each copy, or matches that are copies in turn. Only the spare list gets a COPY LEFT OUT
+  line, and not the files that it leads to.
+- A match that's a link, isn't an ordinary file or can't be read is nobody's copy, so its name is asked
+  about once the other matches have settled.
+- A copy may be used if it could be as an only match. One in another job's folder also may if the
+  operator picked it and the latest revision has it as it is, though a spare has made that answer lapse.
+- An answer to use a copy that looks unfinished puts it first, unless the latest revision has another.
+- Unless an answer stands for the name, each copy that isn't in the release gets a COPY LEFT OUT line,
+  even one that was once passed over, or is in another job's folder.
+- No correction is made just to drop a released copy that's still there, as when two names come to
+  prefer the same one. The next correction drops it.
 - A path that was passed over stays so in any case. An answer counts but passes nothing over if only
   a build that had no private/choices has seen its question.
 - A file is a TIFF by its first four bytes, whatever its name. A page's directory includes the values
