@@ -2,6 +2,7 @@
 
 import ./answers { Answers, Choice, Choices, Question, Slot, question_about }
 import ./contents { Contents }
+import ./copies
 import ./doubts { Doubt }
 import ./index { Index, Obstacle }
 import ./names
@@ -372,6 +373,10 @@ fn choose(
 
   if paths is [only] {
     fail Problem.suspect(question, only, suspicions(job, need, only, index, answers))
+  }
+
+  if copies.still_arriving(paths, survey) is some((path, unrest)) {
+    fail Problem.flawed(path, :unsettled(unrest))
   }
 
   fail Problem.ambiguous(question, paths)

@@ -37,6 +37,13 @@ fn Folder.answered(self) -> Folder {
   folder
 }
 
+// Returns the folder once these files have settled too, each with its own path for its bytes.
+fn Folder.settled(self, paths: [Text]) -> Folder {
+  var folder = copy self
+  for path in paths { folder.survey.settle(path, read_text(path, path)) }
+  folder
+}
+
 const abc_checksum = "ba7816bf8f01cfea414140de5dae2223b00361a396177a9cb410ff61f20015ad"
 
 test "a job has what its lists list, even in a circle, and nothing else" {
@@ -120,8 +127,10 @@ test "an answer lapses when either match is corrected, even with the same size a
     each(stamp(2), Stamp { ..stamp(1), modified: later }, Stamp { ..stamp(1), changed: later })
   at = each(0, 1)
   after = folder_of(manifest, [(paths[at], corrected), (paths[1 - at], stamp(1))])
-  expect before.answered().problems() == [:flawed("b", :unsettled(:changing))]
-  expect Folder { ..after, answers: before.answered().answers }.problems() is [:ambiguous(_, _)]
+  answers = before.settled(paths).answered().answers
+  expect Folder { ..before, answers }.problems() == [:flawed("b", :unsettled(:changing))]
+  expect Folder { ..before.settled(["b"]), answers }.problems() == []
+  expect Folder { ..after.settled(paths), answers }.problems() is [:ambiguous(_, _)]
 }
 
 test "an answer is for one job of one customer, though another's files look just the same" {
