@@ -1,9 +1,11 @@
 // Tries the real main on files that have been sent more than once.
 
 import file_details
-import server/scenarios { start_command, wait }
+import io
+import server/scenarios { remove_file, start_command, wait }
+import ./samples
 import ./scene {
-  all_notes, code_for, folders, listing, on_machine, put, run_answer, run_once, spring,
+  all_notes, code_for, folders, list_jobs, listing, on_machine, put, run_answer, run_once, spring,
   take_release, with_empty_drop,
 }
 
@@ -61,5 +63,148 @@ test "a match that can never be compared is asked about, and not waited for" {
     pick(cover)
     run_once()
     expect take_release("{spring}-r1").has("{cover}=brand")
+  })
+}
+
+// Runs once, and takes away the release that's due. Returns its paths, other than the manifest's.
+fn released_as(revision: Str) -> List<Text> {
+  run_once()
+  expect not listing("waiting").has("{spring}.note.txt")
+  paths = take_release("{spring}-{revision}").map(file => copy file.cut('=').0)
+  expect paths.has("s/f.job")
+  paths.filter(path => path != "s/f.job").sorted()
+}
+
+fn run_without_release() {
+  run_once()
+  expect listing("ready").is_empty()
+}
+
+test "a font that's been sent twice is released once, unless another name needs the other" {
+  is_needed = each(false, true)
+  with_copies([cover, text], () => {
+    if is_needed { put_manifest("font Brand.otf\nfont text/Brand.otf") }
+    expect released_as("r1") == if is_needed { [cover, text] } else { [cover] }
+    expect listing("waiting").is_empty()
+  })
+}
+
+test "the copy with the fewest folders is used, and then the first by bytes" {
+  with_copies(["s/a/b/Brand.otf", text, "s/Zed/BRAND.OTF"], () => {
+    expect released_as("r1") == ["s/Zed/BRAND.OTF"]
+  })
+}
+
+test "a path that isn't UTF-8 goes by its own bytes" {
+  latin1 = system.decode_file_name([0xc0, '/', 'a'])
+  expect preferred(["é/a", latin1], Map()) == latin1
+}
+
+test "the copy that was released is kept when a nearer one arrives" {
+  with_copies([text], () => {
+    expect released_as("r1") == [text]
+    put_fonts(["s/Brand.otf"])
+    run_without_release()
+    expect listing("waiting").is_empty() and list_jobs() == "{spring} released 1\n"
+
+    put_manifest("# Again\nfont Brand.otf")
+    expect released_as("r2-CORRECTION") == [text]
+  })
+}
+
+test "a spare copy that changes is asked about, and hasn't been passed over" {
+  with_copies([cover, text], () => {
+    expect released_as("r1") == [cover]
+    put_fonts([text], "BRAND")
+    run_without_release()
+    expect offered() == [cover, text] and all_notes().contains("Which is it?")
+    expect all_notes().contains("Revision 1 has been released")
+
+    remove_file("drop/acme/{cover}")
+    expect released_as("r2-CORRECTION") == [text]
+  })
+}
+
+test "removing a spare copy makes no correction, and removing the released one does" {
+  with_copies(["s/Brand.otf", cover, text, "s/z/Brand.otf"], () => {
+    expect released_as("r1") == ["s/Brand.otf"]
+    remove_file("drop/acme/{cover}")
+    run_without_release()
+    remove_file("drop/acme/s/Brand.otf")
+    expect released_as("r2-CORRECTION") == [text]
+  })
+}
+
+test "all of the matches are offered if any differs" {
+  with_copies([cover, text], () => {
+    put_fonts(["s/old/Brand.otf"], "older")
+    run_without_release()
+    expect offered() == [cover, "s/old/Brand.otf", text]
+    pick(text)
+    expect released_as("r1") == [text]
+  })
+}
+
+test "copies are held for the wrong size, and asked about once if they look unfinished" {
+  with_copies([cover, text], () => {
+    put_manifest("font Brand.otf size=9")
+    run_without_release()
+    expect all_notes().contains("has 5 bytes, and should have 9") and offered().is_empty()
+
+    put_manifest("font Brand.otf")
+    put_fonts([cover, text], "")
+    run_without_release()
+    expect all_notes().contains("looks unfinished") and offered() == [cover]
+  })
+}
+
+test "a job waits while a spare copy is open for writing" {
+  with_copies([cover, text], () => {
+    var writer: io.File? = on_machine(() => io.open_to_write("drop/acme/s/text/Brand.otf"))
+    _ = start_command("watch {folders}")
+    wait(5m)
+    expect listing("ready").is_empty() and all_notes().contains("{text} is still open for writing")
+    on_machine(() => (writer.take() else panic("it was opened")).close())
+    wait(1m)
+    expect take_release("{spring}-r1") == ["{cover}=brand", "s/f.job=font Brand.otf\nend"]
+  })
+}
+
+test "a moved job with copies is only asked about as a repeat" {
+  with_copies([cover, text], () => {
+    expect released_as("r1") == [cover]
+    on_machine(() => io.rename("drop/acme/s", "drop/acme/t"))
+    run_without_release()
+    expect offered() == ["t/f.job"] and all_notes().contains("{spring}-r1")
+  })
+}
+
+test "a copy that was passed over isn't used once the answer has lapsed" {
+  with_copies([cover, text], () => {
+    put_fonts(["s/old/Brand.otf"], "older")
+    run_without_release()
+    pick(text)
+    remove_file("drop/acme/s/old/Brand.otf")
+    expect released_as("r1") == [text]
+  })
+}
+
+// The other job is never released, since its manifest is empty.
+fn give_to_other_job(folder: Str) { put("acme/s/{folder}/other.job", "") }
+
+fn vouched_font() -> Text {
+  "font Brand.otf sha256={samples.read_text("", "brand").sha256}"
+}
+
+test "a copy in another job's folder is only used if a checksum vouches for it" {
+  with_copies([cover, text], () => {
+    for folder in ["cover", "text"] { give_to_other_job(folder) }
+    run_without_release()
+    expect offered() == [cover, text]
+
+    put_fonts(["s/z/Brand.otf"])
+    is_vouched = each(false, true)
+    if is_vouched { put_manifest(vouched_font()) }
+    expect released_as("r1") == [if is_vouched { cover } else { "s/z/Brand.otf" }]
   })
 }

@@ -9,6 +9,7 @@ import ./history
 import ./index { Index }
 import ./jobs { Job, Progress }
 import ./names
+import ./needs { Checksum }
 import ./notes
 import ./once
 import ./releases
@@ -177,7 +178,9 @@ fn Customer.attend_closed(
   job: Job,
   at_close: Sighting,
 ) -> Text? {
-  progress = @follow(folder, shop, job)
+  // The record only says which copies to follow here, so a damaged one needn't bring a note.
+  latest = releases.latest(shop, job.name) catch _ { none }
+  progress = @follow(folder, shop, job, latest?.files else Map())
   sighting = @update_sighting(shop, job, progress)
   filled_in = at_close.filled_in(sighting, @survey)
   if filled_in != at_close {
@@ -193,7 +196,7 @@ fn Customer.attend_closed(
 // Releases the job if it's a complete new revision. Returns its note, if it's waiting.
 fn Customer.attend(edit self, folder: io.Folder, shop: Shop, job: Job) -> Text? {
   // Only a complete job is released, and the record is of its parts.
-  claim before Customer.release(_, from, _, released, progress, revision, _) {
+  claim before Customer.release(_, from, _, released, progress, revision, _, _) {
     identical(from, folder)
       and released == job
       and revision.subject == job.subject
@@ -202,7 +205,7 @@ fn Customer.attend(edit self, folder: io.Folder, shop: Shop, job: Job) -> Text? 
   }
 
   // It takes the number after the one on record, and differs from that revision.
-  claim before Customer.release(_, _, _, _, _, revision, _) {
+  claim before Customer.release(_, _, _, _, _, revision, _, _) {
     releases.record_and_rename never called and any releases.latest(_, name) returned recorded {
       name == job.name
         and once.may_begin(revision.number, recorded?.number else 0)
@@ -211,7 +214,7 @@ fn Customer.attend(edit self, folder: io.Folder, shop: Shop, job: Job) -> Text? 
   }
 
   // A first release repeats none that the history gave, or else the operator has agreed to it.
-  claim before Customer.release(_, _, _, _, _, revision, _) {
+  claim before Customer.release(_, _, _, _, _, revision, _, _) {
     revision.number > 1 or any history.repeated_by(_, customer, sought) returned repeated {
       customer == job.customer()
         and sought == Release.of(job, revision)
@@ -238,7 +241,8 @@ fn Customer.attend(edit self, folder: io.Folder, shop: Shop, job: Job) -> Text? 
   }
 
   latest = releases.latest(shop, job.name)
-  progress = @follow(folder, shop, job)
+  last_files = latest?.files else Map()
+  progress = @follow(folder, shop, job, last_files)
   _ = @update_sighting(shop, job, progress)
   if @is_warming_up() {
     earlier_note = shop.note(job.name)
@@ -268,7 +272,7 @@ fn Customer.attend(edit self, folder: io.Folder, shop: Shop, job: Job) -> Text? 
     }
 
     receipt = notes.receipt(job.subject, job.name, revision, latest, agreed)
-    if @release(folder, shop, job, progress, revision, receipt) { return none }
+    if @release(folder, shop, job, progress, revision, receipt, last_files) { return none }
     reasons.push(copy notes.changed_while_copied)
   }
 
@@ -303,9 +307,10 @@ fn Customer.release(
   progress: Progress,
   revision: Revision,
   receipt: Str,
+  last_files: Map<Text, Checksum>,
 ) -> Bool {
   // Nothing is committed until the copy is whole, and a later look has found the job unchanged.
-  claim before Customer.is_unchanged(_, _, _, _, _) { Customer.copy_parts returned true }
+  claim before Customer.is_unchanged(_, _, _, _, _, _) { Customer.copy_parts returned true }
   claim before releases.commit(_, _, _) { Customer.is_unchanged returned true }
 
   // What's committed is this revision, and its own stage has had these parts copied to it.
@@ -318,7 +323,7 @@ fn Customer.release(
       and any releases.begin returned stage { identical(target, stage) }
   }
 
-  claim before Customer.is_unchanged(_, from, _, checked, copied) {
+  claim before Customer.is_unchanged(_, from, _, checked, copied, _) {
     identical(from, folder) and checked == job and identical(copied, progress)
   }
 
@@ -332,7 +337,8 @@ fn Customer.release(
 
   stage = releases.begin(shop, job.name, revision.number)
   stage.save("RELEASE.txt", receipt, durable: false)
-  if @copy_parts(folder, progress, stage) and @is_unchanged(folder, shop, job, progress) {
+  if @copy_parts(folder, progress, stage)
+      and @is_unchanged(folder, shop, job, progress, last_files) {
     releases.commit(shop, job.name, revision)
     return true
   }
@@ -382,11 +388,12 @@ fn Customer.is_unchanged(
   shop: Shop,
   job: Job,
   copied: Progress,
+  last_files: Map<Text, Checksum>,
 ) -> Bool {
   // It looks for a writer on each part, and then follows the job through all that a new scan of the
   // customer's folder found.
   claim before drop.check_for_writer(from, _, _) { identical(from, folder) }
-  claim before jobs.follow(followed, survey, index, _) {
+  claim before jobs.follow(followed, survey, index, _, _) {
     followed == job
       and last drop.scan returned scan
       and (every path, _ in scan.files { index.has(path) })
@@ -406,7 +413,7 @@ fn Customer.is_unchanged(
     drop.check_for_writer(folder, path, edit @survey)
   }
 
-  jobs.follow(job, @survey, @index, shop.answers) == copied
+  jobs.follow(job, @survey, @index, shop.answers, last_files) == copied
 }
 
 fn Customer.rescan(edit self, folder: io.Folder) {
@@ -417,7 +424,13 @@ fn Customer.rescan(edit self, folder: io.Folder) {
   if @warm_at is none { @warm_at = scan.ended + @survey.quiet }
 }
 
-fn Customer.follow(edit self, folder: io.Folder, shop: Shop, job: Job) -> Progress {
+fn Customer.follow(
+  edit self,
+  folder: io.Folder,
+  shop: Shop,
+  job: Job,
+  last_files: Map<Text, Checksum>,
+) -> Progress {
   drop.examine_job(folder, job, edit @survey, @index)
-  jobs.follow(job, @survey, @index, shop.answers)
+  jobs.follow(job, @survey, @index, shop.answers, last_files)
 }

@@ -18,7 +18,7 @@ fn look(edit survey: Survey) -> List<Problem> {
   survey.update(listing)
   examine_job(customer, job("a.job"), edit survey, index)
   _ = tasks.sleep(quiet)
-  jobs.follow(job("a.job"), survey, index, Answers {}).holds.map(hold => hold.problem)
+  jobs.follow(job("a.job"), survey, index, Answers {}, Map()).holds.map(hold => hold.problem)
 }
 
 // Puts a manifest that needs the font b in acme's folder, and looks once.

@@ -95,8 +95,9 @@ spec fn is_as_given(need: Need, contents: Contents) -> Bool {
 }
 
 // The path is the one that the operator picked, and hasn't passed over since. Or it's the only
-// match for the need's name, and if it was passed over or is in another job's folder, the need has
-// a checksum. `Index.look_up` claims that its matches are all the files that the name could mean.
+// match for the need's name or one of its copies, and if it was passed over or is in another job's
+// folder, the need has a checksum. `Index.look_up` claims that its matches are all the files that
+// the name could mean.
 spec fn is_meant(
   path: Text,
   job: Job,
@@ -104,11 +105,14 @@ spec fn is_meant(
   survey: Survey,
   index: Index,
   answers: Answers,
+  _released: Map<Text, Checksum>,
 ) -> Bool {
   :matches(paths) = index.look_up(need) else return false
   is_passed_over = answers.has_passed_over(slot(job, need), path)
   is_suspect = is_passed_over or index.is_in_other_job(job.key, need, path)
-  (paths.size == 1 and paths[0] == path and (not is_suspect or need.sha256 is not none))
+  (paths.has(path)
+      and (paths.size == 1 or copies.are_alike(paths, survey))
+      and (not is_suspect or need.sha256 is not none))
     or (answers.options.get(which_of(job, need, paths, survey)) is some(option)
       and paths.get(option - 1) == path
       and not is_passed_over)
@@ -121,9 +125,10 @@ spec fn has_meant_part(
   survey: Survey,
   index: Index,
   answers: Answers,
+  released: Map<Text, Checksum>,
 ) -> Bool {
   any path, part in parts {
-    is_meant(path, job, need, survey, index, answers) and is_as_given(need, part.contents)
+    is_meant(path, job, need, survey, index, answers, released) and is_as_given(need, part.contents)
   }
 }
 
@@ -147,8 +152,9 @@ spec fn is_met(
   survey: Survey,
   index: Index,
   answers: Answers,
+  released: Map<Text, Checksum>,
 ) -> Bool {
-  has_meant_part(need, parts, job, survey, index, answers)
+  has_meant_part(need, parts, job, survey, index, answers, released)
     or has_vouched_part(need, parts, job, index)
 }
 
@@ -173,17 +179,26 @@ spec fn is_beyond_doubt(
 }
 
 // Follows a job's manifest to everything that it needs, through any number of files in between.
-pub fn follow(job: Job, survey: Survey, index: Index, answers: Answers) -> Progress {
+// `released` has the files of its latest revision.
+pub fn follow(
+  job: Job,
+  survey: Survey,
+  index: Index,
+  answers: Answers,
+  released: Map<Text, Checksum>,
+) -> Progress {
   claim every path, part in result.parts { is_sound(path, part, survey) }
 
   // A complete job has its manifest, and all that any of its parts lists.
   claim if result.is_complete() {
-    is_met(job.manifest(), result.parts, job, survey, index, answers)
+    is_met(job.manifest(), result.parts, job, survey, index, answers, released)
   }
 
   claim if result.is_complete() {
     every _, part in result.parts {
-      every need in part.contents.needs { is_met(need, result.parts, job, survey, index, answers) }
+      every need in part.contents.needs {
+        is_met(need, result.parts, job, survey, index, answers, released)
+      }
     }
   }
 
@@ -192,7 +207,7 @@ pub fn follow(job: Job, survey: Survey, index: Index, answers: Answers) -> Progr
   claim every at, part in result.parts.entry_list() {
     any need: Need {
       is_asked_for(need, job, result.parts, at)
-        and is_meant(part.key, job, need, survey, index, answers)
+        and is_meant(part.key, job, need, survey, index, answers, released)
         and is_as_given(need, part.value.contents)
         and is_beyond_doubt(part.key, part.value.contents, job, need, answers)
     }
@@ -208,7 +223,7 @@ pub fn follow(job: Job, survey: Survey, index: Index, answers: Answers) -> Progr
     }
 
     invariant every at in 0..done {
-      has_meant_part(wanted[at], parts, job, survey, index, answers)
+      has_meant_part(wanted[at], parts, job, survey, index, answers, released)
         or any hold in holds { hold.need == wanted[at] }
     }
 
@@ -216,7 +231,7 @@ pub fn follow(job: Job, survey: Survey, index: Index, answers: Answers) -> Progr
     invariant every at, part in parts.entry_list() {
       any need: Need {
         is_asked_for(need, job, parts, at)
-          and is_meant(part.key, job, need, survey, index, answers)
+          and is_meant(part.key, job, need, survey, index, answers, released)
           and is_as_given(need, part.value.contents)
           and is_beyond_doubt(part.key, part.value.contents, job, need, answers)
       }
@@ -224,7 +239,7 @@ pub fn follow(job: Job, survey: Survey, index: Index, answers: Answers) -> Progr
 
     need = copy wanted[done]
     done += 1
-    (path, part) = supply(job, need, survey, index, answers) catch problem {
+    (path, part) = supply(job, need, survey, index, answers, released) catch problem {
       holds.push(Hold { need, problem })
       continue
     }
@@ -240,9 +255,9 @@ pub fn follow(job: Job, survey: Survey, index: Index, answers: Answers) -> Progr
     parts[path] = part
   }
 
-  open = still_open(holds, wanted, parts, job, survey, index, answers)
+  open = still_open(holds, wanted, parts, job, survey, index, answers, released)
   prove if open.is_empty() {
-    every need in wanted { is_met(need, parts, job, survey, index, answers) }
+    every need in wanted { is_met(need, parts, job, survey, index, answers, released) }
   }
 
   Progress { parts, holds: open }
@@ -257,10 +272,13 @@ fn still_open(
   survey: Survey,
   index: Index,
   answers: Answers,
+  released: Map<Text, Checksum>,
 ) -> List<Hold> {
   proved require every need in wanted { is_asked_for(need, job, parts, parts.size) }
   claim if result.is_empty() {
-    every hold in old holds { is_met(hold.need, parts, job, survey, index, answers) }
+    every hold in old holds {
+      is_met(hold.need, parts, job, survey, index, answers, released)
+    }
   }
 
   checksums = checksums_given(wanted)
@@ -268,17 +286,20 @@ fn still_open(
   for at, hold in take holds {
     invariant if open.is_empty() {
       every earlier in (old holds)[..at] {
-        is_met(earlier.need, parts, job, survey, index, answers)
+        is_met(earlier.need, parts, job, survey, index, answers, released)
       }
     }
 
     is_lifted = match hold.problem {
-      :in_doubt(_, _, _) => is_supplied(hold.need, parts, job, survey, index, answers)
+      :in_doubt(_, _, _) => is_supplied(hold.need, parts, job, survey, index, answers, released)
       :suspect(_, _, _) => is_vouched_for(hold.need, parts, index, checksums)
       else => false
     }
 
-    prove if is_lifted { is_met(hold.need, parts, job, survey, index, answers) }
+    prove if is_lifted {
+      is_met(hold.need, parts, job, survey, index, answers, released)
+    }
+
     if not is_lifted { open.push(hold) }
   }
 
@@ -319,23 +340,35 @@ fn is_supplied(
   survey: Survey,
   index: Index,
   answers: Answers,
+  released: Map<Text, Checksum>,
 ) -> Bool {
-  claim if result { has_meant_part(need, parts, job, survey, index, answers) }
+  claim if result {
+    has_meant_part(need, parts, job, survey, index, answers, released)
+  }
 
-  (path, part) = supply(job, need, survey, index, answers) catch _ { return false }
+  (path, part) = supply(job, need, survey, index, answers, released) catch _ { return false }
   parts.get(path) == part
 }
 
-fn supply(job: Job, need: Need, survey: Survey, index: Index, answers: Answers) -> (Text, Part) {
+fn supply(
+  job: Job,
+  need: Need,
+  survey: Survey,
+  index: Index,
+  answers: Answers,
+  released: Map<Text, Checksum>,
+) -> (Text, Part) {
   claim if succeeds {
     is_sound(result.0, result.1, survey) and is_as_given(need, result.1.contents)
   }
 
-  claim if succeeds { is_meant(result.0, job, need, survey, index, answers) }
+  claim if succeeds {
+    is_meant(result.0, job, need, survey, index, answers, released)
+  }
 
   path = match index.look_up(need) {
     :blocked(obstacle) => fail Problem.blocked(obstacle)
-    :matches(paths) => choose(job, need, paths, survey, index, answers)
+    :matches(paths) => choose(job, need, paths, survey, index, answers, released)
   }
 
   part = accept(need, entry_at(path, survey)) catch flaw { fail Problem.flawed(path, flaw) }
@@ -353,6 +386,7 @@ fn choose(
   survey: Survey,
   index: Index,
   answers: Answers,
+  released: Map<Text, Checksum>,
 ) -> Text {
   if paths.is_empty() { fail Problem.missing }
 
@@ -379,7 +413,12 @@ fn choose(
     fail Problem.flawed(path, :unsettled(unrest))
   }
 
-  fail Problem.ambiguous(question, paths)
+  if not copies.are_alike(paths, survey) { fail Problem.ambiguous(question, paths) }
+  usable = paths.filter(path => {
+    need.sha256 is not none or suspicions(job, need, path, index, answers).is_empty()
+  })
+
+  copies.preferred(usable, released) else fail Problem.ambiguous(question, paths)
 }
 
 fn suspicions(job: Job, need: Need, path: Str, index: Index, answers: Answers) -> List<Suspicion> {

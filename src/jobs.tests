@@ -14,7 +14,7 @@ fn folder_of(files: [(Text, Text)], others: [(Text, Stamp)] = []) -> Folder {
 }
 
 fn Folder.follow(self, key: Str = "a.job") -> Progress {
-  follow(job(key), @survey, @index, @answers)
+  follow(job(key), @survey, @index, @answers, Map())
 }
 
 fn font(name: Str) -> Need { Need { kind: :font, name, listed_in: "a.job" } }
@@ -95,7 +95,7 @@ test "links, pipes and devices are never parts of a job" {
 }
 
 test "two manifests that differ only in case are two matches" {
-  folder = folder_of([("a.job", "font b\nend"), ("A.job", "font b\nend"), ("b", "x")])
+  folder = folder_of([("a.job", "font b\nend"), ("A.job", "file b\nend"), ("b", "x")])
   expect folder.problems() == [folder.ask(job("a.job").manifest(), ["A.job", "a.job"])]
 }
 
@@ -140,7 +140,7 @@ test "an answer is for one job of one customer, though another's files look just
   expect folder.follow().is_complete()
 
   rivals = Job { ..job("a.job"), subject: "rival/a.job" }
-  expect not follow(rivals, folder.survey, folder.index, folder.answers).is_complete()
+  expect not follow(rivals, folder.survey, folder.index, folder.answers, Map()).is_complete()
 }
 
 test "one answer does for a name that's listed twice" {
@@ -327,4 +327,11 @@ test "a job is complete exactly when all that can be reached from it is there" (
   if progress.is_complete() {
     expect progress.parts.keys().sorted() == reached.map(name => copy name.text).sorted()
   }
+}
+
+test "an answer that an older build asked for comes before the choice among copies" {
+  var folder = folder_of([("a.job", "font b\nend"), ("b", "1"), ("old/b", "1")])
+  expect folder.follow().parts.keys() == ["a.job", "b"]
+  folder.answers.options[which_of(job("a.job"), font("b"), ["b", "old/b"], folder.survey)] = 2
+  expect folder.follow().parts.keys() == ["a.job", "old/b"]
 }

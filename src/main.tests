@@ -240,7 +240,8 @@ test "the operator says which of two matches is meant, and can change their mind
 
 test "a mistyped code doesn't wipe out the answer that was given" {
   with_flyer(() => {
-    for path in ["Brand.otf", "old/Brand.otf"] { put("acme/spring/{path}", "brand") }
+    put("acme/spring/Brand.otf", "brand")
+    put("acme/spring/old/Brand.otf", "older")
     run_once()
     code = code_for("spring/Brand.otf")
     expect run_answer(code) == 0 and run_answer("{code}1") == 1
@@ -353,7 +354,8 @@ test "half an EPS is asked about" {
 
 test "damaged answers are reported, and aren't written over" {
   with_flyer(() => {
-    for path in ["Brand.otf", "old/Brand.otf"] { put("acme/spring/{path}", "brand") }
+    put("acme/spring/Brand.otf", "brand")
+    put("acme/spring/old/Brand.otf", "older")
     run_once()
     write_file("shop/private/answers.json", "damaged")
     expect run_answer(code_for("spring/Brand.otf")) == 1
@@ -387,7 +389,8 @@ test "damaged answers hold every job, and one note says so until they're mended"
 
 test "two answers at once are both kept" {
   with_flyer(() => {
-    for path in ["Brand.otf", "old/Brand.otf", "cover.tif"] { put("acme/spring/{path}", "brand") }
+    for path in ["Brand.otf", "cover.tif"] { put("acme/spring/{path}", "brand") }
+    put("acme/spring/old/Brand.otf", "older")
     run_once()
     (font, cover) = (code_for("spring/Brand.otf"), code_for("spring/cover.tif"))
     check_concurrent("answer --shop shop {font}", "answer --shop shop {cover}")
