@@ -5,6 +5,15 @@ import ./contents { Contents }
 import ./needs { Checksum }
 import ./survey { Survey, Unrest }
 
+// `paths` are the matches that were chosen among with no question. `compared` has the checksum of
+// each file that was looked at to show that the choice makes no difference.
+pub data Copies { paths: Set<Text> = Set(), compared: Map<Text, Checksum> = Map() }
+
+pub fn Copies.add(edit self, more: Copies) {
+  @paths.add_all(more.paths)
+  for path, checksum in more.compared { @compared[path] = checksum }
+}
+
 // Returns a file that has yet to settle. A link or a file that can't be read may never do so, and
 // isn't waited for.
 pub fn still_arriving(paths: [Text], survey: Survey) -> (Text, Unrest)? {
@@ -24,15 +33,18 @@ pub fn contents_of(path: Str, survey: Survey) -> read Contents? {
   if (try survey.entries.get(path)).state is :settled(contents) { contents } else { none }
 }
 
-// Returns whether it makes no difference which of the files is used. One that lists others may mean
-// different files from each folder.
-pub fn are_alike(paths: [Text], survey: Survey) -> Bool {
-  first = contents_of(paths[0], survey) else return false
-  paths.all(path => {
-    contents_of(path, survey) is some(other)
-      and other.sha256 == first.sha256
-      and other.needs.is_empty()
-  })
+// Returns none if it may make a difference which of the files is used. One that lists others may
+// mean different files from each folder.
+pub fn compare(paths: [Text], survey: Survey) -> Copies? {
+  first = try contents_of(paths[0], survey)
+  var compared = Map<Text, Checksum>()
+  for path in paths {
+    other = try contents_of(path, survey)
+    if other.sha256 != first.sha256 or not other.needs.is_empty() { return none }
+    compared[path] = other.sha256
+  }
+
+  Copies { paths: Set.of(paths), compared }
 }
 
 // `released` has the files of the job's latest revision.

@@ -2,7 +2,7 @@
 
 import file_details
 import io
-import server/scenarios { remove_file, start_command, wait }
+import server/scenarios { read_file, remove_file, start_command, wait }
 import ./samples
 import ./scene {
   all_notes, code_for, folders, list_jobs, listing, on_machine, put, run_answer, run_once, spring,
@@ -67,8 +67,10 @@ test "a match that can never be compared is asked about, and not waited for" {
 }
 
 // Runs once, and takes away the release that's due. Returns its paths, other than the manifest's.
-fn released_as(revision: Str) -> List<Text> {
+fn released_as(revision: Str, left_out: [Str] = []) -> List<Text> {
   run_once()
+  receipt = read_file("shop/ready/{spring}-{revision}/RELEASE.txt") else panic("{all_notes()}")
+  expect receipt.lines().filter_map(line => line.strip_prefix("COPY LEFT OUT: ")) == left_out
   expect not listing("waiting").has("{spring}.note.txt")
   paths = take_release("{spring}-{revision}").map(file => copy file.cut('=').0)
   expect paths.has("s/f.job")
@@ -83,15 +85,21 @@ fn run_without_release() {
 test "a font that's been sent twice is released once, unless another name needs the other" {
   is_needed = each(false, true)
   with_copies([cover, text], () => {
-    if is_needed { put_manifest("font Brand.otf\nfont text/Brand.otf") }
-    expect released_as("r1") == if is_needed { [cover, text] } else { [cover] }
+    if is_needed {
+      put_manifest("font Brand.otf\nfont text/Brand.otf")
+      expect released_as("r1") == [cover, text]
+    } else {
+      if each(false, true) { put_manifest("font Brand.otf\nfile BRAND.otf") }
+      expect released_as("r1", left_out: [text]) == [cover]
+    }
+
     expect listing("waiting").is_empty()
   })
 }
 
 test "the copy with the fewest folders is used, and then the first by bytes" {
   with_copies(["s/a/b/Brand.otf", text, "s/Zed/BRAND.OTF"], () => {
-    expect released_as("r1") == ["s/Zed/BRAND.OTF"]
+    expect released_as("r1", left_out: ["s/a/b/Brand.otf", text]) == ["s/Zed/BRAND.OTF"]
   })
 }
 
@@ -108,13 +116,13 @@ test "the copy that was released is kept when a nearer one arrives" {
     expect listing("waiting").is_empty() and list_jobs() == "{spring} released 1\n"
 
     put_manifest("# Again\nfont Brand.otf")
-    expect released_as("r2-CORRECTION") == [text]
+    expect released_as("r2-CORRECTION", left_out: ["s/Brand.otf"]) == [text]
   })
 }
 
 test "a spare copy that changes is asked about, and hasn't been passed over" {
   with_copies([cover, text], () => {
-    expect released_as("r1") == [cover]
+    expect released_as("r1", left_out: [text]) == [cover]
     put_fonts([text], "BRAND")
     run_without_release()
     expect offered() == [cover, text] and all_notes().contains("Which is it?")
@@ -127,11 +135,11 @@ test "a spare copy that changes is asked about, and hasn't been passed over" {
 
 test "removing a spare copy makes no correction, and removing the released one does" {
   with_copies(["s/Brand.otf", cover, text, "s/z/Brand.otf"], () => {
-    expect released_as("r1") == ["s/Brand.otf"]
+    expect released_as("r1", left_out: [cover, text, "s/z/Brand.otf"]) == ["s/Brand.otf"]
     remove_file("drop/acme/{cover}")
     run_without_release()
     remove_file("drop/acme/s/Brand.otf")
-    expect released_as("r2-CORRECTION") == [text]
+    expect released_as("r2-CORRECTION", left_out: ["s/z/Brand.otf"]) == [text]
   })
 }
 
@@ -172,7 +180,7 @@ test "a job waits while a spare copy is open for writing" {
 
 test "a moved job with copies is only asked about as a repeat" {
   with_copies([cover, text], () => {
-    expect released_as("r1") == [cover]
+    expect released_as("r1", left_out: [text]) == [cover]
     on_machine(() => io.rename("drop/acme/s", "drop/acme/t"))
     run_without_release()
     expect offered() == ["t/f.job"] and all_notes().contains("{spring}-r1")
@@ -185,7 +193,7 @@ test "a copy that was passed over isn't used once the answer has lapsed" {
     run_without_release()
     pick(text)
     remove_file("drop/acme/s/old/Brand.otf")
-    expect released_as("r1") == [text]
+    expect released_as("r1", left_out: [cover]) == [text]
   })
 }
 
@@ -203,8 +211,11 @@ test "a copy in another job's folder is only used if a checksum vouches for it" 
     expect offered() == [cover, text]
 
     put_fonts(["s/z/Brand.otf"])
-    is_vouched = each(false, true)
-    if is_vouched { put_manifest(vouched_font()) }
-    expect released_as("r1") == [if is_vouched { cover } else { "s/z/Brand.otf" }]
+    if each(false, true) {
+      put_manifest(vouched_font())
+      expect released_as("r1", left_out: [text, "s/z/Brand.otf"]) == [cover]
+    } else {
+      expect released_as("r1", left_out: [cover, text]) == ["s/z/Brand.otf"]
+    }
   })
 }

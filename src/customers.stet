@@ -271,7 +271,7 @@ fn Customer.attend(edit self, folder: io.Folder, shop: Shop, job: Job) -> Text? 
       return notes.ask_to_repeat(job, revision, repeated)
     }
 
-    receipt = notes.receipt(job.subject, job.name, revision, latest, agreed)
+    receipt = notes.receipt(job.subject, job.name, revision, latest, agreed, progress.left_out())
     if @release(folder, shop, job, progress, revision, receipt, last_files) { return none }
     reasons.push(copy notes.changed_while_copied)
   }

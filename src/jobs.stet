@@ -1,8 +1,9 @@
 // Decides whether a job is complete, and if it isn't, what's holding it up.
 
+import system
 import ./answers { Answers, Choice, Choices, Question, Slot, question_about }
 import ./contents { Contents }
-import ./copies
+import ./copies { Copies }
 import ./doubts { Doubt }
 import ./index { Index, Obstacle }
 import ./names
@@ -48,7 +49,7 @@ pub type Problem =
 pub data Hold { need: Need, problem: Problem }
 
 // `parts` are by path, and include the manifest.
-pub data Progress { parts: Map<Text, Part>, holds: List<Hold> }
+pub data Progress { parts: Map<Text, Part>, holds: List<Hold>, copies: Copies }
 
 pub fn Progress.is_complete(self) -> Bool { @holds.is_empty() }
 
@@ -62,6 +63,13 @@ pub fn Progress.checksums(self) -> Map<Text, Checksum> {
   claim @has_checksums(result)
 
   Map.of_pairs(@parts.map((path, part) => (copy path, copy part.contents.sha256)))
+}
+
+// Returns the copies that no name needs, in the order of their paths' bytes.
+pub fn Progress.left_out(self) -> List<Text> {
+  @copies.paths.keys()
+    .filter(path => not @parts.has(path))
+    .sorted_by(path => system.raw_name_bytes(path))
 }
 
 pub fn Job.manifest(self) -> Need { needs.manifest(@key) }
@@ -111,7 +119,7 @@ spec fn is_meant(
   is_passed_over = answers.has_passed_over(slot(job, need), path)
   is_suspect = is_passed_over or index.is_in_other_job(job.key, need, path)
   (paths.has(path)
-      and (paths.size == 1 or copies.are_alike(paths, survey))
+      and (paths.size == 1 or copies.compare(paths, survey) is not none)
       and (not is_suspect or need.sha256 is not none))
     or (answers.options.get(which_of(job, need, paths, survey)) is some(option)
       and paths.get(option - 1) == path
@@ -213,7 +221,7 @@ pub fn follow(
     }
   }
 
-  var parts = Map<Text, Part>(), holds = List<Hold>()
+  var parts = Map<Text, Part>(), holds = List<Hold>(), all_copies = Copies {}
   var wanted: List<Need> = [job.manifest()], done: Size = 0
   while done < wanted.size {
     invariant done <= wanted.size and wanted.has(job.manifest())
@@ -239,10 +247,12 @@ pub fn follow(
 
     need = copy wanted[done]
     done += 1
-    (path, part) = supply(job, need, survey, index, answers, released) catch problem {
+    (path, part, among) = supply(job, need, survey, index, answers, released) catch problem {
       holds.push(Hold { need, problem })
       continue
     }
+
+    all_copies.add(among)
 
     // Each file is followed once, so files may list each other.
     if parts.has(path) { continue }
@@ -260,7 +270,7 @@ pub fn follow(
     every need in wanted { is_met(need, parts, job, survey, index, answers, released) }
   }
 
-  Progress { parts, holds: open }
+  Progress { parts, holds: open, copies: all_copies }
 }
 
 // A file that was in doubt or suspect may have had its checksum given on another line.
@@ -346,7 +356,7 @@ fn is_supplied(
     has_meant_part(need, parts, job, survey, index, answers, released)
   }
 
-  (path, part) = supply(job, need, survey, index, answers, released) catch _ { return false }
+  (path, part, _) = supply(job, need, survey, index, answers, released) catch _ { return false }
   parts.get(path) == part
 }
 
@@ -357,7 +367,7 @@ fn supply(
   index: Index,
   answers: Answers,
   released: Map<Text, Checksum>,
-) -> (Text, Part) {
+) -> (Text, Part, Copies) {
   claim if succeeds {
     is_sound(result.0, result.1, survey) and is_as_given(need, result.1.contents)
   }
@@ -366,19 +376,20 @@ fn supply(
     is_meant(result.0, job, need, survey, index, answers, released)
   }
 
-  path = match index.look_up(need) {
+  (path, among) = match index.look_up(need) {
     :blocked(obstacle) => fail Problem.blocked(obstacle)
     :matches(paths) => choose(job, need, paths, survey, index, answers, released)
   }
 
   part = accept(need, entry_at(path, survey)) catch flaw { fail Problem.flawed(path, flaw) }
-  (path, part)
+  (path, part, among)
 }
 
 fn entry_at(path: Str, survey: Survey) -> read Entry {
   survey.entries.get(path) else panic("the survey and the index are of the same scan")
 }
 
+// Returns the match to use, and any copies that it was chosen from.
 fn choose(
   job: Job,
   need: Need,
@@ -387,13 +398,13 @@ fn choose(
   index: Index,
   answers: Answers,
   released: Map<Text, Checksum>,
-) -> Text {
+) -> (Text, Copies) {
   if paths.is_empty() { fail Problem.missing }
 
   // A checksum leaves nothing to ask about an only match, which either fits it or is turned away.
   if paths is [only]
       and (need.sha256 is not none or suspicions(job, need, only, index, answers).is_empty()) {
-    return only
+    return (only, Copies {})
   }
 
   // An old answer counts again if the files go back to how they were, but a later one may have
@@ -402,7 +413,7 @@ fn choose(
   if answers.options.get(question) is some(option)
       and paths.get(option - 1) is some(picked)
       and not answers.has_passed_over(slot(job, need), picked) {
-    return picked
+    return (picked, Copies {})
   }
 
   if paths is [only] {
@@ -413,12 +424,13 @@ fn choose(
     fail Problem.flawed(path, :unsettled(unrest))
   }
 
-  if not copies.are_alike(paths, survey) { fail Problem.ambiguous(question, paths) }
+  among = copies.compare(paths, survey) else fail Problem.ambiguous(question, paths)
   usable = paths.filter(path => {
     need.sha256 is not none or suspicions(job, need, path, index, answers).is_empty()
   })
 
-  copies.preferred(usable, released) else fail Problem.ambiguous(question, paths)
+  path = copies.preferred(usable, released) else fail Problem.ambiguous(question, paths)
+  (path, among)
 }
 
 fn suspicions(job: Job, need: Need, path: Str, index: Index, answers: Answers) -> List<Suspicion> {

@@ -200,6 +200,7 @@ pub fn receipt(
   revision: Revision,
   previous: Revision?,
   repeated: Release? = none,
+  left_out: [Text] = [],
 ) -> Text {
   var lines: List<Text> = ["RELEASED: {subject}, revision {revision.number}", ""]
   if repeated is some(earlier) { lines.append(["REPEAT: {earlier.folder}", ""]) }
@@ -211,6 +212,9 @@ pub fn receipt(
 
     lines.push("")
   }
+
+  for path in left_out { lines.push("COPY LEFT OUT: {path}") }
+  if not left_out.is_empty() { lines.push("") }
 
   for path, checksum in revision.files { lines.push("{checksum}  files/{path}") }
   page(lines)
