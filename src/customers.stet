@@ -390,15 +390,16 @@ fn Customer.is_unchanged(
   copied: Progress,
   last_files: Map<Text, Checksum>,
 ) -> Bool {
-  // It looks for a writer on each part, and then follows the job through all that a new scan of the
-  // customer's folder found.
+  // It looks for a writer on each part and each spare copy, and then follows the job through all
+  // that a new scan of the customer's folder found.
   claim before drop.check_for_writer(from, _, _) { identical(from, folder) }
   claim before jobs.follow(followed, survey, index, _, _) {
     followed == job
       and last drop.scan returned scan
       and (every path, _ in scan.files { index.has(path) })
       and (every path, entry in survey.entries { scan.files.get(path) == entry.stamp })
-      and every path, _ in copied.parts { drop.check_for_writer(path: path) returned _ }
+      and (every path, _ in copied.parts { drop.check_for_writer(path: path) returned _ })
+      and every path, _ in copied.copies.compared { drop.check_for_writer(path: path) returned _ }
   }
 
   claim if succeeds {
@@ -406,7 +407,7 @@ fn Customer.is_unchanged(
   }
 
   @rescan(folder)
-  for path, _ in copied.parts {
+  for path in Set.of(copied.parts.keys() + copied.copies.compared.keys()) {
     invariant last drop.scan returned scan
       and every other, entry in @survey.entries { scan.files.get(other) == entry.stamp }
 

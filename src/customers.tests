@@ -51,6 +51,18 @@ test "a file that's opened for writing after it has settled isn't released" {
   expect scene.released_font() == "brand" and scene.note() == ""
 }
 
+test "a spare copy that's opened for writing after it has settled holds its job up" {
+  put("spare/font", "brand")
+  var scene = nearly_settled()
+  writer = io.open_to_write("drop/acme/spare/font")
+  for _ in 0..2 { scene.look() }
+  expect scene.has_released_nothing() and scene.note().contains("spare/font is still open")
+
+  writer.close()
+  for _ in 0..2 { scene.look() }
+  expect scene.released_font() == "brand" and scene.note() == ""
+}
+
 // A share's cache, or a write through a memory map, can leave the stamp as it was.
 test "bytes that change behind an unchanged stamp are examined again before they're released" {
   var scene = nearly_settled()
