@@ -143,6 +143,22 @@ test "removing a spare copy makes no correction, and removing the released one d
   })
 }
 
+test "no correction is made just because two names have come to prefer the same copy" {
+  with_copies([text], () => {
+    expect released_as("r1") == [text]
+    put_fonts([cover])
+    put_manifest("font Brand.otf\nfont cover/Brand.otf")
+    expect released_as("r2-CORRECTION") == [cover, text]
+    run_without_release()
+    put_fonts(["s/Brand.otf"])
+    run_without_release()
+    expect all_notes() == ""
+
+    remove_file("drop/acme/{text}")
+    expect released_as("r3-CORRECTION", left_out: ["s/Brand.otf"]) == [cover]
+  })
+}
+
 test "all of the matches are offered if any differs" {
   with_copies([cover, text], () => {
     put_fonts(["s/old/Brand.otf"], "older")

@@ -237,7 +237,7 @@ fn Customer.attend(edit self, folder: io.Folder, shop: Shop, job: Job) -> Text? 
         and (@is_warming_up()
           or last jobs.follow returned progress
             and progress.is_complete()
-            and progress.has_checksums(released.files))
+            and progress.is_released_in(released.files))
   }
 
   latest = releases.latest(shop, job.name)
@@ -252,6 +252,7 @@ fn Customer.attend(edit self, folder: io.Folder, shop: Shop, job: Job) -> Text? 
   @update_choices(shop, job, progress)
   var reasons = notes.explain(progress.holds)
   if progress.is_complete() {
+    if latest is some(released) and progress.is_released_in(released.files) { return none }
     next = revisions.next(latest, progress.checksums()) else return none
     revision = Revision { ..next, subject: job.subject }
 

@@ -65,6 +65,16 @@ pub fn Progress.checksums(self) -> Map<Text, Checksum> {
   Map.of_pairs(@parts.map((path, part) => (copy path, copy part.contents.sha256)))
 }
 
+// Returns whether a revision with these files has each part, and otherwise only spare copies. Two
+// names that were given a copy each may both prefer the same one once the two have been released.
+pub fn Progress.is_released_in(self, files: Map<Text, Checksum>) -> Bool {
+  claim if @has_checksums(files) { result }
+  claim if result and @copies.compared.is_empty() { @has_checksums(files) }
+
+  @parts.all((path, part) => files.get(path) == part.contents.sha256)
+    and files.all((path, checksum) => @parts.has(path) or @copies.compared.get(path) == checksum)
+}
+
 // Returns the copies that no name needs, in the order of their paths' bytes.
 pub fn Progress.left_out(self) -> List<Text> {
   @copies.paths.keys()
