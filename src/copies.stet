@@ -2,6 +2,7 @@
 
 import system
 import ./contents { Contents }
+import ./index { Index }
 import ./needs { Checksum }
 import ./survey { Survey, Unrest }
 
@@ -14,37 +15,62 @@ pub fn Copies.add(edit self, more: Copies) {
   for path, checksum in more.compared { @compared[path] = checksum }
 }
 
-// Returns a file that has yet to settle. A link or a file that can't be read may never do so, and
-// isn't waited for.
-pub fn still_arriving(paths: [Text], survey: Survey) -> (Text, Unrest)? {
-  for path in paths {
-    if survey.entries.get(path) is some(entry)
-        and entry.stamp.is_plain_file()
-        and entry.state is :unsettled(unrest)
-        and unrest is not :unreadable(_) {
-      return (path, unrest)
-    }
-  }
-
-  none
-}
+// Why a name's matches can't be taken for copies.
+pub type Mismatch = unsettled(path: Text, unrest: Unrest) | different
 
 pub fn contents_of(path: Str, survey: Survey) -> read Contents? {
   if (try survey.entries.get(path)).state is :settled(contents) { contents } else { none }
 }
 
-// Returns none if it may make a difference which of the files is used. One that lists others may
-// mean different files from each folder.
-pub fn compare(paths: [Text], survey: Survey) -> Copies? {
-  first = try contents_of(paths[0], survey)
-  var compared = Map<Text, Checksum>()
-  for path in paths {
-    other = try contents_of(path, survey)
-    if other.sha256 != first.sha256 or not other.needs.is_empty() { return none }
-    compared[path] = other.sha256
+// All of the files have settled, with one checksum.
+pub spec fn have_same_bytes(paths: [Text], survey: Survey) -> Bool {
+  every path in paths {
+    survey.entries.get(path)?.state is some(:settled(contents))
+      and survey.entries.get(paths[0])?.state is some(:settled(first))
+      and contents.sha256 == first.sha256
+  }
+}
+
+// Fails if it may make a difference which of the files is used. A list or a drawing names
+// others from its own folder, so what its copies lead to has to be alike too, at any depth.
+pub fn compare(paths: [Text], survey: Survey, index: Index) -> Copies {
+  claim if succeeds { have_same_bytes(paths, survey) }
+
+  var compared = Map<Text, Checksum>(), seen = Set<(Text, Text)>()
+  var pairs = pairs_to_compare(paths, survey)
+  while pairs.pop() is some((path, other_path)) {
+    one = contents_of(path, survey) else fail Mismatch.different
+    other = contents_of(other_path, survey) else fail Mismatch.different
+    if one.sha256 != other.sha256 or one.needs.size != other.needs.size { fail Mismatch.different }
+    compared[path] = one.sha256
+    compared[other_path] = other.sha256
+    if one.needs.is_empty() or not seen.add((path, other_path)) { continue }
+
+    for at, need in one.needs {
+      (found, other_found) = (index.look_up(need), index.look_up(other.needs[at]))
+      if found == other_found { continue }
+      (:matches(these), :matches(those)) = (found, other_found) else fail Mismatch.different
+      if these.is_empty() or those.is_empty() { fail Mismatch.different }
+      pairs.append(pairs_to_compare(these + those, survey))
+    }
   }
 
   Copies { paths: Set.of(paths), compared }
+}
+
+// Pairs the first file with each other, once all have settled. A link or a file that can't be read
+// may never do so, and isn't waited for.
+fn pairs_to_compare(paths: [Text], survey: Survey) -> List<(Text, Text)> {
+  for path in paths {
+    if survey.entries.get(path) is some(entry)
+        and entry.stamp.is_plain_file()
+        and entry.state is :unsettled(unrest)
+        and unrest is not :unreadable(_) {
+      fail Mismatch.unsettled(path, unrest)
+    }
+  }
+
+  paths[1..].map(path => (copy paths[0], copy path))
 }
 
 // `released` has the files of the job's latest revision.

@@ -5,8 +5,8 @@ import io
 import server/scenarios { read_file, remove_file, start_command, wait }
 import ./samples
 import ./scene {
-  all_notes, code_for, folders, list_jobs, listing, on_machine, put, run_answer, run_once, spring,
-  take_release, with_empty_drop,
+  all_notes, close, code_for, folders, list_jobs, listing, on_machine, put, run_answer, run_once,
+  spring, take_release, with_empty_drop,
 }
 
 with scenarios
@@ -233,5 +233,20 @@ test "a copy in another job's folder is only used if a checksum vouches for it" 
     } else {
       expect released_as("r1", left_out: [cover, text]) == ["s/z/Brand.otf"]
     }
+  })
+}
+
+test "a closed job goes on following the copy of a drawing that was released" {
+  with_empty_drop(() => {
+    put_manifest("artwork logo.svg")
+    for package in ["text", "cover"] {
+      put("acme/s/{package}/logo.svg", "<svg><image href='photo.tif'/></svg>")
+      put("acme/s/{package}/photo.tif", "photo")
+      run_once()
+    }
+
+    close(spring)
+    run_once()
+    expect listing("ready") == ["{spring}-r1"] and all_notes() == ""
   })
 }

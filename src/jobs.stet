@@ -129,7 +129,7 @@ spec fn is_meant(
   is_passed_over = answers.has_passed_over(slot(job, need), path)
   is_suspect = is_passed_over or index.is_in_other_job(job.key, need, path)
   (paths.has(path)
-      and (paths.size == 1 or copies.compare(paths, survey) is not none)
+      and (paths.size == 1 or copies.have_same_bytes(paths, survey))
       and (not is_suspect or need.sha256 is not none))
     or (answers.options.get(which_of(job, need, paths, survey)) is some(option)
       and paths.get(option - 1) == path
@@ -430,11 +430,13 @@ fn choose(
     fail Problem.suspect(question, only, suspicions(job, need, only, index, answers))
   }
 
-  if copies.still_arriving(paths, survey) is some((path, unrest)) {
-    fail Problem.flawed(path, :unsettled(unrest))
+  among = copies.compare(paths, survey, index) catch mismatch {
+    fail match mismatch {
+      :unsettled(path, unrest) => Problem.flawed(path, :unsettled(unrest))
+      :different => Problem.ambiguous(question, paths)
+    }
   }
 
-  among = copies.compare(paths, survey) else fail Problem.ambiguous(question, paths)
   usable = paths.filter(path => {
     need.sha256 is not none or suspicions(job, need, path, index, answers).is_empty()
   })

@@ -335,3 +335,41 @@ test "an answer that an older build asked for comes before the choice among copi
   folder.answers.options[which_of(job("a.job"), font("b"), ["b", "old/b"], folder.survey)] = 2
   expect folder.follow().parts.keys() == ["a.job", "old/b"]
 }
+
+// Returns a folder with two packages, each with a list that leads through a drawing to a photo.
+fn with_packages(href: Str, photos: [(Text, Text)], others: [(Text, Stamp)] = []) -> Folder {
+  var files: List<(Text, Text)> = [("a.job", "file art.list\nend")]
+  for package in ["cover", "text"] {
+    files.push(("{package}/art.list", "artwork logo.svg\nfile art.list\nend"))
+    files.push(("{package}/logo.svg", "<svg><image href='{href}'/></svg>"))
+  }
+
+  folder_of(files + photos, others)
+}
+
+test "one copy of a list is used if each leads to the same files, or to copies of them" {
+  (folder, photo) = each(
+    (with_packages("p", [("cover/p", "1"), ("text/p", "1")]), "cover/p"),
+    (with_packages("../p", [("p", "1")]), "p"),
+  )
+  progress = folder.follow()
+  expect progress.is_complete() and progress.left_out() == ["text/art.list"]
+  expect progress.parts.keys() == ["a.job", "cover/art.list", "cover/logo.svg", photo]
+}
+
+test "copies of a list are asked about if they lead to different files, or only one has its files" {
+  folder = each(
+    with_packages("p", [("cover/p", "1"), ("text/p", "2")]),
+    with_packages("p", [("cover/p", "1")]),
+    with_packages("p", [("text/p", "1")]),
+    with_packages("p", [("cover/p", "1"), ("text/p", "1"), ("text/p.part", "2")]),
+    with_packages("p", [("cover/p", "1")], [("text/p", stamp(1, :link))]),
+  )
+  expect folder.problems() is [:ambiguous(_, ["cover/art.list", "text/art.list"])]
+}
+
+test "copies of a list wait for what either leads to, and aren't asked about if both lack it" {
+  expect with_packages("p", [("cover/p", "1")], [("text/p", stamp(1))]).problems()
+    == [:flawed("text/p", :unsettled(:changing))]
+  expect with_packages("p", []).problems() == [:missing]
+}
