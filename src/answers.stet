@@ -81,6 +81,10 @@ pub fn Answers.has_passed_over(self, slot: Slot, path: Str) -> Bool {
   )
 }
 
+pub fn Answers.has_picked(self, slot: Slot, path: Str) -> Bool {
+  @verdicts.get(slot) is some(verdicts) and verdicts.get(path) == :picked
+}
+
 // Returns what the operator types to give an answer.
 pub fn code(question: Question, option: Option) -> Text { "{question}-{option}" }
 

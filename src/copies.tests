@@ -250,3 +250,45 @@ test "a closed job goes on following the copy of a drawing that was released" {
     expect listing("ready") == ["{spring}-r1"] and all_notes() == ""
   })
 }
+
+test "a spare copy doesn't displace another job's file that was picked and released" {
+  (had_rival, spare) = (each(false, true), each("s/Brand.otf", "s/text/more/Brand.otf"))
+  with_copies([text], () => {
+    give_to_other_job("text")
+    if had_rival { put_fonts([spare], "older") }
+    run_without_release()
+    pick(text)
+    expect released_as("r1") == [text]
+
+    put_fonts([spare])
+    run_without_release()
+    expect offered().is_empty()
+    remove_file("drop/acme/{spare}")
+    run_without_release()
+  })
+}
+
+test "a released copy that nobody picked isn't used once its folder is another job's" {
+  with_copies([cover, text], () => {
+    expect released_as("r1", left_out: [text]) == [cover]
+    give_to_other_job("cover")
+    expect released_as("r2-CORRECTION", left_out: [cover]) == [text]
+  })
+}
+
+test "the word on a copy that looks unfinished isn't asked for again when a nearer one arrives" {
+  with_copies([], () => {
+    put_fonts([text], "%PDF")
+    run_without_release()
+    pick(text)
+    put_fonts(["s/Brand.otf"], "%PDF")
+    expect released_as("r1", left_out: ["s/Brand.otf"]) == [text]
+
+    // That word doesn't bring it back once another has been released in its place.
+    remove_file("drop/acme/{text}")
+    put_manifest("font Brand.otf sha256={samples.read_text("", "%PDF").sha256}")
+    expect released_as("r2-CORRECTION") == ["s/Brand.otf"]
+    put_fonts([text], "%PDF")
+    run_without_release()
+  })
+}

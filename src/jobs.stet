@@ -114,8 +114,8 @@ spec fn is_as_given(need: Need, contents: Contents) -> Bool {
 
 // The path is the one that the operator picked, and hasn't passed over since. Or it's the only
 // match for the need's name or one of its copies, and if it was passed over or is in another job's
-// folder, the need has a checksum. `Index.look_up` claims that its matches are all the files that
-// the name could mean.
+// folder, the need has a checksum, or it's a copy that was picked and released. `Index.look_up`
+// claims that its matches are all the files that the name could mean.
 spec fn is_meant(
   path: Text,
   job: Job,
@@ -123,14 +123,16 @@ spec fn is_meant(
   survey: Survey,
   index: Index,
   answers: Answers,
-  _released: Map<Text, Checksum>,
+  released: Map<Text, Checksum>,
 ) -> Bool {
   :matches(paths) = index.look_up(need) else return false
   is_passed_over = answers.has_passed_over(slot(job, need), path)
   is_suspect = is_passed_over or index.is_in_other_job(job.key, need, path)
   (paths.has(path)
       and (paths.size == 1 or copies.have_same_bytes(paths, survey))
-      and (not is_suspect or need.sha256 is not none))
+      and (not is_suspect
+        or need.sha256 is not none
+        or (paths.size > 1 and is_released_pick(job, need, path, survey, answers, released))))
     or (answers.options.get(which_of(job, need, paths, survey)) is some(option)
       and paths.get(option - 1) == path
       and not is_passed_over)
@@ -438,11 +440,59 @@ fn choose(
   }
 
   usable = paths.filter(path => {
-    need.sha256 is not none or suspicions(job, need, path, index, answers).is_empty()
+    need.sha256 is not none
+      or suspicions(job, need, path, index, answers).is_empty()
+      or is_released_pick(job, need, path, survey, answers, released)
   })
 
-  path = copies.preferred(usable, released) else fail Problem.ambiguous(question, paths)
+  path =
+    preferred(job, usable, survey, answers, released) else fail Problem.ambiguous(question, paths)
   (path, among)
+}
+
+fn is_released(path: Str, survey: Survey, released: Map<Text, Checksum>) -> Bool {
+  copies.contents_of(path, survey) is some(contents) and released.get(path) == contents.sha256
+}
+
+// A spare copy's arrival makes an answer lapse, and that mustn't displace the file that was
+// released on it. An answer about an only match is on record under its question alone.
+fn is_released_pick(
+  job: Job,
+  need: Need,
+  path: Text,
+  survey: Survey,
+  answers: Answers,
+  released: Map<Text, Checksum>,
+) -> Bool {
+  is_released(path, survey, released)
+    and not answers.has_passed_over(slot(job, need), path)
+    and (answers.has_picked(slot(job, need), path)
+      or answers.options.get(which_of(job, need, [path], survey)) == 1)
+}
+
+// The operator's word on a copy that looks unfinished is for that path, so another would be asked
+// about again.
+fn preferred(
+  job: Job,
+  usable: [Text],
+  survey: Survey,
+  answers: Answers,
+  released: Map<Text, Checksum>,
+) -> Text? {
+  claim (result is none) == usable.is_empty()
+  claim if result is some(path) { usable.has(path) }
+
+  agreed = usable.filter(path => {
+    copies.contents_of(path, survey) is some(contents)
+      and contents.doubt is not none
+      and answers.options.get(whether_to_use(job, path, contents)) == 1
+  })
+
+  if agreed.is_empty() or usable.any(path => is_released(path, survey, released)) {
+    copies.preferred(usable, released)
+  } else {
+    copies.preferred(agreed, released)
+  }
 }
 
 fn suspicions(job: Job, need: Need, path: Str, index: Index, answers: Answers) -> List<Suspicion> {
