@@ -292,3 +292,20 @@ test "the word on a copy that looks unfinished isn't asked for again when a near
     run_without_release()
   })
 }
+
+test "a checksum on any line vouches for a name's copies, and each line gets the same one" {
+  lines = each(
+    "font Brand.otf\n{vouched_font()}",
+    "{vouched_font()}\nfont Brand.otf",
+    copy "font Brand.otf\nfile fonts.list",
+  )
+  with_copies([cover, text], () => {
+    for folder in ["cover", "text"] { give_to_other_job(folder) }
+    put_manifest(lines)
+    put("acme/s/fonts.list", "{vouched_font()}\nend")
+    expect released_as("r1", left_out: [text]).filter(path => path.ends_with(".otf")) == [cover]
+    put_fonts(["s/Brand.otf"])
+    run_without_release()
+    expect offered().is_empty()
+  })
+}

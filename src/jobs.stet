@@ -46,6 +46,10 @@ pub type Problem =
   | flawed(path: Text, flaw: Flaw)
   | in_doubt(question: Question, path: Text, doubt: Doubt)
 
+// What the choice among copies goes by. `released` has the files of the job's latest revision, and
+// `vouched` has checksums that the job gives, each with the spelling of its name.
+data Known { released: Map<Text, Checksum>, vouched: Set<(Text, Checksum)> = Set() }
+
 pub data Hold { need: Need, problem: Problem }
 
 // `parts` are by path, and include the manifest.
@@ -114,7 +118,7 @@ spec fn is_as_given(need: Need, contents: Contents) -> Bool {
 
 // The path is the one that the operator picked, and hasn't passed over since. Or it's the only
 // match for the need's name or one of its copies, and if it was passed over or is in another job's
-// folder, the need has a checksum, or it's a copy that was picked and released. `Index.look_up`
+// folder, the need has a checksum, or it's a copy that's cleared another way. `Index.look_up`
 // claims that its matches are all the files that the name could mean.
 spec fn is_meant(
   path: Text,
@@ -123,7 +127,7 @@ spec fn is_meant(
   survey: Survey,
   index: Index,
   answers: Answers,
-  released: Map<Text, Checksum>,
+  known: Known,
 ) -> Bool {
   :matches(paths) = index.look_up(need) else return false
   is_passed_over = answers.has_passed_over(slot(job, need), path)
@@ -132,7 +136,7 @@ spec fn is_meant(
       and (paths.size == 1 or copies.have_same_bytes(paths, survey))
       and (not is_suspect
         or need.sha256 is not none
-        or (paths.size > 1 and is_released_pick(job, need, path, survey, answers, released))))
+        or (paths.size > 1 and is_cleared(job, need, path, survey, answers, known))))
     or (answers.options.get(which_of(job, need, paths, survey)) is some(option)
       and paths.get(option - 1) == path
       and not is_passed_over)
@@ -145,10 +149,10 @@ spec fn has_meant_part(
   survey: Survey,
   index: Index,
   answers: Answers,
-  released: Map<Text, Checksum>,
+  known: Known,
 ) -> Bool {
   any path, part in parts {
-    is_meant(path, job, need, survey, index, answers, released) and is_as_given(need, part.contents)
+    is_meant(path, job, need, survey, index, answers, known) and is_as_given(need, part.contents)
   }
 }
 
@@ -172,9 +176,9 @@ spec fn is_met(
   survey: Survey,
   index: Index,
   answers: Answers,
-  released: Map<Text, Checksum>,
+  known: Known,
 ) -> Bool {
-  has_meant_part(need, parts, job, survey, index, answers, released)
+  has_meant_part(need, parts, job, survey, index, answers, known)
     or has_vouched_part(need, parts, job, index)
 }
 
@@ -207,17 +211,46 @@ pub fn follow(
   answers: Answers,
   released: Map<Text, Checksum>,
 ) -> Progress {
+  // All that `walk` claims holds of it, and no checksum vouches for a copy unless the job gives it.
+  claim any walk(walked, same_survey, same_index, same_answers, known) returned progress {
+    identical((walked, same_survey, same_index, same_answers), (job, survey, index, answers))
+      and identical(progress, result)
+      and identical(known.released, released)
+      and every given in known.vouched {
+        any need in result.wanted(job) { spelling(need) == given.0 and need.sha256 == given.1 }
+      }
+  }
+
+  first = walk(job, survey, index, answers, Known { released })
+
+  // Each line that lists a name has to get the same copy, though a later one may give its checksum.
+  vouched = checksums_for_other_lines(first.wanted(job).keys())
+  if vouched.is_empty() { return first }
+  second = walk(job, survey, index, answers, Known { released, vouched })
+  if checksums_given(second.wanted(job).keys()).has_all(vouched) { second } else { first }
+}
+
+// Returns the checksums that are given for a name that's also listed without one.
+fn checksums_for_other_lines(wanted: [Need]) -> Set<(Text, Checksum)> {
+  var given = checksums_given(wanted)
+  if given.is_empty() { return given }
+  without = Set.of(wanted.filter(need => need.sha256 is none).map(spelling))
+  given.retain(((name, _)) => without.has(name))
+  given
+}
+
+fn walk(job: Job, survey: Survey, index: Index, answers: Answers, known: Known) -> Progress {
   claim every path, part in result.parts { is_sound(path, part, survey) }
 
   // A complete job has its manifest, and all that any of its parts lists.
   claim if result.is_complete() {
-    is_met(job.manifest(), result.parts, job, survey, index, answers, released)
+    is_met(job.manifest(), result.parts, job, survey, index, answers, known)
   }
 
   claim if result.is_complete() {
     every _, part in result.parts {
       every need in part.contents.needs {
-        is_met(need, result.parts, job, survey, index, answers, released)
+        is_met(need, result.parts, job, survey, index, answers, known)
       }
     }
   }
@@ -227,7 +260,7 @@ pub fn follow(
   claim every at, part in result.parts.entry_list() {
     any need: Need {
       is_asked_for(need, job, result.parts, at)
-        and is_meant(part.key, job, need, survey, index, answers, released)
+        and is_meant(part.key, job, need, survey, index, answers, known)
         and is_as_given(need, part.value.contents)
         and is_beyond_doubt(part.key, part.value.contents, job, need, answers)
     }
@@ -243,7 +276,7 @@ pub fn follow(
     }
 
     invariant every at in 0..done {
-      has_meant_part(wanted[at], parts, job, survey, index, answers, released)
+      has_meant_part(wanted[at], parts, job, survey, index, answers, known)
         or any hold in holds { hold.need == wanted[at] }
     }
 
@@ -251,7 +284,7 @@ pub fn follow(
     invariant every at, part in parts.entry_list() {
       any need: Need {
         is_asked_for(need, job, parts, at)
-          and is_meant(part.key, job, need, survey, index, answers, released)
+          and is_meant(part.key, job, need, survey, index, answers, known)
           and is_as_given(need, part.value.contents)
           and is_beyond_doubt(part.key, part.value.contents, job, need, answers)
       }
@@ -259,7 +292,7 @@ pub fn follow(
 
     need = copy wanted[done]
     done += 1
-    (path, part, among) = supply(job, need, survey, index, answers, released) catch problem {
+    (path, part, among) = supply(job, need, survey, index, answers, known) catch problem {
       holds.push(Hold { need, problem })
       continue
     }
@@ -277,9 +310,9 @@ pub fn follow(
     parts[path] = part
   }
 
-  open = still_open(holds, wanted, parts, job, survey, index, answers, released)
+  open = still_open(holds, wanted, parts, job, survey, index, answers, known)
   prove if open.is_empty() {
-    every need in wanted { is_met(need, parts, job, survey, index, answers, released) }
+    every need in wanted { is_met(need, parts, job, survey, index, answers, known) }
   }
 
   Progress { parts, holds: open, copies: all_copies }
@@ -294,13 +327,11 @@ fn still_open(
   survey: Survey,
   index: Index,
   answers: Answers,
-  released: Map<Text, Checksum>,
+  known: Known,
 ) -> List<Hold> {
   proved require every need in wanted { is_asked_for(need, job, parts, parts.size) }
   claim if result.is_empty() {
-    every hold in old holds {
-      is_met(hold.need, parts, job, survey, index, answers, released)
-    }
+    every hold in old holds { is_met(hold.need, parts, job, survey, index, answers, known) }
   }
 
   checksums = checksums_given(wanted)
@@ -308,19 +339,17 @@ fn still_open(
   for at, hold in take holds {
     invariant if open.is_empty() {
       every earlier in (old holds)[..at] {
-        is_met(earlier.need, parts, job, survey, index, answers, released)
+        is_met(earlier.need, parts, job, survey, index, answers, known)
       }
     }
 
     is_lifted = match hold.problem {
-      :in_doubt(_, _, _) => is_supplied(hold.need, parts, job, survey, index, answers, released)
+      :in_doubt(_, _, _) => is_supplied(hold.need, parts, job, survey, index, answers, known)
       :suspect(_, _, _) => is_vouched_for(hold.need, parts, index, checksums)
       else => false
     }
 
-    prove if is_lifted {
-      is_met(hold.need, parts, job, survey, index, answers, released)
-    }
+    prove if is_lifted { is_met(hold.need, parts, job, survey, index, answers, known) }
 
     if not is_lifted { open.push(hold) }
   }
@@ -362,13 +391,13 @@ fn is_supplied(
   survey: Survey,
   index: Index,
   answers: Answers,
-  released: Map<Text, Checksum>,
+  known: Known,
 ) -> Bool {
   claim if result {
-    has_meant_part(need, parts, job, survey, index, answers, released)
+    has_meant_part(need, parts, job, survey, index, answers, known)
   }
 
-  (path, part, _) = supply(job, need, survey, index, answers, released) catch _ { return false }
+  (path, part, _) = supply(job, need, survey, index, answers, known) catch _ { return false }
   parts.get(path) == part
 }
 
@@ -378,19 +407,17 @@ fn supply(
   survey: Survey,
   index: Index,
   answers: Answers,
-  released: Map<Text, Checksum>,
+  known: Known,
 ) -> (Text, Part, Copies) {
   claim if succeeds {
     is_sound(result.0, result.1, survey) and is_as_given(need, result.1.contents)
   }
 
-  claim if succeeds {
-    is_meant(result.0, job, need, survey, index, answers, released)
-  }
+  claim if succeeds { is_meant(result.0, job, need, survey, index, answers, known) }
 
   (path, among) = match index.look_up(need) {
     :blocked(obstacle) => fail Problem.blocked(obstacle)
-    :matches(paths) => choose(job, need, paths, survey, index, answers, released)
+    :matches(paths) => choose(job, need, paths, survey, index, answers, known)
   }
 
   part = accept(need, entry_at(path, survey)) catch flaw { fail Problem.flawed(path, flaw) }
@@ -409,7 +436,7 @@ fn choose(
   survey: Survey,
   index: Index,
   answers: Answers,
-  released: Map<Text, Checksum>,
+  known: Known,
 ) -> (Text, Copies) {
   if paths.is_empty() { fail Problem.missing }
 
@@ -442,12 +469,26 @@ fn choose(
   usable = paths.filter(path => {
     need.sha256 is not none
       or suspicions(job, need, path, index, answers).is_empty()
-      or is_released_pick(job, need, path, survey, answers, released)
+      or is_cleared(job, need, path, survey, answers, known)
   })
 
-  path =
-    preferred(job, usable, survey, answers, released) else fail Problem.ambiguous(question, paths)
+  path = preferred(job, usable, survey, answers, known.released)
+    else fail Problem.ambiguous(question, paths)
   (path, among)
+}
+
+// Returns whether a copy may be used despite a suspicion, though its own line has no checksum.
+fn is_cleared(
+  job: Job,
+  need: Need,
+  path: Text,
+  survey: Survey,
+  answers: Answers,
+  known: Known,
+) -> Bool {
+  contents = copies.contents_of(path, survey) else return false
+  known.vouched.has((spelling(need), copy contents.sha256))
+    or is_released_pick(job, need, path, survey, answers, known.released)
 }
 
 fn is_released(path: Str, survey: Survey, released: Map<Text, Checksum>) -> Bool {
