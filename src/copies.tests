@@ -309,3 +309,88 @@ test "a checksum on any line vouches for a name's copies, and each line gets the
     expect offered().is_empty()
   })
 }
+
+// These are in the order that the ticket prefers them, and the first is in another job's folder.
+table Place | path: Str {
+  rivals    | "s/b/Brand.otf"
+  near      | "s/cover/Brand.otf"
+  next      | "s/text/Brand.otf"
+  deep      | "s/a/a/Brand.otf"
+}
+
+// A plain model of the rules for a name's copies, when no question is answered. `released` has the
+// fonts of the latest revision, and `is_edited` says that the manifest has changed since then.
+data Model {
+  fonts: Map<Place, Text> = Map(),
+  named_by_path: Place? = none,
+  is_vouched: Bool = false,
+  edits: Int = 0,
+  is_edited: Bool = true,
+  released: Map<Place, Text> = Map(),
+  revisions: Int = 0,
+}
+
+type Change = send_copy(Place) | send_other(Place) | remove(Place) | edit_manifest(Place?, Bool)
+
+fn Model.apply(edit self, change: Change) {
+  match change {
+    :send_copy(place) | :send_other(place) => {
+      @fonts[place] = if change is :send_copy(_) { "brand" } else { "BRAND" }
+      put_fonts([place.path], @fonts[place])
+    }
+    :remove(place) => if @fonts.swap_remove(place) is not none {
+      remove_file("drop/acme/{place.path}")
+    }
+    :edit_manifest(named_by_path, is_vouched) => {
+      self = Model { ..self, named_by_path, is_vouched, edits: @edits + 1, is_edited: true }
+      bare = if is_vouched { vouched_font() } else { copy "font Brand.otf" }
+      by_path = named_by_path.map(place => "font ../{place.path}") else ""
+      put_manifest("# {@edits}\n{bare}\n{by_path}")
+    }
+  }
+}
+
+// Returns the fonts that a release would have, if the job is complete.
+fn Model.job(self) -> Map<Place, Text>? {
+  [bytes] = Set.of(@fonts.values()).keys() else return none
+  if @is_vouched and bytes != "brand" { return none }
+  usable = Place.all.filter(place => @fonts.has(place) and (@is_vouched or place is not :rivals))
+  chosen = usable.first_where(place => @released.has(place)) else try usable.first()
+  var used = Map.of_pairs([(chosen, copy bytes)])
+  if @named_by_path is some(place) { used[place] = try @fonts.get(place) }
+  used
+}
+
+fn Model.run(edit self) {
+  // A revision is due if the manifest or a released font has changed, whatever the spares have
+  // done.
+  is_due = @is_edited or @released.any((place, bytes) => @fonts.get(place) != bytes)
+  if is_due and @job() is some(used) {
+    @revisions += 1
+    flag = if @revisions > 1 { "-CORRECTION" } else { "" }
+    spares = @fonts.keys().filter(place => not used.has(place)).map(place => place.path).sorted()
+    expect released_as("r{@revisions}{flag}", left_out: spares)
+      == used.keys().map(place => copy place.path).sorted()
+    @released = used
+    @is_edited = false
+  }
+
+  run_without_release()
+  expect listing("waiting").has("{spring}.note.txt") == (@job() is none)
+}
+
+type Changes = List<Change> where it.size <= 8
+
+test "whatever copies come and go, only a change to what was released makes a revision" (
+  changes: Changes,
+) {
+  set_time_limit(120s)
+  with_copies([], () => {
+    give_to_other_job("b")
+    var model = Model {}
+    for change in [Change.send_copy(:deep), :send_copy(:next)] + changes {
+      model.apply(change)
+      model.run()
+    }
+  })
+}
