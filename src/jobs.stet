@@ -222,6 +222,10 @@ pub fn follow(
   }
 
   first = walk(job, survey, index, answers, Known { released })
+  if first.copies.paths.is_empty()
+      and not first.holds.any(hold => hold.problem is :ambiguous(_, _)) {
+    return first
+  }
 
   // Each line that lists a name has to get the same copy, though a later one may give its checksum.
   vouched = checksums_for_other_lines(first.wanted(job).keys())
