@@ -200,6 +200,23 @@ test "nothing reaches ready/ after a close, whenever in a run that comes" {
   })
 }
 
+test "a reopened job has a note until it's released, whenever in a run it's reopened" {
+  set_time_limit(120s)
+  operation = each(1..=400)
+  with_spring(has_font: false, () => {
+    run_once()
+    close(spring)
+    put("acme/house/Brand.otf", "brand")
+    (result, paused) =
+      sim.pause_at_file_operation(operation, 5s, () => run_command(once), _ => reopen(spring))
+    if operation == 400 { expect paused is none }  // So no operation was left out.
+    expect result.exit_code == 0
+    if paused is not none {
+      expect listing("waiting").is_empty() == listing("ready").has("{spring}-r1")
+    }
+  })
+}
+
 test "whatever has failed, closing and reopening neither lose nor repeat a revision" {
   set_time_limit(120s)
   with_spring(has_font: false, () => {

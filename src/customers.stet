@@ -25,13 +25,15 @@ const retry_delay = 1m
 
 data Setback { reason: Text, retry_at: MonotonicTime }
 
-// `notes` and `setbacks` are as of the last look, and go by each job's name in the shop.
+// `notes`, `found_closed` and `setbacks` are as of the last look, and go by each job's name in the
+// shop.
 pub type Customer {
   name: Text,
   survey: Survey,
   index: Index,
   last_change: FileTime? = none,
   pub readonly notes: Map<Text, Text> = Map(),
+  pub readonly found_closed: Set<Text> = Set(),
   setbacks: Map<Text, Setback> = Map(),
   // Until this time, no file has been watched for long enough to tell how its job stands.
   warm_at: MonotonicTime? = none,
@@ -65,6 +67,7 @@ pub fn Customer.look(edit self, drop_folder: io.Folder, shop: Shop) {
   claim Customer.look_at_jobs returned _ or @notes.has(name_for(@name))
 
   @notes.clear()
+  @found_closed.clear()
   @look_at_jobs(drop_folder, shop) catch e {
     @notes[name_for(@name)] = notes.waiting(@name, [notes.unreadable_customer("{e.reason}")])
   }
@@ -149,6 +152,7 @@ fn Customer.attend_or_defer(edit self, folder: io.Folder, shop: Shop, job: Job) 
   {
     if closures.load(shop, job.name) is some(at_close) {
       _ = @setbacks.swap_remove(job.name)
+      @found_closed.add(job.name)
       return @attend_closed(folder, shop, job, at_close)
     }
   } catch e {
@@ -161,7 +165,10 @@ fn Customer.attend_or_defer(edit self, folder: io.Folder, shop: Shop, job: Job) 
   @attend(folder, shop, job) catch e {
     // This frees the space at once. If it fails, the gate tries again at each look, and reports it.
     releases.recover(shop, job.name) catch _ {}
-    if e is releases.Closed(_) { return none }
+    if e is releases.Closed(_) {
+      @found_closed.add(job.name)
+      return none
+    }
 
     Log.line("can't release {job.name}: {e}")
     @setbacks[job.name] = Setback { reason: "{e}", retry_at: Clock.monotonic() + retry_delay }

@@ -80,7 +80,7 @@ fn is_copied() -> Bool {
 test "a job that's spoiled before its copy is complete isn't released" {
   set_time_limit(120s)
   meddling = each(Meddling.all)
-  operation = each(1..=400)
+  operation = each(1..=450)
   with_flyer(() => {
     put("acme/spring/Brand.otf", "brand")
     put("rival/cover.tif", "rival")
@@ -95,7 +95,7 @@ test "a job that's spoiled before its copy is complete isn't released" {
       },
     )
 
-    if operation == 400 { expect was_copied is none }  // So no operation was left out.
+    if operation == 450 { expect was_copied is none }  // So no operation was left out.
     expect result.exit_code == 0
     if was_copied == false { expect listing("ready").is_empty() }
     for name in listing("ready") { expect take_release(name) == flyer_with("cover") }

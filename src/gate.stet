@@ -101,12 +101,26 @@ pub fn Gate.look(edit self) {
 
   @customers.retain((name, _) => present.has(name))
   @due.retain((name, _) => present.has(name))
+
+  // This takes turns with `reopen`. If the lock's folder is damaged, the notes still have to say
+  // so.
+  _lock: io.Lock? = releases.lock(@shop) catch _ { none }
+  if @have_closures_changed() { add_notes(edit posted, @reopened_notes()) }
+
   prove every name in present { has_notes_of(name, @customers, posted) }
   prove every entry in entries {
     if is_customer(entry) { has_notes_of(entry.name, @customers, posted) }
   }
 
   @shop.post_notes(posted)
+}
+
+// Returns the notes of the jobs that were reopened after this look had found them closed.
+fn Gate.reopened_notes(self) -> Map<Text, Text> {
+  Map.of_pairs(@shop.all_notes().filter(((name, note)) => {
+    note == notes.waiting(name, [notes.reopened])
+      and @customers.any((_, customer) => customer.found_closed.has(name))
+  }))
 }
 
 fn add_notes(edit posted: Map<Text, Text>, added: Map<Text, Text>) {
