@@ -61,6 +61,16 @@ mv "$folder/.renamed.tif.Xy12ab" "$folder/renamed.tif"
 wait_for is_released renamed r1
 cmp "$folder/renamed.tif" shop/ready/acme_renamed-*-r1/files/caf*/renamed.tif
 
+# A spare copy has all of its bytes, but is still open.
+mkdir drop/acme/cover drop/acme/text
+exec 3> drop/acme/text/logo.tif
+echo logo | tee drop/acme/cover/logo.tif >&3
+manifest twice logo.tif
+wait_for note_says twice 'text/logo.tif is still open for writing'
+exec 3>&-
+wait_for is_released twice r1
+grep -qx 'COPY LEFT OUT: text/logo.tif' shop/ready/acme_twice-*-r1/RELEASE.txt
+
 # Nothing but an ordinary file is read.
 ln -s ../rival/secret.tif drop/acme/soft.tif
 ln drop/rival/secret.tif drop/acme/hard.tif
@@ -70,5 +80,5 @@ wait_for note_says soft 'symbolic link'
 wait_for note_says hard 'hard link'
 wait_for note_says pipe "isn't an ordinary file"
 
-test "$(ls shop/ready | wc -l)" = 4
+test "$(ls shop/ready | wc -l)" = 5
 test "$(stat -c %a shop/private)" = 700
