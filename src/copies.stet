@@ -24,21 +24,40 @@ pub fn contents_of(path: Str, survey: Survey) -> read Contents? {
 
 // All of the files have settled, with one checksum.
 pub spec fn have_same_bytes(paths: [Text], survey: Survey) -> Bool {
-  every path in paths {
-    survey.entries.get(path)?.state is some(:settled(contents))
-      and survey.entries.get(paths[0])?.state is some(:settled(first))
-      and contents.sha256 == first.sha256
+  every path in paths { are_copies(paths[0], path, survey) }
+}
+
+// They have the same bytes, and list no other files.
+pub spec fn are_plain_copies(paths: [Text], survey: Survey) -> Bool {
+  have_same_bytes(paths, survey) and every path in paths {
+    survey.entries.get(path)?.state is some(:settled(contents)) and contents.needs.is_empty()
   }
+}
+
+spec fn are_copies(path: Text, other_path: Text, survey: Survey) -> Bool {
+  survey.entries.get(path)?.state is some(:settled(one))
+    and survey.entries.get(other_path)?.state is some(:settled(other))
+    and one.sha256 == other.sha256
 }
 
 // Fails if it may make a difference which of the files is used. A list or a drawing names
 // others from its own folder, so what its copies lead to has to be alike too, at any depth.
 pub fn compare(paths: [Text], survey: Survey, index: Index) -> Copies {
+  require paths.size > 1
   claim if succeeds { have_same_bytes(paths, survey) }
+  claim if are_plain_copies(paths, survey) { succeeds }
 
   var compared = Map<Text, Checksum>(), seen = Set<(Text, Text)>()
   var pairs = pairs_to_compare(paths, survey)
   while pairs.pop() is some((path, other_path)) {
+    invariant every at in 1..paths.size {
+      pairs.has((paths[0], paths[at])) or are_copies(paths[0], paths[at], survey)
+    }
+
+    invariant if are_plain_copies(paths, survey) {
+      every pair in pairs { pair.0 == paths[0] and paths.has(pair.1) }
+    }
+
     one = contents_of(path, survey) else fail Mismatch.different
     other = contents_of(other_path, survey) else fail Mismatch.different
     if one.sha256 != other.sha256 or one.needs.size != other.needs.size { fail Mismatch.different }
@@ -75,5 +94,13 @@ fn pairs_to_compare(paths: [Text], survey: Survey) -> List<(Text, Text)> {
 
 // `released` has the files of the job's latest revision.
 pub fn preferred(paths: [Text], released: Map<Text, Checksum>) -> Text? {
+  claim (result is none) == paths.is_empty()
+  claim if result is some(chosen) { paths.has(chosen) }
+
+  // No other copy takes the place of one that was released.
+  claim if result is some(chosen) {
+    every path in paths { released.has(chosen) or not released.has(path) }
+  }
+
   copy paths.min_by(path => (not released.has(path), path.count("/"), system.raw_name_bytes(path)))
 }

@@ -75,6 +75,11 @@ pub fn Progress.is_released_in(self, files: Map<Text, Checksum>) -> Bool {
   claim if @has_checksums(files) { result }
   claim if result and @copies.compared.is_empty() { @has_checksums(files) }
 
+  // A part that's new or has changed always makes a revision.
+  claim if result {
+    every path, part in @parts { files.get(path) == part.contents.sha256 }
+  }
+
   @parts.all((path, part) => files.get(path) == part.contents.sha256)
     and files.all((path, checksum) => @parts.has(path) or @copies.compared.get(path) == checksum)
 }
@@ -118,7 +123,7 @@ spec fn is_as_given(need: Need, contents: Contents) -> Bool {
 
 // The path is the one that the operator picked, and hasn't passed over since. Or it's the only
 // match for the need's name or one of its copies, and if it was passed over or is in another job's
-// folder, the need has a checksum, or it's a copy that's cleared another way. `Index.look_up`
+// folder, the need has a checksum, or it's a copy that's spoken for. `Index.look_up`
 // claims that its matches are all the files that the name could mean.
 spec fn is_meant(
   path: Text,
@@ -136,10 +141,28 @@ spec fn is_meant(
       and (paths.size == 1 or copies.have_same_bytes(paths, survey))
       and (not is_suspect
         or need.sha256 is not none
-        or (paths.size > 1 and is_cleared(job, need, path, survey, answers, known))))
+        or (paths.size > 1 and is_spoken_for(job, need, path, survey, answers, known))))
     or (answers.options.get(which_of(job, need, paths, survey)) is some(option)
       and paths.get(option - 1) == path
       and not is_passed_over)
+}
+
+// The job gives this copy's checksum for the name. Or the operator has picked it, and not passed it
+// over since, and the latest revision has it as it is.
+spec fn is_spoken_for(
+  job: Job,
+  need: Need,
+  path: Text,
+  survey: Survey,
+  answers: Answers,
+  known: Known,
+) -> Bool {
+  some(:settled(contents)) = survey.entries.get(path)?.state else return false
+  known.vouched.has((spelling(need), contents.sha256))
+    or (known.released.get(path) == contents.sha256
+      and not answers.has_passed_over(slot(job, need), path)
+      and (answers.has_picked(slot(job, need), path)
+        or answers.options.get(which_of(job, need, [path], survey)) == 1))
 }
 
 spec fn has_meant_part(
@@ -442,6 +465,16 @@ fn choose(
   answers: Answers,
   known: Known,
 ) -> (Text, Copies) {
+  proved require index.look_up(need) is :matches(found) and found == paths
+  claim if succeeds { is_meant(result.0, job, need, survey, index, answers, known) }
+
+  // A font or a photo that has only been sent twice needs no answer, if either would do by itself.
+  claim if copies.are_plain_copies(paths, survey) {
+    every path in paths {
+      succeeds or not suspicions(job, need, path, index, answers).is_empty()
+    }
+  }
+
   if paths.is_empty() { fail Problem.missing }
 
   // A checksum leaves nothing to ask about an only match, which either fits it or is turned away.
@@ -470,26 +503,31 @@ fn choose(
     }
   }
 
-  usable = paths.filter(path => {
-    need.sha256 is not none
-      or suspicions(job, need, path, index, answers).is_empty()
-      or is_cleared(job, need, path, survey, answers, known)
-  })
-
+  usable = paths.filter(path => may_use_copy(job, need, path, survey, index, answers, known))
   path = preferred(job, usable, survey, answers, known.released)
     else fail Problem.ambiguous(question, paths)
   (path, among)
 }
 
-// Returns whether a copy may be used despite a suspicion, though its own line has no checksum.
-fn is_cleared(
+fn may_use_copy(
   job: Job,
   need: Need,
   path: Text,
   survey: Survey,
+  index: Index,
   answers: Answers,
   known: Known,
 ) -> Bool {
+  claim if result
+      and (answers.has_passed_over(slot(job, need), path)
+        or index.is_in_other_job(job.key, need, path)) {
+    need.sha256 is not none or is_spoken_for(job, need, path, survey, answers, known)
+  }
+
+  if need.sha256 is not none or suspicions(job, need, path, index, answers).is_empty() {
+    return true
+  }
+
   contents = copies.contents_of(path, survey) else return false
   known.vouched.has((spelling(need), copy contents.sha256))
     or is_released_pick(job, need, path, survey, answers, known.released)
