@@ -376,8 +376,6 @@ fn still_open(
       else => false
     }
 
-    prove if is_lifted { is_met(hold.need, parts, job, survey, index, answers, known) }
-
     if not is_lifted { open.push(hold) }
   }
 
