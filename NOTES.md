@@ -3,6 +3,9 @@
 ## Open questions about the spec
 - **Should copies be asked about if each was passed over, or is in another job's folder?** Here they
   are, unless a checksum vouches for them. Rules 8 and 12 clash there, and rule 8 is kept.
+- **Should an answer that counts again displace a released copy?** Here it does, since an answer comes
+  first, and that's an exception to rule 13. It takes an answer among copies, a spare that makes it
+  lapse before the release, a checksum that lets a passed-over copy be released, and the spare's removal.
 
 ## Rules that must always hold
 1. I never open a released job and find a file missing, or one whose size or checksum isn't the one

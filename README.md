@@ -48,7 +48,7 @@ turn: `.list` and `.job` files, which have the form above, the pictures, shapes 
 
 ## Questions
 
-If two files match one name, or one without a checksum looks unfinished, the note asks:
+If two files that differ match one name, or one without a checksum looks unfinished, the note asks:
 
     - QUESTION: The font "Brand.otf", listed in spring/flyer.job, could be any of these. Which is it?
         3fa9c2d1ab07-1  spring/Brand.otf
@@ -67,6 +67,23 @@ Answers are kept in `shop/private/answers.json`. If that's damaged, nothing is r
 `waiting/EVERY-JOB-IS-HELD.note.txt` says so until it's mended. Removing the file works too, but
 forgets every answer, and what you passed over. The same note appears while the drop folder can no
 longer be read.
+
+## Copies
+
+A name's matches are compared once all have settled, and until then the job waits. If all have the
+same bytes they're **copies**, and one is used with no question. An answer of yours that still stands
+comes first. Otherwise it prefers a path in the job's latest revision, then the fewest folders, and
+then the first by bytes. The others aren't passed over, and unless another name needs them,
+`RELEASE.txt` has a line for each:
+
+    COPY LEFT OUT: spring/text/Brand.otf
+
+A spare copy's coming or going makes no revision. Removing the released one makes a correction.
+You're still asked, and offered all of the matches, if:
+- **each was passed over, or is in another job's folder,** and no checksum vouches for them.
+- **they list other files, and those differ.** The same SVG in two folders can link to two different
+  photos, or to one that only one of the folders has.
+- **one is a link, isn't an ordinary file or can't be read,** so that it can't be compared.
 
 ## Listing and closing jobs
 
@@ -94,7 +111,7 @@ one code. Answer, and it's released as r1, with a `REPEAT:` line in its `RELEASE
 close it. A correction never gets this question.
 
 - **A moved job is new if any own file differs, or if it was never released,** even if you closed it.
-- A job that's moved onto the path of another released job is that job's correction.
+- A job that's moved onto the path of another released job is that job's correction, with no question.
 - Of the revisions that an older build released, only each job's latest counts. They're read in once
   for each customer, which took 0.3 s for 10,000. Don't go back to an older build, which knows nothing
   of closed jobs or repeats.
@@ -135,13 +152,17 @@ each file. They take the system's file calls to do what they say.
 - A complete job has its manifest and everything that its parts list, at any depth, each with any
   size and checksum that was given. It has nothing that its manifest doesn't lead to.
 - Each part is the only file in the scan that its name could mean, or the one that the operator
-  picked. It has the very name that was listed, but for case and how accents are spelled, and no
-  match for that name has a temporary name. Which spellings count as the same name, and which names
-  are temporary or hidden, is only tested.
+  picked, or else all of those files have settled with one checksum. It has the very name that was
+  listed, but for case and how accents are spelled, and no match for that name has a temporary name.
+  Which spellings count as the same name, and which names are temporary or hidden, is only tested.
+- You aren't asked to choose among copies that list no other files, if any of them would be used as
+  an only match with no checksum. Which copy is used, comparing what copies of a list lead to, and the
+  `COPY LEFT OUT` lines are only tested.
 - A name is only met by a file that's on record as passed over, or that a bare name only found in
   another job's folder, if the job gives that file's checksum for the name, or the operator picked it
-  and hasn't passed it over since. Recording a pick marks the other paths on offer as passed over, and
-  no other path. Which paths were on offer, and keeping and looking up that record, is only tested.
+  and hasn't passed it over since. A pick that has lapsed only counts among copies, for one that the
+  latest revision has as it is. Recording a pick marks the other paths on offer as passed over, and no
+  other path. Which paths were on offer, and keeping and looking up those records, is only tested.
 - A part that was found to look unfinished has a checksum, a given size of 0 or the operator's word.
   Spotting such a file is only tested, and so is which job, name and files an answer is good for.
 - Each part is an ordinary file with one name, so never a link, and no scan showed it changing for
@@ -155,10 +176,11 @@ each file. They take the system's file calls to do what they say.
 
 **What's released**
 - Only a complete job is committed, and its record has just the paths and checksums of the parts that
-  were copied. It's a new revision exactly when those differ from the record before.
+  were copied. It's only a new revision if those differ from the record before, and always is if a
+  part is new or has changed. That a spare copy's coming or going makes none is only tested.
 - Before the commit, every part's copy has reported success, the stage has been synced, each part has
   been checked for a writer, and a new scan has given the same job. That a copy notices changed
-  bytes, and that the check notices a writer, is only tested.
+  bytes, and that the check notices a writer and covers the spare copies, is only tested.
 - Each revision reaches `ready/` whole, in order and never twice, and none that's on record is lost,
   wherever a kill, a failure or a power cut comes. This is proved in two halves. Claims on the code
   say when it may stage, record, rename or discard. src/once.stet proves the rule for any run of such
@@ -182,11 +204,11 @@ each file. They take the system's file calls to do what they say.
 
 **Notes**
 - After a look that doesn't fail, each manifest that was found as the look began has a note, or else
-  its job is closed, or on record as it stood. One that arrives during a look waits for the next. If the
-  customer's folder couldn't be gone through, that has a note instead. For the first quiet time after
-  a start, a job with any revision on record may have none. What a note says is only tested, and so
-  are the notes for a closed job, for a release that's stuck in staging and for files with no manifest
-  in sight.
+  its job is closed, or on record as it stood, perhaps with a copy that's now spare. One that arrives
+  during a look waits for the next. If the customer's folder couldn't be gone through, that has a
+  note instead. For the first quiet time after a start, a job with any revision on record may have
+  none. What a note says is only tested, and so are the notes for a closed job, for a release that's
+  stuck in staging and for files with no manifest in sight.
 - A look that can't load the answers looks at no job, and tries to post the note that every job is
   held. One that can't read the drop folder tries to post it too. That the other notes stay, and that
   this one goes again, is only tested.
@@ -201,4 +223,4 @@ different names in the shop, the lock that keeps a second gatekeeper out, when i
 that a job that has everything does get released. src/model.tests compares a running gatekeeper with
 a plain model of the spec, while two customers send and remove files, and src/choices.tests does the
 same for answers, while matches come and go. src/lifecycle.tests does it for closing, repeats and the
-listing.
+listing, and src/copies.tests for copies.
