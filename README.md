@@ -146,24 +146,31 @@ close it. A correction never gets this question.
 
 ### Proved
 The proofs start from what a scan of the folder reported, and from the names that were read out of
-each file. They take the system's file calls to do what they say.
+each file. They take the system's file calls to do what they say. A **part** is a file that goes into
+a job's release, and a **look** is one pass over the drop folder. REVIEWS.md has the known bugs.
 
 **What's in a job**
 - A complete job has its manifest and everything that its parts list, at any depth, each with any
   size and checksum that was given. It has nothing that its manifest doesn't lead to.
-- Each part is the only file in the scan that its name could mean, or the one that the operator
-  picked, or else all of those files have settled with one checksum. It has the very name that was
-  listed, but for case and how accents are spelled, and no match for that name has a temporary name.
-  Which spellings count as the same name, and which names are temporary or hidden, is only tested.
-- You aren't asked to choose among copies that list no other files, if any of them would be used as
-  an only match with no checksum. Which copy is used, comparing what copies of a list lead to, and the
-  `COPY LEFT OUT` lines are only tested.
-- A name is only met by a file that's on record as passed over, or that a bare name only found in
-  another job's folder, if the job gives that file's checksum for the name, or the operator picked it
-  and hasn't passed it over since. A pick that has lapsed only counts among copies, for one that the
-  latest revision has as it is. Recording a pick marks the other paths on offer as passed over, and no
-  other path. Which paths were on offer, and keeping and looking up those records, is only tested.
-- A part that was found to look unfinished has a checksum, a given size of 0 or the operator's word.
+- Each part is the only file that its name could mean, or the one that you picked, or one of several
+  that have all settled with the same checksum. Which of those copies is used, comparing what copies of
+  a list lead to, and the `COPY LEFT OUT` lines are only tested.
+- Each part has the name that was listed, but for case and how accents are spelled, and no match for
+  that name has a temporary name. Which spellings count as the same name, and which names are temporary
+  or hidden, is only tested.
+- Choosing among settled copies that list no other files needs no answer, unless each was found to be
+  passed over or in another job's folder. That none is wrongly found so is only tested. Copies can
+  still bring other questions.
+- A file that you passed over, or that a bare name only found in another job's folder, is only used if
+  the job gives its checksum for that name, or you picked it and haven't passed it over since. This
+  goes by the record for that name **as listed from one folder**, so a list in another folder, even a
+  copy, can still bring in a file that you passed over.
+- A pick that has lapsed, as when another match arrives, only counts if the matches are copies and the
+  picked one is in the latest revision unchanged.
+- Recording a pick marks the other paths on offer as passed over, and changes nothing for a path that
+  wasn't on offer. Which paths were on offer, that your pick is marked as picked, and keeping and looking
+  up those records, is only tested.
+- A part that was found to look unfinished has a checksum, a given size of 0 or your word.
   Spotting such a file is only tested, and so is which job, name and files an answer is good for.
 - Each part is an ordinary file with one name, so never a link, and no scan showed it changing for
   the whole quiet time.
@@ -176,8 +183,10 @@ each file. They take the system's file calls to do what they say.
 
 **What's released**
 - Only a complete job is committed, and its record has just the paths and checksums of the parts that
-  were copied. It's only a new revision if those differ from the record before, and always is if a
-  part is new or has changed. That a spare copy's coming or going makes none is only tested.
+  were copied. It's only a new revision if those differ from the record before.
+- A job with a new or changed part is never taken for one that's already released. Nor is one that has
+  only lost a part, but that's proved only for a job with no copies. It isn't proved that a spare
+  copy's coming or going makes no revision, and in rare cases it does make one.
 - Before the commit, every part's copy has reported success, the stage has been synced, each part has
   been checked for a writer, and a new scan has given the same job. That a copy notices changed
   bytes, and that the check notices a writer and covers the spare copies, is only tested.
@@ -199,16 +208,15 @@ each file. They take the system's file calls to do what they say.
 
 **Repeats**
 - A first release is only made if the search of its customer's history found nothing alike, or you've
-  answered the question about a release that it found. A correction is never asked about. Keeping and
-  searching the history, and what counts as alike, is only tested.
+  answered the question about a release that it found. A correction never gets that question. Keeping
+  and searching the history, and what counts as alike, is only tested.
 
 **Notes**
-- After a look that doesn't fail, each manifest that was found as the look began has a note, or else
-  its job is closed, or on record as it stood, perhaps with a copy that's now spare. One that arrives
-  during a look waits for the next. If the customer's folder couldn't be gone through, that has a
-  note instead. For the first quiet time after a start, a job with any revision on record may have
-  none. What a note says is only tested, and so are the notes for a closed job, for a release that's
-  stuck in staging and for files with no manifest in sight.
+- After a look that doesn't fail, each job that it found at its start has a note, or is closed, or is
+  complete with every part in its latest revision. If the customer's folder couldn't be gone through,
+  that has a note instead. For the first quiet time after a start, a job that has ever been released
+  may have none. What a note says is only tested, and so are the notes for a closed job, for a release
+  that's stuck in staging and for files with no manifest in sight.
 - A look that can't load the answers looks at no job, and tries to post the note that every job is
   held. One that can't read the drop folder tries to post it too. That the other notes stay, and that
   this one goes again, is only tested.
