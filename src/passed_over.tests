@@ -1,0 +1,169 @@
+// Tries the real main on fonts that were passed over, and then come back some other way.
+
+import io
+import server/scenarios { remove_file, write_file }
+import ./samples
+import ./scene {
+  all_notes, code_for, listing, on_machine, put, run_answer, run_once, spring, take_release,
+  with_empty_drop,
+}
+
+with scenarios
+
+fn put_list(path: Str, lines: Str) { put("acme/{path}", "{lines}\nend") }
+
+fn pick(path: Str) { expect run_answer(code_for(path)) == 0 }
+
+fn remove_folder(path: Str) {
+  on_machine(() => io.Folder.open_to_edit("drop/acme").remove_tree(path))
+}
+
+fn rename(from: Str, to: Str) {
+  on_machine(() => io.Folder.open_to_edit("drop/acme").rename(from, to))
+}
+
+// Runs once, and returns the paths that are offered in place of a release.
+fn run_to_question() -> List<Text> {
+  run_once()
+  expect listing("ready").is_empty()
+  all_notes().lines().filter_map(line => copy try (try line.strip_prefix("    ")).cut_text("  ").1)
+}
+
+// Runs once, and takes away the release that's due. Returns its fonts and pictures.
+fn run_to_release(revision: Str) -> List<Text> {
+  run_once()
+  expect listing("ready") == ["{spring}-{revision}"] and all_notes() == ""
+  take_release("{spring}-{revision}")
+    .filter(file => file.contains(".otf=") or file.contains(".tif="))
+}
+
+fn checksum(bytes: Str) -> Text { "sha256={samples.read_text("", bytes).sha256}" }
+
+const old_font = "s/text/old/B.otf"
+const new_font = "s/text/new/B.otf"
+
+// The machine starts with a job that's waiting for a.txt, and for a choice between its list's
+// fonts.
+fn with_list(scene: fn()) {
+  with_empty_drop(() => {
+    put_list("s/f.job", "file fonts.list\nartwork a.txt")
+    put_list("s/text/fonts.list", "font B.otf")
+    put("acme/{old_font}", "older")
+    put("acme/{new_font}", "brand")
+    run_once()
+    scene()
+  })
+}
+
+test "a font stays passed over when its list is copied, even if an earlier build has that on record" {
+  with_list(() => {
+    if each(true, false) {
+      pick(new_font)
+    } else {
+      question = copy code_for(new_font).cut('-').0
+      write_file(
+        "shop/private/answers.json",
+        `{"options":{"Q":1},"last_options":{"Q":2},"verdicts":{"acme/s/f.job//s/text/B.otf":`.replace(
+          "Q",
+          question,
+        ) + `{"s/text/new/B.otf":"picked","s/text/old/B.otf":"passed_over"}}}`,
+      )
+    }
+
+    remove_folder("s/text/new")
+    put("acme/s/a.txt", "a")
+    put_list("s/fonts.list", "font B.otf")
+    expect run_to_question() == [old_font] and all_notes().contains("you passed it over")
+    pick(old_font)
+    expect run_to_release("r1") == ["{old_font}=older"]
+  })
+}
+
+test "a font stays passed over when the copy of its list that was released goes" {
+  with_list(() => {
+    put_list("s/fonts.list", "font B.otf")
+    put("acme/s/a.txt", "a")
+    _ = run_to_question()
+    pick(new_font)
+    expect run_to_release("r1") == ["{new_font}=brand"]
+
+    remove_folder("s/text/new")
+    remove_file("drop/acme/s/fonts.list")
+    expect run_to_question() == [old_font]
+  })
+}
+
+// The machine starts with r1 released, and only the font that was passed over left.
+fn with_old_font_left(scene: fn()) {
+  with_empty_drop(() => {
+    put_list("s/f.job", "font B.otf")
+    put("acme/s/old/B.otf", "older")
+    put("acme/s/new/B.otf", "brand")
+    run_once()
+    pick("s/new/B.otf")
+    expect run_to_release("r1") == ["s/new/B.otf=brand"]
+    remove_folder("s/new")
+    scene()
+  })
+}
+
+test "a font stays passed over when its folder is copied" {
+  with_old_font_left(() => {
+    put("acme/s/old copy/B.otf", "older")
+    expect run_to_question() == ["s/old copy/B.otf", "s/old/B.otf"]
+  })
+}
+
+test "a font stays passed over when its folder is renamed, unless a checksum vouches for it" {
+  with_old_font_left(() => {
+    rename("s/old", "s/archive")
+    expect run_to_question() == ["s/archive/B.otf"]
+    put_list("s/f.job", "font B.otf {checksum("older")}")
+    expect run_to_release("r2-CORRECTION") == ["s/archive/B.otf=older"]
+  })
+}
+
+test "a font stays passed over when its name is listed in another case" {
+  with_old_font_left(() => {
+    put_list("s/f.job", "font b.otf")
+    expect run_to_question() == ["s/old/B.otf"]
+  })
+}
+
+test "a font with another path and other bytes hasn't been passed over" {
+  with_old_font_left(() => {
+    remove_folder("s/old")
+    put("acme/s/third/B.otf", "third")
+    expect run_to_release("r2-CORRECTION") == ["s/third/B.otf=third"]
+  })
+}
+
+test "an answer that still stands comes first, though another has passed its pick over" {
+  with_empty_drop(() => {
+    put_list("s/f.job", "artwork Logo.tif\nartwork logo.tif")
+    put("acme/s/a/logo.tif", "one")
+    put("acme/s/b/logo.tif", "two")
+    run_once()
+    codes = all_notes()
+      .lines()
+      .filter(line => line.starts_with("    "))
+      .map(line => copy line.trim().cut(' ').0)
+    for at in each([0, 3], [3, 0]) { expect run_answer(codes[at]) == 0 }
+    expect run_to_release("r1") == ["s/a/logo.tif=one", "s/b/logo.tif=two"]
+  })
+}
+
+test "picking a font doesn't pass over its bytes in a copy" {
+  with_empty_drop(() => {
+    put_list("s/f.job", "font B.otf")
+    for folder in ["cover", "text"] { put("acme/s/{folder}/B.otf", "brand") }
+    put("acme/s/old/B.otf", "older")
+    run_once()
+    pick("s/text/B.otf")
+    expect run_to_release("r1") == ["s/text/B.otf=brand"]
+
+    for folder in ["cover", "old"] { remove_folder("s/{folder}") }
+    rename("s/text", "s/final")
+    expect run_to_release("r2-CORRECTION") == ["s/final/B.otf=brand"]
+  })
+}
