@@ -167,3 +167,144 @@ test "picking a font doesn't pass over its bytes in a copy" {
     expect run_to_release("r2-CORRECTION") == ["s/final/B.otf=brand"]
   })
 }
+
+// These are in the order that copies are preferred.
+table Place | folder: Str {
+  a         | "s/text/a"
+  b         | "s/text/b"
+  c         | "s/text/c"
+}
+
+fn Place.path(self) -> Text { "{@folder}/B.otf" }
+
+// The ways that the job can list its font.
+table Listing | line: Str {
+  plain       | "font B.otf"
+  other_case  | "font b.OTF"
+  far_list    | "file text/fonts.list"
+}
+
+type Design = older | brand | third
+
+// `sent` tells a file from the same bytes sent again.
+data Font { design: Design, sent: Int }
+
+// What a question is about.
+data Offer { listing: Listing, fonts: Map<Place, Font> }
+
+// A plain model of the ticket's rule. `codes` are from the last note that asked, and `asked` is
+// what that was about.
+data Model {
+  now: Offer = Offer { listing: :plain, fonts: Map() },
+  rounds: Int = 0,
+  codes: Map<Place, Text> = Map(),
+  asked: Offer? = none,
+  picks: List<(Offer, Place)> = [],
+  passed_places: Set<Place> = Set(),
+  passed_designs: Set<Design> = Set(),
+  released: Place? = none,
+  revisions: Int = 0,
+}
+
+type Change = send(Place, Design) | remove(Place) | move(Place, Place) | relist(Listing)
+
+fn Model.apply(edit self, change: Change) {
+  match change {
+    :send(place, design) => {
+      @now.fonts[place] = Font { design, sent: @rounds }
+      put("acme/{place.path()}", design.name)
+    }
+    :remove(place) => {
+      _ = @now.fonts.swap_remove(place)
+      remove_folder(place.folder)
+    }
+    :move(from, to) => {
+      @now.fonts[to] = @now.fonts.swap_remove(from) else panic("it's there to be moved")
+      rename(from.folder, to.folder)
+    }
+    :relist(way) => @now.listing = way
+  }
+}
+
+// The operator answers the last question, or changes that answer, unless it has lapsed.
+fn Model.answer(edit self, place: Place) {
+  if @asked != @now or not @now.fonts.has(place) { return }
+  expect run_answer(@codes[place]) == 0
+  @picks.push((@now, place))
+  @passed_places.extend(@now.fonts.keys())
+  @passed_designs.extend(@now.fonts.values().map(font => font.design))
+  _ = @passed_places.swap_remove(place)
+  _ = @passed_designs.swap_remove(@now.fonts[place].design)
+}
+
+fn Model.meant(self) -> Place? {
+  usable = Place.all.filter(place => {
+    @now.fonts.get(place) is some(font)
+      and not @passed_places.has(place)
+      and not @passed_designs.has(font.design)
+  })
+
+  if @picks.last_where(pick => pick.0 == @now) is some((_, picked)) and usable.has(picked) {
+    return picked
+  }
+
+  if Set.of(@now.fonts.values().map(font => font.design)).size > 1 { return none }
+  usable.first_where(place => @released == place) else usable.first()
+}
+
+// The manifest is edited each time, so that a complete job always makes a revision.
+fn Model.run(edit self) {
+  @rounds += 1
+  put_list("s/f.job", "# {@rounds}\n{@now.listing.line}")
+  if @meant() is some(place) {
+    @revisions += 1
+    @released = place
+    flag = if @revisions > 1 { "-CORRECTION" } else { "" }
+    expect run_to_release("r{@revisions}{flag}")
+      == ["{place.path()}={@now.fonts[place].design.name}"]
+  } else {
+    expect run_to_question() == @now.fonts.keys().map(place => place.path()).sorted()
+    @codes = Map.of(@now.fonts.keys(), place => (place, code_for(place.path())))
+    @asked = @now
+  }
+}
+
+// Returns the changes that would make a difference. Most keep few fonts there, since it's a font's
+// last rival going that lets it out.
+fn Model.possible_changes(self) -> List<Change> {
+  var changes = Listing.all.filter(way => way != @now.listing).map(way => Change.relist(way))
+  for place in Place.all {
+    changes.push(:send(place, Design.all[(@rounds + Int(place)) % 3]))
+    if not @now.fonts.has(place) { continue }
+    if @now.fonts.size > 1 { changes.append([:remove(place), :remove(place)]) }
+    for to in Place.all.filter(other => not @now.fonts.has(other)) {
+      changes.push(:move(place, to))
+    }
+  }
+
+  changes
+}
+
+// The operator answers, the customer makes two changes, and only then does the gatekeeper look.
+data Round { answer: Place, changes: [u8; 2] }
+
+test "however fonts are moved, copied and listed, what was passed over waits for the operator" (
+  rounds: [Round; 8],
+) {
+  set_time_limit(120s)
+  with_empty_drop(() => {
+    put_list("s/text/fonts.list", "font B.otf")
+    var model = Model {}
+    for change in [Change.send(:a, :older), :send(:b, :brand)] { model.apply(change) }
+    model.run()
+    for round in rounds {
+      model.answer(round.answer)
+      for drawn in round.changes {
+        possible = model.possible_changes()
+        model.apply(possible[drawn % possible.size])
+      }
+
+      model.run()
+    }
+  })
+}
