@@ -19,8 +19,8 @@
    already taken it away.
 6. Every waiting job has a note that says what's holding it up.
 7. Nothing in the drop folder is ever changed or removed.
-8. Unless a checksum vouches for it, a file that I passed over, or that a bare name only found in
-   another job's folder, is never released without my word.
+8. Unless a checksum vouches for it, what I passed over for a name never goes out under that name in
+   that job without my word. Nor does a file that a bare name only found in another job's folder.
 9. Nothing of a closed job reaches ready/ until I reopen it.
 10. A released job that's only been moved, renamed or copied within its customer's folder is never
     released again without my word. The exception is a job that's moved onto another released job's
@@ -84,12 +84,19 @@
   a file there, or the customer has a manifest outside any folder.
 - A folder is still another job's while its manifest has a temporary name, and for the quiet time
   after that's removed. Where such folders are nested, the question names the innermost's manifest.
-- A checksum settles an only match if the job gives it for that same name, on any line. If it doesn't
-  fit, the note says so and asks nothing, since no answer could release the job.
+- A checksum settles an only match if the job gives it for that same name, on any line. For a file that
+  was passed over, that can be in any case and any list. For one in another job's folder, it has to be
+  spelled alike, from the same folder. If it doesn't fit, the note says so and asks nothing, since no
+  answer could release the job.
 - An answer is for one job, and for a name as it's spelled, so Logo.png and logo.png are each asked
   about.
 - An answer lapses when any of the files that it was about changes, or another match arrives. Until
   then, the operator can change it by answering again.
+- An answer stands though another passes its pick over, for that name in another case or another list,
+  if the job lists both at the time. Otherwise the later one undoes it, even if its line comes back.
+- A file that was passed over for a bare name, or for a path, is passed over for any name that could be
+  listed for the same place from some folder. So B.otf covers ./b.otf and ../B.otf, but not old/B.otf.
+- An only match that was passed over isn't asked about until it has settled.
 - Copies of a list, an SVG or a style sheet are asked about unless each name in them has the same
   matches from each copy, or matches that are copies in turn. Only the spare list gets a COPY LEFT OUT
   line, and not the files that it leads to.
@@ -102,8 +109,10 @@
   even one that was once passed over, or is in another job's folder.
 - No correction is made just to drop a released copy that's still there, as when two names come to
   prefer the same one. The next correction drops it.
-- A path that was passed over stays so in any case. An answer counts but passes nothing over if only
-  a build that had no private/choices has seen its question.
+- A path that was passed over stays so in any case. So does the path of a copy of the pick, though its
+  bytes don't.
+- A file is only passed over by its path if it couldn't be read, or if only an older build has seen its
+  question. An answer counts but passes nothing over if that build had no private/choices.
 - A file is a TIFF by its first four bytes, whatever its name. A page's directory includes the values
   that it points to, such as a color profile. It can't be made out if it's empty, if its strips'
   offsets and lengths don't pair up, or if the pages overlap so much that they have more fields and

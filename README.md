@@ -60,8 +60,10 @@ After a removal the job waits out the quiet time, in case the file is being sent
 It also asks about a name's only match, unless a given checksum fits it, if:
 - **the name is bare, and the match is in or below another job's folder.** That's a folder that
   directly holds a manifest, lies below the listing file's folder, and isn't this job's own.
-- **you passed it over,** by picking another match for that name in that job. That lasts until you
-  pick it, across restarts and even if the file is sent again.
+- **you passed over its path or its bytes,** by picking another match for that name in that job, in
+  any case and whichever file listed it. That lasts until you pick it, across restarts and even if the
+  file is moved, copied or sent again. An answer that still stands comes first. Picking a file doesn't
+  pass over its own bytes in a copy.
 
 Answers are kept in `shop/private/answers.json`. If that's damaged, nothing is released, and
 `waiting/EVERY-JOB-IS-HELD.note.txt` says so until it's mended. Removing the file works too, but
@@ -133,7 +135,9 @@ close it. A correction never gets this question.
   escapes. List what those need in the manifest.
 - A folder whose manifest has gone, or has yet to come, can't be known for another job's. A bare
   name's only match there is used with no question.
-- What you passed over is known by its path, so it's a new file if it's moved.
+- What you passed over is a new file if both its path and its bytes change. What you passed over under
+  an older build, or couldn't be read, is only known by its path. All of it is forgotten if the job is
+  moved or renamed, since that makes a new job.
 - A closed job's note misses a change to a file that can't be read. If you close a job before its
   files could all be read, it can also miss older files that arrive by moving their whole folder in.
 - A hard link to another customer's file looks like any other file once they've removed theirs.
@@ -161,15 +165,16 @@ a job's release, and a **look** is one pass over the drop folder. REVIEWS.md has
 - Choosing among settled copies that list no other files needs no answer, unless each was found to be
   passed over or in another job's folder. That none is wrongly found so is only tested. Copies can
   still bring other questions.
-- A file that you passed over, or that a bare name only found in another job's folder, is only used if
-  the job gives its checksum for that name, or you picked it and haven't passed it over since. This
-  goes by the record for that name **as listed from one folder**, so a list in another folder, even a
-  copy, can still bring in a file that you passed over.
+- A file whose path or bytes were found to be passed over, or that a bare name only found in another
+  job's folder, is only used if the job gives its checksum for that name, or you picked it. The pick
+  mustn't have been undone since, by the record for that name as it's spelled from that folder. Finding
+  what was passed over, and which spellings and lists count as the same name, is only tested.
 - A pick that has lapsed, as when another match arrives, only counts if the matches are copies and the
   picked one is in the latest revision unchanged.
-- Recording a pick marks the other paths on offer as passed over, and changes nothing for a path that
-  wasn't on offer. Which paths were on offer, that your pick is marked as picked, and keeping and looking
-  up those records, is only tested.
+- Recording a pick marks the other paths on offer as passed over, and all the bytes on offer but its own.
+  The pick is then passed over no longer. It changes nothing for a path that wasn't on offer, or for
+  another name. What was on offer, that your pick is marked as picked, which other answers it undoes, and
+  keeping those records, is only tested.
 - A part that was found to look unfinished has a checksum, a given size of 0 or your word.
   Spotting such a file is only tested, and so is which job, name and files an answer is good for.
 - Each part is an ordinary file with one name, so never a link, and no scan showed it changing for
@@ -231,4 +236,5 @@ different names in the shop, the lock that keeps a second gatekeeper out, when i
 that a job that has everything does get released. src/model.tests compares a running gatekeeper with
 a plain model of the spec, while two customers send and remove files, and src/choices.tests does the
 same for answers, while matches come and go. src/lifecycle.tests does it for closing, repeats and the
-listing, and src/copies.tests for copies.
+listing, src/copies.tests for copies, and src/passed_over.tests for fonts that are moved, copied and
+listed in other ways.

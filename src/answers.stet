@@ -5,6 +5,7 @@ import codec
 import json { Json }
 import sha256
 import ./names
+import ./needs { Checksum }
 
 pub type Question = Text
 
@@ -15,11 +16,35 @@ pub fn question_about(facts: [Text]) -> Question {
 // Options are numbered from 1.
 pub type Option = Int where it >= 1
 
-// One name in one job, which a file has to fill.
+// One name in one job, which a file has to fill. It's the job's subject, two slashes, and the path
+// that the name leads to from the folder where it's listed.
 pub type Slot = Text
 
-// What a question offers for a slot, in the order of its options.
-pub data Choice { slot: Slot, paths: List<Text> }
+// Covers a job's slots that end in the same file name, in any case.
+type Family = Text
+
+fn family_of(slot: Slot) -> Family {
+  "{slot.cut_text("//").0}//{names.fold(names.last_name(slot))}"
+}
+
+// Returns whether `name`, which is listed for `own`, could be listed for another slot of its family
+// too, in some case and from some folder.
+fn is_same_name(own: Slot, name: Str, other: Slot) -> Bool {
+  other == own or names.fold(other).ends_with("/{names.fold(names.last_steps(name))}")
+}
+
+// What a question offers for a slot, in the order of its options. `checksums` are by path, for the
+// files that could be read. `name` is as it's listed, and `is_listed` says that it still is. An
+// older build saved none of those three.
+pub data Choice {
+  slot: Slot,
+  paths: List<Text>,
+  checksums: Map<Text, Checksum> = Map(),
+  name: Text? = none,
+  is_listed: Bool = true,
+}
+
+fn Choice.listed_name(self) -> Str { @name else names.last_name(@slot) }
 
 // A job's questions about which file to use, whether or not they've been answered, until they
 // lapse.
@@ -29,60 +54,178 @@ pub Choices is Json { is_saved = true }
 
 pub type Verdict = picked | passed_over
 
+// The operator's last word on each path that was offered, and the bytes that it passed over.
+pub data Verdicts { paths: Map<Text, Verdict> = Map(), passed_bytes: Set<Checksum> = Set() }
+
+// A file that's sent again may have its path in another case.
+fn Verdicts.passes_over(self, path: Str, checksum: Checksum?) -> Bool {
+  if checksum is some(bytes) and @passed_bytes.has(bytes) { return true }
+  if @paths.get(path) is some(verdict) { return verdict is :passed_over }
+  @paths.any((other, verdict) => verdict is :passed_over and names.fold(other) == names.fold(path))
+}
+
+// Each other path on offer is passed over, and so are all the bytes on offer but the picked ones.
+spec fn Verdicts.passes_over_rest(self, choice: Choice, picked: Text) -> Bool {
+  (every path in choice.paths { path == picked or @paths.get(path) == :passed_over })
+    and every _, checksum in choice.checksums {
+      choice.checksums.get(picked) == checksum or @passed_bytes.has(checksum)
+    }
+}
+
+fn Verdicts.record(edit self, choice: Choice, picked: Text, is_pick_only: Bool) {
+  claim is_pick_only or @passes_over_rest(choice, picked)
+  claim not @passes_over(picked, choice.checksums.get(picked))
+  claim every path: Text {
+    choice.paths.has(path) or path == picked or @paths.get(path) == (old @paths).get(path)
+  }
+
+  if not is_pick_only {
+    for path in choice.paths { @paths[path] = :passed_over }
+    for _, checksum in choice.checksums { @passed_bytes.add(checksum) }
+  }
+
+  if @passes_over(picked, choice.checksums.get(picked)) {
+    @paths[picked] = :picked
+    if choice.checksums.get(picked) is some(checksum) { _ = @passed_bytes.swap_remove(checksum) }
+  }
+}
+
 // `options` are the ones that were picked. `last_options` says how far each question's went, since
-// its note no longer does. `verdicts` has the operator's last word on each path that was offered.
+// its note no longer does.
 pub data Answers {
+  options: Map<Question, Option> = Map(),
+  last_options: Map<Question, Option> = Map(),
+  verdicts: Map<Family, Map<Slot, Verdicts>> = Map(),
+}
+
+pub Answers is Json {
+  is_saved = true
+  version = 2
+
+  fn upgrade(take old: AnswersV1) -> Answers {
+    var verdicts = Map<Family, Map<Slot, Verdicts>>()
+    for slot, paths in old.verdicts {
+      verdicts.get_or_insert(family_of(slot), Map())[slot] = Verdicts { paths }
+    }
+
+    Answers { options: old.options, last_options: old.last_options, verdicts }
+  }
+}
+
+// An older build only knew a file by its path.
+data AnswersV1 {
   options: Map<Question, Option> = Map(),
   last_options: Map<Question, Option> = Map(),
   verdicts: Map<Slot, Map<Text, Verdict>> = Map(),
 }
 
-pub Answers is Json { is_saved = true }
+pub AnswersV1 is Json
 
 spec fn Answers.verdict(self, slot: Slot, path: Text) -> Verdict? {
-  (try @verdicts.get(slot)).get(path)
+  (try @verdicts_for(slot)).paths.get(path)
 }
 
-// Picks one of a choice's paths, and passes over the rest.
-pub fn Answers.pick(edit self, choice: Choice, option: Option) {
-  claim every path in choice.paths {
-    if choice.paths.get(option - 1) != path { @has_passed_over(choice.slot, path) }
-  }
+// Picks one of a choice's files, and passes over the rest, in each slot that has its name. Those in
+// `standing` keep their own answers, so they only take the pick.
+pub fn Answers.pick(edit self, choice: Choice, picked: Text, standing: Set<Slot>) {
+  claim @verdicts_for(choice.slot) is some(verdicts) and verdicts.passes_over_rest(choice, picked)
 
-  // It changes the word on nothing else.
+  // The pick is passed over no longer, wherever it was.
+  claim not @has_passed_over(
+    choice.slot,
+    choice.listed_name(),
+    picked,
+    choice.checksums.get(picked),
+  )
+
+  // It changes the word on no other path, and for no other name.
   claim every slot: Slot {
     every path: Text {
-      (slot == choice.slot and choice.paths.has(path))
+      (family_of(slot) == family_of(choice.slot)
+          and is_same_name(choice.slot, choice.listed_name(), slot)
+          and (choice.paths.has(path) or path == picked))
         or @verdict(slot, path) == (old self).verdict(slot, path)
     }
   }
 
-  edit verdicts = @verdicts.get_or_insert(choice.slot, Map())
-  for at, path in choice.paths {
-    invariant every other: Text {
-      choice.paths.has(other) or verdicts.get(other) == (old self).verdict(choice.slot, other)
-    }
+  edit family = @verdicts.get_or_insert(family_of(choice.slot), Map())
+  if not family.has(choice.slot) { family[choice.slot] = Verdicts {} }
+  record_in_family(edit family, choice, picked, standing)
+}
 
+fn record_in_family(
+  edit family: Map<Slot, Verdicts>,
+  choice: Choice,
+  picked: Text,
+  standing: Set<Slot>,
+) {
+  claim every slot: Slot { family.has(slot) == (old family).has(slot) }
+  claim every slot, verdicts in family {
+    is_recorded(slot, (old family)[slot], verdicts, choice, picked)
+  }
+
+  slots = family.keys()
+  for at, slot in slots {
+    invariant every other: Slot { family.has(other) == (old family).has(other) }
+    invariant every i in at..slots.size { identical(family[slots[i]], (old family)[slots[i]]) }
     invariant every i in 0..at {
-      choice.paths.get(option - 1) == choice.paths[i]
-        or verdicts.get(choice.paths[i]) == :passed_over
+      is_recorded(slots[i], (old family)[slots[i]], family[slots[i]], choice, picked)
     }
 
-    verdicts[path] = if at + 1 == option { :picked } else { :passed_over }
+    if is_same_name(choice.slot, choice.listed_name(), slot) {
+      family[slot].record(choice, picked, is_pick_only: slot != choice.slot and standing.has(slot))
+    }
   }
 }
 
-// A file that's sent again may have its path in another case.
-pub fn Answers.has_passed_over(self, slot: Slot, path: Str) -> Bool {
-  verdicts = @verdicts.get(slot) else return false
-  if verdicts.get(path) is some(verdict) { return verdict is :passed_over }
-  verdicts.any(
-    (other, verdict) => verdict is :passed_over and names.fold(other) == names.fold(path)
-  )
+spec fn is_recorded(
+  slot: Slot,
+  earlier: Verdicts,
+  later: Verdicts,
+  choice: Choice,
+  picked: Text,
+) -> Bool {
+  if not is_same_name(choice.slot, choice.listed_name(), slot) { return identical(later, earlier) }
+  (slot != choice.slot or later.passes_over_rest(choice, picked))
+    and not later.passes_over(picked, choice.checksums.get(picked))
+    and every path: Text {
+      choice.paths.has(path) or path == picked or later.paths.get(path) == earlier.paths.get(path)
+    }
+}
+
+// Returns the slots that a job still lists, and whose answers haven't lapsed.
+pub fn Answers.standing(self, choices: Choices) -> Set<Slot> {
+  Set.of(choices.by_question.filter_map((question, choice) => {
+    if choice.is_listed and @options.has(question) { copy choice.slot } else { none }
+  }))
+}
+
+// Returns whether the file's path or its bytes were passed over for a name that's listed for this
+// slot. That may have been in another case, or where another file listed it.
+pub fn Answers.has_passed_over(
+  self,
+  slot: Slot,
+  name: Str,
+  path: Str,
+  checksum: Checksum?,
+) -> Bool {
+  family = @verdicts.get(family_of(slot)) else return false
+  family.any((other, verdicts) => {
+    verdicts.passes_over(path, checksum) and is_same_name(slot, name, other)
+  })
+}
+
+fn Answers.verdicts_for(self, slot: Slot) -> read Verdicts? {
+  (try @verdicts.get(family_of(slot))).get(slot)
+}
+
+// Returns whether an answer that picked this file for the slot has been undone by a later one.
+pub fn Answers.has_overruled(self, slot: Slot, path: Str, checksum: Checksum?) -> Bool {
+  @verdicts_for(slot) is some(verdicts) and verdicts.passes_over(path, checksum)
 }
 
 pub fn Answers.has_picked(self, slot: Slot, path: Str) -> Bool {
-  @verdicts.get(slot) is some(verdicts) and verdicts.get(path) == :picked
+  @verdicts_for(slot) is some(verdicts) and verdicts.paths.get(path) == :picked
 }
 
 // Returns what the operator types to give an answer.

@@ -22,6 +22,10 @@ pub fn contents_of(path: Str, survey: Survey) -> read Contents? {
   if (try survey.entries.get(path)).state is :settled(contents) { contents } else { none }
 }
 
+pub fn checksum_of(path: Str, survey: Survey) -> Checksum? {
+  copy contents_of(path, survey)?.sha256
+}
+
 // All of the files have settled, with one checksum.
 pub spec fn have_same_bytes(paths: [Text], survey: Survey) -> Bool {
   every path in paths { are_copies(paths[0], path, survey) }
@@ -77,16 +81,18 @@ pub fn compare(paths: [Text], survey: Survey, index: Index) -> Copies {
   Copies { paths: Set.of(paths), compared }
 }
 
-// Pairs the first file with each other, once all have settled. A link or a file that can't be read
-// may never do so, and isn't waited for.
+// Returns why a file has yet to settle. A link or a file that can't be read may never do so, and
+// isn't waited for.
+pub fn awaited(path: Str, survey: Survey) -> Unrest? {
+  entry = try survey.entries.get(path)
+  :unsettled(unrest) = entry.state else return none
+  if entry.stamp.is_plain_file() and unrest is not :unreadable(_) { copy unrest } else { none }
+}
+
+// Pairs the first file with each other, once all have settled.
 fn pairs_to_compare(paths: [Text], survey: Survey) -> List<(Text, Text)> {
   for path in paths {
-    if survey.entries.get(path) is some(entry)
-        and entry.stamp.is_plain_file()
-        and entry.state is :unsettled(unrest)
-        and unrest is not :unreadable(_) {
-      fail Mismatch.unsettled(path, unrest)
-    }
+    if awaited(path, survey) is some(unrest) { fail Mismatch.unsettled(path, unrest) }
   }
 
   paths[1..].map(path => (copy paths[0], copy path))

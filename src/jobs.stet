@@ -3,7 +3,7 @@
 import system
 import ./answers { Answers, Choice, Choices, Question, Slot, question_about }
 import ./contents { Contents }
-import ./copies { Copies }
+import ./copies { Copies, checksum_of }
 import ./doubts { Doubt }
 import ./index { Index, Obstacle }
 import ./names
@@ -46,9 +46,13 @@ pub type Problem =
   | flawed(path: Text, flaw: Flaw)
   | in_doubt(question: Question, path: Text, doubt: Doubt)
 
-// What the choice among copies goes by. `released` has the files of the job's latest revision, and
-// `vouched` has checksums that the job gives, each with the spelling of its name.
-data Known { released: Map<Text, Checksum>, vouched: Set<(Text, Checksum)> = Set() }
+// What a line gives its checksum for. Its name reaches further than its spelling, just as far as
+// passing over does, and so only vouches for a file against that.
+type Label = spelled(Text) | named(Text)
+
+// What the choice among matches goes by. `released` has the files of the job's latest revision, and
+// `vouched` has checksums that the job gives.
+data Known { released: Map<Text, Checksum>, vouched: Set<(Label, Checksum)> = Set() }
 
 pub data Hold { need: Need, problem: Problem }
 
@@ -121,10 +125,10 @@ spec fn is_as_given(need: Need, contents: Contents) -> Bool {
     and (need.sha256 is none or need.sha256 == contents.sha256)
 }
 
-// The path is the one that the operator picked, and hasn't passed over since. Or it's the only
-// match for the need's name or one of its copies, and if it was passed over or is in another job's
-// folder, the need has a checksum, or it's a copy that's spoken for. `Index.look_up`
-// claims that its matches are all the files that the name could mean.
+// The path is the one that the operator picked, by an answer that no later one has undone. Or it's
+// the only match for the need's name or one of its copies, and if it was passed over or is in
+// another job's folder, the job gives its checksum, or it's a copy that's spoken for.
+// `Index.look_up` claims that its matches are all the files that the name could mean.
 spec fn is_meant(
   path: Text,
   job: Job,
@@ -135,8 +139,9 @@ spec fn is_meant(
   known: Known,
 ) -> Bool {
   :matches(paths) = index.look_up(need) else return false
-  is_passed_over = answers.has_passed_over(slot(job, need), path)
-  is_suspect = is_passed_over or index.is_in_other_job(job.key, need, path)
+  is_suspect = index.is_in_other_job(job.key, need, path)
+    or (is_passed_over(job, need, path, survey, answers)
+      and not known.vouches(named(need), path, survey))
   (paths.has(path)
       and (paths.size == 1 or copies.have_same_bytes(paths, survey))
       and (not is_suspect
@@ -144,7 +149,7 @@ spec fn is_meant(
         or (paths.size > 1 and is_spoken_for(job, need, path, survey, answers, known))))
     or (answers.options.get(which_of(job, need, paths, survey)) is some(option)
       and paths.get(option - 1) == path
-      and not is_passed_over)
+      and not answers.has_overruled(slot(job, need), path, checksum_of(path, survey)))
 }
 
 // The job gives this copy's checksum for the name. Or the operator has picked it, and not passed it
@@ -158,9 +163,9 @@ spec fn is_spoken_for(
   known: Known,
 ) -> Bool {
   some(:settled(contents)) = survey.entries.get(path)?.state else return false
-  known.vouched.has((spelling(need), contents.sha256))
+  known.vouched.has((spelled(need), contents.sha256))
     or (known.released.get(path) == contents.sha256
-      and not answers.has_passed_over(slot(job, need), path)
+      and not is_passed_over(job, need, path, survey, answers)
       and (answers.has_picked(slot(job, need), path)
         or answers.options.get(which_of(job, need, [path], survey)) == 1))
 }
@@ -234,23 +239,23 @@ pub fn follow(
   answers: Answers,
   released: Map<Text, Checksum>,
 ) -> Progress {
-  // All that `walk` claims holds of it, and no checksum vouches for a copy unless the job gives it.
+  // All that `walk` claims holds of it, and no checksum vouches for a file unless the job gives it.
   claim any walk(walked, same_survey, same_index, same_answers, known) returned progress {
     identical((walked, same_survey, same_index, same_answers), (job, survey, index, answers))
       and identical(progress, result)
       and identical(known.released, released)
       and every given in known.vouched {
-        any need in result.wanted(job) { spelling(need) == given.0 and need.sha256 == given.1 }
+        any need in result.wanted(job) { gives(need, given) }
       }
   }
 
   first = walk(job, survey, index, answers, Known { released })
   if first.copies.paths.is_empty()
-      and not first.holds.any(hold => hold.problem is :ambiguous(_, _)) {
+      and not first.holds.any(hold => hold.problem is :ambiguous(_, _) | :suspect(_, _, _)) {
     return first
   }
 
-  // Each line that lists a name has to get the same copy, though a later one may give its checksum.
+  // Each line that lists a name has to get the same file, though a later one may give its checksum.
   vouched = checksums_for_other_lines(first.wanted(job).keys())
   if vouched.is_empty() { return first }
   second = walk(job, survey, index, answers, Known { released, vouched })
@@ -258,11 +263,13 @@ pub fn follow(
 }
 
 // Returns the checksums that are given for a name that's also listed without one.
-fn checksums_for_other_lines(wanted: [Need]) -> Set<(Text, Checksum)> {
+fn checksums_for_other_lines(wanted: [Need]) -> Set<(Label, Checksum)> {
   var given = checksums_given(wanted)
   if given.is_empty() { return given }
-  without = Set.of(wanted.filter(need => need.sha256 is none).map(spelling))
-  given.retain(((name, _)) => without.has(name))
+  without = Set.of(wanted
+    .filter(need => need.sha256 is none)
+    .flat_map(need => [spelled(need), named(need)]))
+  given.retain(((label, _)) => without.has(label))
   given
 }
 
@@ -382,15 +389,23 @@ fn still_open(
   open
 }
 
-// Returns each checksum with the spelling of the name that it's given for.
-fn checksums_given(wanted: [Need]) -> Set<(Text, Checksum)> {
+spec fn gives(need: Need, given: (Label, Checksum)) -> Bool {
+  need.sha256 == given.1 and match given.0 {
+    :spelled(text) => text == spelling(need)
+    :named(_) => given.0 == named(need)
+  }
+}
+
+fn checksums_given(wanted: [Need]) -> Set<(Label, Checksum)> {
   claim every given in result {
-    any need in wanted { spelling(need) == given.0 and need.sha256 == given.1 }
+    any need in wanted { gives(need, given) }
   }
 
-  var found = Set<(Text, Checksum)>()
+  var found = Set<(Label, Checksum)>()
   for need in wanted {
-    if need.sha256 is some(checksum) { found.add((spelling(need), copy checksum)) }
+    checksum = need.sha256 else continue
+    found.add((spelled(need), copy checksum))
+    found.add((named(need), copy checksum))
   }
 
   found
@@ -400,13 +415,13 @@ fn is_vouched_for(
   need: Need,
   parts: Map<Text, Part>,
   index: Index,
-  checksums: Set<(Text, Checksum)>,
+  checksums: Set<(Label, Checksum)>,
 ) -> Bool {
   :matches([only]) = index.look_up(need) else return false
   contents = (parts.get(only) else return false).contents
   need.sha256 is none
     and (need.size is none or need.size == contents.size)
-    and checksums.has((spelling(need), copy contents.sha256))
+    and checksums.has((spelled(need), copy contents.sha256))
 }
 
 fn is_supplied(
@@ -469,7 +484,7 @@ fn choose(
   // A font or a photo that has only been sent twice needs no answer, if either would do by itself.
   claim if copies.are_plain_copies(paths, survey) {
     every path in paths {
-      succeeds or not suspicions(job, need, path, index, answers).is_empty()
+      succeeds or not suspicions(job, need, path, survey, index, answers, known).is_empty()
     }
   }
 
@@ -477,7 +492,8 @@ fn choose(
 
   // A checksum leaves nothing to ask about an only match, which either fits it or is turned away.
   if paths is [only]
-      and (need.sha256 is not none or suspicions(job, need, only, index, answers).is_empty()) {
+      and (need.sha256 is not none
+        or suspicions(job, need, only, survey, index, answers, known).is_empty()) {
     return (only, Copies {})
   }
 
@@ -486,12 +502,18 @@ fn choose(
   question = which_of(job, need, paths, survey)
   if answers.options.get(question) is some(option)
       and paths.get(option - 1) is some(picked)
-      and not answers.has_passed_over(slot(job, need), picked) {
+      and not answers.has_overruled(slot(job, need), picked, checksum_of(picked, survey)) {
     return (picked, Copies {})
   }
 
   if paths is [only] {
-    fail Problem.suspect(question, only, suspicions(job, need, only, index, answers))
+    // Picking it has to lift the word on its bytes too, so those have to be known first.
+    found = suspicions(job, need, only, survey, index, answers, known)
+    if found.has(:passed_over) and copies.awaited(only, survey) is some(unrest) {
+      fail Problem.flawed(only, :unsettled(unrest))
+    }
+
+    fail Problem.suspect(question, only, found)
   }
 
   among = copies.compare(paths, survey, index) catch mismatch {
@@ -517,18 +539,20 @@ fn may_use_copy(
   known: Known,
 ) -> Bool {
   claim if result
-      and (answers.has_passed_over(slot(job, need), path)
+      and ((is_passed_over(job, need, path, survey, answers)
+          and not known.vouches(named(need), path, survey))
         or index.is_in_other_job(job.key, need, path)) {
     need.sha256 is not none or is_spoken_for(job, need, path, survey, answers, known)
   }
 
-  if need.sha256 is not none or suspicions(job, need, path, index, answers).is_empty() {
-    return true
-  }
-
-  contents = copies.contents_of(path, survey) else return false
-  known.vouched.has((spelling(need), copy contents.sha256))
+  need.sha256 is not none
+    or suspicions(job, need, path, survey, index, answers, known).is_empty()
+    or known.vouches(spelled(need), path, survey)
     or is_released_pick(job, need, path, survey, answers, known.released)
+}
+
+fn Known.vouches(self, take label: Label, path: Str, survey: Survey) -> Bool {
+  checksum_of(path, survey) is some(checksum) and @vouched.has((label, checksum))
 }
 
 fn is_released(path: Str, survey: Survey, released: Map<Text, Checksum>) -> Bool {
@@ -536,7 +560,8 @@ fn is_released(path: Str, survey: Survey, released: Map<Text, Checksum>) -> Bool
 }
 
 // A spare copy's arrival makes an answer lapse, and that mustn't displace the file that was
-// released on it. An answer about an only match is on record under its question alone.
+// released on it. An older build put an answer about an only match on record under its question
+// alone.
 fn is_released_pick(
   job: Job,
   need: Need,
@@ -546,7 +571,7 @@ fn is_released_pick(
   released: Map<Text, Checksum>,
 ) -> Bool {
   is_released(path, survey, released)
-    and not answers.has_passed_over(slot(job, need), path)
+    and not is_passed_over(job, need, path, survey, answers)
     and (answers.has_picked(slot(job, need), path)
       or answers.options.get(which_of(job, need, [path], survey)) == 1)
 }
@@ -576,24 +601,42 @@ fn preferred(
   }
 }
 
-fn suspicions(job: Job, need: Need, path: Str, index: Index, answers: Answers) -> List<Suspicion> {
+fn is_passed_over(job: Job, need: Need, path: Str, survey: Survey, answers: Answers) -> Bool {
+  answers.has_passed_over(slot(job, need), need.name, path, checksum_of(path, survey))
+}
+
+fn suspicions(
+  job: Job,
+  need: Need,
+  path: Str,
+  survey: Survey,
+  index: Index,
+  answers: Answers,
+  known: Known,
+) -> List<Suspicion> {
   var found = List<Suspicion>()
-  if answers.has_passed_over(slot(job, need), path) { found.push(:passed_over) }
+  if is_passed_over(job, need, path, survey, answers)
+      and not known.vouches(named(need), path, survey) {
+    found.push(:passed_over)
+  }
+
   if index.other_job(job.key, need, path) is some(manifest) { found.push(:in_other_job(manifest)) }
   found
 }
 
-// Names are told apart by how they're spelled, since Logo.png and logo.png have the same matches,
-// and a job may need both.
+// Questions tell names apart by how they're spelled, since Logo.png and logo.png have the same
+// matches, and a job may need both.
 fn spelling(need: Need) -> Text {
   names.resolve(names.folder_of(need.listed_in), need.name) else copy need.name
 }
 
+fn spelled(need: Need) -> Label { :spelled(spelling(need)) }
+fn named(need: Need) -> Label { :named(names.fold(names.last_steps(need.name))) }
+
 // No subject has two slashes in a row, so no two jobs share a slot.
 fn slot(job: Job, need: Need) -> Slot { "{job.subject}//{spelling(need)}" }
 
-// Returns the job's questions whose answers would pass over a file, or pick one that was passed
-// over.
+// Returns the job's questions about which file to use, including those that have been answered.
 pub fn choices(
   job: Job,
   progress: Progress,
@@ -608,14 +651,29 @@ pub fn choices(
   listed = Set.of(wanted.map(need => slot(job, need)))
   var found = copy earlier
   found.by_question.retain((_, choice) => not listed.has(choice.slot))
+  for _, edit choice in found.by_question { choice.is_listed = false }
 
   for need in wanted {
     :matches(paths) = index.look_up(need) else continue
-    if paths.size > 1 or paths is [only] and answers.has_passed_over(slot(job, need), only) {
-      found.by_question[which_of(job, need, paths, survey)] = Choice {
-        slot: slot(job, need),
-        paths,
-      }
+    is_choice = paths.size > 1
+      or paths is [only]
+        and (answers.has_picked(slot(job, need), only)
+          or is_passed_over(job, need, only, survey, answers)
+          or index.other_job(job.key, need, only) is not none)
+    if not is_choice { continue }
+
+    // A file can be unsettled again with the same stamp, and so the same question.
+    question = which_of(job, need, paths, survey)
+    var checksums: Map<Text, Checksum> = earlier.by_question.get(question)?.checksums else Map()
+    for path in paths {
+      if checksum_of(path, survey) is some(checksum) { checksums[path] = checksum }
+    }
+
+    found.by_question[question] = Choice {
+      slot: slot(job, need),
+      paths,
+      checksums,
+      name: need.name,
     }
   }
 

@@ -104,8 +104,8 @@ fn answer(code: Str, shop_path: Path) -> u8 {
 
   var opened = Shop.open(shop_path)
   opened.load_answers()
-  choice = opened.find_choice(question)
-  last_option = last_offered(opened, question, has_choice: choice is not none)
+  choices = opened.find_choices(question)
+  last_option = last_offered(opened, question, has_choice: choices is not none)
     else opened.answers.last_options.get(question)
     else return io.report(
       1,
@@ -119,7 +119,7 @@ fn answer(code: Str, shop_path: Path) -> u8 {
     )
   }
 
-  shop.save_answer(shop_path, question, option, last_option, choice)
+  shop.save_answer(shop_path, question, option, last_option, choices)
   0
 }
 

@@ -78,6 +78,16 @@ proof fn going_up(path: Str) {
   }
 }
 
+// Returns how the path that `name` leads to ends, from whichever folder it's listed.
+pub fn last_steps(name: Str) -> Text {
+  var steps = List<Str>()
+  for step in name.split('/') {
+    if step == ".." { _ = steps.pop() } else if step != "" and step != "." { steps.push(step) }
+  }
+
+  steps.join("/")
+}
+
 const temporary_endings: List<Text> = [
   ".part", ".partial", ".filepart", ".crdownload", ".download", ".tmp",
 ]

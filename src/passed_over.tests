@@ -1,11 +1,11 @@
 // Tries the real main on fonts that were passed over, and then come back some other way.
 
 import io
-import server/scenarios { remove_file, write_file }
+import server/scenarios { remove_file, start_command, wait, write_file }
 import ./samples
 import ./scene {
-  all_notes, code_for, listing, on_machine, put, run_answer, run_once, spring, take_release,
-  with_empty_drop,
+  all_notes, code_for, folders, listing, on_machine, put, run_answer, run_once, spring,
+  take_release, with_empty_drop,
 }
 
 with scenarios
@@ -165,6 +165,79 @@ test "picking a font doesn't pass over its bytes in a copy" {
     for folder in ["cover", "old"] { remove_folder("s/{folder}") }
     rename("s/text", "s/final")
     expect run_to_release("r2-CORRECTION") == ["s/final/B.otf=brand"]
+  })
+}
+
+test "a checksum vouches for a passed-over font wherever the job gives it for that name" {
+  (line, is_vouched) =
+    each(("font B.otf", true), ("font b.OTF", true), ("font text/old/B.otf", false))
+  is_copied = each(false, true)
+  with_list(() => {
+    pick(new_font)
+    remove_folder("s/text/new")
+    if is_copied { put("acme/s/text/spare/B.otf", "older") }
+    put_list("s/f.job", "file fonts.list\n{line} {checksum("older")}")
+    if is_vouched {
+      expect run_to_release("r1") == ["{old_font}=older"]
+    } else {
+      expect run_to_question().has(old_font)
+    }
+  })
+}
+
+test "a pick doesn't come back with its list once it has been passed over in the list's copy" {
+  with_list(() => {
+    pick(old_font)
+    put_list("s/fonts.list", "font B.otf")
+    expect run_to_question() == [new_font, old_font]
+    pick(new_font)
+
+    remove_file("drop/acme/s/fonts.list")
+    put("acme/s/a.txt", "a")
+    expect run_to_question() == [new_font, old_font]
+  })
+}
+
+test "an answer about an only match stands while the name is answered for another list" {
+  with_list(() => {
+    put_list("s/f.job", "file text/fonts.list\nfile cover/fonts.list")
+    put_list("s/cover/fonts.list", "font B.otf")
+    put("acme/s/cover/B.otf", "older")
+    _ = run_to_question()
+    code = code_for(new_font)
+    expect run_answer(code) == 0 and run_to_question() == ["s/cover/B.otf"]
+    pick("s/cover/B.otf")
+    expect run_to_release("r1") == ["s/cover/B.otf=older", "{new_font}=brand"]
+    expect run_answer(code) == 0 and run_to_question().is_empty() and all_notes() == ""
+  })
+}
+
+test "a passed-over font that's sent again isn't asked about until one answer will do" {
+  with_old_font_left(() => {
+    _ = start_command("watch {folders}")
+    wait(1m)
+    put("acme/s/old/B.otf", "older")
+    wait(15s)
+    expect all_notes().contains("hasn't been quiet") and not all_notes().contains("QUESTION")
+    wait(30s)
+    pick("s/old/B.otf")
+    wait(15s)
+    expect listing("ready") == ["{spring}-r2-CORRECTION"]
+  })
+}
+
+test "a question that an earlier build saved can be answered, and passes over paths" {
+  with_list(() => {
+    question = copy code_for(new_font).cut('-').0
+    write_file(
+      "shop/private/choices/{spring}.json",
+      `{"by_question":{"Q":{"slot":"acme/s/f.job//s/text/B.otf",`.replace("Q", question)
+        + `"paths":["s/text/new/B.otf","s/text/old/B.otf"]}}}`,
+    )
+    pick(new_font)
+    remove_folder("s/text/new")
+    put_list("s/f.job", "font b.otf")
+    expect run_to_question() == [old_font]
   })
 }
 

@@ -11,7 +11,7 @@ import json
 import sha256
 import system { FileTime }
 import unicode
-import ./answers { Answers, Choice, Choices, Option, Question }
+import ./answers { Answers, Choices, Option, Question }
 
 // `answers` are as of the last `load_answers`.
 pub type Shop { pub readonly folder: io.Folder, pub readonly answers: Answers = Answers {} }
@@ -121,10 +121,11 @@ pub fn Shop.save_choices(self, name: Str, choices: Choices) {
   @folder.save(choices_path(name), json.encode(choices))
 }
 
-pub fn Shop.find_choice(self, question: Question) -> Choice? {
+// Returns the choices of the job that has this one among them.
+pub fn Shop.find_choices(self, question: Question) -> Choices? {
   for name in @names_in(choices_folder, ".json") {
     choices = @choices(name) else continue
-    if choices.by_question.get(question) is some(choice) { return copy choice }
+    if choices.by_question.has(question) { return choices }
   }
 
   none
@@ -147,13 +148,18 @@ pub fn save_answer(
   question: Question,
   option: Option,
   last_option: Option,
-  choice: Choice?,
+  choices: Choices?,
 ) {
   io.update("{shop}/private/answers.json", saved => {
     var updated = decode_answers(saved)
     updated.options[question] = option
     updated.last_options[question] = last_option
-    if choice is some(offered) { updated.pick(offered, option) }
+    if choices is some(all)
+        and all.by_question.get(question) is some(choice)
+        and choice.paths.get(option - 1) is some(picked) {
+      updated.pick(choice, picked, updated.standing(all))
+    }
+
     json.encode(updated).into_bytes()
   })
 }
