@@ -1,0 +1,84 @@
+#!/usr/bin/env python3
+"""Has the operator step in while the built program is copying a job."""
+import contextlib
+import os
+import signal
+import subprocess
+import tempfile
+import time
+from pathlib import Path
+
+PROGRAM = os.environ["PROGRAM"]
+JOB = "acme_s_f-b9ace3882a8b"
+ONCE = [PROGRAM, "watch", "--drop", "drop", "--shop", "shop", "--quiet", "20ms", "--once"]
+LARGE = b"art" * 30_000_000
+
+
+def put(path, contents):
+    file = Path("drop/acme", path)
+    file.parent.mkdir(parents=True, exist_ok=True)
+    file.write_bytes(contents)
+
+
+def run():
+    subprocess.run(ONCE, check=True, timeout=60)
+
+
+def answer(code):
+    subprocess.run([PROGRAM, "answer", "--shop", "shop", code], check=True, timeout=20)
+
+
+def note():
+    return Path(f"shop/waiting/{JOB}.note.txt").read_text()
+
+
+def code_for(path):
+    return next(line.split()[0] for line in note().splitlines() if line.endswith(f"  {path}"))
+
+
+@contextlib.contextmanager
+def empty_shop():
+    start = os.getcwd()
+    with tempfile.TemporaryDirectory(dir=start) as folder:
+        os.chdir(folder)
+        yield
+        os.chdir(start)
+
+
+@contextlib.contextmanager
+def run_stopped_while_copying(path):
+    """The run can't go on until the block has ended, so nothing in that can be waiting for the copy."""
+    process = subprocess.Popen(ONCE)
+    try:
+        while not any(Path("shop/private/staging").glob(f"*/files/{path}")):
+            assert process.poll() is None, "it was never seen in staging"
+            time.sleep(0.001)
+        process.send_signal(signal.SIGSTOP)
+        assert not os.listdir("shop/ready")
+        yield
+        process.send_signal(signal.SIGCONT)
+        assert process.wait(60) == 0 and not os.listdir("shop/private/staging")
+    finally:
+        process.kill()
+        process.wait()
+
+
+# An answer is changed while its own job is being copied, or one that's ahead of it.
+for copied in ["s/big.psd", "a/big.psd"]:
+    with empty_shop():
+        put("s/f.job", b"font B.otf\nartwork big.psd\nend\n")
+        put("s/big.psd", LARGE)
+        put("s/old/B.otf", b"older")
+        put("s/new/B.otf", b"brand")
+        run()
+        answer(code_for("s/old/B.otf"))
+        new_code = code_for("s/new/B.otf")
+        if copied == "a/big.psd":
+            put("a/a.job", b"artwork big.psd\nend\n")
+            put(copied, LARGE)
+
+        with run_stopped_while_copying(copied):
+            answer(new_code)
+        run()
+        fonts = [str(font) for font in Path("shop/ready").glob(f"{JOB}-*/files/s/*/B.otf")]
+        assert fonts == [f"shop/ready/{JOB}-r1/files/s/new/B.otf"], fonts
