@@ -28,6 +28,9 @@
 11. Closing and reopening never lose or repeat a revision.
 12. A font or a photo that's merely been sent twice within a job's folder needs no answer from me.
 13. A spare copy's coming or going never makes a new revision.
+14. Once `answer` exits with 0, nothing is released on the answer that it replaced. The exception is a
+    revision that's already on record, which is delivered and then corrected. Answering never waits
+    for a copy to finish.
 
 ## Other rules
 
@@ -92,6 +95,8 @@
   about.
 - An answer lapses when any of the files that it was about changes, or another match arrives. Until
   then, the operator can change it by answering again.
+- A job whose answer is changed during its copy starts again at once, in the same run. Other answers
+  don't hold its release up.
 - An answer stands though another passes its pick over, for that name in another case or another list,
   if the job lists both at the time. Otherwise the later one undoes it, even if its line comes back.
 - A file that was passed over for a bare name, or for a path, is passed over for any name that could be
@@ -126,7 +131,8 @@
   replaced, and a damaged record holds its job up. The note warns against printing any earlier revision.
 - While private/answers.json is damaged or can't be read, or private/staging can't be listed, no job
   is released and no job's note is changed. One more note names it, and says that every job is held.
-  It's logged too, and the answers are never written over.
+  It's logged too, and the answers are never written over. If the damage comes during a look, each
+  release that's left in that look fails, with a note.
 - `close` and `reopen` know the jobs that `jobs` lists, and any that was ever closed. A manifest outside
   the customers' folders isn't a job.
 - `jobs` prints ? for the revision of a job whose record can't be read, and exits with 1.

@@ -57,6 +57,10 @@ If two files that differ match one name, or one without a checksum looks unfinis
 Remove the wrong file, or run `./gatekeeper answer --shop shop CODE` with one of the note's codes.
 After a removal the job waits out the quiet time, in case the file is being sent again.
 
+To change an answer, give another of its codes. Once that exits with 0, nothing is released on the old
+answer, even if the job was being copied. A revision that was on record by then is delivered, and then
+corrected.
+
 It also asks about a name's only match, unless a given checksum fits it, if:
 - **the name is bare, and the match is in or below another job's folder.** That's a folder that
   directly holds a manifest, lies below the listing file's folder, and isn't this job's own.
@@ -195,6 +199,9 @@ a job's release, and a **look** is one pass over the drop folder. REVIEWS.md has
 - Before the commit, every part's copy has reported success, the stage has been synced, each part has
   been checked for a writer, and a new scan has given the same job. That a copy notices changed
   bytes, and that the check notices a writer and covers the spare copies, is only tested.
+- That last check goes by answers that were read after taking a lock, which `answer` also takes before
+  it saves. That the lock is held until the commit is only tested, by changing an answer at each file
+  operation of a run.
 - Each revision reaches `ready/` whole, in order and never twice, and none that's on record is lost,
   wherever a kill, a failure or a power cut comes. This is proved in two halves. Claims on the code
   say when it may stage, record, rename or discard. src/once.stet proves the rule for any run of such

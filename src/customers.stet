@@ -58,7 +58,7 @@ spec fn is_own(folder: io.Folder, customer: Str, drop_folder: io.Folder) -> Bool
 }
 
 // Releases each job that's complete, and writes a note for each of the others.
-pub fn Customer.look(edit self, drop_folder: io.Folder, shop: Shop) {
+pub fn Customer.look(edit self, drop_folder: io.Folder, edit shop: Shop) {
   // Files are only listed and read through the customer's own folder, which no path can leave.
   claim before drop.scan(folder) { is_own(folder, old @name, drop_folder) }
   claim before drop.read_unchanged(folder, _, _, _) { is_own(folder, old @name, drop_folder) }
@@ -68,7 +68,7 @@ pub fn Customer.look(edit self, drop_folder: io.Folder, shop: Shop) {
 
   @notes.clear()
   @found_closed.clear()
-  @look_at_jobs(drop_folder, shop) catch e {
+  @look_at_jobs(drop_folder, edit shop) catch e {
     @notes[name_for(@name)] = notes.waiting(@name, [notes.unreadable_customer("{e.reason}")])
   }
 }
@@ -84,7 +84,7 @@ spec fn is_accounted_for(job: Job, posted: Map<Text, Text>) -> Bool {
   posted.has(job.name) or needs_no_note(job)
 }
 
-fn Customer.look_at_jobs(edit self, drop_folder: io.Folder, shop: Shop) {
+fn Customer.look_at_jobs(edit self, drop_folder: io.Folder, edit shop: Shop) {
   claim @name == old @name
 
   // Each manifest that a scan found has a note, unless its job has been released or closed.
@@ -100,11 +100,11 @@ fn Customer.look_at_jobs(edit self, drop_folder: io.Folder, shop: Shop) {
   @setbacks.retain((_, setback) => now < setback.retry_at)
   folder = drop_folder.subfolder(@name)
   @rescan(folder)
-  @attend_to_all(folder, shop, @index.manifests())
+  @attend_to_all(folder, edit shop, @index.manifests())
   @note_other_folders(shop)
 }
 
-fn Customer.attend_to_all(edit self, folder: io.Folder, shop: Shop, keys: [Text]) {
+fn Customer.attend_to_all(edit self, folder: io.Folder, edit shop: Shop, keys: [Text]) {
   claim @name == old @name
   claim every key in keys { is_accounted_for(Job.of(@name, key), @notes) }
 
@@ -113,7 +113,24 @@ fn Customer.attend_to_all(edit self, folder: io.Folder, shop: Shop, keys: [Text]
     invariant every i in 0..at { is_accounted_for(Job.of(@name, keys[i]), @notes) }
 
     job = Job.of(@name, key)
-    if @attend_or_defer(folder, shop, job) is some(note) { @notes[job.name] = note }
+    if @attend_by_latest_answers(folder, edit shop, job) is some(note) { @notes[job.name] = note }
+  }
+}
+
+// An answer that comes while a job is being copied can stop its release, and then it starts again.
+fn Customer.attend_by_latest_answers(
+  edit self,
+  folder: io.Folder,
+  edit shop: Shop,
+  job: Job,
+) -> Text? {
+  claim @name == old @name and identical(@notes, old @notes)
+  claim if result is none { needs_no_note(job) }
+
+  loop {
+    version = shop.answers_version
+    note = @attend_or_defer(folder, edit shop, job)
+    if note is none or shop.answers_version == version { return note }
   }
 }
 
@@ -145,7 +162,7 @@ fn Customer.is_warming_up(self) -> Bool {
 }
 
 // Keeps one job's failure from holding up the others.
-fn Customer.attend_or_defer(edit self, folder: io.Folder, shop: Shop, job: Job) -> Text? {
+fn Customer.attend_or_defer(edit self, folder: io.Folder, edit shop: Shop, job: Job) -> Text? {
   claim @name == old @name and identical(@notes, old @notes)
   claim if result is none { needs_no_note(job) }
 
@@ -162,7 +179,7 @@ fn Customer.attend_or_defer(edit self, folder: io.Folder, shop: Shop, job: Job) 
   }
 
   if @setbacks.get(job.name) is some(setback) { return notes.setback(job.subject, setback.reason) }
-  @attend(folder, shop, job) catch e {
+  @attend(folder, edit shop, job) catch e {
     // This frees the space at once. If it fails, the gate tries again at each look, and reports it.
     releases.recover(shop, job.name) catch _ {}
     if e is releases.Closed(_) {
@@ -201,7 +218,7 @@ fn Customer.attend_closed(
 }
 
 // Releases the job if it's a complete new revision. Returns its note, if it's waiting.
-fn Customer.attend(edit self, folder: io.Folder, shop: Shop, job: Job) -> Text? {
+fn Customer.attend(edit self, folder: io.Folder, edit shop: Shop, job: Job) -> Text? {
   // Only a complete job is released, and the record is of its parts.
   claim before Customer.release(_, from, _, released, progress, revision, _, _) {
     identical(from, folder)
@@ -226,7 +243,7 @@ fn Customer.attend(edit self, folder: io.Folder, shop: Shop, job: Job) -> Text? 
       customer == job.customer()
         and sought == Release.of(job, revision)
         and (repeated.is_empty() or any earlier in repeated {
-          shop.answers.options.get(repeats.question(job, revision, earlier)) == 1
+          (old shop).answers.options.get(repeats.question(job, revision, earlier)) == 1
         })
     }
   }
@@ -280,7 +297,7 @@ fn Customer.attend(edit self, folder: io.Folder, shop: Shop, job: Job) -> Text? 
     }
 
     receipt = notes.receipt(job.subject, job.name, revision, latest, agreed, progress.left_out())
-    if @release(folder, shop, job, progress, revision, receipt, last_files) { return none }
+    if @release(folder, edit shop, job, progress, revision, receipt, last_files) { return none }
     reasons.push(copy notes.changed_while_copied)
   }
 
@@ -306,11 +323,12 @@ fn Customer.update_choices(self, shop: Shop, job: Job, progress: Progress) {
   if choices != earlier { shop.save_choices(job.name, choices) }
 }
 
-// Returns false, and releases nothing, if the job changed while it was being copied.
+// Returns false, and releases nothing, if the job changed while it was being copied, even by an
+// answer.
 fn Customer.release(
   edit self,
   folder: io.Folder,
-  shop: Shop,
+  edit shop: Shop,
   job: Job,
   progress: Progress,
   revision: Revision,
@@ -318,8 +336,8 @@ fn Customer.release(
   last_files: Map<Text, Checksum>,
 ) -> Bool {
   // Nothing is committed until the copy is whole, and a later look has found the job unchanged.
-  claim before Customer.is_unchanged(_, _, _, _, _, _) { Customer.copy_parts returned true }
-  claim before releases.commit(_, _, _) { Customer.is_unchanged returned true }
+  claim before Customer.lock_if_unchanged(_, _, _, _, _, _) { Customer.copy_parts returned true }
+  claim before releases.commit(_, _, _) { Customer.lock_if_unchanged returned some(_) }
 
   // What's committed is this revision, and its own stage has had these parts copied to it.
   claim before releases.begin(_, name, number) { name == job.name and number == revision.number }
@@ -331,7 +349,7 @@ fn Customer.release(
       and any releases.begin returned stage { identical(target, stage) }
   }
 
-  claim before Customer.is_unchanged(_, from, _, checked, copied, _) {
+  claim before Customer.lock_if_unchanged(_, from, _, checked, copied, _) {
     identical(from, folder) and checked == job and identical(copied, progress)
   }
 
@@ -345,10 +363,12 @@ fn Customer.release(
 
   stage = releases.begin(shop, job.name, revision.number)
   stage.save("RELEASE.txt", receipt, durable: false)
-  if @copy_parts(folder, progress, stage)
-      and @is_unchanged(folder, shop, job, progress, last_files) {
-    releases.commit(shop, job.name, revision)
-    return true
+  if @copy_parts(folder, progress, stage) {
+    lock = @lock_if_unchanged(folder, edit shop, job, progress, last_files)
+    if lock is not none {
+      releases.commit(shop, job.name, revision)
+      return true
+    }
   }
 
   releases.recover(shop, job.name)
@@ -389,15 +409,16 @@ fn Customer.copy_parts(edit self, folder: io.Folder, progress: Progress, stage: 
 }
 
 // Follows the job again from a new scan. While the last part was copied, the first may have changed
-// or been opened for writing, or a second match for its name may have arrived.
-fn Customer.is_unchanged(
+// or been opened for writing, or a second match for its name may have arrived, or an answer may
+// have been replaced. If the job is the same, it returns the lock that keeps further answers back.
+fn Customer.lock_if_unchanged(
   edit self,
   folder: io.Folder,
-  shop: Shop,
+  edit shop: Shop,
   job: Job,
   copied: Progress,
   last_files: Map<Text, Checksum>,
-) -> Bool {
+) -> io.Lock? {
   // It looks for a writer on each part and each spare copy, and then follows the job through all
   // that a new scan of the customer's folder found.
   claim before drop.check_for_writer(from, _, _) { identical(from, folder) }
@@ -410,19 +431,32 @@ fn Customer.is_unchanged(
       and every path, _ in copied.copies.compared { drop.check_for_writer(path: path) returned _ }
   }
 
+  // It goes by the answers as they are once it has the lock.
+  claim before Shop.load_answers(_) { Shop.lock_answers returned _ }
+  claim before jobs.follow(_, _, _, _, _) { Shop.load_answers returned _ }
   claim if succeeds {
-    last jobs.follow returned progress and result == (progress == copied)
+    every jobs.follow(_, _, _, answers, _) returned _ { identical(answers, shop.answers) }
+  }
+
+  claim if succeeds {
+    last jobs.follow returned progress and (result is not none) == (progress == copied)
   }
 
   @rescan(folder)
-  for path in Set.of(copied.parts.keys() + copied.copies.compared.keys()) {
+  paths = Set.of(copied.parts.keys() + copied.copies.compared.keys()).keys()
+  prove every path, _ in copied.parts { paths.has(path) }
+  prove every path, _ in copied.copies.compared { paths.has(path) }
+  for at, path in paths {
+    invariant every i in 0..at { drop.check_for_writer(path: paths[i]) returned _ }
     invariant last drop.scan returned scan
       and every other, entry in @survey.entries { scan.files.get(other) == entry.stamp }
 
     drop.check_for_writer(folder, path, edit @survey)
   }
 
-  jobs.follow(job, @survey, @index, shop.answers, last_files) == copied
+  lock = shop.lock_answers()
+  shop.load_answers()
+  if jobs.follow(job, @survey, @index, shop.answers, last_files) == copied { lock } else { none }
 }
 
 fn Customer.rescan(edit self, folder: io.Folder) {

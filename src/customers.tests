@@ -24,7 +24,7 @@ fn nearly_settled() -> Scene {
 
 // Looks once, and then lets the quiet time pass.
 fn Scene.look(edit self) {
-  @customer.look(io.Folder.open_to_read("drop"), @shop)
+  @customer.look(io.Folder.open_to_read("drop"), edit @shop)
   _ = tasks.sleep(quiet)
 }
 

@@ -99,6 +99,8 @@ fn watch(options: WatchOptions) -> u8 {
 
 // An answer that was given before may be changed, though its question has gone from the notes.
 fn answer(code: Str, shop_path: Path) -> u8 {
+  claim before shop.save_answer(_, _, _, _, _) { Shop.lock_answers returned _ }
+
   (question, option) = answers.parse_code(code)
     else return cli.report(cli.invalid("gatekeeper", "a code looks like 3fa9c2d1ab07-2"))
 
@@ -119,6 +121,7 @@ fn answer(code: Str, shop_path: Path) -> u8 {
     )
   }
 
+  _lock = opened.lock_answers()
   shop.save_answer(shop_path, question, option, last_option, choices)
   0
 }

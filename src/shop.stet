@@ -13,8 +13,14 @@ import system { FileTime }
 import unicode
 import ./answers { Answers, Choices, Option, Question }
 
-// `answers` are as of the last `load_answers`.
-pub type Shop { pub readonly folder: io.Folder, pub readonly answers: Answers = Answers {} }
+// `answers` are as of the last `load_answers`, which read them from `saved_answers`.
+// `answers_version` goes up whenever it finds that they've changed.
+pub type Shop {
+  pub readonly folder: io.Folder,
+  pub readonly answers: Answers = Answers {},
+  pub readonly answers_version: Int = 0,
+  saved_answers: List<u8>? = none,
+}
 
 pub fn Shop.open(path: Path) -> Shop { Shop { folder: io.Folder.open_to_edit(path) } }
 
@@ -137,9 +143,20 @@ fn decode_answers(saved: [u8]?) -> Answers {
   }
 }
 
+// Each release calls this, so they're only decoded if they've changed.
 pub fn Shop.load_answers(edit self) {
   saved = @read_if_there("private/answers.json")
+  if saved == @saved_answers { return }
   @answers = decode_answers(saved)
+  @saved_answers = saved
+  @answers_version += 1
+}
+
+// Makes an answer take turns with a release's last check and its commit. It's never held while a
+// job is copied.
+pub fn Shop.lock_answers(self) -> io.Lock {
+  @folder.make_folders(choices_folder, durable: false)
+  @folder.subfolder(choices_folder).lock()
 }
 
 // This runs beside the watcher, and perhaps beside another operator's answer.
