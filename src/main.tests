@@ -6,7 +6,7 @@ import server/scenarios {
   CommandResult, check_concurrent, main_host, read_file, run_command, start_command, wait,
   write_file,
 }
-import ./pictures { Tiff, eps, with_preview }
+import ./pictures { Tiff, eps, exif, jpeg, pdf, pdf_update, with_preview }
 import ./scene {
   all_notes, code_for, flyer, folders, listing, on_machine, put, run_answer, run_once, take_release,
   with_empty_drop, with_flyer,
@@ -349,6 +349,29 @@ test "half an EPS is asked about" {
     expect not passes_unasked("b.eps", eps()[..5000])
     expect passes_unasked("c.eps", previewed)
     expect not passes_unasked("d.eps", previewed[..previewed.size - 1])
+  })
+}
+
+fn checksum(bytes: [u8]) -> Text { "sha256={codec.hex(sha256.sha256(bytes))}" }
+
+test "a JPEG that stops soon after its thumbnail is asked about, unless its checksum is given" {
+  whole = jpeg(exif(), "x".repeat(50_000))
+  cut = whole[..2 + exif().size + each(0, 900, 1022)]
+  with_empty_drop(() => {
+    expect passes_unasked("a.jpg", whole)
+    expect passes_unasked("b.jpg", concat([whole, "x".repeat(200)]))
+    expect not passes_unasked("c.jpg", cut)
+    expect passes_unasked("d.jpg", cut, checksum(cut))
+  })
+}
+
+test "a PDF that stops soon after an earlier end is asked about, unless its checksum is given" {
+  whole = pdf + pdf_update(5000)
+  cut = whole[..pdf.size + "2 0 obj\nstream\n".size + 700]
+  with_empty_drop(() => {
+    expect passes_unasked("a.pdf", whole)
+    expect not passes_unasked("b.pdf", cut)
+    expect passes_unasked("c.pdf", cut, checksum(cut))
   })
 }
 

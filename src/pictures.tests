@@ -1,4 +1,4 @@
-// Made-up TIFF and EPS files.
+// Made-up TIFF, EPS, JPEG and PDF files.
 
 type Count = Int where 1 <= it <= 3
 
@@ -121,4 +121,22 @@ pub fn with_preview(
   }
 
   concat([header, [0xff, 0xff], body])
+}
+
+pub fn segment(marker: u8, body: [u8]) -> List<u8> {
+  concat([[0xff, marker], u16(body.size + 2).be_bytes(), body])
+}
+
+// `extras` are the segments before the picture's own.
+pub fn jpeg(extras: [u8], scan: [u8]) -> List<u8> {
+  concat([[0xff, 0xd8], extras, segment(0xc0, "frame"), segment(0xda, "scan"), scan, [0xff, 0xd9]])
+}
+
+pub fn exif() -> List<u8> { segment(0xe1, concat(["Exif", [0, 0], jpeg("", "thumbnail")])) }
+
+pub const pdf = "%PDF-1.4\n1 0 obj\nnull\nendobj\n%%EOF\n"
+
+// What's added to a PDF when it's edited.
+pub fn pdf_update(stream_size: Int) -> Text {
+  "2 0 obj\nstream\n{"x".repeat(stream_size)}\nendstream\nendobj\n%%EOF\n"
 }
