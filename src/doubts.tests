@@ -1,4 +1,4 @@
-import ./pictures { eps }
+import ./pictures { eps, exif, jpeg, pdf, pdf_update, segment }
 
 fn doubt_of(bytes: [u8], is_sparse: Bool = false, path: Str = "a") -> Doubt? {
   var sample = Sample.new(path, is_sparse)
@@ -101,4 +101,71 @@ test "a Type 1 font, or other PostScript, isn't taken for an EPS" {
   expect doubt_of("%!PS-AdobeFont-1.0: EPSFancy\ncleartomark", path: "a.eps") is none
   expect doubt_of("%!PS-AdobeFont-1.0: EPSFancy\n%%EOF", path: "a.eps") == :cut_short
   expect doubt_of("%!PS-Adobe-3.0{each("\n", "\r")}%%Title: EPSF") is none
+}
+
+type ChunkSize = Int where 1 <= it <= 40
+
+// Returns the sizes, from `least` up to the whole file's, at which a copy of it isn't in doubt.
+fn sizes_that_pass(whole: [u8], least: Int, chunk_size: ChunkSize) -> List<Int> {
+  var sizes = List<Int>()
+  for size in least..=whole.size {
+    var sample = Sample.new("a", is_sparse: false)
+    for chunk in whole[..size].chunks(chunk_size) { sample.add(chunk) }
+    if sample.doubt() is none { sizes.push(size) }
+  }
+
+  sizes
+}
+
+// What can come between a JPEG's start and its end.
+type Piece = thumbnail | comment(List<u8>) | end_in_comment | fill | restart | scan(List<u8>)
+
+fn bytes_of(piece: Piece) -> List<u8> {
+  match piece {
+    :thumbnail => exif()
+    :comment(text) => segment(0xfe, text.first_items(300))
+    :end_in_comment => segment(0xfe, [0xff, 0xd9])
+    :fill => [0xff]
+    :restart => [0xff, 0xd3]
+    :scan(pixels) => segment(0xda, "scan") + pixels.first_items(100).replace([0xff], [0xff, 0])
+  }
+}
+
+type Pieces = List<Piece> where it.size <= 6
+
+test "a JPEG of any layout is in doubt exactly when it stops early" (
+  pieces: Pieces,
+  has_second_picture: Bool,
+  chunk_size: ChunkSize,
+) {
+  picture = jpeg(pieces.flat_map(bytes_of), "pixels")
+  if has_second_picture {
+    // The second can't be told for a picture until it has its first three bytes.
+    expect sizes_that_pass(picture + picture, 3, chunk_size)
+      == [picture.size, picture.size + 1, picture.size + 2, 2 * picture.size]
+  } else {
+    expect sizes_that_pass(picture, 3, chunk_size) == [picture.size]
+  }
+}
+
+type StreamSize = Int where 0 <= it <= 1100
+type Updates = List<StreamSize> where it.size <= 2
+
+test "a PDF that has been edited is in doubt unless it stops at one of its ends" (
+  updates: Updates,
+  chunk_size: ChunkSize,
+) {
+  var whole = copy pdf, ends: List<Int> = [pdf.size - 1, pdf.size]
+  for stream_size in updates {
+    whole.add(pdf_update(stream_size))
+    ends.append([whole.size - 1, whole.size])
+  }
+
+  expect sizes_that_pass(whole, 4, chunk_size) == ends
+}
+
+test "only white space and zeros may follow a PDF's end" (extra: List<u8>) {
+  padding = extra.first_items(3)
+  expect (doubt_of(concat([pdf, "\r\n \t\u{c}\u{0}", padding])) is none)
+    == padding.all(byte => byte is 0 | 9 | 10 | 12 | 13 | 32)
 }
