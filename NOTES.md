@@ -122,6 +122,7 @@
   that it points to, such as a color profile. It can't be made out if it's empty, if its strips'
   offsets and lengths don't pair up, or if the pages overlap so much that they have more fields and
   strips than the file has bytes. Sub-directories, such as Exif's, aren't pages.
+- A whole JPEG or PDF is asked about too if its end marker isn't in its last 1,024 bytes.
 - A file is an EPS if it has the binary preview header, or if it begins with %! and either has EPSF on
   its first line or is named .eps, .epsf or .epsi. A Type 1 font never is.
 - A list, SVG or style sheet that can't be understood holds its job up, and no answer overrides that.

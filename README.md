@@ -132,6 +132,9 @@ close it. A correction never gets this question.
   Type 1. A full-size picture with an unfilled middle isn't caught if it has had its room set aside
   and its end written first. Nor is an EPS that stops just after the `%%EOF` of one that's placed in
   it. Only a checksum is certain.
+- A PDF is asked about if anything but white space or zeros follows its last `%%EOF`, so one that stops
+  exactly at an earlier `%%EOF`, or in the white space after it, passes. A JPEG has to reach the photo's
+  own end, and not just a thumbnail's, but one with several whole pictures passes if it stops between two.
 - Linux only says that a file is open for writing to root or the file's owner, and on a local disk.
   Otherwise, choose a longer quiet time.
 - It doesn't look inside other formats, such as PDF, InDesign or `.svgz`, or at an SVG's font

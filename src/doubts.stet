@@ -1,6 +1,7 @@
 // Spots a copy that has stalled for good, when there's no checksum to show it. A sound file can
 // look like one, as a white CMYK picture ends in zeros, so a doubt is a question for the operator.
 
+import ./jpeg
 import ./names
 
 pub type Doubt = empty | ends_in_zeros | has_holes | cut_short | garbled
@@ -10,6 +11,8 @@ const tail_size = 1024      // PDF readers look this far back for the end marker
 const zero_tail_size = 512  // A disk sector. Formats pad with fewer zeros than this.
 const hole_size = 4096
 const eps_header_size = 30
+
+const pdf_blanks = ascii_set("\u{0}\t\n\u{c}\r ")
 
 // What's kept of a file as it's read. `is_sparse` says that it takes up less room on the disk than
 // its size, and `zeros` is the length of the latest run of zeros in such a file. In a collection
@@ -22,6 +25,7 @@ pub type Sample {
   tail: List<u8> = [],
   zeros: Int = 0,
   font_heads: List<List<u8>> = [],
+  markers: jpeg.Walk = jpeg.Walk.new(),
 }
 
 pub fn Sample.new(path: Str, is_sparse: Bool) -> Sample {
@@ -31,6 +35,7 @@ pub fn Sample.new(path: Str, is_sparse: Bool) -> Sample {
 pub fn Sample.add(edit self, chunk: [u8]) {
   @head.extend(chunk.first_items(head_size - @head.size))
   if @head.starts_with("ttcf") { @add_to_font_heads(chunk) }
+  if @head.starts_with([0xff]) { @markers.add(chunk) }
   @size += chunk.size
   @tail.extend(chunk.last_items(tail_size))
   @tail = copy @tail.last_items(tail_size)
@@ -66,9 +71,9 @@ pub fn Sample.doubt(self) -> Doubt? {
 // Returns false if the file begins in a format that has an end, and doesn't reach that end.
 fn Sample.is_whole(self) -> Bool {
   match @head {
-    ['%', 'P', 'D', 'F', ..] => @tail.contains("%%EOF")
+    ['%', 'P', 'D', 'F', ..] => @ends_as_pdf()
     [0x89, 'P', 'N', 'G', ..] => @tail.contains("IEND")
-    [0xff, 0xd8, 0xff, ..] => @tail.contains([0xff, 0xd9])  // JPEG
+    [0xff, 0xd8, 0xff, ..] => @markers.has_ended and @tail.contains([0xff, 0xd9])  // JPEG
     ['w', 'O', 'F', 'F' | '2', ..] => @head.be32(8) is some(length) and length <= @size
     ['O', 'T', 'T', 'O', ..] | [0, 1, 0, 0, ..] | ['t', 'r', 'u', 'e', 0, ..] =>
       @has_all_font_tables(@head)
@@ -79,6 +84,12 @@ fn Sample.is_whole(self) -> Bool {
     ['%', '!', ..] if @is_eps() => @tail.contains("%%EOF") or @tail.contains("%AI9_PrivateDataEnd")
     else => true
   }
+}
+
+// Each edit adds to a PDF, and leaves the earlier end markers in it.
+fn Sample.ends_as_pdf(self) -> Bool {
+  @tail.find_last_where(byte => not pdf_blanks.has(byte)) is some(last)
+    and @tail[..last + 1].ends_with("%%EOF")
 }
 
 // Tells an EPS from other PostScript. Not every program says which it is on the first line.

@@ -132,7 +132,9 @@ pub fn jpeg(extras: [u8], scan: [u8]) -> List<u8> {
   concat([[0xff, 0xd8], extras, segment(0xc0, "frame"), segment(0xda, "scan"), scan, [0xff, 0xd9]])
 }
 
-pub fn exif() -> List<u8> { segment(0xe1, concat(["Exif", [0, 0], jpeg("", "thumbnail")])) }
+pub fn exif() -> List<u8> {
+  segment(0xe1, concat(["Exif", [0, 0], jpeg("", "thumbnail")]))
+}
 
 pub const pdf = "%PDF-1.4\n1 0 obj\nnull\nendobj\n%%EOF\n"
 
