@@ -1,12 +1,10 @@
-import ./pictures { eps, exif, jpeg, pdf, pdf_update, segment }
+import ./pictures { eps, exif, font, jpeg, pdf, pdf_update, segment, zeros }
 
 fn doubt_of(bytes: [u8], is_sparse: Bool = false, path: Str = "a") -> Doubt? {
   var sample = Sample.new(path, is_sparse)
   for chunk in bytes.chunks(each(7, 3000)) { sample.add(chunk) }
   sample.doubt()
 }
-
-fn zeros(count: Size) -> List<u8> { List.filled(count, u8(0)) }
 
 test "a file that's empty, or not filled in to its end, is in doubt" {
   expect doubt_of("") == :empty
@@ -20,14 +18,6 @@ test "zeros in the middle only count if the disk has less than the file's size" 
   expect doubt_of(gapped, is_sparse: true) == :has_holes
   expect doubt_of(gapped) is none
   expect doubt_of(concat([zeros(4095), "x", zeros(4095), "end"]), is_sparse: true) is none
-}
-
-// `start` is where the font is in its file.
-fn font(signature: [u8], body: [u8], start: Int = 0) -> List<u8> {
-  var file = concat([signature, [0, 1], zeros(6), "glyf", zeros(4)])
-  file.put_be32(u32(start + 28))
-  file.put_be32(u32(body.size))
-  concat([file, body])
 }
 
 test "a document, a picture or a font that stops before its end is in doubt" {

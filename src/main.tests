@@ -6,7 +6,7 @@ import server/scenarios {
   CommandResult, check_concurrent, main_host, read_file, run_command, start_command, wait,
   write_file,
 }
-import ./pictures { Tiff, eps, exif, jpeg, pdf, pdf_update, with_preview }
+import ./pictures { Tiff, eps, exif, font, jpeg, pdf, pdf_update, with_preview, zeros }
 import ./scene {
   all_notes, code_for, flyer, folders, listing, on_machine, put, run_answer, run_once, take_release,
   with_empty_drop, with_flyer,
@@ -311,13 +311,22 @@ test "a file that looks unfinished waits for the operator's word on those bytes"
 }
 
 // Returns whether a picture is released with no question. If it isn't, the operator's word does it.
-fn passes_unasked(name: Str, picture: [u8], options: Str = "") -> Bool {
-  put("acme/{name}.job", "artwork {name} {options}\nend")
+fn passes_unasked(
+  name: Str,
+  picture: [u8],
+  options: Str = "",
+  why: Str = "it stops before the end",
+) -> Bool {
   put("acme/{name}", picture)
+  is_released_unasked(name, options, why)
+}
+
+fn is_released_unasked(name: Str, options: Str, why: Str) -> Bool {
+  put("acme/{name}.job", "artwork {name} {options}\nend")
   run_once()
   is_asked = listing("ready").is_empty()
   if is_asked {
-    expect all_notes().contains("looks unfinished: it stops before the end")
+    expect all_notes().contains("looks unfinished: {why}")
     expect run_answer(code_for(name)) == 0
     run_once()
   }
@@ -375,6 +384,45 @@ test "a PDF that stops soon after an earlier end is asked about, unless its chec
   })
 }
 
+test "a full-size font whose last block was never filled in is asked about" {
+  unfilled = each(464, 3)
+  file = font("OTTO", concat(["x".repeat(66_000 - 28 - unfilled), zeros(unfilled)]))
+  with_empty_drop(() => {
+    expect passes_unasked("a.otf", file, "size=66000", "it ends in zeros") == (unfilled == 3)
+  })
+}
+
+test "a file with a hole is asked about, though its size is just over a multiple of 4,096" {
+  is_written = each(false, true)
+  with_empty_drop(() => {
+    put("acme/a.psd", "x".repeat(8192))
+    on_machine(() => {
+      file = io.open_to_write("drop/acme/a.psd")
+      file.resize(1_048_876)
+      if is_written { file.write_at(8192, zeros(4096)) }
+      file.write_at(12_288, "x".repeat(1_048_876 - 12_288))
+    })
+
+    expect is_released_unasked("a.psd", "", "parts of it were never written") == is_written
+  })
+}
+
+test "a cut Type 1 font is asked about though it begins as a resource" {
+  whole = "%!PS-Adobe-3.0 Resource-Font\ncurrentfile eexec\n{"d9".repeat(3000)}\ncleartomark\n"
+  with_empty_drop(() => {
+    expect passes_unasked("a.pfa", whole)
+    expect not passes_unasked("b.pfa", whole[..3000])
+  })
+}
+
+test "a cut PDF is asked about though it has a line break or a byte order mark in front" {
+  whole = "{each("\n", "\u{feff}")}{pdf}"
+  with_empty_drop(() => {
+    expect passes_unasked("a.pdf", whole)
+    expect not passes_unasked("b.pdf", whole[..20])
+  })
+}
+
 test "damaged answers are reported, and aren't written over" {
   with_flyer(() => {
     put("acme/spring/Brand.otf", "brand")
@@ -415,8 +463,8 @@ test "two answers at once are both kept" {
     for path in ["Brand.otf", "cover.tif"] { put("acme/spring/{path}", "brand") }
     put("acme/spring/old/Brand.otf", "older")
     run_once()
-    (font, cover) = (code_for("spring/Brand.otf"), code_for("spring/cover.tif"))
-    check_concurrent("answer --shop shop {font}", "answer --shop shop {cover}")
+    (brand, cover) = (code_for("spring/Brand.otf"), code_for("spring/cover.tif"))
+    check_concurrent("answer --shop shop {brand}", "answer --shop shop {cover}")
   })
 }
 

@@ -1,4 +1,4 @@
-// Made-up TIFF, EPS, JPEG and PDF files.
+// Made-up pictures, documents and fonts.
 
 type Count = Int where 1 <= it <= 3
 
@@ -141,4 +141,14 @@ pub const pdf = "%PDF-1.4\n1 0 obj\nnull\nendobj\n%%EOF\n"
 // What's added to a PDF when it's edited.
 pub fn pdf_update(stream_size: Int) -> Text {
   "2 0 obj\nstream\n{"x".repeat(stream_size)}\nendstream\nendobj\n%%EOF\n"
+}
+
+pub fn zeros(count: Size) -> List<u8> { List.filled(count, u8(0)) }
+
+// `start` is where the font is in its file.
+pub fn font(signature: [u8], body: [u8], start: Int = 0) -> List<u8> {
+  var file = concat([signature, [0, 1], zeros(6), "glyf", zeros(4)])
+  file.put_be32(u32(start + 28))
+  file.put_be32(u32(body.size))
+  concat([file, body])
 }
