@@ -13,6 +13,18 @@ test "a file that's empty, or not filled in to its end, is in doubt" {
   expect doubt_of(concat(["start", zeros(511)])) is none
 }
 
+type Blocks = Int where 0 <= it <= 3
+type Spill = Int where 1 <= it <= 600
+
+test "a file that was filled in up to any block's edge is in doubt, and a padded one isn't" (
+  blocks: Blocks,
+  spill: Spill,
+) {
+  filled = "x".repeat(4096 * blocks)
+  expect doubt_of(concat([filled, zeros(spill)])) == :ends_in_zeros
+  expect (doubt_of(concat([filled, "x", zeros(spill)])) is none) == (spill < 512)
+}
+
 test "zeros in the middle only count if the disk has less than the file's size" {
   gapped = concat(["start", zeros(4096), "end"])
   expect doubt_of(gapped, is_sparse: true) == :has_holes
@@ -51,7 +63,17 @@ fn collection(count: Int, body: [u8]) -> List<u8> {
   concat([header, fonts])
 }
 
-type FontKind = open_type | true_type | mac_true_type | one_of_one | three | woff | pfb | pfa
+type FontKind =
+  | open_type
+  | true_type
+  | mac_true_type
+  | one_of_one
+  | three
+  | woff
+  | pfb
+  | pfa
+  | resource
+
 type BodySize = Int where 1 <= it <= 9000
 
 test "a font of any kind is in doubt exactly when it stops early" (
@@ -60,6 +82,8 @@ test "a font of any kind is in doubt exactly when it stops early" (
   missing: u16,
 ) {
   body = "x".repeat(body_size)
+  resource_header =
+    "%!PS-Adobe-{["3.0", "3.1"][missing % 2]} Resource-Font{["\n", "\r", " \r\n"][missing % 3]}"
   whole = match kind {
     :open_type => font("OTTO", body)
     :true_type => font([0, 1, 0, 0], body)
@@ -69,16 +93,27 @@ test "a font of any kind is in doubt exactly when it stops early" (
     :woff => concat(["wOFFtrue", u32(12 + body.size).be_bytes(), body])
     :pfb => concat([[0x80, 1, 20, 0, 0, 0], "%!PS-AdobeFont-1.0: ", body, "cleartomark"])
     :pfa => concat(["%!PS-AdobeFont-1.0: ", body, "cleartomark"])
+    :resource => concat([resource_header, "/FontType 1 def", body, "cleartomark"])
   }
 
   expect doubt_of(whole) is none
-  signature_size = if kind is :pfb | :pfa { 20 } else { 6 }
+  signature_size = match kind {
+    :resource => "%!PS-Adobe-3.0 Resource-Font".size
+    :pfb | :pfa => 20
+    else => 6
+  }
+
   size = max(whole.size - 1 - Int(missing) % whole.size, min(signature_size, whole.size - 1))
   expect doubt_of(whole[..size]) == :cut_short
 }
 
 test "text that only begins like a font isn't in doubt" {
   expect doubt_of(each("true,false", "%!PS-Adobe-3.0")) is none
+}
+
+test "a resource that's another kind of font has no end to look for" {
+  expect doubt_of("%!PS-Adobe-3.0 Resource-Font\n/FontType {each(3, 11, 42)} def\n%%EOF") is none
+  expect doubt_of("%!PS-Adobe-3.0 Resource-FontSet\n%%EOF") is none
 }
 
 test "an EPS's end marker has to be in its last 1,024 bytes" {
@@ -158,4 +193,21 @@ test "only white space and zeros may follow a PDF's end" (extra: List<u8>) {
   padding = extra.first_items(3)
   expect (doubt_of(concat([pdf, "\r\n \t\u{c}\u{0}", padding])) is none)
     == padding.all(byte => byte is 0 | 9 | 10 | 12 | 13 | 32)
+}
+
+table Lead  | text: Str {
+  mark      | "\u{feff}"
+  line      | "\r\n"
+  tab       | "\t"
+  form_feed | "\u{c}"
+  space     | " "
+}
+
+test "a PDF is in doubt if it stops early, whatever blanks and marks are in front" (
+  leads: List<Lead>,
+  chunk_size: ChunkSize,
+) {
+  lead = leads.map(one => one.text).join("") + " ".repeat(each(0, 4094))
+  whole = lead + pdf
+  expect sizes_that_pass(whole, lead.size + 4, chunk_size) == [whole.size - 1, whole.size]
 }
