@@ -11,7 +11,8 @@
 1. I never open a released job and find a file missing, or one whose size or checksum isn't the one
    that was given. That goes for files that other files list, too.
 2. Nothing is released while it's still arriving. What's in the ready folder is what was checked,
-   and it appears there whole.
+   and it appears there whole. A file that README.md says is caught as unfinished is never released
+   without a checksum or my word.
 3. When two files could be the one that's meant, I'm asked, unless they're copies and it makes no
    difference which is used. The program never guesses.
 4. No job ever holds another customer's file.
@@ -123,6 +124,7 @@
   offsets and lengths don't pair up, or if the pages overlap so much that they have more fields and
   strips than the file has bytes. Sub-directories, such as Exif's, aren't pages.
 - A whole JPEG or PDF is asked about too if its end marker isn't in its last 1,024 bytes.
+- A Resource-Font is taken for Type 1 unless its first 4,096 bytes give another FontType.
 - A file is an EPS if it has the binary preview header, or if it begins with %! and either has EPSF on
   its first line or is named .eps, .epsf or .epsi. A Type 1 font never is.
 - A list, SVG or style sheet that can't be understood holds its job up, and no answer overrides that.

@@ -128,13 +128,22 @@ close it. A correction never gets this question.
 
 - **Without a checksum, a stalled copy can pass for a finished file.** It's caught if it's still
   open, is the wrong size, ends in zeros or has holes, or is a list, SVG, PDF, PNG, JPEG, TIFF, EPS or
-  font that stops early. The fonts that it knows are OpenType, TrueType, their collections, WOFF and
-  Type 1. A full-size picture with an unfilled middle isn't caught if it has had its room set aside
-  and its end written first. Nor is an EPS that stops just after the `%%EOF` of one that's placed in
-  it. Only a checksum is certain.
-- A PDF is asked about if anything but white space or zeros follows its last `%%EOF`, so one that stops
-  exactly at an earlier `%%EOF`, or in the white space after it, passes. A JPEG has to reach the photo's
-  own end, and not just a thumbnail's, but one with several whole pictures passes if it stops between two.
+  font that stops early. Only a checksum is certain, and each of those tests has its limit:
+  - *Zeros* count if they're the last 512 bytes, or run to the end from a multiple of 4,096. Fewer that
+    begin elsewhere pass, since sound files can end that way.
+  - A *hole* counts if it has 4,096 bytes or more, and leaves the file with less room on the disk than its
+    size. So it's missed if that room was set aside, or is made up by the disk's own records of a huge or
+    scattered file.
+  - A picture's or a font's *format* is known by its first bytes, so it's missed if it stops within those.
+    Only a PDF may have white space or a byte order mark in front. The fonts are OpenType, TrueType, their
+    collections, WOFF and Type 1, as a `.pfb` or beginning `%!PS-AdobeFont`, `%!FontType1` or like
+    `%!PS-Adobe-3.0 Resource-Font`.
+  - A *PDF* is asked about if anything but white space or zeros follows its last `%%EOF`. One that stops
+    exactly at an earlier `%%EOF`, or in the white space after it, passes.
+  - A *JPEG* has to reach the photo's own end, and not just a thumbnail's. One with several whole pictures
+    passes if it stops between two, or in other data that follows them.
+  - An *EPS*, a *PNG* or a *Type 1 font* passes if its end marker (`%%EOF`, `IEND` or `cleartomark`) is
+    anywhere in its last 1,024 bytes, even if that belongs to another that's placed in it.
 - Linux only says that a file is open for writing to root or the file's owner, and on a local disk.
   Otherwise, choose a longer quiet time.
 - It doesn't look inside other formats, such as PDF, InDesign or `.svgz`, or at an SVG's font

@@ -132,7 +132,7 @@ fn is_being_written(customer: io.Folder, path: Str) -> Bool {
 fn read_contents(customer: io.Folder, path: Str, stamp: Stamp) -> Contents {
   // The blocks aren't in the stamp, since their number can change as the disk catches up.
   metadata = file_details.metadata_in(customer, path) else fail customer.error(path, :missing)
-  var reader = contents.Reader.new(path, is_sparse: metadata.blocks < metadata.size / 512)
+  var reader = contents.Reader.new(path, is_sparse: metadata.blocks < metadata.size.ceil_div(512))
   file = read_unchanged(customer, path, stamp, chunk => reader.add(chunk))
   found = reader.finish()
   doubt = found.doubt else tiff.doubt(file)

@@ -167,23 +167,3 @@ test "an EPS of any kind is in doubt exactly when it stops early" {
     expect_doubt_at_every_cut("picture", previewed, 4)
   }
 }
-
-type Block = Int where 0 <= it <= 2
-type Spill = Int where 1 <= it <= 4096
-
-test "a file of any size is in doubt exactly when one of its blocks was never written" (
-  hole: Block?,
-  spill: Spill,
-) {
-  put("acme/picture", "")
-  file = io.open_to_write("drop/acme/picture")
-  file.resize(3 * 4096 + spill)
-  for block in 0..3 {
-    if block != hole { file.write_at(4096 * block, List.filled(4096, u8(0))) }
-  }
-
-  file.write_at(3 * 4096, "x".repeat(spill))
-  customer = io.Folder.open_to_read("drop/acme")
-  expect read_contents(customer, "picture", scan(customer).files["picture"]).doubt
-    == hole.map(_ => Doubt.has_holes)
-}

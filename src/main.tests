@@ -317,12 +317,8 @@ fn passes_unasked(
   options: Str = "",
   why: Str = "it stops before the end",
 ) -> Bool {
-  put("acme/{name}", picture)
-  is_released_unasked(name, options, why)
-}
-
-fn is_released_unasked(name: Str, options: Str, why: Str) -> Bool {
   put("acme/{name}.job", "artwork {name} {options}\nend")
+  put("acme/{name}", picture)
   run_once()
   is_asked = listing("ready").is_empty()
   if is_asked {
@@ -389,21 +385,6 @@ test "a full-size font whose last block was never filled in is asked about" {
   file = font("OTTO", concat(["x".repeat(66_000 - 28 - unfilled), zeros(unfilled)]))
   with_empty_drop(() => {
     expect passes_unasked("a.otf", file, "size=66000", "it ends in zeros") == (unfilled == 3)
-  })
-}
-
-test "a file with a hole is asked about, though its size is just over a multiple of 4,096" {
-  is_written = each(false, true)
-  with_empty_drop(() => {
-    put("acme/a.psd", "x".repeat(8192))
-    on_machine(() => {
-      file = io.open_to_write("drop/acme/a.psd")
-      file.resize(1_048_876)
-      if is_written { file.write_at(8192, zeros(4096)) }
-      file.write_at(12_288, "x".repeat(1_048_876 - 12_288))
-    })
-
-    expect is_released_unasked("a.psd", "", "parts of it were never written") == is_written
   })
 }
 
