@@ -82,3 +82,26 @@ for copied in ["s/big.psd", "a/big.psd"]:
         run()
         fonts = [str(font) for font in Path("shop/ready").glob(f"{JOB}-*/files/s/*/B.otf")]
         assert fonts == [f"shop/ready/{JOB}-r1/files/s/new/B.otf"], fonts
+
+# A customer's folder is moved out while its first job is being copied.
+for is_replaced in [False, True]:
+    with empty_shop():
+        put("s/f.job", b"font B.otf\nartwork big.psd\nend\n")
+        put("s/big.psd", LARGE)
+        put("s/B.otf", b"brand")
+        put("t/f.job", b"font C.otf\nend\n")
+        put("t/C.otf", b"other")
+        with run_stopped_while_copying("s/big.psd"):
+            os.rename("drop/acme", "withdrawn")
+            if is_replaced:
+                put("s/f.job", b"artwork other.psd\nend\n")
+        run()
+        assert not os.listdir("shop/ready"), os.listdir("shop/ready")
+
+        if is_replaced:
+            assert '"other.psd", listed in s/f.job, hasn\'t arrived' in note(), note()
+        else:
+            assert not os.listdir("shop/waiting")
+            os.rename("withdrawn", "drop/acme")
+            run()
+            assert [name[-3:] for name in os.listdir("shop/ready")] == ["-r1", "-r1"]
