@@ -1,11 +1,14 @@
 // Tries the real main on an operator who steps in at each file operation of a run.
 
+import file_details
+import io
 import sim
-import server/scenarios { run_command }
+import server/scenarios { run_command, start_command, wait }
 import ./scene {
-  all_notes, code_for, folders, listing, put, run_answer, run_once, spring, take_release,
-  with_empty_drop,
+  all_notes, code_for, folders, listing, on_machine, put, run_answer, run_once, spring,
+  take_release, with_empty_drop,
 }
+import ./shop { name_for }
 
 with scenarios
 
@@ -56,5 +59,93 @@ test "nothing is released on an answer once it has been replaced, whenever in a 
     }
 
     expect listing("ready").size == 1
+  })
+}
+
+type Withdrawal = move_out | replace | leave_link | replace_drop
+
+// Takes acme's folder out of the drop folder, and leaves it at away/acme.
+fn withdraw(withdrawal: Withdrawal) {
+  on_machine(() => {
+    if withdrawal is :replace_drop {
+      io.rename("drop", "away")
+      io.make_folders("drop")
+    } else {
+      io.make_folders("away")
+      io.rename("drop/acme", "away/acme")
+    }
+
+    if withdrawal is :leave_link { file_details.make_symlink("../away/acme", "drop/acme") }
+  })
+
+  if withdrawal is :replace { put("acme/s/f.job", "artwork other.psd\nend") }
+}
+
+// Returns whether the job's last file has reached staging.
+fn is_copied(folder: Str) -> Bool {
+  name = name_for("acme/{folder}/f.job")
+  is_on_record(name) or listing("private/staging/{name}.1/files/{folder}").has("B.otf")
+}
+
+fn first_release(folder: Str) -> Text { "{name_for("acme/{folder}/f.job")}-r1" }
+
+test "no job is released from a folder that leaves before the job is copied, whenever that is" {
+  set_time_limit(240s)
+  withdrawal = each(Withdrawal.all)
+  operation = each(1..=600)
+  with_empty_drop(() => {
+    for folder in ["s", "t"] {
+      put("acme/{folder}/f.job", "font B.otf\nend")
+      put("acme/{folder}/B.otf", folder)
+    }
+
+    (result, copied) = sim.pause_at_file_operation(
+      operation,
+      1m,
+      () => run_command(once),
+      _ => {
+        withdraw(withdrawal)
+        ["s", "t"].filter(is_copied).map(first_release)
+      },
+    )
+
+    if operation == 600 { expect copied is none }  // So no operation was left out.
+    expect result.exit_code == 0 and listing("private/staging").is_empty()
+    may_be_released = copied else return
+    run_once()
+    expect listing("ready").all(name => may_be_released.has(name))
+    if withdrawal is :replace {
+      expect all_notes().contains("other.psd\", listed in s/f.job, hasn't")
+    }
+
+    on_machine(() => {
+      io.remove_tree("drop")
+      io.rename("away", "drop")
+    })
+
+    run_once()
+    expect listing("ready") == ["s", "t"].map(first_release) and all_notes() == ""
+  })
+}
+
+test "a new folder of the same name waits out the quiet time, even for files from the old one" {
+  with_empty_drop(() => {
+    put("acme/s/f.job", "font B.otf\nend")
+    put("acme/s/B.otf", "brand")
+    put("acme/s/old/B.otf", "older")
+    _ = start_command("watch {folders}")
+    wait(1m)
+    code = code_for("s/B.otf")
+    on_machine(() => {
+      io.rename("drop/acme", "away")
+      io.make_folders("drop/acme")
+      io.rename("away/s", "drop/acme/s")
+    })
+
+    expect run_answer(code) == 0
+    wait(29s)
+    expect listing("ready").is_empty() and all_notes().contains("hasn't been quiet")
+    wait(5s)
+    expect listing("ready") == [first_release("s")]
   })
 }
