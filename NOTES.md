@@ -32,6 +32,8 @@
 14. Once `answer` exits with 0, nothing is released on the answer that it replaced. The exception is a
     revision that's already on record, which is delivered and then corrected. Answering never waits
     for a copy to finish.
+15. A job is only released if it's still in the drop folder, unchanged, once it has been copied. A
+    revision that's already on record is delivered all the same.
 
 ## Other rules
 
@@ -82,6 +84,8 @@
   hyperlinks don't.
 - A name in artwork is a path, and isn't searched for in subfolders. It's read as Latin-1 if the file
   says that it's in ISO-8859-1 or Windows-1252, and isn't UTF-8. Otherwise its bytes have to match.
+- If a customer's folder turns out to have gone, or been replaced, after a job's copy, that look at it
+  stops. It has one note in place of its remaining jobs', until the next look. That isn't a failure.
 - A folder that can't be read holds up each name that could be in it. Unless it's hidden, it also
   gets a note of its own, since a manifest could be in it.
 - Files with no manifest get one note for each folder directly in the customer's, unless a job uses

@@ -21,6 +21,9 @@ Without `--once` it keeps watching, and may be stopped or killed at any moment. 
 still for `--quiet` (30s). The kernel reports changes, and it also looks every `--poll` (10s), for
 network shares. It exits with 1 for a failure, and with 2 for a wrong command line.
 
+To withdraw a job, or a customer's whole folder, move it out of the drop folder. Nothing more of it is
+released, except a revision that was already on record, or whose copy had just passed its last check.
+
 | Folder | What's in it |
 |-|-|
 | `drop/CUSTOMER/` | One customer's files, in any layout. They're only ever read |
@@ -211,7 +214,9 @@ a job's release, and a **look** is one pass over the drop folder. REVIEWS.md has
 - Before the commit, every part's copy has reported success, the stage has been synced, each part has
   been checked for a writer, and a new scan has given the same job. That a copy notices changed
   bytes, and that the check notices a writer and covers the spare copies, is only tested.
-- That last check goes by answers that were read after taking a lock, which `answer` also takes before
+- Last of all, the customer's folder has been checked for still being in the drop folder. That this
+  notices a move, and that a new folder of the same name waits out the quiet time, is only tested.
+- The check of the job goes by answers that were read after taking a lock, which `answer` also takes before
   it saves. That the lock is held until the commit is only tested, by changing an answer at each file
   operation of a run.
 - Each revision reaches `ready/` whole, in order and never twice, and none that's on record is lost,

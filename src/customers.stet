@@ -26,9 +26,11 @@ const retry_delay = 1m
 data Setback { reason: Text, retry_at: MonotonicTime }
 
 // `notes`, `found_closed` and `setbacks` are as of the last look, and go by each job's name in the
-// shop.
+// shop. `surveyed` is the folder that `survey` is of.
 pub type Customer {
+  drop_path: Path,
   name: Text,
+  surveyed: drop.Identity? = none,
   survey: Survey,
   index: Index,
   last_change: FileTime? = none,
@@ -39,8 +41,8 @@ pub type Customer {
   warm_at: MonotonicTime? = none,
 }
 
-pub fn Customer.new(name: Str, quiet: Duration) -> Customer {
-  Customer { name, survey: Survey.new(quiet, Clock.monotonic()), index: Index.empty() }
+pub fn Customer.new(drop_path: Path, name: Str, quiet: Duration) -> Customer {
+  Customer { drop_path, name, survey: Survey.new(quiet, Clock.monotonic()), index: Index.empty() }
 }
 
 pub fn Customer.has_setbacks(self) -> Bool { not @setbacks.is_empty() }
@@ -69,7 +71,12 @@ pub fn Customer.look(edit self, drop_folder: io.Folder, edit shop: Shop) {
   @notes.clear()
   @found_closed.clear()
   @look_at_jobs(drop_folder, edit shop) catch e {
-    @notes[name_for(@name)] = notes.waiting(@name, [notes.unreadable_customer("{e.reason}")])
+    reason = match e {
+      io.Error(failure) => notes.unreadable_customer("{failure.reason}")
+      drop.Withdrawn(withdrawn) => notes.withdrawn_customer(withdrawn.reason)
+    }
+
+    @notes[name_for(@name)] = notes.waiting(@name, [reason])
   }
 }
 
@@ -99,14 +106,25 @@ fn Customer.look_at_jobs(edit self, drop_folder: io.Folder, edit shop: Shop) {
   now = Clock.monotonic()
   @setbacks.retain((_, setback) => now < setback.retry_at)
   folder = drop_folder.subfolder(@name)
+  @forget_other_folder(folder)
   @rescan(folder)
   @attend_to_all(folder, edit shop, @index.manifests())
   @note_other_folders(shop)
 }
 
+// A folder that has taken another's place waits out the quiet time, even for files that were moved
+// across.
+fn Customer.forget_other_folder(edit self, folder: io.Folder) {
+  identity = drop.identity_of(folder)
+  if @surveyed != identity { @survey = Survey.new(@survey.quiet, Clock.monotonic()) }
+  @surveyed = identity
+}
+
 fn Customer.attend_to_all(edit self, folder: io.Folder, edit shop: Shop, keys: [Text]) {
   claim @name == old @name
-  claim every key in keys { is_accounted_for(Job.of(@name, key), @notes) }
+  claim if succeeds {
+    every key in keys { is_accounted_for(Job.of(@name, key), @notes) }
+  }
 
   for at, key in keys {
     invariant @name == old @name
@@ -125,7 +143,7 @@ fn Customer.attend_by_latest_answers(
   job: Job,
 ) -> Text? {
   claim @name == old @name and identical(@notes, old @notes)
-  claim if result is none { needs_no_note(job) }
+  claim if succeeds and result is none { needs_no_note(job) }
 
   loop {
     version = shop.answers_version
@@ -161,10 +179,10 @@ fn Customer.is_warming_up(self) -> Bool {
   @warm_at is some(warm_at) and @survey.scanned_at < warm_at
 }
 
-// Keeps one job's failure from holding up the others.
+// Keeps one job's failure from holding up the others. It only fails if their folder has gone.
 fn Customer.attend_or_defer(edit self, folder: io.Folder, edit shop: Shop, job: Job) -> Text? {
   claim @name == old @name and identical(@notes, old @notes)
-  claim if result is none { needs_no_note(job) }
+  claim if succeeds and result is none { needs_no_note(job) }
 
   {
     if closures.load(shop, job.name) is some(at_close) {
@@ -182,6 +200,7 @@ fn Customer.attend_or_defer(edit self, folder: io.Folder, edit shop: Shop, job: 
   @attend(folder, edit shop, job) catch e {
     // This frees the space at once. If it fails, the gate tries again at each look, and reports it.
     releases.recover(shop, job.name) catch _ {}
+    if e is drop.Withdrawn(withdrawn) { fail withdrawn }
     if e is releases.Closed(_) {
       @found_closed.add(job.name)
       return none
@@ -438,6 +457,13 @@ fn Customer.lock_if_unchanged(
     every jobs.follow(_, _, _, answers, _) returned _ { identical(answers, shop.answers) }
   }
 
+  // Last of all, it finds that folder still in the drop folder, under the customer's name.
+  claim before drop.check_in_place(from, _, name) {
+    identical(from, folder) and name == old @name and jobs.follow returned _
+  }
+
+  claim if succeeds and result is not none { drop.check_in_place returned _ }
+
   claim if succeeds {
     last jobs.follow returned progress and (result is not none) == (progress == copied)
   }
@@ -456,7 +482,9 @@ fn Customer.lock_if_unchanged(
 
   lock = shop.lock_answers()
   shop.load_answers()
-  if jobs.follow(job, @survey, @index, shop.answers, last_files) == copied { lock } else { none }
+  if jobs.follow(job, @survey, @index, shop.answers, last_files) != copied { return none }
+  drop.check_in_place(folder, @drop_path, @name)
+  lock
 }
 
 fn Customer.rescan(edit self, folder: io.Folder) {

@@ -14,7 +14,7 @@ fn nearly_settled() -> Scene {
   put("font", "brand")
   shop = Shop.open_or_create("shop")
   releases.prepare(shop)
-  var scene = Scene { customer: Customer.new("acme", quiet), shop }
+  var scene = Scene { customer: Customer.new("drop", "acme", quiet), shop }
   scene.look()
   put("cover", "cover")
   scene.look()

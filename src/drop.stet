@@ -56,6 +56,30 @@ pub fn scan(customer: io.Folder) -> Scan {
   Scan { began, ended: Clock.monotonic(), files, unreadable_folders }
 }
 
+// Why a customer's folder can't be found where it was opened.
+pub data Withdrawn { reason: Text }
+
+// An open folder can still be read once it has been moved, so this looks for it again by name. The
+// drop folder may have been moved too.
+pub fn check_in_place(customer: io.Folder, drop: Path, name: Str) {
+  {
+    found = io.Folder.open_to_read(drop).subfolder(name)
+    if identity_of(found) != identity_of(customer) {
+      fail Withdrawn { reason: "another has taken its place" }
+    }
+  } catch io.Error(e) {
+    fail Withdrawn { reason: "{e.reason}" }
+  }
+}
+
+// Tells a folder from any other that has had its name.
+pub data Identity { device: Int, inode: Int }
+
+pub fn identity_of(folder: io.Folder) -> Identity {
+  metadata = file_details.metadata_of(folder)
+  Identity { device: metadata.device, inode: metadata.inode }
+}
+
 // Adds a folder's files, and returns the paths of the folders in it.
 fn scan_folder(folder: io.Folder, path: Str, edit files: Map<Text, Stamp>) -> List<Text> {
   var folders = List<Text>()

@@ -149,7 +149,7 @@ fn Gate.look_if_due(edit self, drop_folder: io.Folder, name: Str) {
 
   now = Clock.monotonic()
   if @due.get(name) is some(due) and now < due { return }
-  edit customer = @customers.get_or_insert_by(name, () => Customer.new(name, @timing.quiet))
+  edit customer = @customers.get_or_insert_by(name, () => Customer.new(@drop, name, @timing.quiet))
   customer.look(drop_folder, edit @shop)
   next_poll = Clock.monotonic() + @timing.poll
   @due[name] = min(customer.next_look_after(now) else next_poll, next_poll)

@@ -157,6 +157,10 @@ pub fn unreadable_customer(reason: Str) -> Text {
   "- This folder can't be read ({reason}), so all of its jobs are held up."
 }
 
+pub fn withdrawn_customer(reason: Str) -> Text {
+  "- This folder went during a look ({reason}), so none of its remaining jobs was released."
+}
+
 // What has been released can't be told from the record here, which may be the very thing that
 // failed.
 pub fn setback(subject: Str, reason: Str) -> Text {
