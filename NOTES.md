@@ -1,11 +1,10 @@
 # Notes
 
 ## Open questions about the spec
-- **Should copies be asked about if each was passed over, or is in another job's folder?** Here they
-  are, unless a checksum vouches for them. Rules 8 and 12 clash there, and rule 8 is kept.
-- **Should an answer that counts again displace a released copy?** Here it does, since an answer comes
-  first, and that's an exception to rule 13. It takes an answer among copies, a spare that makes it
-  lapse before the release, a checksum that lets a passed-over copy be released, and the spare's removal.
+- **Does an answer still stand when its line comes back?** Pick the old font for one list, the new one
+  for that list's copy, and then remove the copy. The first answer's files haven't changed, but its pick
+  has been passed over since. Here it's asked again. An answer only outlasts that if the job listed both
+  names when the second was answered, as with Logo.tif and logo.tif.
 
 ## Rules that must always hold
 1. I never open a released job and find a file missing, or one whose size or checksum isn't the one
@@ -24,11 +23,20 @@
    that job without my word. Nor does a file that a bare name only found in another job's folder.
 9. Nothing of a closed job reaches ready/ until I reopen it.
 10. A released job that's only been moved, renamed or copied within its customer's folder is never
-    released again without my word. The exception is a job that's moved onto another released job's
-    path. That's the other job's correction, with no question, since it's plainly marked as replacing it.
+    released again without my word. There are two exceptions, each a plainly marked correction with no
+    question:
+    - A job that's moved onto another released job's path is that job's correction.
+    - Renaming its folder or manifest only in case, or in how an accent is spelled, makes a correction
+      with the same bytes.
 11. Closing and reopening never lose or repeat a revision.
-12. A font or a photo that's merely been sent twice within a job's folder needs no answer from me.
-13. A spare copy's coming or going never makes a new revision.
+12. A font or a photo that's merely been sent twice within a job's folder needs no answer from me. The
+    exception is when each copy was passed over, or is in another job's folder, and no checksum vouches
+    for them. README.md gives a few other needless questions as limits.
+13. A spare copy's coming or going never makes a new revision. There are two exceptions, each a plainly
+    marked correction with the same bytes:
+    - A spare's going can make an answer count again, and its pick then displaces the released copy.
+    - A spare takes the place of a released file that can no longer be used unasked, as when its folder
+      has become another job's.
 14. Once `answer` exits with 0, nothing is released on the answer that it replaced. The exception is a
     revision that's already on record, which is delivered and then corrected. Answering never waits
     for a copy to finish.
@@ -65,7 +73,7 @@
   while its manifest is there.
 - A first release is asked about if its own files have the same set of checksums as those of any
   revision released for that customer, even one that was replaced, or whose job is closed or gone.
-- The limits under "What it can't see" in README.md stand.
+- The limits under "What it can't see" and "Other limits" in README.md stand.
 
 ### The rest
 - A job is known by its customer's exact name, and its manifest's path in any case. Moving or
@@ -103,9 +111,9 @@
 - A job whose answer is changed during its copy starts again at once, in the same run. Other answers
   don't hold its release up.
 - An answer stands though another passes its pick over, for that name in another case or another list,
-  if the job lists both at the time. Otherwise the later one undoes it, even if its line comes back.
-- A file that was passed over for a bare name, or for a path, is passed over for any name that could be
-  listed for the same place from some folder. So B.otf covers ./b.otf and ../B.otf, but not old/B.otf.
+  if the job lists both at the time. Otherwise the later one undoes it.
+- What's passed over for a name also is for any other that could lead to the same place from some
+  folder. So B.otf in s/f.job covers ./b.otf and ../B.otf, but old/B.otf is another name.
 - An only match that was passed over isn't asked about until it has settled.
 - Copies of a list, an SVG or a style sheet are asked about unless each name in them has the same
   matches from each copy, or matches that are copies in turn. Only the spare list gets a COPY LEFT OUT

@@ -87,8 +87,9 @@ then the first by bytes. The others aren't passed over, and unless another name 
 
     COPY LEFT OUT: spring/text/Brand.otf
 
-A spare copy's coming or going makes no revision. Removing the released one makes a correction.
-You're still asked, and offered all of the matches, if:
+Removing the released copy makes a correction. A spare's coming or going doesn't, unless that makes an
+old answer count again, or the released one can no longer be used unasked, as when its folder has become
+another job's. You're still asked, and offered all of the matches, if:
 - **each was passed over, or is in another job's folder,** and no checksum vouches for them.
 - **they list other files, and those differ.** The same SVG in two folders can link to two different
   photos, or to one that only one of the folders has.
@@ -121,9 +122,10 @@ close it. A correction never gets this question.
 
 - **A moved job is new if any own file differs, or if it was never released,** even if you closed it.
 - A job that's moved onto the path of another released job is that job's correction, with no question.
+  Renaming a job only in case, or in how an accent is spelled, makes a correction with no question too.
 - Of the revisions that an older build released, only each job's latest counts. They're read in once
-  for each customer, which took 0.3 s for 10,000. Don't go back to an older build, which knows nothing
-  of closed jobs or repeats.
+  for each customer, which took 0.3 s for 10,000. Don't go back to an older build, which may know
+  nothing of closed jobs or repeats, and can't read this one's answers.
 - If a customer's folder in `private/history/` is damaged, a release that needs it is held with a note.
   Remove that whole folder, and it's made again from each job's latest revision.
 
@@ -135,8 +137,8 @@ close it. A correction never gets this question.
   - *Zeros* count if they're the last 512 bytes, or run to the end from a multiple of 4,096. Fewer that
     begin elsewhere pass, since sound files can end that way.
   - A *hole* counts if it has 4,096 bytes or more, and leaves the file with less room on the disk than its
-    size. So it's missed if that room was set aside, or is made up by the disk's own records of a huge or
-    scattered file.
+    size. So it's missed if that room was set aside, or is made up by the disk's own records, as for a
+    huge or scattered file.
   - A picture's or a font's *format* is known by its first bytes, so it's missed if it stops within those.
     Only a PDF may have white space or a byte order mark in front. The fonts are OpenType, TrueType, their
     collections, WOFF and Type 1, as a `.pfb` or beginning `%!PS-AdobeFont`, `%!FontType1` or like
@@ -145,6 +147,8 @@ close it. A correction never gets this question.
     exactly at an earlier `%%EOF`, or in the white space after it, passes.
   - A *JPEG* has to reach the photo's own end, and not just a thumbnail's. One with several whole pictures
     passes if it stops between two, or in other data that follows them.
+  - A *TIFF* has to have all of its pages, and a font all of its tables. Either passes if it stops in
+    anything else, such as Exif data.
   - An *EPS*, a *PNG* or a *Type 1 font* passes if its end marker (`%%EOF`, `IEND` or `cleartomark`) is
     anywhere in its last 1,024 bytes, even if that belongs to another that's placed in it.
 - Linux only says that a file is open for writing to root or the file's owner, and on a local disk.
@@ -165,12 +169,34 @@ close it. A correction never gets this question.
   a restart it reads each job's files once more. Each release scans its customer's folder again, so a
   backlog is slow: one customer's 1,000 jobs of 11 files took 54 s.
 
+## Other limits
+
+REVIEWS.md has an input for each of these.
+
+- **Released when it shouldn't be:** a `.psd` or a `.css` that stops early, with no size or checksum. An
+  old font whose replacement is arriving as `.syncthing.NAME.tmp` or in `.~tmp~/`, or in Safari's
+  `NAME.download/` if it's listed by path. `Masse.tif` in place of `Maße.tif`. An SVG without a picture
+  that only a `srcset` names.
+- **Renaming a customer's folder,** even in case, releases all of their jobs again, even closed ones.
+- **An SVG can be held though it has everything:** if a label or an id begins like `URL(s)`, an entity's
+  text has `&lt;`, or its metadata has a `<link>` to a web address. Or if a picture's name has an unescaped
+  `#` or `%20`, comes from an entity, or has a letter that only Windows-1252 has.
+- **Needless questions:** a photo with a checksum that looks unfinished, if it's sent twice and an SVG links
+  to the other copy. A sparse copy beside a whole one. Two like SVGs while one's photo is a `.part`. A
+  repeat, again, if a nearer spare arrives before its release. A choice, again, after a `chmod` of a match.
+- **A closed job's note** can name an unchanged file once the released copy of an SVG goes, and misses a
+  change to a file that only a spare SVG links to.
+- **A job with a missing or misnamed manifest has no note** if another job shares its top folder, as with
+  `jobs/a` and `jobs/b`.
+- **Thousands of nested folders stall the shop,** with no note: 3,000 made a run take 114 s.
+- A link in `waiting/` that's named like a note makes `jobs`, `answer` and `close` fail until the next look.
+
 ## How sure it is
 
 ### Proved
 The proofs start from what a scan of the folder reported, and from the names that were read out of
 each file. They take the system's file calls to do what they say. A **part** is a file that goes into
-a job's release, and a **look** is one pass over the drop folder. REVIEWS.md has the known bugs.
+a job's release, and a **look** is one pass over the drop folder.
 
 **What's in a job**
 - A complete job has its manifest and everything that its parts list, at any depth, each with any
@@ -191,7 +217,7 @@ a job's release, and a **look** is one pass over the drop folder. REVIEWS.md has
 - A pick that has lapsed, as when another match arrives, only counts if the matches are copies and the
   picked one is in the latest revision unchanged.
 - Recording a pick marks the other paths on offer as passed over, and all the bytes on offer but its own.
-  The pick is then passed over no longer. It changes nothing for a path that wasn't on offer, or for
+  The pick is then no longer passed over for that name. It changes nothing for a path that wasn't on offer, or for
   another name. What was on offer, that your pick is marked as picked, which other answers it undoes, and
   keeping those records, is only tested.
 - A part that was found to look unfinished has a checksum, a given size of 0 or your word.
@@ -210,15 +236,15 @@ a job's release, and a **look** is one pass over the drop folder. REVIEWS.md has
   were copied. It's only a new revision if those differ from the record before.
 - A job with a new or changed part is never taken for one that's already released. Nor is one that has
   only lost a part, but that's proved only for a job with no copies. It isn't proved that a spare
-  copy's coming or going makes no revision, and in rare cases it does make one.
+  copy's coming or going makes no revision, and "Copies" gives the two cases where it does.
 - Before the commit, every part's copy has reported success, the stage has been synced, each part has
   been checked for a writer, and a new scan has given the same job. That a copy notices changed
   bytes, and that the check notices a writer and covers the spare copies, is only tested.
-- Last of all, the customer's folder has been checked for still being in the drop folder. That this
+- That check goes by answers that were loaded after taking a lock, which `answer` also takes before it
+  saves. That loading notices a new answer, and that the lock is held until the commit, is only tested,
+  by changing an answer at each file operation of a run.
+- After that, the customer's folder has passed a check that it's still in the drop folder. That this
   notices a move, and that a new folder of the same name waits out the quiet time, is only tested.
-- The check of the job goes by answers that were read after taking a lock, which `answer` also takes before
-  it saves. That the lock is held until the commit is only tested, by changing an answer at each file
-  operation of a run.
 - Each revision reaches `ready/` whole, in order and never twice, and none that's on record is lost,
   wherever a kill, a failure or a power cut comes. This is proved in two halves. Claims on the code
   say when it may stage, record, rename or discard. src/once.stet proves the rule for any run of such

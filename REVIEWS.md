@@ -1,5 +1,8 @@
 # Reviews
 
+Bugs 1, 3, 6, 8 and 9 have since been fixed, and a copy of a passed-over file is no longer trusted. Bugs 2
+and 7 are now exceptions to NOTES.md's rules, and README.md gives the other findings as limits.
+
 ## 2027-01-06, at 70f561b
 
 Tried on the built program: copies together with answers, checksums, lists, nested jobs, closing and

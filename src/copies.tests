@@ -276,6 +276,16 @@ test "a released copy that nobody picked isn't used once its folder is another j
   })
 }
 
+test "a spare takes the place of a released font that's being asked about, in a correction" {
+  with_copies([cover], () => {
+    expect released_as("r1") == [cover]
+    give_to_other_job("cover")
+    run_without_release()
+    put_fonts([text])
+    expect released_as("r2-CORRECTION", left_out: [cover]) == [text]
+  })
+}
+
 test "the word on a copy that looks unfinished isn't asked for again when a nearer one arrives" {
   with_copies([], () => {
     put_fonts([text], "%PDF")

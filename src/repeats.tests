@@ -186,3 +186,12 @@ test "whatever fails, just one of two alike is released" {
     expect listing("ready") is [released] and all_notes().contains(released)
   })
 }
+
+test "a job that's renamed only in case makes a correction, with no question" {
+  with_spring(has_font: true, () => {
+    release_spring()
+    on_machine(() => io.rename("drop/acme/s", "drop/acme/S"))
+    run_once()
+    expect take_release("{spring}-r2-CORRECTION").has("S/art.tif=art") and all_notes() == ""
+  })
+}

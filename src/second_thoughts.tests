@@ -22,7 +22,7 @@ fn font_in(revision: Str) -> List<Text> {
 
 test "nothing is released on an answer once it has been replaced, whenever in a run that comes" {
   set_time_limit(240s)
-  operation = each(1..=900)
+  operation = each(1..=600)
   with_empty_drop(() => {
     put("acme/s/f.job", "font B.otf\nend")
     put("acme/s/old/B.otf", "older")
@@ -45,7 +45,7 @@ test "nothing is released on an answer once it has been replaced, whenever in a 
       },
     )
 
-    if operation == 900 { expect was_on_record is none }  // So no operation was left out.
+    if operation == 600 { expect was_on_record is none }  // So no operation was left out.
     expect result.exit_code == 0 and listing("private/staging").is_empty()
     expect listing("ready").size == 2 and all_notes() == ""
     if was_on_record is none { return }
