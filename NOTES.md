@@ -129,7 +129,7 @@
   prefer the same one. The next correction drops it.
 - A path that was passed over stays so in any case. So does the path of a copy of the pick, though its
   bytes don't.
-- A file is only passed over by its path if it couldn't be read, or if only an older build has seen its
+- A file is only passed over by its path if it's a link or unreadable, or only an older build has seen its
   question. An answer counts but passes nothing over if that build had no private/choices.
 - A file is a TIFF by its first four bytes, whatever its name. A page's directory includes the values
   that it points to, such as a color profile. It can't be made out if it's empty, if its strips'

@@ -159,7 +159,7 @@ close it. A correction never gets this question.
 - A folder whose manifest has gone, or has yet to come, can't be known for another job's. A bare
   name's only match there is used with no question.
 - What you passed over is a new file if both its path and its bytes change. What you passed over under
-  an older build, or couldn't be read, is only known by its path. All of it is forgotten if the job is
+  an older build, or that was a link or unreadable, is only known by its path. All is forgotten if the job is
   moved or renamed, since that makes a new job.
 - A closed job's note misses a change to a file that can't be read. If you close a job before its
   files could all be read, it can also miss older files that arrive by moving their whole folder in.
