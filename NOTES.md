@@ -1,11 +1,5 @@
 # Notes
 
-## Open questions about the spec
-- **Does an answer still stand when its line comes back?** Pick the old font for one list, the new one
-  for that list's copy, and then remove the copy. The first answer's files haven't changed, but its pick
-  has been passed over since. Here it's asked again. An answer only outlasts that if the job listed both
-  names when the second was answered, as with Logo.tif and logo.tif.
-
 ## Rules that must always hold
 1. I never open a released job and find a file missing, or one whose size or checksum isn't the one
    that was given. That goes for files that other files list, too.
@@ -111,7 +105,8 @@
 - A job whose answer is changed during its copy starts again at once, in the same run. Other answers
   don't hold its release up.
 - An answer stands though another passes its pick over, for that name in another case or another list,
-  if the job lists both at the time. Otherwise the later one undoes it.
+  if the job lists both at the time. Otherwise the later one undoes it, and I'm asked again if the first
+  one's line comes back.
 - What's passed over for a name also is for any other that could lead to the same place from some
   folder. So B.otf in s/f.job covers ./b.otf and ../B.otf, but old/B.otf is another name.
 - An only match that was passed over isn't asked about until it has settled.
