@@ -171,8 +171,6 @@ close it. A correction never gets this question.
 
 ## Other limits
 
-REVIEWS.md has an input for each of these.
-
 - **Released when it shouldn't be:** a `.psd` or a `.css` that stops early, with no size or checksum. An
   old font whose replacement is arriving as `.syncthing.NAME.tmp` or in `.~tmp~/`, or in Safari's
   `NAME.download/` if it's listed by path. `Masse.tif` in place of `Maße.tif`. An SVG without a picture
