@@ -56,6 +56,21 @@ test "a path, a checksum, or a folder with no manifest needs no question" {
   })
 }
 
+test "a checksum only vouches for another job's file on a line that's spelled alike" {
+  checksum = "sha256={samples.read_text("", "brand").sha256}"
+  with_empty_drop(() => {
+    put("acme/s/f.job", "font B.otf\nfont b.otf {checksum}\nend\n")
+    put("acme/s/o/B.otf", "brand")
+    put("acme/s/o/o.job", "")
+    run_once()
+    expect listing("ready").is_empty() and all_notes().contains("it's in the folder of another job")
+
+    put("acme/s/f.job", "font B.otf\nfont B.otf {checksum}\nend\n")
+    run_once()
+    expect listing("ready") == [release("s/f.job")] and codes_offered() == 0
+  })
+}
+
 // Leaves s/f.job asking about its old logo, after a release with a newer one that has since gone.
 fn pass_over_old_logo() {
   put("acme/s/f.job", lists_logo)

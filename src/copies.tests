@@ -286,6 +286,20 @@ test "a spare takes the place of a released font that's being asked about, in a 
   })
 }
 
+test "an answer counts again once the spare that made it lapse has gone, in a correction" {
+  with_copies([cover, text], () => {
+    for folder in ["cover", "text"] { give_to_other_job(folder) }
+    run_without_release()
+    pick(text)
+    put_fonts(["s/z/Brand.otf"])
+    put_manifest(vouched_font())
+    expect released_as("r1", left_out: [text, "s/z/Brand.otf"]) == [cover]
+
+    remove_file("drop/acme/s/z/Brand.otf")
+    expect released_as("r2-CORRECTION") == [text]
+  })
+}
+
 test "the word on a copy that looks unfinished isn't asked for again when a nearer one arrives" {
   with_copies([], () => {
     put_fonts([text], "%PDF")

@@ -250,6 +250,24 @@ test "a mistyped code doesn't wipe out the answer that was given" {
   })
 }
 
+test "a code that no note offers is refused, with the reason" {
+  with_flyer(() => {
+    put("acme/spring/Brand.otf", "brand")
+    put("acme/spring/old/Brand.otf", "older")
+    run_once()
+    question = copy code_for("spring/Brand.otf").cut('-').0
+    expect run_command("answer --shop shop {question}-3") == CommandResult {
+      exit_code: 1,
+      stderr: "gatekeeper: that question's last code is {question}-2\n",
+    }
+
+    expect run_command("answer --shop shop 000000000000-1") == CommandResult {
+      exit_code: 1,
+      stderr: "gatekeeper: no note offers 000000000000-1. If its files have changed, so has its code\n",
+    }
+  })
+}
+
 type Typed = Int where 1 <= it <= 5
 type Attempts = List<Typed> where it.size <= 4
 
@@ -367,6 +385,14 @@ test "a JPEG that stops soon after its thumbnail is asked about, unless its chec
     expect passes_unasked("b.jpg", concat([whole, "x".repeat(200)]))
     expect not passes_unasked("c.jpg", cut)
     expect passes_unasked("d.jpg", cut, checksum(cut))
+  })
+}
+
+test "a whole JPEG is asked about if its end marker isn't in its last 1,024 bytes" {
+  whole = jpeg(exif(), "pixels")
+  with_empty_drop(() => {
+    expect passes_unasked("a.jpg", concat([whole, "x".repeat(1022)]))
+    expect not passes_unasked("b.jpg", concat([whole, "x".repeat(1023)]))
   })
 }
 

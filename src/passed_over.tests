@@ -130,6 +130,22 @@ test "a font stays passed over when its name is listed in another case" {
   })
 }
 
+test "a font stays passed over when it's listed by a path that could lead to the same place" {
+  with_empty_drop(() => {
+    put_list("s/f.job", "font B.otf")
+    put("acme/s/B.otf", "older")
+    put("acme/s/new/B.otf", "brand")
+    run_once()
+    pick("s/new/B.otf")
+    expect run_to_release("r1") == ["s/new/B.otf=brand"]
+
+    remove_folder("s/new")
+    put_list("s/d/a.list", "font ../B.otf")
+    put_list("s/f.job", each("font ./b.otf", "file d/a.list"))
+    expect run_to_question() == ["s/B.otf"] and all_notes().contains("you passed it over")
+  })
+}
+
 test "a font with another path and other bytes hasn't been passed over" {
   with_old_font_left(() => {
     remove_folder("s/old")

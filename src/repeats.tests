@@ -4,7 +4,7 @@ import io
 import server/scenarios { power_loss, read_file, run_command, start_command, wait, write_file }
 import ./scene {
   all_notes, close, code_for, folders, list_jobs, listing, on_machine, put, run_answer, run_once,
-  spring, spring_manifest, take_release, with_spring,
+  spring, spring_manifest, take_release, with_empty_drop, with_spring,
 }
 import ./shop { name_for }
 
@@ -193,5 +193,44 @@ test "a job that's renamed only in case makes a correction, with no question" {
     on_machine(() => io.rename("drop/acme/s", "drop/acme/S"))
     run_once()
     expect take_release("{spring}-r2-CORRECTION").has("S/art.tif=art") and all_notes() == ""
+  })
+}
+
+// Answers go by these codes, so if one changed, its question would be asked again after an upgrade.
+test "the codes for a file that looks unfinished, and for a repeat, stay as they have been" {
+  with_empty_drop(() => {
+    put("acme/s/f.job", "artwork a.tif\nend\n")
+    put("acme/s/a.tif", "")
+    run_once()
+    expect code_for("s/a.tif") == "f57085061e97-1" and run_answer("f57085061e97-1") == 0
+    release_spring()
+
+    on_machine(() => io.rename("drop/acme/s", "drop/acme/t"))
+    run_once()
+    expect run_answer(code_for("t/a.tif")) == 0
+    run_once()
+    expect listing("ready").is_empty() and all_notes().contains("acme_s_f-b9ace3882a8b-r1")
+    expect code_for("t/f.job") == "4d64990f0b56-1"
+  })
+}
+
+test "a job that's moved onto a released job's path is its correction, with no question" {
+  with_empty_drop(() => {
+    for (folder, art) in [("s", "a.txt"), ("t", "b.txt")] {
+      put("acme/{folder}/f.job", "artwork {art}\nend\n")
+      put("acme/{folder}/{art}", art)
+    }
+
+    run_once()
+    expect listing("ready").size == 2
+    on_machine(() => {
+      io.remove_tree("drop/acme/s")
+      io.rename("drop/acme/t", "drop/acme/s")
+    })
+
+    run_once()
+    receipt = read_file("shop/ready/{spring}-r2-CORRECTION/RELEASE.txt") else ""
+    expect receipt.contains("\n- changed: s/f.job\n- added: s/b.txt\n- removed: s/a.txt\n")
+    expect not receipt.contains("REPEAT:") and all_notes() == ""
   })
 }

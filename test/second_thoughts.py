@@ -95,6 +95,11 @@ for is_replaced in [False, True]:
             os.rename("drop/acme", "withdrawn")
             if is_replaced:
                 put("s/f.job", b"artwork other.psd\nend\n")
+        why = "another has taken its place" if is_replaced else "no such file or folder"
+        assert [note.read_text() for note in Path("shop/waiting").iterdir()] == [
+            f"WAITING: acme\n\n- This folder went during a look ({why}), so none of its remaining jobs was released.\n"
+        ]
+        assert subprocess.check_output([PROGRAM, "jobs", "--shop", "shop"], timeout=20) == b""
         run()
         assert not os.listdir("shop/ready"), os.listdir("shop/ready")
 
