@@ -1,24 +1,11 @@
-// The operator's answers. A question is known by a hash of the files that it's about, so an answer
-// stops counting as soon as those are different. Only what it passed over outlasts it.
+// The operator's answers. One stops counting as soon as the files that its question was about are
+// different. Only what it passed over outlasts it.
 
-import codec
 import json { Json }
-import sha256
 import ./names
 import ./needs { Checksum }
-
-pub type Question = Text
-
-pub fn question_about(facts: [Text]) -> Question {
-  codec.hex(sha256.sha256(json.encode(facts))[..6])
-}
-
-// Options are numbered from 1.
-pub type Option = Int where it >= 1
-
-// One name in one job, which a file has to fill. It's the job's subject, two slashes, and the path
-// that the name leads to from the folder where it's listed.
-pub type Slot = Text
+import ./questions { Option, Question }
+import ./slots { Slot }
 
 // Covers a job's slots that end in the same file name, in any case.
 type Family = Text
@@ -30,7 +17,7 @@ fn family_of(slot: Slot) -> Family {
 // Returns whether `name`, which is listed for `own`, could be listed for another slot of its family
 // too, in some case and from some folder.
 fn is_same_name(own: Slot, name: Str, other: Slot) -> Bool {
-  other == own or names.fold(other).ends_with("/{names.fold(names.last_steps(name))}")
+  other == own or names.fold(other).ends_with("/{slots.ending(name)}")
 }
 
 // What a question offers for a slot, in the order of its options. `checksums` are by path, for the
@@ -121,6 +108,15 @@ data AnswersV1 {
 
 pub AnswersV1 is Json
 
+// The operator took the one option of a question that asks whether to go ahead.
+pub spec fn Answers.says_yes(self, question: Question) -> Bool { @options.get(question) == 1 }
+
+pub fn Answers.has_agreed(self, question: Question) -> Bool {
+  claim result == @says_yes(question)
+
+  @options.get(question) == questions.yes
+}
+
 spec fn Answers.verdict(self, slot: Slot, path: Text) -> Verdict? {
   (try @verdicts_for(slot)).paths.get(path)
 }
@@ -164,12 +160,12 @@ fn record_in_family(
     is_recorded(slot, (old family)[slot], verdicts, choice, picked)
   }
 
-  slots = family.keys()
-  for at, slot in slots {
+  keys = family.keys()
+  for at, slot in keys {
     invariant every other: Slot { family.has(other) == (old family).has(other) }
-    invariant every i in at..slots.size { identical(family[slots[i]], (old family)[slots[i]]) }
+    invariant every i in at..keys.size { identical(family[keys[i]], (old family)[keys[i]]) }
     invariant every i in 0..at {
-      is_recorded(slots[i], (old family)[slots[i]], family[slots[i]], choice, picked)
+      is_recorded(keys[i], (old family)[keys[i]], family[keys[i]], choice, picked)
     }
 
     if is_same_name(choice.slot, choice.listed_name(), slot) {
@@ -227,14 +223,3 @@ pub fn Answers.has_overruled(self, slot: Slot, path: Str, checksum: Checksum?) -
 pub fn Answers.has_picked(self, slot: Slot, path: Str) -> Bool {
   @verdicts_for(slot) is some(verdicts) and verdicts.paths.get(path) == :picked
 }
-
-// Returns what the operator types to give an answer.
-pub fn code(question: Question, option: Option) -> Text { "{question}-{option}" }
-
-pub fn parse_code(text: Str) -> (Question, Option)? {
-  (question, some(digits)) = text.cut('-') else return none
-  (copy question, try Option.of(try digits.parse_digits(10)))
-}
-
-expect parse_code(code("abc", 2)) == ("abc", 2)
-expect parse_code("abc-0") is none and parse_code("abc") is none

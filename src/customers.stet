@@ -262,7 +262,7 @@ fn Customer.attend(edit self, folder: io.Folder, edit shop: Shop, job: Job) -> T
       customer == job.customer()
         and sought == Release.of(job, revision)
         and (repeated.is_empty() or any earlier in repeated {
-          (old shop).answers.options.get(repeats.question(job, revision, earlier)) == 1
+          (old shop).answers.says_yes(repeats.question(job, revision, earlier))
         })
     }
   }

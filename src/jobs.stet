@@ -1,14 +1,16 @@
 // Decides whether a job is complete, and if it isn't, what's holding it up.
 
 import system
-import ./answers { Answers, Choice, Choices, Question, Slot, question_about }
+import ./answers { Answers, Choice, Choices }
 import ./contents { Contents }
 import ./copies { Copies, checksum_of }
 import ./doubts { Doubt }
 import ./index { Index, Obstacle }
 import ./names
 import ./needs { Checksum, Need }
+import ./questions { Question, whether_to_use, which_of }
 import ./shop { name_for }
+import ./slots { slot, spelling }
 import ./survey { Entry, Stamp, Survey, Unrest }
 
 // `key` is the key of its manifest's path, `subject` is that with the customer's folder in front,
@@ -167,7 +169,7 @@ spec fn is_spoken_for(
     or (known.released.get(path) == contents.sha256
       and not is_passed_over(job, need, path, survey, answers)
       and (answers.has_picked(slot(job, need), path)
-        or answers.options.get(which_of(job, need, [path], survey)) == 1))
+        or answers.says_yes(which_of(job, need, [path], survey))))
 }
 
 spec fn has_meant_part(
@@ -227,7 +229,7 @@ spec fn is_beyond_doubt(
   contents.doubt is none
     or need.sha256 == contents.sha256
     or (need.size == 0 and contents.size == 0)
-    or answers.options.get(whether_to_use(job, path, contents)) == 1
+    or answers.says_yes(whether_to_use(job, path, contents))
 }
 
 // Follows a job's manifest to everything that it needs, through any number of files in between.
@@ -460,12 +462,8 @@ fn supply(
     :matches(paths) => choose(job, need, paths, survey, index, answers, known)
   }
 
-  part = accept(need, entry_at(path, survey)) catch flaw { fail Problem.flawed(path, flaw) }
+  part = accept(need, survey.entry_at(path)) catch flaw { fail Problem.flawed(path, flaw) }
   (path, part, among)
-}
-
-fn entry_at(path: Str, survey: Survey) -> read Entry {
-  survey.entries.get(path) else panic("the survey and the index are of the same scan")
 }
 
 // Returns the match to use, and any copies that it was chosen from.
@@ -573,7 +571,7 @@ fn is_released_pick(
   is_released(path, survey, released)
     and not is_passed_over(job, need, path, survey, answers)
     and (answers.has_picked(slot(job, need), path)
-      or answers.options.get(which_of(job, need, [path], survey)) == 1)
+      or answers.has_agreed(which_of(job, need, [path], survey)))
 }
 
 // The operator's word on a copy that looks unfinished is for that path, so another would be asked
@@ -591,7 +589,7 @@ fn preferred(
   agreed = usable.filter(path => {
     copies.contents_of(path, survey) is some(contents)
       and contents.doubt is not none
-      and answers.options.get(whether_to_use(job, path, contents)) == 1
+      and answers.has_agreed(whether_to_use(job, path, contents))
   })
 
   if agreed.is_empty() or usable.any(path => is_released(path, survey, released)) {
@@ -624,17 +622,8 @@ fn suspicions(
   found
 }
 
-// Questions tell names apart by how they're spelled, since Logo.png and logo.png have the same
-// matches, and a job may need both.
-fn spelling(need: Need) -> Text {
-  names.resolve(names.folder_of(need.listed_in), need.name) else copy need.name
-}
-
 fn spelled(need: Need) -> Label { :spelled(spelling(need)) }
-fn named(need: Need) -> Label { :named(names.fold(names.last_steps(need.name))) }
-
-// No subject has two slashes in a row, so no two jobs share a slot.
-fn slot(job: Job, need: Need) -> Slot { "{job.subject}//{spelling(need)}" }
+fn named(need: Need) -> Label { :named(slots.ending(need.name)) }
 
 // Returns the job's questions about which file to use, including those that have been answered.
 pub fn choices(
@@ -680,17 +669,6 @@ pub fn choices(
   found
 }
 
-// The question covers every match, since a correction may go to the one that was passed over.
-fn which_of(job: Job, need: Need, paths: [Text], survey: Survey) -> Question {
-  var facts: List<Text> = [job.subject, spelling(need)]
-  for path in paths {
-    stamp = entry_at(path, survey).stamp
-    facts.append([path, "{stamp.size} {stamp.modified} {stamp.changed}"])
-  }
-
-  question_about(facts)
-}
-
 fn accept(need: Need, entry: Entry) -> Part {
   // A good file is never turned away.
   claim if entry.stamp.is_plain_file() and entry.state is :settled(contents) {
@@ -723,9 +701,5 @@ fn open_doubt(job: Job, need: Need, path: Str, contents: Contents, answers: Answ
   doubt = try contents.doubt
   if need.sha256 is not none or need.size == 0 { return none }
   question = whether_to_use(job, path, contents)
-  if answers.options.get(question) == 1 { none } else { :in_doubt(question, path, doubt) }
-}
-
-fn whether_to_use(job: Job, path: Str, contents: Contents) -> Question {
-  question_about([job.subject, path, contents.sha256])
+  if answers.has_agreed(question) { none } else { :in_doubt(question, path, doubt) }
 }

@@ -5,11 +5,11 @@
 // gatekeeper reopen --shop FOLDER NAME...
 import cli
 import io
-import ./answers { Option, Question }
 import ./customers
 import ./drop
 import ./gate { Gate, Timing }
 import ./notes
+import ./questions { Option, Question }
 import ./releases
 import ./roster
 import ./shop { Shop }
@@ -101,7 +101,7 @@ fn watch(options: WatchOptions) -> u8 {
 fn answer(code: Str, shop_path: Path) -> u8 {
   claim before shop.save_answer(_, _, _, _, _) { Shop.lock_answers returned _ }
 
-  (question, option) = answers.parse_code(code)
+  (question, option) = questions.parse_code(code)
     else return cli.report(cli.invalid("gatekeeper", "a code looks like 3fa9c2d1ab07-2"))
 
   var opened = Shop.open(shop_path)
@@ -117,7 +117,7 @@ fn answer(code: Str, shop_path: Path) -> u8 {
   if option > last_option {
     return io.report(
       1,
-      "gatekeeper: that question's last code is {answers.code(question, last_option)}",
+      "gatekeeper: that question's last code is {questions.code(question, last_option)}",
     )
   }
 

@@ -1,10 +1,10 @@
 // The words that the operator reads.
 
 import printf
-import ./answers { Option, Question }
 import ./doubts { Doubt }
 import ./index { Obstacle }
 import ./jobs { Flaw, Hold, Job, Suspicion }
+import ./questions { Option, Question, yes }
 import ./repeats { Release }
 import ./revisions { Revision }
 
@@ -47,12 +47,12 @@ pub fn explain(holds: [Hold]) -> List<Text> {
       :suspect(question, path, suspicions) => {
         why = suspicions.map(explain_suspicion).join(", and ")
         lines.push("- QUESTION: {what} has only one match, but {why}. Use it?")
-        lines.push("{offer(question, 1)}{path}")
+        lines.push("{offer(question, yes)}{path}")
         lines.push(copy how_to_answer)
       }
       :in_doubt(question, path, doubt) => {
         lines.push("- QUESTION: {what} looks unfinished: {explain_doubt(doubt)}. Use it as it is?")
-        lines.push("{offer(question, 1)}{path}")
+        lines.push("{offer(question, yes)}{path}")
         lines.push(copy how_to_answer)
       }
     }
@@ -75,7 +75,7 @@ pub fn ask_to_repeat(job: Job, revision: Revision, repeated: [Release]) -> Text 
     lines.push("  The shared files differ from that release's{ending}.")
   }
 
-  lines.push("{offer(repeats.question(job, revision, first), 1)}{job.key}")
+  lines.push("{offer(repeats.question(job, revision, first), yes)}{job.key}")
   lines.push(copy how_to_answer)
   lines.push("  To decline, run: gatekeeper close --shop FOLDER {job.name}")
   waiting(job.subject, lines)
@@ -87,14 +87,14 @@ const offer_indent = "    "
 
 // Returns how the line for one option begins.
 fn offer(question: Question, option: Option) -> Text {
-  "{offer_indent}{answers.code(question, option)}  "
+  "{offer_indent}{questions.code(question, option)}  "
 }
 
 // Returns none if the note doesn't ask this question.
 pub fn last_option(note: Str, question: Question) -> Option? {
   note.lines()
     .filter_map(line => {
-      (asked, option) = try answers.parse_code((try line.strip_prefix(offer_indent)).cut(' ').0)
+      (asked, option) = try questions.parse_code((try line.strip_prefix(offer_indent)).cut(' ').0)
       if asked == question { option } else { none }
     })
     .max()

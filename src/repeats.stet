@@ -3,9 +3,10 @@
 import codec
 import json
 import sha256
-import ./answers { Answers, Question, question_about }
+import ./answers { Answers }
 import ./jobs { Job }
 import ./names
+import ./questions { Question }
 import ./revisions { Revision }
 
 // A hash of a set of facts, in hex.
@@ -55,10 +56,10 @@ pub fn question(job: Job, revision: Revision, earlier: Release) -> Question {
     none
   })
 
-  question_about([job.subject, "repeats", earlier.folder, fingerprint(Set.of(own))])
+  questions.about([job.subject, "repeats", earlier.folder, fingerprint(Set.of(own))])
 }
 
 // Returns the one of these releases that the operator has agreed to repeat.
 pub fn agreed(job: Job, revision: Revision, repeated: [Release], answers: Answers) -> Release? {
-  copy repeated.first_where(earlier => answers.options.get(question(job, revision, earlier)) == 1)
+  copy repeated.first_where(earlier => answers.has_agreed(question(job, revision, earlier)))
 }

@@ -11,7 +11,8 @@ import json
 import sha256
 import system { FileTime }
 import unicode
-import ./answers { Answers, Choices, Option, Question }
+import ./answers { Answers, Choices }
+import ./questions { Option, Question }
 
 // `answers` are as of the last `load_answers`, which read them from `saved_answers`.
 // `answers_version` goes up whenever it finds that they've changed.

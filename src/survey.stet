@@ -102,6 +102,11 @@ pub fn Survey.update(edit self, scan: Scan) {
   @scanned_at = scan.began
 }
 
+// `path` is one that the index of the same scan gave.
+pub fn Survey.entry_at(self, path: Str) -> read Entry {
+  @entries.get(path) else panic("the survey and the index are of the same scan")
+}
+
 pub fn Survey.is_quiet(self, path: Str) -> Bool {
   @entries.get(path) is some(entry) and entry.still_since + @quiet <= @scanned_at
 }
