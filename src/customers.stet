@@ -4,6 +4,7 @@ import io
 import system { FileTime }
 import ./answers { Choices }
 import ./closures
+import ./dossiers { Dossier }
 import ./drop
 import ./history
 import ./index { Index }
@@ -292,7 +293,7 @@ fn Customer.attend(edit self, folder: io.Folder, edit shop: Shop, job: Job) -> T
     if earlier_note is not none or latest is not none { return earlier_note }
   }
 
-  @update_choices(shop, job, progress)
+  @update_choices(shop, job, progress, last_files)
   var reasons = notes.explain(progress.holds)
   if progress.is_complete() {
     if latest is some(released) and progress.is_released_in(released.files) { return none }
@@ -336,9 +337,15 @@ fn Customer.update_sighting(self, shop: Shop, job: Job, progress: Progress) -> S
 
 // This comes before the note is posted, so that an answer can tell what it passes over even if
 // those files have gone by the next look.
-fn Customer.update_choices(self, shop: Shop, job: Job, progress: Progress) {
+fn Customer.update_choices(
+  self,
+  shop: Shop,
+  job: Job,
+  progress: Progress,
+  last_files: Map<Text, Checksum>,
+) {
   earlier = shop.choices(job.name) else Choices {}
-  choices = jobs.choices(job, progress, earlier, @survey, @index, shop.answers)
+  choices = jobs.choices(@dossier(shop, job, last_files), progress, earlier)
   if choices != earlier { shop.save_choices(job.name, choices) }
 }
 
@@ -441,20 +448,20 @@ fn Customer.lock_if_unchanged(
   // It looks for a writer on each part and each spare copy, and then follows the job through all
   // that a new scan of the customer's folder found.
   claim before drop.check_for_writer(from, _, _) { identical(from, folder) }
-  claim before jobs.follow(followed, survey, index, _, _) {
-    followed == job
+  claim before jobs.follow(dossier) {
+    dossier.job == job
       and last drop.scan returned scan
-      and (every path, _ in scan.files { index.has(path) })
-      and (every path, entry in survey.entries { scan.files.get(path) == entry.stamp })
+      and (every path, _ in scan.files { dossier.index.has(path) })
+      and (every path, entry in dossier.survey.entries { scan.files.get(path) == entry.stamp })
       and (every path, _ in copied.parts { drop.check_for_writer(path: path) returned _ })
       and every path, _ in copied.copies.compared { drop.check_for_writer(path: path) returned _ }
   }
 
   // It goes by the answers as they are once it has the lock.
   claim before Shop.load_answers(_) { Shop.lock_answers returned _ }
-  claim before jobs.follow(_, _, _, _, _) { Shop.load_answers returned _ }
+  claim before jobs.follow(_) { Shop.load_answers returned _ }
   claim if succeeds {
-    every jobs.follow(_, _, _, answers, _) returned _ { identical(answers, shop.answers) }
+    every jobs.follow(dossier) returned _ { identical(dossier.answers, shop.answers) }
   }
 
   // Last of all, it finds that folder still in the drop folder, under the customer's name.
@@ -482,7 +489,7 @@ fn Customer.lock_if_unchanged(
 
   lock = shop.lock_answers()
   shop.load_answers()
-  if jobs.follow(job, @survey, @index, shop.answers, last_files) != copied { return none }
+  if jobs.follow(@dossier(shop, job, last_files)) != copied { return none }
   drop.check_in_place(folder, @drop_path, @name)
   lock
 }
@@ -503,5 +510,9 @@ fn Customer.follow(
   last_files: Map<Text, Checksum>,
 ) -> Progress {
   drop.examine_job(folder, job, edit @survey, @index)
-  jobs.follow(job, @survey, @index, shop.answers, last_files)
+  jobs.follow(@dossier(shop, job, last_files))
+}
+
+fn Customer.dossier(self, shop: Shop, job: Job, released: Map<Text, Checksum>) -> Dossier {
+  Dossier { job, survey: @survey, index: @index, answers: shop.answers, released }
 }

@@ -1,6 +1,7 @@
 import system { FakeDisk }
 import tasks
 import ./answers { Answers }
+import ./dossiers { Dossier }
 import ./doubts { Doubt }
 import ./jobs { Problem }
 import ./pictures { Tiff, eps, with_preview }
@@ -18,7 +19,13 @@ fn look(edit survey: Survey) -> List<Problem> {
   survey.update(listing)
   examine_job(customer, job("a.job"), edit survey, index)
   _ = tasks.sleep(quiet)
-  jobs.follow(job("a.job"), survey, index, Answers {}, Map()).holds.map(hold => hold.problem)
+  jobs.follow(Dossier {
+    job: job("a.job"),
+    survey,
+    index,
+    answers: Answers {},
+    released: Map(),
+  }).holds.map(hold => hold.problem)
 }
 
 // Puts a manifest that needs the font b in acme's folder, and looks once.

@@ -4,6 +4,7 @@ import system
 import ./answers { Answers, Choice, Choices }
 import ./contents { Contents }
 import ./copies { Copies, checksum_of }
+import ./dossiers { Dossier }
 import ./doubts { Doubt }
 import ./index { Index, Obstacle }
 import ./names
@@ -52,9 +53,8 @@ pub type Problem =
 // passing over does, and so only vouches for a file against that.
 type Label = spelled(Text) | named(Text)
 
-// What the choice among matches goes by. `released` has the files of the job's latest revision, and
-// `vouched` has checksums that the job gives.
-data Known { released: Map<Text, Checksum>, vouched: Set<(Label, Checksum)> = Set() }
+// Checksums that the job gives.
+data Known { vouched: Set<(Label, Checksum)> = Set() }
 
 pub data Hold { need: Need, problem: Problem }
 
@@ -131,85 +131,53 @@ spec fn is_as_given(need: Need, contents: Contents) -> Bool {
 // the only match for the need's name or one of its copies, and if it was passed over or is in
 // another job's folder, the job gives its checksum, or it's a copy that's spoken for.
 // `Index.look_up` claims that its matches are all the files that the name could mean.
-spec fn is_meant(
-  path: Text,
-  job: Job,
-  need: Need,
-  survey: Survey,
-  index: Index,
-  answers: Answers,
-  known: Known,
-) -> Bool {
-  :matches(paths) = index.look_up(need) else return false
-  is_suspect = index.is_in_other_job(job.key, need, path)
-    or (is_passed_over(job, need, path, survey, answers)
-      and not known.vouches(named(need), path, survey))
+spec fn is_meant(dossier: Dossier, known: Known, path: Text, need: Need) -> Bool {
+  :matches(paths) = dossier.index.look_up(need) else return false
+  is_suspect = dossier.index.is_in_other_job(dossier.job.key, need, path)
+    or (dossier.is_passed_over(need, path)
+      and not known.vouches(named(need), dossier.checksum_of(path)))
   (paths.has(path)
-      and (paths.size == 1 or copies.have_same_bytes(paths, survey))
+      and (paths.size == 1 or copies.have_same_bytes(paths, dossier.survey))
       and (not is_suspect
         or need.sha256 is not none
-        or (paths.size > 1 and is_spoken_for(job, need, path, survey, answers, known))))
-    or (answers.options.get(which_of(job, need, paths, survey)) is some(option)
+        or (paths.size > 1 and is_spoken_for(dossier, known, need, path))))
+    or (dossier.answers.options.get(dossier.which_of(need, paths)) is some(option)
       and paths.get(option - 1) == path
-      and not answers.has_overruled(slot(job, need), path, checksum_of(path, survey)))
+      and not dossier.answers.has_overruled(dossier.slot(need), path, dossier.checksum_of(path)))
 }
 
 // The job gives this copy's checksum for the name. Or the operator has picked it, and not passed it
 // over since, and the latest revision has it as it is.
-spec fn is_spoken_for(
-  job: Job,
-  need: Need,
-  path: Text,
-  survey: Survey,
-  answers: Answers,
-  known: Known,
-) -> Bool {
-  some(:settled(contents)) = survey.entries.get(path)?.state else return false
+spec fn is_spoken_for(dossier: Dossier, known: Known, need: Need, path: Text) -> Bool {
+  some(:settled(contents)) = dossier.survey.entries.get(path)?.state else return false
   known.vouched.has((spelled(need), contents.sha256))
-    or (known.released.get(path) == contents.sha256
-      and not is_passed_over(job, need, path, survey, answers)
-      and (answers.has_picked(slot(job, need), path)
-        or answers.says_yes(which_of(job, need, [path], survey))))
+    or (dossier.released.get(path) == contents.sha256
+      and not dossier.is_passed_over(need, path)
+      and (dossier.answers.has_picked(dossier.slot(need), path)
+        or dossier.answers.says_yes(dossier.which_of(need, [path]))))
 }
 
-spec fn has_meant_part(
-  need: Need,
-  parts: Map<Text, Part>,
-  job: Job,
-  survey: Survey,
-  index: Index,
-  answers: Answers,
-  known: Known,
-) -> Bool {
+spec fn has_meant_part(dossier: Dossier, known: Known, need: Need, parts: Map<Text, Part>) -> Bool {
   any path, part in parts {
-    is_meant(path, job, need, survey, index, answers, known) and is_as_given(need, part.contents)
+    is_meant(dossier, known, path, need) and is_as_given(need, part.contents)
   }
 }
 
 // The need's only match is a part, and another line of the job gives its checksum for the same
 // name.
-spec fn has_vouched_part(need: Need, parts: Map<Text, Part>, job: Job, index: Index) -> Bool {
-  index.look_up(need) is :matches([path])
+spec fn has_vouched_part(dossier: Dossier, need: Need, parts: Map<Text, Part>) -> Bool {
+  dossier.index.look_up(need) is :matches([path])
     and parts.get(path) is some(part)
     and is_as_given(need, part.contents)
     and any other: Need {
-      is_asked_for(other, job, parts, parts.size)
+      is_asked_for(other, dossier.job, parts, parts.size)
         and spelling(other) == spelling(need)
         and other.sha256 == part.contents.sha256
     }
 }
 
-spec fn is_met(
-  need: Need,
-  parts: Map<Text, Part>,
-  job: Job,
-  survey: Survey,
-  index: Index,
-  answers: Answers,
-  known: Known,
-) -> Bool {
-  has_meant_part(need, parts, job, survey, index, answers, known)
-    or has_vouched_part(need, parts, job, index)
+spec fn is_met(dossier: Dossier, known: Known, need: Need, parts: Map<Text, Part>) -> Bool {
+  has_meant_part(dossier, known, need, parts) or has_vouched_part(dossier, need, parts)
 }
 
 // The need is for the job's manifest, or else one of the first `count` parts lists it.
@@ -219,49 +187,33 @@ spec fn is_asked_for(need: Need, job: Job, parts: Map<Text, Part>, count: Int) -
 }
 
 // The file doesn't look unfinished, or else the customer or the operator has vouched for its bytes.
-spec fn is_beyond_doubt(
-  path: Str,
-  contents: Contents,
-  job: Job,
-  need: Need,
-  answers: Answers,
-) -> Bool {
+spec fn is_beyond_doubt(dossier: Dossier, path: Str, contents: Contents, need: Need) -> Bool {
   contents.doubt is none
     or need.sha256 == contents.sha256
     or (need.size == 0 and contents.size == 0)
-    or answers.says_yes(whether_to_use(job, path, contents))
+    or dossier.answers.says_yes(whether_to_use(dossier.job, path, contents))
 }
 
 // Follows a job's manifest to everything that it needs, through any number of files in between.
-// `released` has the files of its latest revision.
-pub fn follow(
-  job: Job,
-  survey: Survey,
-  index: Index,
-  answers: Answers,
-  released: Map<Text, Checksum>,
-) -> Progress {
+pub fn follow(dossier: Dossier) -> Progress {
   // All that `walk` claims holds of it, and no checksum vouches for a file unless the job gives it.
-  claim any walk(walked, same_survey, same_index, same_answers, known) returned progress {
-    identical((walked, same_survey, same_index, same_answers), (job, survey, index, answers))
-      and identical(progress, result)
-      and identical(known.released, released)
-      and every given in known.vouched {
-        any need in result.wanted(job) { gives(need, given) }
-      }
+  claim any walk(walked, known) returned progress {
+    identical(walked, dossier) and identical(progress, result) and every given in known.vouched {
+      any need in result.wanted(dossier.job) { gives(need, given) }
+    }
   }
 
-  first = walk(job, survey, index, answers, Known { released })
+  first = walk(dossier, Known {})
   if first.copies.paths.is_empty()
       and not first.holds.any(hold => hold.problem is :ambiguous(_, _) | :suspect(_, _, _)) {
     return first
   }
 
   // Each line that lists a name has to get the same file, though a later one may give its checksum.
-  vouched = checksums_for_other_lines(first.wanted(job).keys())
+  vouched = checksums_for_other_lines(first.wanted(dossier.job).keys())
   if vouched.is_empty() { return first }
-  second = walk(job, survey, index, answers, Known { released, vouched })
-  if checksums_given(second.wanted(job).keys()).has_all(vouched) { second } else { first }
+  second = walk(dossier, Known { vouched })
+  if checksums_given(second.wanted(dossier.job).keys()).has_all(vouched) { second } else { first }
 }
 
 // Returns the checksums that are given for a name that's also listed without one.
@@ -275,19 +227,15 @@ fn checksums_for_other_lines(wanted: [Need]) -> Set<(Label, Checksum)> {
   given
 }
 
-fn walk(job: Job, survey: Survey, index: Index, answers: Answers, known: Known) -> Progress {
-  claim every path, part in result.parts { is_sound(path, part, survey) }
+fn walk(dossier: Dossier, known: Known) -> Progress {
+  claim every path, part in result.parts { is_sound(path, part, dossier.survey) }
 
   // A complete job has its manifest, and all that any of its parts lists.
-  claim if result.is_complete() {
-    is_met(job.manifest(), result.parts, job, survey, index, answers, known)
-  }
+  claim if result.is_complete() { is_met(dossier, known, dossier.job.manifest(), result.parts) }
 
   claim if result.is_complete() {
     every _, part in result.parts {
-      every need in part.contents.needs {
-        is_met(need, result.parts, job, survey, index, answers, known)
-      }
+      every need in part.contents.needs { is_met(dossier, known, need, result.parts) }
     }
   }
 
@@ -295,40 +243,40 @@ fn walk(job: Job, survey: Survey, index: Index, answers: Answers, known: Known) 
   // an earlier one, so files that only list each other don't count.
   claim every at, part in result.parts.entry_list() {
     any need: Need {
-      is_asked_for(need, job, result.parts, at)
-        and is_meant(part.key, job, need, survey, index, answers, known)
+      is_asked_for(need, dossier.job, result.parts, at)
+        and is_meant(dossier, known, part.key, need)
         and is_as_given(need, part.value.contents)
-        and is_beyond_doubt(part.key, part.value.contents, job, need, answers)
+        and is_beyond_doubt(dossier, part.key, part.value.contents, need)
     }
   }
 
   var parts = Map<Text, Part>(), holds = List<Hold>(), all_copies = Copies {}
-  var wanted: List<Need> = [job.manifest()], done: Size = 0
+  var wanted: List<Need> = [dossier.job.manifest()], done: Size = 0
   while done < wanted.size {
-    invariant done <= wanted.size and wanted.has(job.manifest())
-    invariant every path, part in parts { is_sound(path, part, survey) }
+    invariant done <= wanted.size and wanted.has(dossier.job.manifest())
+    invariant every path, part in parts { is_sound(path, part, dossier.survey) }
     invariant every _, part in parts {
       every need in part.contents.needs { wanted.has(need) }
     }
 
     invariant every at in 0..done {
-      has_meant_part(wanted[at], parts, job, survey, index, answers, known)
+      has_meant_part(dossier, known, wanted[at], parts)
         or any hold in holds { hold.need == wanted[at] }
     }
 
-    invariant every need in wanted { is_asked_for(need, job, parts, parts.size) }
+    invariant every need in wanted { is_asked_for(need, dossier.job, parts, parts.size) }
     invariant every at, part in parts.entry_list() {
       any need: Need {
-        is_asked_for(need, job, parts, at)
-          and is_meant(part.key, job, need, survey, index, answers, known)
+        is_asked_for(need, dossier.job, parts, at)
+          and is_meant(dossier, known, part.key, need)
           and is_as_given(need, part.value.contents)
-          and is_beyond_doubt(part.key, part.value.contents, job, need, answers)
+          and is_beyond_doubt(dossier, part.key, part.value.contents, need)
       }
     }
 
     need = copy wanted[done]
     done += 1
-    (path, part, among) = supply(job, need, survey, index, answers, known) catch problem {
+    (path, part, among) = supply(dossier, known, need) catch problem {
       holds.push(Hold { need, problem })
       continue
     }
@@ -337,7 +285,7 @@ fn walk(job: Job, survey: Survey, index: Index, answers: Answers, known: Known) 
 
     // Each file is followed once, so files may list each other.
     if parts.has(path) { continue }
-    if open_doubt(job, need, path, part.contents, answers) is some(problem) {
+    if open_doubt(dossier, need, path, part.contents) is some(problem) {
       holds.push(Hold { need, problem })
       continue
     }
@@ -346,9 +294,9 @@ fn walk(job: Job, survey: Survey, index: Index, answers: Answers, known: Known) 
     parts[path] = part
   }
 
-  open = still_open(holds, wanted, parts, job, survey, index, answers, known)
+  open = still_open(dossier, known, holds, wanted, parts)
   prove if open.is_empty() {
-    every need in wanted { is_met(need, parts, job, survey, index, answers, known) }
+    every need in wanted { is_met(dossier, known, need, parts) }
   }
 
   Progress { parts, holds: open, copies: all_copies }
@@ -356,32 +304,27 @@ fn walk(job: Job, survey: Survey, index: Index, answers: Answers, known: Known) 
 
 // A file that was in doubt or suspect may have had its checksum given on another line.
 fn still_open(
+  dossier: Dossier,
+  known: Known,
   take holds: List<Hold>,
   wanted: [Need],
   parts: Map<Text, Part>,
-  job: Job,
-  survey: Survey,
-  index: Index,
-  answers: Answers,
-  known: Known,
 ) -> List<Hold> {
-  proved require every need in wanted { is_asked_for(need, job, parts, parts.size) }
+  proved require every need in wanted { is_asked_for(need, dossier.job, parts, parts.size) }
   claim if result.is_empty() {
-    every hold in old holds { is_met(hold.need, parts, job, survey, index, answers, known) }
+    every hold in old holds { is_met(dossier, known, hold.need, parts) }
   }
 
   checksums = checksums_given(wanted)
   var open = List<Hold>()
   for at, hold in take holds {
     invariant if open.is_empty() {
-      every earlier in (old holds)[..at] {
-        is_met(earlier.need, parts, job, survey, index, answers, known)
-      }
+      every earlier in (old holds)[..at] { is_met(dossier, known, earlier.need, parts) }
     }
 
     is_lifted = match hold.problem {
-      :in_doubt(_, _, _) => is_supplied(hold.need, parts, job, survey, index, answers, known)
-      :suspect(_, _, _) => is_vouched_for(hold.need, parts, index, checksums)
+      :in_doubt(_, _, _) => is_supplied(dossier, known, hold.need, parts)
+      :suspect(_, _, _) => is_vouched_for(hold.need, parts, dossier.index, checksums)
       else => false
     }
 
@@ -426,63 +369,38 @@ fn is_vouched_for(
     and checksums.has((spelled(need), copy contents.sha256))
 }
 
-fn is_supplied(
-  need: Need,
-  parts: Map<Text, Part>,
-  job: Job,
-  survey: Survey,
-  index: Index,
-  answers: Answers,
-  known: Known,
-) -> Bool {
-  claim if result {
-    has_meant_part(need, parts, job, survey, index, answers, known)
-  }
+fn is_supplied(dossier: Dossier, known: Known, need: Need, parts: Map<Text, Part>) -> Bool {
+  claim if result { has_meant_part(dossier, known, need, parts) }
 
-  (path, part, _) = supply(job, need, survey, index, answers, known) catch _ { return false }
+  (path, part, _) = supply(dossier, known, need) catch _ { return false }
   parts.get(path) == part
 }
 
-fn supply(
-  job: Job,
-  need: Need,
-  survey: Survey,
-  index: Index,
-  answers: Answers,
-  known: Known,
-) -> (Text, Part, Copies) {
+fn supply(dossier: Dossier, known: Known, need: Need) -> (Text, Part, Copies) {
   claim if succeeds {
-    is_sound(result.0, result.1, survey) and is_as_given(need, result.1.contents)
+    is_sound(result.0, result.1, dossier.survey) and is_as_given(need, result.1.contents)
   }
 
-  claim if succeeds { is_meant(result.0, job, need, survey, index, answers, known) }
+  claim if succeeds { is_meant(dossier, known, result.0, need) }
 
-  (path, among) = match index.look_up(need) {
+  (path, among) = match dossier.index.look_up(need) {
     :blocked(obstacle) => fail Problem.blocked(obstacle)
-    :matches(paths) => choose(job, need, paths, survey, index, answers, known)
+    :matches(paths) => choose(dossier, known, need, paths)
   }
 
-  part = accept(need, survey.entry_at(path)) catch flaw { fail Problem.flawed(path, flaw) }
+  part = accept(need, dossier.survey.entry_at(path)) catch flaw { fail Problem.flawed(path, flaw) }
   (path, part, among)
 }
 
 // Returns the match to use, and any copies that it was chosen from.
-fn choose(
-  job: Job,
-  need: Need,
-  paths: [Text],
-  survey: Survey,
-  index: Index,
-  answers: Answers,
-  known: Known,
-) -> (Text, Copies) {
-  proved require index.look_up(need) is :matches(found) and found == paths
-  claim if succeeds { is_meant(result.0, job, need, survey, index, answers, known) }
+fn choose(dossier: Dossier, known: Known, need: Need, paths: [Text]) -> (Text, Copies) {
+  proved require dossier.index.look_up(need) is :matches(found) and found == paths
+  claim if succeeds { is_meant(dossier, known, result.0, need) }
 
   // A font or a photo that has only been sent twice needs no answer, if either would do by itself.
-  claim if copies.are_plain_copies(paths, survey) {
+  claim if copies.are_plain_copies(paths, dossier.survey) {
     every path in paths {
-      succeeds or not suspicions(job, need, path, survey, index, answers, known).is_empty()
+      succeeds or not suspicions(dossier, known, need, path).is_empty()
     }
   }
 
@@ -490,135 +408,103 @@ fn choose(
 
   // A checksum leaves nothing to ask about an only match, which either fits it or is turned away.
   if paths is [only]
-      and (need.sha256 is not none
-        or suspicions(job, need, only, survey, index, answers, known).is_empty()) {
+      and (need.sha256 is not none or suspicions(dossier, known, need, only).is_empty()) {
     return (only, Copies {})
   }
 
   // An old answer counts again if the files go back to how they were, but a later one may have
   // passed over its pick.
-  question = which_of(job, need, paths, survey)
-  if answers.options.get(question) is some(option)
+  question = dossier.which_of(need, paths)
+  if dossier.answers.options.get(question) is some(option)
       and paths.get(option - 1) is some(picked)
-      and not answers.has_overruled(slot(job, need), picked, checksum_of(picked, survey)) {
+      and not dossier.answers.has_overruled(
+        dossier.slot(need),
+        picked,
+        dossier.checksum_of(picked),
+      ) {
     return (picked, Copies {})
   }
 
   if paths is [only] {
     // Picking it has to lift the word on its bytes too, so those have to be known first.
-    found = suspicions(job, need, only, survey, index, answers, known)
-    if found.has(:passed_over) and copies.awaited(only, survey) is some(unrest) {
+    found = suspicions(dossier, known, need, only)
+    if found.has(:passed_over) and copies.awaited(only, dossier.survey) is some(unrest) {
       fail Problem.flawed(only, :unsettled(unrest))
     }
 
     fail Problem.suspect(question, only, found)
   }
 
-  among = copies.compare(paths, survey, index) catch mismatch {
+  among = copies.compare(paths, dossier.survey, dossier.index) catch mismatch {
     fail match mismatch {
       :unsettled(path, unrest) => Problem.flawed(path, :unsettled(unrest))
       :different => Problem.ambiguous(question, paths)
     }
   }
 
-  usable = paths.filter(path => may_use_copy(job, need, path, survey, index, answers, known))
-  path = preferred(job, usable, survey, answers, known.released)
-    else fail Problem.ambiguous(question, paths)
+  usable = paths.filter(path => may_use_copy(dossier, known, need, path))
+  path = preferred(dossier, usable) else fail Problem.ambiguous(question, paths)
   (path, among)
 }
 
-fn may_use_copy(
-  job: Job,
-  need: Need,
-  path: Text,
-  survey: Survey,
-  index: Index,
-  answers: Answers,
-  known: Known,
-) -> Bool {
+fn may_use_copy(dossier: Dossier, known: Known, need: Need, path: Text) -> Bool {
   claim if result
-      and ((is_passed_over(job, need, path, survey, answers)
-          and not known.vouches(named(need), path, survey))
-        or index.is_in_other_job(job.key, need, path)) {
-    need.sha256 is not none or is_spoken_for(job, need, path, survey, answers, known)
+      and ((dossier.is_passed_over(need, path)
+          and not known.vouches(named(need), dossier.checksum_of(path)))
+        or dossier.index.is_in_other_job(dossier.job.key, need, path)) {
+    need.sha256 is not none or is_spoken_for(dossier, known, need, path)
   }
 
   need.sha256 is not none
-    or suspicions(job, need, path, survey, index, answers, known).is_empty()
-    or known.vouches(spelled(need), path, survey)
-    or is_released_pick(job, need, path, survey, answers, known.released)
+    or suspicions(dossier, known, need, path).is_empty()
+    or known.vouches(spelled(need), dossier.checksum_of(path))
+    or is_released_pick(dossier, need, path)
 }
 
-fn Known.vouches(self, take label: Label, path: Str, survey: Survey) -> Bool {
-  checksum_of(path, survey) is some(checksum) and @vouched.has((label, checksum))
-}
-
-fn is_released(path: Str, survey: Survey, released: Map<Text, Checksum>) -> Bool {
-  copies.contents_of(path, survey) is some(contents) and released.get(path) == contents.sha256
+fn Known.vouches(self, take label: Label, take checksum: Checksum?) -> Bool {
+  checksum is some(bytes) and @vouched.has((label, bytes))
 }
 
 // A spare copy's arrival makes an answer lapse, and that mustn't displace the file that was
 // released on it. An older build put an answer about an only match on record under its question
 // alone.
-fn is_released_pick(
-  job: Job,
-  need: Need,
-  path: Text,
-  survey: Survey,
-  answers: Answers,
-  released: Map<Text, Checksum>,
-) -> Bool {
-  is_released(path, survey, released)
-    and not is_passed_over(job, need, path, survey, answers)
-    and (answers.has_picked(slot(job, need), path)
-      or answers.has_agreed(which_of(job, need, [path], survey)))
+fn is_released_pick(dossier: Dossier, need: Need, path: Text) -> Bool {
+  dossier.is_released(path)
+    and not dossier.is_passed_over(need, path)
+    and (dossier.answers.has_picked(dossier.slot(need), path)
+      or dossier.answers.has_agreed(dossier.which_of(need, [path])))
 }
 
 // The operator's word on a copy that looks unfinished is for that path, so another would be asked
 // about again.
-fn preferred(
-  job: Job,
-  usable: [Text],
-  survey: Survey,
-  answers: Answers,
-  released: Map<Text, Checksum>,
-) -> Text? {
+fn preferred(dossier: Dossier, usable: [Text]) -> Text? {
   claim (result is none) == usable.is_empty()
   claim if result is some(path) { usable.has(path) }
 
   agreed = usable.filter(path => {
-    copies.contents_of(path, survey) is some(contents)
+    copies.contents_of(path, dossier.survey) is some(contents)
       and contents.doubt is not none
-      and answers.has_agreed(whether_to_use(job, path, contents))
+      and dossier.answers.has_agreed(whether_to_use(dossier.job, path, contents))
   })
 
-  if agreed.is_empty() or usable.any(path => is_released(path, survey, released)) {
-    copies.preferred(usable, released)
+  if agreed.is_empty() or usable.any(path => dossier.is_released(path)) {
+    copies.preferred(usable, dossier.released)
   } else {
-    copies.preferred(agreed, released)
+    copies.preferred(agreed, dossier.released)
   }
 }
 
-fn is_passed_over(job: Job, need: Need, path: Str, survey: Survey, answers: Answers) -> Bool {
-  answers.has_passed_over(slot(job, need), need.name, path, checksum_of(path, survey))
-}
-
-fn suspicions(
-  job: Job,
-  need: Need,
-  path: Str,
-  survey: Survey,
-  index: Index,
-  answers: Answers,
-  known: Known,
-) -> List<Suspicion> {
+fn suspicions(dossier: Dossier, known: Known, need: Need, path: Str) -> List<Suspicion> {
   var found = List<Suspicion>()
-  if is_passed_over(job, need, path, survey, answers)
-      and not known.vouches(named(need), path, survey) {
+  if dossier.is_passed_over(need, path)
+      and not known.vouches(named(need), dossier.checksum_of(path)) {
     found.push(:passed_over)
   }
 
-  if index.other_job(job.key, need, path) is some(manifest) { found.push(:in_other_job(manifest)) }
+  if dossier.index.other_job(dossier.job.key, need, path) is some(manifest) {
+    found.push(:in_other_job(manifest))
+  }
+
   found
 }
 
@@ -626,40 +512,33 @@ fn spelled(need: Need) -> Label { :spelled(spelling(need)) }
 fn named(need: Need) -> Label { :named(slots.ending(need.name)) }
 
 // Returns the job's questions about which file to use, including those that have been answered.
-pub fn choices(
-  job: Job,
-  progress: Progress,
-  earlier: Choices,
-  survey: Survey,
-  index: Index,
-  answers: Answers,
-) -> Choices {
-  wanted = progress.wanted(job)
+pub fn choices(dossier: Dossier, progress: Progress, earlier: Choices) -> Choices {
+  wanted = progress.wanted(dossier.job)
 
   // A question doesn't lapse just because the file that lists its name is being edited.
-  listed = Set.of(wanted.map(need => slot(job, need)))
+  listed = Set.of(wanted.map(need => dossier.slot(need)))
   var found = copy earlier
   found.by_question.retain((_, choice) => not listed.has(choice.slot))
   for _, edit choice in found.by_question { choice.is_listed = false }
 
   for need in wanted {
-    :matches(paths) = index.look_up(need) else continue
+    :matches(paths) = dossier.index.look_up(need) else continue
     is_choice = paths.size > 1
       or paths is [only]
-        and (answers.has_picked(slot(job, need), only)
-          or is_passed_over(job, need, only, survey, answers)
-          or index.other_job(job.key, need, only) is not none)
+        and (dossier.answers.has_picked(dossier.slot(need), only)
+          or dossier.is_passed_over(need, only)
+          or dossier.index.other_job(dossier.job.key, need, only) is not none)
     if not is_choice { continue }
 
     // A file can be unsettled again with the same stamp, and so the same question.
-    question = which_of(job, need, paths, survey)
+    question = dossier.which_of(need, paths)
     var checksums: Map<Text, Checksum> = earlier.by_question.get(question)?.checksums else Map()
     for path in paths {
-      if checksum_of(path, survey) is some(checksum) { checksums[path] = checksum }
+      if dossier.checksum_of(path) is some(checksum) { checksums[path] = checksum }
     }
 
     found.by_question[question] = Choice {
-      slot: slot(job, need),
+      slot: dossier.slot(need),
       paths,
       checksums,
       name: need.name,
@@ -693,13 +572,13 @@ fn accept(need: Need, entry: Entry) -> Part {
 }
 
 // A doubt is settled by a checksum, by a size of 0, or by the operator's word on these very bytes.
-fn open_doubt(job: Job, need: Need, path: Str, contents: Contents, answers: Answers) -> Problem? {
+fn open_doubt(dossier: Dossier, need: Need, path: Str, contents: Contents) -> Problem? {
   claim if is_as_given(need, contents) {
-    (result is none) == is_beyond_doubt(path, contents, job, need, answers)
+    (result is none) == is_beyond_doubt(dossier, path, contents, need)
   }
 
   doubt = try contents.doubt
   if need.sha256 is not none or need.size == 0 { return none }
-  question = whether_to_use(job, path, contents)
-  if answers.has_agreed(question) { none } else { :in_doubt(question, path, doubt) }
+  question = whether_to_use(dossier.job, path, contents)
+  if dossier.answers.has_agreed(question) { none } else { :in_doubt(question, path, doubt) }
 }

@@ -1,4 +1,6 @@
 import system { FileTime }
+import ./answers { Answers }
+import ./questions { which_of }
 import ./samples { job, quiet, read_text, scan_at, stamp }
 
 type Folder { survey: Survey, index: Index, answers: Answers = Answers {} }
@@ -13,8 +15,16 @@ fn folder_of(files: [(Text, Text)], others: [(Text, Stamp)] = []) -> Folder {
   Folder { survey, index: Index.new(scan_at(start, stamps)) }
 }
 
-fn Folder.follow(self, key: Str = "a.job") -> Progress {
-  follow(job(key), @survey, @index, @answers, Map())
+fn Folder.follow(self, key: Str = "a.job") -> Progress { @follow_job(job(key)) }
+
+fn Folder.follow_job(self, followed: Job) -> Progress {
+  follow(Dossier {
+    job: followed,
+    survey: @survey,
+    index: @index,
+    answers: @answers,
+    released: Map(),
+  })
 }
 
 fn font(name: Str) -> Need { Need { kind: :font, name, listed_in: "a.job" } }
@@ -140,7 +150,7 @@ test "an answer is for one job of one customer, though another's files look just
   expect folder.follow().is_complete()
 
   rivals = Job { ..job("a.job"), subject: "rival/a.job" }
-  expect not follow(rivals, folder.survey, folder.index, folder.answers, Map()).is_complete()
+  expect not folder.follow_job(rivals).is_complete()
 }
 
 test "one answer does for a name that's listed twice" {
