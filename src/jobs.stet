@@ -13,6 +13,7 @@ import ./questions { Question, whether_to_use, which_of }
 import ./shop { name_for }
 import ./slots { slot, spelling }
 import ./survey { Entry, Stamp, Survey, Unrest }
+import ./vouchers { Vouchers, has_own_voucher }
 
 // `key` is the key of its manifest's path, `subject` is that with the customer's folder in front,
 // and `name` is its name in the shop.
@@ -48,13 +49,6 @@ pub type Problem =
   | suspect(question: Question, path: Text, suspicions: List<Suspicion>)
   | flawed(path: Text, flaw: Flaw)
   | in_doubt(question: Question, path: Text, doubt: Doubt)
-
-// What a line gives its checksum for. Its name reaches further than its spelling, just as far as
-// passing over does, and so only vouches for a file against that.
-type Label = spelled(Text) | named(Text)
-
-// Checksums that the job gives.
-data Known { vouched: Set<(Label, Checksum)> = Set() }
 
 pub data Hold { need: Need, problem: Problem }
 
@@ -131,16 +125,16 @@ spec fn is_as_given(need: Need, contents: Contents) -> Bool {
 // the only match for the need's name or one of its copies, and if it was passed over or is in
 // another job's folder, the job gives its checksum, or it's a copy that's spoken for.
 // `Index.look_up` claims that its matches are all the files that the name could mean.
-spec fn is_meant(dossier: Dossier, known: Known, path: Text, need: Need) -> Bool {
+spec fn is_meant(dossier: Dossier, vouchers: Vouchers, path: Text, need: Need) -> Bool {
   :matches(paths) = dossier.index.look_up(need) else return false
   is_suspect = dossier.index.is_in_other_job(dossier.job.key, need, path)
     or (dossier.is_passed_over(need, path)
-      and not known.vouches(named(need), dossier.checksum_of(path)))
+      and not vouchers.by_ending(need, dossier.checksum_of(path)))
   (paths.has(path)
       and (paths.size == 1 or copies.have_same_bytes(paths, dossier.survey))
       and (not is_suspect
         or need.sha256 is not none
-        or (paths.size > 1 and is_spoken_for(dossier, known, need, path))))
+        or (paths.size > 1 and is_spoken_for(dossier, vouchers, need, path))))
     or (dossier.answers.options.get(dossier.which_of(need, paths)) is some(option)
       and paths.get(option - 1) == path
       and not dossier.answers.has_overruled(dossier.slot(need), path, dossier.checksum_of(path)))
@@ -148,18 +142,23 @@ spec fn is_meant(dossier: Dossier, known: Known, path: Text, need: Need) -> Bool
 
 // The job gives this copy's checksum for the name. Or the operator has picked it, and not passed it
 // over since, and the latest revision has it as it is.
-spec fn is_spoken_for(dossier: Dossier, known: Known, need: Need, path: Text) -> Bool {
+spec fn is_spoken_for(dossier: Dossier, vouchers: Vouchers, need: Need, path: Text) -> Bool {
   some(:settled(contents)) = dossier.survey.entries.get(path)?.state else return false
-  known.vouched.has((spelled(need), contents.sha256))
+  vouchers.spellings.has((spelling(need), contents.sha256))
     or (dossier.released.get(path) == contents.sha256
       and not dossier.is_passed_over(need, path)
       and (dossier.answers.has_picked(dossier.slot(need), path)
         or dossier.answers.says_yes(dossier.which_of(need, [path]))))
 }
 
-spec fn has_meant_part(dossier: Dossier, known: Known, need: Need, parts: Map<Text, Part>) -> Bool {
+spec fn has_meant_part(
+  dossier: Dossier,
+  vouchers: Vouchers,
+  need: Need,
+  parts: Map<Text, Part>,
+) -> Bool {
   any path, part in parts {
-    is_meant(dossier, known, path, need) and is_as_given(need, part.contents)
+    is_meant(dossier, vouchers, path, need) and is_as_given(need, part.contents)
   }
 }
 
@@ -176,8 +175,8 @@ spec fn has_vouched_part(dossier: Dossier, need: Need, parts: Map<Text, Part>) -
     }
 }
 
-spec fn is_met(dossier: Dossier, known: Known, need: Need, parts: Map<Text, Part>) -> Bool {
-  has_meant_part(dossier, known, need, parts) or has_vouched_part(dossier, need, parts)
+spec fn is_met(dossier: Dossier, vouchers: Vouchers, need: Need, parts: Map<Text, Part>) -> Bool {
+  has_meant_part(dossier, vouchers, need, parts) or has_vouched_part(dossier, need, parts)
 }
 
 // The need is for the job's manifest, or else one of the first `count` parts lists it.
@@ -197,45 +196,41 @@ spec fn is_beyond_doubt(dossier: Dossier, path: Str, contents: Contents, need: N
 // Follows a job's manifest to everything that it needs, through any number of files in between.
 pub fn follow(dossier: Dossier) -> Progress {
   // All that `walk` claims holds of it, and no checksum vouches for a file unless the job gives it.
-  claim any walk(walked, known) returned progress {
-    identical(walked, dossier) and identical(progress, result) and every given in known.vouched {
-      any need in result.wanted(dossier.job) { gives(need, given) }
-    }
+  claim any walk(walked, vouchers) returned progress {
+    identical(walked, dossier)
+      and identical(progress, result)
+      and vouchers.are_given_by(result.wanted(dossier.job).keys())
   }
 
-  first = walk(dossier, Known {})
-  if first.copies.paths.is_empty()
-      and not first.holds.any(hold => hold.problem is :ambiguous(_, _) | :suspect(_, _, _)) {
-    return first
-  }
+  first = walk(dossier, Vouchers {})
+  if not first.has_open_choice() { return first }
 
   // Each line that lists a name has to get the same file, though a later one may give its checksum.
-  vouched = checksums_for_other_lines(first.wanted(dossier.job).keys())
-  if vouched.is_empty() { return first }
-  second = walk(dossier, Known { vouched })
-  if checksums_given(second.wanted(dossier.job).keys()).has_all(vouched) { second } else { first }
+  vouchers = Vouchers.for_other_lines(first.wanted(dossier.job).keys())
+  if vouchers.is_empty() { return first }
+  second = walk(dossier, vouchers)
+
+  // It may have chosen another copy of a list, and so lost the lines that gave those checksums.
+  if Vouchers.of(second.wanted(dossier.job).keys()).has_all(vouchers) { second } else { first }
 }
 
-// Returns the checksums that are given for a name that's also listed without one.
-fn checksums_for_other_lines(wanted: [Need]) -> Set<(Label, Checksum)> {
-  var given = checksums_given(wanted)
-  if given.is_empty() { return given }
-  without = Set.of(wanted
-    .filter(need => need.sha256 is none)
-    .flat_map(need => [spelled(need), named(need)]))
-  given.retain(((label, _)) => without.has(label))
-  given
+// Returns whether some name might have got another file, if more checksums had been known.
+fn Progress.has_open_choice(self) -> Bool {
+  not @copies.paths.is_empty()
+    or @holds.any(hold => hold.problem is :ambiguous(_, _) | :suspect(_, _, _))
 }
 
-fn walk(dossier: Dossier, known: Known) -> Progress {
+fn walk(dossier: Dossier, vouchers: Vouchers) -> Progress {
   claim every path, part in result.parts { is_sound(path, part, dossier.survey) }
 
   // A complete job has its manifest, and all that any of its parts lists.
-  claim if result.is_complete() { is_met(dossier, known, dossier.job.manifest(), result.parts) }
+  claim if result.is_complete() {
+    is_met(dossier, vouchers, dossier.job.manifest(), result.parts)
+  }
 
   claim if result.is_complete() {
     every _, part in result.parts {
-      every need in part.contents.needs { is_met(dossier, known, need, result.parts) }
+      every need in part.contents.needs { is_met(dossier, vouchers, need, result.parts) }
     }
   }
 
@@ -244,7 +239,7 @@ fn walk(dossier: Dossier, known: Known) -> Progress {
   claim every at, part in result.parts.entry_list() {
     any need: Need {
       is_asked_for(need, dossier.job, result.parts, at)
-        and is_meant(dossier, known, part.key, need)
+        and is_meant(dossier, vouchers, part.key, need)
         and is_as_given(need, part.value.contents)
         and is_beyond_doubt(dossier, part.key, part.value.contents, need)
     }
@@ -260,7 +255,7 @@ fn walk(dossier: Dossier, known: Known) -> Progress {
     }
 
     invariant every at in 0..done {
-      has_meant_part(dossier, known, wanted[at], parts)
+      has_meant_part(dossier, vouchers, wanted[at], parts)
         or any hold in holds { hold.need == wanted[at] }
     }
 
@@ -268,7 +263,7 @@ fn walk(dossier: Dossier, known: Known) -> Progress {
     invariant every at, part in parts.entry_list() {
       any need: Need {
         is_asked_for(need, dossier.job, parts, at)
-          and is_meant(dossier, known, part.key, need)
+          and is_meant(dossier, vouchers, part.key, need)
           and is_as_given(need, part.value.contents)
           and is_beyond_doubt(dossier, part.key, part.value.contents, need)
       }
@@ -276,7 +271,7 @@ fn walk(dossier: Dossier, known: Known) -> Progress {
 
     need = copy wanted[done]
     done += 1
-    (path, part, among) = supply(dossier, known, need) catch problem {
+    (path, part, among) = supply(dossier, vouchers, need) catch problem {
       holds.push(Hold { need, problem })
       continue
     }
@@ -294,37 +289,37 @@ fn walk(dossier: Dossier, known: Known) -> Progress {
     parts[path] = part
   }
 
-  open = still_open(dossier, known, holds, wanted, parts)
+  open = without_vouched_holds(dossier, vouchers, holds, wanted, parts)
   prove if open.is_empty() {
-    every need in wanted { is_met(dossier, known, need, parts) }
+    every need in wanted { is_met(dossier, vouchers, need, parts) }
   }
 
   Progress { parts, holds: open, copies: all_copies }
 }
 
-// A file that was in doubt or suspect may have had its checksum given on another line.
-fn still_open(
+// A file that was in doubt or suspect may have become a part since, by another line's checksum.
+fn without_vouched_holds(
   dossier: Dossier,
-  known: Known,
+  vouchers: Vouchers,
   take holds: List<Hold>,
   wanted: [Need],
   parts: Map<Text, Part>,
 ) -> List<Hold> {
   proved require every need in wanted { is_asked_for(need, dossier.job, parts, parts.size) }
   claim if result.is_empty() {
-    every hold in old holds { is_met(dossier, known, hold.need, parts) }
+    every hold in old holds { is_met(dossier, vouchers, hold.need, parts) }
   }
 
-  checksums = checksums_given(wanted)
+  given = Vouchers.of(wanted)
   var open = List<Hold>()
   for at, hold in take holds {
     invariant if open.is_empty() {
-      every earlier in (old holds)[..at] { is_met(dossier, known, earlier.need, parts) }
+      every earlier in (old holds)[..at] { is_met(dossier, vouchers, earlier.need, parts) }
     }
 
     is_lifted = match hold.problem {
-      :in_doubt(_, _, _) => is_supplied(dossier, known, hold.need, parts)
-      :suspect(_, _, _) => is_vouched_for(hold.need, parts, dossier.index, checksums)
+      :in_doubt(_, _, _) => is_supplied(dossier, vouchers, hold.need, parts)
+      :suspect(_, _, _) => is_vouched_part(dossier, given, hold.need, parts)
       else => false
     }
 
@@ -334,58 +329,31 @@ fn still_open(
   open
 }
 
-spec fn gives(need: Need, given: (Label, Checksum)) -> Bool {
-  need.sha256 == given.1 and match given.0 {
-    :spelled(text) => text == spelling(need)
-    :named(_) => given.0 == named(need)
-  }
-}
-
-fn checksums_given(wanted: [Need]) -> Set<(Label, Checksum)> {
-  claim every given in result {
-    any need in wanted { gives(need, given) }
-  }
-
-  var found = Set<(Label, Checksum)>()
-  for need in wanted {
-    checksum = need.sha256 else continue
-    found.add((spelled(need), copy checksum))
-    found.add((named(need), copy checksum))
-  }
-
-  found
-}
-
-fn is_vouched_for(
-  need: Need,
-  parts: Map<Text, Part>,
-  index: Index,
-  checksums: Set<(Label, Checksum)>,
-) -> Bool {
-  :matches([only]) = index.look_up(need) else return false
+fn is_vouched_part(dossier: Dossier, given: Vouchers, need: Need, parts: Map<Text, Part>) -> Bool {
+  :matches([only]) = dossier.index.look_up(need) else return false
   contents = (parts.get(only) else return false).contents
-  need.sha256 is none
+  not has_own_voucher(need)
     and (need.size is none or need.size == contents.size)
-    and checksums.has((spelled(need), copy contents.sha256))
+    and given.by_spelling(need, contents.sha256)
 }
 
-fn is_supplied(dossier: Dossier, known: Known, need: Need, parts: Map<Text, Part>) -> Bool {
-  claim if result { has_meant_part(dossier, known, need, parts) }
+fn is_supplied(dossier: Dossier, vouchers: Vouchers, need: Need, parts: Map<Text, Part>) -> Bool {
+  claim if result { has_meant_part(dossier, vouchers, need, parts) }
 
-  (path, part, _) = supply(dossier, known, need) catch _ { return false }
+  (path, part, _) = supply(dossier, vouchers, need) catch _ { return false }
   parts.get(path) == part
 }
 
-fn supply(dossier: Dossier, known: Known, need: Need) -> (Text, Part, Copies) {
+fn supply(dossier: Dossier, vouchers: Vouchers, need: Need) -> (Text, Part, Copies) {
   claim if succeeds {
     is_sound(result.0, result.1, dossier.survey) and is_as_given(need, result.1.contents)
   }
 
-  claim if succeeds { is_meant(dossier, known, result.0, need) }
+  claim if succeeds { is_meant(dossier, vouchers, result.0, need) }
 
   (path, among) = match dossier.index.look_up(need) {
     :blocked(obstacle) => fail Problem.blocked(obstacle)
-    :matches(paths) => choose(dossier, known, need, paths)
+    :matches(paths) => choose(dossier, vouchers, need, paths)
   }
 
   part = accept(need, dossier.survey.entry_at(path)) catch flaw { fail Problem.flawed(path, flaw) }
@@ -393,22 +361,21 @@ fn supply(dossier: Dossier, known: Known, need: Need) -> (Text, Part, Copies) {
 }
 
 // Returns the match to use, and any copies that it was chosen from.
-fn choose(dossier: Dossier, known: Known, need: Need, paths: [Text]) -> (Text, Copies) {
+fn choose(dossier: Dossier, vouchers: Vouchers, need: Need, paths: [Text]) -> (Text, Copies) {
   proved require dossier.index.look_up(need) is :matches(found) and found == paths
-  claim if succeeds { is_meant(dossier, known, result.0, need) }
+  claim if succeeds { is_meant(dossier, vouchers, result.0, need) }
 
   // A font or a photo that has only been sent twice needs no answer, if either would do by itself.
   claim if copies.are_plain_copies(paths, dossier.survey) {
     every path in paths {
-      succeeds or not suspicions(dossier, known, need, path).is_empty()
+      succeeds or not suspicions(dossier, vouchers, need, path).is_empty()
     }
   }
 
   if paths.is_empty() { fail Problem.missing }
 
-  // A checksum leaves nothing to ask about an only match, which either fits it or is turned away.
   if paths is [only]
-      and (need.sha256 is not none or suspicions(dossier, known, need, only).is_empty()) {
+      and (has_own_voucher(need) or suspicions(dossier, vouchers, need, only).is_empty()) {
     return (only, Copies {})
   }
 
@@ -427,7 +394,7 @@ fn choose(dossier: Dossier, known: Known, need: Need, paths: [Text]) -> (Text, C
 
   if paths is [only] {
     // Picking it has to lift the word on its bytes too, so those have to be known first.
-    found = suspicions(dossier, known, need, only)
+    found = suspicions(dossier, vouchers, need, only)
     if found.has(:passed_over) and copies.awaited(only, dossier.survey) is some(unrest) {
       fail Problem.flawed(only, :unsettled(unrest))
     }
@@ -442,27 +409,23 @@ fn choose(dossier: Dossier, known: Known, need: Need, paths: [Text]) -> (Text, C
     }
   }
 
-  usable = paths.filter(path => may_use_copy(dossier, known, need, path))
+  usable = paths.filter(path => may_use_copy(dossier, vouchers, need, path))
   path = preferred(dossier, usable) else fail Problem.ambiguous(question, paths)
   (path, among)
 }
 
-fn may_use_copy(dossier: Dossier, known: Known, need: Need, path: Text) -> Bool {
+fn may_use_copy(dossier: Dossier, vouchers: Vouchers, need: Need, path: Text) -> Bool {
   claim if result
       and ((dossier.is_passed_over(need, path)
-          and not known.vouches(named(need), dossier.checksum_of(path)))
+          and not vouchers.by_ending(need, dossier.checksum_of(path)))
         or dossier.index.is_in_other_job(dossier.job.key, need, path)) {
-    need.sha256 is not none or is_spoken_for(dossier, known, need, path)
+    need.sha256 is not none or is_spoken_for(dossier, vouchers, need, path)
   }
 
-  need.sha256 is not none
-    or suspicions(dossier, known, need, path).is_empty()
-    or known.vouches(spelled(need), dossier.checksum_of(path))
+  has_own_voucher(need)
+    or suspicions(dossier, vouchers, need, path).is_empty()
+    or vouchers.by_spelling(need, dossier.checksum_of(path))
     or is_released_pick(dossier, need, path)
-}
-
-fn Known.vouches(self, take label: Label, take checksum: Checksum?) -> Bool {
-  checksum is some(bytes) and @vouched.has((label, bytes))
 }
 
 // A spare copy's arrival makes an answer lapse, and that mustn't displace the file that was
@@ -494,10 +457,10 @@ fn preferred(dossier: Dossier, usable: [Text]) -> Text? {
   }
 }
 
-fn suspicions(dossier: Dossier, known: Known, need: Need, path: Str) -> List<Suspicion> {
+fn suspicions(dossier: Dossier, vouchers: Vouchers, need: Need, path: Str) -> List<Suspicion> {
   var found = List<Suspicion>()
   if dossier.is_passed_over(need, path)
-      and not known.vouches(named(need), dossier.checksum_of(path)) {
+      and not vouchers.by_ending(need, dossier.checksum_of(path)) {
     found.push(:passed_over)
   }
 
@@ -507,9 +470,6 @@ fn suspicions(dossier: Dossier, known: Known, need: Need, path: Str) -> List<Sus
 
   found
 }
-
-fn spelled(need: Need) -> Label { :spelled(spelling(need)) }
-fn named(need: Need) -> Label { :named(slots.ending(need.name)) }
 
 // Returns the job's questions about which file to use, including those that have been answered.
 pub fn choices(dossier: Dossier, progress: Progress, earlier: Choices) -> Choices {
@@ -578,7 +538,7 @@ fn open_doubt(dossier: Dossier, need: Need, path: Str, contents: Contents) -> Pr
   }
 
   doubt = try contents.doubt
-  if need.sha256 is not none or need.size == 0 { return none }
+  if has_own_voucher(need) or need.size == 0 { return none }
   question = whether_to_use(dossier.job, path, contents)
   if dossier.answers.has_agreed(question) { none } else { :in_doubt(question, path, doubt) }
 }
