@@ -2,6 +2,7 @@
 // different. Only what it passed over outlasts it.
 
 import json { Json }
+import ./choices { Choice, Choices }
 import ./names
 import ./needs { Checksum }
 import ./questions { Option, Question }
@@ -19,25 +20,6 @@ fn family_of(slot: Slot) -> Family {
 fn is_same_name(own: Slot, name: Str, other: Slot) -> Bool {
   other == own or names.fold(other).ends_with("/{slots.ending(name)}")
 }
-
-// What a question offers for a slot, in the order of its options. `checksums` are by path, for the
-// files that could be read. `name` is as it's listed, and `is_listed` says that it still is. An
-// older build saved none of those three.
-pub data Choice {
-  slot: Slot,
-  paths: List<Text>,
-  checksums: Map<Text, Checksum> = Map(),
-  name: Text? = none,
-  is_listed: Bool = true,
-}
-
-fn Choice.listed_name(self) -> Str { @name else names.last_name(@slot) }
-
-// A job's questions about which file to use, whether or not they've been answered, until they
-// lapse.
-pub data Choices { by_question: Map<Question, Choice> = Map() }
-
-pub Choices is Json { is_saved = true }
 
 pub type Verdict = picked | passed_over
 

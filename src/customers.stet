@@ -2,7 +2,7 @@
 
 import io
 import system { FileTime }
-import ./answers { Choices }
+import ./choices { Choices }
 import ./closures
 import ./dossiers { Dossier }
 import ./drop
@@ -344,9 +344,9 @@ fn Customer.update_choices(
   progress: Progress,
   last_files: Map<Text, Checksum>,
 ) {
-  earlier = shop.choices(job.name) else Choices {}
-  choices = jobs.choices(@dossier(shop, job, last_files), progress, earlier)
-  if choices != earlier { shop.save_choices(job.name, choices) }
+  earlier = choices.load(shop, job.name) else Choices {}
+  current = choices.observe(@dossier(shop, job, last_files), progress, earlier)
+  if current != earlier { choices.save(shop, job.name, current) }
 }
 
 // Returns false, and releases nothing, if the job changed while it was being copied, even by an

@@ -2,7 +2,6 @@
 // it up. matches.stet says which file each name means.
 
 import system
-import ./answers { Choice, Choices }
 import ./contents { Contents }
 import ./copies { Copies }
 import ./dossiers { Dossier }
@@ -330,43 +329,6 @@ fn supply(dossier: Dossier, vouchers: Vouchers, need: Need) -> (Text, Part, Copi
 
   part = accept(need, dossier.survey.entry_at(path)) catch flaw { fail Problem.flawed(path, flaw) }
   (path, part, among)
-}
-
-// Returns the job's questions about which file to use, including those that have been answered.
-pub fn choices(dossier: Dossier, progress: Progress, earlier: Choices) -> Choices {
-  wanted = progress.wanted(dossier.job)
-
-  // A question doesn't lapse just because the file that lists its name is being edited.
-  listed = Set.of(wanted.map(need => dossier.slot(need)))
-  var found = copy earlier
-  found.by_question.retain((_, choice) => not listed.has(choice.slot))
-  for _, edit choice in found.by_question { choice.is_listed = false }
-
-  for need in wanted {
-    :matches(paths) = dossier.index.look_up(need) else continue
-    is_choice = paths.size > 1
-      or paths is [only]
-        and (dossier.answers.has_picked(dossier.slot(need), only)
-          or dossier.is_passed_over(need, only)
-          or dossier.index.other_job(dossier.job.key, need, only) is not none)
-    if not is_choice { continue }
-
-    // A file can be unsettled again with the same stamp, and so the same question.
-    question = dossier.which_of(need, paths)
-    var checksums: Map<Text, Checksum> = earlier.by_question.get(question)?.checksums else Map()
-    for path in paths {
-      if dossier.checksum_of(path) is some(checksum) { checksums[path] = checksum }
-    }
-
-    found.by_question[question] = Choice {
-      slot: dossier.slot(need),
-      paths,
-      checksums,
-      name: need.name,
-    }
-  }
-
-  found
 }
 
 fn accept(need: Need, entry: Entry) -> Part {

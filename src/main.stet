@@ -5,6 +5,7 @@
 // gatekeeper reopen --shop FOLDER NAME...
 import cli
 import io
+import ./choices
 import ./customers
 import ./drop
 import ./gate { Gate, Timing }
@@ -106,8 +107,8 @@ fn answer(code: Str, shop_path: Path) -> u8 {
 
   var opened = Shop.open(shop_path)
   opened.load_answers()
-  choices = opened.find_choices(question)
-  last_option = last_offered(opened, question, has_choice: choices is not none)
+  job_choices = choices.find(opened, question)
+  last_option = last_offered(opened, question, has_choice: job_choices is not none)
     else opened.answers.last_options.get(question)
     else return io.report(
       1,
@@ -122,7 +123,7 @@ fn answer(code: Str, shop_path: Path) -> u8 {
   }
 
   _lock = opened.lock_answers()
-  shop.save_answer(shop_path, question, option, last_option, choices)
+  shop.save_answer(shop_path, question, option, last_option, job_choices)
   0
 }
 
@@ -132,7 +133,11 @@ fn last_offered(opened: Shop, question: Question, has_choice: Bool) -> Option? {
   opened.all_notes()
     .filter_map(((name, note)) => {
       last = try notes.last_option(note, question)
-      if last > 1 and not has_choice and opened.choices(name) is not none { none } else { last }
+      if last > 1 and not has_choice and choices.load(opened, name) is not none {
+        none
+      } else {
+        last
+      }
     })
     .max()
 }

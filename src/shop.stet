@@ -11,7 +11,8 @@ import json
 import sha256
 import system { FileTime }
 import unicode
-import ./answers { Answers, Choices }
+import ./answers { Answers }
+import ./choices { Choices }
 import ./questions { Option, Question }
 
 // `answers` are as of the last `load_answers`, which read them from `saved_answers`.
@@ -112,32 +113,6 @@ pub fn Shop.all_notes(self) -> List<(Text, Text)> {
   @names_in("waiting", note_ending).filter_map(name => (copy name, try @note(name)))
 }
 
-const choices_folder = "private/choices"
-
-fn choices_path(name: Str) -> Text { "{choices_folder}/{name}.json" }
-
-// Returns none if the job has never had a choice, or only under a build that didn't save them. A
-// damaged file counts as empty, since the next look works the choices out again.
-pub fn Shop.choices(self, name: Str) -> Choices? {
-  saved = try @read_if_there(choices_path(name))
-  json.decode_saved<Choices>(saved) catch _ { Choices {} }
-}
-
-pub fn Shop.save_choices(self, name: Str, choices: Choices) {
-  @folder.make_folders(choices_folder)
-  @folder.save(choices_path(name), json.encode(choices))
-}
-
-// Returns the choices of the job that has this one among them.
-pub fn Shop.find_choices(self, question: Question) -> Choices? {
-  for name in @names_in(choices_folder, ".json") {
-    choices = @choices(name) else continue
-    if choices.by_question.has(question) { return choices }
-  }
-
-  none
-}
-
 fn decode_answers(saved: [u8]?) -> Answers {
   json.decode_saved<Answers>(saved else return Answers {}) catch e {
     fail error.other("private/answers.json is damaged: {e}")
@@ -156,8 +131,8 @@ pub fn Shop.load_answers(edit self) {
 // Makes an answer take turns with a release's last check and its commit. It's never held while a
 // job is copied.
 pub fn Shop.lock_answers(self) -> io.Lock {
-  @folder.make_folders(choices_folder, durable: false)
-  @folder.subfolder(choices_folder).lock()
+  @folder.make_folders(choices.folder, durable: false)
+  @folder.subfolder(choices.folder).lock()
 }
 
 // This runs beside the watcher, and perhaps beside another operator's answer.
