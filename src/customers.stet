@@ -1,4 +1,6 @@
-// Looks after the jobs in one customer's folder.
+// Looks after the jobs in one customer's folder. releasing.stet copies and commits a revision.
+
+part releasing
 
 import io
 import system { FileTime }
@@ -83,7 +85,7 @@ pub fn Customer.look(edit self, drop_folder: io.Folder, edit shop: Shop) {
 
 // The job is on record as it stands, or it's closed.
 spec fn needs_no_note(job: Job) -> Bool {
-  Customer.attend(job: job) returned none
+  Customer.advance(job: job) returned :up_to_date
     or closures.load(_, job.name) returned some(_)
     or closures.is_closed(_, job.name) returned true
 }
@@ -109,7 +111,7 @@ fn Customer.look_at_jobs(edit self, drop_folder: io.Folder, edit shop: Shop) {
   folder = drop_folder.subfolder(@name)
   @forget_other_folder(folder)
   @rescan(folder)
-  @attend_to_all(folder, edit shop, @index.manifests())
+  @handle_all(folder, edit shop, @index.manifests())
   @note_other_folders(shop)
 }
 
@@ -121,7 +123,7 @@ fn Customer.forget_other_folder(edit self, folder: io.Folder) {
   @surveyed = identity
 }
 
-fn Customer.attend_to_all(edit self, folder: io.Folder, edit shop: Shop, keys: [Text]) {
+fn Customer.handle_all(edit self, folder: io.Folder, edit shop: Shop, keys: [Text]) {
   claim @name == old @name
   claim if succeeds {
     every key in keys { is_accounted_for(Job.of(@name, key), @notes) }
@@ -132,24 +134,7 @@ fn Customer.attend_to_all(edit self, folder: io.Folder, edit shop: Shop, keys: [
     invariant every i in 0..at { is_accounted_for(Job.of(@name, keys[i]), @notes) }
 
     job = Job.of(@name, key)
-    if @attend_by_latest_answers(folder, edit shop, job) is some(note) { @notes[job.name] = note }
-  }
-}
-
-// An answer that comes while a job is being copied can stop its release, and then it starts again.
-fn Customer.attend_by_latest_answers(
-  edit self,
-  folder: io.Folder,
-  edit shop: Shop,
-  job: Job,
-) -> Text? {
-  claim @name == old @name and identical(@notes, old @notes)
-  claim if succeeds and result is none { needs_no_note(job) }
-
-  loop {
-    version = shop.answers_version
-    note = @attend_or_defer(folder, edit shop, job)
-    if note is none or shop.answers_version == version { return note }
+    if @handle(folder, edit shop, job) is some(note) { @notes[job.name] = note }
   }
 }
 
@@ -180,42 +165,57 @@ fn Customer.is_warming_up(self) -> Bool {
   @warm_at is some(warm_at) and @survey.scanned_at < warm_at
 }
 
-// Keeps one job's failure from holding up the others. It only fails if their folder has gone.
-fn Customer.attend_or_defer(edit self, folder: io.Folder, edit shop: Shop, job: Job) -> Text? {
+// Returns the job's note, if it needs one. It only fails if the customer's folder has gone, so that
+// one job's failure doesn't hold up the others.
+fn Customer.handle(edit self, folder: io.Folder, edit shop: Shop, job: Job) -> Text? {
   claim @name == old @name and identical(@notes, old @notes)
   claim if succeeds and result is none { needs_no_note(job) }
 
-  {
-    if closures.load(shop, job.name) is some(at_close) {
-      _ = @setbacks.swap_remove(job.name)
-      @found_closed.add(job.name)
-      return @attend_closed(folder, shop, job, at_close)
-    }
-  } catch e {
-    // Nothing was being copied, so this can be tried again at the next look.
-    @setbacks[job.name] = Setback { reason: "{e}", retry_at: Clock.monotonic() }
-    return notes.may_be_closed(job, "{e}")
-  }
+  loop {
+    invariant @name == old @name and identical(@notes, old @notes)
 
-  if @setbacks.get(job.name) is some(setback) { return notes.setback(job.subject, setback.reason) }
-  @attend(folder, edit shop, job) catch e {
-    // This frees the space at once. If it fails, the gate tries again at each look, and reports it.
-    releases.recover(shop, job.name) catch _ {}
-    if e is drop.Withdrawn(withdrawn) { fail withdrawn }
-    if e is releases.Closed(_) {
-      @found_closed.add(job.name)
-      return none
+    {
+      if closures.load(shop, job.name) is some(at_close) {
+        _ = @setbacks.swap_remove(job.name)
+        @found_closed.add(job.name)
+        return @note_while_closed(folder, shop, job, at_close)
+      }
+    } catch e {
+      // Nothing was being copied, so this can be tried again at the next look.
+      @setbacks[job.name] = Setback { reason: "{e}", retry_at: Clock.monotonic() }
+      return notes.may_be_closed(job, "{e}")
     }
 
-    Log.line("can't release {job.name}: {e}")
-    @setbacks[job.name] = Setback { reason: "{e}", retry_at: Clock.monotonic() + retry_delay }
-    notes.setback(job.subject, "{e}")
+    if @setbacks.get(job.name) is some(setback) {
+      return notes.setback(job.subject, setback.reason)
+    }
+
+    outcome = @advance(folder, edit shop, job) catch e {
+      // This frees the space at once. If it fails, the gate tries again at each look, and reports
+      // it.
+      releases.recover(shop, job.name) catch _ {}
+      if e is drop.Withdrawn(withdrawn) { fail withdrawn }
+      if e is releases.Closed(_) {
+        @found_closed.add(job.name)
+        return none
+      }
+
+      Log.line("can't release {job.name}: {e}")
+      @setbacks[job.name] = Setback { reason: "{e}", retry_at: Clock.monotonic() + retry_delay }
+      return notes.setback(job.subject, "{e}")
+    }
+
+    match outcome {
+      :up_to_date => return none
+      :waiting(note) => return note
+      :start_again => continue
+    }
   }
 }
 
 // Returns a closed job's note, if its own files have changed. Its shared files are followed too, or
 // they'd seem to have no manifest.
-fn Customer.attend_closed(
+fn Customer.note_while_closed(
   edit self,
   folder: io.Folder,
   shop: Shop,
@@ -224,7 +224,7 @@ fn Customer.attend_closed(
 ) -> Text? {
   // The record only says which copies to follow here, so a damaged one needn't bring a note.
   latest = releases.latest(shop, job.name) catch _ { none }
-  progress = @follow(folder, shop, job, latest?.files else Map())
+  progress = @follow(folder, shop, job, latest)
   sighting = @update_sighting(shop, job, progress)
   filled_in = at_close.filled_in(sighting, @survey)
   if filled_in != at_close {
@@ -237,8 +237,11 @@ fn Customer.attend_closed(
   if changes.is_empty() { none } else { notes.closed_but_changed(job, changes) }
 }
 
-// Releases the job if it's a complete new revision. Returns its note, if it's waiting.
-fn Customer.attend(edit self, folder: io.Folder, edit shop: Shop, job: Job) -> Text? {
+// Where an open job has got to. It starts again if an answer stopped its release.
+type Outcome = up_to_date | waiting(note: Text) | start_again
+
+// Takes an open job as far as it can go, which is to a release if it's a complete new revision.
+fn Customer.advance(edit self, folder: io.Folder, edit shop: Shop, job: Job) -> Outcome {
   // Only a complete job is released, and the record is of its parts.
   claim before Customer.release(_, from, _, released, progress, revision, _, _) {
     identical(from, folder)
@@ -275,7 +278,7 @@ fn Customer.attend(edit self, folder: io.Folder, edit shop: Shop, job: Job) -> T
 
   // A job only goes without a note if it has just been released, or is on record as it stands now.
   // While warming up, any revision on record will do.
-  claim if succeeds and result is none {
+  claim if succeeds and result is :up_to_date {
     releases.commit(_, job.name) returned _
       or last releases.latest(_, job.name) returned some(released)
         and (@is_warming_up()
@@ -285,19 +288,18 @@ fn Customer.attend(edit self, folder: io.Folder, edit shop: Shop, job: Job) -> T
   }
 
   latest = releases.latest(shop, job.name)
-  last_files = latest?.files else Map()
-  progress = @follow(folder, shop, job, last_files)
+  progress = @follow(folder, shop, job, latest)
   _ = @update_sighting(shop, job, progress)
   if @is_warming_up() {
-    earlier_note = shop.note(job.name)
-    if earlier_note is not none or latest is not none { return earlier_note }
+    if shop.note(job.name) is some(earlier_note) { return :waiting(earlier_note) }
+    if latest is not none { return :up_to_date }
   }
 
-  @update_choices(shop, job, progress, last_files)
+  @update_choices(shop, job, progress, latest)
   var reasons = notes.explain(progress.holds)
   if progress.is_complete() {
-    if latest is some(released) and progress.is_released_in(released.files) { return none }
-    next = revisions.next(latest, progress.checksums()) else return none
+    if latest is some(released) and progress.is_released_in(released.files) { return :up_to_date }
+    next = revisions.next(latest, progress.checksums()) else return :up_to_date
     revision = Revision { ..next, subject: job.subject }
 
     // An older build's record may have yet to be read into the history, and it's about to go.
@@ -313,16 +315,19 @@ fn Customer.attend(edit self, folder: io.Folder, edit shop: Shop, job: Job) -> T
 
     agreed = repeats.agreed(job, revision, repeated, shop.answers)
     if agreed is none and not repeated.is_empty() {
-      return notes.ask_to_repeat(job, revision, repeated)
+      return :waiting(notes.ask_to_repeat(job, revision, repeated))
     }
 
     receipt = notes.receipt(job.subject, job.name, revision, latest, agreed, progress.left_out())
-    if @release(folder, edit shop, job, progress, revision, receipt, last_files) { return none }
-    reasons.push(copy notes.changed_while_copied)
+    match @release(folder, edit shop, job, progress, revision, receipt, latest) {
+      :committed => return :up_to_date
+      :files_changed => reasons.push(copy notes.changed_while_copied)
+      :answers_changed => return :start_again
+    }
   }
 
   if latest is some(released) { reasons.append(["", notes.already_released(released)]) }
-  notes.waiting(job.subject, reasons)
+  :waiting(notes.waiting(job.subject, reasons))
 }
 
 fn Customer.update_sighting(self, shop: Shop, job: Job, progress: Progress) -> Sighting {
@@ -337,161 +342,10 @@ fn Customer.update_sighting(self, shop: Shop, job: Job, progress: Progress) -> S
 
 // This comes before the note is posted, so that an answer can tell what it passes over even if
 // those files have gone by the next look.
-fn Customer.update_choices(
-  self,
-  shop: Shop,
-  job: Job,
-  progress: Progress,
-  last_files: Map<Text, Checksum>,
-) {
+fn Customer.update_choices(self, shop: Shop, job: Job, progress: Progress, latest: Revision?) {
   earlier = choices.load(shop, job.name) else Choices {}
-  current = choices.observe(@dossier(shop, job, last_files), progress, earlier)
+  current = choices.observe(@dossier(shop, job, latest), progress, earlier)
   if current != earlier { choices.save(shop, job.name, current) }
-}
-
-// Returns false, and releases nothing, if the job changed while it was being copied, even by an
-// answer.
-fn Customer.release(
-  edit self,
-  folder: io.Folder,
-  edit shop: Shop,
-  job: Job,
-  progress: Progress,
-  revision: Revision,
-  receipt: Str,
-  last_files: Map<Text, Checksum>,
-) -> Bool {
-  // Nothing is committed until the copy is whole, and a later look has found the job unchanged.
-  claim before Customer.lock_if_unchanged(_, _, _, _, _, _) { Customer.copy_parts returned true }
-  claim before releases.commit(_, _, _) { Customer.lock_if_unchanged returned some(_) }
-
-  // What's committed is this revision, and its own stage has had these parts copied to it.
-  claim before releases.begin(_, name, number) { name == job.name and number == revision.number }
-  claim before releases.commit(_, name, committed) { name == job.name and committed == revision }
-
-  claim before Customer.copy_parts(_, from, copied, target) {
-    identical(from, folder)
-      and identical(copied, progress)
-      and any releases.begin returned stage { identical(target, stage) }
-  }
-
-  claim before Customer.lock_if_unchanged(_, from, _, checked, copied, _) {
-    identical(from, folder) and checked == job and identical(copied, progress)
-  }
-
-  // That stage isn't begun again or thrown away before the commit.
-  claim before releases.commit(_, _, _) {
-    releases.begin.calls.size == 1
-      and after releases.begin returned _ { releases.recover never called }
-  }
-
-  claim if succeeds { result == (releases.commit returned _) }
-
-  stage = releases.begin(shop, job.name, revision.number)
-  stage.save("RELEASE.txt", receipt, durable: false)
-  if @copy_parts(folder, progress, stage) {
-    lock = @lock_if_unchanged(folder, edit shop, job, progress, last_files)
-    if lock is not none {
-      releases.commit(shop, job.name, revision)
-      return true
-    }
-  }
-
-  releases.recover(shop, job.name)
-  false
-}
-
-// Fills the stage and syncs it. Returns false if a part isn't as it was when it was examined.
-fn Customer.copy_parts(edit self, folder: io.Folder, progress: Progress, stage: io.Folder) -> Bool {
-  // It copies the job's parts from the customer's folder, and nothing else.
-  claim before drop.copy_part(from, path, part, target) {
-    identical(from, folder)
-      and progress.parts.get(path) == part
-      and any io.Folder.subfolder(parent, below) returned files {
-        identical(parent, stage) and below == "files" and identical(files, target)
-      }
-  }
-
-  // The stage is synced once every part has been copied.
-  claim before io.Folder.sync_tree(synced, below) {
-    identical(synced, stage)
-      and below == ""
-      and every path, _ in progress.parts { drop.copy_part(path: path) returned true }
-  }
-
-  claim if succeeds and result { io.Folder.sync_tree returned _ }
-
-  stage.make_folders("files", durable: false)
-  target = stage.subfolder("files")
-  for path, part in progress.parts {
-    if not drop.copy_part(folder, path, part, target) {
-      @survey.disturb(path, :changing, Clock.monotonic())
-      return false
-    }
-  }
-
-  stage.sync_tree()
-  true
-}
-
-// Follows the job again from a new scan. While the last part was copied, the first may have changed
-// or been opened for writing, or a second match for its name may have arrived, or an answer may
-// have been replaced. If the job is the same, it returns the lock that keeps further answers back.
-fn Customer.lock_if_unchanged(
-  edit self,
-  folder: io.Folder,
-  edit shop: Shop,
-  job: Job,
-  copied: Progress,
-  last_files: Map<Text, Checksum>,
-) -> io.Lock? {
-  // It looks for a writer on each part and each spare copy, and then follows the job through all
-  // that a new scan of the customer's folder found.
-  claim before drop.check_for_writer(from, _, _) { identical(from, folder) }
-  claim before jobs.follow(dossier) {
-    dossier.job == job
-      and last drop.scan returned scan
-      and (every path, _ in scan.files { dossier.index.has(path) })
-      and (every path, entry in dossier.survey.entries { scan.files.get(path) == entry.stamp })
-      and (every path, _ in copied.parts { drop.check_for_writer(path: path) returned _ })
-      and every path, _ in copied.copies.compared { drop.check_for_writer(path: path) returned _ }
-  }
-
-  // It goes by the answers as they are once it has the lock.
-  claim before Shop.load_answers(_) { Shop.lock_answers returned _ }
-  claim before jobs.follow(_) { Shop.load_answers returned _ }
-  claim if succeeds {
-    every jobs.follow(dossier) returned _ { identical(dossier.answers, shop.answers) }
-  }
-
-  // Last of all, it finds that folder still in the drop folder, under the customer's name.
-  claim before drop.check_in_place(from, _, name) {
-    identical(from, folder) and name == old @name and jobs.follow returned _
-  }
-
-  claim if succeeds and result is not none { drop.check_in_place returned _ }
-
-  claim if succeeds {
-    last jobs.follow returned progress and (result is not none) == (progress == copied)
-  }
-
-  @rescan(folder)
-  paths = Set.of(copied.parts.keys() + copied.copies.compared.keys()).keys()
-  prove every path, _ in copied.parts { paths.has(path) }
-  prove every path, _ in copied.copies.compared { paths.has(path) }
-  for at, path in paths {
-    invariant every i in 0..at { drop.check_for_writer(path: paths[i]) returned _ }
-    invariant last drop.scan returned scan
-      and every other, entry in @survey.entries { scan.files.get(other) == entry.stamp }
-
-    drop.check_for_writer(folder, path, edit @survey)
-  }
-
-  lock = shop.lock_answers()
-  shop.load_answers()
-  if jobs.follow(@dossier(shop, job, last_files)) != copied { return none }
-  drop.check_in_place(folder, @drop_path, @name)
-  lock
 }
 
 fn Customer.rescan(edit self, folder: io.Folder) {
@@ -507,12 +361,15 @@ fn Customer.follow(
   folder: io.Folder,
   shop: Shop,
   job: Job,
-  last_files: Map<Text, Checksum>,
+  latest: Revision?,
 ) -> Progress {
   drop.examine_job(folder, job, edit @survey, @index)
-  jobs.follow(@dossier(shop, job, last_files))
+  jobs.follow(@dossier(shop, job, latest))
 }
 
-fn Customer.dossier(self, shop: Shop, job: Job, released: Map<Text, Checksum>) -> Dossier {
+const no_files: Map<Text, Checksum> = Map()
+
+fn Customer.dossier(self, shop: Shop, job: Job, latest: Revision?) -> Dossier {
+  released = if latest is some(revision) { revision.files } else { no_files }
   Dossier { job, survey: @survey, index: @index, answers: shop.answers, released }
 }

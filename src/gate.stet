@@ -165,7 +165,7 @@ fn Gate.open_shop(edit self) -> Map<Text, Text> {
   }
 
   {
-    @shop.load_answers()
+    _ = @shop.load_answers()
     @recover()
   } catch e {
     @post_standstill("{e}")

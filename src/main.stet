@@ -24,10 +24,11 @@ claim never uses io.Folder.rename_new except [releases.record_and_rename]
 claim never uses releases.record_and_rename except [releases.commit, releases.recover]
 claim never uses io.Folder.remove_tree except [releases.discard]
 claim never uses releases.discard except [releases.recover]
-claim never uses releases.commit except [customers.Customer.release]
+claim never uses releases.commit except [customers.Customer.check_and_commit]
+claim never uses customers.Customer.check_and_commit except [customers.Customer.release]
 claim never uses releases.begin except [customers.Customer.release]
 claim never uses drop.copy_part except [customers.Customer.copy_parts]
-claim never uses customers.Customer.release except [customers.Customer.attend]
+claim never uses customers.Customer.release except [customers.Customer.advance]
 claim never uses drop.read_unchanged except [customers.Customer.look]
 
 // Only the operator reopens a job.
@@ -106,7 +107,7 @@ fn answer(code: Str, shop_path: Path) -> u8 {
     else return cli.report(cli.invalid("gatekeeper", "a code looks like 3fa9c2d1ab07-2"))
 
   var opened = Shop.open(shop_path)
-  opened.load_answers()
+  _ = opened.load_answers()
   job_choices = choices.find(opened, question)
   last_option = last_offered(opened, question, has_choice: job_choices is not none)
     else opened.answers.last_options.get(question)

@@ -1,7 +1,7 @@
 // Proves that the steps of a release put each revision in ready/ exactly once, however they're cut
 // short. Nothing here is run. It's a model of one job's record and staging, in which any step may
-// come at any time that the claims in releases.stet, customers.stet and roster.stet allow. So a
-// kill or a failed call needs no step of its own: it only changes which one comes next.
+// come at any time that the claims in releases.stet, customers.stet, releasing.stet and roster.stet
+// allow. So a kill or a failed call needs no step of its own: it only changes which one comes next.
 //
 // The model takes it that one watcher has the shop, that nothing else changes private/, that the
 // lock keeps a close from coming between a check and its step, that what was synced is kept, and
@@ -36,7 +36,7 @@ spec fn partial(number: Int) -> Stage { Stage { number, is_whole: false } }
 // A step that the code would never take there leaves the disk as it was.
 spec fn after_step(disk: Disk, step: Step) -> Disk {
   match step {
-    // `Customer.attend` picks the number, and `releases.begin` clears staging first.
+    // `Customer.advance` picks the number, and `releases.begin` clears staging first.
     :begin(number) if may_begin(number, disk.recorded) and disk.stage is none => Disk {
       ..disk,
       stage: partial(number),

@@ -16,11 +16,9 @@ import ./choices { Choices }
 import ./questions { Option, Question }
 
 // `answers` are as of the last `load_answers`, which read them from `saved_answers`.
-// `answers_version` goes up whenever it finds that they've changed.
 pub type Shop {
   pub readonly folder: io.Folder,
   pub readonly answers: Answers = Answers {},
-  pub readonly answers_version: Int = 0,
   saved_answers: List<u8>? = none,
 }
 
@@ -119,13 +117,13 @@ fn decode_answers(saved: [u8]?) -> Answers {
   }
 }
 
-// Each release calls this, so they're only decoded if they've changed.
-pub fn Shop.load_answers(edit self) {
+// Returns whether they've changed. Each release calls this, so they're only decoded if so.
+pub fn Shop.load_answers(edit self) -> Bool {
   saved = @read_if_there("private/answers.json")
-  if saved == @saved_answers { return }
+  if saved == @saved_answers { return false }
   @answers = decode_answers(saved)
   @saved_answers = saved
-  @answers_version += 1
+  true
 }
 
 // Makes an answer take turns with a release's last check and its commit. It's never held while a
