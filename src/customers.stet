@@ -290,44 +290,49 @@ fn Customer.advance(edit self, folder: io.Folder, edit shop: Shop, job: Job) -> 
   latest = releases.latest(shop, job.name)
   progress = @follow(folder, shop, job, latest)
   _ = @update_sighting(shop, job, progress)
+
+  // Just after a start every file is unsettled, so a job that's known stays as it was.
   if @is_warming_up() {
     if shop.note(job.name) is some(earlier_note) { return :waiting(earlier_note) }
     if latest is not none { return :up_to_date }
   }
 
   @update_choices(shop, job, progress, latest)
-  var reasons = notes.explain(progress.holds)
-  if progress.is_complete() {
-    if latest is some(released) and progress.is_released_in(released.files) { return :up_to_date }
-    next = revisions.next(latest, progress.checksums()) else return :up_to_date
-    revision = Revision { ..next, subject: job.subject }
+  if not progress.is_complete() {
+    return :waiting(notes.held_job(job, notes.explain(progress.holds), latest))
+  }
 
-    // An older build's record may have yet to be read into the history, and it's about to go.
-    if latest is some(replaced) and replaced.subject is none {
-      history.add(shop, job.customer(), [Release.of(job, replaced)])
-    }
+  if latest is some(revision) and progress.is_released_in(revision.files) { return :up_to_date }
+  @release_unless_repeat(folder, edit shop, job, progress, latest)
+}
 
-    repeated: List<Release> = if latest is none {
-      history.repeated_by(shop, job.customer(), Release.of(job, revision))
-    } else {
-      []
-    }
-
+// Releases a complete job as the revision after `latest`, or else asks whether to repeat a release.
+fn Customer.release_unless_repeat(
+  edit self,
+  folder: io.Folder,
+  edit shop: Shop,
+  job: Job,
+  progress: Progress,
+  latest: Revision?,
+) -> Outcome {
+  revision = revisions.next(latest, job.subject, progress.checksums()) else return :up_to_date
+  var agreed: Release? = none
+  if latest is some(replaced) {
+    history.add_if_older(shop, job, replaced)
+  } else {
+    repeated = history.repeated_by(shop, job.customer(), Release.of(job, revision))
     agreed = repeats.agreed(job, revision, repeated, shop.answers)
     if agreed is none and not repeated.is_empty() {
       return :waiting(notes.ask_to_repeat(job, revision, repeated))
     }
-
-    receipt = notes.receipt(job.subject, job.name, revision, latest, agreed, progress.left_out())
-    match @release(folder, edit shop, job, progress, revision, receipt, latest) {
-      :committed => return :up_to_date
-      :files_changed => reasons.push(copy notes.changed_while_copied)
-      :answers_changed => return :start_again
-    }
   }
 
-  if latest is some(released) { reasons.append(["", notes.already_released(released)]) }
-  :waiting(notes.waiting(job.subject, reasons))
+  receipt = notes.receipt(job.subject, job.name, revision, latest, agreed, progress.left_out())
+  match @release(folder, edit shop, job, progress, revision, receipt, latest) {
+    :committed => :up_to_date
+    :files_changed => :waiting(notes.held_job(job, [notes.changed_while_copied], latest))
+    :answers_changed => :start_again
+  }
 }
 
 fn Customer.update_sighting(self, shop: Shop, job: Job, progress: Progress) -> Sighting {

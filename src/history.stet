@@ -61,6 +61,12 @@ pub fn add(shop: Shop, customer: Str, added: [Release]) {
   for path, page in pages { shop.folder.save(path, json.encode(page)) }
 }
 
+// An older build's record may have yet to be read in, so it's added before a correction replaces
+// it.
+pub fn add_if_older(shop: Shop, job: Job, replaced: Revision) {
+  if replaced.subject is none { add(shop, job.customer(), [Release.of(job, replaced)]) }
+}
+
 // Returns the customer's releases that this one would repeat.
 pub fn repeated_by(shop: Shop, customer: Str, release: Release) -> List<Release> {
   marker = "{folder_of(customer)}/complete"

@@ -19,6 +19,13 @@ pub fn waiting(subject: Str, reasons: [Text]) -> Text {
   page(heading + reasons)
 }
 
+// `latest` is the job's latest revision, which may be on its way to the press.
+pub fn held_job(job: Job, reasons: [Text], latest: Revision?) -> Text {
+  number = latest?.number else return waiting(job.subject, reasons)
+  warning = "Revision {number} has been released, and its files have changed since. Check before you print it."
+  waiting(job.subject, reasons + ["", warning])
+}
+
 // Tells a job's note from one for a folder, for a stray manifest or for every job. One that was
 // written with no manifest at hand is headed by its job's name in the shop.
 pub fn is_about_job(name: Str, note: Str) -> Bool {
@@ -191,10 +198,6 @@ pub fn standstill(reason: Str) -> Text {
     "",
     "The other notes may be out of date until then.",
   ])
-}
-
-pub fn already_released(latest: Revision) -> Text {
-  "Revision {latest.number} has been released, and its files have changed since. Check before you print it."
 }
 
 // Returns the RELEASE.txt that goes with a revision. `name` is the job's name in the shop.

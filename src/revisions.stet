@@ -14,21 +14,23 @@ pub data Revision { number: Number, files: Map<Text, Checksum>, subject: Text? =
 pub Revision is Json { is_saved = true }
 
 // Returns the revision to release after `latest`, or none if these files are that revision.
-pub fn next(latest: Revision?, files: Map<Text, Checksum>) -> Revision? {
+pub fn next(latest: Revision?, subject: Str, files: Map<Text, Checksum>) -> Revision? {
   claim fails == (latest is some(last) and last.files != files and last.number == Int.max_value())
   claim if succeeds {
     (result is none) == (latest is some(released) and released.files == files)
   }
 
   claim if succeeds and result is some(revision) {
-    revision.files == files and revision.number == (latest?.number else 0) + 1
+    revision.files == files
+      and revision.subject == subject
+      and revision.number == (latest?.number else 0) + 1
   }
 
-  previous = latest else return Revision { number: 1, files }
+  previous = latest else return Revision { number: 1, files, subject }
   if previous.files == files { return none }
   number = previous.number.checked_add(1)
     else fail error.other("its record is damaged: no number comes after {previous.number}")
-  Revision { number, files }
+  Revision { number, files, subject }
 }
 
 // Returns the name of a revision's folder in ready/. A correction has to stand out there, since the
