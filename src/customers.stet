@@ -15,6 +15,7 @@ import ./names
 import ./needs { Checksum }
 import ./notes
 import ./once
+import ./postings
 import ./releases
 import ./repeats { Release }
 import ./revisions { Revision }
@@ -148,7 +149,7 @@ fn Customer.note_other_folders(edit self, shop: Shop) {
     name = name_for(subject)
     if not @is_warming_up() {
       @notes[name] = notes.waiting(subject, [notes.no_manifest])
-    } else if shop.note(name) is some(earlier_note) {
+    } else if postings.load(shop, name) is some(earlier_note) {
       @notes[name] = earlier_note
     }
   }
@@ -293,7 +294,7 @@ fn Customer.advance(edit self, folder: io.Folder, edit shop: Shop, job: Job) -> 
 
   // Just after a start every file is unsettled, so a job that's known stays as it was.
   if @is_warming_up() {
-    if shop.note(job.name) is some(earlier_note) { return :waiting(earlier_note) }
+    if postings.load(shop, job.name) is some(earlier_note) { return :waiting(earlier_note) }
     if latest is not none { return :up_to_date }
   }
 

@@ -6,6 +6,7 @@ import ./closures
 import ./customers { Customer }
 import ./names
 import ./notes
+import ./postings
 import ./releases
 import ./shop { Shop }
 
@@ -54,7 +55,7 @@ pub fn Gate.look(edit self) {
   // Each customer's folder is looked at if it's due, and all of that customer's notes are posted.
   claim if succeeds {
     any io.Folder.list returned entries {
-      any Shop.post_notes(_, posted) returned _ {
+      any postings.replace_all(_, posted) returned _ {
         every entry in entries {
           if is_customer(entry) {
             Gate.look_if_due(name: entry.name) returned _
@@ -67,7 +68,7 @@ pub fn Gate.look(edit self) {
 
   // No job is looked at, and no job's note is changed, without the answers.
   claim before Gate.look_if_due(_, _, _) { Shop.load_answers returned _ }
-  claim before Shop.post_notes(_, _) { Shop.load_answers returned _ }
+  claim before postings.replace_all(_, _) { Shop.load_answers returned _ }
 
   if @have_closures_changed() {
     @closures_version = closures.version(@shop)
@@ -77,8 +78,8 @@ pub fn Gate.look(edit self) {
   var posted = @open_shop(), present = Set<Text>()
   (drop_folder, entries) = @open_drop()
 
-  // Trouble with waiting/ needn't stop the releases. `post_notes` tries again, and reports it.
-  @shop.remove_note(standstill_note) catch _ {}
+  // Trouble with waiting/ needn't stop the releases. `replace_all` tries again, and reports it.
+  postings.remove(@shop, standstill_note) catch _ {}
 
   for at, entry in entries {
     invariant every i in 0..at {
@@ -112,12 +113,12 @@ pub fn Gate.look(edit self) {
     if is_customer(entry) { has_notes_of(entry.name, @customers, posted) }
   }
 
-  @shop.post_notes(posted)
+  postings.replace_all(@shop, posted)
 }
 
 // Returns the notes of the jobs that were reopened after this look had found them closed.
 fn Gate.reopened_notes(self) -> Map<Text, Text> {
-  Map.of_pairs(@shop.all_notes().filter(((name, note)) => {
+  Map.of_pairs(postings.load_all(@shop).filter(((name, note)) => {
     note == notes.waiting(name, [notes.reopened])
       and @customers.any((_, customer) => customer.found_closed.has(name))
   }))
@@ -161,7 +162,7 @@ fn Gate.open_shop(edit self) -> Map<Text, Text> {
   claim if succeeds {
     Shop.load_answers returned _
   } else {
-    Shop.post_note(_, standstill_note, _) called
+    postings.save(_, standstill_note, _) called
   }
 
   {
@@ -175,7 +176,7 @@ fn Gate.open_shop(edit self) -> Map<Text, Text> {
 
 // The folder is opened afresh, since a share may have been mounted again.
 fn Gate.open_drop(self) -> (io.Folder, List<io.Entry>) {
-  claim if fails { Shop.post_note(_, standstill_note, _) called }
+  claim if fails { postings.save(_, standstill_note, _) called }
 
   {
     folder = io.Folder.open_to_read(@drop)
@@ -189,7 +190,7 @@ fn Gate.open_drop(self) -> (io.Folder, List<io.Entry>) {
 
 // If the note can't be written either, it's still the first failure that's reported.
 fn Gate.post_standstill(self, reason: Str) {
-  @shop.post_note(standstill_note, notes.standstill(reason)) catch _ {}
+  postings.save(@shop, standstill_note, notes.standstill(reason)) catch _ {}
 }
 
 // Clears staging of what a crash or a failure left there, even if its job has gone from the drop

@@ -10,6 +10,7 @@ import ./customers
 import ./drop
 import ./gate { Gate, Timing }
 import ./notes
+import ./postings
 import ./questions { Option, Question }
 import ./releases
 import ./roster
@@ -131,7 +132,7 @@ fn answer(code: Str, shop_path: Path) -> u8 {
 // Returns the last option that a note offers for the question. A choice that its job no longer has
 // is one that has lapsed during a look, and its note is about to change.
 fn last_offered(opened: Shop, question: Question, has_choice: Bool) -> Option? {
-  opened.all_notes()
+  postings.load_all(opened)
     .filter_map(((name, note)) => {
       last = try notes.last_option(note, question)
       if last > 1 and not has_choice and choices.load(opened, name) is not none {

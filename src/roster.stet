@@ -4,6 +4,7 @@
 import error
 import ./closures
 import ./notes
+import ./postings
 import ./releases
 import ./shop { Shop }
 import ./sightings { OwnFile, Sighting }
@@ -15,7 +16,7 @@ pub fn list(shop: Shop) -> List<(Text, State)> {
   // The notes are read first, since a job that's being released gets its record before it loses its
   // note.
   var states = Map<Text, State>()
-  for (name, note) in shop.all_notes() {
+  for (name, note) in postings.load_all(shop) {
     if notes.is_about_job(name, note) { states[name] = :waiting }
   }
 
@@ -55,7 +56,7 @@ pub fn close(shop: Shop, names: [Text]) {
 
   for name in names {
     closures.save(shop, name, last_look(shop, name))
-    shop.remove_note(name)
+    postings.remove(shop, name)
   }
 }
 
@@ -67,7 +68,7 @@ fn last_look(shop: Shop, name: Str) -> Sighting {
 
   // An older build kept no sightings, but it had looked at the job when it wrote a note or a
   // record.
-  noted_at = shop.note_date(name)
+  noted_at = postings.date(shop, name)
   var files = Map<Text, OwnFile>()
   if (releases.latest(shop, name) catch _ { none }) is some(released) {
     for path, sha256 in released.files {
@@ -86,8 +87,8 @@ pub fn reopen(shop: Shop, names: [Text]) {
     if not closures.is_closed(shop, name) { continue }
 
     // This comes first, so that it can't replace the note from a watcher's next look.
-    if shop.note(name) is not none or not released.has(name) {
-      shop.post_note(name, notes.waiting(name, [notes.reopened]))
+    if postings.load(shop, name) is not none or not released.has(name) {
+      postings.save(shop, name, notes.waiting(name, [notes.reopened]))
     }
 
     closures.reopen(shop, name)

@@ -9,7 +9,6 @@ import error
 import io
 import json
 import sha256
-import system { FileTime }
 import unicode
 import ./answers { Answers }
 import ./choices { Choices }
@@ -49,10 +48,6 @@ pub fn label_for(subject: Str) -> Text {
   label
 }
 
-const note_ending = ".note.txt"
-
-fn note_path(name: Str) -> Text { "waiting/{name}{note_ending}" }
-
 pub fn Shop.read_if_there(self, path: Str) -> List<u8>? {
   claim if succeeds and result is none {
     io.Folder.read(_, path) failed io.Error { reason: :missing, .. }
@@ -65,50 +60,6 @@ pub fn Shop.read_if_there(self, path: Str) -> List<u8>? {
 pub fn Shop.names_in(self, path: Str, ending: Str) -> List<Text> {
   file_names = @folder.list_names(path) catch io.Error { reason: :missing, .. } { [] }
   file_names.filter_map(file_name => copy try file_name.strip_suffix(ending))
-}
-
-pub fn Shop.note(self, name: Str) -> Text? {
-  @read_if_there(note_path(name)).map(bytes => bytes.utf8_lossy())
-}
-
-pub fn Shop.note_date(self, name: Str) -> FileTime? { @folder.stat(note_path(name))?.modified }
-
-// Makes these the only notes. One that's still right is left alone, so its date says how long the
-// job has been like that. Notes can be written again, so they aren't synced.
-pub fn Shop.post_notes(self, notes: Map<Text, Text>) {
-  claim if succeeds {
-    every name, text in notes {
-      Shop.note(_, name) returned some(text) or io.Folder.save(_, note_path(name), text) returned _
-    }
-  }
-
-  claim before io.Folder.remove(_, path, _) {
-    every name, _ in notes { path != note_path(name) }
-  }
-
-  @folder.make_folders("waiting", durable: false)
-  for file_name in @folder.list_names("waiting") {
-    if file_name.strip_suffix(note_ending) is some(name) and not notes.has(name) {
-      @folder.remove("waiting/{file_name}", durable: false)
-    }
-  }
-
-  for name, text in notes {
-    if @note(name) != text { @folder.save(note_path(name), text, durable: false) }
-  }
-}
-
-// Adds one note, and leaves the others as they are.
-pub fn Shop.post_note(self, name: Str, text: Str) {
-  @folder.make_folders("waiting", durable: false)
-  if @note(name) != text { @folder.save(note_path(name), text, durable: false) }
-}
-
-pub fn Shop.remove_note(self, name: Str) { @folder.remove(note_path(name), durable: false) }
-
-// Returns each note with its name.
-pub fn Shop.all_notes(self) -> List<(Text, Text)> {
-  @names_in("waiting", note_ending).filter_map(name => (copy name, try @note(name)))
 }
 
 fn decode_answers(saved: [u8]?) -> Answers {
