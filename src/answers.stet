@@ -1,11 +1,13 @@
 // The operator's answers. One stops counting as soon as the files that its question was about are
 // different. Only what it passed over outlasts it.
 
+import io
 import json { Json }
 import ./choices { Choice, Choices }
 import ./names
 import ./needs { Checksum }
 import ./questions { Option, Question }
+import ./shop { Shop, decode_record }
 import ./slots { Slot }
 
 // Covers a job's slots that end in the same file name, in any case.
@@ -171,8 +173,21 @@ spec fn is_recorded(
     }
 }
 
+// `job_choices` are those of the job that asks, if the question is about which file to use.
+pub data Answer { question: Question, option: Option, last_option: Option, job_choices: Choices? }
+
+fn Answers.add(edit self, answer: Answer) {
+  @options[answer.question] = answer.option
+  @last_options[answer.question] = answer.last_option
+  if answer.job_choices is some(all)
+      and all.by_question.get(answer.question) is some(choice)
+      and choice.paths.get(answer.option - 1) is some(picked) {
+    @pick(choice, picked, @standing(all))
+  }
+}
+
 // Returns the slots that a job still lists, and whose answers haven't lapsed.
-pub fn Answers.standing(self, choices: Choices) -> Set<Slot> {
+fn Answers.standing(self, choices: Choices) -> Set<Slot> {
   Set.of(choices.by_question.filter_map((question, choice) => {
     if choice.is_listed and @options.has(question) { copy choice.slot } else { none }
   }))
@@ -204,4 +219,31 @@ pub fn Answers.has_overruled(self, slot: Slot, path: Str, checksum: Checksum?) -
 
 pub fn Answers.has_picked(self, slot: Slot, path: Str) -> Bool {
   @verdicts_for(slot) is some(verdicts) and verdicts.paths.get(path) == :picked
+}
+
+fn decode(saved: [u8]?) -> Answers {
+  decode_record<Answers>(saved else return Answers {}, "private/answers.json")
+}
+
+// The answers, and the bytes that they were decoded from. Each release loads them, so they're only
+// decoded again if those have changed.
+pub type Loaded { pub readonly answers: Answers, saved: List<u8>? }
+
+pub fn Loaded.new() -> Loaded { Loaded { answers: Answers {}, saved: none } }
+
+// Brings `shop.answers()` up to date, and returns whether they've changed.
+pub fn load(edit shop: Shop) -> Bool {
+  saved = shop.read_if_there("private/answers.json")
+  if saved == shop.loaded.saved { return false }
+  shop.loaded = Loaded { answers: decode(saved), saved }
+  true
+}
+
+// This runs beside the watcher, and perhaps beside another operator's answer.
+pub fn save(shop: Shop, answer: Answer) {
+  io.update("{shop.path}/private/answers.json", saved => {
+    var updated = decode(saved)
+    updated.add(answer)
+    json.encode(updated).into_bytes()
+  })
 }

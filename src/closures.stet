@@ -1,7 +1,6 @@
 // Keeps the record of which jobs are closed. A job is closed while private/closed/NAME.json exists,
 // whatever it holds, so damage never opens one. It holds the job's own files as they were then.
 
-import error
 import io
 import json
 import ./shop { Shop }
@@ -18,12 +17,7 @@ pub fn is_closed(shop: Shop, name: Str) -> Bool {
 }
 
 // Returns the job's own files as of the last look before it was closed, or none if it's open.
-pub fn load(shop: Shop, name: Str) -> Sighting? {
-  saved = try shop.read_if_there(record_path(name))
-  json.decode_saved<Sighting>(saved) catch e {
-    fail error.other("{shop.folder.name_of(record_path(name))} is damaged: {e}")
-  }
-}
+pub fn load(shop: Shop, name: Str) -> Sighting? { shop.load_record<Sighting>(record_path(name)) }
 
 pub fn closed(shop: Shop) -> List<Text> { shop.names_in(folder, ".json") }
 pub fn ever_reopened(shop: Shop) -> List<Text> { shop.names_in(folder, ".reopened") }

@@ -4,6 +4,7 @@ part releasing
 
 import io
 import system { FileTime }
+import ./answers
 import ./choices { Choices }
 import ./closures
 import ./dossiers { Dossier }
@@ -267,7 +268,7 @@ fn Customer.advance(edit self, folder: io.Folder, edit shop: Shop, job: Job) -> 
       customer == job.customer()
         and sought == Release.of(job, revision)
         and (repeated.is_empty() or any earlier in repeated {
-          (old shop).answers.says_yes(repeats.question(job, revision, earlier))
+          (old shop).answers().says_yes(repeats.question(job, revision, earlier))
         })
     }
   }
@@ -322,7 +323,7 @@ fn Customer.release_unless_repeat(
     history.add_if_older(shop, job, replaced)
   } else {
     repeated = history.repeated_by(shop, job.customer(), Release.of(job, revision))
-    agreed = repeats.agreed(job, revision, repeated, shop.answers)
+    agreed = repeats.agreed(job, revision, repeated, shop.answers())
     if agreed is none and not repeated.is_empty() {
       return :waiting(notes.ask_to_repeat(job, revision, repeated))
     }
@@ -377,5 +378,5 @@ const no_files: Map<Text, Checksum> = Map()
 
 fn Customer.dossier(self, shop: Shop, job: Job, latest: Revision?) -> Dossier {
   released = if latest is some(revision) { revision.files } else { no_files }
-  Dossier { job, survey: @survey, index: @index, answers: shop.answers, released }
+  Dossier { job, survey: @survey, index: @index, answers: shop.answers(), released }
 }

@@ -2,6 +2,7 @@
 
 import io
 import tasks
+import ./answers
 import ./closures
 import ./customers { Customer }
 import ./names
@@ -67,8 +68,8 @@ pub fn Gate.look(edit self) {
   }
 
   // No job is looked at, and no job's note is changed, without the answers.
-  claim before Gate.look_if_due(_, _, _) { Shop.load_answers returned _ }
-  claim before postings.replace_all(_, _) { Shop.load_answers returned _ }
+  claim before Gate.look_if_due(_, _, _) { answers.load returned _ }
+  claim before postings.replace_all(_, _) { answers.load returned _ }
 
   if @have_closures_changed() {
     @closures_version = closures.version(@shop)
@@ -159,14 +160,10 @@ fn Gate.look_if_due(edit self, drop_folder: io.Folder, name: Str) {
 // Loads the answers, and returns the notes from `recover`. No job can go on if either fails, so one
 // note says that for them all, and theirs stay as they were.
 fn Gate.open_shop(edit self) -> Map<Text, Text> {
-  claim if succeeds {
-    Shop.load_answers returned _
-  } else {
-    postings.save(_, standstill_note, _) called
-  }
+  claim if succeeds { answers.load returned _ } else { postings.save(_, standstill_note, _) called }
 
   {
-    _ = @shop.load_answers()
+    _ = answers.load(edit @shop)
     @recover()
   } catch e {
     @post_standstill("{e}")

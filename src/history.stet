@@ -5,7 +5,6 @@
 //
 // So finding a repeat reads two small files, however many jobs are on record.
 
-import error
 import io
 import json { Json }
 import ./jobs { Job }
@@ -33,12 +32,7 @@ fn pages_for(customer: Str, release: Release) -> Set<Text> {
 }
 
 fn load(shop: Shop, path: Str) -> Page {
-  saved = shop.read_if_there(path) else return Page { releases: [] }
-  json.decode_saved<Page>(saved) catch e {
-    fail error.other(
-      "{shop.folder.name_of(path)} is damaged, so mend it or remove its whole folder: {e}"
-    )
-  }
+  shop.load_record<Page>(path, ", so mend it or remove its whole folder") else Page { releases: [] }
 }
 
 // Adding a release again does no harm.

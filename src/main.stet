@@ -5,6 +5,7 @@
 // gatekeeper reopen --shop FOLDER NAME...
 import cli
 import io
+import ./answers { Answer }
 import ./choices
 import ./customers
 import ./drop
@@ -102,16 +103,16 @@ fn watch(options: WatchOptions) -> u8 {
 
 // An answer that was given before may be changed, though its question has gone from the notes.
 fn answer(code: Str, shop_path: Path) -> u8 {
-  claim before shop.save_answer(_, _, _, _, _) { Shop.lock_answers returned _ }
+  claim before answers.save(_, _) { Shop.lock_answers returned _ }
 
   (question, option) = questions.parse_code(code)
     else return cli.report(cli.invalid("gatekeeper", "a code looks like 3fa9c2d1ab07-2"))
 
   var opened = Shop.open(shop_path)
-  _ = opened.load_answers()
+  _ = answers.load(edit opened)
   job_choices = choices.find(opened, question)
   last_option = last_offered(opened, question, has_choice: job_choices is not none)
-    else opened.answers.last_options.get(question)
+    else opened.answers().last_options.get(question)
     else return io.report(
       1,
       "gatekeeper: no note offers {code}. If its files have changed, so has its code",
@@ -125,7 +126,7 @@ fn answer(code: Str, shop_path: Path) -> u8 {
   }
 
   _lock = opened.lock_answers()
-  shop.save_answer(shop_path, question, option, last_option, job_choices)
+  answers.save(opened, Answer { question, option, last_option, job_choices })
   0
 }
 

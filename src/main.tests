@@ -8,8 +8,8 @@ import server/scenarios {
 }
 import ./pictures { Tiff, eps, exif, font, jpeg, pdf, pdf_update, with_preview, zeros }
 import ./scene {
-  all_notes, code_for, flyer, folders, listing, on_machine, put, run_answer, run_once, take_release,
-  with_empty_drop, with_flyer,
+  all_notes, close, code_for, flyer, folders, listing, on_machine, put, run_answer, run_once,
+  take_release, with_empty_drop, with_flyer,
 }
 
 with scenarios
@@ -439,6 +439,30 @@ test "damaged answers are reported, and aren't written over" {
     expect run_answer(code_for("spring/Brand.otf")) == 1
     expect run_command("watch {folders} --once").stderr.contains("answers.json is damaged")
     expect read_file("shop/private/answers.json") == "damaged"
+  })
+}
+
+table Record | folder: Str                         | says: Str {
+  answers    | "private"                           | " private/answers.json is damaged: must"
+  closure    | "private/closed"                    | `.json" is damaged: must`
+  revision   | "private/released"                  | `.json" is damaged: must`
+  history    | "private/history/acme-822b33ad87c1" | `.json" is damaged, so mend it or remove its whole folder: must`
+}
+
+test "a note says which record is damaged, and how" {
+  record = each(Record.all)
+  with_flyer(() => {
+    put("acme/spring/Brand.otf", "brand")
+    run_once()
+    write_file("shop/private/answers.json", "\{}")
+    if record is :closure { close(shop.name_for("acme/spring/flyer.job")) }
+    for name in listing(record.folder).filter(name => name.ends_with(".json")) {
+      write_file("shop/{record.folder}/{name}", "\{")
+    }
+
+    put("acme/spring/again.job", "font Brand.otf size=5\nartwork cover.tif\nend")
+    expect run_command("watch {folders} --once").exit_code == 1
+    expect all_notes().contains(record.says)
   })
 }
 

@@ -10,7 +10,6 @@
 //
 // The claims here say when each step is taken, and once.stet proves that this is enough.
 
-import error
 import io
 import json
 import system { FileTime }
@@ -55,10 +54,7 @@ pub fn latest(shop: Shop, name: Str) -> Revision? {
     }
   }
 
-  saved = try shop.read_if_there(record_path(name))
-  json.decode_saved<Revision>(saved) catch e {
-    fail error.other("{shop.folder.name_of(record_path(name))} is damaged: {e}")
-  }
+  shop.load_record<Revision>(record_path(name))
 }
 
 // Returns an empty folder to build a revision in, once the job has nothing else in staging.

@@ -109,10 +109,10 @@ fn Customer.check_and_commit(
   }
 
   // It goes by the answers as they are once it has the lock.
-  claim before Shop.load_answers(_) { Shop.lock_answers returned _ }
-  claim before jobs.follow(_) { Shop.load_answers returned _ }
+  claim before answers.load(_) { Shop.lock_answers returned _ }
+  claim before jobs.follow(_) { answers.load returned _ }
   claim if succeeds {
-    every jobs.follow(dossier) returned _ { identical(dossier.answers, shop.answers) }
+    every jobs.follow(dossier) returned _ { identical(dossier.answers, shop.answers()) }
   }
 
   // Last of all, it finds that folder still in the drop folder, under the customer's name.
@@ -146,7 +146,7 @@ fn Customer.check_and_commit(
 
   // 3. An answer may have been replaced. The lock keeps any more back until after the commit.
   _lock = shop.lock_answers()
-  has_new_answers = shop.load_answers()
+  has_new_answers = answers.load(edit shop)
 
   // Following the job again shows whether any of those three made a difference to it.
   if jobs.follow(@dossier(shop, job, latest)) != copied {

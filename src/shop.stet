@@ -1,33 +1,42 @@
-// The shop's own folder, which customers can't reach:
+// The shop's own folder, which customers can't reach. Each kind of record in it has a module that
+// loads and saves it:
 //
-//     ready/NAME-r1/           a released job
-//     waiting/NAME.note.txt    what's holding a job up
-//     private/                 the program's own files
+//     Path                        Module     If it's damaged
+//     ready/NAME-r1/              releases   It's never read
+//     waiting/NAME.note.txt       postings   The next look writes it again
+//     private/answers.json        answers    Every job is held
+//     private/choices/NAME.json   choices    The next look writes it again
+//     private/closed/NAME.json    closures   Its job is held
+//     private/history/CUSTOMER/   history    A release that needs it is held
+//     private/released/NAME.json  releases   Its job is held
+//     private/seen/NAME.json      sightings  The next look writes it again
+//     private/staging/NAME.1/     releases   It's thrown away, unless it was committed
 
 import codec
 import error
 import io
-import json
+import json { Json }
 import sha256
 import unicode
 import ./answers { Answers }
-import ./choices { Choices }
-import ./questions { Option, Question }
+import ./choices
 
-// `answers` are as of the last `load_answers`, which read them from `saved_answers`.
+// `loaded` is what `answers.load` last read.
 pub type Shop {
+  pub readonly path: Path,
   pub readonly folder: io.Folder,
-  pub readonly answers: Answers = Answers {},
-  saved_answers: List<u8>? = none,
+  pub loaded: answers.Loaded = answers.Loaded.new(),
 }
 
-pub fn Shop.open(path: Path) -> Shop { Shop { folder: io.Folder.open_to_edit(path) } }
+pub fn Shop.open(path: Path) -> Shop { Shop { path, folder: io.Folder.open_to_edit(path) } }
 
 pub fn Shop.open_or_create(path: Path) -> Shop {
   folder = io.Folder.open_or_create(path)
   folder.make_folders("private", mode: 0o700)
-  Shop { folder }
+  Shop { path, folder }
 }
+
+pub fn Shop.answers(self) -> read Answers { @loaded.answers }
 
 // Keeps a second watcher out. The system drops the lock however this process ends.
 pub fn Shop.lock(self) -> io.Lock { @folder.subfolder("private").lock(0s) }
@@ -56,25 +65,20 @@ pub fn Shop.read_if_there(self, path: Str) -> List<u8>? {
   @folder.read(path) catch io.Error { reason: :missing, .. } { none }
 }
 
+// Returns none if there's no such record, and fails if it's damaged.
+pub fn Shop.load_record<T: Json + Owned>(self, path: Str, advice: LogLine = "") -> T? {
+  decode_record<T>(try @read_if_there(path), "{@folder.name_of(path)}", advice)
+}
+
+// If the record is damaged, the failure calls it `name`, and says any `advice` just after that.
+pub fn decode_record<T: Json + Owned>(saved: [u8], name: LogLine, advice: LogLine = "") -> T {
+  json.decode_saved<T>(saved) catch e { fail error.other("{name} is damaged{advice}: {e}") }
+}
+
 // Returns the names in a folder that have this ending, without it. A missing folder has none.
 pub fn Shop.names_in(self, path: Str, ending: Str) -> List<Text> {
   file_names = @folder.list_names(path) catch io.Error { reason: :missing, .. } { [] }
   file_names.filter_map(file_name => copy try file_name.strip_suffix(ending))
-}
-
-fn decode_answers(saved: [u8]?) -> Answers {
-  json.decode_saved<Answers>(saved else return Answers {}) catch e {
-    fail error.other("private/answers.json is damaged: {e}")
-  }
-}
-
-// Returns whether they've changed. Each release calls this, so they're only decoded if so.
-pub fn Shop.load_answers(edit self) -> Bool {
-  saved = @read_if_there("private/answers.json")
-  if saved == @saved_answers { return false }
-  @answers = decode_answers(saved)
-  @saved_answers = saved
-  true
 }
 
 // Makes an answer take turns with a release's last check and its commit. It's never held while a
@@ -82,26 +86,4 @@ pub fn Shop.load_answers(edit self) -> Bool {
 pub fn Shop.lock_answers(self) -> io.Lock {
   @folder.make_folders(choices.folder, durable: false)
   @folder.subfolder(choices.folder).lock()
-}
-
-// This runs beside the watcher, and perhaps beside another operator's answer.
-pub fn save_answer(
-  shop: Path,
-  question: Question,
-  option: Option,
-  last_option: Option,
-  choices: Choices?,
-) {
-  io.update("{shop}/private/answers.json", saved => {
-    var updated = decode_answers(saved)
-    updated.options[question] = option
-    updated.last_options[question] = last_option
-    if choices is some(all)
-        and all.by_question.get(question) is some(choice)
-        and choice.paths.get(option - 1) is some(picked) {
-      updated.pick(choice, picked, updated.standing(all))
-    }
-
-    json.encode(updated).into_bytes()
-  })
 }
