@@ -12,6 +12,7 @@ import ./drop
 import ./history
 import ./index { Index }
 import ./jobs { Job, Progress }
+import ./locks
 import ./names
 import ./needs { Checksum }
 import ./notes
@@ -231,7 +232,7 @@ fn Customer.note_while_closed(
   filled_in = at_close.filled_in(sighting, @survey)
   if filled_in != at_close {
     // The job may have been reopened, or closed again, during this look.
-    _lock = releases.lock(shop)
+    _lock = locks.deliveries(shop)
     if closures.load(shop, job.name) == at_close { closures.save(shop, job.name, filled_in) }
   }
 

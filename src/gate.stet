@@ -5,6 +5,7 @@ import tasks
 import ./answers
 import ./closures
 import ./customers { Customer }
+import ./locks
 import ./names
 import ./notes
 import ./postings
@@ -106,7 +107,7 @@ pub fn Gate.look(edit self) {
 
   // This takes turns with `reopen`. If the lock's folder is damaged, the notes still have to say
   // so.
-  _lock: io.Lock? = releases.lock(@shop) catch _ { none }
+  _lock: io.Lock? = locks.deliveries(@shop) catch _ { none }
   if @have_closures_changed() { add_notes(edit posted, @reopened_notes()) }
 
   prove every name in present { has_notes_of(name, @customers, posted) }

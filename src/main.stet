@@ -10,6 +10,7 @@ import ./choices
 import ./customers
 import ./drop
 import ./gate { Gate, Timing }
+import ./locks
 import ./notes
 import ./postings
 import ./questions { Option, Question }
@@ -74,7 +75,7 @@ ShopOptions is cli.Cli { shop as "--shop FOLDER" }
 
 fn watch(options: WatchOptions) -> u8 {
   // It has the shop to itself before it touches a record or a stage.
-  claim before Gate.look(_) { Shop.lock returned _ }
+  claim before Gate.look(_) { locks.watcher returned _ }
   claim roster.reopen never called
 
   (drop_path, shop_path) = (options.drop.path(), options.shop.path())
@@ -86,7 +87,7 @@ fn watch(options: WatchOptions) -> u8 {
   }
 
   shop = Shop.open_or_create(shop_path)
-  _lock = shop.lock() catch io.Error { reason: :busy, .. } {
+  _lock = locks.watcher(shop) catch io.Error { reason: :busy, .. } {
     return io.report(1, "gatekeeper: another gatekeeper is using {shop_path.display()}")
   }
 
@@ -103,7 +104,7 @@ fn watch(options: WatchOptions) -> u8 {
 
 // An answer that was given before may be changed, though its question has gone from the notes.
 fn answer(code: Str, shop_path: Path) -> u8 {
-  claim before answers.save(_, _) { Shop.lock_answers returned _ }
+  claim before answers.save(_, _) { locks.answers returned _ }
 
   (question, option) = questions.parse_code(code)
     else return cli.report(cli.invalid("gatekeeper", "a code looks like 3fa9c2d1ab07-2"))
@@ -125,7 +126,7 @@ fn answer(code: Str, shop_path: Path) -> u8 {
     )
   }
 
-  _lock = opened.lock_answers()
+  _lock = locks.answers(opened)
   answers.save(opened, Answer { question, option, last_option, job_choices })
   0
 }

@@ -16,27 +16,25 @@ import system { FileTime }
 import ./closures
 import ./history
 import ./jobs { Job }
+import ./locks
 import ./once
 import ./repeats { Release }
 import ./revisions { Number, Revision }
 import ./shop { Shop }
 
 const staging = "private/staging"
-const records = "private/released"
+pub const folder = "private/released"
 
 fn stage_path(name: Str, number: Number) -> Text { "{staging}/{name}.{number}" }
 fn ready_path(name: Str, number: Number) -> Text { "ready/{revisions.folder_name(name, number)}" }
-fn record_path(name: Str) -> Text { "{records}/{name}.json" }
+fn record_path(name: Str) -> Text { "{folder}/{name}.json" }
 
 pub fn prepare(shop: Shop) {
-  for path in [staging, records, "ready"] { shop.folder.make_folders(path) }
+  for path in [staging, folder, "ready"] { shop.folder.make_folders(path) }
 }
 
-// Makes a delivery take turns with closing and reopening. It's never held while a job is copied.
-pub fn lock(shop: Shop) -> io.Lock { shop.folder.subfolder(records).lock() }
-
 // Returns the name of each job that has a revision on record.
-pub fn on_record(shop: Shop) -> List<Text> { shop.names_in(records, ".json") }
+pub fn on_record(shop: Shop) -> List<Text> { shop.names_in(folder, ".json") }
 
 pub fn record_date(shop: Shop, name: Str) -> FileTime? {
   shop.folder.stat(record_path(name))?.modified
@@ -100,7 +98,7 @@ fn record_and_rename(shop: Shop, name: Str, revision: Revision) {
   }
 
   // It's only recorded or renamed if its job was found to be open, after the lock was taken.
-  claim before closures.is_closed(_, _) { lock returned _ }
+  claim before closures.is_closed(_, _) { locks.deliveries returned _ }
   claim before io.Folder.save(_, _, _, _, _) { last closures.is_closed(_, name) returned false }
   claim before io.Folder.rename_new(_, _, _, _, _) {
     last closures.is_closed(_, name) returned false
@@ -120,7 +118,7 @@ fn record_and_rename(shop: Shop, name: Str, revision: Revision) {
 
   claim if succeeds { io.Folder.rename_new returned _ }
 
-  _lock = lock(shop)
+  _lock = locks.deliveries(shop)
   if closures.is_closed(shop, name) { fail Closed {} }
   shop.folder.save(record_path(name), json.encode(revision))
   if revision.subject is some(subject) and subject.cut('/') is (customer, some(key)) {

@@ -109,7 +109,7 @@ fn Customer.check_and_commit(
   }
 
   // It goes by the answers as they are once it has the lock.
-  claim before answers.load(_) { Shop.lock_answers returned _ }
+  claim before answers.load(_) { locks.answers returned _ }
   claim before jobs.follow(_) { answers.load returned _ }
   claim if succeeds {
     every jobs.follow(dossier) returned _ { identical(dossier.answers, shop.answers()) }
@@ -145,7 +145,7 @@ fn Customer.check_and_commit(
   }
 
   // 3. An answer may have been replaced. The lock keeps any more back until after the commit.
-  _lock = shop.lock_answers()
+  _lock = locks.answers(shop)
   has_new_answers = answers.load(edit shop)
 
   // Following the job again shows whether any of those three made a difference to it.

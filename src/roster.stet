@@ -3,6 +3,7 @@
 
 import error
 import ./closures
+import ./locks
 import ./notes
 import ./postings
 import ./releases
@@ -32,7 +33,7 @@ pub fn list(shop: Shop) -> List<(Text, State)> {
 pub fn close(shop: Shop, names: [Text]) {
   // No job is closed unless all are known, and none had an undelivered revision once the lock was
   // taken.
-  claim before releases.undelivered(_, _) { releases.lock returned _ }
+  claim before releases.undelivered(_, _) { locks.deliveries returned _ }
   claim before closures.save(_, saved, _) {
     names.has(saved)
       and check_known returned _
@@ -44,7 +45,7 @@ pub fn close(shop: Shop, names: [Text]) {
   }
 
   check_known(shop, names)
-  _lock = releases.lock(shop)
+  _lock = locks.deliveries(shop)
   releases.sync_deliveries(shop)
   for name in names {
     if releases.undelivered(shop, name) is some(revision) {
@@ -81,7 +82,7 @@ fn last_look(shop: Shop, name: Str) -> Sighting {
 
 pub fn reopen(shop: Shop, names: [Text]) {
   check_known(shop, names)
-  _lock = releases.lock(shop)
+  _lock = locks.deliveries(shop)
   released = Set.of(releases.on_record(shop))
   for name in names {
     if not closures.is_closed(shop, name) { continue }

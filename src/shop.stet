@@ -11,6 +11,8 @@
 //     private/released/NAME.json  releases   Its job is held
 //     private/seen/NAME.json      sightings  The next look writes it again
 //     private/staging/NAME.1/     releases   It's thrown away, unless it was committed
+//
+// locks.stet says how processes take turns with them.
 
 import codec
 import error
@@ -19,7 +21,6 @@ import json { Json }
 import sha256
 import unicode
 import ./answers { Answers }
-import ./choices
 
 // `loaded` is what `answers.load` last read.
 pub type Shop {
@@ -37,9 +38,6 @@ pub fn Shop.open_or_create(path: Path) -> Shop {
 }
 
 pub fn Shop.answers(self) -> read Answers { @loaded.answers }
-
-// Keeps a second watcher out. The system drops the lock however this process ends.
-pub fn Shop.lock(self) -> io.Lock { @folder.subfolder("private").lock(0s) }
 
 // Returns the name that a path in the drop folder goes by in the shop. The first part is for
 // people, and the hash tells apart the paths that look alike there.
@@ -79,11 +77,4 @@ pub fn decode_record<T: Json + Owned>(saved: [u8], name: LogLine, advice: LogLin
 pub fn Shop.names_in(self, path: Str, ending: Str) -> List<Text> {
   file_names = @folder.list_names(path) catch io.Error { reason: :missing, .. } { [] }
   file_names.filter_map(file_name => copy try file_name.strip_suffix(ending))
-}
-
-// Makes an answer take turns with a release's last check and its commit. It's never held while a
-// job is copied.
-pub fn Shop.lock_answers(self) -> io.Lock {
-  @folder.make_folders(choices.folder, durable: false)
-  @folder.subfolder(choices.folder).lock()
 }
