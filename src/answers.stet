@@ -6,6 +6,7 @@ import json { Json }
 import ./choices { Choice, Choices }
 import ./names
 import ./needs { Checksum }
+import ./older { AnswersV1 }
 import ./questions { Option, Question }
 import ./shop { Shop, decode_record }
 import ./slots { Slot }
@@ -82,15 +83,6 @@ pub Answers is Json {
     Answers { options: old.options, last_options: old.last_options, verdicts }
   }
 }
-
-// An older build only knew a file by its path.
-data AnswersV1 {
-  options: Map<Question, Option> = Map(),
-  last_options: Map<Question, Option> = Map(),
-  verdicts: Map<Slot, Map<Text, Verdict>> = Map(),
-}
-
-pub AnswersV1 is Json
 
 // The operator took the one option of a question that asks whether to go ahead.
 pub spec fn Answers.says_yes(self, question: Question) -> Bool { @options.get(question) == 1 }

@@ -11,8 +11,8 @@ import ./shop { Shop }
 import ./slots { Slot }
 
 // What a question offers for a slot, in the order of its options. `checksums` are by path, for the
-// files that could be read. `name` is as it's listed, and `is_listed` says that it still is. An
-// older build saved none of those three.
+// files that could be read. `name` is as it's listed, and `is_listed` says that it still is. A
+// record may have none of those three (older.stet).
 pub data Choice {
   slot: Slot,
   paths: List<Text>,
@@ -73,7 +73,7 @@ pub const folder = "private/choices"
 
 fn record_path(name: Str) -> Text { "{folder}/{name}.json" }
 
-// Returns none if the job has never had a choice, or only under a build that didn't save them. A
+// Returns none if the job has never had a choice, or only before they were kept (older.stet). A
 // damaged record counts as empty, since the next look works the choices out again.
 pub fn load(shop: Shop, name: Str) -> Choices? {
   saved = try shop.read_if_there(record_path(name))

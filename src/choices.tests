@@ -217,7 +217,7 @@ test "a code is refused once it has lapsed, even if its note has yet to change" 
   })
 }
 
-test "a question that an earlier build asked can be answered, and its answers still count" {
+test "a question that the build before passing over asked can be answered, and its answers still count" {
   with_empty_drop(() => {
     code = ask_which_logo()
     on_machine(() => io.remove_tree("shop/private/choices"))

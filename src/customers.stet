@@ -16,6 +16,7 @@ import ./locks
 import ./names
 import ./needs { Checksum }
 import ./notes
+import ./older
 import ./once
 import ./postings
 import ./releases
@@ -321,7 +322,7 @@ fn Customer.release_unless_repeat(
   revision = revisions.next(latest, job.subject, progress.checksums()) else return :up_to_date
   var agreed: Release? = none
   if latest is some(replaced) {
-    history.add_if_older(shop, job, replaced)
+    older.add_to_history(shop, job, replaced)
   } else {
     repeated = history.repeated_by(shop, job.customer(), Release.of(job, revision))
     agreed = repeats.agreed(job, revision, repeated, shop.answers())

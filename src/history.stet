@@ -55,12 +55,6 @@ pub fn add(shop: Shop, customer: Str, added: [Release]) {
   for path, page in pages { shop.folder.save(path, json.encode(page)) }
 }
 
-// An older build's record may have yet to be read in, so it's added before a correction replaces
-// it.
-pub fn add_if_older(shop: Shop, job: Job, replaced: Revision) {
-  if replaced.subject is none { add(shop, job.customer(), [Release.of(job, replaced)]) }
-}
-
 // Returns the customer's releases that this one would repeat.
 pub fn repeated_by(shop: Shop, customer: Str, release: Release) -> List<Release> {
   marker = "{folder_of(customer)}/complete"
@@ -87,8 +81,8 @@ fn latest_of(shop: Shop, customer: Str, job_names: [Text]) -> List<Release> {
   })
 }
 
-// An older build's record doesn't say whose it is, but its name is a hash of the customer's name
-// and the path of one of its files.
+// A record may have no `subject` (older.stet), but its name is a hash of the customer's name and
+// the path of one of its files.
 fn job_named(name: Str, customer: Str, revision: Revision) -> Job? {
   for path, _ in revision.files {
     job = Job.of(customer, names.key(path))

@@ -38,7 +38,7 @@ test "a revision is found even after it's replaced, and only for its own custome
   expect found(shop, each("a-b", "A b", "a"), "new").is_empty()
 }
 
-test "an older build's record is read in, and isn't skipped if it's damaged" {
+test "a record from the build before closing is read in, and isn't skipped if it's damaged" {
   shop = open_shop()
   customer = each(copy "acme", "é".repeat(70), "_")
   name = name_for("{customer}/s/f.job")

@@ -339,7 +339,7 @@ test "a job is complete exactly when all that can be reached from it is there" (
   }
 }
 
-test "an answer that an older build asked for comes before the choice among copies" {
+test "an answer that was given about copies comes before the choice among them" {
   var folder = folder_of([("a.job", "font b\nend"), ("b", "1"), ("old/b", "1")])
   expect folder.follow().parts.keys() == ["a.job", "b"]
   folder.answers.options[which_of(job("a.job"), font("b"), ["b", "old/b"], folder.survey)] = 2

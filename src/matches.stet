@@ -4,6 +4,7 @@ import ./copies { Copies }
 import ./dossiers { Dossier }
 import ./jobs { Problem, Suspicion }
 import ./needs { Need }
+import ./older
 import ./questions { Question, whether_to_use }
 import ./slots { spelling }
 import ./vouchers { Vouchers, has_own_voucher }
@@ -119,13 +120,12 @@ fn may_use_copy(dossier: Dossier, vouchers: Vouchers, need: Need, path: Text) ->
 }
 
 // A spare copy's arrival makes an answer lapse, and that mustn't displace the file that was
-// released on it. An older build put an answer about an only match on record under its question
-// alone.
+// released on it.
 fn is_released_pick(dossier: Dossier, need: Need, path: Text) -> Bool {
   dossier.is_released(path)
     and not dossier.is_passed_over(need, path)
     and (dossier.answers.has_picked(dossier.slot(need), path)
-      or dossier.answers.has_agreed(dossier.which_of(need, [path])))
+      or older.has_picked(dossier, need, path))
 }
 
 // The operator's word on a copy that looks unfinished is for that path, so another would be asked

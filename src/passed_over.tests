@@ -55,7 +55,7 @@ fn with_list(scene: fn()) {
   })
 }
 
-test "a font stays passed over when its list is copied, even if an earlier build has that on record" {
+test "a font stays passed over when its list is copied, even if the record is an AnswersV1" {
   with_list(() => {
     if each(true, false) {
       pick(new_font)
@@ -242,7 +242,7 @@ test "a passed-over font that's sent again isn't asked about until one answer wi
   })
 }
 
-test "a question that an earlier build saved can be answered, and passes over paths" {
+test "a question from the build before passing over by bytes can be answered, and passes over paths" {
   with_list(() => {
     question = copy code_for(new_font).cut('-').0
     write_file(

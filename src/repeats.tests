@@ -28,7 +28,7 @@ fn release_spring() {
   _ = take_release("{spring}-r1")
 }
 
-// Leaves the shop as the build before repeats would have.
+// Leaves the shop as the build before closing would have.
 fn make_shop_older() {
   record = "shop/private/released/{spring}.json"
   (fields, some(_)) =

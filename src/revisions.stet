@@ -7,8 +7,8 @@ import ./needs { Checksum }
 
 pub type Number = Int where it >= 1
 
-// `files` has the checksum of each part, by its path. `subject` is its job's, unless an older build
-// released it.
+// `files` has the checksum of each part, by its path. `subject` is its job's, but a record may have
+// none (older.stet).
 pub data Revision { number: Number, files: Map<Text, Checksum>, subject: Text? = none }
 
 pub Revision is Json { is_saved = true }

@@ -5,10 +5,11 @@ import error
 import ./closures
 import ./locks
 import ./notes
+import ./older
 import ./postings
 import ./releases
 import ./shop { Shop }
-import ./sightings { OwnFile, Sighting }
+import ./sightings { Sighting }
 
 pub type State = closed | waiting | released
 
@@ -66,18 +67,7 @@ pub fn close(shop: Shop, names: [Text]) {
 fn last_look(shop: Shop, name: Str) -> Sighting {
   if (sightings.load(shop, name) catch _ { none }) is some(seen) { return seen }
   if (closures.load(shop, name) catch _ { none }) is some(closed) { return closed }
-
-  // An older build kept no sightings, but it had looked at the job when it wrote a note or a
-  // record.
-  noted_at = postings.date(shop, name)
-  var files = Map<Text, OwnFile>()
-  if (releases.latest(shop, name) catch _ { none }) is some(released) {
-    for path, sha256 in released.files {
-      files[path] = OwnFile { sha256, is_read: noted_at is none }
-    }
-  }
-
-  Sighting { files, horizon: noted_at else releases.record_date(shop, name) }
+  older.sighting(shop, name)
 }
 
 pub fn reopen(shop: Shop, names: [Text]) {

@@ -12,7 +12,7 @@
 //     private/seen/NAME.json      sightings  The next look writes it again
 //     private/staging/NAME.1/     releases   It's thrown away, unless it was committed
 //
-// locks.stet says how processes take turns with them.
+// locks.stet says how processes take turns with them, and older.stet what older builds left.
 
 import codec
 import error

@@ -126,7 +126,7 @@ test "a file that changes after the close is named, even if it had never been re
   })
 }
 
-test "a job that only an older build has looked at goes by its release or its note" {
+test "a job that only the build before closing has looked at goes by its release or its note" {
   is_changed = each(false, true)
   with_spring(has_font: each(false, true), () => {
     run_once()

@@ -1,5 +1,5 @@
 #!/usr/bin/env python3
-"""Finds a repeat among 10,000 jobs that an older build released, and reads their records only once."""
+"""Finds a repeat among 10,000 jobs that the build before closing released, and reads their records only once."""
 import hashlib
 import json
 import os
