@@ -4,63 +4,12 @@
 import io
 import json { Json }
 import ./choices { Choice, Choices }
-import ./names
 import ./needs { Checksum }
 import ./older { AnswersV1 }
 import ./questions { Option, Question }
 import ./shop { Shop, decode_record }
-import ./slots { Slot }
-
-// Covers a job's slots that end in the same file name, in any case.
-type Family = Text
-
-fn family_of(slot: Slot) -> Family {
-  "{slot.cut_text("//").0}//{names.fold(names.last_name(slot))}"
-}
-
-// Returns whether `name`, which is listed for `own`, could be listed for another slot of its family
-// too, in some case and from some folder.
-fn is_same_name(own: Slot, name: Str, other: Slot) -> Bool {
-  other == own or names.fold(other).ends_with("/{slots.ending(name)}")
-}
-
-pub type Verdict = picked | passed_over
-
-// The operator's last word on each path that was offered, and the bytes that it passed over.
-pub data Verdicts { paths: Map<Text, Verdict> = Map(), passed_bytes: Set<Checksum> = Set() }
-
-// A file that's sent again may have its path in another case.
-fn Verdicts.passes_over(self, path: Str, checksum: Checksum?) -> Bool {
-  if checksum is some(bytes) and @passed_bytes.has(bytes) { return true }
-  if @paths.get(path) is some(verdict) { return verdict is :passed_over }
-  @paths.any((other, verdict) => verdict is :passed_over and names.fold(other) == names.fold(path))
-}
-
-// Each other path on offer is passed over, and so are all the bytes on offer but the picked ones.
-spec fn Verdicts.passes_over_rest(self, choice: Choice, picked: Text) -> Bool {
-  (every path in choice.paths { path == picked or @paths.get(path) == :passed_over })
-    and every _, checksum in choice.checksums {
-      choice.checksums.get(picked) == checksum or @passed_bytes.has(checksum)
-    }
-}
-
-fn Verdicts.record(edit self, choice: Choice, picked: Text, is_pick_only: Bool) {
-  claim is_pick_only or @passes_over_rest(choice, picked)
-  claim not @passes_over(picked, choice.checksums.get(picked))
-  claim every path: Text {
-    choice.paths.has(path) or path == picked or @paths.get(path) == (old @paths).get(path)
-  }
-
-  if not is_pick_only {
-    for path in choice.paths { @paths[path] = :passed_over }
-    for _, checksum in choice.checksums { @passed_bytes.add(checksum) }
-  }
-
-  if @passes_over(picked, choice.checksums.get(picked)) {
-    @paths[picked] = :picked
-    if choice.checksums.get(picked) is some(checksum) { _ = @passed_bytes.swap_remove(checksum) }
-  }
-}
+import ./slots { Family, Slot, family_of, reaches }
+import ./verdicts { Verdict, Verdicts }
 
 // `options` are the ones that were picked. `last_options` says how far each question's went, since
 // its note no longer does.
@@ -84,6 +33,10 @@ pub Answers is Json {
   }
 }
 
+fn Answers.verdicts_for(self, slot: Slot) -> read Verdicts? {
+  (try @verdicts.get(family_of(slot))).get(slot)
+}
+
 // The operator took the one option of a question that asks whether to go ahead.
 pub spec fn Answers.says_yes(self, question: Question) -> Bool { @options.get(question) == 1 }
 
@@ -97,24 +50,24 @@ spec fn Answers.verdict(self, slot: Slot, path: Text) -> Verdict? {
   (try @verdicts_for(slot)).paths.get(path)
 }
 
-// Picks one of a choice's files, and passes over the rest, in each slot that has its name. Those in
-// `standing` keep their own answers, so they only take the pick.
+// Picks one of a choice's files, and passes over the rest, in each slot that its name reaches.
+// Another slot that's in `standing` keeps its own answer, so nothing more is passed over there.
 pub fn Answers.pick(edit self, choice: Choice, picked: Text, standing: Set<Slot>) {
   claim @verdicts_for(choice.slot) is some(verdicts) and verdicts.passes_over_rest(choice, picked)
 
   // The pick is passed over no longer, wherever it was.
-  claim not @has_passed_over(
+  claim not @passes_over_for_name(
     choice.slot,
     choice.listed_name(),
     picked,
     choice.checksums.get(picked),
   )
 
-  // It changes the word on no other path, and for no other name.
+  // It changes the word on no other path, and on no path in a slot that its name doesn't reach.
   claim every slot: Slot {
     every path: Text {
       (family_of(slot) == family_of(choice.slot)
-          and is_same_name(choice.slot, choice.listed_name(), slot)
+          and reaches(choice.slot, choice.listed_name(), slot)
           and (choice.paths.has(path) or path == picked))
         or @verdict(slot, path) == (old self).verdict(slot, path)
     }
@@ -144,8 +97,11 @@ fn record_in_family(
       is_recorded(keys[i], (old family)[keys[i]], family[keys[i]], choice, picked)
     }
 
-    if is_same_name(choice.slot, choice.listed_name(), slot) {
-      family[slot].record(choice, picked, is_pick_only: slot != choice.slot and standing.has(slot))
+    if not reaches(choice.slot, choice.listed_name(), slot) { continue }
+    if slot != choice.slot and standing.has(slot) {
+      family[slot].stop_passing_over(picked, choice.checksums.get(picked))
+    } else {
+      family[slot].pick(choice, picked)
     }
   }
 }
@@ -157,7 +113,7 @@ spec fn is_recorded(
   choice: Choice,
   picked: Text,
 ) -> Bool {
-  if not is_same_name(choice.slot, choice.listed_name(), slot) { return identical(later, earlier) }
+  if not reaches(choice.slot, choice.listed_name(), slot) { return identical(later, earlier) }
   (slot != choice.slot or later.passes_over_rest(choice, picked))
     and not later.passes_over(picked, choice.checksums.get(picked))
     and every path: Text {
@@ -185,9 +141,9 @@ fn Answers.standing(self, choices: Choices) -> Set<Slot> {
   }))
 }
 
-// Returns whether the file's path or its bytes were passed over for a name that's listed for this
-// slot. That may have been in another case, or where another file listed it.
-pub fn Answers.has_passed_over(
+// Returns whether the file's path or its bytes were passed over in any slot that this one's name
+// reaches. If so, the file isn't used unasked.
+pub fn Answers.passes_over_for_name(
   self,
   slot: Slot,
   name: Str,
@@ -196,16 +152,13 @@ pub fn Answers.has_passed_over(
 ) -> Bool {
   family = @verdicts.get(family_of(slot)) else return false
   family.any((other, verdicts) => {
-    verdicts.passes_over(path, checksum) and is_same_name(slot, name, other)
+    verdicts.passes_over(path, checksum) and reaches(slot, name, other)
   })
 }
 
-fn Answers.verdicts_for(self, slot: Slot) -> read Verdicts? {
-  (try @verdicts.get(family_of(slot))).get(slot)
-}
-
-// Returns whether an answer that picked this file for the slot has been undone by a later one.
-pub fn Answers.has_overruled(self, slot: Slot, path: Str, checksum: Checksum?) -> Bool {
+// Returns whether they were passed over in this very slot. Only that undoes an answer that picked
+// the file for it, so that Logo.png and logo.png can each keep the file that the other passed over.
+pub fn Answers.passes_over_for_slot(self, slot: Slot, path: Str, checksum: Checksum?) -> Bool {
   @verdicts_for(slot) is some(verdicts) and verdicts.passes_over(path, checksum)
 }
 

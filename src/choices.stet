@@ -65,7 +65,7 @@ pub fn observe(dossier: Dossier, progress: Progress, earlier: Choices) -> Choice
 fn may_be_answered(dossier: Dossier, need: Need, paths: [Text]) -> Bool {
   [only] = paths else return paths.size > 1
   dossier.answers.has_picked(dossier.slot(need), only)
-    or dossier.is_passed_over(need, only)
+    or dossier.is_passed_over_for_name(need, only)
     or dossier.index.other_job(dossier.job.key, need, only) is not none
 }
 

@@ -28,8 +28,12 @@ pub fn Dossier.which_of(self, need: Need, paths: [Text]) -> Question {
   questions.which_of(@job, need, paths, @survey)
 }
 
-pub fn Dossier.is_passed_over(self, need: Need, path: Str) -> Bool {
-  @answers.has_passed_over(@slot(need), need.name, path, @checksum_of(path))
+pub fn Dossier.is_passed_over_for_name(self, need: Need, path: Str) -> Bool {
+  @answers.passes_over_for_name(@slot(need), need.name, path, @checksum_of(path))
+}
+
+pub fn Dossier.is_passed_over_for_slot(self, need: Need, path: Str) -> Bool {
+  @answers.passes_over_for_slot(@slot(need), path, @checksum_of(path))
 }
 
 // Returns whether the latest revision has the file as it is now.

@@ -16,7 +16,7 @@ import ./vouchers { Vouchers, has_own_voucher }
 pub spec fn is_meant(dossier: Dossier, vouchers: Vouchers, path: Text, need: Need) -> Bool {
   :matches(paths) = dossier.index.look_up(need) else return false
   is_suspect = dossier.index.is_in_other_job(dossier.job.key, need, path)
-    or (dossier.is_passed_over(need, path)
+    or (dossier.is_passed_over_for_name(need, path)
       and not vouchers.by_ending(need, dossier.checksum_of(path)))
   (paths.has(path)
       and (paths.size == 1 or copies.have_same_bytes(paths, dossier.survey))
@@ -25,7 +25,7 @@ pub spec fn is_meant(dossier: Dossier, vouchers: Vouchers, path: Text, need: Nee
         or (paths.size > 1 and is_spoken_for(dossier, vouchers, need, path))))
     or (dossier.answers.options.get(dossier.which_of(need, paths)) is some(option)
       and paths.get(option - 1) == path
-      and not dossier.answers.has_overruled(dossier.slot(need), path, dossier.checksum_of(path)))
+      and not dossier.is_passed_over_for_slot(need, path))
 }
 
 // The job gives this copy's checksum for the name. Or the operator has picked it, and not passed it
@@ -34,7 +34,7 @@ spec fn is_spoken_for(dossier: Dossier, vouchers: Vouchers, need: Need, path: Te
   some(:settled(contents)) = dossier.survey.entries.get(path)?.state else return false
   vouchers.spellings.has((spelling(need), contents.sha256))
     or (dossier.released.get(path) == contents.sha256
-      and not dossier.is_passed_over(need, path)
+      and not dossier.is_passed_over_for_name(need, path)
       and (dossier.answers.has_picked(dossier.slot(need), path)
         or dossier.answers.says_yes(dossier.which_of(need, [path]))))
 }
@@ -87,13 +87,12 @@ pub fn choose(dossier: Dossier, vouchers: Vouchers, need: Need, paths: [Text]) -
 fn standing_pick(dossier: Dossier, need: Need, paths: [Text], question: Question) -> Text? {
   option = try dossier.answers.options.get(question)
   picked = try paths.get(option - 1)
-  is_undone = dossier.answers.has_overruled(dossier.slot(need), picked, dossier.checksum_of(picked))
-  if is_undone { none } else { copy picked }
+  if dossier.is_passed_over_for_slot(need, picked) { none } else { copy picked }
 }
 
 fn suspicions(dossier: Dossier, vouchers: Vouchers, need: Need, path: Str) -> List<Suspicion> {
   var found = List<Suspicion>()
-  if dossier.is_passed_over(need, path)
+  if dossier.is_passed_over_for_name(need, path)
       and not vouchers.by_ending(need, dossier.checksum_of(path)) {
     found.push(:passed_over)
   }
@@ -107,7 +106,7 @@ fn suspicions(dossier: Dossier, vouchers: Vouchers, need: Need, path: Str) -> Li
 
 fn may_use_copy(dossier: Dossier, vouchers: Vouchers, need: Need, path: Text) -> Bool {
   claim if result
-      and ((dossier.is_passed_over(need, path)
+      and ((dossier.is_passed_over_for_name(need, path)
           and not vouchers.by_ending(need, dossier.checksum_of(path)))
         or dossier.index.is_in_other_job(dossier.job.key, need, path)) {
     need.sha256 is not none or is_spoken_for(dossier, vouchers, need, path)
@@ -123,7 +122,7 @@ fn may_use_copy(dossier: Dossier, vouchers: Vouchers, need: Need, path: Text) ->
 // released on it.
 fn is_released_pick(dossier: Dossier, need: Need, path: Text) -> Bool {
   dossier.is_released(path)
-    and not dossier.is_passed_over(need, path)
+    and not dossier.is_passed_over_for_name(need, path)
     and (dossier.answers.has_picked(dossier.slot(need), path)
       or older.has_picked(dossier, need, path))
 }

@@ -18,7 +18,6 @@
 // - It recorded no verdict for a yes to an only match in another job's folder. See `has_picked`.
 
 import json { Json }
-import ./answers { Verdict }
 import ./dossiers { Dossier }
 import ./history
 import ./jobs { Job }
@@ -31,6 +30,7 @@ import ./revisions { Revision }
 import ./shop { Shop }
 import ./sightings { OwnFile, Sighting }
 import ./slots { Slot }
+import ./verdicts { Verdict }
 
 // Call this before a correction replaces the job's record. A newer record is in the history
 // already.

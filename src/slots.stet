@@ -33,3 +33,17 @@ pub type Slot = Text
 
 // No subject has two slashes in a row, so no two jobs share a slot.
 pub fn slot(job: Job, need: Need) -> Slot { "{job.subject}//{spelling(need)}" }
+
+// Returns whether `name`, which is listed for the slot `own`, reaches another slot of that job.
+pub fn reaches(own: Slot, name: Str, other: Slot) -> Bool {
+  other == own or names.fold(other).ends_with("/{ending(name)}")
+}
+
+// A job's slots that end in the same file name, in any case, as all five of those above do. It
+// makes no rule. Verdicts are only filed by it, so that the slots that a name reaches are quick to
+// find.
+pub type Family = Text
+
+pub fn family_of(slot: Slot) -> Family {
+  "{slot.cut_text("//").0}//{names.fold(names.last_name(slot))}"
+}
