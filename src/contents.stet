@@ -1,6 +1,7 @@
 // What there is to learn from a file's bytes. They arrive in chunks, since artwork can be huge.
 
 import codec
+import io
 import sha256 { Sha256 }
 import ./artwork
 import ./doubts { Doubt, Sample }
@@ -47,13 +48,14 @@ pub fn Reader.add(edit self, chunk: [u8]) {
 
 fn Reader.fits_in_memory(self) -> Bool { @hash.size() <= max_listing_mib << 20 }
 
-pub fn Reader.finish(self) -> Contents {
-  contents = Contents {
-    size: @hash.size(),
-    sha256: codec.hex(@hash.digest()),
-    doubt: @sample.doubt(),
-  }
+// `file` is the one that was read, in case parts of it have to be read again.
+pub fn Reader.finish_file(self, file: io.File) -> Contents { @contents(@sample.doubt_about(file)) }
 
+// This is for bytes that aren't in a file, so it can't check a TIFF.
+pub fn Reader.finish(self) -> Contents { @contents(@sample.doubt()) }
+
+fn Reader.contents(self, doubt: Doubt?) -> Contents {
+  contents = Contents { size: @hash.size(), sha256: codec.hex(@hash.digest()), doubt }
   found = @list_needs() catch e { return Contents { ..contents, malformed: e.reason } }
   Contents { ..contents, needs: found }
 }

@@ -12,7 +12,6 @@ import ./jobs { Job, Part }
 import ./names
 import ./needs { Need }
 import ./survey { Scan, Stamp, Survey, Unrest }
-import ./tiff
 
 fn stamp_of(metadata: unix.Metadata) -> Stamp {
   Stamp {
@@ -158,10 +157,9 @@ fn read_contents(customer: io.Folder, path: Str, stamp: Stamp) -> Contents {
   metadata = file_details.metadata_in(customer, path) else fail customer.error(path, :missing)
   var reader = contents.Reader.new(path, is_sparse: metadata.blocks < metadata.size.ceil_div(512))
   file = read_unchanged(customer, path, stamp, chunk => reader.add(chunk))
-  found = reader.finish()
-  doubt = found.doubt else tiff.doubt(file)
+  found = reader.finish_file(file)
   check_unchanged(file, stamp)
-  Contents { ..found, doubt }
+  found
 }
 
 // Copies a part to the same path below `target`, and returns whether the copy has exactly the bytes

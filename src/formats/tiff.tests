@@ -1,5 +1,5 @@
 import system { FakeDisk }
-import ./pictures { Field }
+import ../pictures { Field }
 
 with Fs, Disk, FileInfo, FileControl = FakeDisk.new()
 

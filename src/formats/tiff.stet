@@ -3,7 +3,7 @@
 // anywhere in the file, so it's read in place, a little at a time.
 
 import io
-import ./doubts { Doubt }
+import ../doubts { Doubt }
 
 // Returns none for a whole TIFF, and for a file that isn't one.
 pub fn doubt(file: io.File) -> Doubt? {
