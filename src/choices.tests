@@ -2,28 +2,21 @@
 
 import io
 import server/scenarios { remove_file, write_file }
-import ./samples
+import ./samples { checksum }
 import ./scene {
-  all_notes, code_for, listing, on_machine, put, run_answer, run_once, take_release,
-  with_empty_drop,
+  all_notes, code_for, first_release, listing, offered, on_machine, pick, put, revision_label,
+  run_answer, run_once, spring, take_release, with_empty_drop,
 }
-import ./shop
 
 with scenarios
 
 const lists_logo = "artwork logo.tif\nend"
 
-// Returns the name in ready/ of a revision of one of acme's jobs.
-fn release(manifest: Str, revision: Str = "r1") -> Text {
-  "{shop.name_for("acme/{manifest}")}-{revision}"
-}
-
-fn codes_offered() -> Int { all_notes().lines().count(line => line.starts_with("    ")) }
-
 // With the old logo, x.job has the very files of old/old.job.
 fn agree_to_repeat_old_job() {
-  expect not listing("ready").has(release("x.job")) and all_notes().contains(release("old/old.job"))
-  expect run_answer(code_for("x.job")) == 0
+  expect not listing("ready").has(first_release("acme/x.job"))
+    and all_notes().contains(first_release("acme/old/old.job"))
+  pick("x.job")
   run_once()
 }
 
@@ -32,14 +25,14 @@ test "a bare name that's only found in another job's folder waits for the operat
     for manifest in ["old/old.job", "x.job"] { put("acme/{manifest}", lists_logo) }
     put("acme/old/logo.tif", "old")
     run_once()
-    expect listing("ready") == [release("old/old.job")]
+    expect listing("ready") == [first_release("acme/old/old.job")]
     expect all_notes().starts_with("WAITING: acme/x.job\n\n- QUESTION")
-    expect all_notes().contains("old/old.job") and codes_offered() == 1
+    expect all_notes().contains("old/old.job") and offered().size == 1
 
-    expect run_answer(code_for("old/logo.tif")) == 0
+    pick("old/logo.tif")
     run_once()
     agree_to_repeat_old_job()
-    expect take_release(release("x.job")) == ["old/logo.tif=old", "x.job={lists_logo}"]
+    expect take_release(first_release("acme/x.job")) == ["old/logo.tif=old", "x.job={lists_logo}"]
   })
 }
 
@@ -49,7 +42,7 @@ test "a path, a checksum, or a folder with no manifest needs no question" {
     put("acme/old/logo.tif", "old")
     put("acme/Links/photo.tif", "photo")
     put("acme/a.job", "artwork old/logo.tif\nend")
-    put("acme/b.job", "artwork logo.tif sha256={samples.read_text("", "old").sha256}\nend")
+    put("acme/b.job", "artwork logo.tif {checksum("old")}\nend")
     put("acme/c.job", "artwork photo.tif\nend")
     run_once()
     expect listing("ready").size == 4 and all_notes() == ""
@@ -57,17 +50,16 @@ test "a path, a checksum, or a folder with no manifest needs no question" {
 }
 
 test "a checksum only vouches for another job's file on a line that's spelled alike" {
-  checksum = "sha256={samples.read_text("", "brand").sha256}"
   with_empty_drop(() => {
-    put("acme/s/f.job", "font B.otf\nfont b.otf {checksum}\nend\n")
+    put("acme/s/f.job", "font B.otf\nfont b.otf {checksum("brand")}\nend\n")
     put("acme/s/o/B.otf", "brand")
     put("acme/s/o/o.job", "")
     run_once()
     expect listing("ready").is_empty() and all_notes().contains("it's in the folder of another job")
 
-    put("acme/s/f.job", "font B.otf\nfont B.otf {checksum}\nend\n")
+    put("acme/s/f.job", "font B.otf\nfont B.otf {checksum("brand")}\nend\n")
     run_once()
-    expect listing("ready") == [release("s/f.job")] and codes_offered() == 0
+    expect listing("ready") == ["{spring}-r1"] and offered().size == 0
   })
 }
 
@@ -77,9 +69,9 @@ fn pass_over_old_logo() {
   put("acme/s/logo.tif", "new")
   put("acme/s/old/logo.tif", "old")
   run_once()
-  expect run_answer(code_for("s/logo.tif")) == 0
+  pick("s/logo.tif")
   run_once()
-  expect take_release(release("s/f.job")).has("s/logo.tif=new")
+  expect take_release("{spring}-r1").has("s/logo.tif=new")
 
   remove_file("drop/acme/s/logo.tif")
   run_once()
@@ -90,7 +82,7 @@ test "a file that was passed over isn't released until it's picked, even if it's
   with_empty_drop(() => {
     pass_over_old_logo()
     run_once()
-    expect listing("ready").is_empty() and codes_offered() == 1
+    expect listing("ready").is_empty() and offered().size == 1
     expect all_notes().contains("you passed it over") and all_notes().contains("  s/old/logo.tif\n")
     expect all_notes().contains("Revision 1 has been released")
 
@@ -98,9 +90,9 @@ test "a file that was passed over isn't released until it's picked, even if it's
     run_once()
     expect listing("ready").is_empty()
 
-    expect run_answer(code_for("s/old/logo.tif")) == 0
+    pick("s/old/logo.tif")
     run_once()
-    expect take_release(release("s/f.job", "r2-CORRECTION")).has("s/old/logo.tif=redone")
+    expect take_release("{spring}-r2-CORRECTION").has("s/old/logo.tif=redone")
   })
 }
 
@@ -110,7 +102,7 @@ test "the file that was picked needs no question when it's sent again" {
     remove_file("drop/acme/s/old/logo.tif")
     put("acme/s/logo.tif", "newer")
     run_once()
-    expect take_release(release("s/f.job", "r2-CORRECTION")).has("s/logo.tif=newer")
+    expect take_release("{spring}-r2-CORRECTION").has("s/logo.tif=newer")
     expect all_notes() == ""
   })
 }
@@ -121,13 +113,10 @@ test "a file is passed over for one name in one job, and a checksum that fits ou
     put("acme/s/g.job", lists_logo)
     put(
       "acme/s/f.job",
-      each(
-        copy "artwork old/logo.tif\nend",
-        "artwork logo.tif sha256={samples.read_text("", "old").sha256}\nend",
-      ),
+      each(copy "artwork old/logo.tif\nend", "artwork logo.tif {checksum("old")}\nend"),
     )
     run_once()
-    expect listing("ready") == [release("s/f.job", "r2-CORRECTION"), release("s/g.job")]
+    expect listing("ready") == ["{spring}-r2-CORRECTION", first_release("acme/s/g.job")]
   })
 }
 
@@ -152,21 +141,21 @@ test "an earlier answer doesn't bring back a file that a later one passed over" 
     for manifest in ["old/old.job", "x.job"] { put("acme/{manifest}", lists_logo) }
     put("acme/old/logo.tif", "old")
     run_once()
-    expect run_answer(code_for("old/logo.tif")) == 0
+    pick("old/logo.tif")
     put("acme/logo.tif", "new")
     run_once()
-    expect run_answer(code_for("logo.tif")) == 0
+    pick("logo.tif")
 
     remove_file("drop/acme/logo.tif")
     run_once()
-    expect listing("ready") == [release("old/old.job")]
+    expect listing("ready") == [first_release("acme/old/old.job")]
     expect all_notes()
       .contains("you passed it over, and it's in the folder of another job, old/old.job")
 
-    expect run_answer(code_for("old/logo.tif")) == 0
+    pick("old/logo.tif")
     run_once()
     agree_to_repeat_old_job()
-    expect listing("ready").has(release("x.job"))
+    expect listing("ready").has(first_release("acme/x.job"))
   })
 }
 
@@ -187,7 +176,7 @@ test "a lapsed code neither picks a file nor passes one over" {
     run_once()
     expect run_answer(lapsed) == 0
     run_once()
-    expect listing("ready").size == left and codes_offered() == 1 - left
+    expect listing("ready").size == left and offered().size == 1 - left
   })
 }
 
@@ -232,7 +221,7 @@ test "a question that the build before passing over asked can be answered, and i
     }
 
     run_once()
-    expect take_release(release("s/f.job")).has("s/logo.tif=logo.tif")
+    expect take_release("{spring}-r1").has("s/logo.tif=logo.tif")
   })
 }
 
@@ -313,14 +302,13 @@ fn Model.run(edit self) {
     if file != @released {
       @revisions += 1
       @released = file
-      flag = if @revisions > 1 { "-CORRECTION" } else { "" }
-      expect take_release(release("s/f.job", "r{@revisions}{flag}")).has(@released)
+      expect take_release("{spring}-{revision_label(@revisions)}").has(@released)
     }
   }
 
   expect listing("ready").is_empty()
   if @meant() is none {
-    expect codes_offered() == @matches().size
+    expect offered().size == @matches().size
     for logo in @matches() {
       @codes[logo] = (code_for(logo.path.replace("\t", "\u{fffd}")), @versions)
     }

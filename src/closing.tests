@@ -4,14 +4,12 @@ import io
 import sim
 import server/scenarios { power_loss, remove_file, run_command, start_command, wait, write_file }
 import ./scene {
-  all_notes, close, code_for, folders, list_jobs, listing, on_machine, put, reopen, run_answer,
-  run_once, spring, spring_manifest, take_release, with_spring,
+  all_notes, close, folders, list_jobs, listing, on_machine, once, pick, put, reopen, run_once,
+  spring, spring_manifest, take_release, with_spring,
 }
 import ./shop { name_for }
 
 with scenarios
-
-const once = "watch {folders} --once"
 
 // A power cut in the middle of a save can leave a hidden draft in waiting/, which isn't a note.
 fn is_quiet_after_run() -> Bool {
@@ -77,7 +75,7 @@ test "closing outlasts a power cut, the manifest's removal and return, and the a
   with_spring(has_font: true, () => {
     put("acme/s/old/art.tif", "old")
     run_once()
-    expect run_answer(code_for("s/art.tif")) == 0
+    pick("s/art.tif")
     close(spring)
     power_loss()
     for path in ["drop/acme/s/f.job", "drop/acme/s/old/art.tif", "shop/private/answers.json"] {
@@ -115,7 +113,7 @@ test "a reopened job keeps its answers, and what they passed over" {
   with_spring(has_font: true, () => {
     put("acme/s/old/art.tif", "old")
     run_once()
-    expect run_answer(code_for("s/art.tif")) == 0
+    pick("s/art.tif")
     close(spring)
     expect is_quiet_after_run()
     reopen(spring)

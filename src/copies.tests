@@ -3,10 +3,10 @@
 import file_details
 import io
 import server/scenarios { read_file, remove_file, start_command, wait }
-import ./samples
+import ./samples { checksum }
 import ./scene {
-  all_notes, close, code_for, folders, list_jobs, listing, on_machine, put, run_answer, run_once,
-  spring, take_release, with_empty_drop,
+  all_notes, close, folders, list_jobs, listing, offered, on_machine, pick, put, revision_label,
+  run_once, spring, take_release, with_empty_drop,
 }
 
 with scenarios
@@ -28,13 +28,6 @@ fn with_copies(paths: [Str], scene: fn()) {
     scene()
   })
 }
-
-// Returns the paths that the notes offer codes for.
-fn offered() -> List<Text> {
-  all_notes().lines().filter_map(line => copy try (try line.strip_prefix("    ")).cut_text("  ").1)
-}
-
-fn pick(path: Str) { expect run_answer(code_for(path)) == 0 }
 
 test "matches aren't asked about until all have settled" {
   with_copies([cover], () => {
@@ -216,9 +209,7 @@ test "a copy that was passed over isn't used once the answer has lapsed" {
 // The other job is never released, since its manifest is empty.
 fn give_to_other_job(folder: Str) { put("acme/s/{folder}/other.job", "") }
 
-fn vouched_font() -> Text {
-  "font Brand.otf sha256={samples.read_text("", "brand").sha256}"
-}
+fn vouched_font() -> Text { "font Brand.otf {checksum("brand")}" }
 
 test "a copy in another job's folder is only used if a checksum vouches for it" {
   with_copies([cover, text], () => {
@@ -310,7 +301,7 @@ test "the word on a copy that looks unfinished isn't asked for again when a near
 
     // That word doesn't bring it back once another has been released in its place.
     remove_file("drop/acme/{text}")
-    put_manifest("font Brand.otf sha256={samples.read_text("", "%PDF").sha256}")
+    put_manifest("font Brand.otf {checksum("%PDF")}")
     expect released_as("r2-CORRECTION") == ["s/Brand.otf"]
     put_fonts([text], "%PDF")
     run_without_release()
@@ -334,7 +325,7 @@ test "a checksum on any line vouches for a name's copies, and each line gets the
   })
 }
 
-// These are in the order that the ticket prefers them, and the first is in another job's folder.
+// These are in the order that copies are preferred, and the first is in another job's folder.
 table Place | path: Str {
   rivals    | "s/b/Brand.otf"
   near      | "s/cover/Brand.otf"
@@ -391,9 +382,8 @@ fn Model.run(edit self) {
   is_due = @is_edited or @released.any((place, bytes) => @fonts.get(place) != bytes)
   if is_due and @job() is some(used) {
     @revisions += 1
-    flag = if @revisions > 1 { "-CORRECTION" } else { "" }
     spares = @fonts.keys().filter(place => not used.has(place)).map(place => place.path).sorted()
-    expect released_as("r{@revisions}{flag}", left_out: spares)
+    expect released_as(revision_label(@revisions), left_out: spares)
       == used.keys().map(place => copy place.path).sorted()
     @released = used
     @is_edited = false

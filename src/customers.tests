@@ -1,6 +1,6 @@
 import system { FakeDisk }
 import tasks
-import ./samples { quiet }
+import ./samples { open_shop, quiet }
 
 with Fs, Disk, FileInfo, FileControl = FakeDisk.new()
 
@@ -12,9 +12,7 @@ fn put(path: Str, text: Str) { Fs.write_file("drop/acme/{path}", text) }
 fn nearly_settled() -> Scene {
   put("a.job", "font font\nartwork cover\nend")
   put("font", "brand")
-  shop = Shop.open_or_create("shop")
-  releases.prepare(shop)
-  var scene = Scene { customer: Customer.new("drop", "acme", quiet), shop }
+  var scene = Scene { customer: Customer.new("drop", "acme", quiet), shop: open_shop() }
   scene.look()
   put("cover", "cover")
   scene.look()

@@ -4,11 +4,9 @@ import file_details
 import io
 import sim
 import server/scenarios { power_loss, run_command }
-import ./scene { flyer, folders, listing, on_machine, put, take_release, with_flyer }
+import ./scene { flyer, listing, on_machine, once, put, take_release, with_flyer }
 
 with scenarios
-
-const once = "watch {folders} --once"
 
 fn flyer_with(cover: Str) -> List<Text> {
   [

@@ -1,12 +1,7 @@
 import system { FakeDisk }
+import ./samples { open_shop }
 
 with Fs, Disk, FileInfo, FileControl = FakeDisk.new()
-
-fn open_shop() -> Shop {
-  shop = Shop.open_or_create("shop")
-  releases.prepare(shop)
-  shop
-}
 
 fn revision(number: revisions.Number, folder: Str, art: Str) -> Revision {
   Revision {

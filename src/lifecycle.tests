@@ -3,7 +3,7 @@
 
 import server/scenarios { read_file, remove_file, start_command, wait }
 import ./scene {
-  close, code_for, folders, list_jobs, listing, put, reopen, run_answer, run_once, spring_manifest,
+  close, folders, list_jobs, listing, pick, put, reopen, revision_label, run_once, spring_manifest,
   take_release, with_empty_drop,
 }
 import ./shop { name_for }
@@ -60,9 +60,7 @@ fn Model.take_step(edit self, step: Step) {
       reopen(name_at(place))
       @jobs[Int(place)].is_closed = false
     }
-    :answer(place) => if @jobs[Int(place)].is_asking {
-      expect run_answer(code_for("{place.name}/f.job")) == 0
-    }
+    :answer(place) => if @jobs[Int(place)].is_asking { pick("{place.name}/f.job") }
   }
 }
 
@@ -84,8 +82,7 @@ fn Model.check(edit self, place: Place, step: Step) -> Text {
       says = "Release it again?"
     } else if job.releases.last() != (art, @font) {
       job.releases.push((art, @font))
-      flag = if job.releases.size > 1 { "-CORRECTION" } else { "" }
-      files = take_release("{name}-r{job.releases.size}{flag}")
+      files = take_release("{name}-{revision_label(job.releases.size)}")
       expect files.has("{place.name}/art.tif={art.name}")
         and files.has("house/Brand.otf={@font.name}")
     }

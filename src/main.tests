@@ -1,15 +1,15 @@
 // These tests run the real main on a simulated machine.
-import codec
 import file_details
-import sha256
+import io
 import server/scenarios {
   CommandResult, check_concurrent, main_host, read_file, run_command, start_command, wait,
   write_file,
 }
 import ./pictures { Tiff, eps, exif, font, jpeg, pdf, pdf_update, with_preview, zeros }
+import ./samples { checksum }
 import ./scene {
-  all_notes, close, code_for, flyer, folders, listing, on_machine, put, run_answer, run_once,
-  take_release, with_empty_drop, with_flyer,
+  all_notes, close, code_for, flyer, folders, listing, on_machine, once, pick, put, run_answer,
+  run_once, take_release, with_empty_drop, with_flyer,
 }
 
 with scenarios
@@ -76,7 +76,7 @@ test "a correction that doesn't fit on the disk still warns against printing the
     run_once()
     put("acme/spring/art/cover.tif", "x".repeat(200_000))
     main_host().edit_disk(disk => disk.free_bytes = 100_000)
-    expect run_command("watch {folders} --once").exit_code == 1
+    expect run_command(once).exit_code == 1
     expect all_notes().contains("Check before you print it.")
   })
 }
@@ -99,7 +99,7 @@ test "whatever holds up a correction, its note warns against printing the job" {
 
     // The second run finds what the first left in staging.
     for _ in 0..2 {
-      expect run_command("watch {folders} --once").exit_code
+      expect run_command(once).exit_code
         == if holdup is :name_taken | :damaged_record { 1 } else { 0 }
       expect all_notes().contains("Check before you print it.")
     }
@@ -112,7 +112,7 @@ test "a job that doesn't fit on the disk has a note, and doesn't hold up the nex
     put("acme/big.tif", "x".repeat(200_000))
     put("acme/spring/Brand.otf", "brand")
     main_host().edit_disk(disk => disk.free_bytes = 100_000)
-    expect run_command("watch {folders} --once").exit_code == 1
+    expect run_command(once).exit_code == 1
     expect listing("ready") == [flyer("r1")] and all_notes().contains("The shop's side failed")
   })
 }
@@ -121,10 +121,10 @@ test "a release that's stuck in staging has a note and is finished, even if its 
   with_flyer(() => {
     put("acme/spring/Brand.otf", "brand")
     write_file("shop/ready/{flyer("r1")}/in-the-way", "")
-    expect run_command("watch {folders} --once").exit_code == 1
+    expect run_command(once).exit_code == 1
 
     on_machine(() => io.remove_tree("drop/acme"))
-    expect run_command("watch {folders} --once").exit_code == 1
+    expect run_command(once).exit_code == 1
     expect all_notes().contains("The shop's side failed")
 
     on_machine(() => io.Folder.open_to_edit("shop/ready").remove_tree(flyer("r1")))
@@ -300,11 +300,11 @@ test "two names that differ only in case each get their own answer" {
     put("acme/spring/Logo.png", "big")
     put("acme/spring/logo.png", "small")
     run_once()
-    expect run_answer(code_for("spring/Logo.png")) == 0
+    pick("spring/Logo.png")
     run_once()
     expect listing("ready").is_empty()
 
-    expect run_answer(code_for("spring/logo.png")) == 0
+    pick("spring/logo.png")
     run_once()
     expect take_release(flyer("r1")).filter(file => file.contains(".png="))
       == ["spring/Logo.png=big", "spring/logo.png=small"]
@@ -317,12 +317,12 @@ test "a file that looks unfinished waits for the operator's word on those bytes"
     put("acme/spring/art/cover.tif", "\u{0}".repeat(4))
     run_once()
     expect all_notes().contains("looks unfinished: it ends in zeros")
-    expect run_answer(code_for("spring/art/cover.tif")) == 0
+    pick("spring/art/cover.tif")
 
     put("acme/spring/art/cover.tif", "\u{0}".repeat(5))
     run_once()
     expect listing("ready").is_empty()
-    expect run_answer(code_for("spring/art/cover.tif")) == 0
+    pick("spring/art/cover.tif")
     run_once()
     expect listing("ready") == [flyer("r1")]
   })
@@ -341,7 +341,7 @@ fn passes_unasked(
   is_asked = listing("ready").is_empty()
   if is_asked {
     expect all_notes().contains("looks unfinished: {why}")
-    expect run_answer(code_for(name)) == 0
+    pick(name)
     run_once()
   }
 
@@ -357,11 +357,7 @@ test "half a TIFF is asked about, unless its checksum is given" {
     expect passes_unasked("a.tif", whole)
     expect not passes_unasked("b.tif", whole[..5000])
     expect not passes_unasked("c.tif", whole[..10_109])
-    expect passes_unasked(
-      "d.tif",
-      whole[..5000],
-      "sha256={codec.hex(sha256.sha256(whole[..5000]))}",
-    )
+    expect passes_unasked("d.tif", whole[..5000], checksum(whole[..5000]))
   })
 }
 
@@ -374,8 +370,6 @@ test "half an EPS is asked about" {
     expect not passes_unasked("d.eps", previewed[..previewed.size - 1])
   })
 }
-
-fn checksum(bytes: [u8]) -> Text { "sha256={codec.hex(sha256.sha256(bytes))}" }
 
 test "a JPEG that stops soon after its thumbnail is asked about, unless its checksum is given" {
   whole = jpeg(exif(), "x".repeat(50_000))
@@ -437,7 +431,7 @@ test "damaged answers are reported, and aren't written over" {
     run_once()
     write_file("shop/private/answers.json", "damaged")
     expect run_answer(code_for("spring/Brand.otf")) == 1
-    expect run_command("watch {folders} --once").stderr.contains("answers.json is damaged")
+    expect run_command(once).stderr.contains("answers.json is damaged")
     expect read_file("shop/private/answers.json") == "damaged"
   })
 }
@@ -461,7 +455,7 @@ test "a note says which record is damaged, and how" {
     }
 
     put("acme/spring/again.job", "font Brand.otf size=5\nartwork cover.tif\nend")
-    expect run_command("watch {folders} --once").exit_code == 1
+    expect run_command(once).exit_code == 1
     expect all_notes().contains(record.says)
   })
 }
@@ -471,7 +465,7 @@ test "damaged answers hold every job, and one note says so until they're mended"
   with_flyer(() => {
     put("acme/spring/Brand.otf", "brand")
     write_file("shop/private/answers.json", "\{")
-    expect run_command("watch {folders} --once").exit_code == 1
+    expect run_command(once).exit_code == 1
     note = all_notes()
     expect listing("ready").is_empty() and listing("waiting").size == 1
     expect note.contains("private/answers.json") and note.contains("Every job is held")

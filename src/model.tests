@@ -2,7 +2,7 @@
 // files of the same names, and the process is killed or loses power.
 
 import server/scenarios { power_loss, remove_file, start_command, wait }
-import ./scene { all_notes, folders, listing, put, take_release, with_empty_drop }
+import ./scene { all_notes, folders, listing, put, revision_label, take_release, with_empty_drop }
 import ./shop { name_for }
 
 with scenarios
@@ -63,8 +63,7 @@ fn Folder.check(edit self, customer: Customer) {
   if @job() is some(files) and files != @released {
     @revisions += 1
     @released = files
-    flag = if @revisions > 1 { "-CORRECTION" } else { "" }
-    expect take_release("{name}-r{@revisions}{flag}").sorted() == @released
+    expect take_release("{name}-{revision_label(@revisions)}").sorted() == @released
   }
 }
 

@@ -2,17 +2,15 @@
 
 import io
 import server/scenarios { remove_file, start_command, wait, write_file }
-import ./samples
+import ./samples { checksum }
 import ./scene {
-  all_notes, code_for, folders, listing, on_machine, put, run_answer, run_once, spring,
-  take_release, with_empty_drop,
+  all_notes, code_for, folders, listing, offered, offers, on_machine, pick, put, revision_label,
+  run_answer, run_once, spring, take_release, with_empty_drop,
 }
 
 with scenarios
 
 fn put_list(path: Str, lines: Str) { put("acme/{path}", "{lines}\nend") }
-
-fn pick(path: Str) { expect run_answer(code_for(path)) == 0 }
 
 fn remove_folder(path: Str) {
   on_machine(() => io.Folder.open_to_edit("drop/acme").remove_tree(path))
@@ -26,7 +24,7 @@ fn rename(from: Str, to: Str) {
 fn run_to_question() -> List<Text> {
   run_once()
   expect listing("ready").is_empty()
-  all_notes().lines().filter_map(line => copy try (try line.strip_prefix("    ")).cut_text("  ").1)
+  offered()
 }
 
 // Runs once, and takes away the release that's due. Returns its fonts and pictures.
@@ -36,8 +34,6 @@ fn run_to_release(revision: Str) -> List<Text> {
   take_release("{spring}-{revision}")
     .filter(file => file.contains(".otf=") or file.contains(".tif="))
 }
-
-fn checksum(bytes: Str) -> Text { "sha256={samples.read_text("", bytes).sha256}" }
 
 const old_font = "s/text/old/B.otf"
 const new_font = "s/text/new/B.otf"
@@ -160,10 +156,7 @@ test "an answer that still stands comes first, though another has passed its pic
     put("acme/s/a/logo.tif", "one")
     put("acme/s/b/logo.tif", "two")
     run_once()
-    codes = all_notes()
-      .lines()
-      .filter(line => line.starts_with("    "))
-      .map(line => copy line.trim().cut(' ').0)
+    codes = offers().map(offer => copy offer.code)
     for at in each([0, 3], [3, 0]) { expect run_answer(codes[at]) == 0 }
     expect run_to_release("r1") == ["s/a/logo.tif=one", "s/b/logo.tif=two"]
   })
@@ -279,16 +272,16 @@ type Design = older | brand | third
 data Font { design: Design, sent: Int }
 
 // What a question is about.
-data Offer { listing: Listing, fonts: Map<Place, Font> }
+data Situation { listing: Listing, fonts: Map<Place, Font> }
 
-// A plain model of the ticket's rule. `codes` are from the last note that asked, and `asked` is
-// what that was about.
+// A plain model of the rules for passing over. `codes` are from the last note that asked, and
+// `asked` is what that was about.
 data Model {
-  now: Offer = Offer { listing: :plain, fonts: Map() },
+  now: Situation = Situation { listing: :plain, fonts: Map() },
   rounds: Int = 0,
   codes: Map<Place, Text> = Map(),
-  asked: Offer? = none,
-  picks: List<(Offer, Place)> = [],
+  asked: Situation? = none,
+  picks: List<(Situation, Place)> = [],
   passed_places: Set<Place> = Set(),
   passed_designs: Set<Design> = Set(),
   released: Place? = none,
@@ -348,8 +341,7 @@ fn Model.run(edit self) {
   if @meant() is some(place) {
     @revisions += 1
     @released = place
-    flag = if @revisions > 1 { "-CORRECTION" } else { "" }
-    expect run_to_release("r{@revisions}{flag}")
+    expect run_to_release(revision_label(@revisions))
       == ["{place.path()}={@now.fonts[place].design.name}"]
   } else {
     expect run_to_question() == @now.fonts.keys().map(place => place.path()).sorted()

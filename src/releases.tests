@@ -1,12 +1,7 @@
 import system { FakeDisk }
+import ./samples { open_shop }
 
 with Fs, Disk, FileInfo, FileControl = FakeDisk.new()
-
-fn open_shop() -> Shop {
-  shop = Shop.open_or_create("shop")
-  prepare(shop)
-  shop
-}
 
 fn first() -> Revision { Revision { number: 1, files: Map.of_pairs([("a", "1")]) } }
 

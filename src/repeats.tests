@@ -3,14 +3,13 @@
 import io
 import server/scenarios { power_loss, read_file, run_command, start_command, wait, write_file }
 import ./scene {
-  all_notes, close, code_for, folders, list_jobs, listing, on_machine, put, run_answer, run_once,
-  spring, spring_manifest, take_release, with_empty_drop, with_spring,
+  all_notes, close, code_for, first_release, folders, list_jobs, listing, offered, on_machine, once,
+  pick, put, run_answer, run_once, spring, spring_manifest, take_release, with_empty_drop,
+  with_spring,
 }
 import ./shop { name_for }
 
 with scenarios
-
-fn first_release(manifest: Str) -> Text { "{name_for(manifest)}-r1" }
 
 fn repeat_lines(manifest: Str) -> List<Text> {
   receipt =
@@ -49,10 +48,10 @@ test "a moved job is asked about, and is then released as a repeat, or closed" {
     on_machine(() => io.rename("drop/acme/s", "drop/acme/t"))
     run_once()
     expect listing("ready").is_empty() and all_notes().contains("{spring}-r1")
-    expect all_notes().contains("shared files differ") and all_notes().count("\n    ") == 1
+    expect all_notes().contains("shared files differ") and offered().size == 1
 
     if is_wanted {
-      expect run_answer(code_for("t/f.job")) == 0
+      pick("t/f.job")
       run_once()
       expect repeat_lines("acme/t/f.job") == ["REPEAT: {spring}-r1"]
     } else {
@@ -118,7 +117,7 @@ test "an answer lapses if the job's own files change" {
   with_spring(has_font: true, () => {
     put_copy("acme/t")
     release_spring()
-    expect run_answer(code_for("t/g.job")) == 0
+    pick("t/g.job")
     for folder in ["s", "t"] { put("acme/{folder}/art.tif", "new") }
     run_once()
     expect listing("ready").size == 1 and all_notes().contains("{spring}-r2-CORRECTION")
@@ -153,7 +152,7 @@ test "a file that the job wouldn't release doesn't make it new" {
     put_copy("acme/t")
     put("acme/t/old/art.tif", "old")
     release_spring()
-    expect run_answer(code_for("t/art.tif")) == 0
+    pick("t/art.tif")
     run_once()
     expect listing("ready").is_empty() and all_notes().contains("{spring}-r1")
   })
@@ -174,7 +173,7 @@ test "whatever fails, just one of two alike is released" {
   set_time_limit(120s)
   with_spring(has_font: true, () => {
     put_copy("acme/t")
-    _ = simulate(() => run_command("watch {folders} --once"))
+    _ = simulate(() => run_command(once))
     for _ in 0..2 {
       run_once()
       power_loss()
@@ -207,7 +206,7 @@ test "the codes for a file that looks unfinished, and for a repeat, stay as they
 
     on_machine(() => io.rename("drop/acme/s", "drop/acme/t"))
     run_once()
-    expect run_answer(code_for("t/a.tif")) == 0
+    pick("t/a.tif")
     run_once()
     expect listing("ready").is_empty() and all_notes().contains("acme_s_f-b9ace3882a8b-r1")
     expect code_for("t/f.job") == "4d64990f0b56-1"

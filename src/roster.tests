@@ -4,7 +4,8 @@ import file_details
 import io
 import server/scenarios { run_command, start_command, wait, write_file }
 import ./scene {
-  folders, list_jobs, listing, on_machine, put, run_once, spring, with_empty_drop, with_spring,
+  folders, list_jobs, listing, on_machine, once, put, run_once, spring, with_empty_drop,
+  with_spring,
 }
 import ./shop { name_for }
 
@@ -62,9 +63,9 @@ test "jobs are listed beside a watcher that has lost the drop folder" {
 test "a job that's stuck in staging is waiting, even if its manifest has gone" {
   with_spring(has_font: true, () => {
     write_file("shop/ready/{spring}-r1/in-the-way", "")
-    expect run_command("watch {folders} --once").exit_code == 1
+    expect run_command(once).exit_code == 1
     on_machine(() => io.remove_tree("drop/acme"))
-    expect run_command("watch {folders} --once").exit_code == 1
+    expect run_command(once).exit_code == 1
     expect list_jobs() == "{spring} waiting 1\n"
   })
 }

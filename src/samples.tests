@@ -1,8 +1,12 @@
-// Made-up folders, for the tests of the modules that touch no disk.
+// Made-up folders and files, for the tests that call a module directly.
 
+import codec
+import sha256
 import system { FileKind, FileTime }
 import ./contents
 import ./jobs { Job }
+import ./releases
+import ./shop { Shop }
 import ./survey { Scan, Stamp, Survey }
 
 pub const quiet = 30s
@@ -22,4 +26,14 @@ pub fn read_text(path: Str, text: Str) -> contents.Contents {
   var reader = contents.Reader.new(path)
   reader.add(text)
   reader.finish()
+}
+
+// Returns what a manifest's line says to give the checksum of these bytes.
+pub fn checksum(bytes: [u8]) -> Text { "sha256={codec.hex(sha256.sha256(bytes))}" }
+
+// The test has to have a fake disk.
+pub fn open_shop() -> Shop {
+  shop = Shop.open_or_create("shop")
+  releases.prepare(shop)
+  shop
 }

@@ -3,9 +3,10 @@
 import io
 import server/scenarios { main_host, read_file, run_command, write_file }
 import ./main
-import ./shop
+import ./shop { name_for }
 
 pub const folders = "--drop drop --shop shop"
+pub const once = "watch {folders} --once"
 
 // The machine starts with a job that's only waiting for its font.
 pub fn with_flyer(scene: fn()) {
@@ -33,7 +34,7 @@ pub fn with_spring(has_font: Bool, scene: fn()) {
 
 pub fn with_empty_drop(scene: fn()) { scenarios.run(main.main, autostart: false, scene) }
 
-pub fn run_once() { expect run_command("watch {folders} --once").exit_code == 0 }
+pub fn run_once() { expect run_command(once).exit_code == 0 }
 
 pub fn run_answer(code: Str) -> Int { run_command("answer --shop shop {code}").exit_code }
 
@@ -52,7 +53,15 @@ pub fn list_jobs() -> Text {
 }
 
 // Returns the name in ready/ of one of that job's revisions, such as "r1".
-pub fn flyer(revision: Str) -> Text { "{shop.name_for("acme/spring/flyer.job")}-{revision}" }
+pub fn flyer(revision: Str) -> Text { "{name_for("acme/spring/flyer.job")}-{revision}" }
+
+// `manifest` is a path in the drop folder.
+pub fn first_release(manifest: Str) -> Text { "{name_for(manifest)}-r1" }
+
+// Returns how a revision's name in ready/ ends.
+pub fn revision_label(number: Int) -> Text {
+  if number > 1 { "r{number}-CORRECTION" } else { "r{number}" }
+}
 
 // Puts a file in the drop folder.
 pub fn put(path: Str, contents: [u8]) { write_file("drop/{path}", contents) }
@@ -90,9 +99,20 @@ pub fn take_release(name: Str) -> List<Text> {
   })
 }
 
-// Returns the code that a note offers for this option.
-pub fn code_for(option: Str) -> Text {
-  line = copy all_notes().lines().first_where(line => line.ends_with("  {option}"))
-    else panic("no note offers it")
-  copy line.trim().cut(' ').0
+// One option of a question in a note.
+pub data Offer { code: Text, path: Text }
+
+pub fn offers() -> List<Offer> {
+  all_notes().lines().filter_map(line => {
+    (code, some(path)) = (try line.strip_prefix("    ")).cut_text("  ") else panic("{line}")
+    Offer { code, path }
+  })
 }
+
+pub fn offered() -> List<Text> { offers().map(offer => copy offer.path) }
+
+pub fn code_for(path: Str) -> Text {
+  copy offers().first_where(offer => offer.path == path)?.code else panic("no note offers it")
+}
+
+pub fn pick(path: Str) { expect run_answer(code_for(path)) == 0 }

@@ -5,14 +5,12 @@ import io
 import sim
 import server/scenarios { run_command, start_command, wait }
 import ./scene {
-  all_notes, code_for, folders, listing, on_machine, put, run_answer, run_once, spring,
-  take_release, with_empty_drop,
+  all_notes, code_for, first_release, folders, listing, on_machine, once, pick, put, run_answer,
+  run_once, spring, take_release, with_empty_drop,
 }
 import ./shop { name_for }
 
 with scenarios
-
-const once = "watch {folders} --once"
 
 fn is_on_record(name: Str) -> Bool { listing("private/released").has("{name}.json") }
 
@@ -28,7 +26,7 @@ test "nothing is released on an answer once it has been replaced, whenever in a 
     put("acme/s/old/B.otf", "older")
     put("acme/s/new/B.otf", "brand")
     run_once()
-    expect run_answer(code_for("s/old/B.otf")) == 0
+    pick("s/old/B.otf")
     new_code = code_for("s/new/B.otf")
 
     // This job is ahead of the other, and has nothing to do with the answer.
@@ -87,8 +85,6 @@ fn is_copied(folder: Str) -> Bool {
   is_on_record(name) or listing("private/staging/{name}.1/files/{folder}").has("B.otf")
 }
 
-fn first_release(folder: Str) -> Text { "{name_for("acme/{folder}/f.job")}-r1" }
-
 test "no job is released from a folder that leaves before the job is copied, whenever that is" {
   set_time_limit(240s)
   withdrawal = each(Withdrawal.all)
@@ -105,7 +101,7 @@ test "no job is released from a folder that leaves before the job is copied, whe
       () => run_command(once),
       _ => {
         withdraw(withdrawal)
-        ["s", "t"].filter(is_copied).map(first_release)
+        ["s", "t"].filter(is_copied).map(folder => first_release("acme/{folder}/f.job"))
       },
     )
 
@@ -124,7 +120,8 @@ test "no job is released from a folder that leaves before the job is copied, whe
     })
 
     run_once()
-    expect listing("ready") == ["s", "t"].map(first_release) and all_notes() == ""
+    expect listing("ready") == ["s", "t"].map(folder => first_release("acme/{folder}/f.job"))
+      and all_notes() == ""
   })
 }
 
@@ -146,6 +143,6 @@ test "a new folder of the same name waits out the quiet time, even for files fro
     wait(29s)
     expect listing("ready").is_empty() and all_notes().contains("hasn't been quiet")
     wait(5s)
-    expect listing("ready") == [first_release("s")]
+    expect listing("ready") == ["{spring}-r1"]
   })
 }

@@ -5,7 +5,7 @@ import server/scenarios {
   consistently, read_file, remove_file, run_command, start_command, wait, write_file,
 }
 import ./scene {
-  all_notes, close, folders, list_jobs, listing, on_machine, put, reopen, run_once, spring,
+  all_notes, close, folders, list_jobs, listing, on_machine, once, put, reopen, run_once, spring,
   spring_manifest, with_spring,
 }
 
@@ -146,7 +146,7 @@ test "a damaged record of a close holds just that job, until it's closed or reop
     write_file("shop/private/closed/{spring}.json", each("", "\{}", "null"))
     put("acme/house/Brand.otf", "brand")
     put("acme/t/g.job", "font ../house/Brand.otf\nend")
-    expect run_command("watch {folders} --once").exit_code == 1
+    expect run_command(once).exit_code == 1
     expect listing("ready").size == 1 and listing("waiting") == ["{spring}.note.txt"]
     expect all_notes().contains("private/closed/{spring}.json")
 

@@ -3,7 +3,7 @@ import io
 import server/scenarios {
   becomes_true, consistently, main_host, move_clock, read_file, start_command, wait,
 }
-import ./scene { all_notes, flyer, folders, listing, on_machine, put, take_release, with_flyer }
+import ./scene { all_notes, flyer, folders, listing, on_machine, put, with_flyer }
 import ./shop
 
 with scenarios
