@@ -1,11 +1,10 @@
 // Tries the real main on jobs that are closed and reopened.
 
 import io
-import sim
 import server/scenarios { power_loss, remove_file, run_command, start_command, wait, write_file }
 import ./scene {
-  all_notes, close, folders, list_jobs, listing, on_machine, once, pick, put, reopen, run_once,
-  spring, spring_manifest, take_release, with_spring,
+  all_notes, at_each_file_operation, close, folders, list_jobs, listing, on_machine, once, pick,
+  put, reopen, run_once, spring, spring_manifest, take_release, with_spring,
 }
 import ./shop { name_for }
 
@@ -173,24 +172,15 @@ fn check_released_once(is_closed: Bool) {
 
 test "nothing reaches ready/ after a close, whenever in a run that comes" {
   set_time_limit(120s)
-  operation = each(1..=600)
   with_spring(has_font: false, () => {
     run_once()
     put("acme/house/Brand.otf", "brand")
 
-    // The pause ends by itself, in case `close` is waiting for the run to finish a delivery.
-    (result, ready_at_close) = sim.pause_at_file_operation(
-      operation,
-      5s,
-      () => run_command(once),
-      _ => {
-        close(spring)
-        listing("ready")
-      },
-    )
+    ready_at_close = at_each_file_operation(600, 5s, () => {
+      close(spring)
+      listing("ready")
+    })
 
-    if operation == 600 { expect ready_at_close is none }  // So no operation was left out.
-    expect result.exit_code == 0 and listing("private/staging").is_empty()
     if ready_at_close is some(ready) {
       expect listing("ready") == ready
       check_released_once(is_closed: true)
@@ -200,15 +190,11 @@ test "nothing reaches ready/ after a close, whenever in a run that comes" {
 
 test "a reopened job has a note until it's released, whenever in a run it's reopened" {
   set_time_limit(120s)
-  operation = each(1..=400)
   with_spring(has_font: false, () => {
     run_once()
     close(spring)
     put("acme/house/Brand.otf", "brand")
-    (result, paused) =
-      sim.pause_at_file_operation(operation, 5s, () => run_command(once), _ => reopen(spring))
-    if operation == 400 { expect paused is none }  // So no operation was left out.
-    expect result.exit_code == 0
+    paused = at_each_file_operation(400, 5s, () => reopen(spring))
     if paused is not none {
       expect listing("waiting").is_empty() == listing("ready").has("{spring}-r1")
     }

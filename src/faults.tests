@@ -2,9 +2,10 @@
 
 import file_details
 import io
-import sim
 import server/scenarios { power_loss, run_command }
-import ./scene { flyer, listing, on_machine, once, put, take_release, with_flyer }
+import ./scene {
+  at_each_file_operation, flyer, listing, on_machine, once, put, take_release, with_flyer,
+}
 
 with scenarios
 
@@ -78,23 +79,15 @@ fn is_copied() -> Bool {
 test "a job that's spoiled before its copy is complete isn't released" {
   set_time_limit(120s)
   meddling = each(Meddling.all)
-  operation = each(1..=450)
   with_flyer(() => {
     put("acme/spring/Brand.otf", "brand")
     put("rival/cover.tif", "rival")
-    (result, was_copied) = sim.pause_at_file_operation(
-      operation,
-      1m,
-      () => run_command(once),
-      _ => {
-        was_copied = is_copied()
-        meddle(meddling)
-        was_copied
-      },
-    )
+    was_copied = at_each_file_operation(450, 1m, () => {
+      has_copy = is_copied()
+      meddle(meddling)
+      has_copy
+    })
 
-    if operation == 450 { expect was_copied is none }  // So no operation was left out.
-    expect result.exit_code == 0
     if was_copied == false { expect listing("ready").is_empty() }
     for name in listing("ready") { expect take_release(name) == flyer_with("cover") }
   })

@@ -1,6 +1,7 @@
 // Helpers for the tests that run the real main on a simulated machine.
 
 import io
+import sim
 import server/scenarios { main_host, read_file, run_command, write_file }
 import ./main
 import ./shop { name_for }
@@ -35,6 +36,22 @@ pub fn with_spring(has_font: Bool, scene: fn()) {
 pub fn with_empty_drop(scene: fn()) { scenarios.run(main.main, autostart: false, scene) }
 
 pub fn run_once() { expect run_command(once).exit_code == 0 }
+
+// Runs once, and has `step_in` act just before one of the run's file operations. The test is
+// repeated for each of those, and `limit` has to be more than there are. The pause ends by itself
+// after `patience`, in case `step_in` is waiting for the run. Returns none if the run ended first.
+pub fn at_each_file_operation<R>(
+  limit: Int,
+  patience: Duration,
+  step_in: concurrent fn() -> R,
+) -> R? {
+  operation = each(1..=limit)
+  (run, result) =
+    sim.pause_at_file_operation(operation, patience, () => run_command(once), _ => step_in())
+  if operation == limit { expect result is none }  // So no operation was left out.
+  expect run.exit_code == 0 and listing("private/staging").is_empty()
+  result
+}
 
 pub fn run_answer(code: Str) -> Int { run_command("answer --shop shop {code}").exit_code }
 

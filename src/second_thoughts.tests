@@ -2,11 +2,10 @@
 
 import file_details
 import io
-import sim
-import server/scenarios { run_command, start_command, wait }
+import server/scenarios { start_command, wait }
 import ./scene {
-  all_notes, code_for, first_release, folders, listing, on_machine, once, pick, put, run_answer,
-  run_once, spring, take_release, with_empty_drop,
+  all_notes, at_each_file_operation, code_for, first_release, folders, listing, on_machine, pick,
+  put, run_answer, run_once, spring, take_release, with_empty_drop,
 }
 import ./shop { name_for }
 
@@ -20,7 +19,6 @@ fn font_in(revision: Str) -> List<Text> {
 
 test "nothing is released on an answer once it has been replaced, whenever in a run that comes" {
   set_time_limit(240s)
-  operation = each(1..=600)
   with_empty_drop(() => {
     put("acme/s/f.job", "font B.otf\nend")
     put("acme/s/old/B.otf", "older")
@@ -32,19 +30,11 @@ test "nothing is released on an answer once it has been replaced, whenever in a 
     // This job is ahead of the other, and has nothing to do with the answer.
     put("acme/a.job", "file a.job\nend")
 
-    // The pause ends by itself, in case `answer` is waiting for the run to finish a delivery.
-    (result, was_on_record) = sim.pause_at_file_operation(
-      operation,
-      5s,
-      () => run_command(once),
-      _ => {
-        expect run_answer(new_code) == 0
-        is_on_record(spring)
-      },
-    )
+    was_on_record = at_each_file_operation(600, 5s, () => {
+      expect run_answer(new_code) == 0
+      is_on_record(spring)
+    })
 
-    if operation == 600 { expect was_on_record is none }  // So no operation was left out.
-    expect result.exit_code == 0 and listing("private/staging").is_empty()
     expect listing("ready").size == 2 and all_notes() == ""
     if was_on_record is none { return }
 
@@ -88,25 +78,17 @@ fn is_copied(folder: Str) -> Bool {
 test "no job is released from a folder that leaves before the job is copied, whenever that is" {
   set_time_limit(240s)
   withdrawal = each(Withdrawal.all)
-  operation = each(1..=600)
   with_empty_drop(() => {
     for folder in ["s", "t"] {
       put("acme/{folder}/f.job", "font B.otf\nend")
       put("acme/{folder}/B.otf", folder)
     }
 
-    (result, copied) = sim.pause_at_file_operation(
-      operation,
-      1m,
-      () => run_command(once),
-      _ => {
-        withdraw(withdrawal)
-        ["s", "t"].filter(is_copied).map(folder => first_release("acme/{folder}/f.job"))
-      },
-    )
+    copied = at_each_file_operation(600, 1m, () => {
+      withdraw(withdrawal)
+      ["s", "t"].filter(is_copied).map(folder => first_release("acme/{folder}/f.job"))
+    })
 
-    if operation == 600 { expect copied is none }  // So no operation was left out.
-    expect result.exit_code == 0 and listing("private/staging").is_empty()
     may_be_released = copied else return
     run_once()
     expect listing("ready").all(name => may_be_released.has(name))
