@@ -5,7 +5,7 @@ import server/scenarios { remove_file, write_file }
 import ./samples { checksum }
 import ./scene {
   all_notes, code_for, first_release, listing, offered, on_machine, pick, put, revision_label,
-  run_answer, run_once, spring, take_release, with_empty_drop,
+  run_answer, run_once, s_job, take_release, with_empty_drop,
 }
 
 with scenarios
@@ -59,7 +59,7 @@ test "a checksum only vouches for another job's file on a line that's spelled al
 
     put("acme/s/f.job", "font B.otf\nfont B.otf {checksum("brand")}\nend\n")
     run_once()
-    expect listing("ready") == ["{spring}-r1"] and offered().size == 0
+    expect listing("ready") == ["{s_job}-r1"] and offered().size == 0
   })
 }
 
@@ -71,7 +71,7 @@ fn pass_over_old_logo() {
   run_once()
   pick("s/logo.tif")
   run_once()
-  expect take_release("{spring}-r1").has("s/logo.tif=new")
+  expect take_release("{s_job}-r1").has("s/logo.tif=new")
 
   remove_file("drop/acme/s/logo.tif")
   run_once()
@@ -92,7 +92,7 @@ test "a file that was passed over isn't released until it's picked, even if it's
 
     pick("s/old/logo.tif")
     run_once()
-    expect take_release("{spring}-r2-CORRECTION").has("s/old/logo.tif=redone")
+    expect take_release("{s_job}-r2-CORRECTION").has("s/old/logo.tif=redone")
   })
 }
 
@@ -102,7 +102,7 @@ test "the file that was picked needs no question when it's sent again" {
     remove_file("drop/acme/s/old/logo.tif")
     put("acme/s/logo.tif", "newer")
     run_once()
-    expect take_release("{spring}-r2-CORRECTION").has("s/logo.tif=newer")
+    expect take_release("{s_job}-r2-CORRECTION").has("s/logo.tif=newer")
     expect all_notes() == ""
   })
 }
@@ -116,7 +116,7 @@ test "a file is passed over for one name in one job, and a checksum that fits ou
       each(copy "artwork old/logo.tif\nend", "artwork logo.tif {checksum("old")}\nend"),
     )
     run_once()
-    expect listing("ready") == ["{spring}-r2-CORRECTION", first_release("acme/s/g.job")]
+    expect listing("ready") == ["{s_job}-r2-CORRECTION", first_release("acme/s/g.job")]
   })
 }
 
@@ -221,7 +221,7 @@ test "a question that the build before passing over asked can be answered, and i
     }
 
     run_once()
-    expect take_release("{spring}-r1").has("s/logo.tif=logo.tif")
+    expect take_release("{s_job}-r1").has("s/logo.tif=logo.tif")
   })
 }
 
@@ -302,7 +302,7 @@ fn Model.run(edit self) {
     if file != @released {
       @revisions += 1
       @released = file
-      expect take_release("{spring}-{revision_label(@revisions)}").has(@released)
+      expect take_release("{s_job}-{revision_label(@revisions)}").has(@released)
     }
   }
 

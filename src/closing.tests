@@ -4,7 +4,7 @@ import io
 import server/scenarios { power_loss, remove_file, run_command, start_command, wait, write_file }
 import ./scene {
   all_notes, at_each_file_operation, close, folders, list_jobs, listing, on_machine, once, pick,
-  put, reopen, run_once, spring, spring_manifest, take_release, with_spring,
+  put, reopen, run_once, s_job, s_manifest, take_release, with_s_job,
 }
 import ./shop { name_for }
 
@@ -18,89 +18,89 @@ fn is_quiet_after_run() -> Bool {
 
 fn release_and_close() {
   run_once()
-  _ = take_release("{spring}-r1")
-  close(spring)
+  _ = take_release("{s_job}-r1")
+  close(s_job)
 }
 
 test "a closed job isn't corrected by a new font until it's reopened" {
-  with_spring(has_font: true, () => {
+  with_s_job(has_font: true, () => {
     release_and_close()
     put("acme/house/Brand.otf", "newer")
-    expect is_quiet_after_run() and list_jobs() == "{spring} closed 1\n"
+    expect is_quiet_after_run() and list_jobs() == "{s_job} closed 1\n"
     remove_file("drop/acme/s/art.tif")
-    expect is_quiet_after_run() and list_jobs() == "{spring} closed 1\n"
+    expect is_quiet_after_run() and list_jobs() == "{s_job} closed 1\n"
     put("acme/s/art.tif", "art")
-    expect is_quiet_after_run() and list_jobs() == "{spring} closed 1\n"
+    expect is_quiet_after_run() and list_jobs() == "{s_job} closed 1\n"
 
-    reopen(spring)
-    expect list_jobs() == "{spring} released 1\n"
+    reopen(s_job)
+    expect list_jobs() == "{s_job} released 1\n"
     run_once()
-    expect take_release("{spring}-r2-CORRECTION").has("house/Brand.otf=newer")
+    expect take_release("{s_job}-r2-CORRECTION").has("house/Brand.otf=newer")
   })
 }
 
 test "a waiting job can be closed and reopened, and doing either twice is no error" {
-  with_spring(has_font: false, () => {
+  with_s_job(has_font: false, () => {
     run_once()
-    for _ in 0..2 { close(spring) }
+    for _ in 0..2 { close(s_job) }
     expect listing("waiting").is_empty()
     put("acme/house/Brand.otf", "brand")
-    expect is_quiet_after_run() and list_jobs() == "{spring} closed 0\n"
+    expect is_quiet_after_run() and list_jobs() == "{s_job} closed 0\n"
 
-    for _ in 0..2 { reopen(spring) }
-    expect list_jobs() == "{spring} waiting 0\n" and all_notes().contains("reopened")
+    for _ in 0..2 { reopen(s_job) }
+    expect list_jobs() == "{s_job} waiting 0\n" and all_notes().contains("reopened")
     run_once()
-    expect listing("ready") == ["{spring}-r1"] and all_notes() == ""
+    expect listing("ready") == ["{s_job}-r1"] and all_notes() == ""
   })
 }
 
 test "an unknown name changes no job" {
-  unknown = each(copy "nosuch", "../released/{spring}", name_for("acme/early/"))
-  with_spring(has_font: false, () => {
+  unknown = each(copy "nosuch", "../released/{s_job}", name_for("acme/early/"))
+  with_s_job(has_font: false, () => {
     put("acme/early/a.tif", "x")
     run_once()
-    expect run_command("close --shop shop {spring} {unknown}").exit_code == 1
+    expect run_command("close --shop shop {s_job} {unknown}").exit_code == 1
     expect run_command("close --shop shop").exit_code == 2
-    expect list_jobs() == "{spring} waiting 0\n"
+    expect list_jobs() == "{s_job} waiting 0\n"
 
-    close(spring)
-    expect run_command("reopen --shop shop {spring} {unknown}").exit_code == 1
+    close(s_job)
+    expect run_command("reopen --shop shop {s_job} {unknown}").exit_code == 1
     expect run_command("reopen --shop shop").exit_code == 2
-    expect list_jobs() == "{spring} closed 0\n"
+    expect list_jobs() == "{s_job} closed 0\n"
   })
 }
 
 test "closing outlasts a power cut, the manifest's removal and return, and the answers' removal" {
-  with_spring(has_font: true, () => {
+  with_s_job(has_font: true, () => {
     put("acme/s/old/art.tif", "old")
     run_once()
     pick("s/art.tif")
-    close(spring)
+    close(s_job)
     power_loss()
     for path in ["drop/acme/s/f.job", "drop/acme/s/old/art.tif", "shop/private/answers.json"] {
       remove_file(path)
     }
 
     run_once()
-    put("acme/s/f.job", spring_manifest)
-    expect is_quiet_after_run() and list_jobs() == "{spring} closed 0\n"
+    put("acme/s/f.job", s_manifest)
+    expect is_quiet_after_run() and list_jobs() == "{s_job} closed 0\n"
   })
 }
 
 test "a job that was closed is still known once it has gone" {
-  with_spring(has_font: false, () => {
+  with_s_job(has_font: false, () => {
     run_once()
-    close(spring)
+    close(s_job)
     on_machine(() => io.remove_tree("drop/acme"))
     for _ in 0..2 {
-      reopen(spring)
+      reopen(s_job)
       expect is_quiet_after_run() and list_jobs() == ""
     }
   })
 }
 
 test "a closed job's folder is still another job's" {
-  with_spring(has_font: true, () => {
+  with_s_job(has_font: true, () => {
     release_and_close()
     put("acme/x.job", "artwork art.tif\nend")
     run_once()
@@ -109,43 +109,43 @@ test "a closed job's folder is still another job's" {
 }
 
 test "a reopened job keeps its answers, and what they passed over" {
-  with_spring(has_font: true, () => {
+  with_s_job(has_font: true, () => {
     put("acme/s/old/art.tif", "old")
     run_once()
     pick("s/art.tif")
-    close(spring)
+    close(s_job)
     expect is_quiet_after_run()
-    reopen(spring)
+    reopen(s_job)
     release_and_close()
 
     remove_file("drop/acme/s/art.tif")
     expect is_quiet_after_run()
-    reopen(spring)
+    reopen(s_job)
     run_once()
     expect listing("ready").is_empty() and all_notes().contains("you passed it over")
   })
 }
 
 test "no job is closed if one has a revision that's on record but undelivered" {
-  with_spring(has_font: true, () => {
+  with_s_job(has_font: true, () => {
     put("acme/a/a.job", "")
-    write_file("shop/ready/{spring}-r1/in-the-way", "")
+    write_file("shop/ready/{s_job}-r1/in-the-way", "")
     expect run_command(once).exit_code == 1
-    refusal = run_command("close --shop shop {name_for("acme/a/a.job")} {spring}")
+    refusal = run_command("close --shop shop {name_for("acme/a/a.job")} {s_job}")
     expect refusal.exit_code == 1 and refusal.stderr.contains("on record but undelivered")
     expect not list_jobs().contains("closed")
 
-    on_machine(() => io.Folder.open_to_edit("shop/ready").remove_tree("{spring}-r1"))
+    on_machine(() => io.Folder.open_to_edit("shop/ready").remove_tree("{s_job}-r1"))
     release_and_close()
   })
 }
 
 test "a running watcher soon sees a job closed and reopened, however slow its poll" {
-  with_spring(has_font: false, () => {
+  with_s_job(has_font: false, () => {
     put("bolt/.keep", "")
     _ = start_command("watch {folders} --poll 1h")
     wait(1m)
-    close(spring)
+    close(s_job)
     put("bolt/.keep", "x")  // A look at another customer mustn't put the job's old note back.
     wait(5s)
     expect all_notes() == ""
@@ -153,9 +153,9 @@ test "a running watcher soon sees a job closed and reopened, however slow its po
     put("acme/house/Brand.otf", "brand")
     wait(1m)
     expect listing("ready").is_empty()
-    reopen(spring)
+    reopen(s_job)
     wait(5s)
-    expect listing("ready") == ["{spring}-r1"] and all_notes() == ""
+    expect listing("ready") == ["{s_job}-r1"] and all_notes() == ""
   })
 }
 
@@ -164,20 +164,20 @@ test "a running watcher soon sees a job closed and reopened, however slow its po
 fn check_released_once(is_closed: Bool) {
   var taken = listing("ready").map(name => (copy name, take_release(name).size))
   if is_closed { expect is_quiet_after_run() }
-  if is_closed { reopen(spring) }
+  if is_closed { reopen(s_job) }
   run_once()
   taken.append(listing("ready").map(name => (copy name, take_release(name).size)))
-  expect taken == [("{spring}-r1", 3)]
+  expect taken == [("{s_job}-r1", 3)]
 }
 
 test "nothing reaches ready/ after a close, whenever in a run that comes" {
   set_time_limit(120s)
-  with_spring(has_font: false, () => {
+  with_s_job(has_font: false, () => {
     run_once()
     put("acme/house/Brand.otf", "brand")
 
     ready_at_close = at_each_file_operation(600, 5s, () => {
-      close(spring)
+      close(s_job)
       listing("ready")
     })
 
@@ -190,37 +190,37 @@ test "nothing reaches ready/ after a close, whenever in a run that comes" {
 
 test "a reopened job has a note until it's released, whenever in a run it's reopened" {
   set_time_limit(120s)
-  with_spring(has_font: false, () => {
+  with_s_job(has_font: false, () => {
     run_once()
-    close(spring)
+    close(s_job)
     put("acme/house/Brand.otf", "brand")
-    paused = at_each_file_operation(400, 5s, () => reopen(spring))
+    paused = at_each_file_operation(400, 5s, () => reopen(s_job))
     if paused is not none {
-      expect listing("waiting").is_empty() == listing("ready").has("{spring}-r1")
+      expect listing("waiting").is_empty() == listing("ready").has("{s_job}-r1")
     }
   })
 }
 
 test "whatever has failed, closing and reopening neither lose nor repeat a revision" {
   set_time_limit(120s)
-  with_spring(has_font: false, () => {
+  with_s_job(has_font: false, () => {
     run_once()
     put("acme/house/Brand.otf", "brand")
     _ = simulate(() => run_command(once))
-    check_released_once(is_closed: run_command("close --shop shop {spring}").exit_code == 0)
+    check_released_once(is_closed: run_command("close --shop shop {s_job}").exit_code == 0)
   })
 }
 
 test "a power cut after a close doesn't undo a delivery that had yet to be synced" {
-  with_spring(has_font: true, () => {
+  with_s_job(has_font: true, () => {
     run_once()
     on_machine(() => {
       opened = io.Folder.open_to_edit("shop")
-      opened.rename("ready/{spring}-r1", "private/staging/{spring}.1")
-      opened.rename("private/staging/{spring}.1", "ready/{spring}-r1", durable: false)
+      opened.rename("ready/{s_job}-r1", "private/staging/{s_job}.1")
+      opened.rename("private/staging/{s_job}.1", "ready/{s_job}-r1", durable: false)
     })
 
-    close(spring)
+    close(s_job)
     power_loss()
     check_released_once(is_closed: true)
   })

@@ -6,7 +6,7 @@ import server/scenarios { read_file, remove_file, start_command, wait }
 import ./samples { checksum }
 import ./scene {
   all_notes, close, folders, list_jobs, listing, offered, on_machine, pick, put, revision_label,
-  run_once, spring, take_release, with_empty_drop,
+  run_once, s_job, take_release, with_empty_drop,
 }
 
 with scenarios
@@ -55,17 +55,17 @@ test "a match that can never be compared is asked about, and not waited for" {
     expect listing("ready").is_empty() and offered().size == if is_link { 3 } else { 2 }
     pick(cover)
     run_once()
-    expect take_release("{spring}-r1").has("{cover}=brand")
+    expect take_release("{s_job}-r1").has("{cover}=brand")
   })
 }
 
 // Runs once, and takes away the release that's due. Returns its paths, other than the manifest's.
 fn released_as(revision: Str, left_out: [Str] = []) -> List<Text> {
   run_once()
-  receipt = read_file("shop/ready/{spring}-{revision}/RELEASE.txt") else panic("{all_notes()}")
+  receipt = read_file("shop/ready/{s_job}-{revision}/RELEASE.txt") else panic("{all_notes()}")
   expect receipt.lines().filter_map(line => line.strip_prefix("COPY LEFT OUT: ")) == left_out
-  expect not listing("waiting").has("{spring}.note.txt")
-  paths = take_release("{spring}-{revision}").map(file => copy file.cut('=').0)
+  expect not listing("waiting").has("{s_job}.note.txt")
+  paths = take_release("{s_job}-{revision}").map(file => copy file.cut('=').0)
   expect paths.has("s/f.job")
   paths.filter(path => path != "s/f.job").sorted()
 }
@@ -106,7 +106,7 @@ test "the copy that was released is kept when a nearer one arrives" {
     expect released_as("r1") == [text]
     put_fonts(["s/Brand.otf"])
     run_without_release()
-    expect listing("waiting").is_empty() and list_jobs() == "{spring} released 1\n"
+    expect listing("waiting").is_empty() and list_jobs() == "{s_job} released 1\n"
 
     put_manifest("# Again\nfont Brand.otf")
     expect released_as("r2-CORRECTION", left_out: ["s/Brand.otf"]) == [text]
@@ -183,7 +183,7 @@ test "a job waits while a spare copy is open for writing" {
     expect listing("ready").is_empty() and all_notes().contains("{text} is still open for writing")
     on_machine(() => (writer.take() else panic("it was opened")).close())
     wait(1m)
-    expect take_release("{spring}-r1") == ["{cover}=brand", "s/f.job=font Brand.otf\nend"]
+    expect take_release("{s_job}-r1") == ["{cover}=brand", "s/f.job=font Brand.otf\nend"]
   })
 }
 
@@ -192,7 +192,7 @@ test "a moved job with copies is only asked about as a repeat" {
     expect released_as("r1", left_out: [text]) == [cover]
     on_machine(() => io.rename("drop/acme/s", "drop/acme/t"))
     run_without_release()
-    expect offered() == ["t/f.job"] and all_notes().contains("{spring}-r1")
+    expect offered() == ["t/f.job"] and all_notes().contains("{s_job}-r1")
   })
 }
 
@@ -236,9 +236,9 @@ test "a closed job goes on following the copy of a drawing that was released" {
       run_once()
     }
 
-    close(spring)
+    close(s_job)
     run_once()
-    expect listing("ready") == ["{spring}-r1"] and all_notes() == ""
+    expect listing("ready") == ["{s_job}-r1"] and all_notes() == ""
   })
 }
 
@@ -390,7 +390,7 @@ fn Model.run(edit self) {
   }
 
   run_without_release()
-  expect listing("waiting").has("{spring}.note.txt") == (@job() is none)
+  expect listing("waiting").has("{s_job}.note.txt") == (@job() is none)
 }
 
 type Changes = List<Change> where it.size <= 8

@@ -26,12 +26,12 @@ test "whatever fails, each revision is released whole, and exactly once" {
   set_time_limit(120s)
   with_flyer(() => {
     var taken = List<(Text, List<Text>)>()
-    var expected: List<(Text, List<Text>)> = [(flyer("r1"), flyer_with("cover"))]
+    var expected: List<(Text, List<Text>)> = [("{flyer}-r1", flyer_with("cover"))]
     put("acme/spring/Brand.otf", "brand")
     if each(false, true) {
       expect run_command(once).exit_code == 0
       put("acme/spring/art/cover.tif", "fixed")
-      expected.push((flyer("r2-CORRECTION"), flyer_with("fixed")))
+      expected.push(("{flyer}-r2-CORRECTION", flyer_with("fixed")))
     }
 
     _ = simulate(() => run_command(once))

@@ -3,7 +3,7 @@
 
 import server/scenarios { read_file, remove_file, start_command, wait }
 import ./scene {
-  close, folders, list_jobs, listing, pick, put, reopen, revision_label, run_once, spring_manifest,
+  close, folders, list_jobs, listing, pick, put, reopen, revision_label, run_once, s_manifest,
   take_release, with_empty_drop,
 }
 import ./shop { name_for }
@@ -99,7 +99,7 @@ test "jobs are released, noted and listed as the model says" (steps: Steps, is_w
   set_time_limit(120s)
   with_empty_drop(() => {
     var model = Model { jobs: Place.all.map(_ => Job {}) }
-    for place in Place.all { put("acme/{place.name}/f.job", spring_manifest) }
+    for place in Place.all { put("acme/{place.name}/f.job", s_manifest) }
     model.take_step(:send_font(:light))
     if is_watching { _ = start_command("watch {folders}") }
     for step in [Step.send_art(:s, :red)] + steps {

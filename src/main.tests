@@ -17,7 +17,7 @@ with scenarios
 test "a job's note says what's holding it up, and goes when nothing is" {
   with_flyer(() => {
     run_once()
-    expect listing("waiting") == ["{shop.name_for("acme/spring/flyer.job")}.note.txt"]
+    expect listing("waiting") == ["{flyer}.note.txt"]
     expect all_notes() == """
       WAITING: acme/spring/flyer.job
 
@@ -40,8 +40,8 @@ test "a complete job is released once, even if it's taken away or sent again" {
     put("acme/spring/Brand.otf", "brand")
     put("acme/spring/unlisted.txt", "")
     run_once()
-    expect listing("ready") == [flyer("r1")]
-    expect take_release(flyer("r1")) == [
+    expect listing("ready") == ["{flyer}-r1"]
+    expect take_release("{flyer}-r1") == [
       "spring/Brand.otf=brand",
       "spring/art/cover.tif=cover",
       "spring/flyer.job=font Brand.otf size=5\nartwork cover.tif\nend",
@@ -63,10 +63,10 @@ test "a late correction is flagged while it waits, and when it's released" {
 
     put("acme/spring/Brand.otf", "BRAND")
     run_once()
-    expect listing("ready") == [flyer("r1"), flyer("r2-CORRECTION")]
-    expect read_file("shop/ready/{flyer("r2-CORRECTION")}/RELEASE.txt") is some(receipt)
-      and receipt.contains("this replaces {flyer("r1")}.\n- changed: spring/Brand.otf\n\n")
-    expect take_release(flyer("r1")).has("spring/Brand.otf=brand")
+    expect listing("ready") == ["{flyer}-r1", "{flyer}-r2-CORRECTION"]
+    expect read_file("shop/ready/{flyer}-r2-CORRECTION/RELEASE.txt") is some(receipt)
+      and receipt.contains("this replaces {flyer}-r1.\n- changed: spring/Brand.otf\n\n")
+    expect take_release("{flyer}-r1").has("spring/Brand.otf=brand")
   })
 }
 
@@ -93,7 +93,7 @@ test "whatever holds up a correction, its note warns against printing the job" {
       :missing_font => on_machine(() => io.remove("drop/acme/spring/Brand.otf"))
       :twin_font => put("acme/spring/old/Brand.otf", "older")
       :cut_manifest => put("acme/spring/flyer.job", "font")
-      :name_taken => write_file("shop/ready/{flyer("r2-CORRECTION")}/in-the-way", "")
+      :name_taken => write_file("shop/ready/{flyer}-r2-CORRECTION/in-the-way", "")
       :damaged_record => write_file("shop/private/released/{listing("private/released")[0]}", "")
     }
 
@@ -113,23 +113,23 @@ test "a job that doesn't fit on the disk has a note, and doesn't hold up the nex
     put("acme/spring/Brand.otf", "brand")
     main_host().edit_disk(disk => disk.free_bytes = 100_000)
     expect run_command(once).exit_code == 1
-    expect listing("ready") == [flyer("r1")] and all_notes().contains("The shop's side failed")
+    expect listing("ready") == ["{flyer}-r1"] and all_notes().contains("The shop's side failed")
   })
 }
 
 test "a release that's stuck in staging has a note and is finished, even if its job has gone" {
   with_flyer(() => {
     put("acme/spring/Brand.otf", "brand")
-    write_file("shop/ready/{flyer("r1")}/in-the-way", "")
+    write_file("shop/ready/{flyer}-r1/in-the-way", "")
     expect run_command(once).exit_code == 1
 
     on_machine(() => io.remove_tree("drop/acme"))
     expect run_command(once).exit_code == 1
     expect all_notes().contains("The shop's side failed")
 
-    on_machine(() => io.Folder.open_to_edit("shop/ready").remove_tree(flyer("r1")))
+    on_machine(() => io.Folder.open_to_edit("shop/ready").remove_tree("{flyer}-r1"))
     run_once()
-    expect take_release(flyer("r1")).has("spring/Brand.otf=brand") and all_notes() == ""
+    expect take_release("{flyer}-r1").has("spring/Brand.otf=brand") and all_notes() == ""
   })
 }
 
@@ -144,7 +144,7 @@ test "a job waits for the font that its artwork's style sheet names" {
 
     put("acme/house/Brand.otf", "brand")
     run_once()
-    expect take_release(flyer("r1")).map(file => copy file.cut('=').0)
+    expect take_release("{flyer}-r1").map(file => copy file.cut('=').0)
       == ["house/Brand.otf", "house/style.css", "spring/art/poster.svg", "spring/flyer.job"]
   })
 }
@@ -164,7 +164,7 @@ test "a job waits for each picture in an image-set" {
 
     for name in ["x.png", "y.png"] { put("acme/spring/{name}", "picture") }
     run_once()
-    expect take_release(flyer("r1")).filter(file => file.ends_with("=picture"))
+    expect take_release("{flyer}-r1").filter(file => file.ends_with("=picture"))
       == ["spring/x.png=picture", "spring/y.png=picture"]
   })
 }
@@ -187,7 +187,7 @@ test "an SVG in Latin-1 finds a picture with an accent in its name" {
     put("acme/spring/poster.svg", concat([start, [0xe9], `.png"/></svg>`]))
     put("acme/spring/caf\u{e9}.png", "picture")
     run_once()
-    expect all_notes() == "" and listing("ready") == [flyer("r1")]
+    expect all_notes() == "" and listing("ready") == ["{flyer}-r1"]
   })
 }
 
@@ -229,12 +229,12 @@ test "the operator says which of two matches is meant, and can change their mind
 
     expect run_answer(older) == 0
     run_once()
-    expect take_release(flyer("r1")).filter(file => file.contains(".otf="))
+    expect take_release("{flyer}-r1").filter(file => file.contains(".otf="))
       == ["spring/old/BRAND.otf=older"]
 
     expect run_answer(newer) == 0
     run_once()
-    expect take_release(flyer("r2-CORRECTION")).has("spring/Brand.otf=brand")
+    expect take_release("{flyer}-r2-CORRECTION").has("spring/Brand.otf=brand")
   })
 }
 
@@ -246,7 +246,7 @@ test "a mistyped code doesn't wipe out the answer that was given" {
     code = code_for("spring/Brand.otf")
     expect run_answer(code) == 0 and run_answer("{code}1") == 1
     run_once()
-    expect listing("ready") == [flyer("r1")]
+    expect listing("ready") == ["{flyer}-r1"]
   })
 }
 
@@ -306,7 +306,7 @@ test "two names that differ only in case each get their own answer" {
 
     pick("spring/logo.png")
     run_once()
-    expect take_release(flyer("r1")).filter(file => file.contains(".png="))
+    expect take_release("{flyer}-r1").filter(file => file.contains(".png="))
       == ["spring/Logo.png=big", "spring/logo.png=small"]
   })
 }
@@ -324,7 +324,7 @@ test "a file that looks unfinished waits for the operator's word on those bytes"
     expect listing("ready").is_empty()
     pick("spring/art/cover.tif")
     run_once()
-    expect listing("ready") == [flyer("r1")]
+    expect listing("ready") == ["{flyer}-r1"]
   })
 }
 
@@ -449,7 +449,7 @@ test "a note says which record is damaged, and how" {
     put("acme/spring/Brand.otf", "brand")
     run_once()
     write_file("shop/private/answers.json", "\{}")
-    if record is :closure { close(shop.name_for("acme/spring/flyer.job")) }
+    if record is :closure { close(flyer) }
     for name in listing(record.folder).filter(name => name.ends_with(".json")) {
       write_file("shop/{record.folder}/{name}", "\{")
     }
@@ -479,7 +479,7 @@ test "damaged answers hold every job, and one note says so until they're mended"
 
     on_machine(() => io.remove("shop/private/answers.json"))
     if is_watching { wait(1m) } else { run_once() }
-    expect listing("ready") == [flyer("r1")] and listing("waiting").is_empty()
+    expect listing("ready") == ["{flyer}-r1"] and listing("waiting").is_empty()
   })
 }
 
@@ -541,7 +541,7 @@ test "a link to a customer's folder isn't a second customer, and nor is the syst
     })
 
     run_once()
-    expect listing("ready") == [flyer("r1")] and listing("waiting").size == 1
+    expect listing("ready") == ["{flyer}-r1"] and listing("waiting").size == 1
     expect all_notes().starts_with("WAITING: rival\n\n- A customer's folder can't be a link")
   })
 }
@@ -558,7 +558,7 @@ test "a job in a folder that can't be read has a note, until it can be" {
 
     on_machine(() => file_details.chmod(folder, 0o755))
     run_once()
-    expect listing("ready") == [flyer("r1")] and all_notes() == ""
+    expect listing("ready") == ["{flyer}-r1"] and all_notes() == ""
   })
 }
 

@@ -5,7 +5,7 @@ import server/scenarios { remove_file, start_command, wait, write_file }
 import ./samples { checksum }
 import ./scene {
   all_notes, code_for, folders, listing, offered, offers, on_machine, pick, put, revision_label,
-  run_answer, run_once, spring, take_release, with_empty_drop,
+  run_answer, run_once, s_job, take_release, with_empty_drop,
 }
 
 with scenarios
@@ -30,8 +30,8 @@ fn run_to_question() -> List<Text> {
 // Runs once, and takes away the release that's due. Returns its fonts and pictures.
 fn run_to_release(revision: Str) -> List<Text> {
   run_once()
-  expect listing("ready") == ["{spring}-{revision}"] and all_notes() == ""
-  take_release("{spring}-{revision}")
+  expect listing("ready") == ["{s_job}-{revision}"] and all_notes() == ""
+  take_release("{s_job}-{revision}")
     .filter(file => file.contains(".otf=") or file.contains(".tif="))
 }
 
@@ -231,7 +231,7 @@ test "a passed-over font that's sent again isn't asked about until one answer wi
     wait(30s)
     pick("s/old/B.otf")
     wait(15s)
-    expect listing("ready") == ["{spring}-r2-CORRECTION"]
+    expect listing("ready") == ["{s_job}-r2-CORRECTION"]
   })
 }
 
@@ -239,7 +239,7 @@ test "a question from the build before passing over by bytes can be answered, an
   with_list(() => {
     question = copy code_for(new_font).cut('-').0
     write_file(
-      "shop/private/choices/{spring}.json",
+      "shop/private/choices/{s_job}.json",
       `{"by_question":{"Q":{"slot":"acme/s/f.job//s/text/B.otf",`.replace("Q", question)
         + `"paths":["s/text/new/B.otf","s/text/old/B.otf"]}}}`,
     )

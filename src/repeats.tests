@@ -4,8 +4,7 @@ import io
 import server/scenarios { power_loss, read_file, run_command, start_command, wait, write_file }
 import ./scene {
   all_notes, close, code_for, first_release, folders, list_jobs, listing, offered, on_machine, once,
-  pick, put, run_answer, run_once, spring, spring_manifest, take_release, with_empty_drop,
-  with_spring,
+  pick, put, run_answer, run_once, s_job, s_manifest, take_release, with_empty_drop, with_s_job,
 }
 import ./shop { name_for }
 
@@ -18,18 +17,18 @@ fn repeat_lines(manifest: Str) -> List<Text> {
 }
 
 fn put_copy(folder: Str, art: Str = "art") {
-  put("{folder}/g.job", spring_manifest)
+  put("{folder}/g.job", s_manifest)
   put("{folder}/art.tif", art)
 }
 
-fn release_spring() {
+fn release_s_job() {
   run_once()
-  _ = take_release("{spring}-r1")
+  _ = take_release("{s_job}-r1")
 }
 
 // Leaves the shop as the build before closing would have.
 fn make_shop_older() {
-  record = "shop/private/released/{spring}.json"
+  record = "shop/private/released/{s_job}.json"
   (fields, some(_)) =
     (read_file(record) else "").cut_text(`,"subject"`) else panic("it has a subject")
   write_file(record, "{fields}}")
@@ -40,20 +39,20 @@ fn make_shop_older() {
 
 test "a moved job is asked about, and is then released as a repeat, or closed" {
   (is_older, is_wanted) = (each(false, true), each(false, true))
-  with_spring(has_font: true, () => {
-    release_spring()
+  with_s_job(has_font: true, () => {
+    release_s_job()
     if is_older { make_shop_older() }
-    close(spring)
+    close(s_job)
     put("acme/house/Brand.otf", "newer")
     on_machine(() => io.rename("drop/acme/s", "drop/acme/t"))
     run_once()
-    expect listing("ready").is_empty() and all_notes().contains("{spring}-r1")
+    expect listing("ready").is_empty() and all_notes().contains("{s_job}-r1")
     expect all_notes().contains("shared files differ") and offered().size == 1
 
     if is_wanted {
       pick("t/f.job")
       run_once()
-      expect repeat_lines("acme/t/f.job") == ["REPEAT: {spring}-r1"]
+      expect repeat_lines("acme/t/f.job") == ["REPEAT: {s_job}-r1"]
     } else {
       close(name_for("acme/t/f.job"))
       run_once()
@@ -65,28 +64,28 @@ test "a moved job is asked about, and is then released as a repeat, or closed" {
 }
 
 test "a revision that was replaced counts, and another customer's doesn't" {
-  with_spring(has_font: true, () => {
-    release_spring()
+  with_s_job(has_font: true, () => {
+    release_s_job()
     if each(false, true) { make_shop_older() }
     put("acme/s/art.tif", "new")
     run_once()
-    _ = take_release("{spring}-r2-CORRECTION")
+    _ = take_release("{s_job}-r2-CORRECTION")
 
     for folder in ["acme/t", "bolt/t"] { put_copy(folder) }
     put("bolt/house/Brand.otf", "brand")
     run_once()
     expect listing("ready").size == 1 and repeat_lines("bolt/t/g.job").is_empty()
-    expect all_notes().starts_with("WAITING: acme/t/g.job") and all_notes().contains("{spring}-r1")
+    expect all_notes().starts_with("WAITING: acme/t/g.job") and all_notes().contains("{s_job}-r1")
     expect not all_notes().contains("differ") and not all_notes().contains("bolt")
   })
 }
 
 test "of two alike that arrive together, one is released, and the other asks until it's edited" {
-  with_spring(has_font: true, () => {
+  with_s_job(has_font: true, () => {
     put_copy("acme/t")
-    release_spring()
-    expect listing("ready").is_empty() and all_notes().contains("{spring}-r1")
-    put("acme/t/g.job", "# Again\n{spring_manifest}")
+    release_s_job()
+    expect listing("ready").is_empty() and all_notes().contains("{s_job}-r1")
+    put("acme/t/g.job", "# Again\n{s_manifest}")
     run_once()
     expect repeat_lines("acme/t/g.job").is_empty() and all_notes() == ""
 
@@ -98,35 +97,35 @@ test "of two alike that arrive together, one is released, and the other asks unt
 }
 
 test "an answer is for one job, and outlasts a change to a shared file" {
-  with_spring(has_font: true, () => {
+  with_s_job(has_font: true, () => {
     for folder in ["acme/t", "acme/u"] { put_copy(folder) }
-    release_spring()
+    release_s_job()
     codes = [code_for("t/g.job"), code_for("u/g.job")]
-    close(spring)
+    close(s_job)
     for at, folder in ["t", "u"] {
       expect run_answer(codes[at]) == 0
       put("acme/house/Brand.otf", folder)
       run_once()
-      expect repeat_lines("acme/{folder}/g.job") == ["REPEAT: {spring}-r1"]
+      expect repeat_lines("acme/{folder}/g.job") == ["REPEAT: {s_job}-r1"]
       expect listing("ready").count(name => name.ends_with("-r1")) == at + 1
     }
   })
 }
 
 test "an answer lapses if the job's own files change" {
-  with_spring(has_font: true, () => {
+  with_s_job(has_font: true, () => {
     put_copy("acme/t")
-    release_spring()
+    release_s_job()
     pick("t/g.job")
     for folder in ["s", "t"] { put("acme/{folder}/art.tif", "new") }
     run_once()
-    expect listing("ready").size == 1 and all_notes().contains("{spring}-r2-CORRECTION")
+    expect listing("ready").size == 1 and all_notes().contains("{s_job}-r2-CORRECTION")
   })
 }
 
 test "a job isn't made to look new if a later release had its shared files too" {
-  with_spring(has_font: true, () => {
-    release_spring()
+  with_s_job(has_font: true, () => {
+    release_s_job()
     put("acme/house/Brand.otf", "newer")
     put_copy("acme/t")
     run_once()
@@ -137,24 +136,24 @@ test "a job isn't made to look new if a later release had its shared files too" 
 test "a job is asked about even if its move changes which files are its own" {
   folder = each("t", "house")
   manifest = "font ../house/Brand.otf\nartwork ../s/art.tif\nend"
-  with_spring(has_font: true, () => {
+  with_s_job(has_font: true, () => {
     put("acme/s/f.job", manifest)
-    release_spring()
+    release_s_job()
     put("acme/{folder}/g.job", manifest)
     run_once()
-    expect listing("ready").is_empty() and all_notes().contains("{spring}-r1")
+    expect listing("ready").is_empty() and all_notes().contains("{s_job}-r1")
     expect not all_notes().contains("differ")
   })
 }
 
 test "a file that the job wouldn't release doesn't make it new" {
-  with_spring(has_font: true, () => {
+  with_s_job(has_font: true, () => {
     put_copy("acme/t")
     put("acme/t/old/art.tif", "old")
-    release_spring()
+    release_s_job()
     pick("t/art.tif")
     run_once()
-    expect listing("ready").is_empty() and all_notes().contains("{spring}-r1")
+    expect listing("ready").is_empty() and all_notes().contains("{s_job}-r1")
   })
 }
 
@@ -171,7 +170,7 @@ test "own files are compared as a set of checksums, whatever their names" {
 
 test "whatever fails, just one of two alike is released" {
   set_time_limit(120s)
-  with_spring(has_font: true, () => {
+  with_s_job(has_font: true, () => {
     put_copy("acme/t")
     _ = simulate(() => run_command(once))
     for _ in 0..2 {
@@ -187,11 +186,11 @@ test "whatever fails, just one of two alike is released" {
 }
 
 test "a job that's renamed only in case makes a correction, with no question" {
-  with_spring(has_font: true, () => {
-    release_spring()
+  with_s_job(has_font: true, () => {
+    release_s_job()
     on_machine(() => io.rename("drop/acme/s", "drop/acme/S"))
     run_once()
-    expect take_release("{spring}-r2-CORRECTION").has("S/art.tif=art") and all_notes() == ""
+    expect take_release("{s_job}-r2-CORRECTION").has("S/art.tif=art") and all_notes() == ""
   })
 }
 
@@ -202,7 +201,7 @@ test "the codes for a file that looks unfinished, and for a repeat, stay as they
     put("acme/s/a.tif", "")
     run_once()
     expect code_for("s/a.tif") == "f57085061e97-1" and run_answer("f57085061e97-1") == 0
-    release_spring()
+    release_s_job()
 
     on_machine(() => io.rename("drop/acme/s", "drop/acme/t"))
     run_once()
@@ -228,7 +227,7 @@ test "a job that's moved onto a released job's path is its correction, with no q
     })
 
     run_once()
-    receipt = read_file("shop/ready/{spring}-r2-CORRECTION/RELEASE.txt") else ""
+    receipt = read_file("shop/ready/{s_job}-r2-CORRECTION/RELEASE.txt") else ""
     expect receipt.contains("\n- changed: s/f.job\n- added: s/b.txt\n- removed: s/a.txt\n")
     expect not receipt.contains("REPEAT:") and all_notes() == ""
   })

@@ -4,33 +4,32 @@ import file_details
 import io
 import server/scenarios { run_command, start_command, wait, write_file }
 import ./scene {
-  folders, list_jobs, listing, on_machine, once, put, run_once, spring, with_empty_drop,
-  with_spring,
+  folders, list_jobs, listing, on_machine, once, put, run_once, s_job, with_empty_drop, with_s_job,
 }
 import ./shop { name_for }
 
 with scenarios
 
 test "each job is listed with its state and its latest revision, in the order of its name's bytes" {
-  with_spring(has_font: false, () => {
+  with_s_job(has_font: false, () => {
     put("Zed/a.job", "")
     zed = "{name_for("Zed/a.job")} waiting 0\n"
     run_once()
-    expect list_jobs() == "{zed}{spring} waiting 0\n"
+    expect list_jobs() == "{zed}{s_job} waiting 0\n"
 
     for revision in 1..=2 {
       put("acme/house/Brand.otf", "font {revision}")
       run_once()
-      expect list_jobs() == "{zed}{spring} released {revision}\n"
+      expect list_jobs() == "{zed}{s_job} released {revision}\n"
     }
 
     put("acme/s/f.job", "font")
     run_once()
-    expect list_jobs() == "{zed}{spring} waiting 2\n"
+    expect list_jobs() == "{zed}{s_job} waiting 2\n"
 
     on_machine(() => io.remove_tree("drop/acme"))
     run_once()
-    expect list_jobs() == "{zed}{spring} released 2\n"
+    expect list_jobs() == "{zed}{s_job} released 2\n"
   })
 }
 
@@ -51,32 +50,32 @@ test "notes that aren't a job's aren't listed" {
 }
 
 test "jobs are listed beside a watcher that has lost the drop folder" {
-  with_spring(has_font: false, () => {
+  with_s_job(has_font: false, () => {
     _ = start_command("watch {folders}")
     wait(1m)
     on_machine(() => io.rename("drop", "away"))
     wait(15s)
-    expect listing("waiting").size == 2 and list_jobs() == "{spring} waiting 0\n"
+    expect listing("waiting").size == 2 and list_jobs() == "{s_job} waiting 0\n"
   })
 }
 
 test "a job that's stuck in staging is waiting, even if its manifest has gone" {
-  with_spring(has_font: true, () => {
-    write_file("shop/ready/{spring}-r1/in-the-way", "")
+  with_s_job(has_font: true, () => {
+    write_file("shop/ready/{s_job}-r1/in-the-way", "")
     expect run_command(once).exit_code == 1
     on_machine(() => io.remove_tree("drop/acme"))
     expect run_command(once).exit_code == 1
-    expect list_jobs() == "{spring} waiting 1\n"
+    expect list_jobs() == "{s_job} waiting 1\n"
   })
 }
 
 test "a damaged record is reported, and hides no job" {
-  with_spring(has_font: true, () => {
+  with_s_job(has_font: true, () => {
     run_once()
     write_file("shop/private/released/a.json", "")
     listed = run_command("jobs --shop shop")
     expect listed.exit_code == 1 and listed.stderr.contains("a.json")
-    expect listed.stdout == "a released ?\n{spring} released 1\n"
+    expect listed.stdout == "a released ?\n{s_job} released 1\n"
   })
 }
 

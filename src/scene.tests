@@ -9,7 +9,10 @@ import ./shop { name_for }
 pub const folders = "--drop drop --shop shop"
 pub const once = "watch {folders} --once"
 
-// The machine starts with a job that's only waiting for its font.
+// The name in the shop of acme's spring/flyer.job.
+pub const flyer = name_for("acme/spring/flyer.job")
+
+// The machine starts with that job, which is only waiting for its font.
 pub fn with_flyer(scene: fn()) {
   files: [(Str, [u8])] = [
     ("drop/acme/spring/flyer.job", "font Brand.otf size=5\nartwork cover.tif\nend"),
@@ -19,14 +22,14 @@ pub fn with_flyer(scene: fn()) {
 }
 
 // The name in the shop of acme's s/f.job.
-pub const spring = "acme_s_f-b9ace3882a8b"
+pub const s_job = "acme_s_f-b9ace3882a8b"
 
-pub const spring_manifest = "font ../house/Brand.otf\nartwork art.tif\nend"
+pub const s_manifest = "font ../house/Brand.otf\nartwork art.tif\nend"
 
 // The machine starts with that job, whose artwork is its own, and whose font is shared.
-pub fn with_spring(has_font: Bool, scene: fn()) {
+pub fn with_s_job(has_font: Bool, scene: fn()) {
   with_empty_drop(() => {
-    put("acme/s/f.job", spring_manifest)
+    put("acme/s/f.job", s_manifest)
     put("acme/s/art.tif", "art")
     if has_font { put("acme/house/Brand.otf", "brand") }
     scene()
@@ -68,9 +71,6 @@ pub fn list_jobs() -> Text {
   expect listed.exit_code == 0
   listed.stdout
 }
-
-// Returns the name in ready/ of one of that job's revisions, such as "r1".
-pub fn flyer(revision: Str) -> Text { "{name_for("acme/spring/flyer.job")}-{revision}" }
 
 // `manifest` is a path in the drop folder.
 pub fn first_release(manifest: Str) -> Text { "{name_for(manifest)}-r1" }

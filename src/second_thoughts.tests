@@ -5,7 +5,7 @@ import io
 import server/scenarios { start_command, wait }
 import ./scene {
   all_notes, at_each_file_operation, code_for, first_release, folders, listing, on_machine, pick,
-  put, run_answer, run_once, spring, take_release, with_empty_drop,
+  put, run_answer, run_once, s_job, take_release, with_empty_drop,
 }
 import ./shop { name_for }
 
@@ -14,7 +14,7 @@ with scenarios
 fn is_on_record(name: Str) -> Bool { listing("private/released").has("{name}.json") }
 
 fn font_in(revision: Str) -> List<Text> {
-  take_release("{spring}-{revision}").filter(file => file.contains(".otf="))
+  take_release("{s_job}-{revision}").filter(file => file.contains(".otf="))
 }
 
 test "nothing is released on an answer once it has been replaced, whenever in a run that comes" {
@@ -32,7 +32,7 @@ test "nothing is released on an answer once it has been replaced, whenever in a 
 
     was_on_record = at_each_file_operation(600, 5s, () => {
       expect run_answer(new_code) == 0
-      is_on_record(spring)
+      is_on_record(s_job)
     })
 
     expect listing("ready").size == 2 and all_notes() == ""
@@ -125,6 +125,6 @@ test "a new folder of the same name waits out the quiet time, even for files fro
     wait(29s)
     expect listing("ready").is_empty() and all_notes().contains("hasn't been quiet")
     wait(5s)
-    expect listing("ready") == ["{spring}-r1"]
+    expect listing("ready") == ["{s_job}-r1"]
   })
 }

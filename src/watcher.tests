@@ -8,7 +8,7 @@ import ./shop
 
 with scenarios
 
-fn is_released(revision: Str = "r1") -> Bool { listing("ready").has(flyer(revision)) }
+fn is_released(revision: Str = "r1") -> Bool { listing("ready").has("{flyer}-{revision}") }
 
 test "a job is released when its last file has been quiet for 30 seconds, and no sooner" {
   with_flyer(() => {
