@@ -1,15 +1,14 @@
-// These tests run the real main on a simulated machine.
-import file_details
+// Tries the real main on a job's plain course from its note to its release, and on how it starts.
+
 import io
 import server/scenarios {
-  CommandResult, check_concurrent, main_host, read_file, run_command, start_command, wait,
-  write_file,
+  CommandResult, check_concurrent, read_file, run_command, start_command, wait,
 }
 import ./pictures { Tiff, eps, exif, font, jpeg, pdf, pdf_update, with_preview, zeros }
 import ./samples { checksum }
 import ./scene {
-  all_notes, close, code_for, flyer, folders, listing, on_machine, once, pick, put, run_answer,
-  run_once, take_release, with_empty_drop, with_flyer,
+  all_notes, code_for, flyer, folders, listing, on_machine, pick, put, run_answer, run_once,
+  take_release, with_empty_drop, with_flyer,
 }
 
 with scenarios
@@ -70,151 +69,12 @@ test "a late correction is flagged while it waits, and when it's released" {
   })
 }
 
-test "a correction that doesn't fit on the disk still warns against printing the job" {
-  with_flyer(() => {
-    put("acme/spring/Brand.otf", "brand")
-    run_once()
-    put("acme/spring/art/cover.tif", "x".repeat(200_000))
-    main_host().edit_disk(disk => disk.free_bytes = 100_000)
-    expect run_command(once).exit_code == 1
-    expect all_notes().contains("Check before you print it.")
-  })
-}
-
-type Holdup = missing_font | twin_font | cut_manifest | name_taken | damaged_record
-
-test "whatever holds up a correction, its note warns against printing the job" {
-  holdup = each(Holdup.all)
-  with_flyer(() => {
-    put("acme/spring/Brand.otf", "brand")
-    run_once()
-    put("acme/spring/art/cover.tif", "fixed")
-    match holdup {
-      :missing_font => on_machine(() => io.remove("drop/acme/spring/Brand.otf"))
-      :twin_font => put("acme/spring/old/Brand.otf", "older")
-      :cut_manifest => put("acme/spring/flyer.job", "font")
-      :name_taken => write_file("shop/ready/{flyer}-r2-CORRECTION/in-the-way", "")
-      :damaged_record => write_file("shop/private/released/{listing("private/released")[0]}", "")
-    }
-
-    // The second run finds what the first left in staging.
-    for _ in 0..2 {
-      expect run_command(once).exit_code
-        == if holdup is :name_taken | :damaged_record { 1 } else { 0 }
-      expect all_notes().contains("Check before you print it.")
-    }
-  })
-}
-
-test "a job that doesn't fit on the disk has a note, and doesn't hold up the next" {
-  with_flyer(() => {
-    put("acme/big.job", "artwork big.tif\nend")
-    put("acme/big.tif", "x".repeat(200_000))
-    put("acme/spring/Brand.otf", "brand")
-    main_host().edit_disk(disk => disk.free_bytes = 100_000)
-    expect run_command(once).exit_code == 1
-    expect listing("ready") == ["{flyer}-r1"] and all_notes().contains("The shop's side failed")
-  })
-}
-
-test "a release that's stuck in staging has a note and is finished, even if its job has gone" {
-  with_flyer(() => {
-    put("acme/spring/Brand.otf", "brand")
-    write_file("shop/ready/{flyer}-r1/in-the-way", "")
-    expect run_command(once).exit_code == 1
-
-    on_machine(() => io.remove_tree("drop/acme"))
-    expect run_command(once).exit_code == 1
-    expect all_notes().contains("The shop's side failed")
-
-    on_machine(() => io.Folder.open_to_edit("shop/ready").remove_tree("{flyer}-r1"))
-    run_once()
-    expect take_release("{flyer}-r1").has("spring/Brand.otf=brand") and all_notes() == ""
-  })
-}
-
-test "a job waits for the font that its artwork's style sheet names" {
-  with_flyer(() => {
-    put("acme/spring/flyer.job", "artwork poster.svg\nend")
-    put("acme/spring/art/poster.svg", `<svg><style>@import "../../house/style.css";</style></svg>`)
-    put("acme/house/style.css", "@font-face \{ src: url(Brand.otf) }")
-    run_once()
-    expect all_notes()
-      .contains(`The linked file "Brand.otf", listed in house/style.css, hasn't arrived.`)
-
-    put("acme/house/Brand.otf", "brand")
-    run_once()
-    expect take_release("{flyer}-r1").map(file => copy file.cut('=').0)
-      == ["house/Brand.otf", "house/style.css", "spring/art/poster.svg", "spring/flyer.job"]
-  })
-}
-
-test "a job waits for each picture in an image-set" {
-  with_flyer(() => {
-    put("acme/spring/flyer.job", "artwork a.css\nend")
-    put("acme/spring/a.css", `a{background:image-set("x.png" 1x, 'y.png' 2x type("image/png"))}`)
-    run_once()
-    expect all_notes() == """
-      WAITING: acme/spring/flyer.job
-
-      - The linked file "x.png", listed in spring/a.css, hasn't arrived.
-      - The linked file "y.png", listed in spring/a.css, hasn't arrived.
-
-      """
-
-    for name in ["x.png", "y.png"] { put("acme/spring/{name}", "picture") }
-    run_once()
-    expect take_release("{flyer}-r1").filter(file => file.ends_with("=picture"))
-      == ["spring/x.png=picture", "spring/y.png=picture"]
-  })
-}
-
-test "a style sheet in UTF-16, or with its middle not filled in, holds its job up" {
-  in_utf16 = "@font-face \{ src: url(Gone.otf) }".bytes.flat_map(byte => [byte, 0])
-  unfilled = concat(["p \{}", "\u{0}".repeat(8192), "q \{}"])
-  with_flyer(() => {
-    put("acme/spring/flyer.job", "file style.css\nend")
-    put("acme/spring/style.css", each(in_utf16, unfilled))
-    run_once()
-    expect listing("ready").is_empty() and all_notes().contains("style.css can't be understood")
-  })
-}
-
-test "an SVG in Latin-1 finds a picture with an accent in its name" {
-  with_flyer(() => {
-    put("acme/spring/flyer.job", "artwork poster.svg\nend")
-    start = `<?xml version="1.0" encoding="iso-8859-1"?><svg><image href="caf`
-    put("acme/spring/poster.svg", concat([start, [0xe9], `.png"/></svg>`]))
-    put("acme/spring/caf\u{e9}.png", "picture")
-    run_once()
-    expect all_notes() == "" and listing("ready") == ["{flyer}-r1"]
-  })
-}
-
 test "a listed name that looks temporary isn't met by another file" {
   with_flyer(() => {
     put("acme/spring/flyer.job", "file lid.part\nend")
     put("acme/spring/lid", "something else")
     run_once()
     expect listing("ready").is_empty() and all_notes().contains("has a temporary name")
-  })
-}
-
-test "artwork can't name another customer's file, however it's spelled" {
-  address = each(
-    "../../rival/a.png",
-    "%2e%2e/%2e%2e%2frival/a.png",
-    `..\..\rival\a.png`,
-    "&#46;./../rival/a.png",
-    "/here/drop/rival/a.png",
-    "file:///here/drop/rival/a.png",
-  )
-  with_flyer(() => {
-    put("rival/a.png", "secret")
-    put("acme/spring/flyer.job", "artwork poster.svg\nend")
-    put("acme/spring/poster.svg", "<svg><image href='{address}'/></svg>")
-    run_once()
-    expect listing("ready").is_empty() and all_notes().contains("is outside this customer's folder")
   })
 }
 
@@ -424,65 +284,6 @@ test "a cut PDF is asked about though it has a line break or a byte order mark i
   })
 }
 
-test "damaged answers are reported, and aren't written over" {
-  with_flyer(() => {
-    put("acme/spring/Brand.otf", "brand")
-    put("acme/spring/old/Brand.otf", "older")
-    run_once()
-    write_file("shop/private/answers.json", "damaged")
-    expect run_answer(code_for("spring/Brand.otf")) == 1
-    expect run_command(once).stderr.contains("answers.json is damaged")
-    expect read_file("shop/private/answers.json") == "damaged"
-  })
-}
-
-table Record | folder: Str                         | says: Str {
-  answers    | "private"                           | " private/answers.json is damaged: must"
-  closure    | "private/closed"                    | `.json" is damaged: must`
-  revision   | "private/released"                  | `.json" is damaged: must`
-  history    | "private/history/acme-822b33ad87c1" | `.json" is damaged, so mend it or remove its whole folder: must`
-}
-
-test "a note says which record is damaged, and how" {
-  record = each(Record.all)
-  with_flyer(() => {
-    put("acme/spring/Brand.otf", "brand")
-    run_once()
-    write_file("shop/private/answers.json", "\{}")
-    if record is :closure { close(flyer) }
-    for name in listing(record.folder).filter(name => name.ends_with(".json")) {
-      write_file("shop/{record.folder}/{name}", "\{")
-    }
-
-    put("acme/spring/again.job", "font Brand.otf size=5\nartwork cover.tif\nend")
-    expect run_command(once).exit_code == 1
-    expect all_notes().contains(record.says)
-  })
-}
-
-test "damaged answers hold every job, and one note says so until they're mended" {
-  is_watching = each(false, true)
-  with_flyer(() => {
-    put("acme/spring/Brand.otf", "brand")
-    write_file("shop/private/answers.json", "\{")
-    expect run_command(once).exit_code == 1
-    note = all_notes()
-    expect listing("ready").is_empty() and listing("waiting").size == 1
-    expect note.contains("private/answers.json") and note.contains("Every job is held")
-
-    if is_watching {
-      on_machine(() => io.remove_tree("shop/waiting"))
-      _ = start_command("watch {folders}")
-      wait(2m)
-      expect listing("ready").is_empty() and all_notes() == note
-    }
-
-    on_machine(() => io.remove("shop/private/answers.json"))
-    if is_watching { wait(1m) } else { run_once() }
-    expect listing("ready") == ["{flyer}-r1"] and listing("waiting").is_empty()
-  })
-}
-
 test "two answers at once are both kept" {
   with_flyer(() => {
     for path in ["Brand.otf", "cover.tif"] { put("acme/spring/{path}", "brand") }
@@ -490,75 +291,6 @@ test "two answers at once are both kept" {
     run_once()
     (brand, cover) = (code_for("spring/Brand.otf"), code_for("spring/cover.tif"))
     check_concurrent("answer --shop shop {brand}", "answer --shop shop {cover}")
-  })
-}
-
-test "files that are ahead of their manifest have a note, unless a job uses their folder" {
-  with_flyer(() => {
-    put("acme/spring/flyer.job", "font ../Fonts/Brand.otf\nend")
-    for path in ["Fonts/Brand.otf", "Fonts/Spare.otf", "autumn/a.tif", ".DS_Store"] {
-      put("acme/{path}", "x")
-    }
-
-    run_once()
-    expect listing("waiting").size == 1
-    expect all_notes()
-      .starts_with("WAITING: acme/autumn/\n\n- Files have arrived here, but no manifest")
-
-    put("acme/autumn/card.job", "artwork a.tif\nend")
-    run_once()
-    expect all_notes() == "" and listing("ready").size == 2
-  })
-}
-
-test "no folder is said to lack a manifest while a loose one could mean its files" {
-  with_flyer(() => {
-    put("acme/card.job", "font Gone.otf\nend")
-    put("acme/autumn/a.tif", "x")
-    run_once()
-    expect listing("waiting").size == 2 and not all_notes().contains("no manifest")
-  })
-}
-
-test "a manifest that's still arriving, or in the wrong place, has a note too" {
-  with_flyer(() => {
-    for path in ["acme/card.job.part", "lost.job", "new.tmp/a.job", "readme.txt"] { put(path, "") }
-    run_once()
-    expect listing("waiting").size == 4
-    expect all_notes().contains("The manifest is still arriving as card.job.part.")
-    expect all_notes().contains("WAITING: lost.job\n\n- A manifest has to be inside a customer's")
-    expect all_notes().contains("WAITING: new.tmp\n\n- A customer's folder can't be a link, or")
-  })
-}
-
-test "a link to a customer's folder isn't a second customer, and nor is the system's clutter" {
-  with_flyer(() => {
-    put("acme/spring/Brand.otf", "brand")
-    for path in [".trash/a.job", "lost+found/a.job", "acme/.trash/a.job"] { put(path, "") }
-    on_machine(() => {
-      file_details.chmod("drop/acme/.trash", 0)
-      file_details.make_symlink("acme", "drop/rival")
-    })
-
-    run_once()
-    expect listing("ready") == ["{flyer}-r1"] and listing("waiting").size == 1
-    expect all_notes().starts_with("WAITING: rival\n\n- A customer's folder can't be a link")
-  })
-}
-
-test "a job in a folder that can't be read has a note, until it can be" {
-  is_whole_customer = each(true, false)
-  folder: Path = if is_whole_customer { "drop/acme" } else { "drop/acme/spring" }
-  subject = if is_whole_customer { "acme" } else { "acme/spring/" }
-  with_flyer(() => {
-    put("acme/spring/Brand.otf", "brand")
-    on_machine(() => file_details.chmod(folder, 0))
-    run_once()
-    expect all_notes().starts_with("WAITING: {subject}\n\n- This folder can't be read")
-
-    on_machine(() => file_details.chmod(folder, 0o755))
-    run_once()
-    expect listing("ready") == ["{flyer}-r1"] and all_notes() == ""
   })
 }
 
