@@ -97,6 +97,8 @@ pub fn listing(folder: Str) -> List<Text> {
   )
 }
 
+pub fn is_on_record(name: Str) -> Bool { listing("private/released").has("{name}.json") }
+
 // Returns every note, one after another.
 pub fn all_notes() -> Text {
   listing("waiting")

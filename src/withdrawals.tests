@@ -1,54 +1,15 @@
-// Tries the real main on an operator who steps in at each file operation of a run.
+// Tries the real main on a customer's folder that's moved out of the drop folder, or replaced.
 
 import file_details
 import io
 import server/scenarios { start_command, wait }
 import ./scene {
-  all_notes, at_each_file_operation, code_for, first_release, folders, listing, on_machine, pick,
-  put, run_answer, run_once, s_job, take_release, with_empty_drop,
+  all_notes, at_each_file_operation, code_for, first_release, folders, is_on_record, listing,
+  on_machine, put, run_answer, run_once, s_job, with_empty_drop,
 }
 import ./shop { name_for }
 
 with scenarios
-
-fn is_on_record(name: Str) -> Bool { listing("private/released").has("{name}.json") }
-
-fn font_in(revision: Str) -> List<Text> {
-  take_release("{s_job}-{revision}").filter(file => file.contains(".otf="))
-}
-
-test "nothing is released on an answer once it has been replaced, whenever in a run that comes" {
-  set_time_limit(240s)
-  with_empty_drop(() => {
-    put("acme/s/f.job", "font B.otf\nend")
-    put("acme/s/old/B.otf", "older")
-    put("acme/s/new/B.otf", "brand")
-    run_once()
-    pick("s/old/B.otf")
-    new_code = code_for("s/new/B.otf")
-
-    // This job is ahead of the other, and has nothing to do with the answer.
-    put("acme/a.job", "file a.job\nend")
-
-    was_on_record = at_each_file_operation(600, 5s, () => {
-      expect run_answer(new_code) == 0
-      is_on_record(s_job)
-    })
-
-    expect listing("ready").size == 2 and all_notes() == ""
-    if was_on_record is none { return }
-
-    run_once()
-    if was_on_record == true {
-      expect font_in("r1") == ["s/old/B.otf=older"]
-      expect font_in("r2-CORRECTION") == ["s/new/B.otf=brand"]
-    } else {
-      expect font_in("r1") == ["s/new/B.otf=brand"]
-    }
-
-    expect listing("ready").size == 1
-  })
-}
 
 type Withdrawal = move_out | replace | leave_link | replace_drop
 
