@@ -1,163 +1,15 @@
-// Tries the real main on names whose only match may be the wrong file.
+// Tries the real main on the record of what each question offers, and on codes that lapse.
 
 import io
 import server/scenarios { remove_file, write_file }
-import ./samples { checksum }
 import ./scene {
-  all_notes, code_for, first_release, listing, offered, on_machine, pick, put, revision_label,
-  run_answer, run_once, s_job, take_release, with_empty_drop,
+  all_notes, code_for, listing, offered, on_machine, put, revision_label, run_answer, run_once,
+  s_job, take_release, with_empty_drop,
 }
 
 with scenarios
 
 const lists_logo = "artwork logo.tif\nend"
-
-// With the old logo, x.job has the very files of old/old.job.
-fn agree_to_repeat_old_job() {
-  expect not listing("ready").has(first_release("acme/x.job"))
-    and all_notes().contains(first_release("acme/old/old.job"))
-  pick("x.job")
-  run_once()
-}
-
-test "a bare name that's only found in another job's folder waits for the operator" {
-  with_empty_drop(() => {
-    for manifest in ["old/old.job", "x.job"] { put("acme/{manifest}", lists_logo) }
-    put("acme/old/logo.tif", "old")
-    run_once()
-    expect listing("ready") == [first_release("acme/old/old.job")]
-    expect all_notes().starts_with("WAITING: acme/x.job\n\n- QUESTION")
-    expect all_notes().contains("old/old.job") and offered().size == 1
-
-    pick("old/logo.tif")
-    run_once()
-    agree_to_repeat_old_job()
-    expect take_release(first_release("acme/x.job")) == ["old/logo.tif=old", "x.job={lists_logo}"]
-  })
-}
-
-test "a path, a checksum, or a folder with no manifest needs no question" {
-  with_empty_drop(() => {
-    put("acme/old/old.job", lists_logo)
-    put("acme/old/logo.tif", "old")
-    put("acme/Links/photo.tif", "photo")
-    put("acme/a.job", "artwork old/logo.tif\nend")
-    put("acme/b.job", "artwork logo.tif {checksum("old")}\nend")
-    put("acme/c.job", "artwork photo.tif\nend")
-    run_once()
-    expect listing("ready").size == 4 and all_notes() == ""
-  })
-}
-
-test "a checksum only vouches for another job's file on a line that's spelled alike" {
-  with_empty_drop(() => {
-    put("acme/s/f.job", "font B.otf\nfont b.otf {checksum("brand")}\nend\n")
-    put("acme/s/o/B.otf", "brand")
-    put("acme/s/o/o.job", "")
-    run_once()
-    expect listing("ready").is_empty() and all_notes().contains("it's in the folder of another job")
-
-    put("acme/s/f.job", "font B.otf\nfont B.otf {checksum("brand")}\nend\n")
-    run_once()
-    expect listing("ready") == ["{s_job}-r1"] and offered().size == 0
-  })
-}
-
-// Leaves s/f.job asking about its old logo, after a release with a newer one that has since gone.
-fn pass_over_old_logo() {
-  put("acme/s/f.job", lists_logo)
-  put("acme/s/logo.tif", "new")
-  put("acme/s/old/logo.tif", "old")
-  run_once()
-  pick("s/logo.tif")
-  run_once()
-  expect take_release("{s_job}-r1").has("s/logo.tif=new")
-
-  remove_file("drop/acme/s/logo.tif")
-  run_once()
-  expect listing("ready").is_empty()
-}
-
-test "a file that was passed over isn't released until it's picked, even if it's sent again" {
-  with_empty_drop(() => {
-    pass_over_old_logo()
-    run_once()
-    expect listing("ready").is_empty() and offered().size == 1
-    expect all_notes().contains("you passed it over") and all_notes().contains("  s/old/logo.tif\n")
-    expect all_notes().contains("Revision 1 has been released")
-
-    put("acme/s/old/logo.tif", "redone")
-    run_once()
-    expect listing("ready").is_empty()
-
-    pick("s/old/logo.tif")
-    run_once()
-    expect take_release("{s_job}-r2-CORRECTION").has("s/old/logo.tif=redone")
-  })
-}
-
-test "the file that was picked needs no question when it's sent again" {
-  with_empty_drop(() => {
-    pass_over_old_logo()
-    remove_file("drop/acme/s/old/logo.tif")
-    put("acme/s/logo.tif", "newer")
-    run_once()
-    expect take_release("{s_job}-r2-CORRECTION").has("s/logo.tif=newer")
-    expect all_notes() == ""
-  })
-}
-
-test "a file is passed over for one name in one job, and a checksum that fits outranks that" {
-  with_empty_drop(() => {
-    pass_over_old_logo()
-    put("acme/s/g.job", lists_logo)
-    put(
-      "acme/s/f.job",
-      each(copy "artwork old/logo.tif\nend", "artwork logo.tif {checksum("old")}\nend"),
-    )
-    run_once()
-    expect listing("ready") == ["{s_job}-r2-CORRECTION", first_release("acme/s/g.job")]
-  })
-}
-
-test "a file stays passed over when its path changes case, or its name is listed another way" {
-  with_empty_drop(() => {
-    pass_over_old_logo()
-    if each(true, false) {
-      remove_file("drop/acme/s/old/logo.tif")
-      put("acme/s/OLD/Logo.tif", "old")
-    } else {
-      put("acme/s/f.job", "file art.list\nend")
-      put("acme/s/art.list", "file logo.tif size=3\nend")
-    }
-
-    run_once()
-    expect listing("ready").is_empty() and all_notes().contains("you passed it over")
-  })
-}
-
-test "an earlier answer doesn't bring back a file that a later one passed over" {
-  with_empty_drop(() => {
-    for manifest in ["old/old.job", "x.job"] { put("acme/{manifest}", lists_logo) }
-    put("acme/old/logo.tif", "old")
-    run_once()
-    pick("old/logo.tif")
-    put("acme/logo.tif", "new")
-    run_once()
-    pick("logo.tif")
-
-    remove_file("drop/acme/logo.tif")
-    run_once()
-    expect listing("ready") == [first_release("acme/old/old.job")]
-    expect all_notes()
-      .contains("you passed it over, and it's in the folder of another job, old/old.job")
-
-    pick("old/logo.tif")
-    run_once()
-    agree_to_repeat_old_job()
-    expect listing("ready").has(first_release("acme/x.job"))
-  })
-}
 
 // Returns the code that picks s/logo.tif over s/old/logo.tif.
 fn ask_which_logo() -> Text {

@@ -4,8 +4,8 @@ import io
 import server/scenarios { remove_file, start_command, wait, write_file }
 import ./samples { checksum }
 import ./scene {
-  all_notes, code_for, folders, listing, offered, offers, on_machine, pick, put, revision_label,
-  run_answer, run_once, s_job, take_release, with_empty_drop,
+  all_notes, code_for, first_release, folders, listing, offered, offers, on_machine, pick, put,
+  revision_label, run_answer, run_once, s_job, take_release, with_empty_drop,
 }
 
 with scenarios
@@ -100,6 +100,53 @@ fn with_old_font_left(scene: fn()) {
     expect run_to_release("r1") == ["s/new/B.otf=brand"]
     remove_folder("s/new")
     scene()
+  })
+}
+
+test "a file that was passed over isn't released until it's picked, even if it's sent again" {
+  with_old_font_left(() => {
+    for _ in 0..2 { expect run_to_question() == ["s/old/B.otf"] }
+    expect all_notes().contains("you passed it over")
+    expect all_notes().contains("Revision 1 has been released")
+
+    put("acme/s/old/B.otf", "redone")
+    expect run_to_question() == ["s/old/B.otf"]
+    pick("s/old/B.otf")
+    expect run_to_release("r2-CORRECTION") == ["s/old/B.otf=redone"]
+  })
+}
+
+test "the file that was picked needs no question when it's sent again" {
+  with_old_font_left(() => {
+    _ = run_to_question()
+    remove_folder("s/old")
+    put("acme/s/new/B.otf", "newer")
+    expect run_to_release("r2-CORRECTION") == ["s/new/B.otf=newer"]
+  })
+}
+
+test "a file is passed over for one name in one job, and a checksum that fits outranks that" {
+  with_old_font_left(() => {
+    _ = run_to_question()
+    put_list("s/g.job", "font B.otf")
+    put_list("s/f.job", each(copy "font old/B.otf", "font B.otf {checksum("older")}"))
+    run_once()
+    expect listing("ready") == ["{s_job}-r2-CORRECTION", first_release("acme/s/g.job")]
+  })
+}
+
+test "a file stays passed over when its path changes case, or its name is listed another way" {
+  with_old_font_left(() => {
+    _ = run_to_question()
+    if each(true, false) {
+      remove_file("drop/acme/s/old/B.otf")
+      put("acme/s/OLD/b.OTF", each("older", "redone"))
+    } else {
+      put_list("s/f.job", "file fonts.list")
+      put_list("s/fonts.list", "file B.otf size=5")
+    }
+
+    expect run_to_question().size == 1 and all_notes().contains("you passed it over")
   })
 }
 
