@@ -1,9 +1,9 @@
 #!/usr/bin/env python3
 """Runs the built program on files with a block that was never written, which a fake disk can't have."""
 import itertools
-import os
-import subprocess
 from pathlib import Path
+
+from scene import check_job, run_once
 
 BLOCK = 4096
 SIZES = [256 * BLOCK + spill for spill in [0, 1, 300, 511, 512, 513, 4095]]
@@ -23,13 +23,6 @@ for name, (size, block, is_written) in CASES.items():
         file.seek(BLOCK * (block + 1))
         file.write(b"x" * (size - file.tell()))
 
-watch = "watch --drop drop --shop shop --quiet 10ms --once".split()
-subprocess.run([os.environ["PROGRAM"], *watch], check=True, timeout=60)
-
+run_once()
 for name, (_, _, is_written) in CASES.items():
-    notes = [note.read_text() for note in Path("shop/waiting").glob(f"acme_{name}-*")]
-    releases = list(Path("shop/ready").glob(f"acme_{name}-*"))
-    if is_written:
-        assert len(releases) == 1 and not notes, (name, notes)
-    else:
-        assert not releases and len(notes) == 1 and "never written" in notes[0], (name, notes)
+    check_job(name, None if is_written else "never written")

@@ -6,8 +6,9 @@ import subprocess
 import time
 from pathlib import Path
 
+from scene import watch
+
 JOBS = 60
-COMMAND = [os.environ["PROGRAM"], "watch", "--drop", "drop", "--shop", "shop", "--quiet", "10ms"]
 
 for job in range(JOBS):
     folder = Path(f"drop/customer{job % 3}/job{job}")
@@ -29,13 +30,13 @@ def take_releases():
 
 
 for _ in range(40):
-    process = subprocess.Popen(COMMAND, stderr=subprocess.DEVNULL)
+    process = subprocess.Popen(watch(), stderr=subprocess.DEVNULL)
     time.sleep(random.uniform(0.01, 0.06))
     process.kill()
     process.wait()
     take_releases()
 
-subprocess.run(COMMAND + ["--once"], check=True, stderr=subprocess.DEVNULL)
+subprocess.run(watch("--once"), check=True, stderr=subprocess.DEVNULL)
 take_releases()
 assert len(os.listdir("taken")) == JOBS
 assert not os.listdir("shop/private/staging") and not os.listdir("shop/waiting")

@@ -3,10 +3,10 @@
 import hashlib
 import json
 import os
-import subprocess
 from pathlib import Path
 
-COMMAND = [os.environ["PROGRAM"], "watch", "--drop", "drop", "--shop", "shop", "--quiet", "10ms", "--once"]
+from scene import run_once
+
 MANIFEST = "artwork art.tif\nend\n"
 
 
@@ -27,7 +27,7 @@ def send(folder, art):
 def check_repeat_of(job):
     send(f"moved{job}", f"art {job}")
     send(f"new{job}", f"new art {job}")
-    subprocess.run(COMMAND, check=True)
+    run_once()
     assert f"{name(job)}-r1" in Path(f"shop/waiting/{name(f'moved{job}')}.note.txt").read_text()
     assert Path(f"shop/ready/{name(f'new{job}')}-r1").exists()
 

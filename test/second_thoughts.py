@@ -2,34 +2,17 @@
 """Has the operator step in while the built program is copying a job."""
 import contextlib
 import os
-import signal
 import subprocess
 import tempfile
-import time
 from pathlib import Path
 
-PROGRAM = os.environ["PROGRAM"]
-JOB = "acme_s_f-b9ace3882a8b"
-ONCE = [PROGRAM, "watch", "--drop", "drop", "--shop", "shop", "--quiet", "20ms", "--once"]
+from scene import S_JOB, put, run, run_once, stopped_while_copying, watch
+
 LARGE = b"art" * 30_000_000
 
 
-def put(path, contents):
-    file = Path("drop/acme", path)
-    file.parent.mkdir(parents=True, exist_ok=True)
-    file.write_bytes(contents)
-
-
-def run():
-    subprocess.run(ONCE, check=True, timeout=60)
-
-
-def answer(code):
-    subprocess.run([PROGRAM, "answer", "--shop", "shop", code], check=True, timeout=20)
-
-
 def note():
-    return Path(f"shop/waiting/{JOB}.note.txt").read_text()
+    return Path(f"shop/waiting/{S_JOB}.note.txt").read_text()
 
 
 def code_for(path):
@@ -47,16 +30,10 @@ def empty_shop():
 
 @contextlib.contextmanager
 def run_stopped_while_copying(path):
-    """The run can't go on until the block has ended, so nothing in that can be waiting for the copy."""
-    process = subprocess.Popen(ONCE)
+    process = subprocess.Popen(watch("--once", quiet="20ms"))
     try:
-        while not any(Path("shop/private/staging").glob(f"*/files/{path}")):
-            assert process.poll() is None, "it was never seen in staging"
-            time.sleep(0.001)
-        process.send_signal(signal.SIGSTOP)
-        assert not os.listdir("shop/ready")
-        yield
-        process.send_signal(signal.SIGCONT)
+        with stopped_while_copying(process, path):
+            yield
         assert process.wait(60) == 0 and not os.listdir("shop/private/staging")
     finally:
         process.kill()
@@ -70,18 +47,18 @@ for copied in ["s/big.psd", "a/big.psd"]:
         put("s/big.psd", LARGE)
         put("s/old/B.otf", b"older")
         put("s/new/B.otf", b"brand")
-        run()
-        answer(code_for("s/old/B.otf"))
+        run_once()
+        run("answer", code_for("s/old/B.otf"))
         new_code = code_for("s/new/B.otf")
         if copied == "a/big.psd":
             put("a/a.job", b"artwork big.psd\nend\n")
             put(copied, LARGE)
 
         with run_stopped_while_copying(copied):
-            answer(new_code)
-        run()
-        fonts = [str(font) for font in Path("shop/ready").glob(f"{JOB}-*/files/s/*/B.otf")]
-        assert fonts == [f"shop/ready/{JOB}-r1/files/s/new/B.otf"], fonts
+            run("answer", new_code)
+        run_once()
+        fonts = [str(font) for font in Path("shop/ready").glob(f"{S_JOB}-*/files/s/*/B.otf")]
+        assert fonts == [f"shop/ready/{S_JOB}-r1/files/s/new/B.otf"], fonts
 
 # A customer's folder is moved out while its first job is being copied.
 for is_replaced in [False, True]:
@@ -99,8 +76,8 @@ for is_replaced in [False, True]:
         assert [note.read_text() for note in Path("shop/waiting").iterdir()] == [
             f"WAITING: acme\n\n- This folder went during a look ({why}), so none of its remaining jobs was released.\n"
         ]
-        assert subprocess.check_output([PROGRAM, "jobs", "--shop", "shop"], timeout=20) == b""
-        run()
+        assert run("jobs") == ""
+        run_once()
         assert not os.listdir("shop/ready"), os.listdir("shop/ready")
 
         if is_replaced:
@@ -108,5 +85,5 @@ for is_replaced in [False, True]:
         else:
             assert not os.listdir("shop/waiting")
             os.rename("withdrawn", "drop/acme")
-            run()
+            run_once()
             assert [name[-3:] for name in os.listdir("shop/ready")] == ["-r1", "-r1"]

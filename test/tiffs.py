@@ -1,9 +1,9 @@
 #!/usr/bin/env python3
 """Runs the built program on large TIFFs, some of which are made to keep a reader busy."""
-import os
 import struct
-import subprocess
 from pathlib import Path
+
+from scene import check_job, run_once
 
 PAGES = 1_000_000
 PAGE_SIZE = 30
@@ -37,13 +37,6 @@ for name, (picture, _) in CASES.items():
     Path(f"drop/acme/{name}.tif").write_bytes(picture)
     Path(f"drop/acme/{name}.job").write_text(f"artwork {name}.tif\nend\n")
 
-watch = "watch --drop drop --shop shop --quiet 10ms --once".split()
-subprocess.run([os.environ["PROGRAM"], *watch], check=True, timeout=60)
-
+run_once()
 for name, (_, doubt) in CASES.items():
-    notes = [note.read_text() for note in Path("shop/waiting").glob(f"acme_{name}-*")]
-    releases = list(Path("shop/ready").glob(f"acme_{name}-*"))
-    if doubt is None:
-        assert len(releases) == 1 and not notes, (name, notes)
-    else:
-        assert not releases and len(notes) == 1 and doubt in notes[0], (name, notes)
+    check_job(name, doubt)
