@@ -49,13 +49,19 @@ pub fn Reader.add(edit self, chunk: [u8]) {
 fn Reader.fits_in_memory(self) -> Bool { @hash.size() <= max_listing_mib << 20 }
 
 // `file` is the one that was read, in case parts of it have to be read again.
-pub fn Reader.finish_file(self, file: io.File) -> Contents { @contents(@sample.doubt_about(file)) }
+pub fn Reader.finish_file(self, file: io.File) -> Contents {
+  found = @finish()
+  Contents { ..found, doubt: found.doubt else doubts.read_again(file) }
+}
 
-// This is for bytes that aren't in a file, so it can't check a TIFF.
-pub fn Reader.finish(self) -> Contents { @contents(@sample.doubt()) }
+// This only goes by the bytes that were added.
+pub fn Reader.finish(self) -> Contents {
+  contents = Contents {
+    size: @hash.size(),
+    sha256: codec.hex(@hash.digest()),
+    doubt: @sample.doubt(),
+  }
 
-fn Reader.contents(self, doubt: Doubt?) -> Contents {
-  contents = Contents { size: @hash.size(), sha256: codec.hex(@hash.digest()), doubt }
   found = @list_needs() catch e { return Contents { ..contents, malformed: e.reason } }
   Contents { ..contents, needs: found }
 }

@@ -38,11 +38,6 @@ pub fn Sample.add(edit self, chunk: [u8]) {
   @fonts.add(chunk, @excerpt)
 }
 
-// Returns any doubt about a file that has just been read, and is still open. A TIFF can't be
-// checked as its bytes go by, so parts of it are read again.
-pub fn Sample.doubt_about(self, file: io.File) -> Doubt? { @doubt() else tiff.doubt(file) }
-
-// Returns any doubt that the sample shows by itself.
 pub fn Sample.doubt(self) -> Doubt? {
   if @excerpt.size == 0 { return :empty }
   if ends_in_zeros(@excerpt) { return :ends_in_zeros }
@@ -65,3 +60,7 @@ fn Sample.is_whole(self) -> Bool {
     else @eps.is_whole(@excerpt)
     else true
 }
+
+// Checks a file whose sample showed no doubt. A TIFF can't be checked as its bytes go by, so parts
+// of it are read again.
+pub fn read_again(file: io.File) -> Doubt? { tiff.doubt(file) }
