@@ -25,7 +25,11 @@ pub spec fn is_meant(dossier: Dossier, vouchers: Vouchers, path: Text, need: Nee
         or (paths.size > 1 and is_spoken_for(dossier, vouchers, need, path))))
     or (dossier.answers.options.get(dossier.which_of(need, paths)) is some(option)
       and paths.get(option - 1) == path
-      and not dossier.is_passed_over_for_slot(need, path))
+      and not dossier.answers.passes_over_for_slot(
+        dossier.slot(need),
+        path,
+        dossier.checksum_of(path),
+      ))
 }
 
 // The job gives this copy's checksum for the name. Or the operator has picked it, and not passed it

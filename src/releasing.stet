@@ -115,6 +115,10 @@ fn Customer.check_and_commit(
     every jobs.follow(dossier) returned _ { identical(dossier.answers, shop.answers()) }
   }
 
+  claim before releases.commit(committed_in, _, _) {
+    every jobs.follow(dossier) returned _ { identical(dossier.answers, committed_in.answers()) }
+  }
+
   // Last of all, it finds that folder still in the drop folder, under the customer's name.
   claim before drop.check_in_place(from, _, name) {
     identical(from, folder) and name == old @name and jobs.follow returned _
